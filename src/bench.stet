@@ -1,0 +1,51 @@
+// Decides which of a region's suppliers are benched.
+import json { Json }
+import ./rounds { Outcome }
+
+// How many rounds in a row have to go wrong before a supplier is benched.
+const strikes = 3
+
+// Longer runs make no difference, so counting stops at `strikes`.
+type Run = Int where 0 <= it <= strikes
+
+// How a supplier's latest rounds in one region went.
+pub data Health is Json {
+  is_working: Bool = false,  // it answered the last time that it was asked
+  misses: Run = 0,           // rounds in a row without an answer, for any reason
+  failures: Run = 0,         // rounds in a row that ended in an error, which a timeout isn't
+}
+
+pub type Standing = active | failing | slow
+
+pub fn Standing.is_benched(self) -> Bool { self is not :active }
+
+pub fn Health.after(self, outcome: Outcome) -> Health {
+  claim result.is_working == (outcome is :fare(_) | :no_fare)
+  claim if result.is_working { result.misses == 0 }
+
+  // Slowness is never taken for failure.
+  claim result.failures == if outcome is :failed(_) { min(@failures + 1, 3) } else { 0 }
+
+  misses = min(@misses + 1, strikes)
+  match outcome {
+    :fare(_) | :no_fare => Health { is_working: true }
+    :timed_out => Health { misses }
+    :failed(_) => Health { misses, failures: min(@failures + 1, strikes) }
+  }
+}
+
+// `region` has the health of all the region's suppliers. The standing is worked out afresh each
+// time, so a slow supplier comes off the bench as soon as the last of the others stops answering.
+pub fn Health.standing(self, region: [Health]) -> Standing {
+  claim (result is :failing) == (not @is_working and @failures == 3)
+  claim if @is_working or (@misses < 3 and @failures < 3) { result is :active }
+
+  // Nobody is benched for slowness unless another supplier is working.
+  claim if result is :slow {
+    not @is_working and any other in region { other.is_working }
+  }
+
+  if @is_working { return :active }
+  if @failures == strikes { return :failing }
+  if @misses == strikes and region.any(other => other.is_working) { :slow } else { :active }
+}
