@@ -1,0 +1,90 @@
+// Replays sampled rounds, to estimate what a search page would have got under a given plan.
+//
+// The page asks the plan's suppliers at once. It shows its results when all of them have replied,
+// or when the wait is over.
+import ./fares { Money, Price }
+import ./rounds { Millis, Round }
+
+// `supplier` is a position in the list of names that the samples were made for.
+pub data Arrival { supplier: Size, after_ms: Millis, price: Price? }
+
+// One round, with just the suppliers that a plan may choose from.
+pub type Sample { arrivals: List<Arrival>, lowest: Price?, highest: Price? }
+
+// `asks` has an entry for each supplier.
+pub data Plan { asks: List<Bool>, wait_ms: Millis }
+
+// Totals over a list of samples.
+pub data Estimate {
+  forfeited: Money = 0,  // what the pages' lowest fares cost above the rounds' lowest
+  empty_pages: Int = 0,  // pages with no fare, though some supplier had one
+  waited_ms: Int = 0,
+}
+
+// Leaves out the rounds in which none of these suppliers was asked.
+pub fn samples_of(history: [Round], suppliers: [Text]) -> List<Sample> {
+  var samples = List<Sample>()
+  for round in history {
+    arrivals = round.replies.filter_map(reply => Arrival {
+      supplier: try suppliers.find(reply.supplier),
+      after_ms: reply.after_ms,
+      price: reply.price(),
+    })
+
+    if not arrivals.is_empty() { samples.push(Sample.new(arrivals)) }
+  }
+
+  samples
+}
+
+pub fn Sample.new(take arrivals: List<Arrival>) -> Sample {
+  prices = arrivals.filter_map(arrival => arrival.price)
+  Sample { arrivals, lowest: prices.min(), highest: prices.max() }
+}
+
+pub fn Sample.has_fare(self) -> Bool { @lowest is not none }
+
+pub fn Sample.has_fare_from(self, supplier: Size, wait_ms: Millis) -> Bool {
+  @arrivals.any(arrival => {
+    arrival.supplier == supplier and arrival.after_ms <= wait_ms and arrival.price is not none
+  })
+}
+
+// Returns the lowest fare on the page.
+fn Sample.shown(self, plan: Plan) -> Price? {
+  var shown: Price? = none
+  for arrival in @arrivals {
+    if not plan.asks[arrival.supplier] or arrival.after_ms > plan.wait_ms { continue }
+    price = arrival.price else continue
+    if price <= (shown else price) { shown = price }
+  }
+
+  shown
+}
+
+// A page with no fare forfeits all that comparing this round's offers could have saved.
+fn Sample.forfeited(self, shown: Price?) -> Money {
+  lowest = @lowest else return 0
+  (shown else @highest else panic("a sample with a lowest price has a highest")) - lowest
+}
+
+fn Sample.waited_ms(self, plan: Plan) -> Millis {
+  var last_ms: Millis = 0
+  for arrival in @arrivals {
+    if plan.asks[arrival.supplier] { last_ms = max(last_ms, arrival.after_ms) }
+  }
+
+  min(last_ms, plan.wait_ms)
+}
+
+pub fn estimate(samples: [Sample], plan: Plan) -> Estimate {
+  var total = Estimate {}
+  for sample in samples {
+    shown = sample.shown(plan)
+    total.forfeited += sample.forfeited(shown)
+    if shown is none and sample.has_fare() { total.empty_pages += 1 }
+    total.waited_ms += sample.waited_ms(plan)
+  }
+
+  total
+}
