@@ -88,3 +88,12 @@ pub fn estimate(samples: [Sample], plan: Plan) -> Estimate {
 
   total
 }
+
+// Returns how long this supplier usually takes to reply, or none if it was never asked.
+pub fn median_ms(samples: [Sample], supplier: Size) -> Millis? {
+  times = samples.filter_map(sample => {
+    sample.arrivals.first_where(arrival => arrival.supplier == supplier)?.after_ms
+  })
+
+  times.sorted().get(times.size / 2)
+}

@@ -1,0 +1,96 @@
+// Searches for the plan that would have cost the least over the sampled rounds, counting both the
+// savings that it forfeits and the time that people wait.
+import json { Json }
+import ./fares { Money }
+import ./replay { Estimate, Plan, Sample }
+import ./rounds { Millis }
+
+type MaxWait = Millis where it >= 1
+type ValueOfSecond = Money where 0 <= it <= 1_000_000_000_000
+type Percent = Int where 0 <= it <= 99
+
+pub data Patience is Json {
+  max_wait_ms: MaxWait = 10_000,  // also the time limit for a sample search
+  value_of_second: ValueOfSecond = 1,  // the saving that's worth one more second of waiting
+  max_empty_percent: Percent = 2,  // of the rounds with a fare, how many may end up showing none
+}
+
+const wait_steps = 50
+
+// The waiting times that are considered, shortest first.
+pub fn Patience.waits(self) -> List<Millis> {
+  var waits = List<Millis>()
+  for step in 1..=wait_steps {
+    waits.push_unique((@max_wait_ms * step).ceil_div(wait_steps))
+  }
+
+  waits
+}
+
+// Plans are ordered by these fields in turn, and the lowest is the best. At the same cost, asking
+// more suppliers is better, since they're cover for each other.
+data Rank is Ordered { cost: i128, left_out: Int, wait_ms: Millis }
+
+// The best plan that has been tried so far.
+type Choice { plan: Plan, rank: Rank }
+
+// Returns none if the plan leaves too many pages empty.
+fn Patience.rank(self, samples: [Sample], plan: Plan) -> Rank? {
+  totals = replay.estimate(samples, plan)
+  with_fares = samples.count(sample => sample.has_fare())
+  if totals.empty_pages * 100 > with_fares * @max_empty_percent { return none }
+
+  left_out = plan.asks.count(is_asked => not is_asked)
+  Rank { cost: @cost(totals), left_out, wait_ms: plan.wait_ms }
+}
+
+// The cost is in thousandths of a cent, which makes it exact.
+fn Patience.cost(self, totals: Estimate) -> i128 {
+  i128(totals.forfeited.units) * 1000 + i128(@value_of_second.units) * totals.waited_ms
+}
+
+fn keep_better(edit best: Choice?, take plan: Plan, rank: Rank?) {
+  new_rank = rank else return
+  if best is some(choice) and choice.rank <= new_rank { return }
+  best = Choice { plan, rank: new_rank }
+}
+
+// Trying every set of suppliers would take too long. So this tries the fastest one, the fastest
+// two and so on, and then adds or drops one supplier at a time.
+fn Patience.best_at(self, samples: [Sample], fastest_first: [Size], wait_ms: Millis) -> Choice? {
+  // A supplier that never had a fare this soon would only hold the page up.
+  useful = fastest_first.filter(supplier => {
+    samples.any(sample => sample.has_fare_from(supplier, wait_ms))
+  })
+
+  var best: Choice? = none
+  var fastest = Plan { asks: List.filled(fastest_first.size, false), wait_ms }
+  for supplier in useful {
+    fastest.asks[supplier] = true
+    keep_better(edit best, fastest, @rank(samples, fastest))
+  }
+
+  for supplier in useful.reversed() {
+    var changed = (try best).plan
+    changed.asks[supplier] = not changed.asks[supplier]
+    rank = @rank(samples, changed)
+    keep_better(edit best, changed, rank)
+  }
+
+  best
+}
+
+// Returns none if the samples have no fares within the longest wait to go by.
+pub fn Patience.best_plan(self, samples: [Sample], supplier_count: Size) -> Plan? {
+  fastest_first = List
+    .filled_by(supplier_count, supplier => Size(supplier))
+    .sorted_by(supplier => replay.median_ms(samples, supplier) else Int.max_value())
+
+  var best: Choice? = none
+  for wait_ms in @waits() {
+    choice = @best_at(samples, fastest_first, wait_ms) else continue
+    keep_better(edit best, choice.plan, choice.rank)
+  }
+
+  best?.plan
+}
