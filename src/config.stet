@@ -53,3 +53,7 @@ pub fn Config.supplier(self, name: Str) -> read Supplier {
   @suppliers.first_where(supplier => supplier.name == name)
     else panic("a region only lists suppliers that the config has")
 }
+
+pub fn Config.region(self, name: Str) -> read Region {
+  @regions.first_where(region => region.name == name) else panic("the config has this region")
+}

@@ -1,6 +1,9 @@
-// Builds rounds for the tests.
+// Builds rounds, configs and regions for the tests.
 import time
+import ./config { Config }
 import ./fares { Price, Trip }
+import ./quota { Quota }
+import ./region { Region }
 import ./rounds { Millis, Reply, Round }
 
 pub const start = Moment.from_seconds(1_800_000_000)
@@ -18,4 +21,24 @@ pub fn failure(supplier: Str) -> Reply {
 pub fn round_of(replies: [Reply], started: Moment = start) -> Round {
   trip = Trip { from: "LHR", to: "CDG", date: time.date(start), currency: "EUR" }
   Round.new(trip, started, copy replies)
+}
+
+// A config whose one region, eu, has these suppliers, each with a large quota.
+pub fn config_with(names: [Str]) -> Config {
+  quota = Quota { searches: 1_000_000, per_seconds: 3600 }
+  trips: List<config.Route> = [
+    config.Route { from: "LHR", to: "CDG", days_ahead: 7 },
+    config.Route { from: "AMS", to: "FCO", days_ahead: 30 },
+  ]
+
+  Config {
+    currency: "EUR",
+    suppliers: names.map(name => config.Supplier { name, url: "https://example.com/", quota }),
+    regions: [config.Region { name: "eu", suppliers: names.map(name => name), trips }],
+  }
+}
+
+// Records the same round several times, all at `start`.
+pub fn repeat(edit region: Region, setup: Config, times: Int, replies: [Reply]) {
+  for _ in 0..times { region.record(setup, round_of(replies), start, retried: []) }
 }

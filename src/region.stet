@@ -1,0 +1,57 @@
+// What the tuner has learned about one region.
+import json { Json }
+import ./bench { Health, Standing }
+import ./config { Config }
+import ./rounds { Round }
+
+// A supplier's latest round in this region. `at` is by the tuner's steady clock.
+pub data Turn is Json { at: Moment, searches: u8 }
+
+// One of the region's suppliers.
+pub data Member is Json { name: Text, health: Health = Health {}, last_turn: Turn? = none }
+
+pub type Region {
+  pub readonly name: Text,
+  pub readonly members: List<Member> = [],
+  pub readonly history: List<Round> = [],  // oldest first
+  pub readonly rounds_done: Size = 0,
+}
+
+pub Region is Json { is_saved = true }
+
+pub fn Region.new(setup: Config, name: Str) -> Region {
+  var region = Region { name }
+  region.adapt(setup)
+  region
+}
+
+// Brings a region that was saved under an earlier config into line with this one.
+pub fn Region.adapt(edit self, setup: Config) {
+  @members = setup.region(@name).suppliers.map(name => {
+    copy @members.first_where(member => member.name == name) else Member { name }
+  })
+
+  @history.retain(round => round.trip.currency == setup.currency)
+  @forget_old_rounds(setup)
+}
+
+fn Region.forget_old_rounds(edit self, setup: Config) {
+  @history = copy @history.last_items(setup.sampling.max_rounds)
+}
+
+pub fn Region.standing(self, member: Member) -> Standing {
+  member.health.standing(@members.map(other => other.health))
+}
+
+// `at` is when the round began. `retried` has the suppliers that were sent a second search.
+pub fn Region.record(edit self, setup: Config, take round: Round, at: Moment, retried: [Text]) {
+  for edit member in @members {
+    reply = round.reply_from(member.name) else continue
+    member.health = member.health.after(reply.outcome)
+    member.last_turn = Turn { at, searches: if retried.has(member.name) { 2 } else { 1 } }
+  }
+
+  @history.push(round)
+  @forget_old_rounds(setup)
+  @rounds_done += 1
+}

@@ -1,0 +1,63 @@
+// Decides when a region's next round is, which trip it's for, and who is asked.
+import time
+import ./config { Config }
+import ./fares { Trip }
+import ./region { Member, Region }
+
+// A round needs all of its regular suppliers, or their offers couldn't be weighed against each
+// other. It goes ahead without a trial that has no quota left.
+pub data Lineup { regulars: List<Text>, trials: List<Text> }
+
+// The time between a search being counted and being sent is spent saving the count.
+pub const time_to_send = 5s
+
+// How long it can take from a search being counted until it has ended.
+pub fn search_lifetime(setup: Config) -> Duration {
+  time_to_send + 1ms * setup.patience.max_wait_ms
+}
+
+// The time that one search uses up of a region's share of the supplier's quota. Keeping to this
+// spreads a small quota over its whole period, and stops one region from using all of it.
+fn spacing(setup: Config, supplier: Str) -> Duration {
+  quota = setup.supplier(supplier).quota
+  sharers = setup.regions.count(region => region.suppliers.has(supplier))
+  (quota.period() + quota.batch_length() + search_lifetime(setup)) * sharers / quota.searches
+}
+
+fn next_turn(setup: Config, region: Region, member: Member) -> Moment {
+  turn = member.last_turn else return Moment.epoch()
+  paced = turn.at + spacing(setup, member.name) * turn.searches
+  if not region.standing(member).is_benched() { return paced }
+  max(paced, turn.at + 1s * setup.sampling.trial_every_seconds)
+}
+
+pub fn next_round(setup: Config, region: Region) -> Moment {
+  last = region.members.filter_map(member => member.last_turn?.at).max() else return Moment.epoch()
+  regulars = region.members.filter(member => not region.standing(member).is_benched())
+  ready = regulars.map(member => next_turn(setup, region, member)).max()
+    else region.members.map(member => next_turn(setup, region, member)).min()
+    else panic("a region has a supplier")
+
+  max(ready, last + 1s * setup.sampling.round_every_seconds)
+}
+
+pub fn lineup(setup: Config, region: Region, now: Moment) -> Lineup {
+  var regulars = List<Text>(), trials = List<Text>()
+  for member in region.members {
+    if not region.standing(member).is_benched() {
+      regulars.push(member.name)
+    } else if next_turn(setup, region, member) <= now {
+      trials.push(member.name)
+    }
+  }
+
+  Lineup { regulars, trials }
+}
+
+// The region's trips take turns.
+pub fn next_trip(setup: Config, region: Region, today: time.Date) -> Trip {
+  routes = setup.region(region.name).trips
+  route = routes[region.rounds_done % routes.size]
+  date = today.plus_days(route.days_ahead) else panic("the trip is before the year 10000")
+  Trip { from: route.from, to: route.to, date, currency: setup.currency }
+}

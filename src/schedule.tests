@@ -1,0 +1,69 @@
+import ./helpers { config_with, failure, fare, repeat, round_of, start }
+import ./quota { Quota }
+
+// Gives b room for one search in about 1,000 s.
+fn with_small_quota() -> Config {
+  setup = config_with(["a", "b"])
+  small = config.Supplier { ..setup.suppliers[1], quota: Quota { searches: 1, per_seconds: 1000 } }
+  Config { ..setup, suppliers: [setup.suppliers[0], small] }
+}
+
+test "the first round is at once, and the next follows after the interval" {
+  setup = config_with(["a", "b"])
+  var region = Region.new(setup, "eu")
+  expect next_round(setup, region) <= start
+  expect lineup(setup, region, start) == Lineup { regulars: ["a", "b"], trials: [] }
+
+  repeat(edit region, setup, 1, [fare("a", 100, 1), failure("b")])
+  expect next_round(setup, region) == start + 60s
+}
+
+test "a small quota slows the rounds, more so if it's shared or a retry used it" {
+  setup = with_small_quota()
+  var region = Region.new(setup, "eu")
+  round = round_of([fare("a", 100, 1), fare("b", 100, 1)])
+  region.record(setup, round, start, retried: [])
+  expect next_round(setup, region) == start + 1025s
+
+  other = config.Region { ..setup.regions[0], name: "us" }
+  expect next_round(Config { ..setup, regions: setup.regions + [other] }, region) == start + 2050s
+
+  region.record(setup, round, start, retried: ["b"])
+  expect next_round(setup, region) == start + 2050s
+}
+
+test "a benched supplier is only asked when its trial is due" {
+  setup = config_with(["a", "b"])
+  var region = Region.new(setup, "eu")
+  repeat(edit region, setup, 3, [fare("a", 100, 1), failure("b")])
+  expect lineup(setup, region, start + 599s) == Lineup { regulars: ["a"], trials: [] }
+  expect lineup(setup, region, start + 600s) == Lineup { regulars: ["a"], trials: ["b"] }
+}
+
+test "a benched supplier's small quota delays its trial, but not the rounds" {
+  setup = with_small_quota()
+  var region = Region.new(setup, "eu")
+  repeat(edit region, setup, 3, [fare("a", 100, 1), failure("b")])
+  expect next_round(setup, region) == start + 60s
+  expect lineup(setup, region, start + 1024s).trials.is_empty()
+  expect lineup(setup, region, start + 1025s).trials == ["b"]
+}
+
+test "with everybody benched, the next round is the next trial" {
+  setup = config_with(["a"])
+  var region = Region.new(setup, "eu")
+  repeat(edit region, setup, 3, [failure("a")])
+  expect next_round(setup, region) == start + 600s
+}
+
+test "the trips take turns" {
+  setup = config_with(["a"])
+  var region = Region.new(setup, "eu"), trips = List<Text>()
+  for _ in 0..3 {
+    trip = next_trip(setup, region, time.Date { year: 2027, month: 12, day: 20 })
+    trips.push("{trip.from} {trip.date}")
+    repeat(edit region, setup, 1, [failure("a")])
+  }
+
+  expect trips == ["LHR 2027-12-27", "AMS 2028-01-19", "LHR 2027-12-27"]
+}
