@@ -43,6 +43,11 @@ pub fn Region.standing(self, member: Member) -> Standing {
   member.health.standing(@members.map(other => other.health))
 }
 
+// The suppliers that aren't benched.
+pub fn Region.active_members(self) -> List<Member> {
+  @members.filter(member => not @standing(member).is_benched())
+}
+
 // `at` is when the round began. `retried` has the suppliers that were sent a second search.
 pub fn Region.record(edit self, setup: Config, take round: Round, at: Moment, retried: [Text]) {
   for edit member in @members {

@@ -20,7 +20,7 @@ pub fn search_lifetime(setup: Config) -> Duration {
 // spreads a small quota over its whole period, and stops one region from using all of it.
 fn spacing(setup: Config, supplier: Str) -> Duration {
   quota = setup.supplier(supplier).quota
-  sharers = setup.regions.count(region => region.suppliers.has(supplier))
+  sharers = setup.regions.count(region => region.suppliers.any(name => name == supplier))
   (quota.period() + quota.batch_length() + search_lifetime(setup)) * sharers / quota.searches
 }
 
@@ -33,8 +33,7 @@ fn next_turn(setup: Config, region: Region, member: Member) -> Moment {
 
 pub fn next_round(setup: Config, region: Region) -> Moment {
   last = region.members.filter_map(member => member.last_turn?.at).max() else return Moment.epoch()
-  regulars = region.members.filter(member => not region.standing(member).is_benched())
-  ready = regulars.map(member => next_turn(setup, region, member)).max()
+  ready = region.active_members().map(member => next_turn(setup, region, member)).max()
     else region.members.map(member => next_turn(setup, region, member)).min()
     else panic("a region has a supplier")
 
