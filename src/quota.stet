@@ -20,6 +20,8 @@ data Batch { sent_by: Moment, count: Count }
 pub type Ledger { batches: List<Batch> = [] }
 pub Ledger is Json
 
+pub fn Ledger.new() -> Ledger { Ledger {} }
+
 // The number of searches that are counted as reaching the supplier at `start` or later.
 spec fn counted_from(batches: [Batch], start: Moment) -> Int {
   batches.sum(batch => if batch.sent_by >= start { batch.count } else { 0 })
