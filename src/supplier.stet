@@ -1,0 +1,88 @@
+// Sends sample searches to a supplier. This is the only module that uses the network.
+import json { Json }
+import settings
+import web
+import ./config
+import ./fares { Offer, Trip }
+import ./permits { Permit, Quotas }
+import ./rounds { Millis, Outcome }
+
+pub type Connection { pub readonly name: Text, api: web.Client }
+
+// How one search ended. `may_retry` is set for a failure that a second try might not meet.
+pub data Attempt { took_ms: Millis, outcome: Outcome, may_retry: Bool = false }
+
+// The search didn't happen, or was stopped, for a reason that says nothing about the supplier.
+pub data Abandoned { reason: LogLine }
+
+pub data BadUrl { supplier: Text }
+
+BadUrl is Shown {
+  fn text(self) -> LogLine { "the url of {@supplier} isn't a plain http or https address" }
+}
+
+data Answer is Json { offers: List<Offer> }
+
+pub fn connect(supplier: config.Supplier) -> Connection {
+  url = settings.parse_url(supplier.url) else fail BadUrl { supplier: supplier.name }
+  site = web.site(url) catch _ { fail BadUrl { supplier: supplier.name } }
+
+  // The client silently resends a GET that's lost on a reused connection, and the quota would miss
+  // that. For the same reason, it's given no retries and follows no redirects.
+  Connection {
+    name: supplier.name,
+    api: web.Client { site, network: web.Network { reuse: :never } },
+  }
+}
+
+pub fn Connection.search(
+  self,
+  take permit: Permit,
+  quotas: Quotas,
+  trip: Trip,
+  limit_ms: Millis,
+) -> Attempt {
+  require permit.supplier == @name
+  claim web.Client.send.calls.size <= 1
+
+  // A search that went out any later could arrive after its quota had stopped counting it.
+  if quotas.now() > permit.expires { fail Abandoned { reason: "saving the quotas took too long" } }
+
+  sent = Clock.monotonic()
+  result = @api.send(
+    "?from={trip.from}&to={trip.to}&date={trip.date}&currency={trip.currency}",
+    web.Request { timeout: 1ms * limit_ms },
+  )
+
+  // The call ended within its limit, but this task may have been resumed a little after that.
+  took_ms = Millis(min((Clock.monotonic() - sent).ms(), limit_ms))
+  judge(result, trip, took_ms)
+}
+
+fn judge(result: web.SendResult, trip: Trip, took_ms: Millis) -> Attempt {
+  match result {
+    :response(response) => Attempt {
+      took_ms,
+      outcome: read_answer(response, trip),
+      may_retry: response.status >= 500 and response.header("retry-after") is none,
+    }
+    :timed_out | :truncated(_, :timed_out | :stalled | :out_of_time) => {
+      Attempt { took_ms, outcome: :timed_out }
+    }
+    :canceled(_) => fail Abandoned { reason: "the tuner is stopping" }
+    :not_sent(:too_many) => fail Abandoned { reason: "this machine has no room for a connection" }
+    :not_sent(cause) => {
+      Attempt { took_ms, outcome: :failed(result.describe()), may_retry: not cause.is_lasting() }
+    }
+    :lost(_) | :truncated(_, _) => {
+      Attempt { took_ms, outcome: :failed(result.describe()), may_retry: true }
+    }
+    :too_large(_, _) | :invalid(_) => Attempt { took_ms, outcome: :failed(result.describe()) }
+  }
+}
+
+fn read_answer(response: web.Response, trip: Trip) -> Outcome {
+  if response.status != 200 { return :failed("status {response.status}") }
+  answer = json.decode<Answer>(response.body) catch e { return :failed("unreadable answer: {e}") }
+  if fares.lowest_price(answer.offers, trip) is some(price) { :fare(price) } else { :no_fare }
+}
