@@ -15,7 +15,11 @@ pub data Health is Json {
   failures: Run = 0,         // rounds in a row that ended in an error, which a timeout isn't
 }
 
-pub type Standing = active | failing | slow
+pub table Standing | label: Str {
+  active           | "active"
+  failing          | "benched for failing"
+  slow             | "benched for slowness"
+}
 
 pub fn Standing.is_benched(self) -> Bool { self is not :active }
 

@@ -1,10 +1,16 @@
+// patience run --config FILE --data FOLDER [--rounds N]
 // patience check --config FILE
 //
 // Decides which travel suppliers a search page should ask, and how long it should wait.
 import cli
 import io
 import settings
+import sockets
+import tasks
 import ./config { Config }
+import ./folder { Folder }
+import ./supplier
+import ./tuner
 
 // Decides which travel suppliers a search page should ask, and how long it should wait.
 data Options {
@@ -13,22 +19,47 @@ data Options {
 }
 
 type Command =
-  | check  // read the config, and say what's wrong with it
+  | run(Run)  // keep sampling the suppliers
+  | check     // read the config, and say what's wrong with it
+
+data Run {
+  data: cli.File,   // the folder for the tuner's files
+  rounds: Rounds?,  // stop after this many rounds in each region
+}
+
+type Rounds = Int where it >= 0
 
 Options is cli.Cli { command as "COMMAND", config as "--config FILE" }
+Run is cli.Cli { data as "--data FOLDER" }
 
 fn load_config() -> Config {
-  settings.load(() => settings.read_json<Config>(cli.given<Options>().config.path()))
+  setup = settings.load(() => settings.read_json<Config>(cli.given<Options>().config.path()))
+  for each in setup.suppliers { _ = supplier.connect(each) }  // This only checks the address.
+  setup
+}
+
+fn run_tuner(setup: Config, options: Run) -> u8 {
+  (exit_code, received) = sockets.until_signal([:int, :term, :hup], 5s, () => {
+    tuner.run(setup, Folder { top: options.data.path() }, options.rounds) catch e {
+      // A signal also makes file calls fail, which isn't worth reporting.
+      if not tasks.is_canceled() { return io.report(1, "patience: {e}") }
+    }
+
+    u8(0)
+  })
+
+  if received is some(signal) { Signals.exit_with_signal(signal) }
+  exit_code
 }
 
 fn main() -> u8 {
   options = cli.read<Options>("patience") catch e { return cli.report(e) }
   setup = load_config() catch e { return io.report(2, "patience: {e}") }
   match options.command {
-    :check => Console.print(
-      "The config is valid, with {setup.regions.size.with_noun("region", "regions")}."
-    )
+    :run(run) => run_tuner(setup, run)
+    :check => {
+      Console.print("The config is valid.")
+      0
+    }
   }
-
-  0
 }

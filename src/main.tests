@@ -1,7 +1,14 @@
-// These tests run the real main on a simulated machine.
-import server/scenarios { run_command }
+// These tests run the real main against fake suppliers, on a simulated machine. Each test begins on
+// 2027-03-01 at 09:00 UTC.
+import json
+import server/scenarios {
+  FakeResponse, PeerRequest, Peers, peer_address, read_file, run_command, set_peer, start_command,
+  wait, write_file,
+}
 
 with scenarios
+
+// ## The config
 
 const valid = """
   \{
@@ -37,6 +44,7 @@ table Mistake      | part: Str       | replacement: Str                         
   no_suppliers     | `["a", "b"]`    | `[]`                                        | "at least one supplier"
   same_name        | `"name": "b"`   | `"name": "a"`                               | "two suppliers have the same name"
   path_as_name     | `"eu"`          | `"../eu"`                                   | "lower-case letters"
+  not_http         | "https://a"     | "ftp://a"                                   | "the url of a"
   zero_quota       | `"searches": 5` | `"searches": 0`                             | "searches"
   misspelled       | `"currency"`    | `"patiense": {}, "currency"`                | "patiense"
   never_tuned      | `"currency"`    | `"sampling": {"max_rounds": 5}, "currency"` | "min_rounds is above"
@@ -45,4 +53,138 @@ table Mistake      | part: Str       | replacement: Str                         
 test "a mistake in the config is refused, and named" {
   mistake = each(Mistake.all)
   expect_refusal(mistake.part, mistake.replacement, mistake.message)
+}
+
+// ## The fake suppliers
+
+data Fake {
+  name: Text,
+  delay_ms: Int,
+  price: Int,
+  searches_per_hour: Int = 100_000,
+  status: Int = 200,
+  seen: List<Moment> = [],
+}
+
+shared type Market { fakes: Map<Text, Fake> = Map() }
+
+Market is Peers {
+  fn respond(edit self, request: PeerRequest) -> FakeResponse {
+    edit fake = @fakes.get(request.peer) else panic("every peer is a supplier")
+    fake.seen.push(request.at)
+
+    // Every test checks the quota, as the supplier itself would.
+    expect fake.seen.count(at => at >= request.at - 1h) <= fake.searches_per_hour
+
+    // Each answer also has a tempting offer for another airport.
+    to = request.query.get("to") else panic("a search says where to")
+    offers = [offer(request, "XXX", 1), offer(request, to, fake.price)]
+    body = json.object().raw_list("offers", offers).finish()
+    FakeResponse { status: fake.status, body, delay_ms: fake.delay_ms }
+  }
+}
+
+with Peers = Market {}
+
+fn offer(request: PeerRequest, to: Str, price: Int) -> Text {
+  var fields = json.object().put("to", to).put("price", price)
+  for name in ["from", "date", "currency"] {
+    fields = fields.put(name, request.query.get(name) else panic("a search names its trip"))
+  }
+
+  fields.finish()
+}
+
+fn searches(name: Str) -> Int { Peers.fakes.get(name)?.seen.size else 0 }
+
+fn change(name: Str, f: fn(edit Fake)) {
+  var fake = copy Peers.fakes.get(name) else panic("there's such a supplier")
+  f(edit fake)
+  Peers.fakes[name] = fake
+}
+
+const run = "run --config c --data d"
+
+// Runs the story with a config in which every region has all of these suppliers.
+fn with_market(fakes: [Fake], regions: [Str] = ["eu"], story: fn()) {
+  for fake in fakes { Peers.fakes[fake.name] = fake }
+  supplier_entries = fakes.map(fake => {
+    quota = json.object().put("searches", fake.searches_per_hour).put("per_seconds", 3600).finish()
+    json.object()
+      .put("name", fake.name)
+      .put("url", peer_address(fake.name))
+      .raw("quota", quota)
+      .finish()
+  })
+
+  region_entries = regions.map(name => {
+    json.object()
+      .put("name", name)
+      .put("suppliers", fakes.map(fake => fake.name))
+      .raw("trips", `[{"from": "LHR", "to": "CDG", "days_ahead": 7}]`)
+      .finish()
+  })
+
+  config_text = json.object()
+    .put("currency", "EUR")
+    .raw_list("suppliers", supplier_entries)
+    .raw_list("regions", region_entries)
+    .finish()
+
+  scenarios.run(main, autostart: false, files: [("c", config_text)], story)
+}
+
+fn quick() -> Fake { Fake { name: "quick", delay_ms: 150, price: 100 } }
+
+fn cheap() -> Fake { Fake { name: "cheap", delay_ms: 2900, price: 70 } }
+
+fn sluggish() -> Fake { Fake { name: "sluggish", delay_ms: 7900, price: 69 } }
+
+// ## Sampling
+
+test "a round asks everybody at once, and logs who won" {
+  with_market([quick(), cheap(), sluggish()], () => {
+    result = run_command("{run} --rounds 1")
+    expect result.exit_code == 0
+
+    // The simulated network adds a millisecond.
+    expect result.stderr
+      == "eu: LHR to CDG on 2027-03-08: quick 100.00 in 151 ms, "
+        + "cheap 70.00 in 2901 ms, sluggish 69.00 in 7901 ms; sluggish wins by 1.00\n"
+
+    times = Peers.fakes.values().map(fake => fake.seen[0])
+    expect times.all(at => (at - times[0]).abs() < 100ms)
+  })
+}
+
+test "a second tuner can't use the same folder" {
+  with_market([quick()], () => {
+    first = start_command(run)
+    wait(1s)
+    second = run_command(run)
+    expect second.exit_code == 1 and second.stderr.contains("another tuner")
+
+    first.signal(:term)
+    expect first.wait_for_exit(1s) == 143
+  })
+}
+
+test "a stop in the middle of a round isn't held against a supplier" {
+  with_market([sluggish()], () => {
+    process = start_command(run)
+    wait(2s)
+    process.signal(:term)
+    expect process.wait_for_exit(1s) == 143 and process.stderr() == ""
+    expect searches("sluggish") == 1 and read_file("d/regions/eu.json") is none
+  })
+}
+
+test "a damaged file stops the tuner before it searches" {
+  with_market([quick()], () => {
+    file = each("d/quotas.json", "d/regions/eu.json")
+    write_file(file, "\{")
+    result = run_command(run)
+    expect result.exit_code == 1 and result.stderr.contains("is damaged")
+    expect searches("quick") == 0 and read_file(file) == "\{"
+  })
 }

@@ -21,14 +21,15 @@ pub Region is Json { is_saved = true }
 
 pub fn Region.new(setup: Config, name: Str) -> Region {
   var region = Region { name }
-  region.adapt(setup)
+  region.adapt(setup, name)
   region
 }
 
-// Brings a region that was saved under an earlier config into line with this one.
-pub fn Region.adapt(edit self, setup: Config) {
-  @members = setup.region(@name).suppliers.map(name => {
-    copy @members.first_where(member => member.name == name) else Member { name }
+// Brings a region that was saved under an earlier config, or another name, into line with this one.
+pub fn Region.adapt(edit self, setup: Config, name: Str) {
+  @name = name
+  @members = setup.region(name).suppliers.map(supplier => {
+    copy @members.first_where(member => member.name == supplier) else Member { name: supplier }
   })
 
   @history.retain(round => round.trip.currency == setup.currency)

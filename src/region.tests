@@ -22,10 +22,10 @@ test "a new config keeps what still applies" {
   var region = Region.new(setup, "eu")
   repeat(edit region, setup, 3, [fare("a", 100, 1), failure("b")])
 
-  region.adapt(config_with(["c", "b"]))
+  region.adapt(config_with(["c", "b"]), "eu")
   expect region.members.map(member => member.name) == ["c", "b"] and region.history.size == 3
   expect region.members.map(member => region.standing(member)) == [:active, :failing]
 
-  region.adapt(Config { ..setup, currency: "USD" })
+  region.adapt(Config { ..setup, currency: "USD" }, "eu")
   expect region.history.is_empty()
 }

@@ -35,6 +35,24 @@ pub fn Reply.price(self) -> Price? {
 
 pub fn Reply.is_answer(self) -> Bool { @outcome is :fare(_) | :no_fare }
 
+// Describes the round in one line, for the log.
+pub fn Round.summary(self) -> Text {
+  replies = @replies.map(reply => match reply.outcome {
+    :fare(price) => "{reply.supplier} {price} in {reply.after_ms} ms"
+    :no_fare => "{reply.supplier} no fare in {reply.after_ms} ms"
+    :timed_out => "{reply.supplier} timed out"
+    :failed(reason) => "{reply.supplier} failed ({reason})"
+  })
+
+  verdict = match @bargain {
+    some(Bargain { supplier, saving: some(saving) }) => "; {supplier} wins by {saving}"
+    some(Bargain { supplier, saving: none }) => "; only {supplier} has a fare"
+    none => ""
+  }
+
+  "{@trip.from} to {@trip.to} on {@trip.date}: {replies.join(", ")}{verdict}"
+}
+
 // A tie is nobody's bargain, since the page would get that price from either supplier.
 fn find_bargain(replies: [Reply]) -> Bargain? {
   var prices = List<(Price, Str)>()

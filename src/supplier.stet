@@ -13,7 +13,7 @@ pub type Connection { pub readonly name: Text, api: web.Client }
 pub data Attempt { took_ms: Millis, outcome: Outcome, may_retry: Bool = false }
 
 // The search didn't happen, or was stopped, for a reason that says nothing about the supplier.
-pub data Abandoned { reason: LogLine }
+pub data Abandoned { reason: Text }
 
 pub data BadUrl { supplier: Text }
 

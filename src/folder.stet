@@ -1,0 +1,27 @@
+// The folder that the tuner keeps its files in.
+import io
+import json
+import ./config { Config }
+import ./region { Region }
+import ./storage
+
+pub data Folder { top: Path }
+
+pub fn Folder.create(self) { io.make_folders("{@top}/regions") }
+
+pub fn Folder.lock_file(self) -> Path { "{@top}/lock" }
+
+pub fn Folder.quotas_file(self) -> Path { "{@top}/quotas.json" }
+
+fn Folder.region_file(self, name: Str) -> Path { "{@top}/regions/{name}.json" }
+
+// A region that has no file yet has had no rounds.
+pub fn Folder.load_region(self, setup: Config, name: Str) -> Region {
+  var region = storage.load<Region>(@region_file(name)) else return Region.new(setup, name)
+  region.adapt(setup, name)
+  region
+}
+
+pub fn Folder.save_region(self, region: Region) {
+  io.save(@region_file(region.name), json.encode(region))
+}
