@@ -2,6 +2,7 @@
 import io
 import json
 import ./config { Config }
+import ./page_table { Table }
 import ./region { Region }
 import ./storage
 
@@ -25,3 +26,6 @@ pub fn Folder.load_region(self, setup: Config, name: Str) -> Region {
 pub fn Folder.save_region(self, region: Region) {
   io.save(@region_file(region.name), json.encode(region))
 }
+
+// The file is replaced in one step, so the page reads the old table or the new one.
+pub fn Folder.save_table(self, contents: Table) { io.save("{@top}/table.json", contents.to_json()) }

@@ -1,6 +1,7 @@
 // These tests run the real main against fake suppliers, on a simulated machine. Each test begins on
 // 2027-03-01 at 09:00 UTC.
 import json
+import ./page_table { Table }
 import server/scenarios {
   FakeResponse, PeerRequest, Peers, peer_address, read_file, run_command, set_peer, start_command,
   wait, write_file,
@@ -103,6 +104,11 @@ fn change(name: Str, f: fn(edit Fake)) {
   Peers.fakes[name] = fake
 }
 
+// One long wait would move the clock in jumps, and make answers look late.
+fn pass_minutes(minutes: Int) {
+  for _ in 0..minutes { wait(1m) }
+}
+
 const run = "run --config c --data d"
 
 // Runs the story with a config in which every region has all of these suppliers.
@@ -186,5 +192,75 @@ test "a damaged file stops the tuner before it searches" {
     result = run_command(run)
     expect result.exit_code == 1 and result.stderr.contains("is damaged")
     expect searches("quick") == 0 and read_file(file) == "\{"
+  })
+}
+
+// ## The table
+
+// Describes a region's row, as in "ask a b, wait 400, bench c".
+fn row(region: Str = "eu") -> Text {
+  saved = json.decode<Table>(read_file("d/table.json") else panic("there's a table"))
+  found = saved.regions.get(region) else return "no row"
+  benched = if found.benched.is_empty() { "" } else { ", bench {found.benched.join(" ")}" }
+  "ask {found.ask.join(" ")}, wait {found.wait_ms}{benched}"
+}
+
+test "there's a table before the first round" {
+  with_market([quick()], () => {
+    expect run_command("{run} --rounds 0").exit_code == 0
+    table_text = read_file("d/table.json") else panic("there's a table")
+    expect table_text.words().list().join("")
+      == `{"regions":{"eu":{"ask":["quick"],"wait_ms":10000,"benched":[],"is_tuned":false}}}`
+  })
+}
+
+test "the table waits for real bargains only, and follows the market" {
+  with_market([quick(), cheap(), sluggish()], regions: ["eu", "us"], () => {
+    _ = start_command(run)
+    pass_minutes(5)
+    expect row() == "ask quick cheap sluggish, wait 10000"
+    pass_minutes(5)
+    expect row("eu") == "ask quick cheap, wait 3000" and row("us") == row("eu")
+
+    change("sluggish", fake => fake.price = 40)
+    pass_minutes(5)
+    expect row() == "ask quick cheap sluggish, wait 8000"
+  })
+}
+
+test "a new run carries on from the last one's rounds" {
+  with_market([quick(), cheap(), sluggish()], () => {
+    for _ in 0..2 { expect run_command("{run} --rounds 5").exit_code == 0 }
+    expect row() == "ask quick cheap, wait 3000"
+  })
+}
+
+test "a failing supplier is benched, tried every ten minutes, and brought back" {
+  with_market([quick(), Fake { ..cheap(), status: 403 }], () => {
+    process = start_command(run)
+    wait(150s)
+    expect row() == "ask quick, wait 10000, bench cheap" and searches("cheap") == 3
+    expect process.stderr().contains("eu: cheap is benched for failing\n")
+
+    pass_minutes(21)
+    expect row() == "ask quick, wait 200, bench cheap" and searches("cheap") == 5
+
+    change("cheap", fake => fake.status = 200)
+    pass_minutes(12)
+    expect row() == "ask quick cheap, wait 3000"
+  })
+}
+
+test "a supplier that's benched for slowness is back as soon as it's the only one left" {
+  with_market([quick(), Fake { ..cheap(), delay_ms: 15_000 }], () => {
+    _ = start_command(run)
+    wait(210s)
+    expect row() == "ask quick, wait 10000, bench cheap"
+
+    set_peer("quick", :down)
+    pass_minutes(1)
+    expect row() == "ask quick cheap, wait 10000"
+    pass_minutes(30)
+    expect row() == "ask cheap, wait 10000, bench quick"
   })
 }

@@ -1,9 +1,14 @@
-// Runs all the regions at once.
+// Runs all the regions at once. Each has a task that samples it and decides its row, and one more
+// task collects the rows and rewrites the table.
 import client
+import cores
 import io
+import queue
 import tasks
 import ./config { Config }
+import ./decision
 import ./folder { Folder }
+import ./page_table { Row, Table }
 import ./permits { Quotas }
 import ./region { Region }
 import ./sampler { Sampler, log }
@@ -12,6 +17,14 @@ pub data AlreadyRunning {}
 
 AlreadyRunning is Shown {
   fn text(self) -> LogLine { "another tuner is using this folder" }
+}
+
+data Update { region: Text, row: Row }
+
+shared port Updates = queue.Queue<Update> { handle }
+
+fn updates(take request: queue.Request<Update>) -> queue.Response<Update> {
+  Updates.handle(request)
 }
 
 // Runs until the task is canceled, or until every region has had `rounds` more rounds.
@@ -24,9 +37,23 @@ pub fn run(setup: Config, files: Folder, rounds: Int?) {
   sampler = Sampler.new(setup, Quotas.open(files.quotas_file()))
   var regions = setup.regions.map(each => files.load_region(setup, each.name))
 
-  // Each round's line in the log already says how its searches went.
-  with Http = client.new_pool(quiet: true) {
-    tasks.each(edit regions, (_, region) => keep_sampling(sampler, files, edit region, rounds))
+  // The config may have changed, and the next round may be hours away.
+  var current = Table { regions: Map() }
+  for region in regions {
+    current.regions[region.name] = decide_row(setup, region) else return
+  }
+
+  files.save_table(current)
+
+  // The pool is quiet because each round's line in the log already says how its searches went.
+  with Http = client.new_pool(quiet: true), Updates = queue.Queue<Update>.new(regions.size) {
+    _ = tasks.all(
+      () => {
+        tasks.each(edit regions, (_, region) => keep_sampling(sampler, files, edit region, rounds))
+        queue.close(updates)
+      },
+      () => keep_publishing(files, current),
+    )
   }
 }
 
@@ -44,5 +71,22 @@ fn keep_sampling(sampler: Sampler, files: Folder, edit region: Region, rounds: I
       standing = region.standing(member)
       if standing != before[at] { log(region, "{member.name} is {standing.label}") }
     }
+
+    row = decide_row(sampler.setup, region) else return
+    if not queue.put(updates, Update { region: region.name, row }) { return }
+  }
+}
+
+// Returns none if the task is canceled. The work is done on another thread, since holding up this
+// one would make other regions' answers look late.
+fn decide_row(setup: Config, region: Region) -> Row? {
+  cores.compute(() => page_table.row_for(region, decision.decide(setup, region)))
+}
+
+fn keep_publishing(files: Folder, first: Table) {
+  var current = copy first
+  while queue.pop_many(updates, current.regions.size) is :ok(batch) {
+    for update in batch { current.regions[update.region] = update.row }
+    files.save_table(current)
   }
 }
