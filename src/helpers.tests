@@ -40,5 +40,5 @@ pub fn config_with(names: [Str]) -> Config {
 
 // Records the same round several times, all at `start`.
 pub fn repeat(edit region: Region, setup: Config, times: Int, replies: [Reply]) {
-  for _ in 0..times { region.record(setup, round_of(replies), start, retried: []) }
+  for _ in 0..times { region.record(setup, round_of(replies), start) }
 }

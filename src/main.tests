@@ -3,8 +3,8 @@
 import json
 import ./page_table { Table }
 import server/scenarios {
-  FakeResponse, PeerRequest, Peers, peer_address, read_file, run_command, set_peer, start_command,
-  wait, write_file,
+  FakeResponse, PeerRequest, Peers, move_clock, peer_address, power_loss, read_file, run_command,
+  set_peer, start_command, wait, write_file,
 }
 
 with scenarios
@@ -63,7 +63,8 @@ data Fake {
   delay_ms: Int,
   price: Int,
   searches_per_hour: Int = 100_000,
-  status: Int = 200,
+  status: Int = 200,  // with 0, it hangs up
+  fails_every_other: Bool = false,
   seen: List<Moment> = [],
 }
 
@@ -76,6 +77,8 @@ Market is Peers {
 
     // Every test checks the quota, as the supplier itself would.
     expect fake.seen.count(at => at >= request.at - 1h) <= fake.searches_per_hour
+
+    if fake.fails_every_other and fake.seen.size % 2 == 1 { return FakeResponse { status: 500 } }
 
     // Each answer also has a tempting offer for another airport.
     to = request.query.get("to") else panic("a search says where to")
@@ -262,5 +265,100 @@ test "a supplier that's benched for slowness is back as soon as it's the only on
     expect row() == "ask quick cheap, wait 10000"
     pass_minutes(30)
     expect row() == "ask cheap, wait 10000, bench quick"
+  })
+}
+
+// ## Retries and quotas
+
+test "a passing error is retried within the round" {
+  with_market([quick(), Fake { ..cheap(), fails_every_other: true }], () => {
+    expect run_command("{run} --rounds 10").exit_code == 0
+    expect row() == "ask quick cheap, wait 3000" and searches("cheap") == 20
+  })
+}
+
+test "a regular search is retried once, and a trial isn't" {
+  with_market([quick(), Fake { ..cheap(), status: each(0, 500) }], () => {
+    _ = start_command(run)
+    pass_minutes(15)
+    expect searches("cheap") == 3 * 2 + 1
+  })
+}
+
+test "a retry isn't sent if the quota has no room for it" {
+  with_market([Fake { ..quick(), status: 500, searches_per_hour: 1 }], () => {
+    expect run_command("{run} --rounds 1").exit_code == 0
+    expect searches("quick") == 1
+  })
+}
+
+test "regions share small quotas evenly, while another supplier is retried and tried" {
+  scarce = Fake { ..cheap(), searches_per_hour: 7 }
+  broken = Fake { ..sluggish(), searches_per_hour: 11, status: 500 }
+  regions: [Str] = ["eu", "us", "asia"]
+  with_market([quick(), scarce, broken], regions: regions, () => {
+    process = start_command(run)
+    pass_minutes(6 * 60)
+    for region in regions {
+      played = process.stderr().lines().count(line => line.starts_with("{region}: LHR"))
+      expect 13 <= played <= 14  // A third of six hours' quota is 14.
+    }
+  })
+}
+
+test "retries from several regions can't overrun a small quota" {
+  scarce = Fake { ..cheap(), searches_per_hour: 7, fails_every_other: true }
+  with_market([quick(), scarce], regions: ["eu", "us", "asia"], () => {
+    _ = start_command(run)
+    pass_minutes(6 * 60)
+    expect 30 <= searches("cheap") <= 6 * 7
+  })
+}
+
+test "a tuner that keeps crashing can't overrun a quota" {
+  with_market([Fake { ..sluggish(), searches_per_hour: 3 }], () => {
+    loses_power = each(true, false)
+    for _ in 0..6 {
+      process = start_command(run)
+      wait(2s)
+      if loses_power { power_loss() } else { process.signal(:kill) }
+      wait(1s)
+    }
+
+    expect searches("sluggish") == 3
+  })
+}
+
+test "setting the machine's clock neither speeds up the rounds nor stops them" {
+  with_market([quick()], () => {
+    first = start_command(run)
+    wait(30s)
+    move_clock(each(-100h, 100h))
+    pass_minutes(2)
+    expect searches("quick") == 3
+
+    first.signal(:kill)
+    wait(1s)
+    move_clock(-100h)
+    _ = start_command(run)
+    pass_minutes(3)
+    expect searches("quick") == 5
+  })
+}
+
+test "whatever fails, the quota holds, the table is whole and the next run works" {
+  scarce = Fake { ..cheap(), searches_per_hour: 2, fails_every_other: true }
+  with_market([quick(), scarce], regions: ["eu", "us"], () => {
+    _ = simulate(() => {
+      process = start_command(run)
+      wait(20s)
+      process.signal(:kill)
+    })
+
+    if read_file("d/table.json") is some(text) { expect json.decode<Table>(text).regions.size == 2 }
+
+    next = start_command(run)
+    wait(20s)
+    expect next.exit_code() is none and row().starts_with("ask quick cheap")
   })
 }

@@ -52,6 +52,15 @@ pub fn Quotas.reserve(self, setup: Config, lineup: Lineup) -> List<Permit> {
   granted.map(supplier => Permit { supplier, expires })
 }
 
+// Returns none if the supplier's quota has no room.
+pub fn Quotas.reserve_one(self, setup: Config, supplier: Str) -> Permit? {
+  var granted = @reserve(setup, Lineup { regulars: [supplier], trials: [] }) catch NoRoom(_) {
+    return none
+  }
+
+  granted.pop()
+}
+
 // Returns the suppliers whose searches were counted. After a failure, the ledgers mustn't be saved.
 fn spend(
   edit ledgers: Map<Text, Ledger>,

@@ -49,12 +49,12 @@ pub fn Region.active_members(self) -> List<Member> {
   @members.filter(member => not @standing(member).is_benched())
 }
 
-// `at` is when the round began. `retried` has the suppliers that were sent a second search.
-pub fn Region.record(edit self, setup: Config, take round: Round, at: Moment, retried: [Text]) {
+// `at` is when the round began.
+pub fn Region.record(edit self, setup: Config, take round: Round, at: Moment) {
   for edit member in @members {
     reply = round.reply_from(member.name) else continue
     member.health = member.health.after(reply.outcome)
-    member.last_turn = Turn { at, searches: if retried.has(member.name) { 2 } else { 1 } }
+    member.last_turn = Turn { at, searches: if reply.was_retried { 2 } else { 1 } }
   }
 
   @history.push(round)

@@ -11,7 +11,13 @@ pub type Outcome =
   | timed_out
   | failed(Text)  // the reason
 
-pub data Reply is Json { supplier: Text, after_ms: Millis, outcome: Outcome }
+// If the search was retried, `after_ms` is the time that both tries took together.
+pub data Reply is Json {
+  supplier: Text,
+  after_ms: Millis,
+  outcome: Outcome,
+  was_retried: Bool = false,
+}
 
 // An offer that was lower than every other supplier's. `saving` is its lead over the next one, and
 // is none if nobody else had a fare.

@@ -7,7 +7,7 @@ import ./fares { Trip }
 import ./permits { Permit, Quotas }
 import ./region { Region }
 import ./rounds { Reply, Round }
-import ./schedule
+import ./schedule { Lineup }
 import ./supplier { Connection }
 
 // What the samplers share.
@@ -45,40 +45,55 @@ fn Sampler.sleep_until(self, due: Moment) -> Bool {
 
 fn Sampler.try_round(self, edit region: Region) -> Try {
   at = @quotas.now()
-  granted = @quotas.reserve(
-    @setup,
-    schedule.lineup(@setup, region, at),
-  ) catch permits.NoRoom(no_room) {
+  lineup = schedule.lineup(@setup, region, at)
+  granted = @quotas.reserve(@setup, lineup) catch permits.NoRoom(no_room) {
     return :postponed(no_room.until)
   }
 
   started = Clock.now()
   trip = schedule.next_trip(@setup, region, time.date(started))
-  replies = @ask_all(granted, trip) catch supplier.Abandoned(abandoned) {
+  replies = @ask_all(granted, lineup, trip) catch supplier.Abandoned(abandoned) {
     if not tasks.is_canceled() { log(region, "a round was dropped, as {abandoned.reason}") }
 
     return :postponed(@quotas.now() + 1s * @setup.sampling.round_every_seconds)
   }
 
-  region.record(@setup, Round.new(trip, started, replies), at, retried: [])
+  region.record(@setup, Round.new(trip, started, replies), at)
   :played
 }
 
 // Asks all the suppliers at once, for the same trip.
-fn Sampler.ask_all(self, take granted: List<Permit>, trip: Trip) -> List<Reply> {
+fn Sampler.ask_all(self, take granted: List<Permit>, lineup: Lineup, trip: Trip) -> List<Reply> {
   var slots = List<Slot>()
   for permit in take granted { slots.push(Slot { permit }) }
   tasks.each(edit slots, (_, slot) => {
-    slot.reply = @ask(slot.permit.take() else panic("a slot starts with a permit"), trip)
+    permit = slot.permit.take() else panic("a slot starts with a permit")
+    is_trial = lineup.trials.has(permit.supplier)
+    slot.reply = @ask(permit, trip, is_trial)
   })
 
   slots.map(slot => copy slot.reply else panic("every slot has been asked"))
 }
 
-fn Sampler.ask(self, take permit: Permit, trip: Trip) -> Reply {
+// A failure that may pass is retried once, in the time that's left, unless this is a trial.
+fn Sampler.ask(self, take permit: Permit, trip: Trip, is_trial: Bool) -> Reply {
+  claim Connection.search.calls.size <= if is_trial { 1 } else { 2 }
+
   connection = @connections.get(permit.supplier) else panic("every supplier has a connection")
-  attempt = connection.search(permit, @quotas, trip, @setup.patience.max_wait_ms)
-  Reply { supplier: connection.name, after_ms: attempt.took_ms, outcome: attempt.outcome }
+  first = connection.search(permit, @quotas, trip, @setup.patience.max_wait_ms)
+  reply = Reply { supplier: connection.name, after_ms: first.took_ms, outcome: first.outcome }
+  left_ms = @setup.patience.max_wait_ms - first.took_ms
+  if is_trial or not first.may_retry or left_ms <= 0 { return reply }
+
+  retry_permit = @quotas.reserve_one(@setup, connection.name) else return reply
+  second = connection.search(retry_permit, @quotas, trip, left_ms)
+  Reply {
+    supplier: connection.name,
+    after_ms: first.took_ms + second.took_ms,
+    // The retry didn't have the full time, so running out of it doesn't show slowness.
+    outcome: if second.outcome is :timed_out { first.outcome } else { second.outcome },
+    was_retried: true,
+  }
 }
 
 pub fn log(region: Region, message: Str) {

@@ -1,5 +1,6 @@
 import ./helpers { config_with, failure, fare, repeat, round_of, start }
 import ./quota { Quota }
+import ./rounds
 
 // Gives b room for one search in about 1,000 s.
 fn with_small_quota() -> Config {
@@ -22,13 +23,14 @@ test "a small quota slows the rounds, more so if it's shared or a retry used it"
   setup = with_small_quota()
   var region = Region.new(setup, "eu")
   round = round_of([fare("a", 100, 1), fare("b", 100, 1)])
-  region.record(setup, round, start, retried: [])
+  region.record(setup, round, start)
   expect next_round(setup, region) == start + 1025s
 
   other = config.Region { ..setup.regions[0], name: "us" }
   expect next_round(Config { ..setup, regions: setup.regions + [other] }, region) == start + 2050s
 
-  region.record(setup, round, start, retried: ["b"])
+  retried = rounds.Reply { ..fare("b", 100, 1), was_retried: true }
+  region.record(setup, round_of([fare("a", 100, 1), retried]), start)
   expect next_round(setup, region) == start + 2050s
 }
 
