@@ -66,7 +66,7 @@ fn judge(result: web.SendResult, trip: Trip, took_ms: Millis) -> Attempt {
       outcome: read_answer(response, trip),
       may_retry: response.status >= 500 and response.header("retry-after") is none,
     }
-    :timed_out | :truncated(_, :timed_out | :stalled | :out_of_time) => {
+    :timed_out | :not_sent(:timed_out) | :truncated(_, :timed_out | :stalled | :out_of_time) => {
       Attempt { took_ms, outcome: :timed_out }
     }
     :canceled(_) => fail Abandoned { reason: "the tuner is stopping" }

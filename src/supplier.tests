@@ -29,8 +29,9 @@ test "an answer that makes no sense is a failure, and never a bargain" {
   expect outcome(response(302)) == :failed("status 302")
 }
 
-test "running out of time is slowness, even in the middle of an answer" {
+test "running out of time is slowness, even while connecting or in the middle of an answer" {
   expect outcome(:timed_out) == :timed_out
+  expect outcome(:not_sent(:timed_out)) == :timed_out
   expect outcome(:truncated(200, :timed_out)) == :timed_out
   expect outcome(:truncated(200, :ended_early)) is :failed(_)
 }
