@@ -10,6 +10,9 @@ pub data Folder { top: Path }
 
 pub fn Folder.create(self) { io.make_folders("{@top}/regions") }
 
+// Fails unless a tuner has run here, so that a mistyped path isn't taken for a lack of rounds.
+pub fn Folder.check_exists(self) { _ = io.list_names("{@top}/regions") }
+
 pub fn Folder.lock_file(self) -> Path { "{@top}/lock" }
 
 pub fn Folder.quotas_file(self) -> Path { "{@top}/quotas.json" }

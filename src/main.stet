@@ -1,4 +1,5 @@
 // patience run --config FILE --data FOLDER [--rounds N]
+// patience report --config FILE --data FOLDER
 // patience check --config FILE
 //
 // Decides which travel suppliers a search page should ask, and how long it should wait.
@@ -9,6 +10,7 @@ import sockets
 import tasks
 import ./config { Config }
 import ./folder { Folder }
+import ./report
 import ./supplier
 import ./tuner
 
@@ -19,18 +21,24 @@ data Options {
 }
 
 type Command =
-  | run(Run)  // keep sampling the suppliers
-  | check     // read the config, and say what's wrong with it
+  | run(Run)        // keep sampling the suppliers, and rewriting the table
+  | report(Report)  // estimate the savings forfeited at each waiting time
+  | check           // read the config, and say what's wrong with it
 
 data Run {
   data: cli.File,   // the folder for the tuner's files
   rounds: Rounds?,  // stop after this many rounds in each region
 }
 
+data Report {
+  data: cli.File,  // the folder that a run has filled
+}
+
 type Rounds = Int where it >= 0
 
 Options is cli.Cli { command as "COMMAND", config as "--config FILE" }
 Run is cli.Cli { data as "--data FOLDER" }
+Report is cli.Cli { data as "--data FOLDER" }
 
 fn load_config() -> Config {
   setup = settings.load(() => settings.read_json<Config>(cli.given<Options>().config.path()))
@@ -52,11 +60,26 @@ fn run_tuner(setup: Config, options: Run) -> u8 {
   exit_code
 }
 
+// This needs no lock, since each file is replaced whole.
+fn print_report(setup: Config, files: Folder) {
+  files.check_exists()
+  sections =
+    setup.regions.map(each => report.for_region(setup, files.load_region(setup, each.name)))
+  io.write_stdout(sections.join("\n"))
+}
+
 fn main() -> u8 {
   options = cli.read<Options>("patience") catch e { return cli.report(e) }
   setup = load_config() catch e { return io.report(2, "patience: {e}") }
   match options.command {
     :run(run) => run_tuner(setup, run)
+    :report(wanted) => {
+      print_report(setup, Folder { top: wanted.data.path() }) catch e {
+        return io.report(1, "patience: {e}")
+      }
+
+      0
+    }
     :check => {
       Console.print("The config is valid.")
       0

@@ -3,8 +3,8 @@
 import json
 import ./page_table { Table }
 import server/scenarios {
-  FakeResponse, PeerRequest, Peers, move_clock, peer_address, power_loss, read_file, run_command,
-  set_peer, start_command, wait, write_file,
+  FakeResponse, PeerRequest, Peers, move_clock, peer_address, power_loss, set_disk_fault, read_file,
+  run_command, set_peer, start_command, wait, write_file,
 }
 
 with scenarios
@@ -265,6 +265,31 @@ test "a supplier that's benched for slowness is back as soon as it's the only on
     expect row() == "ask quick cheap, wait 10000"
     pass_minutes(30)
     expect row() == "ask cheap, wait 10000, bench quick"
+  })
+}
+
+test "a full disk stops the tuner, and leaves the last table" {
+  with_market([quick()], () => {
+    process = start_command(run)
+    wait(30s)
+    set_disk_fault(:full)
+    expect process.wait_for_exit(2m) == 1
+    expect searches("quick") == 1 and row() == "ask quick, wait 10000"
+  })
+}
+
+// ## The report
+
+test "a report can be made while the tuner runs" {
+  with_market([quick(), cheap()], regions: ["eu", "us"], () => {
+    expect run_command("report --config c --data d").exit_code == 1
+
+    _ = start_command(run)
+    pass_minutes(12)
+    result = run_command("report --config c --data d")
+    expect result.exit_code == 0 and result.stdout.contains("Region us, from 12 rounds")
+    expect result.stdout.count("The page asks quick, cheap, and waits up to 3000 ms.") == 2
+    expect result.stdout.count(" 200      30.00  0 of 12 ") == 2
   })
 }
 
