@@ -166,6 +166,14 @@ test "a round asks everybody at once, and logs who won" {
   })
 }
 
+test "the regions' rounds are spread over the interval" {
+  with_market([quick()], regions: ["eu", "us", "asia"], () => {
+    expect run_command("{run} --rounds 2").exit_code == 0
+    seen = Peers.fakes.values()[0].seen
+    expect seen.map(at => (at - seen[0] + 500ms).seconds()) == [0, 20, 40, 60, 80, 100]
+  })
+}
+
 test "a second tuner can't use the same folder" {
   with_market([quick()], () => {
     first = start_command(run)
@@ -376,14 +384,14 @@ test "whatever fails, the quota holds, the table is whole and the next run works
   with_market([quick(), scarce], regions: ["eu", "us"], () => {
     _ = simulate(() => {
       process = start_command(run)
-      wait(20s)
+      wait(50s)
       process.signal(:kill)
     })
 
     if read_file("d/table.json") is some(text) { expect json.decode<Table>(text).regions.size == 2 }
 
     next = start_command(run)
-    wait(20s)
+    wait(50s)
     expect next.exit_code() is none and row().starts_with("ask quick cheap")
   })
 }

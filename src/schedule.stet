@@ -40,6 +40,12 @@ pub fn next_round(setup: Config, region: Region) -> Moment {
   max(ready, last + 1s * setup.sampling.round_every_seconds)
 }
 
+// How long after the start of a run the region at this position begins. If all began together, the
+// burst of searches would itself slow the answers that it's meant to time.
+pub fn start_delay(setup: Config, position: Int) -> Duration {
+  1s * setup.sampling.round_every_seconds * position / setup.regions.size
+}
+
 pub fn lineup(setup: Config, region: Region, now: Moment) -> Lineup {
   var regulars = List<Text>(), trials = List<Text>()
   for member in region.members {

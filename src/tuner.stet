@@ -12,6 +12,7 @@ import ./page_table { Row, Table }
 import ./permits { Quotas }
 import ./region { Region }
 import ./sampler { Sampler, log }
+import ./schedule
 
 pub data AlreadyRunning {}
 
@@ -44,12 +45,18 @@ pub fn run(setup: Config, files: Folder, rounds: Int?) {
   }
 
   files.save_table(current)
+  if rounds == 0 { return }
 
   // The pool is quiet because each round's line in the log already says how its searches went.
   with Http = client.new_pool(quiet: true), Updates = queue.Queue<Update>.new(regions.size) {
     _ = tasks.all(
       () => {
-        tasks.each(edit regions, (_, region) => keep_sampling(sampler, files, edit region, rounds))
+        tasks.each(edit regions, (position, region) => {
+          if tasks.sleep(schedule.start_delay(setup, position)) is :woke {
+            keep_sampling(sampler, files, edit region, rounds)
+          }
+        })
+
         queue.close(updates)
       },
       () => keep_publishing(files, current),
