@@ -4,6 +4,7 @@
 //
 // Decides which travel suppliers a search page should ask, and how long it should wait.
 import cli
+import cores
 import io
 import settings
 import sockets
@@ -64,7 +65,7 @@ fn run_tuner(setup: Config, options: Run) -> u8 {
 fn print_report(setup: Config, files: Folder) {
   files.check_exists()
   sections =
-    setup.regions.map(each => report.for_region(setup, files.load_region(setup, each.name)))
+    cores.map(setup.regions, each => report.for_region(setup, files.load_region(setup, each.name)))
   io.write_stdout(sections.join("\n"))
 }
 

@@ -1,6 +1,7 @@
 // The table that the search page reads, with a row for each region.
 import json { Json }
-import ./decision { Decision }
+import ./config { Config }
+import ./decision
 import ./region { Region }
 import ./rounds { Millis }
 
@@ -14,13 +15,14 @@ pub data Row {
 
 pub data Table is Json { regions: Map<Text, Row> }
 
-pub fn row_for(region: Region, decision: Decision) -> Row {
+pub fn row_for(setup: Config, region: Region) -> Row {
+  chosen = decision.decide(setup, region)
   benched = region.members.filter(member => region.standing(member).is_benched())
   Row {
-    ask: decision.ask.map(member => member.name),
-    wait_ms: decision.wait_ms,
+    ask: chosen.ask.map(member => member.name),
+    wait_ms: chosen.wait_ms,
     benched: benched.map(member => member.name),
-    is_tuned: decision.is_tuned,
+    is_tuned: chosen.is_tuned,
     sampled_at: region.history.last()?.started,
   }
 }

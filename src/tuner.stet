@@ -6,7 +6,6 @@ import io
 import queue
 import tasks
 import ./config { Config }
-import ./decision
 import ./folder { Folder }
 import ./page_table { Row, Table }
 import ./permits { Quotas }
@@ -39,11 +38,8 @@ pub fn run(setup: Config, files: Folder, rounds: Int?) {
   var regions = setup.regions.map(each => files.load_region(setup, each.name))
 
   // The config may have changed, and the next round may be hours away.
-  var current = Table { regions: Map() }
-  for region in regions {
-    current.regions[region.name] = decide_row(setup, region) else return
-  }
-
+  rows = cores.map(regions, region => (region.name, page_table.row_for(setup, region)))
+  current = Table { regions: Map.of_pairs(rows) }
   files.save_table(current)
   if rounds == 0 { return }
 
@@ -79,15 +75,11 @@ fn keep_sampling(sampler: Sampler, files: Folder, edit region: Region, rounds: I
       if standing != before[at] { log(region, "{member.name} is {standing.label}") }
     }
 
-    row = decide_row(sampler.setup, region) else return
+    // This is done on another thread, since holding up this one would make other regions' answers
+    // look late.
+    row = cores.compute(() => page_table.row_for(sampler.setup, region)) else return
     if not queue.put(updates, Update { region: region.name, row }) { return }
   }
-}
-
-// Returns none if the task is canceled. The work is done on another thread, since holding up this
-// one would make other regions' answers look late.
-fn decide_row(setup: Config, region: Region) -> Row? {
-  cores.compute(() => page_table.row_for(region, decision.decide(setup, region)))
 }
 
 fn keep_publishing(files: Folder, first: Table) {
