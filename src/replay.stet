@@ -9,7 +9,14 @@ import ./rounds { Millis, Round }
 pub data Arrival { supplier: Size, after_ms: Millis, price: Price? }
 
 // One round, with just the suppliers that a plan may choose from.
-pub type Sample { arrivals: List<Arrival>, lowest: Price?, highest: Price? }
+pub type Sample { supplier_count: Size, arrivals: List<Arrival>, lowest: Price?, highest: Price? }
+  claim every arrival in @arrivals { arrival.supplier < @supplier_count }
+  claim (@lowest is none) == (@highest is none)
+  claim every arrival in @arrivals {
+    if arrival.price is some(price) {
+      @lowest is some(low) and @highest is some(high) and low <= price <= high
+    }
+  }
 
 // `asks` has an entry for each supplier.
 pub data Plan { asks: List<Bool>, wait_ms: Millis }
@@ -31,15 +38,17 @@ pub fn samples_of(history: [Round], suppliers: [Text]) -> List<Sample> {
       price: reply.price(),
     })
 
-    if not arrivals.is_empty() { samples.push(Sample.new(arrivals)) }
+    if not arrivals.is_empty() { samples.push(Sample.new(suppliers.size, arrivals)) }
   }
 
   samples
 }
 
-pub fn Sample.new(take arrivals: List<Arrival>) -> Sample {
+fn Sample.new(supplier_count: Size, take arrivals: List<Arrival>) -> Sample {
+  require arrivals.all(arrival => arrival.supplier < supplier_count)
+
   prices = arrivals.filter_map(arrival => arrival.price)
-  Sample { arrivals, lowest: prices.min(), highest: prices.max() }
+  Sample { supplier_count, arrivals, lowest: prices.min(), highest: prices.max() }
 }
 
 pub fn Sample.has_fare(self) -> Bool { @lowest is not none }
@@ -50,8 +59,24 @@ pub fn Sample.has_fare_from(self, supplier: Size, wait_ms: Millis) -> Bool {
   })
 }
 
+spec fn is_on_page(arrival: Arrival, plan: Plan) -> Bool {
+  plan.asks.get(arrival.supplier) == true and arrival.after_ms <= plan.wait_ms
+}
+
 // Returns the lowest fare on the page.
 fn Sample.shown(self, plan: Plan) -> Price? {
+  require plan.asks.size == @supplier_count
+  claim never panics
+  claim if result is some(price) {
+    any arrival in @arrivals { is_on_page(arrival, plan) and arrival.price == price }
+  }
+
+  claim every arrival in @arrivals {
+    if is_on_page(arrival, plan) and arrival.price is some(price) {
+      result is some(lowest) and lowest <= price
+    }
+  }
+
   var shown: Price? = none
   for arrival in @arrivals {
     if not plan.asks[arrival.supplier] or arrival.after_ms > plan.wait_ms { continue }
@@ -66,6 +91,13 @@ fn Sample.shown(self, plan: Plan) -> Price? {
 fn Sample.forfeited(self, shown: Price?) -> Money {
   lowest = @lowest else return 0
   (shown else @highest else panic("a sample with a lowest price has a highest")) - lowest
+}
+
+// In any round, waiting longer for the same suppliers never forfeits more.
+pub proof fn waiting_never_forfeits_more(sample: Sample, shorter: Plan, longer: Plan) {
+  require shorter.asks == longer.asks, shorter.wait_ms <= longer.wait_ms
+  require shorter.asks.size == sample.supplier_count
+  claim sample.forfeited(sample.shown(longer)) <= sample.forfeited(sample.shown(shorter))
 }
 
 fn Sample.waited_ms(self, plan: Plan) -> Millis {
