@@ -52,7 +52,7 @@ Proved:
 - **Quotas.** A supplier's ledger allows a search exactly when it counts fewer than the quota. No period then holds more searches than the quota, provided that the quota stays the same, time doesn't go back, and each search arrives within the time that's set aside for it. Permits are only given once the file of ledgers has been saved, and a permit is used for at most one call.
 - **Offers.** The price that's taken from an answer is the lowest of those for exactly the trip that was asked for.
 - **The bench.** Nobody is benched for slowness unless another supplier of the region is working, and a timeout never counts as a failure.
-- **The choice of suppliers.** It never has one with three failures in a row. It has a working one if there is any. It has any other supplier, however slow, for as long as nobody else is working.
+- **The choice of suppliers.** It never has one with three failures in a row. It has a working one if there is any. A supplier without those three failures is in it, however slow, for as long as nobody else is working.
 - **Waiting.** In any one round, waiting longer for the same suppliers never forfeits more.
 
 Only tested, against fake suppliers on a simulated machine, with kills, power cuts and disk faults:
