@@ -1,4 +1,4 @@
-import ./helpers { config_with, failure, fare, repeat, timeout }
+import ./helpers { config_with, failure, fare, no_fare, repeat, timeout }
 import ./rounds { Reply }
 
 // Plays each round the given number of times, and describes the decision, as in "a b 400".
@@ -48,4 +48,42 @@ test "nobody is asked if everybody keeps failing" {
 test "suppliers that answer with no fares are still asked" {
   nothing = Reply { supplier: "a", after_ms: 100, outcome: :no_fare }
   expect after(["a"], [(20, [nothing])]) == "a 10000"
+}
+
+// ## Suppliers that missed a search, but aren't benched
+
+test "a supplier's bargains count until it's benched" {
+  fast = fare("fast", 300, 150)
+  names: [Str] = ["fast", "cheap"]
+  good: List<Reply> = [fast, fare("cheap", 900, 100)]
+  expect after(names, [(9, good), (1, [fast, failure("cheap")])]) == "fast cheap 1000"
+  expect after(names, [(8, good), (2, [fast, timeout("cheap")])]) == "fast cheap 1000"
+  expect after(names, [(7, good), (3, [fast, failure("cheap")])]) == "fast 400"
+}
+
+test "a supplier that missed a search is only asked if it's worth it" {
+  fast = fare("fast", 300, 150)
+  good: List<Reply> = [fast, fare("laggard", 8000, 200)]
+  bad: List<Reply> = [fast, failure("laggard")]
+  expect after(["fast", "laggard"], [(9, good), (1, bad)]) == "fast 400"
+
+  story = [(9, good + [fare("cheap", 900, 100)]), (1, bad + [failure("cheap")])]
+  expect after(["fast", "cheap", "laggard"], story) == "fast cheap 1000"
+}
+
+test "the only working supplier is waited for, beside a better one that missed a search" {
+  laggard: List<Reply> = [fare("laggard", 8000, 200)]
+  story = [(9, laggard + [fare("fast", 300, 150)]), (1, laggard + [failure("fast")])]
+  expect after(["fast", "laggard"], story) == "fast laggard 8000"
+}
+
+test "the supplier with most of the fares is asked beside two that are working" {
+  best = fare("main", 300, 100)
+  story: [(Int, List<Reply>)] = [
+    (1, [best, fare("a", 2000, 120), no_fare("b", 2000)]),
+    (1, [best, no_fare("a", 2000), fare("b", 2000, 120)]),
+    (7, [best, no_fare("a", 2000), no_fare("b", 2000)]),
+    (1, [failure("main"), no_fare("a", 2000), no_fare("b", 2000)]),
+  ]
+  expect after(["main", "a", "b"], story) == "main a b 2000"
 }

@@ -12,6 +12,10 @@ pub fn fare(supplier: Str, after_ms: Millis, price: Price) -> Reply {
   Reply { supplier, after_ms, outcome: :fare(price) }
 }
 
+pub fn no_fare(supplier: Str, after_ms: Millis) -> Reply {
+  Reply { supplier, after_ms, outcome: :no_fare }
+}
+
 pub fn timeout(supplier: Str) -> Reply { Reply { supplier, after_ms: 10_000, outcome: :timed_out } }
 
 pub fn failure(supplier: Str) -> Reply {

@@ -1,4 +1,4 @@
-import ./helpers { config_with, failure, fare, repeat, timeout }
+import ./helpers { config_with, failure, fare, no_fare, repeat, timeout }
 
 test "the report shows each supplier's bargains, and what each wait forfeits" {
   setup = config_with(["a", "b", "c", "d"])
@@ -35,4 +35,29 @@ test "with no fares there's nothing to estimate" {
   repeat(edit region, setup, 3, [failure("a")])
   expect for_region(setup, region).contains("nobody to ask")
   expect not for_region(setup, region).contains("Forfeited")
+}
+
+test "one error from the supplier with most of the fares leaves no page empty" {
+  setup = config_with(["main", "niche"])
+  var region = Region.new(setup, "eu")
+  repeat(edit region, setup, 1, [fare("main", 300, 100), fare("niche", 500, 90)])
+  repeat(edit region, setup, 8, [fare("main", 300, 100), no_fare("niche", 500)])
+  repeat(edit region, setup, 1, [failure("main"), no_fare("niche", 500)])
+
+  expect for_region(setup, region) == """
+    Region eu, from 10 rounds, in EUR
+    The page asks main, niche, and waits up to 600 ms.
+
+    Supplier  Standing  Answered  Median ms  Bargains  They saved
+    main      active     9 of 10        300         8        0.00
+    niche     active    10 of 10        500         1       10.00
+
+    Savings forfeited per search. A wait that isn't listed forfeits as much as the one before it.
+    Wait ms  Forfeited  No fare  Mean wait ms  Asking
+        200       1.00   9 of 9           200  all active
+        400       1.00   0 of 9           400  all active
+        600       0.00   0 of 9           500  all active
+        600       0.00   0 of 9           500  the table's choice
+
+    """
 }
