@@ -2,12 +2,17 @@
 import ./bench { Health }
 import ./config { Config }
 import ./region { Member, Region }
-import ./replay
+import ./replay { Plan }
 import ./rounds { Millis, Round }
 
 // Until there are enough rounds to go by, or while no supplier is working, a decision isn't tuned.
 // It then asks everybody who isn't benched, for the longest wait.
 pub data Decision { ask: List<Member>, wait_ms: Millis, is_tuned: Bool }
+
+// The plan that replays this decision over the samples of these members.
+pub fn Decision.plan(self, members: [Member]) -> Plan {
+  Plan { asks: members.map(member => @ask.has(member)), wait_ms: @wait_ms }
+}
 
 spec fn keeps_failing(health: Health) -> Bool { not health.is_working and health.failures == 3 }
 
@@ -29,8 +34,20 @@ pub fn decide(setup: Config, region: Region) -> Decision {
     }
   }
 
+  // A tuned row keeps to the limit on empty pages, counted over everybody who isn't benched.
+  claim if result.is_tuned {
+    members = region.active_members()
+    setup.patience.keeps_empty_limit(region.samples(members), result.plan(members))
+  }
+
+  // The only working supplier gets long enough to keep to that limit with its own fares.
+  claim if result.is_tuned and region.working_members().size == 1 {
+    members = region.working_members()
+    setup.patience.keeps_empty_limit(region.samples(members), result.plan(members))
+  }
+
   active = region.active_members()
-  working = region.members.filter(member => member.health.is_working)
+  working = region.working_members()
 
   // The others' past rounds mustn't cut the wait for the only supplier that works now.
   if working.size > 1 and tune(setup, region.history, active) is some(tuned) { return tuned }

@@ -1,5 +1,7 @@
+import ./fares { Money }
 import ./helpers { config_with, failure, fare, no_fare, repeat, timeout }
 import ./rounds { Reply }
+import ./tuning { Patience }
 
 // Plays each round the given number of times, and describes the decision, as in "a b 400".
 fn after(names: [Str], story: [(Int, List<Reply>)]) -> Text {
@@ -86,4 +88,84 @@ test "the supplier with most of the fares is asked beside two that are working" 
     (1, [failure("main"), no_fare("a", 2000), no_fare("b", 2000)]),
   ]
   expect after(["main", "a", "b"], story) == "main a b 2000"
+}
+
+// ## Any rounds at all
+
+type Seconds = Int where 1 <= it <= 5
+type Euros = Int where 1 <= it <= 9
+type Percent = Int where 0 <= it <= 99
+type Response = offers(Seconds, Euros) | has_nothing(Seconds) | gives_error | times_out
+type Responses = List<[Response; 3]> where it.size <= 12
+
+fn Response.reply(self, name: Str) -> Reply {
+  match self {
+    :offers(seconds, euros) => fare(name, seconds * 1000, Money.units(euros * 100))
+    :has_nothing(seconds) => no_fare(name, seconds * 1000)
+    :gives_error => failure(name)
+    :times_out => timeout(name)
+  }
+}
+
+data Pages { with_fare: Int = 0, empty: Int = 0, cost_cents: Int = 0 }
+
+// Works out what the pages would have been from the README's words, with a second worth 1.00.
+fn model_pages(region: Region, ask: [Member], wait_ms: Int) -> Pages {
+  var pages = Pages {}
+  for round in region.history {
+    active = region.active_members().filter_map(member => copy round.reply_from(member.name))
+    asked = ask.filter_map(member => copy round.reply_from(member.name))
+    pages.cost_cents += min(asked.map(reply => reply.after_ms).max() else 0, wait_ms) / 10
+
+    prices = active.filter_map(reply => reply.price()).sorted()
+    highest = prices.last() else continue
+    shown =
+      asked.filter(reply => reply.after_ms <= wait_ms).filter_map(reply => reply.price()).min()
+    pages.with_fare += 1
+    if shown is none { pages.empty += 1 }
+    pages.cost_cents += ((shown else highest) - prices[0]).units
+  }
+
+  pages
+}
+
+test "whoever missed a search, a tuned row leaves few pages empty and wastes no bargains" (
+  history: Responses,
+  max_empty_percent: Percent,
+  max_wait_seconds: Seconds,
+) {
+  names: [Str] = ["a", "b", "c"]
+  var setup = config_with(names)
+  setup.patience = Patience { max_wait_ms: max_wait_seconds * 1000, max_empty_percent }
+  setup.sampling.min_rounds = 2
+
+  var region = Region.new(setup, "eu")
+  for responses in history {
+    repeat(edit region, setup, 1, [0, 1, 2].map(at => responses[at].reply(names[at])))
+    row = decide(setup, region)
+    active = region.active_members()
+    if not row.is_tuned {
+      expect row.ask == active and row.wait_ms == setup.patience.max_wait_ms
+      continue
+    }
+
+    pages = model_pages(region, row.ask, row.wait_ms)
+    expect pages.empty * 100 <= pages.with_fare * max_empty_percent
+    for wait_ms in [row.wait_ms, setup.patience.max_wait_ms] {
+      expect pages.cost_cents <= model_pages(region, active, wait_ms).cost_cents
+    }
+
+    // The only working supplier gets as long as it would if the region had no others.
+    if region.working_members() is [only] {
+      alone = Config {
+        ..config_with([only.name]),
+        patience: setup.patience,
+        sampling: setup.sampling,
+      }
+
+      var by_itself = copy region
+      by_itself.adapt(alone, "eu")
+      expect row.ask.has(only) and row.wait_ms >= decide(alone, by_itself).wait_ms
+    }
+  }
 }

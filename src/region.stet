@@ -2,6 +2,7 @@
 import json { Json }
 import ./bench { Health, Standing }
 import ./config { Config }
+import ./replay { Sample }
 import ./rounds { Round }
 
 // A supplier's latest round in this region. `at` is by the tuner's steady clock.
@@ -47,6 +48,16 @@ pub fn Region.standing(self, member: Member) -> Standing {
 // The suppliers that aren't benched.
 pub fn Region.active_members(self) -> List<Member> {
   @members.filter(member => not @standing(member).is_benched())
+}
+
+// The suppliers that answered their latest search.
+pub fn Region.working_members(self) -> List<Member> {
+  @members.filter(member => member.health.is_working)
+}
+
+// The region's rounds, with just the replies of these members.
+pub fn Region.samples(self, members: [Member]) -> List<Sample> {
+  replay.samples_of(@history, members.map(member => member.name))
 }
 
 // `at` is when the round began.

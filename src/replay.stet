@@ -63,6 +63,12 @@ spec fn is_on_page(arrival: Arrival, plan: Plan) -> Bool {
   plan.asks.get(arrival.supplier) == true and arrival.after_ms <= plan.wait_ms
 }
 
+// Some supplier had a fare, but the page has none.
+pub spec fn Sample.is_left_empty(self, plan: Plan) -> Bool {
+  @has_fare()
+    and every arrival in @arrivals { arrival.price is none or not is_on_page(arrival, plan) }
+}
+
 // Returns the lowest fare on the page.
 fn Sample.shown(self, plan: Plan) -> Price? {
   require plan.asks.size == @supplier_count
@@ -110,6 +116,8 @@ fn Sample.waited_ms(self, plan: Plan) -> Millis {
 }
 
 pub fn estimate(samples: [Sample], plan: Plan) -> Estimate {
+  claim result.empty_pages == samples.count(sample => sample.is_left_empty(plan))
+
   var total = Estimate {}
   for sample in samples {
     shown = sample.shown(plan)

@@ -54,7 +54,7 @@ fn supplier_row(region: Region, member: Member) -> List<Text> {
 // Shows only the waits at which something more has arrived, since the others repeat the row above.
 fn waits_section(setup: Config, region: Region, chosen: Decision) -> Text {
   active = region.active_members()
-  samples = replay.samples_of(region.history, active.map(member => member.name))
+  samples = region.samples(active)
   if not samples.any(sample => sample.has_fare()) { return "" }
 
   header: List<Text> = ["Wait ms", "Forfeited", "No fare", "Mean wait ms", "Asking"]
@@ -66,7 +66,7 @@ fn waits_section(setup: Config, region: Region, chosen: Decision) -> Text {
     previous = totals
   }
 
-  plan = Plan { asks: active.map(member => chosen.ask.has(member)), wait_ms: chosen.wait_ms }
+  plan = chosen.plan(active)
   rows.push(wait_row(plan.wait_ms, replay.estimate(samples, plan), samples, "the table's choice"))
   "Savings forfeited per search. A wait that isn't listed forfeits as much as the one before it.\n"
     + unicode.format_table(rows, [:right, :right, :right, :right, :left])

@@ -34,6 +34,11 @@ data Rank is Ordered { cost: i128, left_out: Int, wait_ms: Millis }
 // The best plan that has been tried so far.
 type Choice { plan: Plan, rank: Rank }
 
+pub spec fn Patience.keeps_empty_limit(self, samples: [Sample], plan: Plan) -> Bool {
+  empty_pages = samples.count(sample => sample.is_left_empty(plan))
+  empty_pages * 100 <= samples.count(sample => sample.has_fare()) * @max_empty_percent
+}
+
 // Returns none if the plan leaves too many pages empty.
 fn Patience.rank(self, samples: [Sample], plan: Plan) -> Rank? {
   totals = replay.estimate(samples, plan)
