@@ -3,10 +3,12 @@ import ./bench { Health }
 import ./config { Config }
 import ./region { Member, Region }
 import ./replay { Plan }
-import ./rounds { Millis, Round }
+import ./rounds { Millis }
+import ./tuning { Needs }
 
-// Until there are enough rounds to go by, or while no supplier is working, a decision isn't tuned.
-// It then asks everybody who isn't benched, for the longest wait.
+// A decision isn't tuned if there are too few rounds to go by, no supplier is working, or every
+// choice leaves too many pages empty. It then asks everybody who isn't benched, for the longest
+// wait.
 pub data Decision { ask: List<Member>, wait_ms: Millis, is_tuned: Bool }
 
 // The plan that replays this decision over the samples of these members.
@@ -48,30 +50,53 @@ pub fn decide(setup: Config, region: Region) -> Decision {
 
   active = region.active_members()
   working = region.working_members()
+  if working.size > 1
+      and tune(setup, region, active, one_of: active) is some(cheapest)
+      and cheapest.ask.any(member => member.health.is_working) {
+    return cheapest
+  }
+
+  // To build a row around the working suppliers, they need enough rounds and fares of their own.
+  untuned = Decision { ask: active, wait_ms: setup.patience.max_wait_ms, is_tuned: false }
+  by_themselves = tune(setup, region, working, one_of: working) else return untuned
 
   // The others' past rounds mustn't cut the wait for the only supplier that works now.
-  if working.size > 1 and tune(setup, region.history, active) is some(tuned) { return tuned }
-  if tune(setup, region.history, working) is some(tuned) { return tuned }
-  Decision { ask: active, wait_ms: setup.patience.max_wait_ms, is_tuned: false }
+  min_wait_ms = if working.size == 1 { by_themselves.wait_ms } else { 0 }
+  tune(setup, region, active, one_of: working, min_wait_ms) else untuned
 }
 
-// Chooses among the candidates. Returns none if there are too few rounds, or if the best plan for
-// past rounds has only suppliers that have since stopped answering.
-fn tune(setup: Config, history: [Round], candidates: [Member]) -> Decision? {
+// Chooses among the candidates, and asks at least one of `one_of`. Returns none if there are too
+// few rounds, or if no such choice keeps to the limit on empty pages.
+fn tune(
+  setup: Config,
+  region: Region,
+  candidates: [Member],
+  one_of: [Member],
+  min_wait_ms: Millis = 0,
+) -> Decision? {
   claim if result is some(tuned) {
-    tuned.ask.any(member => member.health.is_working)
+    tuned.ask.any(member => one_of.has(member))
+      and tuned.wait_ms >= min_wait_ms
+      and setup.patience.keeps_empty_limit(region.samples(candidates), tuned.plan(candidates))
       and every member in tuned.ask { candidates.has(member) }
   }
 
-  samples = replay.samples_of(history, candidates.map(member => member.name))
+  samples = region.samples(candidates)
   if samples.size < setup.sampling.min_rounds { return none }
-  plan = try setup.patience.best_plan(samples, candidates.size)
+  needs = Needs { one_of: candidates.map(member => one_of.has(member)), min_wait_ms }
+  plan = try setup.patience.best_plan(samples, needs)
 
   var ask = List<Member>()
   for at, member in candidates {
+    invariant every asked in ask { candidates.has(asked) }
+    invariant every done in 0..at {
+      if plan.asks.get(done) == true { ask.has(candidates[done]) }
+    }
+
     if plan.asks[at] { ask.push(member) }
   }
 
-  if not ask.any(member => member.health.is_working) { return none }
-  Decision { ask, wait_ms: plan.wait_ms, is_tuned: true }
+  chosen = Decision { ask, wait_ms: plan.wait_ms, is_tuned: true }
+  proof replay.asking_more_never_empties_pages(samples, plan, chosen.plan(candidates))
+  chosen
 }

@@ -22,13 +22,13 @@ test "everybody is asked for the longest wait until there are enough rounds" {
 
 test "a slow supplier is asked and waited for as soon as the fast one stops working" {
   outage: List<Reply> = [failure("a"), fare("b", 7000, 100)]
-  expect after(["a", "b"], [(99, fast_a_slow_b()), (1, outage)]) == "b 7000"
+  expect after(["a", "b"], [(99, fast_a_slow_b()), (1, outage)]) == "a b 7000"
 }
 
 test "the page isn't left with only a supplier that has just stopped working" {
   others: List<Reply> = [fare("b", 7000, 100), fare("c", 3000, 100)]
   story = [(99, others + [fare("a", 200, 100)]), (1, others + [failure("a")])]
-  expect after(["a", "b", "c"], story) == "c 3000"
+  expect after(["a", "b", "c"], story) == "a c 3000"
 }
 
 test "a benched supplier isn't asked, whatever its bargains were" {
@@ -88,6 +88,23 @@ test "the supplier with most of the fares is asked beside two that are working" 
     (1, [failure("main"), no_fare("a", 2000), no_fare("b", 2000)]),
   ]
   expect after(["main", "a", "b"], story) == "main a b 2000"
+}
+
+test "a row isn't tuned if every choice leaves too many pages empty" {
+  // Rounds like these are left when max_wait_ms is lowered.
+  late: List<Reply> = [fare("a", 12_000, 100), no_fare("b", 500)]
+  expect after(["a", "b"], [(9, late), (1, [failure("a"), fare("b", 500, 100)])]) == "a b 10000"
+}
+
+test "a row isn't built around working suppliers that have no fares, or too few rounds" {
+  good: List<Reply> = [fare("a", 200, 100)]
+  bad: List<Reply> = [failure("a")]
+  nothing: List<Reply> = [no_fare("b", 100), no_fare("c", 100)]
+  newcomers: List<Reply> = [fare("b", 3000, 100), fare("c", 3000, 100)]
+  for story in [[(99, good + nothing), (1, bad + nothing)], [(99, good), (1, bad + newcomers)]] {
+    expect after(["a", "b"], story) == "a b 10000"
+    expect after(["a", "b", "c"], story) == "a b c 10000"
+  }
 }
 
 // ## Any rounds at all

@@ -106,6 +106,17 @@ pub proof fn waiting_never_forfeits_more(sample: Sample, shorter: Plan, longer: 
   claim sample.forfeited(sample.shown(longer)) <= sample.forfeited(sample.shown(shorter))
 }
 
+// For the same wait, asking more suppliers never leaves more pages empty.
+pub proof fn asking_more_never_empties_pages(samples: [Sample], fewer: Plan, more: Plan) {
+  require fewer.wait_ms == more.wait_ms
+  require every at, is_asked in fewer.asks {
+    if is_asked { more.asks.get(at) == true }
+  }
+
+  claim samples.count(sample => sample.is_left_empty(more))
+    <= samples.count(sample => sample.is_left_empty(fewer))
+}
+
 fn Sample.waited_ms(self, plan: Plan) -> Millis {
   var last_ms: Millis = 0
   for arrival in @arrivals {

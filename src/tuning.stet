@@ -27,6 +27,16 @@ pub fn Patience.waits(self) -> List<Millis> {
   waits
 }
 
+// What a plan has to do, whatever it costs: ask at least one of the suppliers that are marked in
+// `one_of`, which has an entry for each supplier, and wait for at least `min_wait_ms`.
+pub data Needs { one_of: List<Bool>, min_wait_ms: Millis = 0 }
+
+pub fn Needs.are_met_by(self, plan: Plan) -> Bool {
+  plan.asks.size == @one_of.size
+    and plan.wait_ms >= @min_wait_ms
+    and any at, is_marked in @one_of { is_marked and plan.asks[at] }
+}
+
 // Plans are ordered by these fields in turn, and the lowest is the best. At the same cost, asking
 // more suppliers is better, since they're cover for each other.
 data Rank is Ordered { cost: i128, left_out: Int, wait_ms: Millis }
@@ -39,8 +49,11 @@ pub spec fn Patience.keeps_empty_limit(self, samples: [Sample], plan: Plan) -> B
   empty_pages * 100 <= samples.count(sample => sample.has_fare()) * @max_empty_percent
 }
 
-// Returns none if the plan leaves too many pages empty.
-fn Patience.rank(self, samples: [Sample], plan: Plan) -> Rank? {
+// Returns none if the plan doesn't meet the needs, or leaves too many pages empty.
+fn Patience.rank(self, samples: [Sample], needs: Needs, plan: Plan) -> Rank? {
+  claim (result is not none) == (needs.are_met_by(plan) and @keeps_empty_limit(samples, plan))
+
+  if not needs.are_met_by(plan) { return none }
   totals = replay.estimate(samples, plan)
   with_fares = samples.count(sample => sample.has_fare())
   if totals.empty_pages * 100 > with_fares * @max_empty_percent { return none }
@@ -60,40 +73,54 @@ fn keep_better(edit best: Choice?, take plan: Plan, rank: Rank?) {
   best = Choice { plan, rank: new_rank }
 }
 
-// Trying every set of suppliers would take too long. So this tries the fastest one, the fastest
-// two and so on, and then adds or drops one supplier at a time.
-fn Patience.best_at(self, samples: [Sample], fastest_first: [Size], wait_ms: Millis) -> Choice? {
+// Trying every set of suppliers would take too long. So this starts with the fastest one that meets
+// the needs, adds the others in order of speed, and then adds or drops one supplier at a time.
+fn Patience.best_at(
+  self,
+  samples: [Sample],
+  needs: Needs,
+  fastest_first: [Size],
+  wait_ms: Millis,
+) -> Choice? {
+  claim if result is some(choice) {
+    needs.are_met_by(choice.plan) and @keeps_empty_limit(samples, choice.plan)
+  }
+
   // A supplier that never had a fare this soon would only hold the page up.
   useful = fastest_first.filter(supplier => {
     samples.any(sample => sample.has_fare_from(supplier, wait_ms))
   })
 
+  first = try useful.first_where(supplier => needs.one_of[supplier])
   var best: Choice? = none
   var fastest = Plan { asks: List.filled(fastest_first.size, false), wait_ms }
-  for supplier in useful {
+  for supplier in useful.sorted_by(supplier => supplier != first) {
     fastest.asks[supplier] = true
-    keep_better(edit best, fastest, @rank(samples, fastest))
+    keep_better(edit best, fastest, @rank(samples, needs, fastest))
   }
 
   for supplier in useful.reversed() {
     var changed = (try best).plan
     changed.asks[supplier] = not changed.asks[supplier]
-    rank = @rank(samples, changed)
+    rank = @rank(samples, needs, changed)
     keep_better(edit best, changed, rank)
   }
 
   best
 }
 
-// Returns none if the samples have no fares within the longest wait to go by.
-pub fn Patience.best_plan(self, samples: [Sample], supplier_count: Size) -> Plan? {
+// Returns none if too few of the fares came within the longest wait, or none from a needed
+// supplier.
+pub fn Patience.best_plan(self, samples: [Sample], needs: Needs) -> Plan? {
+  claim if result is some(plan) { needs.are_met_by(plan) and @keeps_empty_limit(samples, plan) }
+
   fastest_first = List
-    .filled_by(supplier_count, supplier => Size(supplier))
+    .filled_by(needs.one_of.size, supplier => Size(supplier))
     .sorted_by(supplier => replay.median_ms(samples, supplier) else Int.max_value())
 
   var best: Choice? = none
   for wait_ms in @waits() {
-    choice = @best_at(samples, fastest_first, wait_ms) else continue
+    choice = @best_at(samples, needs, fastest_first, wait_ms) else continue
     keep_better(edit best, choice.plan, choice.rank)
   }
 
