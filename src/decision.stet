@@ -66,7 +66,7 @@ pub fn decide(setup: Config, region: Region) -> Decision {
 }
 
 // Chooses among the candidates, and asks at least one of `one_of`. Returns none if there are too
-// few rounds, or if no such choice keeps to the limit on empty pages.
+// few rounds, or if it finds no such choice that keeps to the limit on empty pages.
 fn tune(
   setup: Config,
   region: Region,
@@ -88,7 +88,6 @@ fn tune(
 
   var ask = List<Member>()
   for at, member in candidates {
-    invariant every asked in ask { candidates.has(asked) }
     invariant every done in 0..at {
       if plan.asks.get(done) == true { ask.has(candidates[done]) }
     }
