@@ -1,17 +1,16 @@
 # Notes
 
 ## Open questions
-- **What should the page do when every supplier of a region is failing?** The spec says that failing suppliers are benched, so the table then lists nobody to ask. That also happens if the tuner's own network is down. The table names the benched suppliers, so a page can choose to ask them anyway.
-- **Is a quota the tuner's alone?** The tuner can't see the page's searches, so the quota in the config is taken to be the share that's set aside for sampling.
-- **How are real suppliers asked?** The spec gives no protocol. The tuner has one of its own, with no sign-in, so a real supplier needs an adapter in front of it.
+- **When several suppliers are working, is it enough to ask one without waiting for it?** A tuned row waits long enough for a working supplier to have had a fare. So if a 300 ms supplier has missed a search and the working ones take 2000 ms, the row waits 2000 ms. Waiting 400 ms would have cost less in past rounds, but would leave every page empty if the quick one is really down.
 
 ## Rules that must always hold
 1. No supplier gets more searches than its quota allows. Trials and retries count, and so do the searches of other regions and of earlier runs.
 2. An offer is only compared with offers for the same trip in the same round.
-3. The only working supplier for a region is never benched for slowness, or left out of the table.
+3. The only working supplier for a region is never benched for slowness, and is always asked and waited for.
 4. A supplier that keeps failing is taken out of the table, is tried again now and then, and comes off the bench when it answers.
 5. The report never says that waiting longer forfeits more savings.
 6. The search page never reads a half-written table.
+7. A tuned row never leaves more pages without a fare than `max_empty_percent` allows, as the report counts them.
 
 ## Other rules
 - A supplier is *working* in a region if it answered its latest search there, even with no offers. Benching is by region.
@@ -24,8 +23,9 @@
 - The time between two runs is taken from the machine's clock, so setting that forward while the tuner is stopped frees quota early.
 - The regions' first rounds are spread over the first `round_every_seconds` of a run.
 - A round that the tuner itself couldn't finish is dropped, and held against nobody.
-- A row that isn't tuned asks everybody who isn't benched, for `max_wait_ms`. That's so before `min_rounds`, while nobody is working, and when the rounds have no fares.
-- When just one supplier is working, the row is tuned for it alone.
+- A row that isn't tuned asks everybody who isn't benched, for `max_wait_ms`. That's so before `min_rounds`, while nobody is working, when the working suppliers have had no fares, and when no choice keeps to `max_empty_percent`.
+- If just one supplier is working, or the cheapest choice asks no working one, the row is only tuned if it could be for the working suppliers alone. They need `min_rounds` of their own, and to keep to `max_empty_percent` among themselves.
+- When just one supplier is working, the row waits at least as long as it would if the region had no others.
 - A supplier that's left out of a row, but isn't benched, is still sampled in every round.
 - A tie for the lowest price is nobody's bargain. A fare that nobody else has is a bargain that saved nothing.
 - A page with no fare forfeits the gap between the round's highest and lowest fares. A benched supplier's past offers don't count as forfeited.

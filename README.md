@@ -22,13 +22,15 @@ table.json, in the data folder, has a row for each region:
     {"regions": {"europe": {"ask": ["quick", "cheap"], "wait_ms": 400, "benched": ["stuck", "broken"],
                             "is_tuned": true, "sampled_at": "2027-01-08T02:47:05.464994Z"}}}
 
-The page should ask the suppliers in `ask`, and show its results once all have replied or `wait_ms` has passed.
+The page should ask the suppliers in `ask`, and show its results once all have replied or `wait_ms` has passed. When every supplier is failing, `ask` is empty, and the page should ask those in `benched`.
 
 To choose a row, the tuner replays the region's latest rounds. A choice costs the savings that it forfeits (the page's lowest fare, less the round's lowest), plus `value_of_second` for each second that the page waits. The cheapest choice that's found wins. It tries 50 even waits and a good many sets of suppliers, but not every set.
 
+Every supplier that isn't benched can be chosen, even if it missed its latest search, and a choice's cost and empty pages are counted over all of them. A row asks a working supplier (one that answered its latest search) if there is one. When just one is working, the row waits at least as long as it would for that one alone. If no choice keeps to `max_empty_percent`, the row isn't tuned: it asks everybody who isn't benched, for `max_wait_ms`.
+
 ## The config
 
-demo/config.json is a whole example. `currency`, `suppliers` and `regions` are required. A supplier's `quota` allows `searches` in any `per_seconds`. A region's `trips` take turns, each dated `days_ahead` from today in UTC. The rest is optional:
+demo/config.json is a whole example. `currency`, `suppliers` and `regions` are required. A supplier's `quota` allows `searches` in any `per_seconds`. It's the tuner's share alone, so the page's own searches come on top. A region's `trips` take turns, each dated `days_ahead` from today in UTC. The rest is optional:
 
 | Setting | Default | Meaning |
 |-|-|-|
@@ -46,6 +48,8 @@ A search is `GET url?from=LHR&to=CDG&date=2027-01-15&currency=EUR`. The answer h
 
     {"offers": [{"from": "LHR", "to": "CDG", "date": "2027-01-15", "currency": "EUR", "price": 89.90}]}
 
+This protocol is the tuner's own, and has no sign-in, so a real supplier needs an adapter in front of it.
+
 ## What's proved, and what's tested
 
 Proved:
@@ -53,11 +57,13 @@ Proved:
 - **Offers.** The price that's taken from an answer is the lowest of those for exactly the trip that was asked for.
 - **The bench.** Nobody is benched for slowness unless another supplier of the region is working, and a timeout never counts as a failure.
 - **The choice of suppliers.** It never has one with three failures in a row. It has a working one if there is any. A supplier without those three failures is in it, however slow, for as long as nobody else is working.
+- **Empty pages.** In the rounds that are replayed, a tuned row never leaves more pages without a fare than `max_empty_percent` allows, counting the fares of everybody who isn't benched. When just one supplier is working, a tuned row also waits long enough to keep to that limit counting only that supplier's fares.
 - **Waiting.** In any one round, waiting longer for the same suppliers never forfeits more.
 
 Only tested, against fake suppliers on a simulated machine, with kills, power cuts and disk faults:
 - That every search, trial and retry ends up in the right ledger, across regions and restarts.
 - That rounds aren't mixed, that timeouts are told from failures, and when rounds and trials happen.
+- That the replay has the right replies from each saved round, and when a row is tuned.
 - How good the chosen wait and suppliers are, the report's totals, and that table.json is whole and says what was chosen.
 
 The scripts in test/ run the built program over real sockets, on the demo and on 100 regions of 20 suppliers. Nothing tests https.
