@@ -26,7 +26,43 @@ pub data Bargain is Json { supplier: Text, saving: Money? }
 // Every reply is to the same trip.
 pub data Round is Json { trip: Trip, started: Moment, replies: List<Reply>, bargain: Bargain? }
 
+spec fn fares_up_to(replies: [Reply], limit: Price) -> Int {
+  replies.count(reply => reply.outcome is :fare(price) and price <= limit)
+}
+
+// Every other fare is higher than this reply's.
+spec fn wins(reply: Reply, replies: [Reply]) -> Bool {
+  reply.outcome is :fare(price) and fares_up_to(replies, price) == 1
+}
+
+// The next fare above `lowest` is higher by the saving, which is none if there's no such fare.
+spec fn is_lead(saving: Money?, lowest: Price, replies: [Reply]) -> Bool {
+  (saving is none or any next in replies {
+    next.outcome is :fare(price) and price > lowest and saving == price - lowest
+  })
+    and every other in replies {
+      if other.outcome is :fare(price) and price > lowest {
+        saving is some(lead) and lead <= price - lowest
+      }
+    }
+}
+
+spec fn is_bargain_of(found: Bargain?, replies: [Reply]) -> Bool {
+  bargain = found else return every reply in replies { not wins(reply, replies) }
+  any reply in replies {
+    reply.supplier == bargain.supplier
+      and wins(reply, replies)
+      and reply.outcome is :fare(lowest)
+      and is_lead(bargain.saving, lowest, replies)
+  }
+}
+
 pub fn Round.new(take trip: Trip, started: Moment, take replies: List<Reply>) -> Round {
+  claim result.trip == old trip and result.started == started and result.replies == old replies
+
+  // The bargain is settled by this round's replies alone.
+  claim is_bargain_of(result.bargain, result.replies)
+
   bargain = find_bargain(replies)
   Round { trip, started, replies, bargain }
 }
@@ -61,12 +97,65 @@ pub fn Round.summary(self) -> Text {
 
 // A tie is nobody's bargain, since the page would get that price from either supplier.
 fn find_bargain(replies: [Reply]) -> Bargain? {
+  claim is_bargain_of(result, replies)
+
+  // Nobody is credited with a price that the page could have had from somebody else.
+  claim every other in replies {
+    if result is some(bargain)
+        and other.supplier != bargain.supplier
+        and other.outcome is :fare(theirs) {
+      any own in replies {
+        own.supplier == bargain.supplier and own.outcome is :fare(price) and price < theirs
+      }
+    }
+  }
+
   var prices = List<(Price, Str)>()
-  for reply in replies {
+  for at, reply in replies {
+    invariant every limit: Price {
+      prices.count(entry => entry.0 <= limit) == fares_up_to(replies[..at], limit)
+    }
+
+    invariant every entry in prices {
+      any source in replies {
+        source.supplier == entry.1 and source.outcome == :fare(entry.0)
+      }
+    }
+
+    invariant every source in replies[..at] {
+      if source.outcome is :fare(price) {
+        any entry in prices { entry.0 == price and entry.1 == source.supplier }
+      }
+    }
+
     if reply.price() is some(price) { prices.push((price, reply.supplier)) }
   }
 
   prices.sort()
+  prove every limit: Price {
+    prices.count(entry => entry.0 <= limit) == fares_up_to(replies, limit)
+  }
+
+  prove every entry in prices {
+    any source in replies {
+      source.supplier == entry.1 and source.outcome == :fare(entry.0)
+    }
+  }
+
+  prove every source in replies {
+    if source.outcome is :fare(price) {
+      any entry in prices { entry.0 == price and entry.1 == source.supplier }
+    }
+  }
+
+  prove every limit: Price {
+    if prices.size > 1 and prices[1].0 <= limit { prices.count(entry => entry.0 <= limit) >= 2 }
+  }
+
+  prove if prices.size == 1 or (prices.size > 1 and prices[0].0 < prices[1].0) {
+    prices.count(entry => entry.0 <= prices[0].0) == 1
+  }
+
   (lowest, supplier) = try prices.first()
   (next, _) = prices.get(1) else return Bargain { supplier, saving: none }
   if next == lowest { none } else { Bargain { supplier, saving: next - lowest } }

@@ -10,6 +10,11 @@ test "a price that two suppliers offer is nobody's bargain" {
   expect find_bargain(replies) is none
 }
 
+test "a tie for second place doesn't spoil a bargain, however small" {
+  replies = [reply("a", :fare(80)), reply("b", :fare(80)), reply("c", :fare(79.99))]
+  expect find_bargain(replies) == Bargain { supplier: "c", saving: 0.01 }
+}
+
 test "a fare that nobody else has is a bargain, with no saving to measure" {
   replies = [reply("a", :timed_out), reply("b", :fare(80)), reply("c", :no_fare)]
   expect find_bargain(replies) == Bargain { supplier: "b", saving: none }
