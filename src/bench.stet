@@ -25,7 +25,7 @@ pub fn Standing.is_benched(self) -> Bool { self is not :active }
 
 pub fn Health.after(self, outcome: Outcome) -> Health {
   claim result.is_working == (outcome is :fare(_) | :no_fare)
-  claim if result.is_working { result.misses == 0 }
+  claim result.misses == if result.is_working { 0 } else { min(@misses + 1, 3) }
 
   // Slowness is never taken for failure.
   claim result.failures == if outcome is :failed(_) { min(@failures + 1, 3) } else { 0 }
@@ -49,7 +49,30 @@ pub fn Health.standing(self, region: [Health]) -> Standing {
     not @is_working and any other in region { other.is_working }
   }
 
+  claim if not @is_working and @misses == 3 and region.any(other => other.is_working) {
+    result is not :active
+  }
+
   if @is_working { return :active }
   if @failures == strikes { return :failing }
   if @misses == strikes and region.any(other => other.is_working) { :slow } else { :active }
+}
+
+spec fn is_miss(outcome: Outcome) -> Bool { outcome is :timed_out | :failed(_) }
+
+// Whatever came before, a supplier's last three rounds settle whether it's benched. Three errors
+// bench it, as do three rounds without an answer while another is working, and nothing else does.
+pub proof fn three_rounds_decide(
+  earlier: Health,
+  first: Outcome,
+  second: Outcome,
+  third: Outcome,
+  region: [Health],
+) {
+  claim earlier.after(first).after(second).after(third).standing(region).is_benched()
+    == ((first is :failed(_) and second is :failed(_) and third is :failed(_))
+      or (is_miss(first)
+        and is_miss(second)
+        and is_miss(third)
+        and region.any(other => other.is_working)))
 }

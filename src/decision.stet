@@ -19,9 +19,13 @@ pub fn Decision.plan(self, members: [Member]) -> Plan {
 spec fn keeps_failing(health: Health) -> Bool { not health.is_working and health.failures == 3 }
 
 pub fn decide(setup: Config, region: Region) -> Decision {
+  // The page never asks a supplier that keeps failing.
   claim every member in result.ask {
     region.members.has(member) and not keeps_failing(member.health)
   }
+
+  // Nor does it ask one that's benched for slowness.
+  claim every member in result.ask { not region.benches(member) }
 
   // If any supplier is working, the page asks one that is.
   claim if region.members.any(member => member.health.is_working) {

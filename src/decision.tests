@@ -36,6 +36,7 @@ test "a benched supplier isn't asked, whatever its bargains were" {
   good = (50, others + [fare("b", 400, 10)])
   expect after(["a", "b", "c"], [good, (2, others + [failure("b")])]) == "a b c 400"
   expect after(["a", "b", "c"], [good, (3, others + [failure("b")])]) == "a c 200"
+  expect after(["a", "b", "c"], [good, (3, others + [timeout("b")])]) == "a c 200"
 }
 
 test "the last supplier gets the longest wait when it starts to time out" {

@@ -28,6 +28,16 @@ pub fn Region.new(setup: Config, name: Str) -> Region {
 
 // Brings a region that was saved under an earlier config, or another name, into line with this one.
 pub fn Region.adapt(edit self, setup: Config, name: Str) {
+  claim @name == name
+  claim @members.size == setup.region(name).suppliers.size
+  claim every at, member in @members { member.name == setup.region(name).suppliers[at] }
+  claim every round in @history { round.trip.currency == setup.currency }
+
+  // A restart doesn't clear a supplier's record.
+  claim every member in @members {
+    if (old @members).any(was => was.name == member.name) { (old @members).has(member) }
+  }
+
   @name = name
   @members = setup.region(name).suppliers.map(supplier => {
     copy @members.first_where(member => member.name == supplier) else Member { name: supplier }
@@ -41,17 +51,32 @@ fn Region.forget_old_rounds(edit self, setup: Config) {
   @history = copy @history.last_items(setup.sampling.max_rounds)
 }
 
+// The rule for the bench, which the claims on the table and the schedule are stated in.
+pub spec fn Region.benches(self, member: Member) -> Bool {
+  health = member.health
+  not health.is_working
+    and (health.failures == 3
+      or (health.misses == 3 and any other in @members { other.health.is_working }))
+}
+
 pub fn Region.standing(self, member: Member) -> Standing {
+  claim result.is_benched() == @benches(member)
+
   member.health.standing(@members.map(other => other.health))
 }
 
 // The suppliers that aren't benched.
 pub fn Region.active_members(self) -> List<Member> {
+  claim result == @members.filter(member => not @benches(member))
+
   @members.filter(member => not @standing(member).is_benched())
 }
 
 // The suppliers that answered their latest search.
 pub fn Region.working_members(self) -> List<Member> {
+  claim every member in result { @members.has(member) and member.health.is_working }
+  claim result.size == @members.count(member => member.health.is_working)
+
   @members.filter(member => member.health.is_working)
 }
 
@@ -62,6 +87,23 @@ pub fn Region.samples(self, members: [Member]) -> List<Sample> {
 
 // `at` is when the round began.
 pub fn Region.record(edit self, setup: Config, take round: Round, at: Moment) {
+  claim @name == old @name and @members.size == old @members.size
+
+  // A supplier's health follows its own reply, and stays as it was if it sat the round out.
+  claim every position, member in @members {
+    was = (old @members)[position]
+    match (old round).replies.first_where(reply => reply.supplier == was.name) {
+      some(own) => member.name == was.name
+        and member.health == was.health.after(own.outcome)
+        and member.last_turn?.at == at
+      none => member == was
+    }
+  }
+
+  // The round is kept whole, and only the oldest are forgotten.
+  claim @history
+    == (old @history + [old round])[max(old @history.size + 1 - setup.sampling.max_rounds, 0)..]
+
   for edit member in @members {
     reply = round.reply_from(member.name) else continue
     member.health = member.health.after(reply.outcome)
