@@ -31,4 +31,10 @@ pub fn Folder.save_region(self, region: Region) {
 }
 
 // The file is replaced in one step, so the page reads the old table or the new one.
-pub fn Folder.save_table(self, contents: Table) { io.save("{@top}/table.json", contents.to_json()) }
+pub fn Folder.save_table(self, contents: Table) {
+  claim never uses files except [io.save]
+  claim before io.save(_, bytes, durable) { durable and json.means(bytes, contents) }
+  claim if succeeds { io.save returned _ }
+
+  io.save("{@top}/table.json", contents.to_json())
+}

@@ -15,6 +15,9 @@ import ./report
 import ./supplier
 import ./tuner
 
+// Files are only ever replaced whole. None is written in place, moved or removed.
+claim never uses files except [files.read, io.save, io.update, io.make_folders, io.lock]
+
 // Decides which travel suppliers a search page should ask, and how long it should wait.
 data Options {
   command: Command,

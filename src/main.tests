@@ -65,6 +65,7 @@ data Fake {
   searches_per_hour: Int = 100_000,
   status: Int = 200,  // with 0, it hangs up
   fails_every_other: Bool = false,
+  only_in: Text? = none,  // its one region, if it isn't in all of them
   seen: List<Moment> = [],
 }
 
@@ -114,7 +115,7 @@ fn pass_minutes(minutes: Int) {
 
 const run = "run --config c --data d"
 
-// Runs the story with a config in which every region has all of these suppliers.
+// Runs the story with a config that has these suppliers and regions.
 fn with_market(fakes: [Fake], regions: [Str] = ["eu"], story: fn()) {
   for fake in fakes { Peers.fakes[fake.name] = fake }
   supplier_entries = fakes.map(fake => {
@@ -127,9 +128,10 @@ fn with_market(fakes: [Fake], regions: [Str] = ["eu"], story: fn()) {
   })
 
   region_entries = regions.map(name => {
+    members = fakes.filter(fake => fake.only_in is none or fake.only_in == name)
     json.object()
       .put("name", name)
-      .put("suppliers", fakes.map(fake => fake.name))
+      .put("suppliers", members.map(fake => fake.name))
       .raw("trips", `[{"from": "LHR", "to": "CDG", "days_ahead": 7}]`)
       .finish()
   })
@@ -236,6 +238,22 @@ test "the table waits for real bargains only, and follows the market" {
     change("sluggish", fake => fake.price = 40)
     pass_minutes(5)
     expect row() == "ask quick cheap sluggish, wait 8000"
+  })
+}
+
+test "each region's row comes from its own suppliers, during a run and at the start of the next" {
+  fakes = [
+    quick(),
+    Fake { ..cheap(), only_in: "eu" },
+    Fake { ..sluggish(), delay_ms: 15_000, only_in: "us" },
+  ]
+
+  with_market(fakes, regions: ["eu", "us"], () => {
+    for rounds in [10, 0] {
+      expect run_command("{run} --rounds {rounds}").exit_code == 0
+      expect row("eu") == "ask quick cheap, wait 3000"
+      expect row("us") == "ask quick, wait 200, bench sluggish"
+    }
   })
 }
 

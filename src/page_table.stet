@@ -16,6 +16,27 @@ pub data Row {
 pub data Table is Json { regions: Map<Text, Row> }
 
 pub fn row_for(setup: Config, region: Region) -> Row {
+  // The row is what was decided.
+  claim {
+    decided = decision.decide(setup, region)
+    result.ask == decided.ask.map(member => member.name)
+      and result.wait_ms == decided.wait_ms
+      and result.is_tuned == decided.is_tuned
+  }
+
+  claim result.benched
+    == region.members.filter(member => region.benches(member)).map(member => member.name)
+
+  // The page is never told both to ask a supplier and that it's benched.
+  claim if region.members.all_distinct(member => member.name) {
+    every name in result.ask { not result.benched.has(name) }
+  }
+
+  // If it has nobody to ask, it can fall back on all of the region's suppliers.
+  claim if result.ask.is_empty() {
+    every member in region.members { result.benched.has(member.name) }
+  }
+
   chosen = decision.decide(setup, region)
   benched = region.members.filter(member => region.standing(member).is_benched())
   Row {
@@ -27,4 +48,24 @@ pub fn row_for(setup: Config, region: Region) -> Row {
   }
 }
 
-pub fn Table.to_json(self) -> Text { json.pretty(json.encode(self)) + "\n" }
+// A region's new row.
+pub data Update { region: Text, row: Row }
+
+// The updates are oldest first.
+pub fn Table.apply(edit self, updates: [Update]) {
+  // Each region gets its own latest row, and one that has no update keeps what it had.
+  claim every name: Text {
+    match updates.last_where(update => update.region == name) {
+      some(latest) => @regions.get(name) == latest.row
+      none => @regions.get(name) == (old @regions).get(name)
+    }
+  }
+
+  for update in updates { @regions[update.region] = update.row }
+}
+
+pub fn Table.to_json(self) -> Text {
+  claim json.means(result, self)
+
+  json.pretty(json.encode(self)) + "\n"
+}

@@ -31,6 +31,7 @@ pub fn Region.adapt(edit self, setup: Config, name: Str) {
   claim @name == name
   claim @members.size == setup.region(name).suppliers.size
   claim every at, member in @members { member.name == setup.region(name).suppliers[at] }
+  claim @members.all_distinct(member => member.name)
   claim every round in @history { round.trip.currency == setup.currency }
 
   // A restart doesn't clear a supplier's record.

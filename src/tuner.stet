@@ -7,7 +7,7 @@ import queue
 import tasks
 import ./config { Config }
 import ./folder { Folder }
-import ./page_table { Row, Table }
+import ./page_table { Table, Update }
 import ./permits { Quotas }
 import ./region { Region }
 import ./sampler { Sampler, log }
@@ -18,8 +18,6 @@ pub data AlreadyRunning {}
 AlreadyRunning is Shown {
   fn text(self) -> LogLine { "another tuner is using this folder" }
 }
-
-data Update { region: Text, row: Row }
 
 shared port Updates = queue.Queue<Update> { handle }
 
@@ -75,17 +73,28 @@ fn keep_sampling(sampler: Sampler, files: Folder, edit region: Region, rounds: I
       if standing != before[at] { log(region, "{member.name} is {standing.label}") }
     }
 
-    // This is done on another thread, since holding up this one would make other regions' answers
-    // look late.
-    row = cores.compute(() => page_table.row_for(sampler.setup, region)) else return
-    if not queue.put(updates, Update { region: region.name, row }) { return }
+    if not send_row(sampler.setup, region) { return }
   }
+}
+
+// Returns false if the tuner is stopping.
+fn send_row(setup: Config, region: Region) -> Bool {
+  claim before queue.put<Update>(_, update) {
+    update.region == region.name and update.row == page_table.row_for(setup, region)
+  }
+
+  claim if result { queue.put<Update> returned true }
+
+  // This is done on another thread, since holding up this one would make other regions' answers
+  // look late.
+  row = cores.compute(() => page_table.row_for(setup, region)) else return false
+  queue.put(updates, Update { region: region.name, row })
 }
 
 fn keep_publishing(files: Folder, first: Table) {
   var current = copy first
   while queue.pop_many(updates, current.regions.size) is :ok(batch) {
-    for update in batch { current.regions[update.region] = update.row }
+    current.apply(batch)
     files.save_table(current)
   }
 }
