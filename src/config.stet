@@ -50,6 +50,11 @@ pub Config is Json
 fn are_distinct(names: [Name]) -> Bool { Set.of(names).size == names.size }
 
 pub fn Config.supplier(self, name: Str) -> read Supplier {
+  claim result.name == name
+  claim every each in @suppliers {
+    if each.name == name { identical(each, result) }
+  }
+
   @suppliers.first_where(supplier => supplier.name == name)
     else panic("a region only lists suppliers that the config has")
 }

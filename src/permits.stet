@@ -33,13 +33,40 @@ pub fn Quotas.open(file: Path) -> Quotas {
 // doesn't move it, and it never goes back between runs.
 pub fn Quotas.now(self) -> Moment { @opened_at + (Clock.monotonic() - @opened_monotonic) }
 
+spec fn are_ledgers_of(ledgers: Map<Text, Ledger>, contents: [u8]?) -> Bool {
+  bytes = contents else return ledgers.is_empty()
+  json.decode_saved<Saved>(bytes) returns saved and identical(saved.ledgers, ledgers)
+}
+
 // Returns a permit for every regular, and for each trial that there's room for. Fails with NoRoom,
 // and counts nothing, unless that's all of the regulars and at least one supplier.
 pub fn Quotas.reserve(self, setup: Config, lineup: Lineup) -> List<Permit> {
   claim if succeeds { io.update returned _ }
+  claim before io.update(path) { path == @file }
+
+  // There's one permit for each search that was counted, and it's good for 5 s from that count.
+  claim if succeeds {
+    last spend(_, _, _, now) returned names
+      and result.map(permit => permit.supplier) == names
+      and every permit in result { permit.expires == now + 5s }
+  }
 
   var granted = List<Text>(), expires = Moment.epoch()
   io.update(@file, contents => {
+    // The count carries on from the ledgers that the file had, and what it leaves is what's saved.
+    claim before spend(found, used_setup, wanted, at) {
+      are_ledgers_of(found, contents)
+        and identical(used_setup, setup)
+        and wanted == lineup
+        and last Quotas.now returned at
+    }
+
+    claim if succeeds {
+      last spend(left, _, _, at) returned _ and any saved: Saved {
+        json.spells(result, saved) and identical(saved.ledgers, left) and saved.steady == at
+      }
+    }
+
     var ledgers = Map<Text, Ledger>()
     if contents is some(bytes) { ledgers = storage.decode<Saved>(@file, bytes).ledgers }
 
@@ -54,11 +81,43 @@ pub fn Quotas.reserve(self, setup: Config, lineup: Lineup) -> List<Permit> {
 
 // Returns none if the supplier's quota has no room.
 pub fn Quotas.reserve_one(self, setup: Config, supplier: Str) -> Permit? {
+  claim if succeeds and result is some(permit) {
+    permit.supplier == supplier and any Quotas.reserve returned permits { permits.has(permit) }
+  }
+
   var granted = @reserve(setup, Lineup { regulars: [supplier], trials: [] }) catch NoRoom(_) {
     return none
   }
 
   granted.pop()
+}
+
+// How many searches this supplier's own ledger counts as reaching it at `start` or later.
+spec fn counted(ledgers: Map<Text, Ledger>, supplier: Str, start: Moment) -> Int {
+  if ledgers.get(supplier) is some(ledger) { ledger.counts_from(start) } else { 0 }
+}
+
+// How many more searches the supplier's quota allows.
+spec fn room(ledgers: Map<Text, Ledger>, supplier: config.Supplier, now: Moment) -> Int {
+  supplier.quota.searches - counted(ledgers, supplier.name, now - supplier.quota.period())
+}
+
+// The supplier's ledger counts this many more searches, for as long as they could take to reach it,
+// and has forgotten none that could still matter.
+spec fn has_added(
+  ledgers: Map<Text, Ledger>,
+  earlier: Map<Text, Ledger>,
+  supplier: config.Supplier,
+  searches: Int,
+  now: Moment,
+  sent_by: Moment,
+) -> Bool {
+  every start: Moment {
+    if start >= now - supplier.quota.period() {
+      counted(ledgers, supplier.name, start)
+        >= counted(earlier, supplier.name, start) + (if start <= sent_by { searches } else { 0 })
+    }
+  }
 }
 
 // Returns the suppliers whose searches were counted. After a failure, the ledgers mustn't be saved.
@@ -68,8 +127,50 @@ fn spend(
   lineup: Lineup,
   now: Moment,
 ) -> List<Text> {
+  // Each search is counted in its own supplier's ledger, which had room for it.
+  claim if succeeds {
+    sent_by = now + 5s + 1ms * setup.patience.max_wait_ms
+    every each in setup.suppliers {
+      searches = result.count_of(each.name)
+      has_added(ledgers, old ledgers, each, searches, now, sent_by)
+        and (searches == 0 or searches <= room(old ledgers, each, now))
+    }
+  }
+
+  claim if succeeds {
+    (every name in lineup.regulars { result.has(name) })
+      and every name in result { lineup.regulars.has(name) or lineup.trials.has(name) }
+  }
+
+  // A trial is only left out if its supplier has no room.
+  claim every each in setup.suppliers {
+    if succeeds and lineup.trials.has(each.name) and room(old ledgers, each, now) > 0 {
+      result.has(each.name)
+    }
+  }
+
+  // A round isn't refused while its regulars all have room.
+  claim if fails and lineup.has_no_repeats() {
+    lineup.regulars.is_empty() or any each in setup.suppliers {
+      lineup.regulars.has(each.name) and room(old ledgers, each, now) <= 0
+    }
+  }
+
+  wanted = lineup.regulars + lineup.trials
   var granted = List<Text>(), releases = List<Moment>()
-  for supplier in lineup.regulars + lineup.trials {
+  for at, supplier in wanted {
+    invariant every each in setup.suppliers {
+      granted.has(each.name) or room(ledgers, each, now) == room(old ledgers, each, now)
+    }
+
+    invariant every each in setup.suppliers {
+      if wanted[..at].has(each.name) and room(old ledgers, each, now) > 0 { granted.has(each.name) }
+    }
+
+    invariant every name in granted { wanted[..at].has(name) }
+    invariant every done in 0..min(at, lineup.regulars.size) { granted.has(lineup.regulars[done]) }
+    invariant granted.size >= min(at, lineup.regulars.size)
+
     quota = setup.supplier(supplier).quota
     edit ledger = ledgers.get_or_insert(supplier, Ledger.new())
     if ledger.spend(quota, now, sent_by: now + schedule.search_lifetime(setup)) {

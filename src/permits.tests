@@ -56,3 +56,33 @@ test "a damaged file gives no permits" {
   io.save("quotas.json", `{"steady":`)
   expect reserve(["a"]) fails storage.Damaged { .. }
 }
+
+type Minutes = Int where 0 <= it <= 40
+type Role = absent | regular | trial
+data Request { pause: Minutes, roles: [Role; 2] }
+type Requests = List<Request> where it.size <= 20
+
+test "rounds and trials get the permits that a plain list of searches would give" (
+  requests: Requests,
+) {
+  names: List<Text> = ["a", "b"]
+  var searches = List<(Text, Int)>(), minute = 0
+  for request in requests {
+    _ = tasks.sleep(1m * request.pause)
+    minute += request.pause
+    regulars = [0, 1].filter(at => request.roles[at] is :regular).map(at => names[at])
+    trials = [0, 1].filter(at => request.roles[at] is :trial).map(at => names[at])
+    allowed = (regulars + trials).filter(name => {
+      searches.count(((to, at)) => to == name and at >= minute - 60)
+        < if name == "a" { 3 } else { 1 }
+    })
+
+    if regulars.any(name => not allowed.has(name))
+        or (allowed.is_empty() and not trials.is_empty()) {
+      expect reserve(regulars, trials) == "no room"
+    } else {
+      expect reserve(regulars, trials) == allowed.join(" ")
+      for name in allowed { searches.push((name, minute)) }
+    }
+  }
+}

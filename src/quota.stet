@@ -27,6 +27,8 @@ spec fn counted_from(batches: [Batch], start: Moment) -> Int {
   batches.sum(batch => if batch.sent_by >= start { batch.count } else { 0 })
 }
 
+pub spec fn Ledger.counts_from(self, start: Moment) -> Int { counted_from(@batches, start) }
+
 pub fn Ledger.has_room(self, quota: Quota, now: Moment) -> Bool {
   claim result == (counted_from(@batches, now - quota.period()) < quota.searches)
 

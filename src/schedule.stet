@@ -8,6 +8,8 @@ import ./region { Member, Region }
 // other. It goes ahead without a trial that has no quota left.
 pub data Lineup { regulars: List<Text>, trials: List<Text> }
 
+pub spec fn Lineup.has_no_repeats(self) -> Bool { (@regulars + @trials).all_distinct(name => name) }
+
 // The time between a search being counted and being sent is spent saving the count.
 pub const time_to_send = 5s
 
@@ -47,6 +49,8 @@ pub fn start_delay(setup: Config, position: Int) -> Duration {
 }
 
 pub fn lineup(setup: Config, region: Region, now: Moment) -> Lineup {
+  claim if region.members.all_distinct(member => member.name) { result.has_no_repeats() }
+
   var regulars = List<Text>(), trials = List<Text>()
   for member in region.members {
     if not region.standing(member).is_benched() {
