@@ -15,6 +15,9 @@ import ./report
 import ./supplier
 import ./tuner
 
+// Nothing is sent without a permit.
+claim never uses network except [supplier.Connection.search]
+
 // Files are only ever replaced whole. None is written in place, moved or removed.
 claim never uses files except [files.read, io.save, io.update, io.make_folders, io.lock]
 

@@ -64,7 +64,9 @@ data Fake {
   price: Int,
   searches_per_hour: Int = 100_000,
   status: Int = 200,  // with 0, it hangs up
+  headers: List<(Text, Text)> = [],
   fails_every_other: Bool = false,
+  fails_after_ms: Int = 0,
   only_in: Text? = none,  // its one region, if it isn't in all of them
   seen: List<Moment> = [],
 }
@@ -79,13 +81,15 @@ Market is Peers {
     // Every test checks the quota, as the supplier itself would.
     expect fake.seen.count(at => at >= request.at - 1h) <= fake.searches_per_hour
 
-    if fake.fails_every_other and fake.seen.size % 2 == 1 { return FakeResponse { status: 500 } }
+    if fake.fails_every_other and fake.seen.size % 2 == 1 {
+      return FakeResponse { status: 500, delay_ms: fake.fails_after_ms }
+    }
 
     // Each answer also has a tempting offer for another airport.
     to = request.query.get("to") else panic("a search says where to")
     offers = [offer(request, "XXX", 1), offer(request, to, fake.price)]
     body = json.object().raw_list("offers", offers).finish()
-    FakeResponse { status: fake.status, body, delay_ms: fake.delay_ms }
+    FakeResponse { status: fake.status, headers: fake.headers, body, delay_ms: fake.delay_ms }
   }
 }
 
@@ -333,6 +337,45 @@ test "a regular search is retried once, and a trial isn't" {
     _ = start_command(run)
     pass_minutes(15)
     expect searches("cheap") == 3 * 2 + 1
+  })
+}
+
+test "both tries count toward the answer's time" {
+  with_market([Fake { ..cheap(), fails_every_other: true, fails_after_ms: 1000 }], () => {
+    // The two tries take 1000 ms and 2900 ms, and the simulated machine adds the rest.
+    expect run_command("{run} --rounds 1").stderr.contains("cheap 70.00 in 3903 ms")
+  })
+}
+
+test "an error whose retry runs out of time is still an error" {
+  with_market([Fake { ..sluggish(), status: 500 }], () => {
+    process = start_command("{run} --rounds 1")
+    expect process.wait_for_exit(11s) == 0 and searches("sluggish") == 2
+    expect process.stderr().contains("sluggish failed (status 500)")
+  })
+}
+
+test "a redirect or a Retry-After doesn't lead to a second search" {
+  (status, header) = each((307, ("location", "/elsewhere")), (503, ("retry-after", "1")))
+  with_market([Fake { ..quick(), status, headers: [(header.0, header.1)] }], () => {
+    expect run_command("{run} --rounds 1").stderr.contains("quick failed (status {status})")
+    expect searches("quick") == 1
+  })
+}
+
+test "a permit that took too long to save isn't used, or held against its supplier" {
+  with_market([quick()], () => {
+    process = start_command(run)
+    wait(30s)
+    saved = read_file("d/regions/eu.json")
+    set_disk_fault(:slow(6s))
+    pass_minutes(1)
+    expect process.stderr().contains("a round was dropped, as saving the quotas took too long")
+    expect searches("quick") == 1 and read_file("d/regions/eu.json") == saved
+
+    set_disk_fault(:ok)
+    pass_minutes(1)
+    expect searches("quick") == 2
   })
 }
 

@@ -11,7 +11,13 @@ import ./schedule { Lineup }
 import ./supplier { Connection }
 
 // What the samplers share.
-pub data Sampler { setup: Config, quotas: Quotas, connections: Map<Text, Connection> }
+pub type Sampler { pub readonly setup: Config, quotas: Quotas, connections: Map<Text, Connection> }
+  claim every name, connection in @connections { leads_to(connection, name, @setup) }
+
+// The connection has the address that the config gives for the supplier of this name.
+spec fn leads_to(connection: Connection, name: Str, setup: Config) -> Bool {
+  any each in setup.suppliers { each.name == name and connection.is_to(each) }
+}
 
 type Try = played | postponed(Moment)
 
@@ -44,6 +50,19 @@ fn Sampler.sleep_until(self, due: Moment) -> Bool {
 }
 
 fn Sampler.try_round(self, edit region: Region) -> Try {
+  // A round has just the replies that were asked for in it, under the trip that they were asked
+  // for.
+  claim before Region.record(_, _, round) {
+    any Sampler.ask_all(trip: asked) returned replies {
+      round.trip == asked and round.replies == replies
+    }
+  }
+
+  claim Sampler.ask_all.calls.size <= 1
+
+  // A round that wasn't finished is held against nobody.
+  claim if fails or result is :postponed(_) { identical(region, old region) }
+
   at = @quotas.now()
   lineup = schedule.lineup(@setup, region, at)
   granted = @quotas.reserve(@setup, lineup) catch permits.NoRoom(no_room) {
@@ -64,6 +83,8 @@ fn Sampler.try_round(self, edit region: Region) -> Try {
 
 // Asks all the suppliers at once, for the same trip.
 fn Sampler.ask_all(self, take granted: List<Permit>, lineup: Lineup, trip: Trip) -> List<Reply> {
+  claim before Connection.search(trip: asked) { asked == trip }
+
   var slots = List<Slot>()
   for permit in take granted { slots.push(Slot { permit }) }
   tasks.each(edit slots, (_, slot) => {
@@ -78,6 +99,16 @@ fn Sampler.ask_all(self, take granted: List<Permit>, lineup: Lineup, trip: Trip)
 // A failure that may pass is retried once, in the time that's left, unless this is a trial.
 fn Sampler.ask(self, take permit: Permit, trip: Trip, is_trial: Bool) -> Reply {
   claim Connection.search.calls.size <= if is_trial { 1 } else { 2 }
+
+  // A search, a trial and a retry all go to the permit's supplier, whose name the reply is given.
+  // Each ends within the time that its ledger has set aside.
+  claim before Connection.search(connection, used, _, _, limit_ms) {
+    used.supplier == (old permit).supplier
+      and leads_to(connection, used.supplier, @setup)
+      and limit_ms <= @setup.patience.max_wait_ms
+  }
+
+  claim if succeeds { result.supplier == (old permit).supplier }
 
   connection = @connections.get(permit.supplier) else panic("every supplier has a connection")
   first = connection.search(permit, @quotas, trip, @setup.patience.max_wait_ms)

@@ -8,6 +8,8 @@ import ./permits { Permit, Quotas }
 import ./rounds { Millis, Outcome }
 
 pub type Connection { pub readonly name: Text, api: web.Client }
+  // The client is never set up to send a search again by itself.
+  claim @api.retry is none and @api.network is some(network) and network.reuse is some(:never)
 
 // How one search ended. `may_retry` is set for a failure that a second try might not meet.
 pub data Attempt { took_ms: Millis, outcome: Outcome, may_retry: Bool = false }
@@ -23,7 +25,17 @@ BadUrl is Shown {
 
 data Answer is Json { offers: List<Offer> }
 
+// The connection has this supplier's name and address.
+pub spec fn Connection.is_to(self, supplier: config.Supplier) -> Bool {
+  @name == supplier.name
+    and settings.parse_url(supplier.url) is some(url)
+    and web.site(url) returns site
+    and identical(@api.site, site)
+}
+
 pub fn connect(supplier: config.Supplier) -> Connection {
+  claim if succeeds { result.is_to(supplier) }
+
   url = settings.parse_url(supplier.url) else fail BadUrl { supplier: supplier.name }
   site = web.site(url) catch _ { fail BadUrl { supplier: supplier.name } }
 
@@ -43,7 +55,22 @@ pub fn Connection.search(
   limit_ms: Millis,
 ) -> Attempt {
   require permit.supplier == @name
+  proved require permit.supplier == @name
   claim web.Client.send.calls.size <= 1
+
+  // The call goes to this connection's supplier alone, while the permit is good, within the limit.
+  claim before web.Client.send(client, _, request) {
+    identical(client, @api)
+      and request.max_redirects == 0
+      and request.timeout == 1ms * limit_ms
+      and last Quotas.now returned now
+      and now <= (old permit).expires
+  }
+
+  // A fare is only ever the lowest price that was offered for this trip.
+  claim if succeeds and result.outcome is :fare(price) {
+    last fares.lowest_price(trip: trip) returned lowest and lowest == price
+  }
 
   // A search that went out any later could arrive after its quota had stopped counting it.
   if quotas.now() > permit.expires { fail Abandoned { reason: "saving the quotas took too long" } }

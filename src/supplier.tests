@@ -26,6 +26,7 @@ test "an answer gives a fare, or none" {
 test "an answer that makes no sense is a failure, and never a bargain" {
   expect outcome(answer_with(each("0", "-5", "1.234", "1e30", `"cheap"`, "null"))) is :failed(_)
   expect outcome(response(200, each("", "<html>", `{"error":"down"}`))) is :failed(_)
+  expect outcome(:invalid("the address is too long")) is :failed(_)
   expect outcome(response(302)) == :failed("status 302")
 }
 
