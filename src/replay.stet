@@ -3,7 +3,7 @@
 // The page asks the plan's suppliers at once. It shows its results when all of them have replied,
 // or when the wait is over.
 import ./fares { Money, Price }
-import ./rounds { Millis, Round }
+import ./rounds { Millis, Reply, Round }
 
 // `supplier` is a position in the list of names that the samples were made for.
 pub data Arrival { supplier: Size, after_ms: Millis, price: Price? }
@@ -12,6 +12,8 @@ pub data Arrival { supplier: Size, after_ms: Millis, price: Price? }
 pub type Sample { supplier_count: Size, arrivals: List<Arrival>, lowest: Price?, highest: Price? }
   claim every arrival in @arrivals { arrival.supplier < @supplier_count }
   claim (@lowest is none) == (@highest is none)
+  claim @lowest is none or any arrival in @arrivals { arrival.price == @lowest }
+  claim @highest is none or any arrival in @arrivals { arrival.price == @highest }
   claim every arrival in @arrivals {
     if arrival.price is some(price) {
       @lowest is some(low) and @highest is some(high) and low <= price <= high
@@ -28,20 +30,61 @@ pub data Estimate {
   waited_ms: Int = 0,
 }
 
+spec fn Arrival.is_copy_of(self, reply: Reply, suppliers: [Text]) -> Bool {
+  suppliers.get(@supplier) == reply.supplier
+    and @after_ms == reply.after_ms
+    and if reply.outcome is :fare(price) { @price == price } else { @price is none }
+}
+
+// The sample has all the replies that these suppliers gave in this round, and no others.
+spec fn Sample.is_of(self, round: Round, suppliers: [Text]) -> Bool {
+  opaque
+  (every arrival in @arrivals {
+    any reply in round.replies { arrival.is_copy_of(reply, suppliers) }
+  })
+    and every reply in round.replies {
+      if suppliers.has(reply.supplier) {
+        any arrival in @arrivals { arrival.is_copy_of(reply, suppliers) }
+      }
+    }
+}
+
+spec fn rounds_with(history: [Round], suppliers: [Text]) -> [Round] {
+  history.filter(round => round.replies.any(reply => suppliers.has(reply.supplier)))
+}
+
 // Leaves out the rounds in which none of these suppliers was asked.
 pub fn samples_of(history: [Round], suppliers: [Text]) -> List<Sample> {
-  var samples = List<Sample>()
-  for round in history {
-    arrivals = round.replies.filter_map(reply => Arrival {
-      supplier: try suppliers.find(reply.supplier),
-      after_ms: reply.after_ms,
-      price: reply.price(),
-    })
+  // Each round has a sample of its own, so the offers of two rounds never meet.
+  claim result.size == rounds_with(history, suppliers).size
+  claim every at, sample in result { sample.is_of(rounds_with(history, suppliers)[at], suppliers) }
 
-    if not arrivals.is_empty() { samples.push(Sample.new(suppliers.size, arrivals)) }
+  var samples = List<Sample>()
+  for done, round in history {
+    invariant samples.size == rounds_with(history[..done], suppliers).size
+    invariant every at, sample in samples {
+      sample.is_of(rounds_with(history[..done], suppliers)[at], suppliers)
+    }
+
+    if sample_of(round, suppliers) is some(sample) { samples.push(sample) }
   }
 
   samples
+}
+
+fn sample_of(round: Round, suppliers: [Text]) -> Sample? {
+  claim (result is not none) == round.replies.any(reply => suppliers.has(reply.supplier))
+  claim if result is some(sample) {
+    sample.is_of(round, suppliers) and sample.supplier_count == suppliers.size
+  }
+
+  arrivals = round.replies.filter_map(reply => Arrival {
+    supplier: try suppliers.find(reply.supplier),
+    after_ms: reply.after_ms,
+    price: reply.price(),
+  })
+
+  if arrivals.is_empty() { none } else { Sample.new(suppliers.size, arrivals) }
 }
 
 fn Sample.new(supplier_count: Size, take arrivals: List<Arrival>) -> Sample {
@@ -67,6 +110,20 @@ spec fn is_on_page(arrival: Arrival, plan: Plan) -> Bool {
 pub spec fn Sample.is_left_empty(self, plan: Plan) -> Bool {
   @has_fare()
     and every arrival in @arrivals { arrival.price is none or not is_on_page(arrival, plan) }
+}
+
+// The page's lowest fare, or the round's highest if the page has none, less the round's lowest.
+pub spec fn Sample.cents_forfeited(self, plan: Plan) -> Int {
+  (some(lowest), some(highest)) = (@lowest, @highest) else return 0
+  on_page =
+    @arrivals.filter(arrival => is_on_page(arrival, plan)).filter_map(arrival => arrival.price)
+  (on_page.min() else highest).units - lowest.units
+}
+
+// The page waits for the last reply that it asked for, but no longer than the plan says.
+pub spec fn Sample.page_time_ms(self, plan: Plan) -> Int {
+  asked = @arrivals.filter(arrival => plan.asks.get(arrival.supplier) == true)
+  min(asked.map(arrival => arrival.after_ms).max() else 0, plan.wait_ms)
 }
 
 // Returns the lowest fare on the page.
@@ -106,6 +163,19 @@ pub proof fn waiting_never_forfeits_more(sample: Sample, shorter: Plan, longer: 
   claim sample.forfeited(sample.shown(longer)) <= sample.forfeited(sample.shown(shorter))
 }
 
+// Nor does it over all the rounds, and it leaves no more pages empty.
+pub proof fn waiting_never_raises_totals(samples: [Sample], shorter: Plan, longer: Plan) {
+  require shorter.asks == longer.asks, shorter.wait_ms <= longer.wait_ms
+  claim samples.sum(sample => sample.cents_forfeited(longer))
+    <= samples.sum(sample => sample.cents_forfeited(shorter))
+  claim samples.count(sample => sample.is_left_empty(longer))
+    <= samples.count(sample => sample.is_left_empty(shorter))
+
+  prove every sample in samples {
+    sample.cents_forfeited(longer) <= sample.cents_forfeited(shorter)
+  }
+}
+
 // For the same wait, asking more suppliers never leaves more pages empty.
 pub proof fn asking_more_never_empties_pages(samples: [Sample], fewer: Plan, more: Plan) {
   require fewer.wait_ms == more.wait_ms
@@ -118,6 +188,8 @@ pub proof fn asking_more_never_empties_pages(samples: [Sample], fewer: Plan, mor
 }
 
 fn Sample.waited_ms(self, plan: Plan) -> Millis {
+  claim result == @page_time_ms(plan)
+
   var last_ms: Millis = 0
   for arrival in @arrivals {
     if plan.asks[arrival.supplier] { last_ms = max(last_ms, arrival.after_ms) }
@@ -128,10 +200,13 @@ fn Sample.waited_ms(self, plan: Plan) -> Millis {
 
 pub fn estimate(samples: [Sample], plan: Plan) -> Estimate {
   claim result.empty_pages == samples.count(sample => sample.is_left_empty(plan))
+  claim result.forfeited.units == samples.sum(sample => sample.cents_forfeited(plan))
+  claim result.waited_ms == samples.sum(sample => sample.page_time_ms(plan))
 
   var total = Estimate {}
   for sample in samples {
     shown = sample.shown(plan)
+    prove sample.forfeited(shown).units == sample.cents_forfeited(plan)
     total.forfeited += sample.forfeited(shown)
     if shown is none and sample.has_fare() { total.empty_pages += 1 }
     total.waited_ms += sample.waited_ms(plan)
