@@ -1,5 +1,5 @@
-import ./fares { Money }
 import ./helpers { config_with, failure, fare, no_fare, repeat, timeout }
+import ./model { Responses, Seconds, model_pages }
 import ./rounds { Reply }
 import ./tuning { Patience }
 
@@ -110,42 +110,7 @@ test "a row isn't built around working suppliers that have no fares, or too few 
 
 // ## Any rounds at all
 
-type Seconds = Int where 1 <= it <= 5
-type Euros = Int where 1 <= it <= 9
 type Percent = Int where 0 <= it <= 99
-type Response = offers(Seconds, Euros) | has_nothing(Seconds) | gives_error | times_out
-type Responses = List<[Response; 3]> where it.size <= 12
-
-fn Response.reply(self, name: Str) -> Reply {
-  match self {
-    :offers(seconds, euros) => fare(name, seconds * 1000, Money.units(euros * 100))
-    :has_nothing(seconds) => no_fare(name, seconds * 1000)
-    :gives_error => failure(name)
-    :times_out => timeout(name)
-  }
-}
-
-data Pages { with_fare: Int = 0, empty: Int = 0, cost_cents: Int = 0 }
-
-// Works out what the pages would have been from the README's words, with a second worth 1.00.
-fn model_pages(region: Region, ask: [Member], wait_ms: Int) -> Pages {
-  var pages = Pages {}
-  for round in region.history {
-    active = region.active_members().filter_map(member => copy round.reply_from(member.name))
-    asked = ask.filter_map(member => copy round.reply_from(member.name))
-    pages.cost_cents += min(asked.map(reply => reply.after_ms).max() else 0, wait_ms) / 10
-
-    prices = active.filter_map(reply => reply.price()).sorted()
-    highest = prices.last() else continue
-    shown =
-      asked.filter(reply => reply.after_ms <= wait_ms).filter_map(reply => reply.price()).min()
-    pages.with_fare += 1
-    if shown is none { pages.empty += 1 }
-    pages.cost_cents += ((shown else highest) - prices[0]).units
-  }
-
-  pages
-}
 
 test "whoever missed a search, a tuned row leaves few pages empty and wastes no bargains" (
   history: Responses,
@@ -170,7 +135,7 @@ test "whoever missed a search, a tuned row leaves few pages empty and wastes no 
     pages = model_pages(region, row.ask, row.wait_ms)
     expect pages.empty * 100 <= pages.with_fare * max_empty_percent
     for wait_ms in [row.wait_ms, setup.patience.max_wait_ms] {
-      expect pages.cost_cents <= model_pages(region, active, wait_ms).cost_cents
+      expect pages.cost_cents() <= model_pages(region, active, wait_ms).cost_cents()
     }
 
     // The only working supplier gets as long as it would if the region had no others.

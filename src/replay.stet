@@ -114,6 +114,8 @@ pub spec fn Sample.is_left_empty(self, plan: Plan) -> Bool {
 
 // The page's lowest fare, or the round's highest if the page has none, less the round's lowest.
 pub spec fn Sample.cents_forfeited(self, plan: Plan) -> Int {
+  claim result >= 0
+
   (some(lowest), some(highest)) = (@lowest, @highest) else return 0
   on_page =
     @arrivals.filter(arrival => is_on_page(arrival, plan)).filter_map(arrival => arrival.price)

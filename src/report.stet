@@ -2,8 +2,11 @@
 import unicode
 import ./config { Config }
 import ./decision { Decision }
+import ./fares { Money }
 import ./region { Member, Region }
 import ./replay { Estimate, Plan, Sample }
+import ./rounds { Millis }
+import ./tuning { Patience }
 
 pub fn for_region(setup: Config, region: Region) -> Text {
   chosen = decision.decide(setup, region)
@@ -51,39 +54,148 @@ fn supplier_row(region: Region, member: Member) -> List<Text> {
   ]
 }
 
-// Shows only the waits at which something more has arrived, since the others repeat the row above.
+// One line of the table of waits. `forfeited` and `mean_wait_ms` are per search.
+data WaitLine {
+  wait_ms: Millis,
+  forfeited: Money,
+  empty_pages: Int,
+  rounds_with_fare: Int,
+  mean_wait_ms: Int,
+}
+
 fn waits_section(setup: Config, region: Region, chosen: Decision) -> Text {
+  // Between its header and the table's choice, it prints just the lines that `wait_lines` gives.
+  claim before unicode.format_table(printed) {
+    members = region.active_members()
+    expected = wait_lines(setup.patience, region.samples(members), List.filled(members.size, true))
+    printed.size == expected.size + 2
+      and every at, line in expected { printed[at + 1] == line.cells("all active") }
+  }
+
   active = region.active_members()
   samples = region.samples(active)
   if not samples.any(sample => sample.has_fare()) { return "" }
 
+  lines = wait_lines(setup.patience, samples, List.filled(active.size, true))
+  plan = chosen.plan(active)
+  choice = WaitLine.new(plan.wait_ms, replay.estimate(samples, plan), samples)
+
   header: List<Text> = ["Wait ms", "Forfeited", "No fare", "Mean wait ms", "Asking"]
-  var rows: List<List<Text>> = [header], previous: Estimate? = none
-  for wait_ms in setup.patience.waits() {
-    totals = replay.estimate(samples, Plan { asks: List.filled(active.size, true), wait_ms })
+  rows =
+    [header] + lines.map(line => line.cells("all active")) + [choice.cells("the table's choice")]
+  "Savings forfeited per search. A wait that isn't listed forfeits as much as the one before it.\n"
+    + unicode.format_table(rows, [:right, :right, :right, :right, :left])
+}
+
+// The line has what this plan forfeits per search, to the nearest cent, and its empty pages.
+spec fn WaitLine.has_losses_of(self, plan: Plan, samples: [Sample]) -> Bool {
+  is_mean(@forfeited.units, samples.sum(sample => sample.cents_forfeited(plan)), samples.size)
+    and @empty_pages == samples.count(sample => sample.is_left_empty(plan))
+}
+
+spec fn covers(lines: [WaitLine], plan: Plan, samples: [Sample]) -> Bool {
+  any line in lines {
+    line.wait_ms <= plan.wait_ms and line.has_losses_of(plan, samples)
+  }
+}
+
+// A half is rounded up.
+spec fn is_mean(mean: Int, total: Int, count: Int) -> Bool {
+  -count <= 2 * (total - mean * count) < count
+}
+
+// Shows only the waits at which something more has arrived, since the others repeat the line above.
+fn wait_lines(patience: Patience, samples: [Sample], asks: List<Bool>) -> List<WaitLine> {
+  require not samples.is_empty()
+  claim every line in result {
+    line.has_losses_of(Plan { asks, wait_ms: line.wait_ms }, samples)
+  }
+
+  // The report never says that waiting longer forfeits more, or leaves more pages empty.
+  claim every shorter in result {
+    every longer in result {
+      if shorter.wait_ms <= longer.wait_ms {
+        0 <= longer.forfeited <= shorter.forfeited and longer.empty_pages <= shorter.empty_pages
+      }
+    }
+  }
+
+  // Each of the waits that are considered is listed, or loses just as much as a shorter one that
+  // is.
+  claim every wait_ms in patience.waits() { covers(result, Plan { asks, wait_ms }, samples) }
+
+  waits = patience.waits()
+  var lines = List<WaitLine>(), previous: Estimate? = none
+  for at, wait_ms in waits {
+    invariant every line in lines {
+      line.has_losses_of(Plan { asks, wait_ms: line.wait_ms }, samples)
+        and waits[..at].has(line.wait_ms)
+    }
+
+    invariant if previous is some(above) {
+      lines.last() is some(line)
+        and is_mean(line.forfeited.units, above.forfeited.units, samples.size)
+        and line.empty_pages == above.empty_pages
+    }
+
+    invariant every done in waits[..at] { covers(lines, Plan { asks, wait_ms: done }, samples) }
+
+    totals = replay.estimate(samples, Plan { asks: copy asks, wait_ms })
     if previous is some(above) and has_same_fares(above, totals) { continue }
-    rows.push(wait_row(wait_ms, totals, samples, "all active"))
+    lines.push(WaitLine.new(wait_ms, totals, samples))
     previous = totals
   }
 
-  plan = chosen.plan(active)
-  rows.push(wait_row(plan.wait_ms, replay.estimate(samples, plan), samples, "the table's choice"))
-  "Savings forfeited per search. A wait that isn't listed forfeits as much as the one before it.\n"
-    + unicode.format_table(rows, [:right, :right, :right, :right, :left])
+  prove every shorter in lines {
+    every longer in lines {
+      if shorter.wait_ms <= longer.wait_ms {
+        0 <= longer.forfeited <= shorter.forfeited and longer.empty_pages <= shorter.empty_pages
+      }
+    }
+  } by {
+    later_line_loses_no_more(shorter, longer, samples, asks)
+  }
+
+  lines
+}
+
+proof fn later_line_loses_no_more(
+  shorter: WaitLine,
+  longer: WaitLine,
+  samples: [Sample],
+  asks: List<Bool>,
+) {
+  require shorter.wait_ms <= longer.wait_ms
+  require shorter.has_losses_of(Plan { asks, wait_ms: shorter.wait_ms }, samples)
+  require longer.has_losses_of(Plan { asks, wait_ms: longer.wait_ms }, samples)
+  claim 0 <= longer.forfeited <= shorter.forfeited and longer.empty_pages <= shorter.empty_pages
+
+  replay.waiting_never_raises_totals(
+    samples,
+    Plan { asks, wait_ms: shorter.wait_ms },
+    Plan { asks, wait_ms: longer.wait_ms },
+  )
 }
 
 fn has_same_fares(one: Estimate, other: Estimate) -> Bool {
   one.forfeited == other.forfeited and one.empty_pages == other.empty_pages
 }
 
-fn wait_row(wait_ms: Int, totals: Estimate, samples: [Sample], asking: Str) -> List<Text> {
+fn WaitLine.new(wait_ms: Millis, totals: Estimate, samples: [Sample]) -> WaitLine {
   require not samples.is_empty()
+  claim if totals.forfeited >= 0 {
+    is_mean(result.forfeited.units, totals.forfeited.units, samples.size)
+  }
 
-  [
-    "{wait_ms}",
-    "{totals.forfeited.div(samples.size, :half_up)}",
-    "{totals.empty_pages} of {samples.count(sample => sample.has_fare())}",
-    "{totals.waited_ms / samples.size}",
-    asking,
-  ]
+  WaitLine {
+    wait_ms,
+    forfeited: totals.forfeited.div(samples.size, :half_up),
+    empty_pages: totals.empty_pages,
+    rounds_with_fare: samples.count(sample => sample.has_fare()),
+    mean_wait_ms: totals.waited_ms / samples.size,
+  }
+}
+
+fn WaitLine.cells(self, asking: Str) -> List<Text> {
+  ["{@wait_ms}", "{@forfeited}", "{@empty_pages} of {@rounds_with_fare}", "{@mean_wait_ms}", asking]
 }

@@ -1,4 +1,5 @@
 import ./helpers { config_with, failure, fare, no_fare, repeat, timeout }
+import ./model { Responses, model_pages }
 
 test "the report shows each supplier's bargains, and what each wait forfeits" {
   setup = config_with(["a", "b", "c", "d"])
@@ -60,4 +61,60 @@ test "one error from the supplier with most of the fares leaves no page empty" {
         600       0.00   0 of 9           500  the table's choice
 
     """
+}
+
+// ## Any rounds at all
+
+fn model_supplier_line(region: Region, member: Member) -> Text {
+  var times = List<Int>(), bargains = 0, saved: Money = 0
+  for round in region.history {
+    own = round.reply_from(member.name) else panic("every supplier is in every round")
+    if own.outcome is :fare(_) | :no_fare { times.push(own.after_ms) }
+    :fare(price) = own.outcome else continue
+    others = round.replies.filter(reply => reply != own).filter_map(reply => reply.price())
+    if others.any(other => other <= price) { continue }
+    bargains += 1
+    saved += (others.min() else price) - price
+  }
+
+  median = if times.is_empty() { "-" } else { "{times.sorted()[times.size / 2]}" }
+  answered = "{times.size} of {region.history.size}"
+  "{member.name} {region.standing(member).label} {answered} {median} {bargains} {saved}"
+}
+
+fn model_wait_line(region: Region, ask: [Member], wait_ms: Int) -> Text {
+  pages = model_pages(region, ask, wait_ms)
+  count = region.history.size
+  forfeited = Money.units((2 * pages.forfeited_cents + count) / (2 * count))
+  "{wait_ms} {forfeited} {pages.empty} of {pages.with_fare} {pages.waited_ms / count}"
+}
+
+test "every figure that's printed is the one that a plain count gives" (history: Responses) {
+  names: [Str] = ["a", "b", "c"]
+  setup = config_with(names)
+  var region = Region.new(setup, "eu")
+  for responses in history {
+    repeat(edit region, setup, 1, [0, 1, 2].map(at => responses[at].reply(names[at])))
+  }
+
+  printed = for_region(setup, region).lines().map(line => line.words().list().join(" "))
+  expect printed[4..7] == region.members.map(member => model_supplier_line(region, member))
+
+  active = region.active_members()
+  if model_pages(region, active, 0).with_fare == 0 {
+    expect printed.size == 7
+    return
+  }
+
+  var expected = List<Text>(), losses = List<(Int, Int)>()
+  for wait_ms in 200..=10_000 by 200 {
+    pages = model_pages(region, active, wait_ms)
+    if losses.has((pages.forfeited_cents, pages.empty)) { continue }
+    losses.push((pages.forfeited_cents, pages.empty))
+    expected.push("{model_wait_line(region, active, wait_ms)} all active")
+  }
+
+  chosen = decision.decide(setup, region)
+  expected.push("{model_wait_line(region, chosen.ask, chosen.wait_ms)} the table's choice")
+  expect printed[10..] == expected
 }

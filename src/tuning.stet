@@ -19,6 +19,9 @@ const wait_steps = 50
 
 // The waiting times that are considered, shortest first.
 pub fn Patience.waits(self) -> List<Millis> {
+  claim result.is_sorted() and result.last() == @max_wait_ms
+  claim every step in 1..=50 { result.has((@max_wait_ms * step).ceil_div(50)) }
+
   var waits = List<Millis>()
   for step in 1..=wait_steps {
     waits.push_unique((@max_wait_ms * step).ceil_div(wait_steps))

@@ -1,0 +1,44 @@
+// Rounds for the tests to draw, and a slow, plain version of what the pages would have shown.
+import ./fares { Money }
+import ./helpers { failure, fare, no_fare, timeout }
+import ./region { Member, Region }
+import ./rounds { Reply }
+
+pub type Seconds = Int where 1 <= it <= 5
+pub type Euros = Int where 1 <= it <= 9
+pub type Response = offers(Seconds, Euros) | has_nothing(Seconds) | gives_error | times_out
+pub type Responses = List<[Response; 3]> where it.size <= 12
+
+pub fn Response.reply(self, name: Str) -> Reply {
+  match self {
+    :offers(seconds, euros) => fare(name, seconds * 1000, Money.units(euros * 100))
+    :has_nothing(seconds) => no_fare(name, seconds * 1000)
+    :gives_error => failure(name)
+    :times_out => timeout(name)
+  }
+}
+
+pub data Pages { with_fare: Int = 0, empty: Int = 0, forfeited_cents: Int = 0, waited_ms: Int = 0 }
+
+// A second is worth 1.00.
+pub fn Pages.cost_cents(self) -> Int { @forfeited_cents + @waited_ms / 10 }
+
+// Works out what the pages would have been from the README's words.
+pub fn model_pages(region: Region, ask: [Member], wait_ms: Int) -> Pages {
+  var pages = Pages {}
+  for round in region.history {
+    active = region.active_members().filter_map(member => copy round.reply_from(member.name))
+    asked = ask.filter_map(member => copy round.reply_from(member.name))
+    pages.waited_ms += min(asked.map(reply => reply.after_ms).max() else 0, wait_ms)
+
+    prices = active.filter_map(reply => reply.price()).sorted()
+    highest = prices.last() else continue
+    shown =
+      asked.filter(reply => reply.after_ms <= wait_ms).filter_map(reply => reply.price()).min()
+    pages.with_fare += 1
+    if shown is none { pages.empty += 1 }
+    pages.forfeited_cents += ((shown else highest) - prices[0]).units
+  }
+
+  pages
+}
