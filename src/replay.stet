@@ -189,6 +189,49 @@ pub proof fn asking_more_never_empties_pages(samples: [Sample], fewer: Plan, mor
     <= samples.count(sample => sample.is_left_empty(fewer))
 }
 
+// In some round, this supplier had a fare within the wait.
+pub spec fn has_had_fare(samples: [Sample], supplier: Int, wait_ms: Int) -> Bool {
+  any sample in samples {
+    any arrival in sample.arrivals {
+      arrival.supplier == supplier and arrival.after_ms <= wait_ms and arrival.price is not none
+    }
+  }
+}
+
+// Leaving out the suppliers that never had a fare within the wait loses nothing.
+pub proof fn idle_suppliers_only_cost_time(samples: [Sample], useful: Plan, everybody: Plan) {
+  require useful.wait_ms == everybody.wait_ms, useful.asks.size == everybody.asks.size
+  require every is_asked in everybody.asks { is_asked }
+  require every at, is_asked in useful.asks {
+    is_asked == has_had_fare(samples, at, useful.wait_ms)
+  }
+
+  claim samples.count(sample => sample.is_left_empty(useful))
+    == samples.count(sample => sample.is_left_empty(everybody))
+  claim samples.sum(sample => sample.cents_forfeited(useful))
+    <= samples.sum(sample => sample.cents_forfeited(everybody))
+  claim samples.sum(sample => sample.page_time_ms(useful))
+    <= samples.sum(sample => sample.page_time_ms(everybody))
+
+  prove every sample in samples {
+    every arrival in sample.arrivals {
+      arrival.price is none or is_on_page(arrival, useful) == is_on_page(arrival, everybody)
+    }
+  }
+
+  prove every sample in samples {
+    sample.is_left_empty(useful) == sample.is_left_empty(everybody)
+  }
+
+  prove every sample in samples {
+    sample.cents_forfeited(useful) <= sample.cents_forfeited(everybody)
+  }
+
+  prove every sample in samples {
+    sample.page_time_ms(useful) <= sample.page_time_ms(everybody)
+  }
+}
+
 fn Sample.waited_ms(self, plan: Plan) -> Millis {
   claim result == @page_time_ms(plan)
 

@@ -52,9 +52,78 @@ pub spec fn Patience.keeps_empty_limit(self, samples: [Sample], plan: Plan) -> B
   empty_pages * 100 <= samples.count(sample => sample.has_fare()) * @max_empty_percent
 }
 
+// The savings that a plan forfeits plus the worth of the time that it takes, in thousandths of a
+// cent.
+spec fn Patience.cost_of(self, samples: [Sample], plan: Plan) -> Int {
+  opaque
+  1000 * samples.sum(sample => sample.cents_forfeited(plan))
+    + @value_of_second.units * samples.sum(sample => sample.page_time_ms(plan))
+}
+
+// The search is measured against *baselines*. A baseline asks everybody, for one of the waits that
+// are considered. It keeps to the limit on empty pages, and a needed supplier has had a fare that
+// soon.
+pub spec fn Patience.is_baseline(self, samples: [Sample], needs: Needs, plan: Plan) -> Bool {
+  plan.asks.size == needs.one_of.size
+    and (every is_asked in plan.asks { is_asked })
+    and (any step in 1..=50 { plan.wait_ms == (@max_wait_ms * step).ceil_div(50) })
+    and plan.wait_ms >= needs.min_wait_ms
+    and @keeps_empty_limit(samples, plan)
+    and any at, is_marked in needs.one_of {
+      is_marked and replay.has_had_fare(samples, at, plan.wait_ms)
+    }
+}
+
+// The plan costs no more than the baseline. At the same cost, it only waits longer in order to ask
+// more suppliers than have had a fare within the baseline's wait.
+pub spec fn Patience.is_as_good(self, samples: [Sample], plan: Plan, baseline: Plan) -> Bool {
+  cost = @cost_of(samples, plan)
+  to_beat = @cost_of(samples, baseline)
+  left_out = plan.asks.count(is_asked => not is_asked)
+  idle = idle_count(samples, baseline)
+  cost < to_beat
+    or (cost == to_beat
+      and (left_out < idle or (left_out == idle and plan.wait_ms <= baseline.wait_ms)))
+}
+
+// How many suppliers have never had a fare within the plan's wait.
+spec fn idle_count(samples: [Sample], plan: Plan) -> Int {
+  opaque
+  range_list(0, plan.asks.size).count(at => not replay.has_had_fare(samples, at, plan.wait_ms))
+}
+
+spec fn Patience.is_rank_of(self, rank: Rank, samples: [Sample], plan: Plan) -> Bool {
+  rank.cost == @cost_of(samples, plan)
+    and rank.left_out == plan.asks.count(is_asked => not is_asked)
+    and rank.wait_ms == plan.wait_ms
+}
+
+// The search always tries the plan that asks just those who have had a fare within the wait.
+proof fn useful_suppliers_suffice(
+  patience: Patience,
+  samples: [Sample],
+  needs: Needs,
+  plan: Plan,
+  baseline: Plan,
+) {
+  require patience.is_baseline(samples, needs, baseline)
+  require plan.wait_ms == baseline.wait_ms, plan.asks.size == baseline.asks.size
+  require every at, is_asked in plan.asks {
+    is_asked == replay.has_had_fare(samples, at, plan.wait_ms)
+  }
+
+  claim needs.are_met_by(plan) and patience.keeps_empty_limit(samples, plan)
+  claim patience.is_as_good(samples, plan, baseline)
+
+  replay.idle_suppliers_only_cost_time(samples, plan, baseline)
+  prove plan.asks.count(is_asked => not is_asked) == idle_count(samples, baseline)
+  prove patience.cost_of(samples, plan) <= patience.cost_of(samples, baseline)
+}
+
 // Returns none if the plan doesn't meet the needs, or leaves too many pages empty.
 fn Patience.rank(self, samples: [Sample], needs: Needs, plan: Plan) -> Rank? {
   claim (result is not none) == (needs.are_met_by(plan) and @keeps_empty_limit(samples, plan))
+  claim if result is some(rank) { @is_rank_of(rank, samples, plan) }
 
   if not needs.are_met_by(plan) { return none }
   totals = replay.estimate(samples, plan)
@@ -68,6 +137,11 @@ fn Patience.rank(self, samples: [Sample], needs: Needs, plan: Plan) -> Rank? {
 // The cost is in thousandths of a cent, which makes it exact.
 fn Patience.cost(self, totals: Estimate) -> i128 {
   i128(totals.forfeited.units) * 1000 + i128(@value_of_second.units) * totals.waited_ms
+}
+
+spec fn is_no_worse(best: Choice?, tried: Rank?) -> Bool {
+  rank = tried else return true
+  best is some(choice) and choice.rank <= rank
 }
 
 fn keep_better(edit best: Choice?, take plan: Plan, rank: Rank?) {
@@ -85,8 +159,17 @@ fn Patience.best_at(
   fastest_first: [Size],
   wait_ms: Millis,
 ) -> Choice? {
+  proved require fastest_first.size == needs.one_of.size
+  proved require every supplier in 0..fastest_first.size { fastest_first.has(supplier) }
   claim if result is some(choice) {
     needs.are_met_by(choice.plan) and @keeps_empty_limit(samples, choice.plan)
+  }
+
+  claim if result is some(choice) { @is_rank_of(choice.rank, samples, choice.plan) }
+  claim every baseline: Plan {
+    if @is_baseline(samples, needs, baseline) and baseline.wait_ms == wait_ms {
+      result is some(choice) and @is_as_good(samples, choice.plan, baseline)
+    }
   }
 
   // A supplier that never had a fare this soon would only hold the page up.
@@ -94,15 +177,42 @@ fn Patience.best_at(
     samples.any(sample => sample.has_fare_from(supplier, wait_ms))
   })
 
+  prove every at in 0..fastest_first.size {
+    useful.has(at) == replay.has_had_fare(samples, at, wait_ms)
+  }
+
   first = try useful.first_where(supplier => needs.one_of[supplier])
   var best: Choice? = none
   var fastest = Plan { asks: List.filled(fastest_first.size, false), wait_ms }
-  for supplier in useful.sorted_by(supplier => supplier != first) {
+  order = useful.sorted_by(supplier => supplier != first)
+  for added, supplier in order {
+    invariant fastest.wait_ms == wait_ms and fastest.asks.size == fastest_first.size
+    invariant every at, is_asked in fastest.asks { is_asked == order[..added].has(at) }
+    invariant if best is some(choice) { @is_rank_of(choice.rank, samples, choice.plan) }
+    invariant if added > 0 and needs.are_met_by(fastest) and @keeps_empty_limit(samples, fastest) {
+      any tried: Rank {
+        @is_rank_of(tried, samples, fastest) and is_no_worse(best, tried)
+      }
+    }
+
     fastest.asks[supplier] = true
     keep_better(edit best, fastest, @rank(samples, needs, fastest))
   }
 
+  prove every at, is_asked in fastest.asks { is_asked == replay.has_had_fare(samples, at, wait_ms) }
+  prove every baseline: Plan {
+    if @is_baseline(samples, needs, baseline) and baseline.wait_ms == wait_ms {
+      best is some(choice) and @is_as_good(samples, choice.plan, baseline)
+    }
+  } by {
+    useful_suppliers_suffice(self, samples, needs, fastest, baseline)
+  }
+
+  spec best_so_far = best
   for supplier in useful.reversed() {
+    invariant if best is some(choice) { @is_rank_of(choice.rank, samples, choice.plan) }
+    invariant is_no_worse(best, best_so_far?.rank)
+
     var changed = (try best).plan
     changed.asks[supplier] = not changed.asks[supplier]
     rank = @rank(samples, needs, changed)
@@ -117,12 +227,27 @@ fn Patience.best_at(
 pub fn Patience.best_plan(self, samples: [Sample], needs: Needs) -> Plan? {
   claim if result is some(plan) { needs.are_met_by(plan) and @keeps_empty_limit(samples, plan) }
 
+  // If there's a baseline, it finds a plan, and one that's as good as all of them.
+  claim every baseline: Plan {
+    if @is_baseline(samples, needs, baseline) {
+      result is some(plan) and @is_as_good(samples, plan, baseline)
+    }
+  }
+
   fastest_first = List
     .filled_by(needs.one_of.size, supplier => Size(supplier))
     .sorted_by(supplier => replay.median_ms(samples, supplier) else Int.max_value())
 
   var best: Choice? = none
-  for wait_ms in @waits() {
+  waits = @waits()
+  for at, wait_ms in waits {
+    invariant if best is some(found) { @is_rank_of(found.rank, samples, found.plan) }
+    invariant every baseline: Plan {
+      if @is_baseline(samples, needs, baseline) and waits[..at].has(baseline.wait_ms) {
+        best is some(found) and @is_as_good(samples, found.plan, baseline)
+      }
+    }
+
     choice = @best_at(samples, needs, fastest_first, wait_ms) else continue
     keep_better(edit best, choice.plan, choice.rank)
   }
