@@ -13,10 +13,43 @@ pub data Decision { ask: List<Member>, wait_ms: Millis, is_tuned: Bool }
 
 // The plan that replays this decision over the samples of these members.
 pub fn Decision.plan(self, members: [Member]) -> Plan {
+  claim result.wait_ms == @wait_ms and result.asks.size == members.size
+  claim every at, member in members { result.asks[at] == @ask.has(member) }
+
   Plan { asks: members.map(member => @ask.has(member)), wait_ms: @wait_ms }
 }
 
 spec fn keeps_failing(health: Health) -> Bool { not health.is_working and health.failures == 3 }
+
+// The candidates have enough rounds, and this plan, which asks them all, would do for a row.
+spec fn would_do(
+  plan: Plan,
+  setup: Config,
+  region: Region,
+  candidates: [Member],
+  one_of: [Member],
+  min_wait_ms: Millis,
+) -> Bool {
+  samples = region.samples(candidates)
+  needs = Needs { one_of: candidates.map(member => one_of.has(member)), min_wait_ms }
+  samples.size >= setup.sampling.min_rounds and setup.patience.is_baseline(samples, needs, plan)
+}
+
+// The decision is at least as good as each of those plans.
+spec fn beats_baselines(
+  chosen: Decision,
+  setup: Config,
+  region: Region,
+  candidates: [Member],
+  one_of: [Member],
+  min_wait_ms: Millis,
+) -> Bool {
+  every baseline: Plan {
+    if would_do(baseline, setup, region, candidates, one_of, min_wait_ms) {
+      setup.patience.is_as_good(region.samples(candidates), chosen.plan(candidates), baseline)
+    }
+  }
+}
 
 pub fn decide(setup: Config, region: Region) -> Decision {
   // The page never asks a supplier that keeps failing.
@@ -52,8 +85,61 @@ pub fn decide(setup: Config, region: Region) -> Decision {
     setup.patience.keeps_empty_limit(region.samples(members), result.plan(members))
   }
 
+  claim result.wait_ms <= setup.patience.max_wait_ms
+
+  // A row that isn't tuned asks everybody who isn't benched, for the longest wait.
+  claim if not result.is_tuned {
+    result.ask == region.active_members() and result.wait_ms == setup.patience.max_wait_ms
+  }
+
+  // It takes enough rounds, and a working supplier, to tune a row.
+  claim if result.is_tuned {
+    region.samples(region.active_members()).size >= setup.sampling.min_rounds
+      and region.members.any(member => member.health.is_working)
+  }
+
+  // A tuned row only asks suppliers that have had a fare within its wait.
+  claim if result.is_tuned and region.has_distinct_members() {
+    members = region.active_members()
+    tuning.asks_nobody_idle(region.samples(members), result.plan(members))
+  }
+
+  // The row is tuned if asking all the working suppliers would do for them alone, and asking
+  // everybody who isn't benched for the longest wait would do for the region.
+  claim {
+    (members, workers) = (region.active_members(), region.working_members())
+    if (any alone: Plan { would_do(alone, setup, region, workers, workers, 0) })
+        and (any together: Plan {
+          would_do(together, setup, region, members, workers, setup.patience.max_wait_ms)
+        }) {
+      result.is_tuned
+    }
+  }
+
+  // A tuned row is as good as asking everybody who isn't benched, for any wait that would do.
+  claim if result.is_tuned and region.has_distinct_members() and region.working_members().size > 1 {
+    beats_baselines(result, setup, region, region.active_members(), region.working_members(), 0)
+  }
+
+  // If just one is working, that's so of the waits that are as long as it would get alone.
+  claim if result.is_tuned
+      and region.has_distinct_members()
+      and region.working_members().size == 1 {
+    only = region.working_members()
+    tune(setup, region, only, only) is some(alone)
+      and result.wait_ms >= alone.wait_ms
+      and beats_baselines(result, setup, region, region.active_members(), only, alone.wait_ms)
+  }
+
   active = region.active_members()
   working = region.working_members()
+  prove if region.has_distinct_members() { active.all_distinct(member => member.name) }
+  prove every baseline: Plan {
+    if would_do(baseline, setup, region, active, working, 0) {
+      would_do(baseline, setup, region, active, active, 0)
+    }
+  }
+
   if working.size > 1
       and tune(setup, region, active, one_of: active) is some(cheapest)
       and cheapest.ask.any(member => member.health.is_working) {
@@ -66,7 +152,21 @@ pub fn decide(setup: Config, region: Region) -> Decision {
 
   // The others' past rounds mustn't cut the wait for the only supplier that works now.
   min_wait_ms = if working.size == 1 { by_themselves.wait_ms } else { 0 }
-  tune(setup, region, active, one_of: working, min_wait_ms) else untuned
+  chosen = tune(setup, region, active, one_of: working, min_wait_ms) else return untuned
+
+  // That supplier is still asked, for at least as long, so no more of its pages are left empty.
+  prove if working.size == 1 {
+    setup.patience.keeps_empty_limit(region.samples(working), chosen.plan(working))
+  } by {
+    prove by_themselves.plan(working).asks == chosen.plan(working).asks
+    replay.waiting_never_raises_totals(
+      region.samples(working),
+      by_themselves.plan(working),
+      chosen.plan(working),
+    )
+  }
+
+  chosen
 }
 
 // Chooses among the candidates, and asks at least one of `one_of`. Returns none if there are too
@@ -85,6 +185,20 @@ fn tune(
       and every member in tuned.ask { candidates.has(member) }
   }
 
+  claim if result is some(tuned) {
+    tuned.is_tuned and tuned.wait_ms <= setup.patience.max_wait_ms
+  }
+
+  claim if result is some(tuned) and candidates.all_distinct(member => member.name) {
+    tuning.asks_nobody_idle(region.samples(candidates), tuned.plan(candidates))
+      and beats_baselines(tuned, setup, region, candidates, one_of, min_wait_ms)
+  }
+
+  claim if result is not none { region.samples(candidates).size >= setup.sampling.min_rounds }
+  claim every baseline: Plan {
+    if would_do(baseline, setup, region, candidates, one_of, min_wait_ms) { result is not none }
+  }
+
   samples = region.samples(candidates)
   if samples.size < setup.sampling.min_rounds { return none }
   needs = Needs { one_of: candidates.map(member => one_of.has(member)), min_wait_ms }
@@ -96,10 +210,15 @@ fn tune(
       if plan.asks.get(done) == true { ask.has(candidates[done]) }
     }
 
+    invariant every asked in ask {
+      any done in 0..at { plan.asks.get(done) == true and candidates[done] == asked }
+    }
+
     if plan.asks[at] { ask.push(member) }
   }
 
   chosen = Decision { ask, wait_ms: plan.wait_ms, is_tuned: true }
+  prove if candidates.all_distinct(member => member.name) { chosen.plan(candidates) == plan }
   proof replay.asking_more_never_empties_pages(samples, plan, chosen.plan(candidates))
   chosen
 }

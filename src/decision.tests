@@ -108,6 +108,11 @@ test "a row isn't built around working suppliers that have no fares, or too few 
   }
 }
 
+test "newcomers don't need rounds of their own if the cheapest choice asks one of them" {
+  newcomers: List<Reply> = [failure("a"), fare("b", 200, 80), fare("c", 3000, 100)]
+  expect after(["a", "b", "c"], [(99, [fare("a", 200, 100)]), (1, newcomers)]) == "a b 200"
+}
+
 // ## Any rounds at all
 
 type Percent = Int where 0 <= it <= 99

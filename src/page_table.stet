@@ -28,7 +28,7 @@ pub fn row_for(setup: Config, region: Region) -> Row {
     == region.members.filter(member => region.benches(member)).map(member => member.name)
 
   // The page is never told both to ask a supplier and that it's benched.
-  claim if region.members.all_distinct(member => member.name) {
+  claim if region.has_distinct_members() {
     every name in result.ask { not result.benched.has(name) }
   }
 

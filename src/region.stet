@@ -20,6 +20,10 @@ pub type Region {
 
 pub Region is Json { is_saved = true }
 
+pub spec fn Region.has_distinct_members(self) -> Bool {
+  @members.all_distinct(member => member.name)
+}
+
 pub fn Region.new(setup: Config, name: Str) -> Region {
   var region = Region { name }
   region.adapt(setup, name)
@@ -31,7 +35,7 @@ pub fn Region.adapt(edit self, setup: Config, name: Str) {
   claim @name == name
   claim @members.size == setup.region(name).suppliers.size
   claim every at, member in @members { member.name == setup.region(name).suppliers[at] }
-  claim @members.all_distinct(member => member.name)
+  claim @has_distinct_members()
   claim every round in @history { round.trip.currency == setup.currency }
 
   // A restart doesn't clear a supplier's record.
@@ -89,6 +93,7 @@ pub fn Region.samples(self, members: [Member]) -> List<Sample> {
 // `at` is when the round began.
 pub fn Region.record(edit self, setup: Config, take round: Round, at: Moment) {
   claim @name == old @name and @members.size == old @members.size
+  claim if (old self).has_distinct_members() { @has_distinct_members() }
 
   // A supplier's health follows its own reply, and stays as it was if it sat the round out.
   claim every position, member in @members {

@@ -49,7 +49,7 @@ pub fn start_delay(setup: Config, position: Int) -> Duration {
 }
 
 pub fn lineup(setup: Config, region: Region, now: Moment) -> Lineup {
-  claim if region.members.all_distinct(member => member.name) { result.has_no_repeats() }
+  claim if region.has_distinct_members() { result.has_no_repeats() }
 
   var regulars = List<Text>(), trials = List<Text>()
   for member in region.members {

@@ -77,6 +77,7 @@ pub spec fn Patience.is_baseline(self, samples: [Sample], needs: Needs, plan: Pl
 // The plan costs no more than the baseline. At the same cost, it only waits longer in order to ask
 // more suppliers than have had a fare within the baseline's wait.
 pub spec fn Patience.is_as_good(self, samples: [Sample], plan: Plan, baseline: Plan) -> Bool {
+  opaque
   cost = @cost_of(samples, plan)
   to_beat = @cost_of(samples, baseline)
   left_out = plan.asks.count(is_asked => not is_asked)
@@ -84,6 +85,13 @@ pub spec fn Patience.is_as_good(self, samples: [Sample], plan: Plan, baseline: P
   cost < to_beat
     or (cost == to_beat
       and (left_out < idle or (left_out == idle and plan.wait_ms <= baseline.wait_ms)))
+}
+
+pub spec fn asks_nobody_idle(samples: [Sample], plan: Plan) -> Bool {
+  opaque
+  every at, is_asked in plan.asks {
+    if is_asked { replay.has_had_fare(samples, at, plan.wait_ms) }
+  }
 }
 
 // How many suppliers have never had a fare within the plan's wait.
@@ -165,7 +173,12 @@ fn Patience.best_at(
     needs.are_met_by(choice.plan) and @keeps_empty_limit(samples, choice.plan)
   }
 
-  claim if result is some(choice) { @is_rank_of(choice.rank, samples, choice.plan) }
+  claim if result is some(choice) {
+    choice.plan.wait_ms == wait_ms
+      and asks_nobody_idle(samples, choice.plan)
+      and @is_rank_of(choice.rank, samples, choice.plan)
+  }
+
   claim every baseline: Plan {
     if @is_baseline(samples, needs, baseline) and baseline.wait_ms == wait_ms {
       result is some(choice) and @is_as_good(samples, choice.plan, baseline)
@@ -226,6 +239,10 @@ fn Patience.best_at(
 // supplier.
 pub fn Patience.best_plan(self, samples: [Sample], needs: Needs) -> Plan? {
   claim if result is some(plan) { needs.are_met_by(plan) and @keeps_empty_limit(samples, plan) }
+
+  claim if result is some(plan) {
+    plan.wait_ms <= @max_wait_ms and asks_nobody_idle(samples, plan)
+  }
 
   // If there's a baseline, it finds a plan, and one that's as good as all of them.
   claim every baseline: Plan {
