@@ -26,7 +26,19 @@ fn spacing(setup: Config, supplier: Str) -> Duration {
   (quota.period() + quota.batch_length() + search_lifetime(setup)) * sharers / quota.searches
 }
 
+// The time between trials has passed since the supplier's latest round.
+spec fn has_rested(setup: Config, member: Member, now: Moment) -> Bool {
+  turn = member.last_turn else return true
+  now >= turn.at + 1s * setup.sampling.trial_every_seconds
+}
+
 fn next_turn(setup: Config, region: Region, member: Member) -> Moment {
+  // Only the pace that its quota sets can put a supplier's turn off beyond the time between trials.
+  claim if member.last_turn is some(last) {
+    result <= last.at + 1s * setup.sampling.trial_every_seconds
+      or result == last.at + spacing(setup, member.name) * last.searches
+  }
+
   turn = member.last_turn else return Moment.epoch()
   paced = turn.at + spacing(setup, member.name) * turn.searches
   if not region.standing(member).is_benched() { return paced }
@@ -34,6 +46,12 @@ fn next_turn(setup: Config, region: Region, member: Member) -> Moment {
 }
 
 pub fn next_round(setup: Config, region: Region) -> Moment {
+  // Even with everybody on the bench, a round that's due has somebody to try.
+  claim if not region.members.is_empty()
+      and every member in region.members { region.benches(member) } {
+    any member in region.members { next_turn(setup, region, member) <= result }
+  }
+
   last = region.members.filter_map(member => member.last_turn?.at).max() else return Moment.epoch()
   ready = region.active_members().map(member => next_turn(setup, region, member)).max()
     else region.members.map(member => next_turn(setup, region, member)).min()
@@ -50,9 +68,30 @@ pub fn start_delay(setup: Config, position: Int) -> Duration {
 
 pub fn lineup(setup: Config, region: Region, now: Moment) -> Lineup {
   claim if region.has_distinct_members() { result.has_no_repeats() }
+  claim result.regulars
+    == region.members.filter(member => not region.benches(member)).map(member => member.name)
+
+  // A benched supplier is tried as soon as its turn has come, but not before it has rested.
+  claim every member in region.members {
+    if region.benches(member) and next_turn(setup, region, member) <= now {
+      result.trials.has(member.name)
+    }
+  }
+
+  claim every name in result.trials {
+    any member in region.members {
+      member.name == name and region.benches(member) and has_rested(setup, member, now)
+    }
+  }
 
   var regulars = List<Text>(), trials = List<Text>()
-  for member in region.members {
+  for at, member in region.members {
+    invariant every name in regulars + trials {
+      any done in 0..at { region.members[done].name == name }
+    }
+
+    invariant if region.has_distinct_members() { (regulars + trials).all_distinct(name => name) }
+
     if not region.standing(member).is_benched() {
       regulars.push(member.name)
     } else if next_turn(setup, region, member) <= now {
