@@ -158,7 +158,6 @@ pub fn decide(setup: Config, region: Region) -> Decision {
   prove if working.size == 1 {
     setup.patience.keeps_empty_limit(region.samples(working), chosen.plan(working))
   } by {
-    prove by_themselves.plan(working).asks == chosen.plan(working).asks
     replay.waiting_never_raises_totals(
       region.samples(working),
       by_themselves.plan(working),

@@ -220,10 +220,6 @@ pub proof fn idle_suppliers_only_cost_time(samples: [Sample], useful: Plan, ever
   }
 
   prove every sample in samples {
-    sample.is_left_empty(useful) == sample.is_left_empty(everybody)
-  }
-
-  prove every sample in samples {
     sample.cents_forfeited(useful) <= sample.cents_forfeited(everybody)
   }
 

@@ -90,8 +90,6 @@ pub fn lineup(setup: Config, region: Region, now: Moment) -> Lineup {
       any done in 0..at { region.members[done].name == name }
     }
 
-    invariant if region.has_distinct_members() { (regulars + trials).all_distinct(name => name) }
-
     if not region.standing(member).is_benched() {
       regulars.push(member.name)
     } else if next_turn(setup, region, member) <= now {

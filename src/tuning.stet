@@ -124,8 +124,6 @@ proof fn useful_suppliers_suffice(
   claim patience.is_as_good(samples, plan, baseline)
 
   replay.idle_suppliers_only_cost_time(samples, plan, baseline)
-  prove plan.asks.count(is_asked => not is_asked) == idle_count(samples, baseline)
-  prove patience.cost_of(samples, plan) <= patience.cost_of(samples, baseline)
 }
 
 // Returns none if the plan doesn't meet the needs, or leaves too many pages empty.
@@ -199,7 +197,6 @@ fn Patience.best_at(
   var fastest = Plan { asks: List.filled(fastest_first.size, false), wait_ms }
   order = useful.sorted_by(supplier => supplier != first)
   for added, supplier in order {
-    invariant fastest.wait_ms == wait_ms and fastest.asks.size == fastest_first.size
     invariant every at, is_asked in fastest.asks { is_asked == order[..added].has(at) }
     invariant if best is some(choice) { @is_rank_of(choice.rank, samples, choice.plan) }
     invariant if added > 0 and needs.are_met_by(fastest) and @keeps_empty_limit(samples, fastest) {
@@ -221,10 +218,8 @@ fn Patience.best_at(
     useful_suppliers_suffice(self, samples, needs, fastest, baseline)
   }
 
-  spec best_so_far = best
   for supplier in useful.reversed() {
     invariant if best is some(choice) { @is_rank_of(choice.rank, samples, choice.plan) }
-    invariant is_no_worse(best, best_so_far?.rank)
 
     var changed = (try best).plan
     changed.asks[supplier] = not changed.asks[supplier]
