@@ -172,6 +172,19 @@ test "a round asks everybody at once, and logs who won" {
   })
 }
 
+test "after a change of currency, only the fares in the new one count" {
+  with_market([quick(), cheap()], () => {
+    expect run_command("{run} --rounds 3").exit_code == 0
+    write_file("c", (read_file("c") else panic("there's a config")).replace("EUR", "USD"))
+    change("cheap", fake => fake.price = 90)
+    expect run_command("{run} --rounds 2").exit_code == 0
+
+    printed = run_command("report --config c --data d").stdout
+    expect printed.starts_with("Region eu, from 2 rounds, in USD")
+    expect printed.contains(" 200      10.00   0 of 2 ")
+  })
+}
+
 test "the regions' rounds are spread over the interval" {
   with_market([quick()], regions: ["eu", "us", "asia"], () => {
     expect run_command("{run} --rounds 2").exit_code == 0
@@ -376,6 +389,16 @@ test "a permit that took too long to save isn't used, or held against its suppli
     set_disk_fault(:ok)
     pass_minutes(1)
     expect searches("quick") == 2
+  })
+}
+
+test "a retry uses up its region's next turn at a small quota" {
+  with_market([Fake { ..quick(), searches_per_hour: 10, fails_every_other: true }], () => {
+    _ = start_command(run)
+    pass_minutes(12)
+    expect searches("quick") == 2
+    pass_minutes(1)
+    expect searches("quick") == 4
   })
 }
 

@@ -47,6 +47,24 @@ test "room comes back after the period" {
   expect reserve(["b"]) == "b"
 }
 
+test "a round of trials is put off until the first of them has room" {
+  quotas = Quotas.open("quotas.json")
+  began = quotas.now()
+  expect reserve(["b"]) == "b"
+  _ = tasks.sleep(30m)
+  for _ in 0..3 { expect reserve(["a"]) == "a" }
+
+  _ = quotas.reserve(small_quotas(), Lineup {
+    regulars: [],
+    trials: ["a", "b"],
+  }) catch NoRoom(no_room) {
+    expect began + 60m < no_room.until < began + 61m
+    return
+  }
+
+  panic("neither supplier has room")
+}
+
 test "regions that ask at the same time share one quota" {
   results = tasks.map_index(8, _ => reserve(["a"]))
   expect results.count(result => result == "a") == 3

@@ -26,6 +26,9 @@ test "a new config keeps what still applies" {
   expect region.members.map(member => member.name) == ["c", "b"] and region.history.size == 3
   expect region.members.map(member => region.standing(member)) == [:active, :failing]
 
+  region.adapt(Config { ..setup, sampling: config.Sampling { min_rounds: 1, max_rounds: 2 } }, "eu")
+  expect region.history.size == 2
+
   region.adapt(Config { ..setup, currency: "USD" }, "eu")
   expect region.history.is_empty()
 }

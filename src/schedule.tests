@@ -58,6 +58,14 @@ test "with everybody benched, the next round is the next trial" {
   expect next_round(setup, region) == start + 600s
 }
 
+test "with everybody benched, one's small quota doesn't delay another's trial" {
+  setup = with_small_quota()
+  var region = Region.new(setup, "eu")
+  repeat(edit region, setup, 3, [failure("a"), failure("b")])
+  expect next_round(setup, region) == start + 600s
+  expect lineup(setup, region, start + 600s) == Lineup { regulars: [], trials: ["a"] }
+}
+
 test "the trips take turns" {
   setup = config_with(["a"])
   var region = Region.new(setup, "eu"), trips = List<Text>()

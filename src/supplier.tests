@@ -33,7 +33,7 @@ test "an answer that makes no sense is a failure, and never a bargain" {
 test "running out of time is slowness, even while connecting or in the middle of an answer" {
   expect outcome(:timed_out) == :timed_out
   expect outcome(:not_sent(:timed_out)) == :timed_out
-  expect outcome(:truncated(200, :timed_out)) == :timed_out
+  expect outcome(:truncated(200, each(:timed_out, :stalled, :out_of_time))) == :timed_out
   expect outcome(:truncated(200, :ended_early)) is :failed(_)
 }
 
@@ -41,6 +41,8 @@ test "only a failure that may pass is worth a retry" {
   expect judge(response(500), trip, 100).may_retry
   expect judge(:lost(:no_response), trip, 100).may_retry
   expect not judge(response(each(200, 401, 429)), trip, 100).may_retry
+  expect judge(:not_sent(:refused(:not_listening)), trip, 100).may_retry
+  expect not judge(:not_sent(:denied), trip, 100).may_retry
   expect not judge(:timed_out, trip, 100).may_retry
 }
 

@@ -1,6 +1,6 @@
 import ./fares { Price }
 import ./helpers { failure, fare, round_of, timeout }
-import ./rounds { Round }
+import ./rounds { Reply, Round }
 
 const names: List<Text> = ["a", "b", "c"]
 
@@ -45,6 +45,12 @@ test "a supplier with no bargains is dropped if it holds up pages that could hav
     round_of([fare("a", 4000, 100), fare("b", 2000, 150)]),
   ]
   expect best(history) == "a 4000"
+}
+
+test "two equally slow suppliers are dropped, though dropping one alone would save nothing" {
+  slow: List<Reply> = [fare("a", 4000, 150), fare("b", 4000, 150)]
+  history = [200, 200, 5000].map(after_ms => round_of(slow + [fare("c", after_ms, 100)]))
+  expect best(history) == "c 5000"
 }
 
 test "a supplier that's usually quick is cut off when it isn't" {
