@@ -2,6 +2,8 @@
 
 ## Open questions
 - **When several suppliers are working, is it enough to ask one without waiting for it?** A tuned row waits long enough for a working supplier to have had a fare. So if a 300 ms supplier has missed a search and the working ones take 2000 ms, the row waits 2000 ms. Waiting 400 ms would have cost less in past rounds, but would leave every page empty if the quick one is really down.
+- **Should a row's wait be cut to what its own suppliers need?** The search may find a set of suppliers only at a longer wait, so a row can wait 2200 ms for a supplier whose fares all came within 2000 ms. That's left as it is.
+- **Should the report's heading say that it's about the 50 even waits?** It says that a wait that isn't listed forfeits as much as the one before it. One that falls between two of the 50 may forfeit less.
 
 ## Rules that must always hold
 1. No supplier gets more searches than its quota allows. Trials and retries count, and so do the searches of other regions and of earlier runs.
@@ -20,6 +22,7 @@
 - Each search uses a new connection, and the time to connect counts toward its answer's time.
 - A round waits until all of the region's active suppliers have quota, so the tightest quota sets the pace. A quota is shared equally among its supplier's regions, and spread over its period.
 - A search counts against the quota for the period, plus up to 1% of it, plus `max_wait_ms` and 5 s. It counts even if a crash stops it from being sent.
+- Making a quota's period longer doesn't bring back the searches that the shorter one had already forgotten.
 - The time between two runs is taken from the machine's clock, so setting that forward while the tuner is stopped frees quota early.
 - The regions' first rounds are spread over the first `round_every_seconds` of a run.
 - A round that the tuner itself couldn't finish is dropped, and held against nobody.

@@ -52,18 +52,48 @@ This protocol is the tuner's own, and has no sign-in, so a real supplier needs a
 
 ## What's proved, and what's tested
 
-Proved:
-- **Quotas.** A supplier's ledger allows a search exactly when it counts fewer than the quota. No period then holds more searches than the quota, provided that the quota stays the same, time doesn't go back, and each search arrives within the time that's set aside for it. Permits are only given once the file of ledgers has been saved, and a permit is used for at most one call.
-- **Offers.** The price that's taken from an answer is the lowest of those for exactly the trip that was asked for.
-- **The bench.** Nobody is benched for slowness unless another supplier of the region is working, and a timeout never counts as a failure.
-- **The choice of suppliers.** It never has one with three failures in a row. It has a working one if there is any. A supplier without those three failures is in it, however slow, for as long as nobody else is working.
-- **Empty pages.** In the rounds that are replayed, a tuned row never leaves more pages without a fare than `max_empty_percent` allows, counting the fares of everybody who isn't benched. When just one supplier is working, a tuned row also waits long enough to keep to that limit counting only that supplier's fares.
-- **Waiting.** In any one round, waiting longer for the same suppliers never forfeits more.
+Each rule below has what's proved, and then where that proof stops. The proofs are about calls that return, so they don't rule out a panic.
 
-Only tested, against fake suppliers on a simulated machine, with kills, power cuts and disk faults:
-- That every search, trial and retry ends up in the right ledger, across regions and restarts.
-- That rounds aren't mixed, that timeouts are told from failures, and when rounds and trials happen.
-- That the replay has the right replies from each saved round, and when a row is tuned.
-- How good the chosen wait and suppliers are, the report's totals, and that table.json is whole and says what was chosen.
+**Quotas.**
+- Nothing is sent without a permit, and a permit is used for at most one call. A search, a trial and a retry all go to the address of the permit's supplier, with the HTTP client's own retries and redirects turned off.
+- Each permit is counted in its own supplier's ledger, which had room for it. The count carries on from the ledgers in the file, and is saved before the permit is given. It covers the 5 s for which the permit is good, and the search's time limit.
+- A ledger allows a search exactly when it counts fewer than the quota. No period then holds more searches than the quota, provided that the quota stays the same, time doesn't go back, and each search arrives within its time limit.
+- A round that has active suppliers isn't refused while they all have room, and a trial is only left out of it for lack of room.
+- *Only tested:* that these steps add up across regions, crashes and restarts, which rests on the file's lock and the tuner's clock.
 
-The scripts in test/ run the built program over real sockets, on the demo and on 100 regions of 20 suppliers. Nothing tests https.
+**Offers and bargains.**
+- The price that's taken from an answer is the lowest of those for exactly the trip that was asked for. All of a round's searches are for the trip that it's recorded under, and each reply has its own supplier's name.
+- A round has a bargain exactly when one fare is lower than all its others. The bargain is that supplier's, and its saving is the gap to the next fare.
+- The replay takes each round by itself, with all the replies of the suppliers that it's given, and no others.
+- *Only tested:* writing the query, reading the answer, and the report's table of suppliers. A bargain that's read from a saved round isn't checked again.
+
+**The bench.**
+- Three errors in a row bench a supplier. So do three rounds in a row without an answer, while another supplier of the region is working. Nothing else does, so one answer brings it back.
+- A supplier's record follows its own replies. A round that it sat out, or that the tuner didn't finish, leaves that record as it was.
+- A benched supplier is lined up for a trial once `trial_every_seconds` have passed. Only the pace that its quota sets can put that off.
+- *Only tested:* telling a timeout from an error, what's retried, the pace of a quota, and that rounds keep happening.
+
+**Who a row asks.**
+- It never asks a benched supplier. It asks a working one if there is any. A supplier without three errors in a row is asked, however slow, for as long as nobody else is working.
+- A row that isn't tuned asks everybody who isn't benched, for `max_wait_ms`. A tuned one never waits longer than that, and only asks suppliers that have had a fare within its wait.
+- In the rounds that are replayed, a tuned row never leaves more pages without a fare than `max_empty_percent` allows, counting the fares of everybody who isn't benched. When just one supplier is working, it also keeps to that limit counting only that supplier's fares, and waits at least as long as it would for that one alone.
+
+**When a row is tuned, and how well.** Say that a wait *would do* for some suppliers if asking them all for that long keeps to `max_empty_percent`, and a working one has had a fare that soon.
+- A row is never tuned before `min_rounds`, or while nobody is working. It's always tuned if there are enough rounds and `max_wait_ms` would do, both for the working suppliers alone and for all who aren't benched.
+- A tuned row costs no more than asking everybody who isn't benched, for any of the 50 waits that would do. At the same cost, it only takes a longer wait in order to ask more suppliers than have had a fare within the shorter one. When just one supplier is working, this leaves out the waits that are shorter than it would get alone.
+- *Only tested:* whether a row is tuned in the cases between those two, and that dropping a supplier is found when it would save more. The choice isn't always the cheapest of all, and its wait can be longer than its own suppliers need.
+
+**The table.**
+- A row's `ask`, `wait_ms` and `is_tuned` are what was decided, and its `benched` has exactly the benched suppliers. Nobody is in both lists, and if `ask` is empty, everybody is in `benched`.
+- After a round, the row is sent under its own region's name, and an update changes only that region's row. The JSON that's saved means the table that was given.
+- No file is written in place. Each is replaced whole.
+- *Only tested:* the first table of a run, that every row that's sent reaches table.json, and that the file is whole after a crash.
+
+**The report.**
+- Among its "all active" lines, a longer wait never forfeits more or leaves more pages empty. Each has the replay's count of empty pages, and its mean forfeit to the nearest cent.
+- Each of the 50 waits is listed, or has the same two figures as a shorter one that is. That says nothing of the waits between those 50.
+- *Only tested:* the line for the table's choice, the other columns, and turning the figures into text.
+
+Where the proofs on rows need a region's suppliers to have different names, that's proved of loading a region and of recording a round. It rests on the config's rules, which are checked when it's read.
+
+The tests run the real `main` against fake suppliers on a simulated machine, with kills, power cuts and disk faults. They also compare the permits, the choice and every figure in the report's tables with slow, plain versions, on drawn histories. The scripts in test/ run the built program over real sockets, on the demo and on 100 regions of 20 suppliers. Nothing tests https.
