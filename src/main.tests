@@ -117,6 +117,12 @@ fn pass_minutes(minutes: Int) {
   for _ in 0..minutes { wait(1m) }
 }
 
+fn edit_config(part: Str, replacement: Str) {
+  text = read_file("c") else panic("there's a config")
+  expect text.contains(part)
+  write_file("c", text.replace(part, replacement))
+}
+
 const run = "run --config c --data d"
 
 // Runs the story with a config that has these suppliers and regions.
@@ -175,7 +181,7 @@ test "a round asks everybody at once, and logs who won" {
 test "after a change of currency, only the fares in the new one count" {
   with_market([quick(), cheap()], () => {
     expect run_command("{run} --rounds 3").exit_code == 0
-    write_file("c", (read_file("c") else panic("there's a config")).replace("EUR", "USD"))
+    edit_config("EUR", "USD")
     change("cheap", fake => fake.price = 90)
     expect run_command("{run} --rounds 2").exit_code == 0
 
@@ -443,6 +449,20 @@ test "a tuner that keeps crashing can't overrun a quota" {
     }
 
     expect searches("sluggish") == 3
+  })
+}
+
+test "rounds carry on after a monthly quota is changed to one by the minute" {
+  with_market([quick()], () => {
+    edit_config(`"per_seconds":3600`, `"per_seconds":2592000`)
+    expect run_command("{run} --rounds 6").exit_code == 0
+    edit_config(`"searches":100000,"per_seconds":2592000`, `"searches":5,"per_seconds":60`)
+    pass_minutes(2)
+
+    _ = start_command(run)
+    wait(30s)
+    pass_minutes(4)
+    expect searches("quick") == 6 + 5
   })
 }
 
