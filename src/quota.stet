@@ -50,6 +50,13 @@ pub fn Ledger.spend(edit self, quota: Quota, now: Moment, sent_by: Moment) -> Bo
     }
   }
 
+  // Nothing is counted as later than this search, or it would hold up a shorter quota.
+  claim every start: Moment {
+    if start > sent_by {
+      counted_from(@batches, start) <= counted_from(old @batches, start)
+    }
+  }
+
   if not @has_room(quota, now) { return false }
 
   @batches.retain(batch => batch.sent_by >= now - quota.period())
