@@ -22,7 +22,7 @@
 - Each search uses a new connection, and the time to connect counts toward its answer's time.
 - A round waits until all of the region's active suppliers have quota, so the tightest quota sets the pace. A quota is shared equally among its supplier's regions, and spread over its period.
 - A search counts against the quota for the period, plus up to 1% of it, plus `max_wait_ms` and 5 s. It counts even if a crash stops it from being sent.
-- Making a quota's period longer doesn't bring back the searches that the shorter one had already forgotten.
+- Making a quota's period longer doesn't bring back the searches that the shorter one had already forgotten. After it's made shorter, the earlier searches can hold up rounds for one new period.
 - The time between two runs is taken from the machine's clock, so setting that forward while the tuner is stopped frees quota early.
 - The regions' first rounds are spread over the first `round_every_seconds` of a run.
 - A round that the tuner itself couldn't finish is dropped, and held against nobody.

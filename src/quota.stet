@@ -60,10 +60,11 @@ pub fn Ledger.spend(edit self, quota: Quota, now: Moment, sent_by: Moment) -> Bo
   if not @has_room(quota, now) { return false }
 
   @batches.retain(batch => batch.sent_by >= now - quota.period())
-  if edit @batches.last() is some(batch) and batch.sent_by >= sent_by {
-    batch.count += 1
+  batch_start = sent_by.round_down(quota.batch_length())
+  if edit @batches.last() is some(batch) and batch_start <= batch.sent_by <= sent_by {
+    batch = Batch { sent_by, count: batch.count + 1 }
   } else {
-    @batches.push(Batch { sent_by: sent_by + quota.batch_length(), count: 1 })
+    @batches.push(Batch { sent_by, count: 1 })
   }
 
   true

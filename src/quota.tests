@@ -8,7 +8,7 @@ test "a search is counted until a whole period after it may have arrived" {
   expect not ledger.spend(quota, start + 110s, start + 120s)
 
   release = ledger.next_release(quota, start + 110s) else panic("two searches are counted")
-  expect release == start + 111_001ms
+  expect release == start + 110_001ms
   expect ledger.spend(quota, release, release + 10s)
   expect not ledger.has_room(quota, release)
 }
