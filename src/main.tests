@@ -67,6 +67,7 @@ data Fake {
   headers: List<(Text, Text)> = [],
   fails_every_other: Bool = false,
   fails_after_ms: Int = 0,
+  refuses: Text? = none,  // an airport that it gives an error for
   only_in: Text? = none,  // its one region, if it isn't in all of them
   seen: List<Moment> = [],
 }
@@ -85,8 +86,10 @@ Market is Peers {
       return FakeResponse { status: 500, delay_ms: fake.fails_after_ms }
     }
 
-    // Each answer also has a tempting offer for another airport.
     to = request.query.get("to") else panic("a search says where to")
+    if fake.refuses == to { return FakeResponse { status: 404 } }
+
+    // Each answer also has a tempting offer for another airport.
     offers = [offer(request, "XXX", 1), offer(request, to, fake.price)]
     body = json.object().raw_list("offers", offers).finish()
     FakeResponse { status: fake.status, headers: fake.headers, body, delay_ms: fake.delay_ms }
@@ -299,6 +302,19 @@ test "a failing supplier is benched, tried every ten minutes, and brought back" 
 
     change("cheap", fake => fake.status = 200)
     pass_minutes(12)
+    expect row() == "ask quick cheap, wait 3000"
+  })
+}
+
+test "a supplier that fails on one trip is brought back after an outage" {
+  with_market([quick(), Fake { ..cheap(), status: 403, refuses: "CDG" }], () => {
+    edit_config(`7}]`, `7}, {"from": "AMS", "to": "FCO", "days_ahead": 7}]`)
+    _ = start_command(run)
+    wait(150s)
+    expect row() == "ask quick, wait 10000, bench cheap"
+
+    change("cheap", fake => fake.status = 200)
+    pass_minutes(120)
     expect row() == "ask quick cheap, wait 3000"
   })
 }
