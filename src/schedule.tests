@@ -77,3 +77,39 @@ test "the trips take turns" {
 
   expect trips == ["LHR 2027-12-27", "AMS 2028-01-19", "LHR 2027-12-27"]
 }
+
+// Where each round goes, in a region that has this many trips and a benched supplier.
+fn destinations(trip_count: Size, round_count: Size) -> List<Text> {
+  plain = config_with(["a", "b"])
+  trips = List.filled_by(trip_count, at => config.Route { from: "LHR", to: "{at}", days_ahead: 7 })
+  setup = Config {
+    ..plain,
+    regions: [config.Region { ..plain.regions[0], trips }],
+    sampling: config.Sampling { min_rounds: 1, max_rounds: 1 },
+  }
+
+  var region = Region.new(setup, "eu"), found = List<Text>()
+  repeat(edit region, setup, 3 * trip_count, [fare("a", 100, 1), failure("b")])
+  for _ in 0..round_count {
+    found.push(next_trip(setup, region, time.date(start)).to)
+    repeat(edit region, setup, 1, [fare("a", 100, 1)])
+  }
+
+  found
+}
+
+test "trials reach every trip, however many rounds apart they are" {
+  trip_count = each(1..=6)
+  visited = destinations(trip_count, 2000)
+  for apart in 1..=20 {
+    for first in 0..apart {
+      expect Set.of(List.filled_by(100, trial => visited[first + trial * apart])).size == trip_count
+    }
+  }
+}
+
+test "each trip still has its share of the rounds while a supplier is benched" {
+  trip_count = each(1..=6)
+  visited = destinations(trip_count, 20 * trip_count)
+  for lap in visited.chunks(trip_count) { expect Set.of(lap).size == trip_count }
+}
