@@ -17,6 +17,7 @@
 ## Other rules
 - A supplier is *working* in a region if it answered its latest search there, even with no offers. Benching is by region.
 - Three errors in a row bench a supplier for failing. Any other three rounds in a row without an answer bench it for slowness, but only while another is working. One answer brings it back.
+- While a supplier is benched, each lap of its region's trips starts from a random one, so that its trials don't all fall on the same trip.
 - An error is any status but 200, an unreadable answer, or a connection that's refused or breaks. Running out of time, even while connecting, is slowness.
 - A 5xx with no Retry-After, or a refused or broken connection, is retried once in the round's remaining time, if the quota has room. Both tries count toward the answer's time. A trial isn't retried.
 - Each search uses a new connection, and the time to connect counts toward its answer's time.

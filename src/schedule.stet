@@ -1,4 +1,5 @@
 // Decides when a region's next round is, which trip it's for, and who is asked.
+import random
 import time
 import ./config { Config }
 import ./fares { Trip }
@@ -100,10 +101,20 @@ pub fn lineup(setup: Config, region: Region, now: Moment) -> Lineup {
   Lineup { regulars, trials }
 }
 
-// The region's trips take turns.
+// The region's trips take turns, each once in a lap. Trials come at a steady pace, which could keep
+// them all on a trip that the supplier can't answer. So while anybody is benched, each lap starts
+// from a trip that's drawn for it.
+fn trip_position(region: Region, trip_count: Size) -> Int {
+  in_order = region.rounds_done % trip_count
+  if not region.members.any(member => region.standing(member).is_benched()) { return in_order }
+
+  var rng = random.new(region.rounds_done / trip_count)
+  (in_order + rng.below(trip_count)) % trip_count
+}
+
 pub fn next_trip(setup: Config, region: Region, today: time.Date) -> Trip {
   routes = setup.region(region.name).trips
-  route = routes[region.rounds_done % routes.size]
+  route = routes[trip_position(region, routes.size)]
   date = today.plus_days(route.days_ahead) else panic("the trip is before the year 10000")
   Trip { from: route.from, to: route.to, date, currency: setup.currency }
 }
