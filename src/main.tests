@@ -414,6 +414,20 @@ test "a permit that took too long to save isn't used, or held against its suppli
   })
 }
 
+test "dropped rounds don't use up a quota ahead of its pace" {
+  with_market([Fake { ..quick(), searches_per_hour: 6 }], () => {
+    process = start_command(run)
+    wait(30s)
+    set_disk_fault(:slow(6s))
+    pass_minutes(19)
+    expect process.stderr().count("a round was dropped") == 1
+
+    set_disk_fault(:ok)
+    pass_minutes(35)
+    expect searches("quick") == 5
+  })
+}
+
 test "a retry uses up its region's next turn at a small quota" {
   with_market([Fake { ..quick(), searches_per_hour: 10, fails_every_other: true }], () => {
     _ = start_command(run)
