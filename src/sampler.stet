@@ -60,6 +60,14 @@ fn Sampler.try_round(self, edit region: Region) -> Try {
 
   claim Sampler.ask_all.calls.size <= 1
 
+  // Even a dropped round has used up its suppliers' turns, which set the pace of the next.
+  claim last schedule.lineup(_, _, began) returned _
+    and every Sampler.ask_all(_, given) failed _ {
+      every member in region.members {
+        if given.any(permit => permit.supplier == member.name) { member.last_turn?.at == began }
+      }
+    }
+
   // A round that wasn't finished is held against nobody.
   claim if fails or result is :postponed(_) { identical(region, old region) }
 
