@@ -90,6 +90,30 @@ pub fn Region.samples(self, members: [Member]) -> List<Sample> {
   replay.samples_of(@history, members.map(member => member.name))
 }
 
+pub spec fn Region.differs_only_in_turns(self, earlier: Region) -> Bool {
+  identical(self, Region { ..earlier, members: @members })
+    and @members.size == earlier.members.size
+    and every at, member in @members {
+      member == Member { ..earlier.members[at], last_turn: member.last_turn }
+    }
+}
+
+// Notes that a round has begun for these suppliers. Their quotas count it even if it's dropped.
+pub fn Region.use_turns(edit self, suppliers: [Text], at: Moment) {
+  claim @differs_only_in_turns(old self)
+  claim every position, member in @members {
+    if suppliers.has(member.name) {
+      member.last_turn == Turn { at, searches: 1 }
+    } else {
+      member == (old @members)[position]
+    }
+  }
+
+  for edit member in @members {
+    if suppliers.has(member.name) { member.last_turn = Turn { at, searches: 1 } }
+  }
+}
+
 // `at` is when the round began.
 pub fn Region.record(edit self, setup: Config, take round: Round, at: Moment) {
   claim @name == old @name and @members.size == old @members.size

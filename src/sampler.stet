@@ -29,8 +29,8 @@ pub fn Sampler.new(take setup: Config, take quotas: Quotas) -> Sampler {
   Sampler { setup, quotas, connections }
 }
 
-// Waits until the region's next round can begin, plays it and records it. Returns false, with the
-// region unchanged, if the task is canceled first.
+// Waits until the region's next round can begin, plays it and records it. Returns false, with no
+// round recorded, if the task is canceled first.
 pub fn Sampler.sample(self, edit region: Region) -> Bool {
   var due = schedule.next_round(@setup, region)
   while @sleep_until(due) {
@@ -69,7 +69,7 @@ fn Sampler.try_round(self, edit region: Region) -> Try {
     }
 
   // A round that wasn't finished is held against nobody.
-  claim if fails or result is :postponed(_) { identical(region, old region) }
+  claim if fails or result is :postponed(_) { region.differs_only_in_turns(old region) }
 
   at = @quotas.now()
   lineup = schedule.lineup(@setup, region, at)
@@ -77,12 +77,13 @@ fn Sampler.try_round(self, edit region: Region) -> Try {
     return :postponed(no_room.until)
   }
 
+  region.use_turns(granted.map(permit => permit.supplier), at)
   started = Clock.now()
   trip = schedule.next_trip(@setup, region, time.date(started))
   replies = @ask_all(granted, lineup, trip) catch supplier.Abandoned(abandoned) {
     if not tasks.is_canceled() { log(region, "a round was dropped, as {abandoned.reason}") }
 
-    return :postponed(@quotas.now() + 1s * @setup.sampling.round_every_seconds)
+    return :postponed(schedule.next_round(@setup, region))
   }
 
   region.record(@setup, Round.new(trip, started, replies), at)
