@@ -1,5 +1,6 @@
 import ./helpers { config_with, failure, fare, no_fare, repeat, timeout }
 import ./model { Responses, model_pages }
+import ./rounds
 
 test "the report shows each supplier's bargains, and what each wait forfeits" {
   setup = config_with(["a", "b", "c", "d"])
@@ -61,6 +62,19 @@ test "one error from the supplier with most of the fares leaves no page empty" {
         600       0.00   0 of 9           500  the table's choice
 
     """
+}
+
+test "after max_wait_ms is raised, an earlier timeout isn't taken for a quick reply" {
+  setup = config_with(["main", "hanging"])
+  hung = rounds.Reply { ..timeout("hanging"), after_ms: 1000 }
+  var region = Region.new(setup, "eu")
+  for _ in 0..5 {
+    repeat(edit region, setup, 1, [fare("main", 300, 100), hung])
+    repeat(edit region, setup, 1, [fare("main", 300, 100), fare("hanging", 300, 99)])
+  }
+
+  repeat(edit region, setup, 1, [fare("main", 8000, 100), no_fare("hanging", 300)])
+  expect for_region(setup, region).lines()[1] == "The page asks main, and waits up to 8000 ms."
 }
 
 // ## Any rounds at all
