@@ -6,7 +6,14 @@ import ./rounds { Reply }
 
 pub type Seconds = Int where 1 <= it <= 5
 pub type Euros = Int where 1 <= it <= 9
-pub type Response = offers(Seconds, Euros) | has_nothing(Seconds) | gives_error | times_out
+
+pub type Response =
+  | offers(Seconds, Euros)
+  | has_nothing(Seconds)
+  | gives_error
+  | times_out
+  | times_out_early(Seconds)  // under an earlier, shorter limit
+
 pub type Responses = List<[Response; 3]> where it.size <= 12
 
 pub fn Response.reply(self, name: Str) -> Reply {
@@ -15,6 +22,7 @@ pub fn Response.reply(self, name: Str) -> Reply {
     :has_nothing(seconds) => no_fare(name, seconds * 1000)
     :gives_error => failure(name)
     :times_out => timeout(name)
+    :times_out_early(seconds) => Reply { ..timeout(name), after_ms: seconds * 1000 }
   }
 }
 
@@ -29,7 +37,13 @@ pub fn model_pages(region: Region, ask: [Member], wait_ms: Int) -> Pages {
   for round in region.history {
     active = region.active_members().filter_map(member => copy round.reply_from(member.name))
     asked = ask.filter_map(member => copy round.reply_from(member.name))
-    pages.waited_ms += min(asked.map(reply => reply.after_ms).max() else 0, wait_ms)
+    have_all_replied =
+      asked.all(reply => reply.outcome is not :timed_out and reply.after_ms <= wait_ms)
+    pages.waited_ms += if have_all_replied {
+      asked.map(reply => reply.after_ms).max() else 0
+    } else {
+      wait_ms
+    }
 
     prices = active.filter_map(reply => reply.price()).sorted()
     highest = prices.last() else continue
