@@ -5,6 +5,10 @@
 import ./fares { Money, Price }
 import ./rounds { Millis, Reply, Round }
 
+// A search that timed out had no reply, so it holds the page up however long the wait is. The limit
+// that it ran into may have been shorter than today's.
+const no_reply_ms: Millis = 3_600_000
+
 // `supplier` is a position in the list of names that the samples were made for.
 pub data Arrival { supplier: Size, after_ms: Millis, price: Price? }
 
@@ -32,7 +36,11 @@ pub data Estimate {
 
 spec fn Arrival.is_copy_of(self, reply: Reply, suppliers: [Text]) -> Bool {
   suppliers.get(@supplier) == reply.supplier
-    and @after_ms == reply.after_ms
+    and (if reply.outcome is :timed_out {
+      every wait_ms: Millis { @after_ms >= wait_ms }
+    } else {
+      @after_ms == reply.after_ms
+    })
     and if reply.outcome is :fare(price) { @price == price } else { @price is none }
 }
 
@@ -80,7 +88,7 @@ fn sample_of(round: Round, suppliers: [Text]) -> Sample? {
 
   arrivals = round.replies.filter_map(reply => Arrival {
     supplier: try suppliers.find(reply.supplier),
-    after_ms: reply.after_ms,
+    after_ms: if reply.outcome is :timed_out { no_reply_ms } else { reply.after_ms },
     price: reply.price(),
   })
 
