@@ -224,6 +224,17 @@ test "a stop in the middle of a round isn't held against a supplier" {
   })
 }
 
+test "a pause of the tuner's machine isn't taken for its suppliers' slowness" {
+  with_market([cheap()], () => {
+    process = start_command("{run} --rounds 10")
+    wait(1s)
+    scenarios.main_host().pause(30s)
+    pass_minutes(11)
+    expect process.exit_code() == 0 and row() == "ask cheap, wait 3000"
+    expect run_command("report --config c --data d").stdout.contains("active    10 of 10")
+  })
+}
+
 test "a damaged file stops the tuner before it searches" {
   with_market([quick()], () => {
     file = each("d/quotas.json", "d/regions/eu.json")
