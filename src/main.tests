@@ -235,6 +235,19 @@ test "a pause of the tuner's machine isn't taken for its suppliers' slowness" {
   })
 }
 
+test "no round is recorded if a pause outlasts a search or its retry" {
+  (fails_every_other, pause_at) =
+    each((false, 1s), (false, 7s), (true, 500ms), (true, 2s), (true, 8s))
+  with_market([quick(), Fake { ..sluggish(), fails_every_other, fails_after_ms: 1000 }], () => {
+    process = start_command(run)
+    wait(pause_at)
+    scenarios.main_host().pause(each(12s, 40s) - pause_at)
+    wait(45s)
+    expect read_file("d/regions/eu.json") is none
+    expect process.stderr() == "eu: a round was dropped, as the tuner was held up\n"
+  })
+}
+
 test "a damaged file stops the tuner before it searches" {
   with_market([quick()], () => {
     file = each("d/quotas.json", "d/regions/eu.json")
