@@ -7,6 +7,10 @@ import ./fares { Offer, Trip }
 import ./permits { Permit, Quotas }
 import ./rounds { Millis, Outcome }
 
+// A call ends within its limit, though its task may be resumed a little later. Any more than this
+// means that the tuner was frozen, and can't tell when the answer came.
+const max_overrun_ms = 1000
+
 pub type Connection { pub readonly name: Text, api: web.Client }
   // The client is never set up to send a search again by itself.
   claim @api.retry is none and @api.network is some(network) and network.reuse is some(:never)
@@ -81,9 +85,9 @@ pub fn Connection.search(
     web.Request { timeout: 1ms * limit_ms },
   )
 
-  // The call ended within its limit, but this task may have been resumed a little after that.
-  took_ms = Millis(min((Clock.monotonic() - sent).ms(), limit_ms))
-  judge(result, trip, took_ms)
+  elapsed_ms = (Clock.monotonic() - sent).ms()
+  if elapsed_ms > limit_ms + max_overrun_ms { fail Abandoned { reason: "the tuner was held up" } }
+  judge(result, trip, took_ms: Millis(min(elapsed_ms, limit_ms)))
 }
 
 fn judge(result: web.SendResult, trip: Trip, took_ms: Millis) -> Attempt {
