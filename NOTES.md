@@ -1,8 +1,13 @@
 # Notes
 
 ## Open questions
+- **Does the page retry a failed search?** A fare from the tuner's retry counts as one that the page would get. A supplier that fails every first try shows as "10 of 10", and can be the only one asked, so a page that doesn't retry would always be empty. The alternative is to replay first tries only.
+- **Is a supplier that never has offers "working"?** It is today. So three timeouts can bench a region's only source of fares, and the page then asks only the empty one until a trial succeeds. The alternative is to count only suppliers that have had fares.
+- **Should one bad offer spoil a whole answer?** A price of 0, or with three decimal places, makes the answer an error, even in an offer for another trip or currency. Three of those bench the supplier. The alternative is to skip that offer.
+- **Should a quota with a longer period count the searches from before the change?** It only counts those that the shorter period still held, so the supplier can see more than the new quota in its first period. The alternative is to keep a year's counts.
+- **Should a restart be trusted less?** Setting the clock forward before one frees quota early. And a tuner that keeps being killed in mid-round repeats that round at once, until the period's quota is gone. The alternatives are to count no time between runs, and to save a region before each round as well as after.
 - **When several suppliers are working, is it enough to ask one without waiting for it?** A tuned row waits long enough for a working supplier to have had a fare. So if a 300 ms supplier has missed a search and the working ones take 2000 ms, the row waits 2000 ms. Waiting 400 ms would have cost less in past rounds, but would leave every page empty if the quick one is really down.
-- **Should a row's wait be cut to what its own suppliers need?** The search may find a set of suppliers only at a longer wait, so a row can wait 2200 ms for a supplier whose fares all came within 2000 ms. That's left as it is.
+- **Should a row's wait be cut to what its own suppliers need?** The search may find a set of suppliers only at a longer wait, so a row can wait 2200 ms for a supplier whose fares all came within 2000 ms. With very few rounds, the excess can be seconds. The page only loses that time when an asked supplier is late.
 - **Should the report's heading say that it's about the 50 even waits?** It says that a wait that isn't listed forfeits as much as the one before it. One that falls between two of the 50 may forfeit less.
 
 ## Rules that must always hold
@@ -23,15 +28,16 @@
 - Each search uses a new connection, and the time to connect counts toward its answer's time.
 - A round waits until all of the region's active suppliers have quota, so the tightest quota sets the pace. A quota is shared equally among its supplier's regions, and spread over its period.
 - A search counts against the quota for the period, plus up to 1% of it, plus `max_wait_ms` and 5 s. It counts even if a crash stops it from being sent.
-- Making a quota's period longer doesn't bring back the searches that the shorter one had already forgotten. After it's made shorter, the earlier searches can hold up rounds for one new period.
-- The time between two runs is taken from the machine's clock, so setting that forward while the tuner is stopped frees quota early.
+- After a quota's period is made shorter, the earlier searches can hold up rounds for one new period.
+- The time between two runs is taken from the machine's clock, from the first one's last search to the start of the second.
 - The regions' first rounds are spread over the first `round_every_seconds` of a run.
-- A round that the tuner itself couldn't finish is dropped, and held against nobody. So is one in which the tuner was frozen until over a second past a search's time limit. It counts against the quotas, so the next round, or trial, comes no sooner than if it had been played.
+- A round that the tuner itself couldn't finish is dropped, and held against nobody. So is one in which the tuner was frozen until over a second past a search's time limit, but a shorter pause is taken for the suppliers' time. A dropped round counts against the quotas, so the next round, or trial, comes no sooner than if it had been played.
 - A row that isn't tuned asks everybody who isn't benched, for `max_wait_ms`. That's so before `min_rounds`, while nobody is working, when the working suppliers have had no fares, and when no choice keeps to `max_empty_percent`.
 - If just one supplier is working, or the cheapest choice asks no working one, the row is only tuned if it could be for the working suppliers alone. They need `min_rounds` of their own, and to keep to `max_empty_percent` among themselves.
 - When just one supplier is working, the row waits at least as long as it would if the region had no others.
 - A supplier that's left out of a row, but isn't benched, is still sampled in every round.
 - A tie for the lowest price is nobody's bargain. A fare that nobody else has is a bargain that saved nothing.
+- In the replay, a supplier that timed out holds the page for its whole wait. One that sat a round out has no fare in it and costs no time, so a newcomer's savings are averaged over all the kept rounds.
 - A page with no fare forfeits the gap between the round's highest and lowest fares. A benched supplier's past offers don't count as forfeited.
 - The config is read once, at the start. Changing `currency` drops the rounds in the old one.
 - A damaged file or a failed save stops the tuner, and the last table stays.

@@ -22,7 +22,7 @@ table.json, in the data folder, has a row for each region:
     {"regions": {"europe": {"ask": ["quick", "cheap"], "wait_ms": 400, "benched": ["stuck", "broken"],
                             "is_tuned": true, "sampled_at": "2027-01-08T02:47:05.464994Z"}}}
 
-The page should ask the suppliers in `ask`, and show its results once all have replied or `wait_ms` has passed. When every supplier is failing, `ask` is empty, and the page should ask those in `benched`.
+The page should ask the suppliers in `ask`, and show its results once all have replied or `wait_ms` has passed. When every supplier is failing, `ask` is empty, and the page should ask those in `benched`. A row has no `sampled_at` before its region's first round.
 
 To choose a row, the tuner replays the region's latest rounds. A choice costs the savings that it forfeits (the page's lowest fare, less the round's lowest), plus `value_of_second` for each second that the page waits. The cheapest choice that's found wins. It tries 50 even waits and a good many sets of suppliers, but not every set.
 
@@ -44,7 +44,7 @@ demo/config.json is a whole example. `currency`, `suppliers` and `regions` are r
 
 ## Suppliers
 
-A search is `GET url?from=LHR&to=CDG&date=2027-01-15&currency=EUR`. The answer has status 200, and any number of offers, whose prices are above zero and have at most two decimal places:
+A search is `GET url?from=LHR&to=CDG&date=2027-01-15&currency=EUR`. The answer has status 200, and up to 16 MiB of offers, whose prices are above zero and have at most two decimal places:
 
     {"offers": [{"from": "LHR", "to": "CDG", "date": "2027-01-15", "currency": "EUR", "price": 89.90}]}
 
@@ -59,7 +59,8 @@ Each rule below has what's proved, and then where that proof stops. The proofs a
 - Each permit is counted in its own supplier's ledger, which had room for it. The count carries on from the ledgers in the file, and is saved before the permit is given. It covers the 5 s for which the permit is good, and the search's time limit.
 - A ledger allows a search exactly when it counts fewer than the quota. No period then holds more searches than the quota, provided that the quota stays the same, time doesn't go back, and each search arrives within its time limit.
 - A round that has active suppliers isn't refused while they all have room, and a trial is only left out of it for lack of room.
-- *Only tested:* that these steps add up across regions, crashes and restarts, which rests on the file's lock and the tuner's clock.
+- A dropped round still uses up its suppliers' turns, which set the pace of the next.
+- *Only tested:* that a ledger doesn't count more searches than were permitted, and that these steps add up across regions, crashes and restarts, which rests on the file's lock and the tuner's clock.
 
 **Offers and bargains.**
 - The price that's taken from an answer is the lowest of those for exactly the trip that was asked for. All of a round's searches are for the trip that it's recorded under, and each reply has its own supplier's name.
@@ -71,12 +72,12 @@ Each rule below has what's proved, and then where that proof stops. The proofs a
 - Three errors in a row bench a supplier. So do three rounds in a row without an answer, while another supplier of the region is working. Nothing else does, so one answer brings it back.
 - A supplier's record follows its own replies. A round that it sat out, or that the tuner didn't finish, leaves that record as it was.
 - A benched supplier is lined up for a trial once `trial_every_seconds` have passed. Only the pace that its quota sets can put that off.
-- *Only tested:* telling a timeout from an error, what's retried, the pace of a quota, and that rounds keep happening.
+- *Only tested:* telling a timeout from an error, what's retried, which rounds are dropped, the pace of a quota, that trials reach every trip, and that rounds keep happening.
 
 **Who a row asks.**
 - It never asks a benched supplier. It asks a working one if there is any. A supplier without three errors in a row is asked, however slow, for as long as nobody else is working.
 - A row that isn't tuned asks everybody who isn't benched, for `max_wait_ms`. A tuned one never waits longer than that, and only asks suppliers that have had a fare within its wait.
-- In the rounds that are replayed, a tuned row never leaves more pages without a fare than `max_empty_percent` allows, counting the fares of everybody who isn't benched. When just one supplier is working, it also keeps to that limit counting only that supplier's fares, and waits at least as long as it would for that one alone.
+- In the rounds that are replayed, a tuned row never leaves more pages without a fare than `max_empty_percent` allows, counting the fares of everybody who isn't benched, even those that took a retry. When just one supplier is working, it also keeps to that limit counting only that supplier's fares, and waits at least as long as it would for that one alone.
 
 **When a row is tuned, and how well.** Say that a wait *would do* for some suppliers if asking them all for that long keeps to `max_empty_percent`, and a working one has had a fare that soon.
 - A row is never tuned before `min_rounds`, or while nobody is working. It's always tuned if there are enough rounds and `max_wait_ms` would do, both for the working suppliers alone and for all who aren't benched.
