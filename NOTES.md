@@ -31,7 +31,7 @@
 - After a quota's period is made shorter, the earlier searches can hold up rounds for one new period.
 - The time between two runs is taken from the machine's clock, from the first one's last search to the start of the second.
 - The regions' first rounds are spread over the first `round_every_seconds` of a run.
-- A round that the tuner itself couldn't finish is dropped, and held against nobody. So is one in which the tuner was frozen until over a second past a search's time limit, but a shorter pause is taken for the suppliers' time. A dropped round counts against the quotas, so the next round, or trial, comes no sooner than if it had been played.
+- A round that the tuner itself couldn't finish is dropped, and held against nobody. So is one in which the tuner was frozen until over a second past a search's time limit, but a shorter pause is taken for the suppliers' time. A dropped round counts against the quotas, so the next round, or trial, comes when it would after a round with no retries.
 - A row that isn't tuned asks everybody who isn't benched, for `max_wait_ms`. That's so before `min_rounds`, while nobody is working, when the working suppliers have had no fares, and when no choice keeps to `max_empty_percent`.
 - If just one supplier is working, or the cheapest choice asks no working one, the row is only tuned if it could be for the working suppliers alone. They need `min_rounds` of their own, and to keep to `max_empty_percent` among themselves.
 - When just one supplier is working, the row waits at least as long as it would if the region had no others.
