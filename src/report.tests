@@ -77,6 +77,20 @@ test "after max_wait_ms is raised, an earlier timeout isn't taken for a quick re
   expect for_region(setup, region).lines()[1] == "The page asks main, and waits up to 8000 ms."
 }
 
+test "the heading allows for a wait between two of the 50 that forfeits less" {
+  setup = config_with(["a", "b"])
+  var region = Region.new(setup, "eu")
+  repeat(edit region, setup, 10, [fare("a", 200, 100), fare("b", 2100, 70)])
+  expect model_pages(region, region.members, 2100).forfeited_cents == 0
+
+  expect for_region(setup, region).contains("""
+    A wait that isn't listed forfeits no more than the one before it.
+    Wait ms  Forfeited  No fare  Mean wait ms  Asking
+        200      30.00  0 of 10           200  all active
+       2200       0.00  0 of 10          2100  all active
+    """)
+}
+
 // ## Any rounds at all
 
 fn model_supplier_line(region: Region, member: Member) -> Text {
