@@ -93,6 +93,20 @@ test "the heading allows for a wait between two of the 50 that forfeits less" {
 
 // ## Any rounds at all
 
+fn region_after(setup: Config, history: Responses) -> Region {
+  var region = Region.new(setup, "eu")
+  for responses in history {
+    repeat(
+      edit region,
+      setup,
+      1,
+      [0, 1, 2].map(at => responses[at].reply(setup.suppliers[at].name)),
+    )
+  }
+
+  region
+}
+
 fn model_supplier_line(region: Region, member: Member) -> Text {
   var times = List<Int>(), bargains = 0, saved: Money = 0
   for round in region.history {
@@ -118,13 +132,8 @@ fn model_wait_line(region: Region, ask: [Member], wait_ms: Int) -> Text {
 }
 
 test "every figure that's printed is the one that a plain count gives" (history: Responses) {
-  names: [Str] = ["a", "b", "c"]
-  setup = config_with(names)
-  var region = Region.new(setup, "eu")
-  for responses in history {
-    repeat(edit region, setup, 1, [0, 1, 2].map(at => responses[at].reply(names[at])))
-  }
-
+  setup = config_with(["a", "b", "c"])
+  region = region_after(setup, history)
   printed = for_region(setup, region).lines().map(line => line.words().list().join(" "))
   expect printed[4..7] == region.members.map(member => model_supplier_line(region, member))
 
@@ -145,4 +154,28 @@ test "every figure that's printed is the one that a plain count gives" (history:
   chosen = decision.decide(setup, region)
   expected.push("{model_wait_line(region, chosen.ask, chosen.wait_ms)} the table's choice")
   expect printed[10..] == expected
+}
+
+test "what the heading says of the waits that aren't listed is true" (history: Responses) {
+  // The 50 waits are 300 ms apart, so most replies come between two of them.
+  var setup = config_with(["a", "b", "c"])
+  setup.patience.max_wait_ms = 15_000
+  region = region_after(setup, history)
+
+  (_, some(promise)) = for_region(setup, region).cut_text("isn't listed forfeits ") else return
+  listed = promise.lines().filter(line => line.ends_with("all active")).map(line => {
+    line.words().first()?.to_int() else panic("a line begins with its wait")
+  })
+
+  active = region.active_members()
+  for wait_ms in 300..=6000 by 100 {
+    line_ms = listed.last_where(at => at <= wait_ms) else panic("the shortest wait is listed")
+    forfeited = model_pages(region, active, wait_ms).forfeited_cents
+    on_line = model_pages(region, active, line_ms).forfeited_cents
+    expect if promise.starts_with("no more than") {
+      forfeited <= on_line
+    } else {
+      forfeited == on_line
+    }
+  }
 }
