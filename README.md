@@ -92,7 +92,7 @@ Each rule below has what's proved, and then where that proof stops. The proofs a
 
 **The report.**
 - Among its "all active" lines, a longer wait never forfeits more or leaves more pages empty. Each has the replay's count of empty pages, and its mean forfeit to the nearest cent.
-- Each of the 50 waits is listed, or has the same two figures as a shorter one that is. That says nothing of the waits between those 50.
+- Each of the 50 waits is listed, or has the same two figures as a shorter one that is. In the replay, no longer wait forfeits more than a line's does, even one between two of the 50.
 - *Only tested:* the line for the table's choice, the other columns, and turning the figures into text.
 
 Where the proofs on rows need a region's suppliers to have different names, that's proved of loading a region and of recording a round. It rests on the config's rules, which are checked when it's read.

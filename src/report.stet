@@ -83,7 +83,7 @@ fn waits_section(setup: Config, region: Region, chosen: Decision) -> Text {
   header: List<Text> = ["Wait ms", "Forfeited", "No fare", "Mean wait ms", "Asking"]
   rows =
     [header] + lines.map(line => line.cells("all active")) + [choice.cells("the table's choice")]
-  "Savings forfeited per search. A wait that isn't listed forfeits as much as the one before it.\n"
+  "Savings forfeited per search. A wait that isn't listed forfeits no more than the one before it.\n"
     + unicode.format_table(rows, [:right, :right, :right, :right, :left])
 }
 

@@ -19,7 +19,7 @@ test "the report shows each supplier's bargains, and what each wait forfeits" {
     c         active               17 of 20       8000         7        7.00
     d         benched for failing    0 of 3          -         0        0.00
 
-    Savings forfeited per search. A wait that isn't listed forfeits as much as the one before it.
+    Savings forfeited per search. A wait that isn't listed forfeits no more than the one before it.
     Wait ms  Forfeited   No fare  Mean wait ms  Asking
         200      20.85  20 of 20           200  all active
         400      20.85   0 of 20           400  all active
@@ -54,7 +54,7 @@ test "one error from the supplier with most of the fares leaves no page empty" {
     main      active     9 of 10        300         8        0.00
     niche     active    10 of 10        500         1       10.00
 
-    Savings forfeited per search. A wait that isn't listed forfeits as much as the one before it.
+    Savings forfeited per search. A wait that isn't listed forfeits no more than the one before it.
     Wait ms  Forfeited  No fare  Mean wait ms  Asking
         200       1.00   9 of 9           200  all active
         400       1.00   0 of 9           400  all active
