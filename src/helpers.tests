@@ -16,6 +16,9 @@ pub fn no_fare(supplier: Str, after_ms: Millis) -> Reply {
   Reply { supplier, after_ms, outcome: :no_fare }
 }
 
+// The first try failed, and this is how the retry ended.
+pub fn retried(reply: Reply) -> Reply { Reply { ..reply, was_retried: true } }
+
 pub fn timeout(supplier: Str) -> Reply { Reply { supplier, after_ms: 10_000, outcome: :timed_out } }
 
 pub fn failure(supplier: Str) -> Reply {

@@ -1,4 +1,4 @@
-import ./helpers { config_with, failure, fare, no_fare, repeat, timeout }
+import ./helpers { config_with, failure, fare, no_fare, repeat, retried, timeout }
 import ./model { Responses, model_pages }
 import ./rounds
 
@@ -89,6 +89,80 @@ test "the heading allows for a wait between two of the 50 that forfeits less" {
         200      30.00  0 of 10           200  all active
        2200       0.00  0 of 10          2100  all active
     """)
+}
+
+// ## Retries
+
+test "a supplier that only answers retries isn't asked, though its bargains are listed" {
+  setup = config_with(["flaky", "steady"])
+  var region = Region.new(setup, "eu")
+  repeat(edit region, setup, 10, [retried(fare("flaky", 300, 100)), fare("steady", 900, 150)])
+
+  expect for_region(setup, region) == """
+    Region eu, from 10 rounds, in EUR
+    The page asks steady, and waits up to 1000 ms.
+
+    Supplier  Standing  Answered  Median ms  Bargains  They saved
+    flaky     active     0 of 10          -        10      500.00
+    steady    active    10 of 10        900         0        0.00
+
+    Savings forfeited per search. A wait that isn't listed forfeits no more than the one before it.
+    Wait ms  Forfeited   No fare  Mean wait ms  Asking
+        200       0.00  10 of 10           200  all active
+       1000       0.00   0 of 10           900  all active
+       1000       0.00   0 of 10           900  the table's choice
+
+    """
+}
+
+test "a retry's fare is neither on the page nor the price to beat" {
+  setup = config_with(["flaky", "steady"])
+  steady = fare("steady", 900, 150)
+  var region = Region.new(setup, "eu")
+  repeat(edit region, setup, 4, [fare("flaky", 300, 100), steady])
+  repeat(edit region, setup, 1, [retried(fare("flaky", 380, 100)), steady])
+  repeat(edit region, setup, 5, [fare("flaky", 300, 100), steady])
+
+  expect for_region(setup, region) == """
+    Region eu, from 10 rounds, in EUR
+    The page asks flaky, steady, and waits up to 1000 ms.
+
+    Supplier  Standing  Answered  Median ms  Bargains  They saved
+    flaky     active     9 of 10        300        10      500.00
+    steady    active    10 of 10        900         0        0.00
+
+    Savings forfeited per search. A wait that isn't listed forfeits no more than the one before it.
+    Wait ms  Forfeited   No fare  Mean wait ms  Asking
+        200      45.00  10 of 10           200  all active
+        400       0.00   1 of 10           400  all active
+       1000       0.00   0 of 10           900  all active
+       1000       0.00   0 of 10           900  the table's choice
+
+    """
+}
+
+test "a retry holds the page up, but isn't waited for" {
+  setup = config_with(["only"])
+  var region = Region.new(setup, "eu")
+  for first_tries in [3, 5] {
+    repeat(edit region, setup, first_tries, [fare("only", 300, 100)])
+    repeat(edit region, setup, 1, [retried(fare("only", 5000, 100))])
+  }
+
+  expect for_region(setup, region) == """
+    Region eu, from 10 rounds, in EUR
+    The page asks only, and waits up to 400 ms.
+
+    Supplier  Standing  Answered  Median ms  Bargains  They saved
+    only      active     8 of 10        300        10        0.00
+
+    Savings forfeited per search. A wait that isn't listed forfeits no more than the one before it.
+    Wait ms  Forfeited  No fare  Mean wait ms  Asking
+        200       0.00   8 of 8           200  all active
+        400       0.00   0 of 8           320  all active
+        400       0.00   0 of 8           320  the table's choice
+
+    """
 }
 
 // ## Any rounds at all
