@@ -1,6 +1,6 @@
 // Rounds for the tests to draw, and a slow, plain version of what the pages would have shown.
-import ./fares { Money }
-import ./helpers { failure, fare, no_fare, timeout }
+import ./fares { Money, Price }
+import ./helpers { failure, fare, no_fare, retried, timeout }
 import ./region { Member, Region }
 import ./rounds { Reply }
 
@@ -13,6 +13,8 @@ pub type Response =
   | gives_error
   | times_out
   | times_out_early(Seconds)  // under an earlier, shorter limit
+  | offers_on_retry(Seconds, Euros)
+  | has_nothing_on_retry(Seconds)
 
 pub type Responses = List<[Response; 3]> where it.size <= 12
 
@@ -23,6 +25,8 @@ pub fn Response.reply(self, name: Str) -> Reply {
     :gives_error => failure(name)
     :times_out => timeout(name)
     :times_out_early(seconds) => Reply { ..timeout(name), after_ms: seconds * 1000 }
+    :offers_on_retry(seconds, euros) => retried(Response.offers(seconds, euros).reply(name))
+    :has_nothing_on_retry(seconds) => retried(no_fare(name, seconds * 1000))
   }
 }
 
@@ -30,6 +34,11 @@ pub data Pages { with_fare: Int = 0, empty: Int = 0, forfeited_cents: Int = 0, w
 
 // A second is worth 1.00.
 pub fn Pages.cost_cents(self) -> Int { @forfeited_cents + @waited_ms / 10 }
+
+// The page never retries.
+fn first_try_fares(replies: [Reply]) -> List<Price> {
+  replies.filter(reply => not reply.was_retried).filter_map(reply => reply.price())
+}
 
 // Works out what the pages would have been from the README's words.
 pub fn model_pages(region: Region, ask: [Member], wait_ms: Int) -> Pages {
@@ -45,10 +54,9 @@ pub fn model_pages(region: Region, ask: [Member], wait_ms: Int) -> Pages {
       wait_ms
     }
 
-    prices = active.filter_map(reply => reply.price()).sorted()
+    prices = first_try_fares(active).sorted()
     highest = prices.last() else continue
-    shown =
-      asked.filter(reply => reply.after_ms <= wait_ms).filter_map(reply => reply.price()).min()
+    shown = first_try_fares(asked.filter(reply => reply.after_ms <= wait_ms)).min()
     pages.with_fare += 1
     if shown is none { pages.empty += 1 }
     pages.forfeited_cents += ((shown else highest) - prices[0]).units

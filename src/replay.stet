@@ -34,6 +34,7 @@ pub data Estimate {
   waited_ms: Int = 0,
 }
 
+// A page that never retries gets the same from this reply, and is held up for as long.
 spec fn Arrival.is_copy_of(self, reply: Reply, suppliers: [Text]) -> Bool {
   suppliers.get(@supplier) == reply.supplier
     and (if reply.outcome is :timed_out {
@@ -41,7 +42,11 @@ spec fn Arrival.is_copy_of(self, reply: Reply, suppliers: [Text]) -> Bool {
     } else {
       @after_ms == reply.after_ms
     })
-    and if reply.outcome is :fare(price) { @price == price } else { @price is none }
+    and if not reply.was_retried and reply.outcome is :fare(price) {
+      @price == price
+    } else {
+      @price is none
+    }
 }
 
 // The sample has all the replies that these suppliers gave in this round, and no others.

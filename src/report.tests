@@ -185,7 +185,7 @@ fn model_supplier_line(region: Region, member: Member) -> Text {
   var times = List<Int>(), bargains = 0, saved: Money = 0
   for round in region.history {
     own = round.reply_from(member.name) else panic("every supplier is in every round")
-    if own.outcome is :fare(_) | :no_fare { times.push(own.after_ms) }
+    if not own.was_retried and own.outcome is :fare(_) | :no_fare { times.push(own.after_ms) }
     :fare(price) = own.outcome else continue
     others = round.replies.filter(reply => reply != own).filter_map(reply => reply.price())
     if others.any(other => other <= price) { continue }
