@@ -1,7 +1,6 @@
 # Notes
 
 ## Open questions
-- **Does the page retry a failed search?** A fare from the tuner's retry counts as one that the page would get. A supplier that fails every first try shows as "10 of 10", and can be the only one asked, so a page that doesn't retry would always be empty. The alternative is to replay first tries only.
 - **Is a supplier that never has offers "working"?** It is today. So three timeouts can bench a region's only source of fares, and the page then asks only the empty one until a trial succeeds. The alternative is to count only suppliers that have had fares.
 - **Should one bad offer spoil a whole answer?** A price of 0, or with three decimal places, makes the answer an error, even in an offer for another trip or currency. Three of those bench the supplier. The alternative is to skip that offer.
 - **Should a quota with a longer period count the searches from before the change?** It only counts those that the shorter period still held, so the supplier can see more than the new quota in its first period. The alternative is to keep a year's counts.
@@ -16,7 +15,7 @@
 4. A supplier that keeps failing is taken out of the table, is tried again now and then, and comes off the bench when it answers.
 5. The report never says that waiting longer forfeits more savings.
 6. The search page never reads a half-written table.
-7. A tuned row never leaves more pages without a fare than `max_empty_percent` allows, as the report counts them.
+7. A tuned row never leaves more pages without a fare than `max_empty_percent` allows, as the report counts them, for a page that never retries.
 
 ## Other rules
 - A supplier is *working* in a region if it answered its latest search there, even with no offers. Benching is by region.
@@ -24,6 +23,8 @@
 - While a supplier is benched, each lap of its region's trips starts from a random one, so that its trials don't all fall on the same trip.
 - An error is any status but 200, an unreadable answer, or a connection that's refused or breaks. Running out of time, even while connecting, is slowness.
 - A 5xx with no Retry-After, or a refused or broken connection, is retried once in the round's remaining time, if the quota has room. Both tries count toward the answer's time. A trial isn't retried.
+- A retry's answer counts for bargains and for working. In the replay, a retried search has no fare, either for the page or for the round's lowest and highest, and holds the page for its recorded time.
+- The report's "Answered" counts the first tries that were answered, out of all the supplier's rounds, and "Median ms" is of those.
 - Each search uses a new connection, and the time to connect counts toward its answer's time.
 - A round waits until all of the region's active suppliers have quota, so the tightest quota sets the pace. A quota is shared equally among its supplier's regions, and spread over its period.
 - A search counts against the quota for the period, plus up to 1% of it, plus `max_wait_ms` and 5 s. It counts even if a crash stops it from being sent.

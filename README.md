@@ -24,7 +24,7 @@ table.json, in the data folder, has a row for each region:
 
 The page should ask the suppliers in `ask`, and show its results once all have replied or `wait_ms` has passed. When every supplier is failing, `ask` is empty, and the page should ask those in `benched`. A row has no `sampled_at` before its region's first round.
 
-To choose a row, the tuner replays the region's latest rounds. A choice costs the savings that it forfeits (the page's lowest fare, less the round's lowest), plus `value_of_second` for each second that the page waits. The cheapest choice that's found wins. It tries 50 even waits and a good many sets of suppliers, but not every set.
+To choose a row, the tuner replays the region's latest rounds. The page doesn't retry, so only the fares from first tries count. A choice costs the savings that it forfeits (the page's lowest fare, less the round's lowest), plus `value_of_second` for each second that the page waits. The cheapest choice that's found wins. It tries 50 even waits and a good many sets of suppliers, but not every set.
 
 Every supplier that isn't benched can be chosen, even if it missed its latest search, and a choice's cost and empty pages are counted over all of them. A row asks a working supplier (one that answered its latest search) if there is one. When just one is working, the row waits at least as long as it would for that one alone. If no choice keeps to `max_empty_percent`, the row isn't tuned: it asks everybody who isn't benched, for `max_wait_ms`.
 
@@ -65,7 +65,7 @@ Each rule below has what's proved, and then where that proof stops. The proofs a
 **Offers and bargains.**
 - The price that's taken from an answer is the lowest of those for exactly the trip that was asked for. All of a round's searches are for the trip that it's recorded under, and each reply has its own supplier's name.
 - A round has a bargain exactly when one fare is lower than all its others. The bargain is that supplier's, and its saving is the gap to the next fare.
-- The replay takes each round by itself, with all the replies of the suppliers that it's given, and no others.
+- The replay takes each round by itself, with all the replies of the suppliers that it's given, and no others. A retry's fare is never in it.
 - *Only tested:* writing the query, reading the answer, and the report's table of suppliers. A bargain that's read from a saved round isn't checked again.
 
 **The bench.**
@@ -77,7 +77,7 @@ Each rule below has what's proved, and then where that proof stops. The proofs a
 **Who a row asks.**
 - It never asks a benched supplier. It asks a working one if there is any. A supplier without three errors in a row is asked, however slow, for as long as nobody else is working.
 - A row that isn't tuned asks everybody who isn't benched, for `max_wait_ms`. A tuned one never waits longer than that, and only asks suppliers that have had a fare within its wait.
-- In the rounds that are replayed, a tuned row never leaves more pages without a fare than `max_empty_percent` allows, counting the fares of everybody who isn't benched, even those that took a retry. When just one supplier is working, it also keeps to that limit counting only that supplier's fares, and waits at least as long as it would for that one alone.
+- In the rounds that are replayed, a tuned row never leaves more pages without a fare than `max_empty_percent` allows, counting the first-try fares of everybody who isn't benched. When just one supplier is working, it also keeps to that limit counting only that supplier's fares, and waits at least as long as it would for that one alone.
 
 **When a row is tuned, and how well.** Say that a wait *would do* for some suppliers if asking them all for that long keeps to `max_empty_percent`, and a working one has had a fare that soon.
 - A row is never tuned before `min_rounds`, or while nobody is working. It's always tuned if there are enough rounds and `max_wait_ms` would do, both for the working suppliers alone and for all who aren't benched.

@@ -384,10 +384,12 @@ test "a report can be made while the tuner runs" {
 
 // ## Retries and quotas
 
-test "a passing error is retried within the round" {
+test "a passing error is retried, which keeps its supplier working but doesn't get it asked" {
   with_market([quick(), Fake { ..cheap(), fails_every_other: true }], () => {
     expect run_command("{run} --rounds 10").exit_code == 0
-    expect row() == "ask quick cheap, wait 3000" and searches("cheap") == 20
+    expect row() == "ask quick, wait 200" and searches("cheap") == 20
+    expect run_command("report --config c --data d").stdout
+      .contains("cheap     active     0 of 10          -        10      300.00")
   })
 }
 

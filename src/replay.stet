@@ -1,7 +1,7 @@
 // Replays sampled rounds, to estimate what a search page would have got under a given plan.
 //
 // The page asks the plan's suppliers at once. It shows its results when all of them have replied,
-// or when the wait is over.
+// or when the wait is over. It never retries, so a search that the tuner retried has no fare here.
 import ./fares { Money, Price }
 import ./rounds { Millis, Reply, Round }
 
@@ -94,7 +94,7 @@ fn sample_of(round: Round, suppliers: [Text]) -> Sample? {
   arrivals = round.replies.filter_map(reply => Arrival {
     supplier: try suppliers.find(reply.supplier),
     after_ms: if reply.outcome is :timed_out { no_reply_ms } else { reply.after_ms },
-    price: reply.price(),
+    price: reply.first_try_price(),
   })
 
   if arrivals.is_empty() { none } else { Sample.new(suppliers.size, arrivals) }

@@ -39,7 +39,7 @@ fn suppliers_table(region: Region) -> Text {
 
 fn supplier_row(region: Region, member: Member) -> List<Text> {
   replies = region.history.filter_map(round => copy round.reply_from(member.name))
-  times = replies.filter(reply => reply.is_answer()).map(reply => reply.after_ms).sorted()
+  times = replies.filter(reply => reply.is_first_try_answer()).map(reply => reply.after_ms).sorted()
   bargains = region.history
     .filter_map(round => round.bargain)
     .filter(bargain => bargain.supplier == member.name)

@@ -75,7 +75,14 @@ pub fn Reply.price(self) -> Price? {
   if @outcome is :fare(price) { price } else { none }
 }
 
-pub fn Reply.is_answer(self) -> Bool { @outcome is :fare(_) | :no_fare }
+// The page never retries, so this is the fare that it could have had.
+pub fn Reply.first_try_price(self) -> Price? {
+  if @was_retried { none } else { @price() }
+}
+
+pub fn Reply.is_first_try_answer(self) -> Bool {
+  not @was_retried and @outcome is :fare(_) | :no_fare
+}
 
 // Describes the round in one line, for the log.
 pub fn Round.summary(self) -> Text {
