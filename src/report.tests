@@ -165,6 +165,79 @@ test "a retry holds the page up, but isn't waited for" {
     """
 }
 
+// ## The bench
+
+test "the only source of fares isn't benched beside a supplier that never has an offer" {
+  setup = config_with(["main", "bare"])
+  var region = Region.new(setup, "eu")
+  repeat(edit region, setup, 7, [fare("main", 900, 100), no_fare("bare", 100)])
+  repeat(edit region, setup, 3, [timeout("main"), no_fare("bare", 100)])
+
+  expect for_region(setup, region) == """
+    Region eu, from 10 rounds, in EUR
+    The page asks main, bare, and waits up to 10000 ms. This isn't tuned.
+
+    Supplier  Standing  Answered  Median ms  Bargains  They saved
+    main      active     7 of 10        900         7        0.00
+    bare      active    10 of 10        100         0        0.00
+
+    Savings forfeited per search. A wait that isn't listed forfeits no more than the one before it.
+    Wait ms  Forfeited  No fare  Mean wait ms  Asking
+        200       0.00   7 of 7           200  all active
+       1000       0.00   0 of 7           930  all active
+      10000       0.00   0 of 7          3630  the table's choice
+
+    """
+}
+
+test "nor is it benched beside one whose fares all took a retry" {
+  setup = config_with(["main", "flaky"])
+  flaky = retried(fare("flaky", 300, 120))
+  var region = Region.new(setup, "eu")
+  repeat(edit region, setup, 7, [fare("main", 900, 100), flaky])
+  repeat(edit region, setup, 3, [timeout("main"), flaky])
+
+  expect for_region(setup, region) == """
+    Region eu, from 10 rounds, in EUR
+    The page asks main, flaky, and waits up to 10000 ms. This isn't tuned.
+
+    Supplier  Standing  Answered  Median ms  Bargains  They saved
+    main      active     7 of 10        900         7      140.00
+    flaky     active     0 of 10          -         3        0.00
+
+    Savings forfeited per search. A wait that isn't listed forfeits no more than the one before it.
+    Wait ms  Forfeited  No fare  Mean wait ms  Asking
+        200       0.00   7 of 7           200  all active
+       1000       0.00   0 of 7           930  all active
+      10000       0.00   0 of 7          3630  the table's choice
+
+    """
+}
+
+test "one first-try fare from a working supplier is enough to bench a slow one" {
+  setup = config_with(["main", "niche"])
+  var region = Region.new(setup, "eu")
+  repeat(edit region, setup, 1, [fare("main", 900, 100), fare("niche", 500, 90)])
+  repeat(edit region, setup, 6, [fare("main", 900, 100), no_fare("niche", 500)])
+  repeat(edit region, setup, 3, [timeout("main"), no_fare("niche", 500)])
+
+  expect for_region(setup, region) == """
+    Region eu, from 10 rounds, in EUR
+    The page asks niche, and waits up to 600 ms.
+
+    Supplier  Standing              Answered  Median ms  Bargains  They saved
+    main      benched for slowness   7 of 10        900         6        0.00
+    niche     active                10 of 10        500         1       10.00
+
+    Savings forfeited per search. A wait that isn't listed forfeits no more than the one before it.
+    Wait ms  Forfeited  No fare  Mean wait ms  Asking
+        200       0.00   1 of 1           200  all active
+        600       0.00   0 of 1           500  all active
+        600       0.00   0 of 1           500  the table's choice
+
+    """
+}
+
 // ## Any rounds at all
 
 fn region_after(setup: Config, history: Responses) -> Region {
