@@ -73,6 +73,13 @@ pub fn decide(setup: Config, region: Region) -> Decision {
     }
   }
 
+  // Nor is it left out for working suppliers that have never had a fare for the page.
+  claim every member in region.members {
+    if not keeps_failing(member.health) and not region.has_source_of_fares() and region.has_distinct_members() {
+      result.ask.has(member)
+    }
+  }
+
   // A tuned row keeps to the limit on empty pages, counted over everybody who isn't benched.
   claim if result.is_tuned {
     members = region.active_members()

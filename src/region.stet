@@ -56,12 +56,22 @@ fn Region.forget_old_rounds(edit self, setup: Config) {
   @history = copy @history.last_items(setup.sampling.max_rounds)
 }
 
+// A supplier that's working has had a fare, in the kept rounds, that the page could get.
+pub spec fn Region.has_source_of_fares(self) -> Bool {
+  any round in @history {
+    any reply in round.replies {
+      reply.outcome is :fare(_)
+        and not reply.was_retried
+        and any member in @members { member.name == reply.supplier and member.health.is_working }
+    }
+  }
+}
+
 // The rule for the bench, which the claims on the table and the schedule are stated in.
 pub spec fn Region.benches(self, member: Member) -> Bool {
   health = member.health
   not health.is_working
-    and (health.failures == 3
-      or (health.misses == 3 and any other in @members { other.health.is_working }))
+    and (health.failures == 3 or (health.misses == 3 and @has_source_of_fares()))
 }
 
 pub fn Region.standing(self, member: Member) -> Standing {

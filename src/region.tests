@@ -1,4 +1,5 @@
 import ./helpers { config_with, failure, fare, repeat }
+import ./model { Response, Responses }
 
 test "only the latest rounds are kept" {
   setup = config_with(["a"])
@@ -31,4 +32,38 @@ test "a new config keeps what still applies" {
 
   region.adapt(Config { ..setup, currency: "USD" }, "eu")
   expect region.history.is_empty()
+}
+
+fn is_miss(response: Response) -> Bool {
+  response is :gives_error | :times_out | :times_out_early(_)
+}
+
+test "who is benched follows from the latest replies, and the fares that are kept" (
+  history: Responses,
+) {
+  names: [Str] = ["a", "b", "c"]
+  var setup = config_with(names)
+  setup.sampling = config.Sampling { min_rounds: 1, max_rounds: 4 }
+
+  var region = Region.new(setup, "eu")
+  for done, responses in history {
+    repeat(edit region, setup, 1, [0, 1, 2].map(at => responses[at].reply(names[at])))
+    kept = history[..done + 1].last_items(4)
+    has_source = [0, 1, 2].any(at => {
+      not is_miss(responses[at]) and kept.any(round => round[at] is :offers(_, _))
+    })
+
+    for at, member in region.members {
+      latest = kept.last_items(3).map(round => round[at])
+      expected: Standing = if latest.count(response => response is :gives_error) == 3 {
+        :failing
+      } else if has_source and latest.count(is_miss) == 3 {
+        :slow
+      } else {
+        :active
+      }
+
+      expect region.standing(member) == expected
+    }
+  }
 }
