@@ -1,7 +1,6 @@
 # Notes
 
 ## Open questions
-- **Is a supplier that never has offers "working"?** It is today. So three timeouts can bench a region's only source of fares, and the page then asks only the empty one until a trial succeeds. The alternative is to count only suppliers that have had fares.
 - **Should one bad offer spoil a whole answer?** A price of 0, or with three decimal places, makes the answer an error, even in an offer for another trip or currency. Three of those bench the supplier. The alternative is to skip that offer.
 - **Should a quota with a longer period count the searches from before the change?** It only counts those that the shorter period still held, so the supplier can see more than the new quota in its first period. The alternative is to keep a year's counts.
 - **Should a restart be trusted less?** Setting the clock forward before one frees quota early. And a tuner that keeps being killed in mid-round repeats that round at once, until the period's quota is gone. The alternatives are to count no time between runs, and to save a region before each round as well as after.
@@ -11,7 +10,7 @@
 ## Rules that must always hold
 1. No supplier gets more searches than its quota allows. Trials and retries count, and so do the searches of other regions and of earlier runs.
 2. An offer is only compared with offers for the same trip in the same round.
-3. The only working supplier for a region is never benched for slowness, and is always asked and waited for.
+3. The only working supplier for a region is never benched for slowness, and is always asked and waited for. Nobody is benched for slowness unless another working supplier has had a fare that the page could get.
 4. A supplier that keeps failing is taken out of the table, is tried again now and then, and comes off the bench when it answers.
 5. The report never says that waiting longer forfeits more savings.
 6. The search page never reads a half-written table.
@@ -19,7 +18,7 @@
 
 ## Other rules
 - A supplier is *working* in a region if it answered its latest search there, even with no offers. Benching is by region.
-- Three errors in a row bench a supplier for failing. Any other three rounds in a row without an answer bench it for slowness, but only while another is working. One answer brings it back.
+- Three errors in a row bench a supplier for failing. Any other three rounds in a row without an answer bench it for slowness, but only while another is working and has had a first-try fare in the region's kept rounds. One such fare is enough, even if it took longer than today's `max_wait_ms`. One answer brings a supplier back.
 - While a supplier is benched, each lap of its region's trips starts from a random one, so that its trials don't all fall on the same trip.
 - An error is any status but 200, an unreadable answer, or a connection that's refused or breaks. Running out of time, even while connecting, is slowness.
 - A 5xx with no Retry-After, or a refused or broken connection, is retried once in the round's remaining time, if the quota has room. Both tries count toward the answer's time. A trial isn't retried.

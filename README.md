@@ -69,13 +69,13 @@ Each rule below has what's proved, and then where that proof stops. The proofs a
 - *Only tested:* writing the query, reading the answer, and the report's table of suppliers. A bargain that's read from a saved round isn't checked again.
 
 **The bench.**
-- Three errors in a row bench a supplier. So do three rounds in a row without an answer, while another supplier of the region is working. Nothing else does, so one answer brings it back.
+- Three errors in a row bench a supplier. So do three rounds in a row without an answer, while another supplier is working and has had a first-try fare in the region's kept rounds. Nothing else does, so one answer brings it back.
 - A supplier's record follows its own replies. A round that it sat out, or that the tuner didn't finish, leaves that record as it was.
 - A benched supplier is lined up for a trial once `trial_every_seconds` have passed. Only the pace that its quota sets can put that off.
 - *Only tested:* telling a timeout from an error, what's retried, which rounds are dropped, the pace of a quota, that trials reach every trip, and that rounds keep happening.
 
 **Who a row asks.**
-- It never asks a benched supplier. It asks a working one if there is any. A supplier without three errors in a row is asked, however slow, for as long as nobody else is working.
+- It never asks a benched supplier. It asks a working one if there is any. A supplier without three errors in a row is asked, however slow, for as long as no other working supplier has had such a fare.
 - A row that isn't tuned asks everybody who isn't benched, for `max_wait_ms`. A tuned one never waits longer than that, and only asks suppliers that have had a fare within its wait.
 - In the rounds that are replayed, a tuned row never leaves more pages without a fare than `max_empty_percent` allows, counting the first-try fares of everybody who isn't benched. When just one supplier is working, it also keeps to that limit counting only that supplier's fares, and waits at least as long as it would for that one alone.
 

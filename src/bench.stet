@@ -38,41 +38,34 @@ pub fn Health.after(self, outcome: Outcome) -> Health {
   }
 }
 
-// `region` has the health of all the region's suppliers. The standing is worked out afresh each
-// time, so a slow supplier comes off the bench as soon as the last of the others stops answering.
-pub fn Health.standing(self, region: [Health]) -> Standing {
+// `has_cover` says whether another of the region's suppliers is working, and has had a fare that
+// the page could get. The standing is worked out afresh each time, so a slow supplier comes off the
+// bench as soon as that stops being so.
+pub fn Health.standing(self, has_cover: Bool) -> Standing {
   claim (result is :failing) == (not @is_working and @failures == 3)
   claim if @is_working or (@misses < 3 and @failures < 3) { result is :active }
 
-  // Nobody is benched for slowness unless another supplier is working.
-  claim if result is :slow {
-    not @is_working and any other in region { other.is_working }
-  }
-
-  claim if not @is_working and @misses == 3 and region.any(other => other.is_working) {
-    result is not :active
-  }
+  // Nobody is benched for slowness without cover.
+  claim if result is :slow { not @is_working and has_cover }
+  claim if not @is_working and @misses == 3 and has_cover { result is not :active }
 
   if @is_working { return :active }
   if @failures == strikes { return :failing }
-  if @misses == strikes and region.any(other => other.is_working) { :slow } else { :active }
+  if @misses == strikes and has_cover { :slow } else { :active }
 }
 
 spec fn is_miss(outcome: Outcome) -> Bool { outcome is :timed_out | :failed(_) }
 
 // Whatever came before, a supplier's last three rounds settle whether it's benched. Three errors
-// bench it, as do three rounds without an answer while another is working, and nothing else does.
+// bench it, as do three rounds without an answer while it has cover, and nothing else does.
 pub proof fn three_rounds_decide(
   earlier: Health,
   first: Outcome,
   second: Outcome,
   third: Outcome,
-  region: [Health],
+  has_cover: Bool,
 ) {
-  claim earlier.after(first).after(second).after(third).standing(region).is_benched()
+  claim earlier.after(first).after(second).after(third).standing(has_cover).is_benched()
     == ((first is :failed(_) and second is :failed(_) and third is :failed(_))
-      or (is_miss(first)
-        and is_miss(second)
-        and is_miss(third)
-        and region.any(other => other.is_working)))
+      or (is_miss(first) and is_miss(second) and is_miss(third) and has_cover))
 }

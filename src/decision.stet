@@ -75,7 +75,9 @@ pub fn decide(setup: Config, region: Region) -> Decision {
 
   // Nor is it left out for working suppliers that have never had a fare for the page.
   claim every member in region.members {
-    if not keeps_failing(member.health) and not region.has_source_of_fares() and region.has_distinct_members() {
+    if not keeps_failing(member.health)
+        and not region.has_source_of_fares()
+        and region.has_distinct_members() {
       result.ask.has(member)
     }
   }

@@ -77,7 +77,18 @@ pub spec fn Region.benches(self, member: Member) -> Bool {
 pub fn Region.standing(self, member: Member) -> Standing {
   claim result.is_benched() == @benches(member)
 
-  member.health.standing(@members.map(other => other.health))
+  member.health.standing(@has_cover_for(member))
+}
+
+// This supplier isn't working, but the page could get fares from one that is.
+fn Region.has_cover_for(self, member: Member) -> Bool {
+  claim result == (not member.health.is_working and @has_source_of_fares())
+
+  if member.health.is_working { return false }
+  working = @working_members()
+  @history.any(round => round.replies.any(reply => {
+    reply.first_try_price() is not none and working.any(other => other.name == reply.supplier)
+  }))
 }
 
 // The suppliers that aren't benched.
