@@ -23,6 +23,16 @@ test "an answer gives a fare, or none" {
   expect outcome(response(200, `{"offers":[]}`)) == :no_fare
 }
 
+test "a bad offer doesn't spoil a good one" {
+  expect outcome(response(200, """
+    \{"offers": [
+      \{"from": "LHR", "to": "CDG", "date": "2027-03-01", "currency": "EUR", "price": 80.00\},
+      \{"from": "LHR", "to": "CDG", "date": "2027-03-01", "currency": "KWD", "price": 30.125\}
+    ]\}
+    """))
+    == :fare(80)
+}
+
 test "an answer that makes no sense is a failure, and never a bargain" {
   expect outcome(answer_with(each("0", "-5", "1.234", "1e30", `"cheap"`, "null"))) is :failed(_)
   expect outcome(response(200, each("", "<html>", `{"error":"down"}`))) is :failed(_)
