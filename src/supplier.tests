@@ -1,4 +1,5 @@
 import time
+import ./fares { Price }
 
 const trip = Trip {
   from: "LHR",
@@ -36,8 +37,59 @@ test "a bad offer doesn't spoil a good one" {
 test "an answer that makes no sense is a failure, and never a bargain" {
   expect outcome(answer_with(each("0", "-5", "1.234", "1e30", `"cheap"`, "null"))) is :failed(_)
   expect outcome(response(200, each("", "<html>", `{"error":"down"}`))) is :failed(_)
+  expect outcome(response(200, each(`{"offers":null}`, `{"offers":{}}`, "[]"))) is :failed(_)
+  expect outcome(response(200, `{"offers":[` + usable + each(",", ",nonsense]\}"))) is :failed(_)
   expect outcome(:invalid("the address is too long")) is :failed(_)
   expect outcome(response(302)) == :failed("status 302")
+}
+
+const usable = `{"from":"LHR","to":"CDG","date":"2027-03-01","currency":"EUR","price":0.01}`
+
+// Each spoils an offer that would otherwise be the lowest.
+table Flaw         | part: Str           | replacement: Str {
+  free             | "0.01"              | "0"
+  negative         | "0.01"              | "-5"
+  too_precise      | "0.01"              | "0.015"
+  too_dear         | "0.01"              | "1e400"
+  wordy            | "0.01"              | `"cheap"`
+  null_price       | "0.01"              | "null"
+  two_prices       | "0.01"              | `0.01,"price":0.02`
+  no_price         | `"price"`           | `"cost"`
+  no_currency      | `"currency":"EUR",` | ""
+  no_such_day      | "03-01"             | "02-30"
+  numbered_airport | `"LHR"`             | "7"
+  null_offer       | usable              | "null"
+  number           | usable              | "1"
+  list             | usable              | "[[]]"
+  empty            | usable              | `{}`
+}
+
+type Entry = for_trip(Price) | for_another_trip | unusable(Flaw)
+
+fn Entry.written(self) -> Text {
+  match self {
+    :for_trip(price) => usable.replace("0.01", "{price}")
+    :for_another_trip => usable.replace("CDG", "ORY")
+    :unusable(flaw) => usable.replace(flaw.part, flaw.replacement)
+  }
+}
+
+fn outcome_of(entries: [Entry]) -> Outcome {
+  offers = entries.map(entry => entry.written())
+  outcome(response(200, json.object().raw_list("offers", offers).finish()))
+}
+
+test "an answer is judged by its usable offers, and fails if it only has others" (
+  entries: List<Entry>,
+) {
+  prices = entries.filter_map(entry => if entry is :for_trip(price) { price } else { none })
+  if prices.min() is some(lowest) {
+    expect outcome_of(entries) == :fare(lowest)
+  } else if entries.is_empty() or entries.has(:for_another_trip) {
+    expect outcome_of(entries) == :no_fare
+  } else {
+    expect outcome_of(entries) is :failed(_)
+  }
 }
 
 test "running out of time is slowness, even while connecting or in the middle of an answer" {
