@@ -1,7 +1,6 @@
 # Notes
 
 ## Open questions
-- **Should one bad offer spoil a whole answer?** A price of 0, or with three decimal places, makes the answer an error, even in an offer for another trip or currency. Three of those bench the supplier. The alternative is to skip that offer.
 - **Should a quota with a longer period count the searches from before the change?** It only counts those that the shorter period still held, so the supplier can see more than the new quota in its first period. The alternative is to keep a year's counts.
 - **Should a restart be trusted less?** Setting the clock forward before one frees quota early. And a tuner that keeps being killed in mid-round repeats that round at once, until the period's quota is gone. The alternatives are to count no time between runs, and to save a region before each round as well as after.
 - **When several suppliers are working, is it enough to ask one without waiting for it?** A tuned row waits long enough for a working supplier to have had a fare. So if a 300 ms supplier has missed a search and the working ones take 2000 ms, the row waits 2000 ms. Waiting 400 ms would have cost less in past rounds, but would leave every page empty if the quick one is really down.
@@ -20,7 +19,8 @@
 - A supplier is *working* in a region if it answered its latest search there, even with no offers. Benching is by region.
 - Three errors in a row bench a supplier for failing. Any other three rounds in a row without an answer bench it for slowness, but only while another is working and has had a first-try fare in the region's kept rounds. One such fare is enough, even if it took longer than today's `max_wait_ms`. One answer brings a supplier back.
 - While a supplier is benched, each lap of its region's trips starts from a random one, so that its trials don't all fall on the same trip.
-- An error is any status but 200, an unreadable answer, or a connection that's refused or breaks. Running out of time, even while connecting, is slowness.
+- An error is any status but 200, an answer that isn't JSON or has no list of offers, one whose offers are all skipped, or a connection that's refused or breaks. Running out of time, even while connecting, is slowness.
+- An offer for another trip or currency isn't a bad one. So an answer with one of those, and only bad offers for the trip, has no fare and isn't an error.
 - A 5xx with no Retry-After, or a refused or broken connection, is retried once in the round's remaining time, if the quota has room. Both tries count toward the answer's time. A trial isn't retried.
 - A retry's answer counts for bargains and for working. In the replay, a retried search has no fare, either for the page or for the round's lowest and highest, and holds the page for its recorded time.
 - The report's "Answered" counts the first tries that were answered, out of all the supplier's rounds, and "Median ms" is of those.

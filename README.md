@@ -48,6 +48,8 @@ A search is `GET url?from=LHR&to=CDG&date=2027-01-15&currency=EUR`. The answer h
 
     {"offers": [{"from": "LHR", "to": "CDG", "date": "2027-01-15", "currency": "EUR", "price": 89.90}]}
 
+An offer that can't be used, such as one with a bad price or a missing field, is skipped. If there are offers and every one is skipped, the answer is an error.
+
 This protocol is the tuner's own, and has no sign-in, so a real supplier needs an adapter in front of it.
 
 ## What's proved, and what's tested
@@ -63,10 +65,10 @@ Each rule below has what's proved, and then where that proof stops. The proofs a
 - *Only tested:* that a ledger doesn't count more searches than were permitted, and that these steps add up across regions, crashes and restarts, which rests on the file's lock and the tuner's clock.
 
 **Offers and bargains.**
-- The price that's taken from an answer is the lowest of those for exactly the trip that was asked for. All of a round's searches are for the trip that it's recorded under, and each reply has its own supplier's name.
+- The price that's taken from an answer is the lowest of its usable offers for exactly the trip that was asked for. All of a round's searches are for the trip that it's recorded under, and each reply has its own supplier's name.
 - A round has a bargain exactly when one fare is lower than all its others. The bargain is that supplier's, and its saving is the gap to the next fare.
 - The replay takes each round by itself, with all the replies of the suppliers that it's given, and no others. A retry's fare is never in it.
-- *Only tested:* writing the query, reading the answer, and the report's table of suppliers. A bargain that's read from a saved round isn't checked again.
+- *Only tested:* writing the query, reading the answer, which offers are skipped, and the report's table of suppliers. A bargain that's read from a saved round isn't checked again.
 
 **The bench.**
 - Three errors in a row bench a supplier. So do three rounds in a row without an answer, while another supplier is working and has had a first-try fare in the region's kept rounds. Nothing else does, so one answer brings it back.

@@ -27,7 +27,8 @@ BadUrl is Shown {
   fn text(self) -> LogLine { "the url of {@supplier} isn't a plain http or https address" }
 }
 
-data Answer is Json { offers: List<Offer> }
+// Each offer is read by itself, so that a bad one can't spoil the others.
+data Answer is Json { offers: List<json.RawJson> }
 
 // The connection has this supplier's name and address.
 pub spec fn Connection.is_to(self, supplier: config.Supplier) -> Bool {
@@ -115,5 +116,11 @@ fn judge(result: web.SendResult, trip: Trip, took_ms: Millis) -> Attempt {
 fn read_answer(response: web.Response, trip: Trip) -> Outcome {
   if response.status != 200 { return :failed("status {response.status}") }
   answer = json.decode<Answer>(response.body) catch e { return :failed("unreadable answer: {e}") }
-  if fares.lowest_price(answer.offers, trip) is some(price) { :fare(price) } else { :no_fare }
+  usable = answer.offers.filter_map(offer => json.try_decode<Offer>(offer.text()))
+  if usable.is_empty() and answer.offers.first() is some(first) {
+    flaw = json.find_read_error<Offer>(first.text()) else panic("the first offer was skipped")
+    return :failed("no offer can be used: {flaw}")
+  }
+
+  if fares.lowest_price(usable, trip) is some(price) { :fare(price) } else { :no_fare }
 }
