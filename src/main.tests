@@ -508,6 +508,27 @@ test "a tuner that keeps crashing can't overrun a quota" {
   })
 }
 
+test "a tuner that keeps being killed in mid-round sends one of a day's 24 searches" {
+  with_market([Fake { ..cheap(), searches_per_hour: 24 }], () => {
+    edit_config(`"per_seconds":3600`, `"per_seconds":86400`)
+    for _ in 0..24 {
+      process = start_command(run)
+      wait(400ms)
+      process.signal(:kill)
+      wait(100ms)
+    }
+
+    expect searches("cheap") == 1
+    expect run_command("report --config c --data d").stdout.contains("active      0 of 0")
+
+    _ = start_command(run)
+    pass_minutes(60)
+    expect searches("cheap") == 1
+    pass_minutes(1)
+    expect searches("cheap") == 2
+  })
+}
+
 test "rounds carry on after a monthly quota is changed to one by the minute" {
   with_market([quick()], () => {
     edit_config(`"per_seconds":3600`, `"per_seconds":2592000`)
