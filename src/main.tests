@@ -529,6 +529,70 @@ test "a tuner that keeps being killed in mid-round sends one of a day's 24 searc
   })
 }
 
+type Ending = killed | stopped | power_lost | disk_filled
+type Tenths = Int where 1 <= it <= 60
+type Minutes = Int where 0 <= it <= 7
+
+// A run lasts for some minutes and tenths of a second, and then ends this way.
+data Life { minutes: Minutes, tenths: Tenths, ending: Ending }
+type Lives = List<Life> where it.size <= 5
+
+fn live(life: Life) {
+  process = start_command(run)
+  pass_minutes(life.minutes)
+  wait(100ms * life.tenths)
+  match life.ending {
+    :killed => process.signal(:kill)
+    :stopped => process.signal(:term)
+    :power_lost => power_loss()
+    :disk_filled => {
+      set_disk_fault(:full, optional: true)
+      expect process.wait_for_exit(15m) == 1
+      set_disk_fault(:ok)
+    }
+  }
+
+  wait(1s)
+}
+
+test "however runs end, each search uses up its share of the quota's period" (
+  lives: Lives,
+  fails_every_other: Bool,
+) {
+  fake = Fake { ..cheap(), searches_per_hour: 20, fails_every_other, fails_after_ms: 1000 }
+  with_market([fake], () => {
+    for life in lives { live(life) }
+
+    // A search's share is three minutes. Only a retry comes sooner, and the next round pays for it.
+    seen = Peers.fakes.values()[0].seen
+    var due = Moment.epoch()
+    for at, arrival in seen {
+      is_retry = fails_every_other and at % 2 == 1 and arrival - seen[at - 1] < 1050ms
+      expect is_retry or arrival >= due
+      due = max(due, arrival) + 3m
+    }
+  })
+}
+
+test "however a trial's run ends, the next trial isn't early, and nothing is held against anybody" {
+  with_market([quick(), Fake { ..cheap(), status: 403 }], () => {
+    expect run_command("{run} --rounds 12").exit_code == 0
+    saved = read_file("d/regions/eu.json")
+    expect searches("cheap") == 3
+
+    change("cheap", fake => fake.status = 200)
+    wait(1m)
+    live(Life { minutes: 0, tenths: 10, ending: each(Ending.all) })
+    expect searches("cheap") == 4 and read_file("d/regions/eu.json") == saved
+
+    _ = start_command(run)
+    pass_minutes(9)
+    expect searches("cheap") == 4
+    wait(90s)
+    expect searches("cheap") == 5
+  })
+}
+
 test "rounds carry on after a monthly quota is changed to one by the minute" {
   with_market([quick()], () => {
     edit_config(`"per_seconds":3600`, `"per_seconds":2592000`)
