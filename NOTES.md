@@ -1,13 +1,11 @@
 # Notes
 
 ## Open questions
-- **Should a quota with a longer period count the searches from before the change?** It only counts those that the shorter period still held, so the supplier can see more than the new quota in its first period. The alternative is to keep a year's counts.
-- **Should a restart be trusted less?** Setting the clock forward before one frees quota early. And a tuner that keeps being killed in mid-round repeats that round at once, until the period's quota is gone. The alternatives are to count no time between runs, and to save a region before each round as well as after.
 - **When several suppliers are working, is it enough to ask one without waiting for it?** A tuned row waits long enough for a working supplier to have had a fare. So if a 300 ms supplier has missed a search and the working ones take 2000 ms, the row waits 2000 ms. Waiting 400 ms would have cost less in past rounds, but would leave every page empty if the quick one is really down.
 - **Should a row's wait be cut to what its own suppliers need?** The search may find a set of suppliers only at a longer wait, so a row can wait 2200 ms for a supplier whose fares all came within 2000 ms. With very few rounds, the excess can be seconds. The page only loses that time when an asked supplier is late.
 
 ## Rules that must always hold
-1. No supplier gets more searches than its quota allows. Trials and retries count, and so do the searches of other regions and of earlier runs.
+1. No supplier gets more searches than its quota allows. Trials and retries count, and so do the searches of other regions and of earlier runs. Restarts don't quicken a supplier's pace.
 2. An offer is only compared with offers for the same trip in the same round.
 3. The only working supplier for a region is never benched for slowness, and is always asked and waited for. Nobody is benched for slowness unless another working supplier has had a fare that the page could get.
 4. A supplier that keeps failing is taken out of the table, is tried again now and then, and comes off the bench when it answers.
@@ -31,6 +29,7 @@
 - The time between two runs is taken from the machine's clock, from the first one's last search to the start of the second.
 - The regions' first rounds are spread over the first `round_every_seconds` of a run.
 - A round that the tuner itself couldn't finish is dropped, and held against nobody. So is one in which the tuner was frozen until over a second past a search's time limit, but a shorter pause is taken for the suppliers' time. A dropped round counts against the quotas, so the next round, or trial, comes when it would after a round with no retries.
+- A round uses up its suppliers' turns as soon as its searches are counted, even if a kill or a failed save then ends the run. It's held against nobody. After a restart, the retries of an unfinished round count toward the pace too. Turns go by the region's name, so a renamed region starts with none.
 - A row that isn't tuned asks everybody who isn't benched, for `max_wait_ms`. That's so before `min_rounds`, while nobody is working, when the working suppliers have had no fares, and when no choice keeps to `max_empty_percent`.
 - If just one supplier is working, or the cheapest choice asks no working one, the row is only tuned if it could be for the working suppliers alone. They need `min_rounds` of their own, and to keep to `max_empty_percent` among themselves.
 - When just one supplier is working, the row waits at least as long as it would if the region had no others.

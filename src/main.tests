@@ -502,6 +502,9 @@ test "a tuner that keeps crashing can't overrun a quota" {
       wait(2s)
       if loses_power { power_loss() } else { process.signal(:kill) }
       wait(1s)
+
+      // Under a new name, the region has had no turn, so only the count can hold it back.
+      edit_config(`"eu`, `"eu-`)
     }
 
     expect searches("sluggish") == 3

@@ -1,9 +1,11 @@
 // Gives out permits to search. Each is counted against its supplier's quota, on disk, before it's
-// given, so the count is shared by all the regions and survives any crash.
+// given, so the count is shared by all the regions and survives any crash. The turn that it
+// uses up is saved in the same step, so that a restart keeps to the pace too.
 import io
 import json { Json }
 import ./config { Config }
 import ./quota { Ledger }
+import ./region { Turn }
 import ./schedule { Lineup }
 import ./storage
 
@@ -12,11 +14,17 @@ pub unique type Permit { pub readonly supplier: Text, pub readonly expires: Mome
 
 pub type Quotas { file: Path, opened_at: Moment, opened_monotonic: MonotonicTime }
 
+// The region that searches are for, and the turn that each of their suppliers will have had there.
+pub data Booking { region: Text, turn: Turn }
+
+// Each supplier's latest turn, by region and then by supplier.
+pub type Turns = Map<Text, Map<Text, Turn>>
+
 // There's no room for the round. It's worth asking again at this moment.
 pub data NoRoom { until: Moment }
 
 // `steady` and `wall` are the two clocks at the time of saving.
-data Saved { steady: Moment, wall: Moment, ledgers: Map<Text, Ledger> }
+data Saved { steady: Moment, wall: Moment, ledgers: Map<Text, Ledger>, turns: Turns = Map() }
 Saved is Json { is_saved = true }
 
 pub fn Quotas.open(file: Path) -> Quotas {
@@ -33,6 +41,11 @@ pub fn Quotas.open(file: Path) -> Quotas {
 // doesn't move it, and it never goes back between runs.
 pub fn Quotas.now(self) -> Moment { @opened_at + (Clock.monotonic() - @opened_monotonic) }
 
+// The turns that have been used, even in rounds that were never recorded.
+pub fn Quotas.load_turns(self) -> Turns {
+  if storage.load<Saved>(@file) is some(saved) { saved.turns } else { Map() }
+}
+
 spec fn are_ledgers_of(ledgers: Map<Text, Ledger>, contents: [u8]?) -> Bool {
   bytes = contents else return ledgers.is_empty()
   json.decode_saved<Saved>(bytes) returns saved and identical(saved.ledgers, ledgers)
@@ -40,7 +53,7 @@ spec fn are_ledgers_of(ledgers: Map<Text, Ledger>, contents: [u8]?) -> Bool {
 
 // Returns a permit for every regular, and for each trial that there's room for. Fails with NoRoom,
 // and counts nothing, unless that's all of the regulars and at least one supplier.
-pub fn Quotas.reserve(self, setup: Config, lineup: Lineup) -> List<Permit> {
+pub fn Quotas.reserve(self, setup: Config, lineup: Lineup, booking: Booking) -> List<Permit> {
   claim if succeeds { io.update returned _ }
   claim before io.update(path) { path == @file }
 
@@ -67,25 +80,44 @@ pub fn Quotas.reserve(self, setup: Config, lineup: Lineup) -> List<Permit> {
       }
     }
 
-    var ledgers = Map<Text, Ledger>()
-    if contents is some(bytes) { ledgers = storage.decode<Saved>(@file, bytes).ledgers }
+    // The turn of every supplier that gets a permit is saved with its count.
+    claim if succeeds {
+      last spend returned names and any saved: Saved {
+        json.spells(result, saved) and every name in names {
+          saved.turns.get(booking.region) is some(used) and used.get(name) == booking.turn
+        }
+      }
+    }
+
+    var ledgers = Map<Text, Ledger>(), turns: Turns = Map()
+    if contents is some(bytes) {
+      saved = storage.decode<Saved>(@file, bytes)
+      ledgers = saved.ledgers
+      turns = saved.turns
+    }
 
     now = @now()
     granted = spend(edit ledgers, setup, lineup, now)
+    edit used = turns.get_or_insert(booking.region, Map())
+    for supplier in granted { used[supplier] = booking.turn }
     expires = now + schedule.time_to_send
-    json.encode(Saved { steady: now, wall: Clock.now(), ledgers }).into_bytes()
+    json.encode(Saved { steady: now, wall: Clock.now(), ledgers, turns }).into_bytes()
   })
 
   granted.map(supplier => Permit { supplier, expires })
 }
 
 // Returns none if the supplier's quota has no room.
-pub fn Quotas.reserve_one(self, setup: Config, supplier: Str) -> Permit? {
+pub fn Quotas.reserve_one(self, setup: Config, supplier: Str, booking: Booking) -> Permit? {
   claim if succeeds and result is some(permit) {
     permit.supplier == supplier and any Quotas.reserve returned permits { permits.has(permit) }
   }
 
-  var granted = @reserve(setup, Lineup { regulars: [supplier], trials: [] }) catch NoRoom(_) {
+  var granted = @reserve(
+    setup,
+    Lineup { regulars: [supplier], trials: [] },
+    booking,
+  ) catch NoRoom(_) {
     return none
   }
 

@@ -1,6 +1,6 @@
 import system { FakeDisk }
 import tasks
-import ./helpers { config_with }
+import ./helpers { config_with, start }
 import ./quota { Quota }
 
 with Fs, Disk, FileInfo, FileControl = FakeDisk.new()
@@ -16,10 +16,12 @@ fn small_quotas() -> Config {
   Config { ..setup, suppliers }
 }
 
+fn booking(region: Str) -> Booking { Booking { region, turn: Turn { at: start, searches: 1 } } }
+
 // Opens the file afresh, as a new run would, and returns who got permits.
-fn reserve(take regulars: List<Text>, take trials: List<Text> = []) -> Text {
+fn reserve(take regulars: List<Text>, take trials: List<Text> = [], region: Str = "eu") -> Text {
   permits = Quotas.open("quotas.json")
-      .reserve(small_quotas(), Lineup { regulars, trials }) catch NoRoom(_) {
+      .reserve(small_quotas(), Lineup { regulars, trials }, booking(region)) catch NoRoom(_) {
     return "no room"
   }
 
@@ -54,10 +56,11 @@ test "a round of trials is put off until the first of them has room" {
   _ = tasks.sleep(30m)
   for _ in 0..3 { expect reserve(["a"]) == "a" }
 
-  _ = quotas.reserve(small_quotas(), Lineup {
-    regulars: [],
-    trials: ["a", "b"],
-  }) catch NoRoom(no_room) {
+  _ = quotas.reserve(
+    small_quotas(),
+    Lineup { regulars: [], trials: ["a", "b"] },
+    booking("eu"),
+  ) catch NoRoom(no_room) {
     expect began + 60m < no_room.until < began + 61m
     return
   }
@@ -68,6 +71,32 @@ test "a round of trials is put off until the first of them has room" {
 test "regions that ask at the same time share one quota" {
   results = tasks.map_index(8, _ => reserve(["a"]))
   expect results.count(result => result == "a") == 3
+}
+
+fn saved_turns() -> List<Text> {
+  Quotas.open("quotas.json").load_turns().map((region, used) => "{region} {used.keys().join(" ")}")
+}
+
+test "only a supplier that gets a permit uses up its turn" {
+  expect reserve(["a"], trials: ["b"]) == "a b"
+  expect reserve(["a"], trials: ["b"], region: "us") == "a"
+  expect reserve(["a", "b"], region: "asia") == "no room"
+  expect saved_turns() == ["eu a b", "us a"]
+}
+
+test "regions that ask at the same time each keep their turn" {
+  _ = tasks.map_index(3, at => reserve(["a"], region: "r{at}"))
+  expect saved_turns().sorted() == ["r0 a", "r1 a", "r2 a"]
+}
+
+test "a file from before turns were saved keeps its counts" {
+  now = "{Clock.now()}"
+  ledger = `{"batches":[{"sent_by":"NOW","count":1}]}`
+  io.save(
+    "quotas.json",
+    `{"steady":"NOW","wall":"NOW","ledgers":{"b":B}}`.replace("B", ledger).replace("NOW", now),
+  )
+  expect saved_turns().is_empty() and reserve(["a"], trials: ["b"]) == "a"
 }
 
 test "a damaged file gives no permits" {

@@ -135,6 +135,25 @@ pub fn Region.use_turns(edit self, suppliers: [Text], at: Moment) {
   }
 }
 
+// Takes up the turns of rounds that an earlier run began, but didn't save.
+pub fn Region.catch_up(edit self, turns: Map<Text, Turn>) {
+  claim @differs_only_in_turns(old self)
+  claim every position, member in @members {
+    was = (old @members)[position].last_turn
+    match turns.get(member.name) {
+      some(turn) if was is none or (was is some(earlier) and earlier.at < turn.at) =>
+        member.last_turn == turn
+      else => member.last_turn == was
+    }
+  }
+
+  for edit member in @members {
+    turn = turns.get(member.name) else continue
+    if member.last_turn is some(known) and known.at >= turn.at { continue }
+    member.last_turn = turn
+  }
+}
+
 // `at` is when the round began.
 pub fn Region.record(edit self, setup: Config, take round: Round, at: Moment) {
   claim @name == old @name and @members.size == old @members.size

@@ -4,8 +4,8 @@ import tasks
 import time
 import ./config { Config }
 import ./fares { Trip }
-import ./permits { Permit, Quotas }
-import ./region { Region }
+import ./permits { Booking, Permit, Quotas }
+import ./region { Region, Turn }
 import ./rounds { Reply, Round }
 import ./schedule { Lineup }
 import ./supplier { Connection }
@@ -73,14 +73,15 @@ fn Sampler.try_round(self, edit region: Region) -> Try {
 
   at = @quotas.now()
   lineup = schedule.lineup(@setup, region, at)
-  granted = @quotas.reserve(@setup, lineup) catch permits.NoRoom(no_room) {
+  booking = Booking { region: region.name, turn: Turn { at, searches: 1 } }
+  granted = @quotas.reserve(@setup, lineup, booking) catch permits.NoRoom(no_room) {
     return :postponed(no_room.until)
   }
 
   region.use_turns(granted.map(permit => permit.supplier), at)
   started = Clock.now()
   trip = schedule.next_trip(@setup, region, time.date(started))
-  replies = @ask_all(granted, lineup, trip) catch supplier.Abandoned(abandoned) {
+  replies = @ask_all(granted, lineup, trip, booking) catch supplier.Abandoned(abandoned) {
     if not tasks.is_canceled() { log(region, "a round was dropped, as {abandoned.reason}") }
 
     return :postponed(schedule.next_round(@setup, region))
@@ -91,7 +92,13 @@ fn Sampler.try_round(self, edit region: Region) -> Try {
 }
 
 // Asks all the suppliers at once, for the same trip.
-fn Sampler.ask_all(self, take granted: List<Permit>, lineup: Lineup, trip: Trip) -> List<Reply> {
+fn Sampler.ask_all(
+  self,
+  take granted: List<Permit>,
+  lineup: Lineup,
+  trip: Trip,
+  booking: Booking,
+) -> List<Reply> {
   claim before Connection.search(trip: asked) { asked == trip }
 
   var slots = List<Slot>()
@@ -99,14 +106,14 @@ fn Sampler.ask_all(self, take granted: List<Permit>, lineup: Lineup, trip: Trip)
   tasks.each(edit slots, (_, slot) => {
     permit = slot.permit.take() else panic("a slot starts with a permit")
     is_trial = lineup.trials.has(permit.supplier)
-    slot.reply = @ask(permit, trip, is_trial)
+    slot.reply = @ask(permit, trip, is_trial, booking)
   })
 
   slots.map(slot => copy slot.reply else panic("every slot has been asked"))
 }
 
 // A failure that may pass is retried once, in the time that's left, unless this is a trial.
-fn Sampler.ask(self, take permit: Permit, trip: Trip, is_trial: Bool) -> Reply {
+fn Sampler.ask(self, take permit: Permit, trip: Trip, is_trial: Bool, booking: Booking) -> Reply {
   claim Connection.search.calls.size <= if is_trial { 1 } else { 2 }
 
   // A search, a trial and a retry all go to the permit's supplier, whose name the reply is given.
@@ -125,7 +132,8 @@ fn Sampler.ask(self, take permit: Permit, trip: Trip, is_trial: Bool) -> Reply {
   left_ms = @setup.patience.max_wait_ms - first.took_ms
   if is_trial or not first.may_retry or left_ms <= 0 { return reply }
 
-  retry_permit = @quotas.reserve_one(@setup, connection.name) else return reply
+  with_retry = Booking { ..booking, turn: Turn { ..booking.turn, searches: 2 } }
+  retry_permit = @quotas.reserve_one(@setup, connection.name, with_retry) else return reply
   second = connection.search(retry_permit, @quotas, trip, left_ms)
   Reply {
     supplier: connection.name,

@@ -32,8 +32,13 @@ pub fn run(setup: Config, files: Folder, rounds: Int?) {
     fail AlreadyRunning {}
   }
 
-  sampler = Sampler.new(setup, Quotas.open(files.quotas_file()))
+  quotas = Quotas.open(files.quotas_file())
+  turns = quotas.load_turns()
+  sampler = Sampler.new(setup, quotas)
   var regions = setup.regions.map(each => files.load_region(setup, each.name))
+  for edit region in regions {
+    if turns.get(region.name) is some(used) { region.catch_up(used) }
+  }
 
   // The config may have changed, and the next round may be hours away.
   rows = cores.map(regions, region => (region.name, page_table.row_for(setup, region)))
