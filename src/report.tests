@@ -91,6 +91,33 @@ test "the heading allows for a wait between two of the 50 that forfeits less" {
     """)
 }
 
+test "a row waits no longer than its own suppliers need" {
+  setup = config_with(["a", "b", "c"])
+  var region = Region.new(setup, "eu")
+  for _ in 0..5 {
+    repeat(edit region, setup, 1, [no_fare("a", 2000), fare("b", 600, 101), fare("c", 3000, 101)])
+    repeat(edit region, setup, 1, [fare("a", 2000, 105), fare("b", 2000, 100), fare("c", 200, 102)])
+  }
+
+  expect for_region(setup, region) == """
+    Region eu, from 10 rounds, in EUR
+    The page asks b, and waits up to 2000 ms.
+
+    Supplier  Standing  Answered  Median ms  Bargains  They saved
+    a         active    10 of 10       2000         0        0.00
+    b         active    10 of 10       2000         5       10.00
+    c         active    10 of 10       3000         0        0.00
+
+    Savings forfeited per search. A wait that isn't listed forfeits no more than the one before it.
+    Wait ms  Forfeited  No fare  Mean wait ms  Asking
+        200       1.00  5 of 10           200  all active
+        600       1.00  0 of 10           600  all active
+       2000       0.00  0 of 10          2000  all active
+       2000       0.00  0 of 10          1300  the table's choice
+
+    """
+}
+
 // ## Retries
 
 test "a supplier that only answers retries isn't asked, though its bargains are listed" {
