@@ -140,6 +140,19 @@ pub fn decide(setup: Config, region: Region) -> Decision {
       and beats_baselines(result, setup, region, region.active_members(), only, alone.wait_ms)
   }
 
+  // A tuned row waits no longer than its own suppliers need, or than the only working one would get
+  // alone.
+  claim if result.is_tuned and region.has_distinct_members() {
+    (members, workers) = (region.active_members(), region.working_members())
+    least_ms = if workers.size == 1 {
+      tune(setup, region, workers, workers)?.wait_ms else 0
+    } else {
+      0
+    }
+
+    setup.patience.has_shortest_wait(region.samples(members), result.plan(members), least_ms)
+  }
+
   active = region.active_members()
   working = region.working_members()
   prove if region.has_distinct_members() { active.all_distinct(member => member.name) }
@@ -200,6 +213,11 @@ fn tune(
   claim if result is some(tuned) and candidates.all_distinct(member => member.name) {
     tuning.asks_nobody_idle(region.samples(candidates), tuned.plan(candidates))
       and beats_baselines(tuned, setup, region, candidates, one_of, min_wait_ms)
+      and setup.patience.has_shortest_wait(
+        region.samples(candidates),
+        tuned.plan(candidates),
+        min_wait_ms,
+      )
   }
 
   claim if result is not none { region.samples(candidates).size >= setup.sampling.min_rounds }

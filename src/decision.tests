@@ -1,5 +1,5 @@
 import ./helpers { config_with, failure, fare, no_fare, repeat, timeout }
-import ./model { Responses, Seconds, model_pages }
+import ./model { Responses, Seconds, has_had_fare, model_pages }
 import ./rounds { Reply }
 import ./tuning { Patience }
 
@@ -117,7 +117,7 @@ test "newcomers don't need rounds of their own if the cheapest choice asks one o
 
 type Percent = Int where 0 <= it <= 99
 
-test "whoever missed a search, a tuned row leaves few pages empty and wastes no bargains" (
+test "whoever missed a search, a tuned row leaves few pages empty and wastes no bargains or time" (
   history: Responses,
   max_empty_percent: Percent,
   max_wait_seconds: Seconds,
@@ -144,6 +144,7 @@ test "whoever missed a search, a tuned row leaves few pages empty and wastes no 
     }
 
     // The only working supplier gets as long as it would if the region had no others.
+    var least_ms = 0
     if region.working_members() is [only] {
       alone = Config {
         ..config_with([only.name]),
@@ -153,7 +154,15 @@ test "whoever missed a search, a tuned row leaves few pages empty and wastes no 
 
       var by_itself = copy region
       by_itself.adapt(alone, "eu")
-      expect row.ask.has(only) and row.wait_ms >= decide(alone, by_itself).wait_ms
+      least_ms = decide(alone, by_itself).wait_ms
+      expect row.ask.has(only) and row.wait_ms >= least_ms
     }
+
+    expect row.wait_ms == setup.patience.waits().first_where(wait_ms => {
+      sooner = model_pages(region, row.ask, wait_ms)
+      wait_ms >= least_ms
+        and (sooner.forfeited_cents, sooner.empty) == (pages.forfeited_cents, pages.empty)
+        and row.ask.all(member => has_had_fare(region, member, wait_ms))
+    })
   }
 }

@@ -40,6 +40,11 @@ fn first_try_fares(replies: [Reply]) -> List<Price> {
   replies.filter(reply => not reply.was_retried).filter_map(reply => reply.price())
 }
 
+pub fn has_had_fare(region: Region, member: Member, wait_ms: Int) -> Bool {
+  replies = region.history.filter_map(round => copy round.reply_from(member.name))
+  not first_try_fares(replies.filter(reply => reply.after_ms <= wait_ms)).is_empty()
+}
+
 // Works out what the pages would have been from the README's words.
 pub fn model_pages(region: Region, ask: [Member], wait_ms: Int) -> Pages {
   var pages = Pages {}

@@ -94,6 +94,23 @@ pub spec fn asks_nobody_idle(samples: [Sample], plan: Plan) -> Bool {
   }
 }
 
+// The plan's suppliers would do just as well with this wait, and each has had a fare that soon.
+spec fn would_do_as_well(samples: [Sample], plan: Plan, wait_ms: Millis) -> Bool {
+  other = Plan { ..plan, wait_ms }
+  samples.sum(sample => sample.cents_forfeited(other)) == samples.sum(sample => sample.cents_forfeited(plan))
+    and samples.count(sample => sample.is_left_empty(other)) == samples.count(sample => sample.is_left_empty(plan))
+    and asks_nobody_idle(samples, other)
+}
+
+// The plan has one of the waits that are considered. No shorter one from `min_wait_ms` up would do
+// as well.
+pub spec fn Patience.has_shortest_wait(self, samples: [Sample], plan: Plan, min_wait_ms: Millis) -> Bool {
+  opaque
+  @waits().has(plan.wait_ms) and every wait_ms in @waits() {
+    if min_wait_ms <= wait_ms < plan.wait_ms { not would_do_as_well(samples, plan, wait_ms) }
+  }
+}
+
 // How many suppliers have never had a fare within the plan's wait.
 spec fn idle_count(samples: [Sample], plan: Plan) -> Int {
   opaque
@@ -238,6 +255,8 @@ pub fn Patience.best_plan(self, samples: [Sample], needs: Needs) -> Plan? {
   claim if result is some(plan) {
     plan.wait_ms <= @max_wait_ms and asks_nobody_idle(samples, plan)
   }
+
+  claim if result is some(plan) { @has_shortest_wait(samples, plan, needs.min_wait_ms) }
 
   // If there's a baseline, it finds a plan, and one that's as good as all of them.
   claim every baseline: Plan {
