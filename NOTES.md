@@ -1,8 +1,7 @@
 # Notes
 
 ## Open questions
-- **When several suppliers are working, is it enough to ask one without waiting for it?** A tuned row waits long enough for a working supplier to have had a fare. So if a 300 ms supplier has missed a search and the working ones take 2000 ms, the row waits 2000 ms. Waiting 400 ms would have cost less in past rounds, but would leave every page empty if the quick one is really down.
-- **Should a row's wait be cut to what its own suppliers need?** The search may find a set of suppliers only at a longer wait, so a row can wait 2200 ms for a supplier whose fares all came within 2000 ms. With very few rounds, the excess can be seconds. The page only loses that time when an asked supplier is late.
+None.
 
 ## Rules that must always hold
 1. No supplier gets more searches than its quota allows. Trials and retries count, and so do the searches of other regions and of earlier runs. Restarts don't quicken a supplier's pace.

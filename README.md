@@ -24,9 +24,9 @@ table.json, in the data folder, has a row for each region:
 
 The page should ask the suppliers in `ask`, and show its results once all have replied or `wait_ms` has passed. When every supplier is failing, `ask` is empty, and the page should ask those in `benched`. A row has no `sampled_at` before its region's first round.
 
-To choose a row, the tuner replays the region's latest rounds. The page doesn't retry, so only the fares from first tries count. A choice costs the savings that it forfeits (the page's lowest fare, less the round's lowest), plus `value_of_second` for each second that the page waits. The cheapest choice that's found wins. It tries 50 even waits and a good many sets of suppliers, but not every set.
+To choose a row, the tuner replays the region's latest rounds. The page doesn't retry, so only the fares from first tries count. A choice costs the savings that it forfeits (the page's lowest fare, less the round's lowest), plus `value_of_second` for each second that the page waits. The cheapest choice that's found wins. It tries 50 even waits and a good many sets of suppliers, but not every set. A tuned row then takes the shortest of the 50 waits at which its suppliers forfeit the same, leave as many pages empty, and keep the other rules for a row.
 
-Every supplier that isn't benched can be chosen, even if it missed its latest search, and a choice's cost and empty pages are counted over all of them. A row asks a working supplier (one that answered its latest search) if there is one. When just one is working, the row waits at least as long as it would for that one alone. If no choice keeps to `max_empty_percent`, the row isn't tuned: it asks everybody who isn't benched, for `max_wait_ms`.
+Every supplier that isn't benched can be chosen, even if it missed its latest search, and a choice's cost and empty pages are counted over all of them. A row asks a working supplier (one that answered its latest search) if there is one. A tuned row waits long enough for a working supplier that it asks to have had a fare. When just one is working, the row waits at least as long as it would for that one alone. If no choice keeps to `max_empty_percent`, the row isn't tuned: it asks everybody who isn't benched, for `max_wait_ms`.
 
 ## The config
 
@@ -88,7 +88,8 @@ Each rule below has what's proved, and then where that proof stops. The proofs a
 **When a row is tuned, and how well.** Say that a wait *would do* for some suppliers if asking them all for that long keeps to `max_empty_percent`, and a working one has had a fare that soon.
 - A row is never tuned before `min_rounds`, or while nobody is working. It's always tuned if there are enough rounds and `max_wait_ms` would do, both for the working suppliers alone and for all who aren't benched.
 - A tuned row costs no more than asking everybody who isn't benched, for any of the 50 waits that would do. At the same cost, it only takes a longer wait in order to ask more suppliers than have had a fare within the shorter one. When just one supplier is working, this leaves out the waits that are shorter than it would get alone.
-- *Only tested:* whether a row is tuned in the cases between those two, and that dropping a supplier is found when it would save more. The choice isn't always the cheapest of all, and its wait can be longer than its own suppliers need.
+- A tuned row's wait is one of the 50. At no shorter one would its suppliers forfeit the same, leave as many pages empty, and each have had a fare. This leaves out the same waits when just one is working.
+- *Only tested:* whether a row is tuned in the cases between those two, and that dropping a supplier is found when it would save more. The choice isn't always the cheapest of all.
 
 **The table.**
 - A row's `ask`, `wait_ms` and `is_tuned` are what was decided, and its `benched` has exactly the benched suppliers. Nobody is in both lists, and if `ask` is empty, everybody is in `benched`.

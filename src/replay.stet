@@ -34,6 +34,10 @@ pub data Estimate {
   waited_ms: Int = 0,
 }
 
+pub fn Estimate.has_same_losses(self, other: Estimate) -> Bool {
+  @forfeited == other.forfeited and @empty_pages == other.empty_pages
+}
+
 // A page that never retries gets the same from this reply, and is held up for as long.
 spec fn Arrival.is_copy_of(self, reply: Reply, suppliers: [Text]) -> Bool {
   suppliers.get(@supplier) == reply.supplier

@@ -141,7 +141,7 @@ fn wait_lines(patience: Patience, samples: [Sample], asks: List<Bool>) -> List<W
     invariant every done in waits[..at] { covers(lines, Plan { asks, wait_ms: done }, samples) }
 
     totals = replay.estimate(samples, Plan { asks: copy asks, wait_ms })
-    if previous is some(above) and has_same_fares(above, totals) { continue }
+    if previous is some(above) and above.has_same_losses(totals) { continue }
     lines.push(WaitLine.new(wait_ms, totals, samples))
     previous = totals
   }
@@ -175,10 +175,6 @@ proof fn later_line_loses_no_more(
     Plan { asks, wait_ms: shorter.wait_ms },
     Plan { asks, wait_ms: longer.wait_ms },
   )
-}
-
-fn has_same_fares(one: Estimate, other: Estimate) -> Bool {
-  one.forfeited == other.forfeited and one.empty_pages == other.empty_pages
 }
 
 fn WaitLine.new(wait_ms: Millis, totals: Estimate, samples: [Sample]) -> WaitLine {

@@ -97,14 +97,21 @@ pub spec fn asks_nobody_idle(samples: [Sample], plan: Plan) -> Bool {
 // The plan's suppliers would do just as well with this wait, and each has had a fare that soon.
 spec fn would_do_as_well(samples: [Sample], plan: Plan, wait_ms: Millis) -> Bool {
   other = Plan { ..plan, wait_ms }
-  samples.sum(sample => sample.cents_forfeited(other)) == samples.sum(sample => sample.cents_forfeited(plan))
-    and samples.count(sample => sample.is_left_empty(other)) == samples.count(sample => sample.is_left_empty(plan))
+  samples.sum(sample => sample.cents_forfeited(other))
+      == samples.sum(sample => sample.cents_forfeited(plan))
+    and samples.count(sample => sample.is_left_empty(other))
+      == samples.count(sample => sample.is_left_empty(plan))
     and asks_nobody_idle(samples, other)
 }
 
 // The plan has one of the waits that are considered. No shorter one from `min_wait_ms` up would do
 // as well.
-pub spec fn Patience.has_shortest_wait(self, samples: [Sample], plan: Plan, min_wait_ms: Millis) -> Bool {
+pub spec fn Patience.has_shortest_wait(
+  self,
+  samples: [Sample],
+  plan: Plan,
+  min_wait_ms: Millis,
+) -> Bool {
   opaque
   @waits().has(plan.wait_ms) and every wait_ms in @waits() {
     if min_wait_ms <= wait_ms < plan.wait_ms { not would_do_as_well(samples, plan, wait_ms) }
@@ -247,6 +254,35 @@ fn Patience.best_at(
   best
 }
 
+fn has_fares_from_all(samples: [Sample], plan: Plan) -> Bool {
+  claim result == asks_nobody_idle(samples, plan)
+
+  every supplier, is_asked in plan.asks {
+    not is_asked or samples.any(sample => sample.has_fare_from(supplier, plan.wait_ms))
+  }
+}
+
+// The search may only come upon a set of suppliers at a longer wait than they need.
+fn Patience.shortened(self, samples: [Sample], plan: Plan, min_wait_ms: Millis) -> Plan {
+  proved require @waits().has(plan.wait_ms), plan.wait_ms >= min_wait_ms
+  proved require asks_nobody_idle(samples, plan)
+  claim result.asks == plan.asks and min_wait_ms <= result.wait_ms <= plan.wait_ms
+  claim would_do_as_well(samples, plan, result.wait_ms)
+  claim @has_shortest_wait(samples, result, min_wait_ms)
+
+  totals = replay.estimate(samples, plan)
+  for wait_ms in @waits() {
+    if not min_wait_ms <= wait_ms < plan.wait_ms { continue }
+    sooner = Plan { ..plan, wait_ms }
+    if replay.estimate(samples, sooner).has_same_losses(totals)
+        and has_fares_from_all(samples, sooner) {
+      return sooner
+    }
+  }
+
+  plan
+}
+
 // Returns none if too few of the fares came within the longest wait, or none from a needed
 // supplier.
 pub fn Patience.best_plan(self, samples: [Sample], needs: Needs) -> Plan? {
@@ -283,5 +319,5 @@ pub fn Patience.best_plan(self, samples: [Sample], needs: Needs) -> Plan? {
     keep_better(edit best, choice.plan, choice.rank)
   }
 
-  best?.plan
+  @shortened(samples, (try best).plan, needs.min_wait_ms)
 }
