@@ -65,8 +65,8 @@ Each rule below has what's proved, and then where that proof stops. The proofs a
 - Each permit is counted in its own supplier's ledger, which had room for it. The count carries on from the ledgers in the file, and is saved before the permit is given. It covers the 5 s for which the permit is good, and the search's time limit.
 - A ledger allows a search exactly when it counts fewer than the quota. No period then holds more searches than the quota, provided that the quota stays the same, time doesn't go back, and each search arrives within its time limit.
 - A round that has active suppliers isn't refused while they all have room, and a trial is only left out of it for lack of room.
-- A dropped round still uses up its suppliers' turns, which set the pace of the next. Each supplier's turn is saved with its count, before its permit is given.
-- *Only tested:* that a ledger doesn't count more searches than were permitted, that a restart takes up the saved turns and keeps to their pace, and that these steps add up across regions, crashes and restarts, which rests on the file's lock and the tuner's clock.
+- A dropped round still uses up its suppliers' turns, which set the pace of the next. Each supplier's turn is saved with its count, under the round's region and starting time, before its permit is given.
+- *Only tested:* that a ledger doesn't count more searches than were permitted, that saved turns are kept and set the pace after a restart, and that these steps add up across regions, crashes and restarts, which rests on the file's lock and the tuner's clock.
 
 **Offers and bargains.**
 - The price that's taken from an answer is the lowest of its usable offers for exactly the trip that was asked for. All of a round's searches are for the trip that it's recorded under, and each reply has its own supplier's name.

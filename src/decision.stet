@@ -75,9 +75,7 @@ pub fn decide(setup: Config, region: Region) -> Decision {
 
   // Nor is it left out for working suppliers that have never had a fare for the page.
   claim every member in region.members {
-    if not keeps_failing(member.health)
-        and not region.has_source_of_fares()
-        and region.has_distinct_members() {
+    if not keeps_failing(member.health) and not region.has_source_of_fares() {
       result.ask.has(member)
     }
   }
@@ -220,6 +218,10 @@ fn tune(
       )
   }
 
+  claim if result is some(tuned) {
+    every member in tuned.ask { replay.has_first_try_fare(region.history, member.name) }
+  }
+
   claim if result is not none { region.samples(candidates).size >= setup.sampling.min_rounds }
   claim every baseline: Plan {
     if would_do(baseline, setup, region, candidates, one_of, min_wait_ms) { result is not none }
@@ -229,6 +231,17 @@ fn tune(
   if samples.size < setup.sampling.min_rounds { return none }
   needs = Needs { one_of: candidates.map(member => one_of.has(member)), min_wait_ms }
   plan = try setup.patience.best_plan(samples, needs)
+
+  prove every at, member in candidates {
+    if plan.asks[at] { replay.has_first_try_fare(region.history, member.name) }
+  } by {
+    replay.fares_are_first_tries(
+      region.history,
+      candidates.map(each => each.name),
+      at,
+      plan.wait_ms,
+    )
+  }
 
   var ask = List<Member>()
   for at, member in candidates {

@@ -99,7 +99,12 @@ pub fn Quotas.reserve(self, setup: Config, lineup: Lineup, booking: Booking) -> 
     now = @now()
     granted = spend(edit ledgers, setup, lineup, now)
     edit used = turns.get_or_insert(booking.region, Map())
-    for supplier in granted { used[supplier] = booking.turn }
+    for at, supplier in granted {
+      invariant every done in granted[..at] { used.get(done) == booking.turn }
+
+      used[supplier] = booking.turn
+    }
+
     expires = now + schedule.time_to_send
     json.encode(Saved { steady: now, wall: Clock.now(), ledgers, turns }).into_bytes()
   })

@@ -58,12 +58,8 @@ fn Region.forget_old_rounds(edit self, setup: Config) {
 
 // A supplier that's working has had a fare, in the kept rounds, that the page could get.
 pub spec fn Region.has_source_of_fares(self) -> Bool {
-  any round in @history {
-    any reply in round.replies {
-      reply.outcome is :fare(_)
-        and not reply.was_retried
-        and any member in @members { member.name == reply.supplier and member.health.is_working }
-    }
+  any member in @members {
+    member.health.is_working and replay.has_first_try_fare(@history, member.name)
   }
 }
 

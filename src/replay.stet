@@ -215,6 +215,23 @@ pub spec fn has_had_fare(samples: [Sample], supplier: Int, wait_ms: Int) -> Bool
   }
 }
 
+// In some round, this supplier had a fare from its first try.
+pub spec fn has_first_try_fare(history: [Round], supplier: Str) -> Bool {
+  any round in history {
+    any reply in round.replies {
+      reply.supplier == supplier and not reply.was_retried and reply.outcome is :fare(_)
+    }
+  }
+}
+
+// A supplier only has a fare in the replay if it had one from a first try.
+pub proof fn fares_are_first_tries(history: [Round], suppliers: [Text], at: Size, wait_ms: Millis) {
+  require at < suppliers.size
+  claim if has_had_fare(samples_of(history, suppliers), at, wait_ms) {
+    has_first_try_fare(history, suppliers[at])
+  }
+}
+
 // Leaving out the suppliers that never had a fare within the wait loses nothing.
 pub proof fn idle_suppliers_only_cost_time(samples: [Sample], useful: Plan, everybody: Plan) {
   require useful.wait_ms == everybody.wait_ms, useful.asks.size == everybody.asks.size

@@ -68,6 +68,13 @@ fn Sampler.try_round(self, edit region: Region) -> Try {
       }
     }
 
+  // The turns that are saved, for a retry too, are this region's and date from the round's start.
+  claim before Quotas.reserve(_, _, _, booked) {
+    last schedule.lineup(_, _, began) returned _
+      and booked.region == (old region).name
+      and booked.turn.at == began
+  }
+
   // A round that wasn't finished is held against nobody.
   claim if fails or result is :postponed(_) { region.differs_only_in_turns(old region) }
 

@@ -262,6 +262,16 @@ fn has_fares_from_all(samples: [Sample], plan: Plan) -> Bool {
   }
 }
 
+proof fn sooner_costs_no_more(patience: Patience, samples: [Sample], plan: Plan, wait_ms: Millis) {
+  require wait_ms <= plan.wait_ms, would_do_as_well(samples, plan, wait_ms)
+  claim patience.cost_of(samples, Plan { ..plan, wait_ms }) <= patience.cost_of(samples, plan)
+
+  sooner = Plan { ..plan, wait_ms }
+  prove every sample in samples { sample.page_time_ms(sooner) <= sample.page_time_ms(plan) }
+  prove samples.sum(sample => sample.page_time_ms(sooner))
+    <= samples.sum(sample => sample.page_time_ms(plan))
+}
+
 // The search may only come upon a set of suppliers at a longer wait than they need.
 fn Patience.shortened(self, samples: [Sample], plan: Plan, min_wait_ms: Millis) -> Plan {
   proved require @waits().has(plan.wait_ms), plan.wait_ms >= min_wait_ms
@@ -269,6 +279,8 @@ fn Patience.shortened(self, samples: [Sample], plan: Plan, min_wait_ms: Millis) 
   claim result.asks == plan.asks and min_wait_ms <= result.wait_ms <= plan.wait_ms
   claim would_do_as_well(samples, plan, result.wait_ms)
   claim @has_shortest_wait(samples, result, min_wait_ms)
+  claim @keeps_empty_limit(samples, result) == @keeps_empty_limit(samples, plan)
+  claim @cost_of(samples, result) <= @cost_of(samples, plan)
 
   totals = replay.estimate(samples, plan)
   for wait_ms in @waits() {
@@ -276,6 +288,7 @@ fn Patience.shortened(self, samples: [Sample], plan: Plan, min_wait_ms: Millis) 
     sooner = Plan { ..plan, wait_ms }
     if replay.estimate(samples, sooner).has_same_losses(totals)
         and has_fares_from_all(samples, sooner) {
+      proof sooner_costs_no_more(self, samples, plan, wait_ms)
       return sooner
     }
   }
@@ -309,6 +322,10 @@ pub fn Patience.best_plan(self, samples: [Sample], needs: Needs) -> Plan? {
   waits = @waits()
   for at, wait_ms in waits {
     invariant if best is some(found) { @is_rank_of(found.rank, samples, found.plan) }
+    invariant if best is some(found) {
+      needs.are_met_by(found.plan) and @keeps_empty_limit(samples, found.plan)
+    }
+
     invariant every baseline: Plan {
       if @is_baseline(samples, needs, baseline) and waits[..at].has(baseline.wait_ms) {
         best is some(found) and @is_as_good(samples, found.plan, baseline)
