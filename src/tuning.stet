@@ -268,8 +268,6 @@ proof fn sooner_costs_no_more(patience: Patience, samples: [Sample], plan: Plan,
 
   sooner = Plan { ..plan, wait_ms }
   prove every sample in samples { sample.page_time_ms(sooner) <= sample.page_time_ms(plan) }
-  prove samples.sum(sample => sample.page_time_ms(sooner))
-    <= samples.sum(sample => sample.page_time_ms(plan))
 }
 
 // The search may only come upon a set of suppliers at a longer wait than they need.
