@@ -81,9 +81,9 @@ fn Region.has_cover_for(self, member: Member) -> Bool {
   claim result == (not member.health.is_working and @has_source_of_fares())
 
   if member.health.is_working { return false }
-  working = @working_members()
+  working = Set.of(@working_members().map(other => other.name))
   @history.any(round => round.replies.any(reply => {
-    reply.first_try_price() is not none and working.any(other => other.name == reply.supplier)
+    reply.first_try_price() is not none and working.has(reply.supplier)
   }))
 }
 
