@@ -42,7 +42,7 @@ demo/config.json is a whole example. `currency`, `suppliers` and `regions` are r
 | `sampling.min_rounds` | 10 | How many rounds it takes before a region is tuned |
 | `sampling.max_rounds` | 100 | How many of a region's latest rounds are kept |
 
-A quota holds across restarts, and so does its pace, with two exceptions:
+Restarts don't quicken the pace of searches. A quota holds across them too, with two exceptions:
 - A quota whose period is made longer counts only the searches that the shorter period still held.
 - Setting the clock forward between runs frees quota early.
 
@@ -88,7 +88,7 @@ Each rule below has what's proved, and then where that proof stops. The proofs a
 **When a row is tuned, and how well.** Say that a wait *would do* for some suppliers if asking them all for that long keeps to `max_empty_percent`, and a working one has had a fare that soon.
 - A row is never tuned before `min_rounds`, or while nobody is working. It's always tuned if there are enough rounds and `max_wait_ms` would do, both for the working suppliers alone and for all who aren't benched.
 - A tuned row costs no more than asking everybody who isn't benched, for any of the 50 waits that would do. At the same cost, it only takes a longer wait in order to ask more suppliers than have had a fare within the shorter one. When just one supplier is working, this leaves out the waits that are shorter than it would get alone.
-- A tuned row's wait is one of the 50. At no shorter one would its suppliers forfeit the same, leave as many pages empty, and each have had a fare. This leaves out the same waits when just one is working.
+- A tuned row's wait is one of the 50. At no shorter one would its suppliers forfeit the same, leave as many pages empty, and each have had a fare. When just one supplier is working, this too leaves out the waits that are shorter than it would get alone.
 - *Only tested:* whether a row is tuned in the cases between those two, and that dropping a supplier is found when it would save more. The choice isn't always the cheapest of all.
 
 **The table.**

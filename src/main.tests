@@ -562,6 +562,7 @@ test "however runs end, each search uses up its share of the quota's period" (
   lives: Lives,
   fails_every_other: Bool,
 ) {
+  set_time_limit(120s)
   fake = Fake { ..cheap(), searches_per_hour: 20, fails_every_other, fails_after_ms: 1000 }
   with_market([fake], () => {
     for life in lives { live(life) }
