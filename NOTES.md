@@ -4,17 +4,20 @@
 None.
 
 ## Rules that must always hold
-1. No supplier gets more searches than its quota allows. Trials and retries count, and so do the searches of other regions and of earlier runs. Restarts don't quicken a supplier's pace.
+1. No supplier gets more searches than its quota allows, whatever the terms. Trials and retries count, and so do the searches of other regions and of earlier runs. Restarts don't quicken a supplier's pace.
 2. An offer is only compared with offers for the same trip in the same round.
-3. The only working supplier for a region is never benched for slowness, and is always asked and waited for. Nobody is benched for slowness unless another working supplier has had a fare that the page could get.
+3. The only working supplier for a region is never benched for slowness, and is always asked and waited for, up to the region's wait limit. Nobody is benched for slowness unless another working supplier has had a fare that the page could get. A watched supplier doesn't count as working here.
 4. A supplier that keeps failing is taken out of the table, is tried again now and then, and comes off the bench when it answers.
 5. The report never says that waiting longer forfeits more savings.
 6. The search page never reads a half-written table.
-7. A tuned row never leaves more pages without a fare than `max_empty_percent` allows, as the report counts them, for a page that never retries.
+7. Whatever the terms, a tuned row never leaves more pages without a fare than `max_empty_percent` allows, as the report's table of waits counts them, for a page that never retries.
+8. A watched supplier never reaches the table, and the row is what the same rounds would give if the region didn't have it.
+9. A row asks every pinned supplier that isn't benched for failing, and never waits past its region's limit.
 
 ## Other rules
 - A supplier is *working* in a region if it answered its latest search there, even with no offers. Benching is by region.
-- Three errors in a row bench a supplier for failing. Any other three rounds in a row without an answer bench it for slowness, but only while another is working and has had a first-try fare in the region's kept rounds. One such fare is enough, even if it took longer than today's `max_wait_ms`. One answer brings a supplier back.
+- Three errors in a row bench a supplier for failing. Any other three rounds in a row without an answer bench it for slowness, unless it's pinned, but only while another that isn't watched is working and has had a first-try fare in the region's kept rounds. One such fare is enough. It has to have come within the region's wait limit, but in a region with none it may have taken longer than today's `max_wait_ms`. One answer brings a supplier back.
+- After three errors in a row, only an answer brings a pinned supplier back. If its trial times out, it stays benched for failing, even while nobody else is working.
 - While a supplier is benched, each lap of its region's trips starts from a random one, so that its trials don't all fall on the same trip.
 - An error is any status but 200, an answer that isn't JSON or has no list of offers, one whose offers are all skipped, or a connection that's refused or breaks. Running out of time, even while connecting, is slowness.
 - An offer for another trip or currency isn't a bad one. So an answer with one of those, and only bad offers for the trip, has no fare and isn't an error.
@@ -29,10 +32,12 @@ None.
 - The regions' first rounds are spread over the first `round_every_seconds` of a run.
 - A round that the tuner itself couldn't finish is dropped, and held against nobody. So is one in which the tuner was frozen until over a second past a search's time limit, but a shorter pause is taken for the suppliers' time. A dropped round counts against the quotas, so the next round, or trial, comes when it would after a round with no retries.
 - A round uses up its suppliers' turns as soon as its searches are counted, even if a kill or a failed save then ends the run. It's held against nobody. After a restart, the retries of an unfinished round count toward the pace too. Turns go by the region's name, so a renamed region starts with none.
-- A row that isn't tuned asks everybody who isn't benched, for `max_wait_ms`. That's so before `min_rounds`, while nobody is working, when the working suppliers have had no fares, and when no choice keeps to `max_empty_percent`.
-- If just one supplier is working, or the cheapest choice asks no working one, the row is only tuned if it could be for the working suppliers alone. They need `min_rounds` of their own, and to keep to `max_empty_percent` among themselves.
-- When just one supplier is working, the row waits at least as long as it would if the region had no others.
+- A row that isn't tuned asks everybody who isn't benched or watched, for the region's wait limit, or else `max_wait_ms`. That's so before `min_rounds`, while nobody is working, when the working suppliers have had no fares that soon, and when no choice keeps to `max_empty_percent`.
+- If just one supplier is working, or the cheapest choice asks no working one that has had a fare within its wait, the row is only tuned if it could be for the working suppliers alone. They need `min_rounds` of their own, and to keep to `max_empty_percent` among themselves.
+- When just one supplier is working, the row waits at least as long as it would if the region had no others. That's so even if it's pinned.
 - A supplier that's left out of a row, but isn't benched, is still sampled in every round.
+- A watched supplier's quota can set its region's pace, like any other's. A round that only it was asked in takes one of the `max_rounds` places and moves the row's `sampled_at`, but doesn't count toward `min_rounds`.
+- The report's "without" line lists all that its row would ask. One of those that's benched under the terms has no fare in the replay, and costs no time.
 - A tie for the lowest price is nobody's bargain. A fare that nobody else has is a bargain that saved nothing.
 - In the replay, a supplier that timed out holds the page for its whole wait. One that sat a round out has no fare in it and costs no time, so a newcomer's savings are averaged over all the kept rounds.
 - A page with no fare forfeits the gap between the round's highest and lowest fares. A benched supplier's past offers don't count as forfeited.
