@@ -1,7 +1,7 @@
 // The operator's config file: the suppliers, the regions, and how to sample them.
 import json { Json }
 import ./quota { Quota }
-import ./tuning { Patience }
+import ./tuning { MaxWait, Patience }
 
 const name_bytes = ascii_set("abcdefghijklmnopqrstuvwxyz0123456789-_")
 
@@ -20,10 +20,28 @@ pub data Supplier { name: Name, url: Setting, quota: Quota }
 // A trip to sample, whose date moves along with the calendar.
 pub data Route { from: Code, to: Code, days_ahead: DaysAhead }
 
-pub data Region { name: Name, suppliers: List<Name>, trips: List<Route> }
+// What a region's row has to keep to, whatever it costs.
+pub data Terms {
+  pinned: List<Name> = [],         // asked unless they're benched for failing
+  watched: List<Name> = [],        // sampled, but kept out of the table
+  wait_limit_ms: MaxWait? = none,  // takes the place of max_wait_ms for the row
+}
+  where are_distinct(pinned), "pinned lists a supplier twice",
+    are_distinct(watched), "watched lists a supplier twice",
+    not pinned.any(name => watched.has(name)), "a supplier is both pinned and watched"
+
+Terms is Json { null_is_none = false }
+
+pub data Region { name: Name, suppliers: List<Name>, trips: List<Route>, terms: Terms = Terms {} }
   where not suppliers.is_empty(), "needs at least one supplier",
     not trips.is_empty(), "needs at least one trip",
-    are_distinct(suppliers), "lists a supplier twice"
+    are_distinct(suppliers), "lists a supplier twice",
+    terms.pinned.all(pinned => suppliers.has(pinned)),
+    "terms.pinned has a name that isn't one of the region's suppliers",
+    terms.watched.all(watched => suppliers.has(watched)),
+    "terms.watched has a name that isn't one of the region's suppliers",
+    suppliers.any(supplier => not terms.watched.has(supplier)),
+    "terms.watched has all of the region's suppliers"
 
 pub data Sampling {
   round_every_seconds: Interval = 60,
@@ -43,7 +61,9 @@ pub data Config {
     are_distinct(suppliers.map(each => each.name)), "two suppliers have the same name",
     are_distinct(regions.map(each => each.name)), "two regions have the same name",
     regions.all(region => region.suppliers.all(name => suppliers.any(each => each.name == name))),
-    "a region lists a supplier that isn't in suppliers"
+    "a region lists a supplier that isn't in suppliers",
+    regions.all(region => (region.terms.wait_limit_ms else 0) <= patience.max_wait_ms),
+    "a region's terms.wait_limit_ms is above max_wait_ms"
 
 pub Config is Json
 

@@ -56,6 +56,50 @@ test "a mistake in the config is refused, and named" {
   expect_refusal(mistake.part, mistake.replacement, mistake.message)
 }
 
+fn valid_with_terms(terms: Str) -> Text {
+  valid.replace(`"trips"`, "\"terms\": {terms}, \"trips\"")
+}
+
+test "each part of the terms is optional" {
+  terms = each(
+    `{}`,
+    `{"pinned": [], "watched": []}`,
+    `{"pinned": ["a", "b"]}`,
+    `{"wait_limit_ms": 1}`,
+    `{"pinned": ["a"], "watched": ["b"], "wait_limit_ms": 10000}`,
+  )
+  scenarios.run(main, autostart: false, files: [("c", valid_with_terms(terms))], () => {
+    expect run_command("check --config c").exit_code == 0
+  })
+}
+
+table BadTerms     | terms: Str                            | message: Str {
+  unknown_pinned   | `{"pinned": ["x"]}`                   | "pinned has a name that isn't"
+  unknown_watched  | `{"watched": ["x"]}`                  | "watched has a name that isn't"
+  not_a_name       | `{"pinned": ["A"]}`                   | "pinned: must be"
+  pinned_twice     | `{"pinned": ["a", "a"]}`              | "pinned lists a supplier twice"
+  watched_twice    | `{"watched": ["a", "a"]}`             | "watched lists a supplier twice"
+  both             | `{"pinned": ["b"], "watched": ["b"]}` | "both pinned and watched"
+  all_watched      | `{"watched": ["b", "a"]}`             | "watched has all"
+  zero_limit       | `{"wait_limit_ms": 0}`                | "wait_limit_ms"
+  high_limit       | `{"wait_limit_ms": 10001}`            | "wait_limit_ms is above max_wait_ms"
+  fractional_limit | `{"wait_limit_ms": 1.5}`              | "wait_limit_ms"
+  quoted_limit     | `{"wait_limit_ms": "500"}`            | "wait_limit_ms"
+  null_limit       | `{"wait_limit_ms": null}`             | "wait_limit_ms"
+  misspelled       | `{"pined": ["a"]}`                    | "pined"
+}
+
+test "every command refuses a mistake in the terms, and names the term" {
+  mistake = each(BadTerms.all)
+  scenarios.run(main, autostart: false, files: [("c", valid_with_terms(mistake.terms))], () => {
+    for command in ["check --config c", "report --config c --data d", run] {
+      result = run_command(command)
+      expect result.exit_code == 2 and result.stdout == ""
+      expect result.stderr.contains(mistake.message)
+    }
+  })
+}
+
 // ## The fake suppliers
 
 data Fake {

@@ -5,7 +5,7 @@ import ./fares { Money }
 import ./replay { Estimate, Plan, Sample }
 import ./rounds { Millis }
 
-type MaxWait = Millis where it >= 1
+pub type MaxWait = Millis where it >= 1
 type ValueOfSecond = Money where 0 <= it <= 1_000_000_000_000
 type Percent = Int where 0 <= it <= 99
 
