@@ -32,7 +32,8 @@ spec fn would_do(
 ) -> Bool {
   samples = region.samples(candidates)
   needs = Needs { one_of: candidates.map(member => one_of.has(member)), min_wait_ms }
-  samples.size >= setup.sampling.min_rounds and setup.patience.is_baseline(samples, needs, plan)
+  samples.size >= setup.sampling.min_rounds
+    and region.patience(setup).is_baseline(samples, needs, plan)
 }
 
 // The decision is at least as good as each of those plans.
@@ -46,7 +47,8 @@ spec fn beats_baselines(
 ) -> Bool {
   every baseline: Plan {
     if would_do(baseline, setup, region, candidates, one_of, min_wait_ms) {
-      setup.patience.is_as_good(region.samples(candidates), chosen.plan(candidates), baseline)
+      region.patience(setup)
+        .is_as_good(region.samples(candidates), chosen.plan(candidates), baseline)
     }
   }
 }
@@ -92,11 +94,12 @@ pub fn decide(setup: Config, region: Region) -> Decision {
     setup.patience.keeps_empty_limit(region.samples(members), result.plan(members))
   }
 
-  claim result.wait_ms <= setup.patience.max_wait_ms
+  // Whoever is working, it never waits past the region's limit.
+  claim result.wait_ms <= region.wait_limit_ms(setup)
 
   // A row that isn't tuned asks everybody who isn't benched, for the longest wait.
   claim if not result.is_tuned {
-    result.ask == region.active_members() and result.wait_ms == setup.patience.max_wait_ms
+    result.ask == region.active_members() and result.wait_ms == region.wait_limit_ms(setup)
   }
 
   // It takes enough rounds, and a working supplier, to tune a row.
@@ -117,7 +120,7 @@ pub fn decide(setup: Config, region: Region) -> Decision {
     (members, workers) = (region.active_members(), region.working_members())
     if (any alone: Plan { would_do(alone, setup, region, workers, workers, 0) })
         and (any together: Plan {
-          would_do(together, setup, region, members, workers, setup.patience.max_wait_ms)
+          would_do(together, setup, region, members, workers, region.wait_limit_ms(setup))
         }) {
       result.is_tuned
     }
@@ -148,7 +151,8 @@ pub fn decide(setup: Config, region: Region) -> Decision {
       0
     }
 
-    setup.patience.has_shortest_wait(region.samples(members), result.plan(members), least_ms)
+    region.patience(setup)
+      .has_shortest_wait(region.samples(members), result.plan(members), least_ms)
   }
 
   active = region.active_members()
@@ -167,7 +171,7 @@ pub fn decide(setup: Config, region: Region) -> Decision {
   }
 
   // To build a row around the working suppliers, they need enough rounds and fares of their own.
-  untuned = Decision { ask: active, wait_ms: setup.patience.max_wait_ms, is_tuned: false }
+  untuned = Decision { ask: active, wait_ms: region.wait_limit_ms(setup), is_tuned: false }
   by_themselves = tune(setup, region, working, one_of: working) else return untuned
 
   // The others' past rounds mustn't cut the wait for the only supplier that works now.
@@ -205,21 +209,20 @@ fn tune(
   }
 
   claim if result is some(tuned) {
-    tuned.is_tuned and tuned.wait_ms <= setup.patience.max_wait_ms
+    tuned.is_tuned and tuned.wait_ms <= region.wait_limit_ms(setup)
   }
 
   claim if result is some(tuned) and candidates.all_distinct(member => member.name) {
     tuning.asks_nobody_idle(region.samples(candidates), tuned.plan(candidates))
       and beats_baselines(tuned, setup, region, candidates, one_of, min_wait_ms)
-      and setup.patience.has_shortest_wait(
-        region.samples(candidates),
-        tuned.plan(candidates),
-        min_wait_ms,
-      )
+      and region.patience(setup)
+        .has_shortest_wait(region.samples(candidates), tuned.plan(candidates), min_wait_ms)
   }
 
   claim if result is some(tuned) {
-    every member in tuned.ask { replay.has_first_try_fare(region.history, member.name) }
+    every member in tuned.ask {
+      replay.has_first_try_fare(region.history, member.name, tuned.wait_ms)
+    }
   }
 
   claim if result is not none { region.samples(candidates).size >= setup.sampling.min_rounds }
@@ -230,10 +233,12 @@ fn tune(
   samples = region.samples(candidates)
   if samples.size < setup.sampling.min_rounds { return none }
   needs = Needs { one_of: candidates.map(member => one_of.has(member)), min_wait_ms }
-  plan = try setup.patience.best_plan(samples, needs)
+  plan = try region.patience(setup).best_plan(samples, needs)
 
   prove every at, member in candidates {
-    if plan.asks[at] { replay.has_first_try_fare(region.history, member.name) }
+    if plan.asks[at] {
+      replay.has_first_try_fare(region.history, member.name, plan.wait_ms)
+    }
   } by {
     replay.fares_are_first_tries(
       region.history,

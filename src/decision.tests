@@ -1,11 +1,12 @@
+import ./config { Terms }
 import ./helpers { config_with, failure, fare, no_fare, repeat, timeout }
 import ./model { Responses, Seconds, has_had_fare, model_pages }
 import ./rounds { Reply }
 import ./tuning { Patience }
 
 // Plays each round the given number of times, and describes the decision, as in "a b 400".
-fn after(names: [Str], story: [(Int, List<Reply>)]) -> Text {
-  setup = config_with(names)
+fn after(names: [Str], story: [(Int, List<Reply>)], terms: Terms = Terms {}) -> Text {
+  setup = config_with(names, terms)
   var region = Region.new(setup, "eu")
   for (times, replies) in story { repeat(edit region, setup, times, replies) }
   decision = decide(setup, region)
@@ -111,6 +112,41 @@ test "a row isn't built around working suppliers that have no fares, or too few 
 test "newcomers don't need rounds of their own if the cheapest choice asks one of them" {
   newcomers: List<Reply> = [failure("a"), fare("b", 200, 80), fare("c", 3000, 100)]
   expect after(["a", "b", "c"], [(99, [fare("a", 200, 100)]), (1, newcomers)]) == "a b 200"
+}
+
+// ## The wait limit
+
+const two_seconds = Terms { wait_limit_ms: 2000 }
+
+test "the limit is an untuned row's wait, and what the 50 waits divide" {
+  replies: List<Reply> = [fare("fast", 300, 150), fare("slow", 5000, 100)]
+  expect after(["fast", "slow"], [(9, replies)], two_seconds) == "fast slow 2000"
+  expect after(["fast", "slow"], [(10, replies)], two_seconds) == "fast 320"
+  expect after(["fast", "slow"], [(10, replies)]) == "fast slow 5000"
+}
+
+test "the limit holds even for the only working supplier" {
+  expect after(["a"], [(10, [fare("a", 2001, 100)])], two_seconds) == "a 2000"
+  outage: List<Reply> = [failure("a"), fare("b", 7000, 100)]
+  expect after(["a", "b"], [(99, fast_a_slow_b()), (1, outage)], two_seconds) == "a b 2000"
+}
+
+test "fares that come after the limit count toward the empty pages" {
+  (soon, late) = (fare("a", 300, 100), fare("a", 3000, 100))
+  expect after(["a"], [(1, [late]), (49, [soon])], two_seconds) == "a 320"
+  expect after(["a"], [(1, [late]), (48, [soon])], two_seconds) == "a 2000"
+}
+
+test "only a fare within the limit lets another supplier be benched for slowness" {
+  (after_ms, row) = each((2000, "b 2000"), (2001, "a b 2000"))
+  story: [(Int, List<Reply>)] = [(10, [timeout("a"), fare("b", after_ms, 100)])]
+  expect after(["a", "b"], story, two_seconds) == row
+}
+
+test "with no limit, a fare that took longer than today's max_wait_ms still does" {
+  story: [(Int, List<Reply>)] = [(10, [timeout("a"), fare("b", 12_000, 100)])]
+  expect after(["a", "b"], story) == "b 10000"
+  expect after(["a", "b"], story, Terms { wait_limit_ms: 10_000 }) == "a b 10000"
 }
 
 // ## Any rounds at all

@@ -22,6 +22,7 @@ fn Folder.region_file(self, name: Str) -> Path { "{@top}/regions/{name}.json" }
 // A region that has no file yet has had no rounds.
 pub fn Folder.load_region(self, setup: Config, name: Str) -> Region {
   claim if succeeds { result.name == name and result.has_distinct_members() }
+  claim if succeeds { result.terms == setup.region(name).terms }
 
   var region = storage.load<Region>(@region_file(name)) else return Region.new(setup, name)
   region.adapt(setup, name)

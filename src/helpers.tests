@@ -1,6 +1,6 @@
 // Builds rounds, configs and regions for the tests.
 import time
-import ./config { Config }
+import ./config { Config, Terms }
 import ./fares { Price, Trip }
 import ./quota { Quota }
 import ./region { Region }
@@ -31,7 +31,7 @@ pub fn round_of(replies: [Reply], started: Moment = start) -> Round {
 }
 
 // A config whose one region, eu, has these suppliers, each with a large quota.
-pub fn config_with(names: [Str]) -> Config {
+pub fn config_with(names: [Str], terms: Terms = Terms {}) -> Config {
   quota = Quota { searches: 1_000_000, per_seconds: 3600 }
   trips: List<config.Route> = [
     config.Route { from: "LHR", to: "CDG", days_ahead: 7 },
@@ -41,7 +41,7 @@ pub fn config_with(names: [Str]) -> Config {
   Config {
     currency: "EUR",
     suppliers: names.map(name => config.Supplier { name, url: "https://example.com/", quota }),
-    regions: [config.Region { name: "eu", suppliers: names.map(name => name), trips }],
+    regions: [config.Region { name: "eu", suppliers: names.map(name => name), trips, terms }],
   }
 }
 

@@ -358,6 +358,23 @@ test "a new run carries on from the last one's rounds" {
   })
 }
 
+// Gives the config's regions these terms.
+fn set_terms(terms: Str) { edit_config(`"trips"`, "\"terms\":{terms},\"trips\"") }
+
+test "a wait limit applies to saved rounds from the next start, and doesn't cut searches short" {
+  with_market([quick(), cheap()], () => {
+    expect run_command("{run} --rounds 10").exit_code == 0
+    expect row() == "ask quick cheap, wait 3000"
+
+    set_terms(`{"wait_limit_ms":2000}`)
+    expect run_command("{run} --rounds 0").exit_code == 0 and row() == "ask quick, wait 160"
+    expect run_command("{run} --rounds 1").stderr.contains("cheap wins by 30.00")
+
+    edit_config(`"wait_limit_ms":2000`, "")
+    expect run_command("{run} --rounds 0").exit_code == 0 and row() == "ask quick cheap, wait 3000"
+  })
+}
+
 test "a failing supplier is benched, tried every ten minutes, and brought back" {
   with_market([quick(), Fake { ..cheap(), status: 403 }], () => {
     process = start_command(run)

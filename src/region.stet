@@ -1,9 +1,10 @@
 // What the tuner has learned about one region.
 import json { Json }
 import ./bench { Health, Standing }
-import ./config { Config }
+import ./config { Config, Terms }
 import ./replay { Sample }
 import ./rounds { Round }
+import ./tuning { MaxWait, Patience }
 
 // A supplier's latest round in this region. `at` is by the tuner's steady clock.
 pub data Turn is Json { at: Moment, searches: u8 }
@@ -16,9 +17,13 @@ pub type Region {
   pub readonly members: List<Member> = [],
   pub readonly history: List<Round> = [],  // oldest first
   pub readonly rounds_done: Size = 0,
+  pub readonly terms: Terms = Terms {},  // from the config, at each start
 }
 
-pub Region is Json { is_saved = true }
+pub Region is Json {
+  is_saved = true
+  skip terms
+}
 
 pub spec fn Region.has_distinct_members(self) -> Bool {
   @members.all_distinct(member => member.name)
@@ -32,7 +37,8 @@ pub fn Region.new(setup: Config, name: Str) -> Region {
 
 // Brings a region that was saved under an earlier config, or another name, into line with this one.
 pub fn Region.adapt(edit self, setup: Config, name: Str) {
-  claim @name == name
+  claim @name == name and @terms == setup.region(name).terms
+  claim @wait_limit_ms(setup) <= setup.patience.max_wait_ms
   claim @members.size == setup.region(name).suppliers.size
   claim every at, member in @members { member.name == setup.region(name).suppliers[at] }
   claim @has_distinct_members()
@@ -44,6 +50,7 @@ pub fn Region.adapt(edit self, setup: Config, name: Str) {
   }
 
   @name = name
+  @terms = setup.region(name).terms
   @members = setup.region(name).suppliers.map(supplier => {
     copy @members.first_where(member => member.name == supplier) else Member { name: supplier }
   })
@@ -56,10 +63,27 @@ fn Region.forget_old_rounds(edit self, setup: Config) {
   @history = copy @history.last_items(setup.sampling.max_rounds)
 }
 
+// The longest that the region's row may wait.
+pub fn Region.wait_limit_ms(self, setup: Config) -> MaxWait {
+  claim if @terms.wait_limit_ms is some(limit_ms) {
+    result == limit_ms
+  } else {
+    result == setup.patience.max_wait_ms
+  }
+
+  @terms.wait_limit_ms else setup.patience.max_wait_ms
+}
+
+// What the region's row is chosen by. Sample searches keep to the config's own patience.
+pub fn Region.patience(self, setup: Config) -> Patience {
+  Patience { ..setup.patience, max_wait_ms: @wait_limit_ms(setup) }
+}
+
 // A supplier that's working has had a fare, in the kept rounds, that the page could get.
 pub spec fn Region.has_source_of_fares(self) -> Bool {
   any member in @members {
-    member.health.is_working and replay.has_first_try_fare(@history, member.name)
+    member.health.is_working
+      and replay.has_first_try_fare(@history, member.name, @terms.wait_limit_ms)
   }
 }
 
@@ -83,7 +107,9 @@ fn Region.has_cover_for(self, member: Member) -> Bool {
   if member.health.is_working { return false }
   working = Set.of(@working_members().map(other => other.name))
   @history.any(round => round.replies.any(reply => {
-    reply.first_try_price() is not none and working.has(reply.supplier)
+    reply.first_try_price() is not none
+      and reply.after_ms <= (@terms.wait_limit_ms else reply.after_ms)
+      and working.has(reply.supplier)
   }))
 }
 
@@ -152,7 +178,7 @@ pub fn Region.catch_up(edit self, turns: Map<Text, Turn>) {
 
 // `at` is when the round began.
 pub fn Region.record(edit self, setup: Config, take round: Round, at: Moment) {
-  claim @name == old @name and @members.size == old @members.size
+  claim @name == old @name and @terms == old @terms and @members.size == old @members.size
   claim if (old self).has_distinct_members() { @has_distinct_members() }
 
   // A supplier's health follows its own reply, and stays as it was if it sat the round out.

@@ -215,11 +215,14 @@ pub spec fn has_had_fare(samples: [Sample], supplier: Int, wait_ms: Int) -> Bool
   }
 }
 
-// In some round, this supplier had a fare from its first try.
-pub spec fn has_first_try_fare(history: [Round], supplier: Str) -> Bool {
+// In some round, this supplier had a fare from its first try, within the limit if there is one.
+pub spec fn has_first_try_fare(history: [Round], supplier: Str, limit_ms: Millis?) -> Bool {
   any round in history {
     any reply in round.replies {
-      reply.supplier == supplier and not reply.was_retried and reply.outcome is :fare(_)
+      reply.supplier == supplier
+        and not reply.was_retried
+        and reply.outcome is :fare(_)
+        and if limit_ms is some(most_ms) { reply.after_ms <= most_ms }
     }
   }
 }
@@ -228,7 +231,7 @@ pub spec fn has_first_try_fare(history: [Round], supplier: Str) -> Bool {
 pub proof fn fares_are_first_tries(history: [Round], suppliers: [Text], at: Size, wait_ms: Millis) {
   require at < suppliers.size
   claim if has_had_fare(samples_of(history, suppliers), at, wait_ms) {
-    has_first_try_fare(history, suppliers[at])
+    has_first_try_fare(history, suppliers[at], wait_ms)
   }
 }
 
