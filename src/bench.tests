@@ -1,11 +1,12 @@
+import ./config { Terms }
 import ./helpers { config_with, repeat }
 import ./region { Region }
 import ./rounds { Reply }
 
 // Each list is one supplier's outcomes, oldest first.
-fn standings(histories: [List<Outcome>]) -> List<Standing> {
-  names: [Str] = ["a", "b"]
-  setup = config_with(names[..histories.size])
+fn standings(histories: [List<Outcome>], terms: Terms = Terms {}) -> List<Standing> {
+  names: [Str] = ["a", "b", "c"]
+  setup = config_with(names[..histories.size], terms)
   var region = Region.new(setup, "eu")
   for at, outcomes in histories {
     for outcome in outcomes {
@@ -46,4 +47,14 @@ test "a slow supplier isn't benched when nobody else works" {
   expect standings([[late, late, late], [late, late, late]]) == [:active, :active]
   expect standings([[late, late, late], [offer, error]]) == [:active, :active]
   expect standings([[late, late, late], [error, error, error]]) == [:active, :failing]
+}
+
+test "a watched supplier is benched like any other, but its fares bench nobody" {
+  slow: List<Outcome> = [late, late, late]
+  terms = Terms { watched: ["b"] }
+  expect standings([[offer], slow], terms) == [:active, :slow]
+  expect standings([[offer], [error, error, error]], terms) == [:active, :failing]
+  expect standings([slow, [offer]], terms) == [:active, :active]
+  expect standings([[answer], [offer], slow], Terms { watched: ["b", "c"] })
+    == [:active, :active, :active]
 }

@@ -7,8 +7,7 @@ import ./rounds { Millis }
 import ./tuning { Needs }
 
 // A decision isn't tuned if there are too few rounds to go by, no supplier is working, or every
-// choice leaves too many pages empty. It then asks everybody who isn't benched, for the longest
-// wait.
+// choice leaves too many pages empty. It then asks every candidate, for the region's longest wait.
 pub data Decision { ask: List<Member>, wait_ms: Millis, is_tuned: Bool }
 
 // The plan that replays this decision over the samples of these members.
@@ -20,6 +19,10 @@ pub fn Decision.plan(self, members: [Member]) -> Plan {
 }
 
 spec fn keeps_failing(health: Health) -> Bool { not health.is_working and health.failures == 3 }
+
+spec fn works_for_page(region: Region, member: Member) -> Bool {
+  member.health.is_working and not region.watches(member)
+}
 
 // The candidates have enough rounds, and this plan, which asks them all, would do for a row.
 spec fn would_do(
@@ -62,62 +65,68 @@ pub fn decide(setup: Config, region: Region) -> Decision {
   // Nor does it ask one that's benched for slowness.
   claim every member in result.ask { not region.benches(member) }
 
-  // If any supplier is working, the page asks one that is.
-  claim if region.members.any(member => member.health.is_working) {
+  // Nor one that's watched.
+  claim every member in result.ask { not region.terms.watched.has(member.name) }
+
+  // If any of the others is working, the page asks one that is.
+  claim if region.members.any(member => works_for_page(region, member)) {
     result.ask.any(member => member.health.is_working)
   }
 
   // However slow a supplier is, the page asks it while no other is working.
   claim every member in region.members {
     if not keeps_failing(member.health)
-        and region.members.all(other => other == member or not other.health.is_working) {
+        and not region.watches(member)
+        and region.members.all(other => other == member or not works_for_page(region, other)) {
       result.ask.has(member)
     }
   }
 
   // Nor is it left out for working suppliers that have never had a fare for the page.
   claim every member in region.members {
-    if not keeps_failing(member.health) and not region.has_source_of_fares() {
+    if not keeps_failing(member.health)
+        and not region.watches(member)
+        and not region.has_source_of_fares() {
       result.ask.has(member)
     }
   }
 
-  // A tuned row keeps to the limit on empty pages, counted over everybody who isn't benched.
+  // A tuned row keeps to the limit on empty pages, counted over all the candidates.
   claim if result.is_tuned {
-    members = region.active_members()
+    members = region.candidates()
     setup.patience.keeps_empty_limit(region.samples(members), result.plan(members))
   }
 
   // The only working supplier gets long enough to keep to that limit with its own fares.
-  claim if result.is_tuned and region.working_members().size == 1 {
-    members = region.working_members()
+  claim if result.is_tuned and region.working_candidates().size == 1 {
+    members = region.working_candidates()
     setup.patience.keeps_empty_limit(region.samples(members), result.plan(members))
   }
 
   // Whoever is working, it never waits past the region's limit.
   claim result.wait_ms <= region.wait_limit_ms(setup)
 
-  // A row that isn't tuned asks everybody who isn't benched, for the longest wait.
+  // A row that isn't tuned asks every candidate, for the longest wait.
   claim if not result.is_tuned {
-    result.ask == region.active_members() and result.wait_ms == region.wait_limit_ms(setup)
+    result.ask == region.candidates() and result.wait_ms == region.wait_limit_ms(setup)
   }
 
   // It takes enough rounds, and a working supplier, to tune a row.
   claim if result.is_tuned {
-    region.samples(region.active_members()).size >= setup.sampling.min_rounds
-      and region.members.any(member => member.health.is_working)
+    region.samples(region.candidates()).size >= setup.sampling.min_rounds
+      and region.members.any(member => works_for_page(region, member))
   }
 
   // A tuned row only asks suppliers that have had a fare within its wait.
   claim if result.is_tuned and region.has_distinct_members() {
-    members = region.active_members()
+    members = region.candidates()
     tuning.asks_nobody_idle(region.samples(members), result.plan(members))
   }
 
   // The row is tuned if asking all the working suppliers would do for them alone, and asking
-  // everybody who isn't benched for the longest wait would do for the region.
+  // every candidate for the longest wait would do for the region.
   claim {
-    (members, workers) = (region.active_members(), region.working_members())
+    (members, workers) = (region.candidates(), region.working_candidates())
     if (any alone: Plan { would_do(alone, setup, region, workers, workers, 0) })
         and (any together: Plan {
           would_do(together, setup, region, members, workers, region.wait_limit_ms(setup))
@@ -126,25 +135,27 @@ pub fn decide(setup: Config, region: Region) -> Decision {
     }
   }
 
-  // A tuned row is as good as asking everybody who isn't benched, for any wait that would do.
-  claim if result.is_tuned and region.has_distinct_members() and region.working_members().size > 1 {
-    beats_baselines(result, setup, region, region.active_members(), region.working_members(), 0)
+  // A tuned row is as good as asking every candidate, for any wait that would do.
+  claim if result.is_tuned
+      and region.has_distinct_members()
+      and region.working_candidates().size > 1 {
+    beats_baselines(result, setup, region, region.candidates(), region.working_candidates(), 0)
   }
 
   // If just one is working, that's so of the waits that are as long as it would get alone.
   claim if result.is_tuned
       and region.has_distinct_members()
-      and region.working_members().size == 1 {
-    only = region.working_members()
+      and region.working_candidates().size == 1 {
+    only = region.working_candidates()
     tune(setup, region, only, only) is some(alone)
       and result.wait_ms >= alone.wait_ms
-      and beats_baselines(result, setup, region, region.active_members(), only, alone.wait_ms)
+      and beats_baselines(result, setup, region, region.candidates(), only, alone.wait_ms)
   }
 
   // A tuned row waits no longer than its own suppliers need, or than the only working one would get
   // alone.
   claim if result.is_tuned and region.has_distinct_members() {
-    (members, workers) = (region.active_members(), region.working_members())
+    (members, workers) = (region.candidates(), region.working_candidates())
     least_ms = if workers.size == 1 {
       tune(setup, region, workers, workers)?.wait_ms else 0
     } else {
@@ -155,8 +166,8 @@ pub fn decide(setup: Config, region: Region) -> Decision {
       .has_shortest_wait(region.samples(members), result.plan(members), least_ms)
   }
 
-  active = region.active_members()
-  working = region.working_members()
+  active = region.candidates()
+  working = region.working_candidates()
   prove if region.has_distinct_members() { active.all_distinct(member => member.name) }
   prove every baseline: Plan {
     if would_do(baseline, setup, region, active, working, 0) {

@@ -149,6 +149,24 @@ test "with no limit, a fare that took longer than today's max_wait_ms still does
   expect after(["a", "b"], story, Terms { wait_limit_ms: 10_000 }) == "a b 10000"
 }
 
+// ## Watched suppliers
+
+const watching_new = Terms { watched: ["new"] }
+
+test "a watched supplier's rounds don't count toward min_rounds" {
+  new: List<Reply> = [fare("new", 100, 1)]
+  both = new + [fare("a", 300, 100)]
+  expect after(["a", "new"], [(20, new), (9, both)], watching_new) == "a 10000"
+  expect after(["a", "new"], [(20, new), (10, both)], watching_new) == "a 400"
+}
+
+test "the only working supplier is still waited for beside a watched one" {
+  new: List<Reply> = [fare("new", 100, 1)]
+  outage = new + [failure("a"), fare("b", 7000, 100)]
+  story = [(99, new + fast_a_slow_b()), (1, outage)]
+  expect after(["a", "b", "new"], story, watching_new) == "a b 7000"
+}
+
 // ## Any rounds at all
 
 type Percent = Int where 0 <= it <= 99
@@ -167,7 +185,7 @@ test "whoever missed a search, a tuned row leaves few pages empty and wastes no 
   for responses in history {
     repeat(edit region, setup, 1, [0, 1, 2].map(at => responses[at].reply(names[at])))
     row = decide(setup, region)
-    active = region.active_members()
+    active = region.candidates()
     if not row.is_tuned {
       expect row.ask == active and row.wait_ms == setup.patience.max_wait_ms
       continue
@@ -181,7 +199,7 @@ test "whoever missed a search, a tuned row leaves few pages empty and wastes no 
 
     // The only working supplier gets as long as it would if the region had no others.
     var least_ms = 0
-    if region.working_members() is [only] {
+    if region.working_candidates() is [only] {
       alone = Config {
         ..config_with([only.name]),
         patience: setup.patience,

@@ -375,6 +375,22 @@ test "a wait limit applies to saved rounds from the next start, and doesn't cut 
   })
 }
 
+test "a watched supplier is sampled, benched and tried again, and never reaches the table" {
+  with_market([quick(), Fake { ..cheap(), status: 403 }], () => {
+    set_terms(`{"watched":["cheap"]}`)
+    _ = start_command(run)
+    wait(150s)
+    expect row() == "ask quick, wait 10000" and searches("cheap") == 3
+    expect run_command("report --config c --data d").stdout
+      .contains("cheap     benched for failing")
+
+    change("cheap", fake => fake.status = 200)
+    pass_minutes(12)
+    expect row() == "ask quick, wait 200" and searches("cheap") == 3 + 3
+    expect run_command("report --config c --data d").stdout.contains("cheap     watched")
+  })
+}
+
 test "a failing supplier is benched, tried every ten minutes, and brought back" {
   with_market([quick(), Fake { ..cheap(), status: 403 }], () => {
     process = start_command(run)

@@ -49,7 +49,7 @@ pub fn has_had_fare(region: Region, member: Member, wait_ms: Int) -> Bool {
 pub fn model_pages(region: Region, ask: [Member], wait_ms: Int) -> Pages {
   var pages = Pages {}
   for round in region.history {
-    active = region.active_members().filter_map(member => copy round.reply_from(member.name))
+    active = region.candidates().filter_map(member => copy round.reply_from(member.name))
     asked = ask.filter_map(member => copy round.reply_from(member.name))
     have_all_replied =
       asked.all(reply => reply.outcome is not :timed_out and reply.after_ms <= wait_ms)

@@ -25,20 +25,29 @@ pub fn row_for(setup: Config, region: Region) -> Row {
   }
 
   claim result.benched
-    == region.members.filter(member => region.benches(member)).map(member => member.name)
+    == region.members
+      .filter(member => region.benches(member) and not region.watches(member))
+      .map(member => member.name)
+
+  // A watched supplier never reaches the table.
+  claim every name in region.terms.watched {
+    not result.ask.has(name) and not result.benched.has(name)
+  }
 
   // The page is never told both to ask a supplier and that it's benched.
   claim if region.has_distinct_members() {
     every name in result.ask { not result.benched.has(name) }
   }
 
-  // If it has nobody to ask, it can fall back on all of the region's suppliers.
+  // If it has nobody to ask, it can fall back on all of the region's other suppliers.
   claim if result.ask.is_empty() {
-    every member in region.members { result.benched.has(member.name) }
+    every member in region.members { region.watches(member) or result.benched.has(member.name) }
   }
 
   chosen = decision.decide(setup, region)
-  benched = region.members.filter(member => region.standing(member).is_benched())
+  benched = region.members.filter(
+    member => region.standing(member).is_benched() and not region.watches(member)
+  )
   Row {
     ask: chosen.ask.map(member => member.name),
     wait_ms: chosen.wait_ms,

@@ -1,3 +1,4 @@
+import ./config { Terms }
 import ./helpers { config_with, failure, fare, repeat, round_of, start, timeout }
 
 test "a row names both kinds of benched supplier, but not one that's just left out" {
@@ -13,5 +14,17 @@ test "a row names both kinds of benched supplier, but not one that's just left o
     benched: ["slow", "broken"],
     is_tuned: true,
     sampled_at: start + 1h,
+  }
+}
+
+test "a watched supplier is in neither list, however it does" {
+  setup = config_with(["good", "new"], Terms { watched: ["new"] })
+  var region = Region.new(setup, "eu")
+  newcomer = each(fare("new", 100, 1), timeout("new"), failure("new"))
+  for round in 1..=10 {
+    repeat(edit region, setup, 1, [fare("good", 300, 80), newcomer])
+    row = row_for(setup, region)
+    expect row.ask == ["good"] and row.benched.is_empty()
+    expect row.wait_ms == if round < 10 { 10_000 } else { 400 }
   }
 }

@@ -79,10 +79,13 @@ pub fn Region.patience(self, setup: Config) -> Patience {
   Patience { ..setup.patience, max_wait_ms: @wait_limit_ms(setup) }
 }
 
+pub fn Region.watches(self, member: Member) -> Bool { @terms.watched.has(member.name) }
+
 // A supplier that's working has had a fare, in the kept rounds, that the page could get.
 pub spec fn Region.has_source_of_fares(self) -> Bool {
   any member in @members {
     member.health.is_working
+      and not @watches(member)
       and replay.has_first_try_fare(@history, member.name, @terms.wait_limit_ms)
   }
 }
@@ -105,7 +108,7 @@ fn Region.has_cover_for(self, member: Member) -> Bool {
   claim result == (not member.health.is_working and @has_source_of_fares())
 
   if member.health.is_working { return false }
-  working = Set.of(@working_members().map(other => other.name))
+  working = Set.of(@working_candidates().map(other => other.name))
   @history.any(round => round.replies.any(reply => {
     reply.first_try_price() is not none
       and reply.after_ms <= (@terms.wait_limit_ms else reply.after_ms)
@@ -113,19 +116,25 @@ fn Region.has_cover_for(self, member: Member) -> Bool {
   }))
 }
 
-// The suppliers that aren't benched.
+// The suppliers that aren't benched, and so are sampled in every round.
 pub fn Region.active_members(self) -> List<Member> {
   claim result == @members.filter(member => not @benches(member))
 
   @members.filter(member => not @standing(member).is_benched())
 }
 
-// The suppliers that answered their latest search.
-pub fn Region.working_members(self) -> List<Member> {
-  claim every member in result { @members.has(member) and member.health.is_working }
-  claim result.size == @members.count(member => member.health.is_working)
+// The suppliers that the row is chosen from.
+pub fn Region.candidates(self) -> List<Member> {
+  claim result == @members.filter(member => not @benches(member) and not @watches(member))
 
-  @members.filter(member => member.health.is_working)
+  @members.filter(member => not @standing(member).is_benched() and not @watches(member))
+}
+
+// The candidates that answered their latest search.
+pub fn Region.working_candidates(self) -> List<Member> {
+  claim result == @members.filter(member => member.health.is_working and not @watches(member))
+
+  @members.filter(member => member.health.is_working and not @watches(member))
 }
 
 // The region's rounds, with just the replies of these members.

@@ -12,7 +12,7 @@ pub fn for_region(setup: Config, region: Region) -> Text {
   chosen = decision.decide(setup, region)
   sections = [
     "Region {region.name}, from {region.history.size.with_noun("round", "rounds")}, in {setup.currency}\n"
-      + describe(chosen)
+      + describe(region, chosen)
       + "\n",
     suppliers_table(region),
     waits_section(setup, region, chosen),
@@ -21,9 +21,10 @@ pub fn for_region(setup: Config, region: Region) -> Text {
   sections.filter(section => not section.is_empty()).join("\n")
 }
 
-fn describe(chosen: Decision) -> Text {
+fn describe(region: Region, chosen: Decision) -> Text {
   if chosen.ask.is_empty() {
-    return "Every supplier is benched, so the page has nobody to ask."
+    reason = if region.terms.watched.is_empty() { "benched" } else { "benched or watched" }
+    return "Every supplier is {reason}, so the page has nobody to ask."
   }
 
   names = chosen.ask.map(member => member.name).join(", ")
@@ -37,6 +38,11 @@ fn suppliers_table(region: Region) -> Text {
   unicode.format_table(rows, [:left, :left, :right, :right, :right, :right])
 }
 
+fn standing_label(region: Region, member: Member) -> Text {
+  standing = region.standing(member)
+  if standing is :active and region.watches(member) { "watched" } else { standing.label }
+}
+
 fn supplier_row(region: Region, member: Member) -> List<Text> {
   replies = region.history.filter_map(round => copy round.reply_from(member.name))
   times = replies.filter(reply => reply.is_first_try_answer()).map(reply => reply.after_ms).sorted()
@@ -46,7 +52,7 @@ fn supplier_row(region: Region, member: Member) -> List<Text> {
 
   [
     member.name,
-    region.standing(member).label,
+    standing_label(region, member),
     "{times.size} of {replies.size}",
     if times.get(times.size / 2) is some(median) { "{median}" } else { "-" },
     "{bargains.size}",
@@ -66,13 +72,13 @@ data WaitLine {
 fn waits_section(setup: Config, region: Region, chosen: Decision) -> Text {
   // Between its header and the table's choice, it prints just the lines that `wait_lines` gives.
   claim before unicode.format_table(printed) {
-    members = region.active_members()
+    members = region.candidates()
     expected = wait_lines(setup.patience, region.samples(members), List.filled(members.size, true))
     printed.size == expected.size + 2
       and every at, line in expected { printed[at + 1] == line.cells("all active") }
   }
 
-  active = region.active_members()
+  active = region.candidates()
   samples = region.samples(active)
   if not samples.any(sample => sample.has_fare()) { return "" }
 

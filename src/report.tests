@@ -1,3 +1,4 @@
+import ./config { Terms }
 import ./helpers { config_with, failure, fare, no_fare, repeat, retried, timeout }
 import ./model { Responses, model_pages }
 import ./rounds
@@ -265,6 +266,70 @@ test "one first-try fare from a working supplier is enough to bench a slow one" 
     """
 }
 
+// ## Terms
+
+test "a watched supplier has its bargains, but isn't in the row or the table of waits" {
+  setup = config_with(["fast", "newcomer"], Terms { watched: ["newcomer"] })
+  var region = Region.new(setup, "eu")
+  repeat(edit region, setup, 10, [fare("fast", 300, 150), fare("newcomer", 900, 100)])
+
+  expect for_region(setup, region) == """
+    Region eu, from 10 rounds, in EUR
+    The page asks fast, and waits up to 400 ms.
+
+    Supplier  Standing  Answered  Median ms  Bargains  They saved
+    fast      active    10 of 10        300         0        0.00
+    newcomer  watched   10 of 10        900        10      500.00
+
+    Savings forfeited per search. A wait that isn't listed forfeits no more than the one before it.
+    Wait ms  Forfeited   No fare  Mean wait ms  Asking
+        200       0.00  10 of 10           200  all active
+        400       0.00   0 of 10           300  all active
+        400       0.00   0 of 10           300  the table's choice
+
+    """
+}
+
+test "a slow supplier isn't benched for a watched one" {
+  setup = config_with(["main", "newcomer"], Terms { watched: ["newcomer"] })
+  var region = Region.new(setup, "eu")
+  repeat(edit region, setup, 9, [fare("main", 300, 100), fare("newcomer", 500, 120)])
+  repeat(edit region, setup, 3, [timeout("main"), fare("newcomer", 500, 120)])
+
+  expect for_region(setup, region) == """
+    Region eu, from 12 rounds, in EUR
+    The page asks main, and waits up to 10000 ms. This isn't tuned.
+
+    Supplier  Standing  Answered  Median ms  Bargains  They saved
+    main      active     9 of 12        300         9      180.00
+    newcomer  watched   12 of 12        500         3        0.00
+
+    Savings forfeited per search. A wait that isn't listed forfeits no more than the one before it.
+    Wait ms  Forfeited  No fare  Mean wait ms  Asking
+        200       0.00   9 of 9           200  all active
+        400       0.00   0 of 9           325  all active
+      10000       0.00   0 of 9          2725  the table's choice
+
+    """
+}
+
+test "a watched supplier isn't asked even when the others are all benched" {
+  setup = config_with(["main", "newcomer"], Terms { watched: ["newcomer"] })
+  var region = Region.new(setup, "eu")
+  repeat(edit region, setup, 9, [fare("main", 300, 100), fare("newcomer", 500, 120)])
+  repeat(edit region, setup, 3, [failure("main"), fare("newcomer", 500, 120)])
+
+  expect for_region(setup, region) == """
+    Region eu, from 12 rounds, in EUR
+    Every supplier is benched or watched, so the page has nobody to ask.
+
+    Supplier  Standing             Answered  Median ms  Bargains  They saved
+    main      benched for failing   9 of 12        300         9      180.00
+    newcomer  watched              12 of 12        500         3        0.00
+
+    """
+}
+
 // ## Any rounds at all
 
 fn region_after(setup: Config, history: Responses) -> Region {
@@ -311,7 +376,7 @@ test "every figure that's printed is the one that a plain count gives" (history:
   printed = for_region(setup, region).lines().map(line => line.words().list().join(" "))
   expect printed[4..7] == region.members.map(member => model_supplier_line(region, member))
 
-  active = region.active_members()
+  active = region.candidates()
   if model_pages(region, active, 0).with_fare == 0 {
     expect printed.size == 7
     return
@@ -341,7 +406,7 @@ test "what the heading says of the waits that aren't listed is true" (history: R
     line.words().first()?.to_int() else panic("a line begins with its wait")
   })
 
-  active = region.active_members()
+  active = region.candidates()
   for wait_ms in 300..=6000 by 100 {
     line_ms = listed.last_where(at => at <= wait_ms) else panic("the shortest wait is listed")
     forfeited = model_pages(region, active, wait_ms).forfeited_cents
