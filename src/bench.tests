@@ -58,3 +58,20 @@ test "a watched supplier is benched like any other, but its fares bench nobody" 
   expect standings([[answer], [offer], slow], Terms { watched: ["b", "c"] })
     == [:active, :active, :active]
 }
+
+test "a pinned supplier is never benched for slowness, and its fares can bench another" {
+  terms = Terms { pinned: ["a"] }
+  expect standings([[late, late, late], [offer]], terms) == [:active, :active]
+  expect standings([[error, error, late, error, error], [offer]], terms) == [:active, :active]
+  expect standings([[offer], [late, late, late]], terms) == [:active, :slow]
+}
+
+test "three errors bench a pinned supplier until it answers" {
+  terms = Terms { pinned: ["a"] }
+  errors: List<Outcome> = [error, error, error]
+  other = each(offer, error)
+  expect standings([errors, [other]], terms)[0] == :failing
+  expect standings([errors + [late], [other]], terms)[0] == :failing
+  expect standings([errors + [late, error, late, late, late], [other]], terms)[0] == :failing
+  expect standings([errors + [late, answer, late, late, late], [other]], terms)[0] == :active
+}

@@ -1,5 +1,4 @@
 // Decides a region's row in the table: who the page asks, and how long it waits.
-import ./bench { Health }
 import ./config { Config }
 import ./region { Member, Region }
 import ./replay { Plan }
@@ -18,7 +17,10 @@ pub fn Decision.plan(self, members: [Member]) -> Plan {
   Plan { asks: members.map(member => @ask.has(member)), wait_ms: @wait_ms }
 }
 
-spec fn keeps_failing(health: Health) -> Bool { not health.is_working and health.failures == 3 }
+spec fn keeps_failing(region: Region, member: Member) -> Bool {
+  health = member.health
+  not health.is_working and (health.failures == 3 or (region.pins(member) and health.was_failing))
+}
 
 spec fn works_for_page(region: Region, member: Member) -> Bool {
   member.health.is_working and not region.watches(member)
@@ -59,7 +61,7 @@ spec fn beats_baselines(
 pub fn decide(setup: Config, region: Region) -> Decision {
   // The page never asks a supplier that keeps failing.
   claim every member in result.ask {
-    region.members.has(member) and not keeps_failing(member.health)
+    region.members.has(member) and not keeps_failing(region, member)
   }
 
   // Nor does it ask one that's benched for slowness.
@@ -75,7 +77,7 @@ pub fn decide(setup: Config, region: Region) -> Decision {
 
   // However slow a supplier is, the page asks it while no other is working.
   claim every member in region.members {
-    if not keeps_failing(member.health)
+    if not keeps_failing(region, member)
         and not region.watches(member)
         and region.members.all(other => other == member or not works_for_page(region, other)) {
       result.ask.has(member)
@@ -84,7 +86,7 @@ pub fn decide(setup: Config, region: Region) -> Decision {
 
   // Nor is it left out for working suppliers that have never had a fare for the page.
   claim every member in region.members {
-    if not keeps_failing(member.health)
+    if not keeps_failing(region, member)
         and not region.watches(member)
         and not region.has_source_of_fares() {
       result.ask.has(member)

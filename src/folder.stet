@@ -25,6 +25,7 @@ pub fn Folder.load_region(self, setup: Config, name: Str) -> Region {
   claim if succeeds { result.terms == setup.region(name).terms }
 
   var region = storage.load<Region>(@region_file(name)) else return Region.new(setup, name)
+  region.recall_health()
   region.adapt(setup, name)
   region
 }

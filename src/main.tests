@@ -391,6 +391,43 @@ test "a watched supplier is sampled, benched and tried again, and never reaches 
   })
 }
 
+test "a pinned supplier that failed stays benched while its trials time out" {
+  with_market([quick(), Fake { ..cheap(), status: 403 }], () => {
+    set_terms(`{"pinned":["cheap"]}`)
+
+    // The errors are soon too old to be kept.
+    edit_config(`"currency"`, `"sampling":{"max_rounds":10},"currency"`)
+    expect run_command("{run} --rounds 3").exit_code == 0
+    change("cheap", fake => fake = Fake { ..fake, status: 200, delay_ms: 15_000 })
+    for _ in 0..2 {
+      expect run_command("{run} --rounds 12").exit_code == 0
+      expect row() == "ask quick, wait 200, bench cheap"
+    }
+
+    expect searches("cheap") == 3 + 2
+    change("cheap", fake => fake.delay_ms = 2900)
+    expect run_command("{run} --rounds 7").exit_code == 0
+    expect row() == "ask quick cheap, wait 3000"
+  })
+}
+
+test "an earlier version's rounds show that a pinned supplier hasn't answered since it failed" {
+  with_market([quick(), Fake { ..cheap(), status: 403 }], () => {
+    expect run_command("{run} --rounds 3").exit_code == 0
+    change("cheap", fake => fake = Fake { ..fake, status: 200, delay_ms: 15_000 })
+    expect run_command("{run} --rounds 12").exit_code == 0
+
+    saved = read_file("d/regions/eu.json") else panic("the region was saved")
+    earlier = saved.replace(`,"was_failing":true`, "").replace(`,"was_failing":false`, "")
+    expect not earlier.contains("was_failing")
+    write_file("d/regions/eu.json", earlier)
+    expect run_command("report --config c --data d").stdout.contains("benched for slowness")
+
+    set_terms(`{"pinned":["cheap"]}`)
+    expect run_command("report --config c --data d").stdout.contains("benched for failing")
+  })
+}
+
 test "a failing supplier is benched, tried every ten minutes, and brought back" {
   with_market([quick(), Fake { ..cheap(), status: 403 }], () => {
     process = start_command(run)

@@ -59,6 +59,13 @@ pub fn Region.adapt(edit self, setup: Config, name: Str) {
   @forget_old_rounds(setup)
 }
 
+// Fills in what an earlier version's file leaves out of its suppliers' records.
+pub fn Region.recall_health(edit self) {
+  for edit member in @members {
+    member.health = member.health.recalled(member.name, @history)
+  }
+}
+
 fn Region.forget_old_rounds(edit self, setup: Config) {
   @history = copy @history.last_items(setup.sampling.max_rounds)
 }
@@ -79,6 +86,8 @@ pub fn Region.patience(self, setup: Config) -> Patience {
   Patience { ..setup.patience, max_wait_ms: @wait_limit_ms(setup) }
 }
 
+pub fn Region.pins(self, member: Member) -> Bool { @terms.pinned.has(member.name) }
+
 pub fn Region.watches(self, member: Member) -> Bool { @terms.watched.has(member.name) }
 
 // A supplier that's working has had a fare, in the kept rounds, that the page could get.
@@ -94,12 +103,19 @@ pub spec fn Region.has_source_of_fares(self) -> Bool {
 pub spec fn Region.benches(self, member: Member) -> Bool {
   health = member.health
   not health.is_working
-    and (health.failures == 3 or (health.misses == 3 and @has_source_of_fares()))
+    and (health.failures == 3
+      or if @pins(member) {
+        health.was_failing
+      } else {
+        health.misses == 3 and @has_source_of_fares()
+      })
 }
 
 pub fn Region.standing(self, member: Member) -> Standing {
   claim result.is_benched() == @benches(member)
+  claim if @pins(member) { result is not :slow }
 
+  if @pins(member) { return member.health.pinned_standing() }
   member.health.standing(@has_cover_for(member))
 }
 
