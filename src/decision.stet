@@ -26,6 +26,18 @@ spec fn works_for_page(region: Region, member: Member) -> Bool {
   member.health.is_working and not region.watches(member)
 }
 
+fn pin_marks(region: Region, members: [Member]) -> List<Bool> {
+  members.map(member => region.pins(member))
+}
+
+fn needs_of(region: Region, candidates: [Member], one_of: [Member], min_wait_ms: Millis) -> Needs {
+  Needs {
+    one_of: candidates.map(member => one_of.has(member)),
+    pinned: pin_marks(region, candidates),
+    min_wait_ms,
+  }
+}
+
 // The candidates have enough rounds, and this plan, which asks them all, would do for a row.
 spec fn would_do(
   plan: Plan,
@@ -36,7 +48,7 @@ spec fn would_do(
   min_wait_ms: Millis,
 ) -> Bool {
   samples = region.samples(candidates)
-  needs = Needs { one_of: candidates.map(member => one_of.has(member)), min_wait_ms }
+  needs = needs_of(region, candidates, one_of, min_wait_ms)
   samples.size >= setup.sampling.min_rounds
     and region.patience(setup).is_baseline(samples, needs, plan)
 }
@@ -52,8 +64,12 @@ spec fn beats_baselines(
 ) -> Bool {
   every baseline: Plan {
     if would_do(baseline, setup, region, candidates, one_of, min_wait_ms) {
-      region.patience(setup)
-        .is_as_good(region.samples(candidates), chosen.plan(candidates), baseline)
+      region.patience(setup).is_as_good(
+        region.samples(candidates),
+        pin_marks(region, candidates),
+        chosen.plan(candidates),
+        baseline,
+      )
     }
   }
 }
@@ -70,7 +86,12 @@ pub fn decide(setup: Config, region: Region) -> Decision {
   // Nor one that's watched.
   claim every member in result.ask { not region.terms.watched.has(member.name) }
 
-  // If any of the others is working, the page asks one that is.
+  // It asks every pinned supplier that isn't benched for failing.
+  claim every member in region.members {
+    if region.pins(member) and not keeps_failing(region, member) { result.ask.has(member) }
+  }
+
+  // If any supplier that isn't watched is working, the page asks one that is.
   claim if region.members.any(member => works_for_page(region, member)) {
     result.ask.any(member => member.health.is_working)
   }
@@ -119,10 +140,22 @@ pub fn decide(setup: Config, region: Region) -> Decision {
       and region.members.any(member => works_for_page(region, member))
   }
 
-  // A tuned row only asks suppliers that have had a fare within its wait.
+  // A tuned row waits long enough for a working supplier that it asks to have had a fare.
+  claim if result.is_tuned {
+    any member in result.ask {
+      member.health.is_working
+        and replay.has_first_try_fare(region.history, member.name, result.wait_ms)
+    }
+  }
+
+  // A tuned row only asks suppliers that are pinned, or have had a fare within its wait.
   claim if result.is_tuned and region.has_distinct_members() {
     members = region.candidates()
-    tuning.asks_nobody_idle(region.samples(members), result.plan(members))
+    tuning.asks_nobody_idle(
+      region.samples(members),
+      pin_marks(region, members),
+      result.plan(members),
+    )
   }
 
   // The row is tuned if asking all the working suppliers would do for them alone, and asking
@@ -164,8 +197,11 @@ pub fn decide(setup: Config, region: Region) -> Decision {
       0
     }
 
-    region.patience(setup)
-      .has_shortest_wait(region.samples(members), result.plan(members), least_ms)
+    region.patience(setup).has_shortest_wait(
+      region.samples(members),
+      needs_of(region, members, workers, least_ms),
+      result.plan(members),
+    )
   }
 
   active = region.candidates()
@@ -179,7 +215,10 @@ pub fn decide(setup: Config, region: Region) -> Decision {
 
   if working.size > 1
       and tune(setup, region, active, one_of: active) is some(cheapest)
-      and cheapest.ask.any(member => member.health.is_working) {
+      and region.has_fare_from(
+        cheapest.ask.filter(member => member.health.is_working),
+        cheapest.wait_ms,
+      ) {
     return cheapest
   }
 
@@ -205,8 +244,9 @@ pub fn decide(setup: Config, region: Region) -> Decision {
   chosen
 }
 
-// Chooses among the candidates, and asks at least one of `one_of`. Returns none if there are too
-// few rounds, or if it finds no such choice that keeps to the limit on empty pages.
+// Chooses among the candidates. It asks the pinned ones, and waits for at least one of `one_of`.
+// Returns none if there are too few rounds, or if it finds no such choice that keeps to the limit
+// on empty pages.
 fn tune(
   setup: Config,
   region: Region,
@@ -226,16 +266,27 @@ fn tune(
   }
 
   claim if result is some(tuned) and candidates.all_distinct(member => member.name) {
-    tuning.asks_nobody_idle(region.samples(candidates), tuned.plan(candidates))
+    tuning.asks_nobody_idle(
+      region.samples(candidates),
+      pin_marks(region, candidates),
+      tuned.plan(candidates),
+    )
       and beats_baselines(tuned, setup, region, candidates, one_of, min_wait_ms)
-      and region.patience(setup)
-        .has_shortest_wait(region.samples(candidates), tuned.plan(candidates), min_wait_ms)
+      and region.patience(setup).has_shortest_wait(
+        region.samples(candidates),
+        needs_of(region, candidates, one_of, min_wait_ms),
+        tuned.plan(candidates),
+      )
   }
 
   claim if result is some(tuned) {
-    every member in tuned.ask {
-      replay.has_first_try_fare(region.history, member.name, tuned.wait_ms)
+    any member in tuned.ask {
+      one_of.has(member) and replay.has_first_try_fare(region.history, member.name, tuned.wait_ms)
     }
+  }
+
+  claim every member in candidates {
+    if result is some(tuned) and region.pins(member) { tuned.ask.has(member) }
   }
 
   claim if result is not none { region.samples(candidates).size >= setup.sampling.min_rounds }
@@ -245,11 +296,11 @@ fn tune(
 
   samples = region.samples(candidates)
   if samples.size < setup.sampling.min_rounds { return none }
-  needs = Needs { one_of: candidates.map(member => one_of.has(member)), min_wait_ms }
+  needs = needs_of(region, candidates, one_of, min_wait_ms)
   plan = try region.patience(setup).best_plan(samples, needs)
 
   prove every at, member in candidates {
-    if plan.asks[at] {
+    if replay.has_had_fare(samples, at, plan.wait_ms) {
       replay.has_first_try_fare(region.history, member.name, plan.wait_ms)
     }
   } by {

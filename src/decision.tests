@@ -167,6 +167,47 @@ test "the only working supplier is still waited for beside a watched one" {
   expect after(["a", "b", "new"], story, watching_new) == "a b 7000"
 }
 
+// ## Pinned suppliers
+
+const pinning_partner = Terms { pinned: ["partner"] }
+
+test "a pinned supplier is asked, though it never had a fare within the wait" {
+  partner = each(fare("partner", 5000, 150), no_fare("partner", 100), timeout("partner"))
+  story: [(Int, List<Reply>)] = [(10, [fare("a", 300, 100), partner])]
+  expect after(["a", "partner"], story) == "a 400"
+  expect after(["a", "partner"], story, pinning_partner) == "a partner 400"
+}
+
+test "the row is chosen with a pinned supplier's fares counted" {
+  story: [(Int, List<Reply>)] = [(10, [fare("a", 300, 100), fare("partner", 5000, 90)])]
+  expect after(["a", "partner"], story, pinning_partner) == "a partner 5000"
+}
+
+test "and with its time, so a long wait that was nearly free no longer is" {
+  others: List<Reply> = [fare("b", 200, 101), timeout("partner")]
+  story = [(9, others + [fare("a", 200, 100)]), (1, others + [fare("a", 5000, 91)])]
+  expect after(["a", "b", "partner"], story) == "a b 5000"
+  expect after(["a", "b", "partner"], story, pinning_partner) == "a b partner 200"
+}
+
+test "a pinned supplier may be all that the row asks" {
+  others: List<Reply> = [fare("a", 2000, 150), fare("b", 2000, 150)]
+  story = [(4, others + [fare("partner", 200, 100)]), (6, others + [fare("partner", 3000, 100)])]
+  expect after(["a", "b", "partner"], story, pinning_partner) == "partner 3000"
+}
+
+test "asking a pinned supplier that works doesn't stand in for waiting for one that does" {
+  others: List<Reply> = [fare("b", 3000, 100), fare("partner", 7000, 100)]
+  story = [(99, others + [fare("a", 200, 100)]), (1, others + [failure("a")])]
+  expect after(["a", "b", "partner"], story, pinning_partner) == "a b partner 3000"
+}
+
+test "a pinned supplier is waited for while it's the only one working" {
+  partner: List<Reply> = [fare("partner", 7000, 100)]
+  story = [(99, partner + [fare("a", 200, 100)]), (1, partner + [failure("a")])]
+  expect after(["a", "partner"], story, pinning_partner) == "a partner 7000"
+}
+
 // ## Any rounds at all
 
 type Percent = Int where 0 <= it <= 99

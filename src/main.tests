@@ -608,6 +608,18 @@ test "retries from several regions can't overrun a small quota" {
   })
 }
 
+test "terms don't let regions overrun a small quota" {
+  terms =
+    each(`{"pinned":["cheap"],"wait_limit_ms":500}`, `{"watched":["cheap"],"wait_limit_ms":500}`)
+  scarce = Fake { ..cheap(), searches_per_hour: 7, fails_every_other: true }
+  with_market([quick(), scarce], regions: ["eu", "us", "asia"], () => {
+    set_terms(terms)
+    _ = start_command(run)
+    pass_minutes(3 * 60)
+    expect 15 <= searches("cheap") <= 3 * 7
+  })
+}
+
 test "a tuner that keeps crashing can't overrun a quota" {
   with_market([Fake { ..sluggish(), searches_per_hour: 3 }], () => {
     loses_power = each(true, false)

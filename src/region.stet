@@ -3,7 +3,7 @@ import json { Json }
 import ./bench { Health, Standing }
 import ./config { Config, Terms }
 import ./replay { Sample }
-import ./rounds { Round }
+import ./rounds { Millis, Round }
 import ./tuning { MaxWait, Patience }
 
 // A supplier's latest round in this region. `at` is by the tuner's steady clock.
@@ -123,12 +123,20 @@ pub fn Region.standing(self, member: Member) -> Standing {
 fn Region.has_cover_for(self, member: Member) -> Bool {
   claim result == (not member.health.is_working and @has_source_of_fares())
 
-  if member.health.is_working { return false }
-  working = Set.of(@working_candidates().map(other => other.name))
+  not member.health.is_working and @has_fare_from(@working_candidates(), @terms.wait_limit_ms)
+}
+
+// One of these members has had a first-try fare in the kept rounds, within the limit if there is
+// one.
+pub fn Region.has_fare_from(self, members: [Member], limit_ms: Millis?) -> Bool {
+  claim result
+    == any member in members { replay.has_first_try_fare(@history, member.name, limit_ms) }
+
+  names = Set.of(members.map(member => member.name))
   @history.any(round => round.replies.any(reply => {
     reply.first_try_price() is not none
-      and reply.after_ms <= (@terms.wait_limit_ms else reply.after_ms)
-      and working.has(reply.supplier)
+      and reply.after_ms <= (limit_ms else reply.after_ms)
+      and names.has(reply.supplier)
   }))
 }
 

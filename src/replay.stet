@@ -235,12 +235,12 @@ pub proof fn fares_are_first_tries(history: [Round], suppliers: [Text], at: Size
   }
 }
 
-// Leaving out the suppliers that never had a fare within the wait loses nothing.
+// Leaving out suppliers that never had a fare within the wait loses nothing.
 pub proof fn idle_suppliers_only_cost_time(samples: [Sample], useful: Plan, everybody: Plan) {
   require useful.wait_ms == everybody.wait_ms, useful.asks.size == everybody.asks.size
   require every is_asked in everybody.asks { is_asked }
   require every at, is_asked in useful.asks {
-    is_asked == has_had_fare(samples, at, useful.wait_ms)
+    is_asked or not has_had_fare(samples, at, useful.wait_ms)
   }
 
   claim samples.count(sample => sample.is_left_empty(useful))

@@ -40,7 +40,9 @@ fn suppliers_table(region: Region) -> Text {
 
 fn standing_label(region: Region, member: Member) -> Text {
   standing = region.standing(member)
-  if standing is :active and region.watches(member) { "watched" } else { standing.label }
+  if standing.is_benched() { return standing.label }
+  if region.pins(member) { return "active, pinned" }
+  if region.watches(member) { "watched" } else { standing.label }
 }
 
 fn supplier_row(region: Region, member: Member) -> List<Text> {

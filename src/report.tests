@@ -330,6 +330,33 @@ test "a watched supplier isn't asked even when the others are all benched" {
     """
 }
 
+test "a pinned supplier is asked however slow, unless it keeps failing" {
+  setup = config_with(["fast", "cheap", "partner", "down"], Terms { pinned: ["partner", "down"] })
+  var region = Region.new(setup, "eu")
+  others: List<rounds.Reply> = [fare("fast", 300, 150), fare("cheap", 900, 100)]
+  repeat(edit region, setup, 7, others + [fare("partner", 3000, 160), fare("down", 200, 170)])
+  repeat(edit region, setup, 3, others + [timeout("partner"), failure("down")])
+
+  expect for_region(setup, region) == """
+    Region eu, from 10 rounds, in EUR
+    The page asks fast, cheap, partner, and waits up to 1000 ms.
+
+    Supplier  Standing             Answered  Median ms  Bargains  They saved
+    fast      active               10 of 10        300         0        0.00
+    cheap     active               10 of 10        900        10      500.00
+    partner   active, pinned        7 of 10       3000         0        0.00
+    down      benched for failing   7 of 10        200         0        0.00
+
+    Savings forfeited per search. A wait that isn't listed forfeits no more than the one before it.
+    Wait ms  Forfeited   No fare  Mean wait ms  Asking
+        200      57.00  10 of 10           200  all active
+        400      50.00   0 of 10           400  all active
+       1000       0.00   0 of 10          1000  all active
+       1000       0.00   0 of 10          1000  the table's choice
+
+    """
+}
+
 // ## Any rounds at all
 
 fn region_after(setup: Config, history: Responses) -> Region {

@@ -31,12 +31,15 @@ pub fn Patience.waits(self) -> List<Millis> {
 }
 
 // What a plan has to do, whatever it costs: ask at least one of the suppliers that are marked in
-// `one_of`, which has an entry for each supplier, and wait for at least `min_wait_ms`.
-pub data Needs { one_of: List<Bool>, min_wait_ms: Millis = 0 }
+// `one_of` and all of those in `pinned`, and wait for at least `min_wait_ms`. Both lists have an
+// entry for each supplier.
+pub data Needs { one_of: List<Bool>, pinned: List<Bool>, min_wait_ms: Millis = 0 }
+  where pinned.size == one_of.size
 
 pub fn Needs.are_met_by(self, plan: Plan) -> Bool {
   plan.asks.size == @one_of.size
     and plan.wait_ms >= @min_wait_ms
+    and (every at, is_pinned in @pinned { not is_pinned or plan.asks[at] })
     and any at, is_marked in @one_of { is_marked and plan.asks[at] }
 }
 
@@ -75,53 +78,70 @@ pub spec fn Patience.is_baseline(self, samples: [Sample], needs: Needs, plan: Pl
 }
 
 // The plan costs no more than the baseline. At the same cost, it only waits longer in order to ask
-// more suppliers than have had a fare within the baseline's wait.
-pub spec fn Patience.is_as_good(self, samples: [Sample], plan: Plan, baseline: Plan) -> Bool {
+// more suppliers than are pinned or have had a fare within the baseline's wait.
+pub spec fn Patience.is_as_good(
+  self,
+  samples: [Sample],
+  pinned: [Bool],
+  plan: Plan,
+  baseline: Plan,
+) -> Bool {
   opaque
   cost = @cost_of(samples, plan)
   to_beat = @cost_of(samples, baseline)
   left_out = plan.asks.count(is_asked => not is_asked)
-  idle = idle_count(samples, baseline)
+  idle = idle_count(samples, pinned, baseline)
   cost < to_beat
     or (cost == to_beat
       and (left_out < idle or (left_out == idle and plan.wait_ms <= baseline.wait_ms)))
 }
 
-pub spec fn asks_nobody_idle(samples: [Sample], plan: Plan) -> Bool {
+// This supplier is pinned, or has had a fare within the wait.
+spec fn has_place(samples: [Sample], pinned: [Bool], at: Int, wait_ms: Millis) -> Bool {
+  pinned.get(at) == true or replay.has_had_fare(samples, at, wait_ms)
+}
+
+pub spec fn asks_nobody_idle(samples: [Sample], pinned: [Bool], plan: Plan) -> Bool {
   opaque
   every at, is_asked in plan.asks {
-    if is_asked { replay.has_had_fare(samples, at, plan.wait_ms) }
+    if is_asked { has_place(samples, pinned, at, plan.wait_ms) }
   }
 }
 
-// The plan's suppliers would do just as well with this wait, and each has had a fare that soon.
-spec fn would_do_as_well(samples: [Sample], plan: Plan, wait_ms: Millis) -> Bool {
+// The plan asks one of the marked suppliers that has had a fare within its wait.
+pub spec fn waits_for_one_of(samples: [Sample], one_of: [Bool], plan: Plan) -> Bool {
+  any at, is_marked in one_of {
+    is_marked and plan.asks.get(at) == true and replay.has_had_fare(samples, at, plan.wait_ms)
+  }
+}
+
+// The plan's suppliers would do just as well with this wait. Each that isn't pinned has had a fare
+// that soon, and so has a needed one.
+spec fn would_do_as_well(samples: [Sample], needs: Needs, plan: Plan, wait_ms: Millis) -> Bool {
   other = Plan { ..plan, wait_ms }
   samples.sum(sample => sample.cents_forfeited(other))
       == samples.sum(sample => sample.cents_forfeited(plan))
     and samples.count(sample => sample.is_left_empty(other))
       == samples.count(sample => sample.is_left_empty(plan))
-    and asks_nobody_idle(samples, other)
+    and asks_nobody_idle(samples, needs.pinned, other)
+    and waits_for_one_of(samples, needs.one_of, other)
 }
 
 // The plan has one of the waits that are considered. No shorter one from `min_wait_ms` up would do
 // as well.
-pub spec fn Patience.has_shortest_wait(
-  self,
-  samples: [Sample],
-  plan: Plan,
-  min_wait_ms: Millis,
-) -> Bool {
+pub spec fn Patience.has_shortest_wait(self, samples: [Sample], needs: Needs, plan: Plan) -> Bool {
   opaque
   @waits().has(plan.wait_ms) and every wait_ms in @waits() {
-    if min_wait_ms <= wait_ms < plan.wait_ms { not would_do_as_well(samples, plan, wait_ms) }
+    if needs.min_wait_ms <= wait_ms < plan.wait_ms {
+      not would_do_as_well(samples, needs, plan, wait_ms)
+    }
   }
 }
 
-// How many suppliers have never had a fare within the plan's wait.
-spec fn idle_count(samples: [Sample], plan: Plan) -> Int {
+// How many suppliers aren't pinned, and have never had a fare within the plan's wait.
+spec fn idle_count(samples: [Sample], pinned: [Bool], plan: Plan) -> Int {
   opaque
-  range_list(0, plan.asks.size).count(at => not replay.has_had_fare(samples, at, plan.wait_ms))
+  range_list(0, plan.asks.size).count(at => not has_place(samples, pinned, at, plan.wait_ms))
 }
 
 spec fn Patience.is_rank_of(self, rank: Rank, samples: [Sample], plan: Plan) -> Bool {
@@ -130,7 +150,8 @@ spec fn Patience.is_rank_of(self, rank: Rank, samples: [Sample], plan: Plan) -> 
     and rank.wait_ms == plan.wait_ms
 }
 
-// The search always tries the plan that asks just those who have had a fare within the wait.
+// The search always tries the plan that asks just those who are pinned or have had a fare within
+// the wait.
 proof fn useful_suppliers_suffice(
   patience: Patience,
   samples: [Sample],
@@ -141,11 +162,11 @@ proof fn useful_suppliers_suffice(
   require patience.is_baseline(samples, needs, baseline)
   require plan.wait_ms == baseline.wait_ms, plan.asks.size == baseline.asks.size
   require every at, is_asked in plan.asks {
-    is_asked == replay.has_had_fare(samples, at, plan.wait_ms)
+    is_asked == has_place(samples, needs.pinned, at, plan.wait_ms)
   }
 
   claim needs.are_met_by(plan) and patience.keeps_empty_limit(samples, plan)
-  claim patience.is_as_good(samples, plan, baseline)
+  claim patience.is_as_good(samples, needs.pinned, plan, baseline)
 
   replay.idle_suppliers_only_cost_time(samples, plan, baseline)
 }
@@ -180,8 +201,9 @@ fn keep_better(edit best: Choice?, take plan: Plan, rank: Rank?) {
   best = Choice { plan, rank: new_rank }
 }
 
-// Trying every set of suppliers would take too long. So this starts with the fastest one that meets
-// the needs, adds the others in order of speed, and then adds or drops one supplier at a time.
+// Trying every set of suppliers would take too long. So this starts with the pinned ones and the
+// first that meets the needs, adds the others in order of speed, and then adds or drops one
+// supplier at a time.
 fn Patience.best_at(
   self,
   samples: [Sample],
@@ -197,13 +219,14 @@ fn Patience.best_at(
 
   claim if result is some(choice) {
     choice.plan.wait_ms == wait_ms
-      and asks_nobody_idle(samples, choice.plan)
+      and asks_nobody_idle(samples, needs.pinned, choice.plan)
+      and waits_for_one_of(samples, needs.one_of, choice.plan)
       and @is_rank_of(choice.rank, samples, choice.plan)
   }
 
   claim every baseline: Plan {
     if @is_baseline(samples, needs, baseline) and baseline.wait_ms == wait_ms {
-      result is some(choice) and @is_as_good(samples, choice.plan, baseline)
+      result is some(choice) and @is_as_good(samples, needs.pinned, choice.plan, baseline)
     }
   }
 
@@ -217,26 +240,41 @@ fn Patience.best_at(
   }
 
   first = try useful.first_where(supplier => needs.one_of[supplier])
+
+  // A pinned supplier is asked even if it isn't useful, but then it can't be the one that's needed.
+  in_time = Needs {
+    ..needs,
+    one_of: List.filled_by(needs.one_of.size, at => needs.one_of[at] and useful.has(at)),
+  }
+
   var best: Choice? = none
-  var fastest = Plan { asks: List.filled(fastest_first.size, false), wait_ms }
+  var fastest = Plan { asks: needs.pinned, wait_ms }
   order = useful.sorted_by(supplier => supplier != first)
   for added, supplier in order {
-    invariant every at, is_asked in fastest.asks { is_asked == order[..added].has(at) }
+    invariant every at, is_asked in fastest.asks {
+      is_asked == (needs.pinned[at] or order[..added].has(at))
+    }
+
     invariant if best is some(choice) { @is_rank_of(choice.rank, samples, choice.plan) }
-    invariant if added > 0 and needs.are_met_by(fastest) and @keeps_empty_limit(samples, fastest) {
+    invariant if added > 0
+        and in_time.are_met_by(fastest)
+        and @keeps_empty_limit(samples, fastest) {
       any tried: Rank {
         @is_rank_of(tried, samples, fastest) and is_no_worse(best, tried)
       }
     }
 
     fastest.asks[supplier] = true
-    keep_better(edit best, fastest, @rank(samples, needs, fastest))
+    keep_better(edit best, fastest, @rank(samples, in_time, fastest))
   }
 
-  prove every at, is_asked in fastest.asks { is_asked == replay.has_had_fare(samples, at, wait_ms) }
+  prove every at, is_asked in fastest.asks {
+    is_asked == has_place(samples, needs.pinned, at, wait_ms)
+  }
+
   prove every baseline: Plan {
     if @is_baseline(samples, needs, baseline) and baseline.wait_ms == wait_ms {
-      best is some(choice) and @is_as_good(samples, choice.plan, baseline)
+      best is some(choice) and @is_as_good(samples, needs.pinned, choice.plan, baseline)
     }
   } by {
     useful_suppliers_suffice(self, samples, needs, fastest, baseline)
@@ -247,23 +285,35 @@ fn Patience.best_at(
 
     var changed = (try best).plan
     changed.asks[supplier] = not changed.asks[supplier]
-    rank = @rank(samples, needs, changed)
+    rank = @rank(samples, in_time, changed)
     keep_better(edit best, changed, rank)
   }
 
   best
 }
 
-fn has_fares_from_all(samples: [Sample], plan: Plan) -> Bool {
-  claim result == asks_nobody_idle(samples, plan)
+fn has_fares_in_time(samples: [Sample], needs: Needs, plan: Plan) -> Bool {
+  require plan.asks.size == needs.one_of.size
+  claim result
+    == (asks_nobody_idle(samples, needs.pinned, plan)
+      and waits_for_one_of(samples, needs.one_of, plan))
 
-  every supplier, is_asked in plan.asks {
-    not is_asked or samples.any(sample => sample.has_fare_from(supplier, plan.wait_ms))
-  }
+  has_fare = List.filled_by(plan.asks.size, supplier => {
+    plan.asks[supplier] and samples.any(sample => sample.has_fare_from(supplier, plan.wait_ms))
+  })
+
+  (every at, is_asked in plan.asks { not is_asked or needs.pinned[at] or has_fare[at] })
+    and any at, is_marked in needs.one_of { is_marked and has_fare[at] }
 }
 
-proof fn sooner_costs_no_more(patience: Patience, samples: [Sample], plan: Plan, wait_ms: Millis) {
-  require wait_ms <= plan.wait_ms, would_do_as_well(samples, plan, wait_ms)
+proof fn sooner_costs_no_more(
+  patience: Patience,
+  samples: [Sample],
+  needs: Needs,
+  plan: Plan,
+  wait_ms: Millis,
+) {
+  require wait_ms <= plan.wait_ms, would_do_as_well(samples, needs, plan, wait_ms)
   claim patience.cost_of(samples, Plan { ..plan, wait_ms }) <= patience.cost_of(samples, plan)
 
   sooner = Plan { ..plan, wait_ms }
@@ -271,22 +321,23 @@ proof fn sooner_costs_no_more(patience: Patience, samples: [Sample], plan: Plan,
 }
 
 // The search may only come upon a set of suppliers at a longer wait than they need.
-fn Patience.shortened(self, samples: [Sample], plan: Plan, min_wait_ms: Millis) -> Plan {
-  proved require @waits().has(plan.wait_ms), plan.wait_ms >= min_wait_ms
-  proved require asks_nobody_idle(samples, plan)
-  claim result.asks == plan.asks and min_wait_ms <= result.wait_ms <= plan.wait_ms
-  claim would_do_as_well(samples, plan, result.wait_ms)
-  claim @has_shortest_wait(samples, result, min_wait_ms)
+fn Patience.shortened(self, samples: [Sample], needs: Needs, plan: Plan) -> Plan {
+  proved require @waits().has(plan.wait_ms), plan.wait_ms >= needs.min_wait_ms
+  proved require asks_nobody_idle(samples, needs.pinned, plan)
+  proved require waits_for_one_of(samples, needs.one_of, plan)
+  claim result.asks == plan.asks and needs.min_wait_ms <= result.wait_ms <= plan.wait_ms
+  claim would_do_as_well(samples, needs, plan, result.wait_ms)
+  claim @has_shortest_wait(samples, needs, result)
   claim @keeps_empty_limit(samples, result) == @keeps_empty_limit(samples, plan)
   claim @cost_of(samples, result) <= @cost_of(samples, plan)
 
   totals = replay.estimate(samples, plan)
   for wait_ms in @waits() {
-    if not min_wait_ms <= wait_ms < plan.wait_ms { continue }
+    if not needs.min_wait_ms <= wait_ms < plan.wait_ms { continue }
     sooner = Plan { ..plan, wait_ms }
     if replay.estimate(samples, sooner).has_same_losses(totals)
-        and has_fares_from_all(samples, sooner) {
-      proof sooner_costs_no_more(self, samples, plan, wait_ms)
+        and has_fares_in_time(samples, needs, sooner) {
+      proof sooner_costs_no_more(self, samples, needs, plan, wait_ms)
       return sooner
     }
   }
@@ -300,21 +351,29 @@ pub fn Patience.best_plan(self, samples: [Sample], needs: Needs) -> Plan? {
   claim if result is some(plan) { needs.are_met_by(plan) and @keeps_empty_limit(samples, plan) }
 
   claim if result is some(plan) {
-    plan.wait_ms <= @max_wait_ms and asks_nobody_idle(samples, plan)
+    plan.wait_ms <= @max_wait_ms
+      and asks_nobody_idle(samples, needs.pinned, plan)
+      and waits_for_one_of(samples, needs.one_of, plan)
   }
 
-  claim if result is some(plan) { @has_shortest_wait(samples, plan, needs.min_wait_ms) }
+  claim if result is some(plan) { @has_shortest_wait(samples, needs, plan) }
 
   // If there's a baseline, it finds a plan, and one that's as good as all of them.
   claim every baseline: Plan {
     if @is_baseline(samples, needs, baseline) {
-      result is some(plan) and @is_as_good(samples, plan, baseline)
+      result is some(plan) and @is_as_good(samples, needs.pinned, plan, baseline)
     }
   }
 
+  // The page waits for the pinned suppliers anyway, so they count as the fastest.
   fastest_first = List
     .filled_by(needs.one_of.size, supplier => Size(supplier))
-    .sorted_by(supplier => replay.median_ms(samples, supplier) else Int.max_value())
+    .sorted_by(
+      supplier => (
+        not needs.pinned[supplier],
+        replay.median_ms(samples, supplier) else Int.max_value(),
+      )
+    )
 
   var best: Choice? = none
   waits = @waits()
@@ -326,7 +385,7 @@ pub fn Patience.best_plan(self, samples: [Sample], needs: Needs) -> Plan? {
 
     invariant every baseline: Plan {
       if @is_baseline(samples, needs, baseline) and waits[..at].has(baseline.wait_ms) {
-        best is some(found) and @is_as_good(samples, found.plan, baseline)
+        best is some(found) and @is_as_good(samples, needs.pinned, found.plan, baseline)
       }
     }
 
@@ -334,5 +393,5 @@ pub fn Patience.best_plan(self, samples: [Sample], needs: Needs) -> Plan? {
     keep_better(edit best, choice.plan, choice.rank)
   }
 
-  @shortened(samples, (try best).plan, needs.min_wait_ms)
+  @shortened(samples, needs, (try best).plan)
 }

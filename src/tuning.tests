@@ -4,7 +4,9 @@ import ./rounds { Reply, Round }
 
 const names: List<Text> = ["a", "b", "c"]
 
-fn anybody() -> Needs { Needs { one_of: List.filled(names.size, true) } }
+fn anybody() -> Needs {
+  Needs { one_of: List.filled(names.size, true), pinned: List.filled(names.size, false) }
+}
 
 // Describes the best plan, as in "a b 400".
 fn best(history: [Round], patience: Patience = Patience {}) -> Text {
