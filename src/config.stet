@@ -32,6 +32,8 @@ pub data Terms {
 
 Terms is Json { null_is_none = false }
 
+pub fn Terms.is_empty(self) -> Bool { self == Terms {} }
+
 pub data Region { name: Name, suppliers: List<Name>, trips: List<Route>, terms: Terms = Terms {} }
   where not suppliers.is_empty(), "needs at least one supplier",
     not trips.is_empty(), "needs at least one trip",

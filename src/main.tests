@@ -496,6 +496,19 @@ test "a report can be made while the tuner runs" {
   })
 }
 
+test "only a region with a term has their cost reported, and an empty list isn't one" {
+  with_market([quick(), cheap()], regions: ["eu", "us", "asia"], () => {
+    edit_config(`"name":"eu"`, `"name":"eu","terms":{"pinned":[],"watched":[]}`)
+    edit_config(`"name":"us"`, `"name":"us","terms":{"watched":["cheap"]}`)
+    expect run_command("{run} --rounds 10").exit_code == 0
+    expect row("eu") == "ask quick cheap, wait 3000" and row("us") == "ask quick, wait 200"
+
+    printed = run_command("report --config c --data d").stdout
+    expect printed.count("What the terms cost") == 1
+    expect printed.contains("  quick, cheap\n\nRegion asia")
+  })
+}
+
 // ## Retries and quotas
 
 test "a passing error is retried, which keeps its supplier working but doesn't get it asked" {

@@ -70,6 +70,9 @@ fn Region.forget_old_rounds(edit self, setup: Config) {
   @history = copy @history.last_items(setup.sampling.max_rounds)
 }
 
+// The same suppliers and rounds. Who is benched is worked out afresh, so that may differ.
+pub fn Region.without_terms(self) -> Region { Region { ..self, terms: Terms {} } }
+
 // The longest that the region's row may wait.
 pub fn Region.wait_limit_ms(self, setup: Config) -> MaxWait {
   claim if @terms.wait_limit_ms is some(limit_ms) {

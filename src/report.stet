@@ -1,4 +1,5 @@
-// The report for people: what each supplier contributes, and what each waiting time would forfeit.
+// The report for people: what each supplier contributes, what each waiting time would forfeit, and
+// what a region's terms cost.
 import unicode
 import ./config { Config }
 import ./decision { Decision }
@@ -16,6 +17,7 @@ pub fn for_region(setup: Config, region: Region) -> Text {
       + "\n",
     suppliers_table(region),
     waits_section(setup, region, chosen),
+    terms_section(setup, region, chosen),
   ]
 
   sections.filter(section => not section.is_empty()).join("\n")
@@ -27,9 +29,12 @@ fn describe(region: Region, chosen: Decision) -> Text {
     return "Every supplier is {reason}, so the page has nobody to ask."
   }
 
-  names = chosen.ask.map(member => member.name).join(", ")
   caveat = if chosen.is_tuned { "" } else { " This isn't tuned." }
-  "The page asks {names}, and waits up to {chosen.wait_ms} ms.{caveat}"
+  "The page asks {asking(chosen)}, and waits up to {chosen.wait_ms} ms.{caveat}"
+}
+
+fn asking(row: Decision) -> Text {
+  if row.ask.is_empty() { "nobody" } else { row.ask.map(member => member.name).join(", ") }
 }
 
 fn suppliers_table(region: Region) -> Text {
@@ -85,14 +90,39 @@ fn waits_section(setup: Config, region: Region, chosen: Decision) -> Text {
   if not samples.any(sample => sample.has_fare()) { return "" }
 
   lines = wait_lines(setup.patience, samples, List.filled(active.size, true))
-  plan = chosen.plan(active)
-  choice = WaitLine.new(plan.wait_ms, replay.estimate(samples, plan), samples)
+  choice = row_line(chosen, active, samples)
 
   header: List<Text> = ["Wait ms", "Forfeited", "No fare", "Mean wait ms", "Asking"]
   rows =
     [header] + lines.map(line => line.cells("all active")) + [choice.cells("the table's choice")]
   "Savings forfeited per search. A wait that isn't listed forfeits no more than the one before it.\n"
     + unicode.format_table(rows, [:right, :right, :right, :right, :left])
+}
+
+// Both rows are replayed over the same suppliers, so that their figures can be compared.
+fn terms_section(setup: Config, region: Region, chosen: Decision) -> Text {
+  if region.terms.is_empty() { return "" }
+  active = region.active_members()
+  samples = region.samples(active)
+  if not samples.any(sample => sample.has_fare()) { return "" }
+
+  unbound = decision.decide(setup, region.without_terms())
+  rows: List<List<Text>> = [
+    ["Terms", "Wait ms", "Forfeited", "No fare", "Mean wait ms", "Asking"],
+    ["with"] + row_line(chosen, active, samples).cells(asking(chosen)),
+    ["without"] + row_line(unbound, active, samples).cells(asking(unbound)),
+  ]
+
+  "What the terms cost, counting watched suppliers' fares too.\n"
+    + unicode.format_table(rows, [:left, :right, :right, :right, :right, :left])
+}
+
+// Replays a row over the samples of these members.
+fn row_line(row: Decision, members: [Member], samples: [Sample]) -> WaitLine {
+  require not samples.is_empty()
+  claim result.wait_ms == row.wait_ms and result.has_losses_of(row.plan(members), samples)
+
+  WaitLine.new(row.wait_ms, replay.estimate(samples, row.plan(members)), samples)
 }
 
 // The line has what this plan forfeits per search, to the nearest cent, and its empty pages.

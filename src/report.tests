@@ -287,6 +287,11 @@ test "a watched supplier has its bargains, but isn't in the row or the table of 
         400       0.00   0 of 10           300  all active
         400       0.00   0 of 10           300  the table's choice
 
+    What the terms cost, counting watched suppliers' fares too.
+    Terms    Wait ms  Forfeited  No fare  Mean wait ms  Asking
+    with         400      50.00  0 of 10           300  fast
+    without     1000       0.00  0 of 10           900  fast, newcomer
+
     """
 }
 
@@ -310,6 +315,11 @@ test "a slow supplier isn't benched for a watched one" {
         400       0.00   0 of 9           325  all active
       10000       0.00   0 of 9          2725  the table's choice
 
+    What the terms cost, counting watched suppliers' fares too.
+    Terms    Wait ms  Forfeited  No fare  Mean wait ms  Asking
+    with       10000       0.00  3 of 12          2725  main
+    without      600      15.00  0 of 12           500  newcomer
+
     """
 }
 
@@ -326,6 +336,11 @@ test "a watched supplier isn't asked even when the others are all benched" {
     Supplier  Standing             Answered  Median ms  Bargains  They saved
     main      benched for failing   9 of 12        300         9      180.00
     newcomer  watched              12 of 12        500         3        0.00
+
+    What the terms cost, counting watched suppliers' fares too.
+    Terms    Wait ms  Forfeited   No fare  Mean wait ms  Asking
+    with       10000       0.00  12 of 12             0  nobody
+    without      600       0.00   0 of 12           500  newcomer
 
     """
 }
@@ -354,7 +369,115 @@ test "a pinned supplier is asked however slow, unless it keeps failing" {
        1000       0.00   0 of 10          1000  all active
        1000       0.00   0 of 10          1000  the table's choice
 
+    What the terms cost, counting watched suppliers' fares too.
+    Terms    Wait ms  Forfeited  No fare  Mean wait ms  Asking
+    with        1000       0.00  0 of 10          1000  fast, cheap, partner
+    without     1000       0.00  0 of 10           900  fast, cheap
+
     """
+}
+
+test "savings that come after the wait limit are still shown, and count as forfeited" {
+  setup = config_with(["fast", "slow"], Terms { wait_limit_ms: 2000 })
+  var region = Region.new(setup, "eu")
+  repeat(edit region, setup, 10, [fare("fast", 300, 150), fare("slow", 5000, 100)])
+
+  expect for_region(setup, region) == """
+    Region eu, from 10 rounds, in EUR
+    The page asks fast, and waits up to 320 ms.
+
+    Supplier  Standing  Answered  Median ms  Bargains  They saved
+    fast      active    10 of 10        300         0        0.00
+    slow      active    10 of 10       5000        10      500.00
+
+    Savings forfeited per search. A wait that isn't listed forfeits no more than the one before it.
+    Wait ms  Forfeited   No fare  Mean wait ms  Asking
+        200      50.00  10 of 10           200  all active
+        400      50.00   0 of 10           400  all active
+       5000       0.00   0 of 10          5000  all active
+        320      50.00   0 of 10           300  the table's choice
+
+    What the terms cost, counting watched suppliers' fares too.
+    Terms    Wait ms  Forfeited  No fare  Mean wait ms  Asking
+    with         320      50.00  0 of 10           300  fast
+    without     5000       0.00  0 of 10          5000  fast, slow
+
+    """
+}
+
+test "a slow supplier isn't benched for fares that come after the wait limit" {
+  setup = config_with(["fast", "slow"], Terms { wait_limit_ms: 2000 })
+  var region = Region.new(setup, "eu")
+  repeat(edit region, setup, 9, [fare("fast", 300, 100), fare("slow", 3000, 120)])
+  repeat(edit region, setup, 3, [timeout("fast"), fare("slow", 3000, 120)])
+
+  expect for_region(setup, region) == """
+    Region eu, from 12 rounds, in EUR
+    The page asks fast, slow, and waits up to 2000 ms. This isn't tuned.
+
+    Supplier  Standing  Answered  Median ms  Bargains  They saved
+    fast      active     9 of 12        300         9      180.00
+    slow      active    12 of 12       3000         3        0.00
+
+    Savings forfeited per search. A wait that isn't listed forfeits no more than the one before it.
+    Wait ms  Forfeited   No fare  Mean wait ms  Asking
+        200      15.00  12 of 12           200  all active
+        400       0.00   3 of 12           400  all active
+       3000       0.00   0 of 12          3000  all active
+       2000       0.00   3 of 12          2000  the table's choice
+
+    What the terms cost, counting watched suppliers' fares too.
+    Terms    Wait ms  Forfeited  No fare  Mean wait ms  Asking
+    with        2000       0.00  3 of 12          2000  fast, slow
+    without     3000      15.00  0 of 12          3000  slow
+
+    """
+}
+
+test "under all three terms, a tie still goes to the row that asks more suppliers" {
+  terms = Terms { pinned: ["partner"], watched: ["newcomer"], wait_limit_ms: 1500 }
+  setup = config_with(["fast", "cheap", "partner", "newcomer"], terms)
+  var region = Region.new(setup, "eu")
+  repeat(edit region, setup, 10, [
+    fare("fast", 300, 150),
+    fare("cheap", 900, 140),
+    fare("partner", 2500, 130),
+    fare("newcomer", 700, 110),
+  ])
+
+  expect for_region(setup, region) == """
+    Region eu, from 10 rounds, in EUR
+    The page asks fast, cheap, partner, and waits up to 900 ms.
+
+    Supplier  Standing        Answered  Median ms  Bargains  They saved
+    fast      active          10 of 10        300         0        0.00
+    cheap     active          10 of 10        900         0        0.00
+    partner   active, pinned  10 of 10       2500         0        0.00
+    newcomer  watched         10 of 10        700        10      200.00
+
+    Savings forfeited per search. A wait that isn't listed forfeits no more than the one before it.
+    Wait ms  Forfeited   No fare  Mean wait ms  Asking
+        200      20.00  10 of 10           200  all active
+        400      20.00   0 of 10           400  all active
+       1000      10.00   0 of 10          1000  all active
+       2600       0.00   0 of 10          2500  all active
+        900      10.00   0 of 10           900  the table's choice
+
+    What the terms cost, counting watched suppliers' fares too.
+    Terms    Wait ms  Forfeited  No fare  Mean wait ms  Asking
+    with         900      30.00  0 of 10           900  fast, cheap, partner
+    without      800       0.00  0 of 10           700  fast, newcomer
+
+    """
+}
+
+test "the cost of the terms is left out if nobody who isn't benched has had a fare" {
+  setup = config_with(["a", "new"], Terms { watched: ["new"] })
+  var region = Region.new(setup, "eu")
+  repeat(edit region, setup, 1, [no_fare("a", 300), fare("new", 300, 100)])
+  expect for_region(setup, region).contains("What the terms cost")
+  repeat(edit region, setup, 3, [no_fare("a", 300), failure("new")])
+  expect not for_region(setup, region).contains("What the terms cost")
 }
 
 // ## Any rounds at all
