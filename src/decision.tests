@@ -1,6 +1,6 @@
 import ./config { Terms }
 import ./helpers { config_with, failure, fare, no_fare, repeat, timeout }
-import ./model { Responses, Seconds, has_had_fare, model_pages }
+import ./model { DrawnTerms, Responses, Seconds, has_had_fare, model_pages, unwatched }
 import ./rounds { Reply }
 import ./tuning { Patience }
 
@@ -217,35 +217,50 @@ test "whoever missed a search, a tuned row leaves few pages empty and wastes no 
   max_empty_percent: Percent,
   max_wait_seconds: Seconds,
 ) {
+  expect_good_rows(
+    history,
+    Patience { max_wait_ms: max_wait_seconds * 1000, max_empty_percent },
+    Terms {},
+  )
+}
+
+test "so does one under any terms, and it keeps to them" (
+  history: Responses,
+  max_empty_percent: Percent,
+  drawn: DrawnTerms,
+) {
+  expect_good_rows(history, Patience { max_wait_ms: 5000, max_empty_percent }, drawn.terms())
+}
+
+fn expect_good_rows(history: Responses, patience: Patience, terms: Terms) {
   names: [Str] = ["a", "b", "c"]
-  var setup = config_with(names)
-  setup.patience = Patience { max_wait_ms: max_wait_seconds * 1000, max_empty_percent }
+  var setup = config_with(names, terms)
+  setup.patience = patience
   setup.sampling.min_rounds = 2
+  for_row = Patience { ..patience, max_wait_ms: terms.wait_limit_ms else patience.max_wait_ms }
 
   var region = Region.new(setup, "eu")
   for responses in history {
     repeat(edit region, setup, 1, [0, 1, 2].map(at => responses[at].reply(names[at])))
     row = decide(setup, region)
-    active = region.candidates()
+    active = unwatched(region)
+    expect row.ask.all(member => active.has(member))
+    expect active.all(member => row.ask.has(member) or not terms.pinned.has(member.name))
     if not row.is_tuned {
-      expect row.ask == active and row.wait_ms == setup.patience.max_wait_ms
+      expect row.ask == active and row.wait_ms == for_row.max_wait_ms
       continue
     }
 
     pages = model_pages(region, row.ask, row.wait_ms)
-    expect pages.empty * 100 <= pages.with_fare * max_empty_percent
-    for wait_ms in [row.wait_ms, setup.patience.max_wait_ms] {
+    expect pages.empty * 100 <= pages.with_fare * patience.max_empty_percent
+    for wait_ms in [row.wait_ms, for_row.max_wait_ms] {
       expect pages.cost_cents() <= model_pages(region, active, wait_ms).cost_cents()
     }
 
     // The only working supplier gets as long as it would if the region had no others.
     var least_ms = 0
-    if region.working_candidates() is [only] {
-      alone = Config {
-        ..config_with([only.name]),
-        patience: setup.patience,
-        sampling: setup.sampling,
-      }
+    if active.filter(member => member.health.is_working) is [only] {
+      alone = Config { ..config_with([only.name]), patience: for_row, sampling: setup.sampling }
 
       var by_itself = copy region
       by_itself.adapt(alone, "eu")
@@ -253,11 +268,16 @@ test "whoever missed a search, a tuned row leaves few pages empty and wastes no 
       expect row.ask.has(only) and row.wait_ms >= least_ms
     }
 
-    expect row.wait_ms == setup.patience.waits().first_where(wait_ms => {
+    expect row.wait_ms == for_row.waits().first_where(wait_ms => {
       sooner = model_pages(region, row.ask, wait_ms)
       wait_ms >= least_ms
         and (sooner.forfeited_cents, sooner.empty) == (pages.forfeited_cents, pages.empty)
-        and row.ask.all(member => has_had_fare(region, member, wait_ms))
+        and row.ask.all(
+          member => terms.pinned.has(member.name) or has_had_fare(region, member, wait_ms)
+        )
+        and row.ask.any(
+          member => member.health.is_working and has_had_fare(region, member, wait_ms)
+        )
     })
   }
 }

@@ -1,4 +1,5 @@
 // Rounds for the tests to draw, and a slow, plain version of what the pages would have shown.
+import ./config { Terms }
 import ./fares { Money, Price }
 import ./helpers { failure, fare, no_fare, retried, timeout }
 import ./region { Member, Region }
@@ -30,6 +31,29 @@ pub fn Response.reply(self, name: Str) -> Reply {
   }
 }
 
+pub type Role = plain | pinned | watched
+
+// Terms for the suppliers a, b and c. The config refuses a region whose suppliers are all watched.
+pub data DrawnTerms { roles: [Role; 3], limit: Seconds? }
+  where roles.any(role => role is not :watched)
+
+pub fn DrawnTerms.terms(self) -> Terms {
+  var terms = Terms { wait_limit_ms: @limit.map(seconds => seconds * 1000) }
+  for at, name in ["a", "b", "c"] {
+    match @roles[at] {
+      :plain => {}
+      :pinned => terms.pinned.push(name)
+      :watched => terms.watched.push(name)
+    }
+  }
+
+  terms
+}
+
+pub fn unwatched(region: Region) -> List<Member> {
+  region.active_members().filter(member => not region.terms.watched.has(member.name))
+}
+
 pub data Pages { with_fare: Int = 0, empty: Int = 0, forfeited_cents: Int = 0, waited_ms: Int = 0 }
 
 // A second is worth 1.00.
@@ -47,10 +71,15 @@ pub fn has_had_fare(region: Region, member: Member, wait_ms: Int) -> Bool {
 
 // Works out what the pages would have been from the README's words.
 pub fn model_pages(region: Region, ask: [Member], wait_ms: Int) -> Pages {
+  model_pages_over(unwatched(region), region, ask, wait_ms)
+}
+
+// Only the replies of the `counted` suppliers are replayed.
+pub fn model_pages_over(counted: [Member], region: Region, ask: [Member], wait_ms: Int) -> Pages {
   var pages = Pages {}
   for round in region.history {
-    active = region.candidates().filter_map(member => copy round.reply_from(member.name))
-    asked = ask.filter_map(member => copy round.reply_from(member.name))
+    active = counted.filter_map(member => copy round.reply_from(member.name))
+    asked = active.filter(reply => ask.any(member => member.name == reply.supplier))
     have_all_replied =
       asked.all(reply => reply.outcome is not :timed_out and reply.after_ms <= wait_ms)
     pages.waited_ms += if have_all_replied {

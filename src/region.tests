@@ -1,5 +1,5 @@
 import ./helpers { config_with, failure, fare, repeat }
-import ./model { Response, Responses }
+import ./model { DrawnTerms, Response, Responses }
 
 test "only the latest rounds are kept" {
   setup = config_with(["a"])
@@ -41,8 +41,26 @@ fn is_miss(response: Response) -> Bool {
 test "who is benched follows from the latest replies, and the fares that are kept" (
   history: Responses,
 ) {
+  expect_standings(history, DrawnTerms { roles: [:plain; 3], limit: none })
+}
+
+test "and from the terms" (history: Responses, drawn: DrawnTerms) {
+  expect_standings(history, drawn)
+}
+
+fn failed_since_answering(responses: [Response]) -> Bool {
+  var errors = 0, has_failed = false
+  for response in responses {
+    errors = if response is :gives_error { errors + 1 } else { 0 }
+    has_failed = is_miss(response) and (has_failed or errors == 3)
+  }
+
+  has_failed
+}
+
+fn expect_standings(history: Responses, drawn: DrawnTerms) {
   names: [Str] = ["a", "b", "c"]
-  var setup = config_with(names)
+  var setup = config_with(names, drawn.terms())
   setup.sampling = config.Sampling { min_rounds: 1, max_rounds: 4 }
 
   var region = Region.new(setup, "eu")
@@ -50,12 +68,22 @@ test "who is benched follows from the latest replies, and the fares that are kep
     repeat(edit region, setup, 1, [0, 1, 2].map(at => responses[at].reply(names[at])))
     kept = history[..done + 1].last_items(4)
     has_source = [0, 1, 2].any(at => {
-      not is_miss(responses[at]) and kept.any(round => round[at] is :offers(_, _))
+      drawn.roles[at] is not :watched
+        and not is_miss(responses[at])
+        and kept.any(
+          round => round[at] is :offers(seconds, _) and seconds <= (drawn.limit else seconds)
+        )
     })
 
     for at, member in region.members {
       latest = kept.last_items(3).map(round => round[at])
-      expected: Standing = if latest.count(response => response is :gives_error) == 3 {
+      expected: Standing = if drawn.roles[at] is :pinned {
+        if failed_since_answering(history[..done + 1].map(round => round[at])) {
+          :failing
+        } else {
+          :active
+        }
+      } else if latest.count(response => response is :gives_error) == 3 {
         :failing
       } else if has_source and latest.count(is_miss) == 3 {
         :slow

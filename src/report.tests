@@ -1,6 +1,6 @@
 import ./config { Terms }
 import ./helpers { config_with, failure, fare, no_fare, repeat, retried, timeout }
-import ./model { Responses, model_pages }
+import ./model { DrawnTerms, Responses, model_pages, model_pages_over, unwatched }
 import ./rounds
 
 test "the report shows each supplier's bargains, and what each wait forfeits" {
@@ -510,11 +510,17 @@ fn model_supplier_line(region: Region, member: Member) -> Text {
 
   median = if times.is_empty() { "-" } else { "{times.sorted()[times.size / 2]}" }
   answered = "{times.size} of {region.history.size}"
-  "{member.name} {region.standing(member).label} {answered} {median} {bargains} {saved}"
+  label = match region.standing(member) {
+    :active if region.terms.pinned.has(member.name) => "active, pinned"
+    :active if region.terms.watched.has(member.name) => "watched"
+    else => region.standing(member).label
+  }
+
+  "{member.name} {label} {answered} {median} {bargains} {saved}"
 }
 
-fn model_wait_line(region: Region, ask: [Member], wait_ms: Int) -> Text {
-  pages = model_pages(region, ask, wait_ms)
+fn model_wait_line(counted: [Member], region: Region, ask: [Member], wait_ms: Int) -> Text {
+  pages = model_pages_over(counted, region, ask, wait_ms)
   count = region.history.size
   forfeited = Money.units((2 * pages.forfeited_cents + count) / (2 * count))
   "{wait_ms} {forfeited} {pages.empty} of {pages.with_fare} {pages.waited_ms / count}"
@@ -523,10 +529,46 @@ fn model_wait_line(region: Region, ask: [Member], wait_ms: Int) -> Text {
 test "every figure that's printed is the one that a plain count gives" (history: Responses) {
   setup = config_with(["a", "b", "c"])
   region = region_after(setup, history)
-  printed = for_region(setup, region).lines().map(line => line.words().list().join(" "))
+  expect_tables(setup, region, plain_lines(for_region(setup, region)))
+}
+
+test "so is every figure under any terms" (history: Responses, drawn: DrawnTerms) {
+  var setup = config_with(["a", "b", "c"], drawn.terms()), no_terms = config_with(["a", "b", "c"])
+  setup.sampling.min_rounds = 2
+  no_terms.sampling.min_rounds = 2
+  region = region_after(setup, history)
+  printed = for_region(setup, region)
+  (tables, costs) = printed.cut_text("\nWhat the terms cost")
+  expect_tables(setup, region, plain_lines(tables))
+
+  counted = region.active_members()
+  has_terms = drawn.limit is not none or drawn.roles.any(role => role is not :plain)
+  expect (costs is not none)
+    == (has_terms and model_pages_over(counted, region, [], 0).with_fare > 0)
+
+  section = costs else return
+  rows = [
+    ("with", decision.decide(setup, region)),
+    ("without", decision.decide(no_terms, region_after(no_terms, history))),
+  ]
+
+  expect plain_lines(section)[2..] == rows.map(((label, row)) => {
+    names = if row.ask.is_empty() {
+      "nobody"
+    } else {
+      row.ask.map(member => member.name).join(", ")
+    }
+
+    "{label} {model_wait_line(counted, region, row.ask, row.wait_ms)} {names}"
+  })
+}
+
+fn plain_lines(text: Str) -> List<Text> { text.lines().map(line => line.words().list().join(" ")) }
+
+fn expect_tables(setup: Config, region: Region, printed: [Text]) {
   expect printed[4..7] == region.members.map(member => model_supplier_line(region, member))
 
-  active = region.candidates()
+  active = unwatched(region)
   if model_pages(region, active, 0).with_fare == 0 {
     expect printed.size == 7
     return
@@ -537,11 +579,11 @@ test "every figure that's printed is the one that a plain count gives" (history:
     pages = model_pages(region, active, wait_ms)
     if losses.has((pages.forfeited_cents, pages.empty)) { continue }
     losses.push((pages.forfeited_cents, pages.empty))
-    expected.push("{model_wait_line(region, active, wait_ms)} all active")
+    expected.push("{model_wait_line(active, region, active, wait_ms)} all active")
   }
 
   chosen = decision.decide(setup, region)
-  expected.push("{model_wait_line(region, chosen.ask, chosen.wait_ms)} the table's choice")
+  expected.push("{model_wait_line(active, region, chosen.ask, chosen.wait_ms)} the table's choice")
   expect printed[10..] == expected
 }
 
