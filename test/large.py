@@ -1,6 +1,7 @@
 #!/usr/bin/env python3
 """Runs the built program on many regions and suppliers, starting from full histories and ledgers.
 
+Every other region has terms.
 large.py [REGIONS SUPPLIERS ROUNDS] tries another size.
 """
 import json
@@ -52,10 +53,16 @@ def patience(*arguments):
 quota = {"searches": 10_000_000, "per_seconds": 86_400}
 url = f"http://127.0.0.1:{port}/cheap"
 trips = [{"from": "LHR", "to": "CDG", "days_ahead": 7}]
+terms = {"pinned": names[:2], "watched": names[-2:], "wait_limit_ms": 6000}
+with_terms = regions[::2]
 save("config.json", {
     "currency": "EUR",
     "suppliers": [{"name": name, "url": url, "quota": quota} for name in names],
-    "regions": [{"name": region, "suppliers": names, "trips": trips} for region in regions],
+    "regions": [
+        {"name": region, "suppliers": names, "trips": trips}
+        | ({"terms": terms} if region in with_terms else {})
+        for region in regions
+    ],
     "sampling": {"round_every_seconds": 5, "max_rounds": round_count},
 })
 
@@ -80,4 +87,11 @@ finally:
 rows = json.loads(Path("tuned/table.json").read_text())["regions"]
 assert list(rows) == regions and all(row["is_tuned"] and row["ask"] for row in rows.values())
 assert Path("searches").read_text().count("/cheap") == 2 * region_count * supplier_count
-assert patience("report").count("the table's choice") == region_count
+for region in with_terms:
+    row = rows[region]
+    assert set(terms["pinned"]) <= set(row["ask"]) and row["wait_ms"] <= terms["wait_limit_ms"]
+    assert not set(terms["watched"]) & set(row["ask"] + row["benched"])
+
+report = patience("report")
+assert report.count("the table's choice") == region_count
+assert report.count("What the terms cost") == len(with_terms)
