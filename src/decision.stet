@@ -84,7 +84,7 @@ pub fn decide(setup: Config, region: Region) -> Decision {
   claim every member in result.ask { not region.benches(member) }
 
   // Nor one that's watched.
-  claim every member in result.ask { not region.terms.watched.has(member.name) }
+  claim every member in result.ask { not region.watches(member) }
 
   // It asks every pinned supplier that isn't benched for failing.
   claim every member in region.members {

@@ -89,9 +89,11 @@ pub fn Region.patience(self, setup: Config) -> Patience {
   Patience { ..setup.patience, max_wait_ms: @wait_limit_ms(setup) }
 }
 
-pub fn Region.pins(self, member: Member) -> Bool { @terms.pinned.has(member.name) }
+pub fn Region.pins(self, member: Member) -> Bool { @terms.pinned.any(name => name == member.name) }
 
-pub fn Region.watches(self, member: Member) -> Bool { @terms.watched.has(member.name) }
+pub fn Region.watches(self, member: Member) -> Bool {
+  @terms.watched.any(name => name == member.name)
+}
 
 // A supplier that's working has had a fare, in the kept rounds, that the page could get.
 pub spec fn Region.has_source_of_fares(self) -> Bool {

@@ -247,6 +247,10 @@ fn Patience.best_at(
     one_of: List.filled_by(needs.one_of.size, at => needs.one_of[at] and useful.has(at)),
   }
 
+  prove every at, is_marked in in_time.one_of {
+    is_marked == (needs.one_of[at] and replay.has_had_fare(samples, at, wait_ms))
+  }
+
   var best: Choice? = none
   var fastest = Plan { asks: needs.pinned, wait_ms }
   order = useful.sorted_by(supplier => supplier != first)
@@ -256,6 +260,7 @@ fn Patience.best_at(
     }
 
     invariant if best is some(choice) { @is_rank_of(choice.rank, samples, choice.plan) }
+    invariant if best is some(choice) { in_time.are_met_by(choice.plan) }
     invariant if added > 0
         and in_time.are_met_by(fastest)
         and @keeps_empty_limit(samples, fastest) {
@@ -282,6 +287,7 @@ fn Patience.best_at(
 
   for supplier in useful.reversed() {
     invariant if best is some(choice) { @is_rank_of(choice.rank, samples, choice.plan) }
+    invariant if best is some(choice) { in_time.are_met_by(choice.plan) }
 
     var changed = (try best).plan
     changed.asks[supplier] = not changed.asks[supplier]
