@@ -2,7 +2,7 @@
 import json { Json }
 import ./config { Config }
 import ./decision
-import ./region { Region }
+import ./region { Member, Region }
 import ./rounds { Millis }
 
 pub data Row {
@@ -34,6 +34,16 @@ pub fn row_for(setup: Config, region: Region) -> Row {
     not result.ask.has(name) and not result.benched.has(name)
   }
 
+  // A pinned supplier is asked, unless it's benched after three errors that it hasn't answered
+  // since.
+  claim every member in region.members {
+    if region.terms.pinned.any(name => name == member.name) and not result.ask.has(member.name) {
+      not member.health.is_working and (member.health.failures == 3 or member.health.was_failing)
+    }
+  }
+
+  claim if region.terms.wait_limit_ms is some(limit_ms) { result.wait_ms <= limit_ms }
+
   // The page is never told both to ask a supplier and that it's benched.
   claim if region.has_distinct_members() {
     every name in result.ask { not result.benched.has(name) }
@@ -54,6 +64,60 @@ pub fn row_for(setup: Config, region: Region) -> Row {
     benched: benched.map(member => member.name),
     is_tuned: chosen.is_tuned,
     sampled_at: region.history.last()?.started,
+  }
+}
+
+// The row is what the same rounds would give if the region didn't have its watched suppliers.
+pub proof fn watching_leaves_the_row_alone(setup: Config, region: Region, smaller: Region) {
+  require smaller.history == region.history
+  require smaller.members == region.members.filter(member => not region.watches(member))
+  require smaller.terms.watched.is_empty()
+  require smaller.terms.pinned == region.terms.pinned
+  require smaller.terms.wait_limit_ms == region.terms.wait_limit_ms
+  claim if row_for(setup, smaller) returns without and row_for(setup, region) returns row {
+    row == without
+  }
+
+  prove smaller.has_source_of_fares() == region.has_source_of_fares()
+  prove every member in region.members { smaller.benches(member) == region.benches(member) }
+
+  filters_combine(
+    region.members,
+    member => not region.watches(member),
+    member => member.health.is_working and not smaller.watches(member),
+    member => member.health.is_working and not region.watches(member),
+  )
+  filters_combine(
+    region.members,
+    member => not region.watches(member),
+    member => not smaller.benches(member) and not smaller.watches(member),
+    member => not region.benches(member) and not region.watches(member),
+  )
+  filters_combine(
+    region.members,
+    member => not region.watches(member),
+    member => smaller.benches(member) and not smaller.watches(member),
+    member => region.benches(member) and not region.watches(member),
+  )
+  prove smaller.working_candidates() == region.working_candidates()
+  prove smaller.candidates() == region.candidates()
+  prove if decision.decide(setup, smaller) returns one
+      and decision.decide(setup, region) returns other {
+    one == other
+  }
+}
+
+proof fn filters_combine(
+  members: [Member],
+  first: fn(Member) -> Bool,
+  second: fn(Member) -> Bool,
+  both: fn(Member) -> Bool,
+) {
+  require every member in members { both(member) == (first(member) and second(member)) }
+  claim identical(members.filter(first).filter(second), members.filter(both))
+
+  if not members.is_empty() {
+    filters_combine(members[..members.size - 1], first, second, both)
   }
 }
 
