@@ -26,7 +26,7 @@ The page should ask the suppliers in `ask`, and show its results once all have r
 
 To choose a row, the tuner replays the region's latest rounds. The page doesn't retry, so only the fares from first tries count. A choice costs the savings that it forfeits (the page's lowest fare, less the round's lowest), plus `value_of_second` for each second that the page waits. The cheapest choice that's found wins. It tries 50 even waits and a good many sets of suppliers, but not every set. A tuned row then takes the shortest of the 50 waits at which its suppliers forfeit the same, leave as many pages empty, and keep the other rules for a row.
 
-Every supplier that isn't benched can be chosen, even if it missed its latest search, and a choice's cost and empty pages are counted over all of them. A row asks a working supplier (one that answered its latest search) if there is one. A tuned row waits long enough for a working supplier that it asks to have had a fare. When just one is working, the row waits at least as long as it would for that one alone. If no choice keeps to `max_empty_percent`, the row isn't tuned: it asks everybody who isn't benched, for `max_wait_ms`.
+Every supplier that isn't benched can be chosen, even if it missed its latest search, and a choice's cost and empty pages are counted over all of them. A row asks a working supplier (one that answered its latest search) if there is one. A tuned row waits long enough for a working supplier that it asks to have had a fare. When just one is working, the row waits at least as long as it would for that one alone. If no choice keeps to `max_empty_percent`, the row isn't tuned: it asks everybody who isn't benched, for `max_wait_ms`. A region's [terms](#terms) can change who may be chosen, and the longest wait.
 
 ## The config
 
@@ -46,6 +46,29 @@ Restarts don't quicken the pace of searches. A quota holds across them too, with
 - A quota whose period is made longer counts only the searches that the shorter period still held.
 - Setting the clock forward between runs frees quota early.
 
+## Terms
+
+A region may have `terms`, so that its row follows your agreements. Each part is optional:
+
+    "terms": {"pinned": ["partner"], "watched": ["newcomer"], "wait_limit_ms": 1500}
+
+They apply from the next start, also to the rounds that are already saved.
+
+- A **pinned** supplier is asked, even if it never had a fare within the wait. The row is chosen with its time and fares counted, but needn't wait for it, unless it's the only one working. It's never benched for slowness. Three errors in a row still bench it, until it answers a trial.
+- A **watched** supplier is sampled, benched and tried again like any other, and counts for bargains. It's never in the table's `ask` or `benched`. The row ignores its fares, its rounds and whether it's working, and its fares never let another be benched for slowness.
+- **`wait_limit_ms`** takes the place of `max_wait_ms` for the row: it's the longest wait, an untuned row's wait, and what the row's 50 waits divide. It holds even for the only working supplier. Sample searches and the report's "all active" lines still run to `max_wait_ms`. Fares that come after the limit count toward forfeits and `max_empty_percent`, but never let another supplier be benched for slowness.
+
+The config is refused if a name isn't one of the region's suppliers, is listed twice, or is both pinned and watched, if all of the region's suppliers are watched, or if the limit isn't a whole number from 1 to `max_wait_ms`.
+
+In the report, a supplier that isn't benched is shown as `active, pinned` or `watched`, and the table of waits leaves the watched ones out. A region with any term (an empty list isn't one) ends with what its terms cost:
+
+    What the terms cost, counting watched suppliers' fares too.
+    Terms    Wait ms  Forfeited  No fare  Mean wait ms  Asking
+    with         400      50.00  0 of 10           300  fast
+    without     1000       0.00  0 of 10           900  fast, newcomer
+
+"with" is the table's row, and "without" is the row that the same rounds would give with no terms, benching included. Both are replayed over everybody who isn't benched under the terms, watched suppliers too. The section is left out if that replay has no fare.
+
 ## Suppliers
 
 A search is `GET url?from=LHR&to=CDG&date=2027-01-15&currency=EUR`. The answer has status 200, and up to 16 MiB of offers, whose prices are above zero and have at most two decimal places:
@@ -58,7 +81,7 @@ This protocol is the tuner's own, and has no sign-in, so a real supplier needs a
 
 ## What's proved, and what's tested
 
-Each rule below has what's proved, and then where that proof stops. The proofs are about calls that return, so they don't rule out a panic.
+Each rule below has what's proved, and then where that proof stops. The proofs are about calls that return, so they don't rule out a panic. A region's *candidates* are its suppliers that aren't benched or watched, and its *limit* is its `wait_limit_ms`, or else `max_wait_ms`. A watched supplier never counts as working here.
 
 **Quotas.**
 - Nothing is sent without a permit, and a permit is used for at most one call. A search, a trial and a retry all go to the address of the permit's supplier, with the HTTP client's own retries and redirects turned off.
@@ -75,33 +98,36 @@ Each rule below has what's proved, and then where that proof stops. The proofs a
 - *Only tested:* writing the query, reading the answer, which offers are skipped, and the report's table of suppliers. A bargain that's read from a saved round isn't checked again.
 
 **The bench.**
-- Three errors in a row bench a supplier. So do three rounds in a row without an answer, while another supplier is working and has had a first-try fare in the region's kept rounds. Nothing else does, so one answer brings it back.
+- Three errors in a row bench a supplier. So do three rounds in a row without an answer, while another supplier is working and has had a first-try fare in the region's kept rounds, within any `wait_limit_ms`. Nothing else does, so one answer brings it back.
+- A pinned supplier is only benched by three errors in a row, and then stays benched until it answers.
 - A supplier's record follows its own replies. A round that it sat out, or that the tuner didn't finish, leaves that record as it was.
 - A benched supplier is lined up for a trial once `trial_every_seconds` have passed. Only the pace that its quota sets can put that off.
-- *Only tested:* telling a timeout from an error, what's retried, which rounds are dropped, the pace of a quota, that trials reach every trip, and that rounds keep happening.
+- *Only tested:* telling a timeout from an error, what's retried, which rounds are dropped, the pace of a quota, that trials reach every trip, that rounds keep happening, and finding a pinned supplier's errors in the rounds that an earlier version saved.
 
 **Who a row asks.**
-- It never asks a benched supplier. It asks a working one if there is any. A supplier without three errors in a row is asked, however slow, for as long as no other working supplier has had such a fare.
-- A row that isn't tuned asks everybody who isn't benched, for `max_wait_ms`. A tuned one never waits longer than that, and only asks suppliers that have had a fare within its wait.
-- In the rounds that are replayed, a tuned row never leaves more pages without a fare than `max_empty_percent` allows, counting the first-try fares of everybody who isn't benched. When just one supplier is working, it also keeps to that limit counting only that supplier's fares, and waits at least as long as it would for that one alone.
+- It only asks candidates. It asks every pinned one, and a working one if there is any. A supplier that isn't watched or benched for failing is asked, however slow, for as long as no other working supplier has had such a fare.
+- A row that isn't tuned asks every candidate, for the region's limit. A tuned one never waits longer than that. It only asks suppliers that are pinned or have had a fare within its wait, and a working one that it asks has had such a fare.
+- In the rounds that are replayed, a tuned row never leaves more pages without a fare than `max_empty_percent` allows, counting the first-try fares of all the candidates. When just one supplier is working, it also keeps to that limit counting only that supplier's fares, and waits at least as long as it would for that one alone.
 
 **When a row is tuned, and how well.** Say that a wait *would do* for some suppliers if asking them all for that long keeps to `max_empty_percent`, and a working one has had a fare that soon.
-- A row is never tuned before `min_rounds`, or while nobody is working. It's always tuned if there are enough rounds and `max_wait_ms` would do, both for the working suppliers alone and for all who aren't benched.
-- A tuned row costs no more than asking everybody who isn't benched, for any of the 50 waits that would do. At the same cost, it only takes a longer wait in order to ask more suppliers than have had a fare within the shorter one. When just one supplier is working, this leaves out the waits that are shorter than it would get alone.
-- A tuned row's wait is one of the 50. At no shorter one would its suppliers forfeit the same, leave as many pages empty, and each have had a fare. When just one supplier is working, this too leaves out the waits that are shorter than it would get alone.
+- A row is never tuned before `min_rounds`, or while nobody is working. It's always tuned if there are enough rounds and the region's limit would do, both for the working suppliers alone and for all the candidates.
+- A tuned row costs no more than asking every candidate, for any of the 50 waits that would do. At the same cost, it only takes a longer wait in order to ask more suppliers than are pinned or have had a fare within the shorter one. When just one supplier is working, this leaves out the waits that are shorter than it would get alone.
+- A tuned row's wait is one of the 50. At no shorter one would its suppliers forfeit the same and leave as many pages empty, with a fare that soon from a working one and from each that isn't pinned. When just one supplier is working, this too leaves out the waits that are shorter than it would get alone.
 - *Only tested:* whether a row is tuned in the cases between those two, and that dropping a supplier is found when it would save more. The choice isn't always the cheapest of all.
 
 **The table.**
-- A row's `ask`, `wait_ms` and `is_tuned` are what was decided, and its `benched` has exactly the benched suppliers. Nobody is in both lists, and if `ask` is empty, everybody is in `benched`.
+- A row's `ask`, `wait_ms` and `is_tuned` are what was decided, and its `benched` has exactly the benched suppliers that aren't watched. Nobody is in both lists, and if `ask` is empty, everybody who isn't watched is in `benched`.
+- A watched supplier is in neither list, and the row is what the same rounds would give if the region didn't have it.
+- A region that's loaded has the config's terms, and recording a round keeps them.
 - After a round, the row is sent under its own region's name, and an update changes only that region's row. The JSON that's saved means the table that was given.
 - No file is written in place. Each is replaced whole.
-- *Only tested:* the first table of a run, that every row that's sent reaches table.json, and that the file is whole after a crash.
+- *Only tested:* which terms the config refuses, the first table of a run, that every row that's sent reaches table.json, and that the file is whole after a crash.
 
 **The report.**
 - Among its "all active" lines, a longer wait never forfeits more or leaves more pages empty. Each has the replay's count of empty pages, and its mean forfeit to the nearest cent.
 - Each of the 50 waits is listed, or has the same two figures as a shorter one that is. In the replay, no longer wait forfeits more than a line's does, even one between two of the 50.
-- *Only tested:* the line for the table's choice, the other columns, and turning the figures into text.
+- *Only tested:* the line for the table's choice, what the terms cost, the other columns, and turning the figures into text.
 
 Where the proofs on rows need a region's suppliers to have different names, that's proved of loading a region and of recording a round. It rests on the config's rules, which are checked when it's read.
 
-The tests run the real `main` against fake suppliers on a simulated machine, with kills, power cuts and disk faults. They also compare the permits, the choice and every figure in the report's tables with slow, plain versions, on drawn histories. The scripts in test/ run the built program over real sockets, on the demo and on 100 regions of 20 suppliers. Nothing tests https.
+The tests run the real `main` against fake suppliers on a simulated machine, with kills, power cuts and disk faults. They also compare the permits, the choice and every figure in the report's tables with slow, plain versions, on drawn histories and terms. The scripts in test/ run the built program over real sockets, on the demo and on 100 regions of 20 suppliers, half of them with terms. Nothing tests https.
