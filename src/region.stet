@@ -86,6 +86,10 @@ pub fn Region.wait_limit_ms(self, setup: Config) -> MaxWait {
 
 // What the region's row is chosen by. Sample searches keep to the config's own patience.
 pub fn Region.patience(self, setup: Config) -> Patience {
+  claim result.max_wait_ms == @wait_limit_ms(setup)
+  claim result.value_of_second == setup.patience.value_of_second
+  claim result.max_empty_percent == setup.patience.max_empty_percent
+
   Patience { ..setup.patience, max_wait_ms: @wait_limit_ms(setup) }
 }
 
