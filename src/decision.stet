@@ -219,6 +219,14 @@ pub fn decide(setup: Config, region: Region) -> Decision {
         cheapest.ask.filter(member => member.health.is_working),
         cheapest.wait_ms,
       ) {
+    // So the wait is also the shortest for a row that needs a working supplier.
+    proof tuning.stricter_needs_keep_the_wait(
+      region.patience(setup),
+      region.samples(active),
+      needs_of(region, active, active, 0),
+      needs_of(region, active, working, 0),
+      cheapest.plan(active),
+    )
     return cheapest
   }
 

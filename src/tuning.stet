@@ -138,6 +138,21 @@ pub spec fn Patience.has_shortest_wait(self, samples: [Sample], needs: Needs, pl
   }
 }
 
+// With fewer suppliers to meet the needs, no shorter wait starts to do as well.
+pub proof fn stricter_needs_keep_the_wait(
+  patience: Patience,
+  samples: [Sample],
+  loose: Needs,
+  strict: Needs,
+  plan: Plan,
+) {
+  require loose.pinned == strict.pinned, loose.min_wait_ms == strict.min_wait_ms
+  require every is_marked in loose.one_of { is_marked }
+  claim if patience.has_shortest_wait(samples, loose, plan) {
+    patience.has_shortest_wait(samples, strict, plan)
+  }
+}
+
 // How many suppliers aren't pinned, and have never had a fare within the plan's wait.
 spec fn idle_count(samples: [Sample], pinned: [Bool], plan: Plan) -> Int {
   opaque
