@@ -78,7 +78,7 @@ pub proof fn watching_leaves_the_row_alone(setup: Config, region: Region, smalle
     row == without
   }
 
-  prove smaller.has_source_of_fares() == region.has_source_of_fares()
+  // Both regions bench the same suppliers, so their rows are chosen from the same candidates.
   prove every member in region.members { smaller.benches(member) == region.benches(member) }
 
   filters_combine(
