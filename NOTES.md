@@ -13,6 +13,7 @@ None.
 7. Whatever the terms, a tuned row never leaves more pages without a fare than `max_empty_percent` allows, as the report's table of waits counts them, for a page that never retries.
 8. A watched supplier never reaches the table, and the row is what the same rounds would give if the region didn't have it.
 9. A row asks every pinned supplier that isn't benched for failing, and never waits past its region's limit.
+10. A misprice never counts as a saving, in the report or in choosing a row. With `misprice_below_percent` at 0, nothing is a misprice.
 
 ## Other rules
 - A supplier is *working* in a region if it answered its latest search there, even with no offers. Benching is by region.
@@ -39,7 +40,11 @@ None.
 - A watched supplier's quota can set its region's pace, like any other's. A round that only it was asked in takes one of the `max_rounds` places and moves the row's `sampled_at`, but doesn't count toward `min_rounds`.
 - The report's "without" line lists all that its row would ask. One of those that's benched under the terms has no fare in the replay, and costs no time.
 - A tie for the lowest price is nobody's bargain. A fare that nobody else has is a bargain that saved nothing.
+- Where three or more of a round's fares are compared, the lowest is a misprice if it's below `misprice_below_percent` of the next lowest. It counts at that next price, which makes a tie. It's still a fare and an answer.
+- Each comparison finds its own misprice, among just the fares that it compares. Bargains compare all of a round's fares, even those of a supplier that has left the region. A replay compares the first-try fares of the suppliers that it's over. So a fare can be a misprice in one and not in the other, and a watched supplier's fare never makes or hides one for the row.
+- The report's "Misprices" line counts those that were kept out of the bargains, for the region's present suppliers.
+- Saved rounds and the log go by the fares as quoted, so the log still says that a misprice "wins".
 - In the replay, a supplier that timed out holds the page for its whole wait. One that sat a round out has no fare in it and costs no time, so a newcomer's savings are averaged over all the kept rounds.
-- A page with no fare forfeits the gap between the round's highest and lowest fares. A benched supplier's past offers don't count as forfeited.
+- A page with no fare forfeits the gap between the round's highest and lowest fares, as they count after any misprice. A benched supplier's past offers don't count as forfeited.
 - The config is read once, at the start. Changing `currency` drops the rounds in the old one.
 - A damaged file or a failed save stops the tuner, and the last table stays.
