@@ -1,4 +1,5 @@
 import ./config { Terms }
+import ./fares { Percent }
 import ./helpers { config_with, failure, fare, no_fare, repeat, timeout }
 import ./model { DrawnTerms, Responses, Seconds, has_had_fare, model_pages, unwatched }
 import ./rounds { Reply }
@@ -209,8 +210,6 @@ test "a pinned supplier is waited for while it's the only one working" {
 }
 
 // ## Any rounds at all
-
-type Percent = Int where 0 <= it <= 99
 
 test "whoever missed a search, a tuned row leaves few pages empty and wastes no bargains or time" (
   history: Responses,

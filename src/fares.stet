@@ -7,6 +7,9 @@ pub type Money = Decimal(2)
 // The upper limit only keeps totals from overflowing.
 pub type Price = Money where 0 < it <= 1_000_000_000_000
 
+// At 100, every page could be empty, and every bargain a misprice.
+pub type Percent = Int where 0 <= it <= 99
+
 // What a sample search asks for. Prices in two currencies can't be compared, so the currency is
 // part of the trip.
 pub data Trip is Json { from: Text, to: Text, date: time.Date, currency: Text }

@@ -100,6 +100,31 @@ test "every command refuses a mistake in the terms, and names the term" {
   })
 }
 
+fn valid_with_misprice_percent(percent: Str) -> Text {
+  valid.replace(
+    `"currency"`,
+    "\"patience\": \{\"misprice_below_percent\": {percent}\}, \"currency\"",
+  )
+}
+
+test "the percentage for a misprice may be from 0 to 99" {
+  text = valid_with_misprice_percent(each("0", "50", "99"))
+  scenarios.run(main, autostart: false, files: [("c", text)], () => {
+    expect run_command("check --config c").exit_code == 0
+  })
+}
+
+test "every command refuses any other percentage, and names the setting" {
+  text = valid_with_misprice_percent(each("100", "-1", "49.5", `"50"`, "null", "1e30"))
+  scenarios.run(main, autostart: false, files: [("c", text)], () => {
+    for command in ["check --config c", "report --config c --data d", run] {
+      result = run_command(command)
+      expect result.exit_code == 2 and result.stdout == ""
+      expect result.stderr.contains("misprice_below_percent")
+    }
+  })
+}
+
 // ## The fake suppliers
 
 data Fake {

@@ -1,18 +1,18 @@
 // Searches for the plan that would have cost the least over the sampled rounds, counting both the
 // savings that it forfeits and the time that people wait.
 import json { Json }
-import ./fares { Money }
+import ./fares { Money, Percent }
 import ./replay { Estimate, Plan, Sample }
 import ./rounds { Millis }
 
 pub type MaxWait = Millis where it >= 1
 type ValueOfSecond = Money where 0 <= it <= 1_000_000_000_000
-type Percent = Int where 0 <= it <= 99
 
 pub data Patience is Json {
   max_wait_ms: MaxWait = 10_000,  // also the time limit for a sample search
   value_of_second: ValueOfSecond = 1,  // the saving that's worth one more second of waiting
   max_empty_percent: Percent = 2,  // of the rounds with a fare, how many may end up showing none
+  misprice_below_percent: Percent = 0,  // of the next lowest fare
 }
 
 const wait_steps = 50
