@@ -37,3 +37,32 @@ pub fn lowest_price(offers: [Offer], trip: Trip) -> Price? {
 
   offers.filter(offer => offer.is_for(trip)).min_by(offer => offer.price)?.price
 }
+
+// A fare that's too low to believe. It counts at the price of the next lowest.
+pub data Misprice { quoted: Price, counted: Price }
+
+// `price` is one of the compared fares. There are at least two others, and it's below the
+// percentage of each of them.
+pub spec fn is_misprice(price: Price, compared: [Price], below_percent: Percent) -> Bool {
+  compared.size >= 3
+    and compared.count(other => price.units * 100 >= other.units * below_percent) == 1
+}
+
+// Only the lowest fare is doubted, and only beside two others. Of just two, either could be wrong.
+pub fn find_misprice(compared: [Price], below_percent: Percent) -> Misprice? {
+  claim every price in compared {
+    is_misprice(price, compared, below_percent) == (result?.quoted == price)
+  }
+
+  claim if result is some(found) {
+    compared.has(found.quoted)
+      and compared.filter(other => other != found.quoted).min() == found.counted
+      and found.quoted < found.counted
+  }
+
+  claim if below_percent == 0 { result is none }
+
+  [lowest, next, _, ..] = compared.sorted() else return none
+  if lowest.units * 100 >= next.units * below_percent { return none }
+  Misprice { quoted: lowest, counted: next }
+}

@@ -3,10 +3,10 @@
 import unicode
 import ./config { Config }
 import ./decision { Decision }
-import ./fares { Money }
+import ./fares { Money, Percent }
 import ./region { Member, Region }
 import ./replay { Estimate, Plan, Sample }
-import ./rounds { Millis }
+import ./rounds { Bargain, Millis }
 import ./tuning { Patience }
 
 pub fn for_region(setup: Config, region: Region) -> Text {
@@ -15,7 +15,8 @@ pub fn for_region(setup: Config, region: Region) -> Text {
     "Region {region.name}, from {region.history.size.with_noun("round", "rounds")}, in {setup.currency}\n"
       + describe(region, chosen)
       + "\n",
-    suppliers_table(region),
+    suppliers_table(region, setup.patience.misprice_below_percent),
+    misprices_line(region, setup.patience.misprice_below_percent),
     waits_section(setup, region, chosen),
     terms_section(setup, region, chosen),
   ]
@@ -37,9 +38,10 @@ fn asking(row: Decision) -> Text {
   if row.ask.is_empty() { "nobody" } else { row.ask.map(member => member.name).join(", ") }
 }
 
-fn suppliers_table(region: Region) -> Text {
+fn suppliers_table(region: Region, misprice_below_percent: Percent) -> Text {
+  bargains = region.history.filter_map(round => round.counted_bargain(misprice_below_percent))
   header: List<Text> = ["Supplier", "Standing", "Answered", "Median ms", "Bargains", "They saved"]
-  rows = [header] + region.members.map(member => supplier_row(region, member))
+  rows = [header] + region.members.map(member => supplier_row(region, member, bargains))
   unicode.format_table(rows, [:left, :left, :right, :right, :right, :right])
 }
 
@@ -50,12 +52,10 @@ fn standing_label(region: Region, member: Member) -> Text {
   if region.watches(member) { "watched" } else { standing.label }
 }
 
-fn supplier_row(region: Region, member: Member) -> List<Text> {
+fn supplier_row(region: Region, member: Member, all_bargains: [Bargain]) -> List<Text> {
   replies = region.history.filter_map(round => copy round.reply_from(member.name))
   times = replies.filter(reply => reply.is_first_try_answer()).map(reply => reply.after_ms).sorted()
-  bargains = region.history
-    .filter_map(round => round.bargain)
-    .filter(bargain => bargain.supplier == member.name)
+  bargains = all_bargains.filter(bargain => bargain.supplier == member.name)
 
   [
     member.name,
@@ -65,6 +65,15 @@ fn supplier_row(region: Region, member: Member) -> List<Text> {
     "{bargains.size}",
     "{bargains.filter_map(bargain => bargain.saving).sum()}",
   ]
+}
+
+// Counts the misprices that were kept out of the bargains.
+fn misprices_line(region: Region, below_percent: Percent) -> Text {
+  suppliers = region.history.filter_map(round => round.mispriced_by(below_percent))
+  counts = region.members
+    .filter(member => suppliers.has(member.name))
+    .map(member => "{member.name} {suppliers.count(supplier => supplier == member.name)}")
+  if counts.is_empty() { "" } else { "Misprices: {counts.join(", ")}\n" }
 }
 
 // One line of the table of waits. `forfeited` and `mean_wait_ms` are per search.

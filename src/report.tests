@@ -1,7 +1,8 @@
 import ./config { Terms }
+import ./fares { Price }
 import ./helpers { config_with, failure, fare, no_fare, repeat, retried, timeout }
 import ./model { DrawnTerms, Responses, model_pages, model_pages_over, unwatched }
-import ./rounds
+import ./rounds { Reply }
 
 test "the report shows each supplier's bargains, and what each wait forfeits" {
   setup = config_with(["a", "b", "c", "d"])
@@ -67,7 +68,7 @@ test "one error from the supplier with most of the fares leaves no page empty" {
 
 test "after max_wait_ms is raised, an earlier timeout isn't taken for a quick reply" {
   setup = config_with(["main", "hanging"])
-  hung = rounds.Reply { ..timeout("hanging"), after_ms: 1000 }
+  hung = Reply { ..timeout("hanging"), after_ms: 1000 }
   var region = Region.new(setup, "eu")
   for _ in 0..5 {
     repeat(edit region, setup, 1, [fare("main", 300, 100), hung])
@@ -348,7 +349,7 @@ test "a watched supplier isn't asked even when the others are all benched" {
 test "a pinned supplier is asked however slow, unless it keeps failing" {
   setup = config_with(["fast", "cheap", "partner", "down"], Terms { pinned: ["partner", "down"] })
   var region = Region.new(setup, "eu")
-  others: List<rounds.Reply> = [fare("fast", 300, 150), fare("cheap", 900, 100)]
+  others: List<Reply> = [fare("fast", 300, 150), fare("cheap", 900, 100)]
   repeat(edit region, setup, 7, others + [fare("partner", 3000, 160), fare("down", 200, 170)])
   repeat(edit region, setup, 3, others + [timeout("partner"), failure("down")])
 
@@ -478,6 +479,48 @@ test "the cost of the terms is left out if nobody who isn't benched has had a fa
   expect for_region(setup, region).contains("What the terms cost")
   repeat(edit region, setup, 3, [no_fare("a", 300), failure("new")])
   expect not for_region(setup, region).contains("What the terms cost")
+}
+
+// ## Misprices
+
+// Plays each round the given number of times, and reports on them at this percentage.
+fn report_at(percent: Percent, story: [(Int, List<Reply>)], terms: Terms = Terms {}) -> Text {
+  var setup = config_with(["fast", "other", "slow"], terms)
+  setup.patience.misprice_below_percent = percent
+  var region = Region.new(setup, "eu")
+  for (times, replies) in story { repeat(edit region, setup, times, replies) }
+  for_region(setup, region)
+}
+
+fn quotes(fast: Price = 600, other: Price = 610, slow: Price = 620) -> List<Reply> {
+  [fare("fast", 300, fast), fare("other", 500, other), fare("slow", 4000, slow)]
+}
+
+test "misprices are kept out of the bargains, and counted in the region's order" {
+  story = [(1, quotes(slow: 6.20)), (7, quotes()), (2, quotes(fast: 6))]
+  expect report_at(50, story).contains("""
+    Supplier  Standing  Answered  Median ms  Bargains  They saved
+    fast      active    10 of 10        300         7       70.00
+    other     active    10 of 10        500         0        0.00
+    slow      active    10 of 10       4000         0        0.00
+
+    Misprices: fast 2, slow 1
+
+    Savings forfeited
+    """)
+}
+
+test "a retry's fare can be a misprice, or show one up" {
+  at = each(0..3)
+  var replies = quotes(slow: 6.20)
+  replies[at] = retried(replies[at])
+  expect report_at(50, [(1, replies)]).contains("  0        0.00\n\nMisprices: slow 1\n\n")
+}
+
+test "a supplier that has left the region isn't named, and its misprice is nobody's bargain" {
+  printed = report_at(50, [(1, quotes() + [fare("gone", 100, 6.20)])])
+  expect not printed.contains("Misprices")
+  expect printed.contains("fast      active      1 of 1        300         0        0.00")
 }
 
 // ## Any rounds at all
