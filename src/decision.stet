@@ -47,7 +47,7 @@ spec fn would_do(
   one_of: [Member],
   min_wait_ms: Millis,
 ) -> Bool {
-  samples = region.samples(candidates)
+  samples = region.samples(setup, candidates)
   needs = needs_of(region, candidates, one_of, min_wait_ms)
   samples.size >= setup.sampling.min_rounds
     and region.patience(setup).is_baseline(samples, needs, plan)
@@ -65,7 +65,7 @@ spec fn beats_baselines(
   every baseline: Plan {
     if would_do(baseline, setup, region, candidates, one_of, min_wait_ms) {
       region.patience(setup).is_as_good(
-        region.samples(candidates),
+        region.samples(setup, candidates),
         pin_marks(region, candidates),
         chosen.plan(candidates),
         baseline,
@@ -117,13 +117,13 @@ pub fn decide(setup: Config, region: Region) -> Decision {
   // A tuned row keeps to the limit on empty pages, counted over all the candidates.
   claim if result.is_tuned {
     members = region.candidates()
-    setup.patience.keeps_empty_limit(region.samples(members), result.plan(members))
+    setup.patience.keeps_empty_limit(region.samples(setup, members), result.plan(members))
   }
 
   // The only working supplier gets long enough to keep to that limit with its own fares.
   claim if result.is_tuned and region.working_candidates().size == 1 {
     members = region.working_candidates()
-    setup.patience.keeps_empty_limit(region.samples(members), result.plan(members))
+    setup.patience.keeps_empty_limit(region.samples(setup, members), result.plan(members))
   }
 
   // Whoever is working, it never waits past the region's limit.
@@ -136,7 +136,7 @@ pub fn decide(setup: Config, region: Region) -> Decision {
 
   // It takes enough rounds, and a working supplier, to tune a row.
   claim if result.is_tuned {
-    region.samples(region.candidates()).size >= setup.sampling.min_rounds
+    region.samples(setup, region.candidates()).size >= setup.sampling.min_rounds
       and region.members.any(member => works_for_page(region, member))
   }
 
@@ -152,7 +152,7 @@ pub fn decide(setup: Config, region: Region) -> Decision {
   claim if result.is_tuned and region.has_distinct_members() {
     members = region.candidates()
     tuning.asks_nobody_idle(
-      region.samples(members),
+      region.samples(setup, members),
       pin_marks(region, members),
       result.plan(members),
     )
@@ -198,7 +198,7 @@ pub fn decide(setup: Config, region: Region) -> Decision {
     }
 
     region.patience(setup).has_shortest_wait(
-      region.samples(members),
+      region.samples(setup, members),
       needs_of(region, members, workers, least_ms),
       result.plan(members),
     )
@@ -222,7 +222,7 @@ pub fn decide(setup: Config, region: Region) -> Decision {
     // So the wait is also the shortest for a row that needs a working supplier.
     proof tuning.stricter_needs_keep_the_wait(
       region.patience(setup),
-      region.samples(active),
+      region.samples(setup, active),
       needs_of(region, active, active, 0),
       needs_of(region, active, working, 0),
       cheapest.plan(active),
@@ -240,10 +240,10 @@ pub fn decide(setup: Config, region: Region) -> Decision {
 
   // That supplier is still asked, for at least as long, so no more of its pages are left empty.
   prove if working.size == 1 {
-    setup.patience.keeps_empty_limit(region.samples(working), chosen.plan(working))
+    setup.patience.keeps_empty_limit(region.samples(setup, working), chosen.plan(working))
   } by {
     replay.waiting_never_raises_totals(
-      region.samples(working),
+      region.samples(setup, working),
       by_themselves.plan(working),
       chosen.plan(working),
     )
@@ -265,7 +265,10 @@ fn tune(
   claim if result is some(tuned) {
     tuned.ask.any(member => one_of.has(member))
       and tuned.wait_ms >= min_wait_ms
-      and setup.patience.keeps_empty_limit(region.samples(candidates), tuned.plan(candidates))
+      and setup.patience.keeps_empty_limit(
+        region.samples(setup, candidates),
+        tuned.plan(candidates),
+      )
       and every member in tuned.ask { candidates.has(member) }
   }
 
@@ -275,13 +278,13 @@ fn tune(
 
   claim if result is some(tuned) and candidates.all_distinct(member => member.name) {
     tuning.asks_nobody_idle(
-      region.samples(candidates),
+      region.samples(setup, candidates),
       pin_marks(region, candidates),
       tuned.plan(candidates),
     )
       and beats_baselines(tuned, setup, region, candidates, one_of, min_wait_ms)
       and region.patience(setup).has_shortest_wait(
-        region.samples(candidates),
+        region.samples(setup, candidates),
         needs_of(region, candidates, one_of, min_wait_ms),
         tuned.plan(candidates),
       )
@@ -297,12 +300,15 @@ fn tune(
     if result is some(tuned) and region.pins(member) { tuned.ask.has(member) }
   }
 
-  claim if result is not none { region.samples(candidates).size >= setup.sampling.min_rounds }
+  claim if result is not none {
+    region.samples(setup, candidates).size >= setup.sampling.min_rounds
+  }
+
   claim every baseline: Plan {
     if would_do(baseline, setup, region, candidates, one_of, min_wait_ms) { result is not none }
   }
 
-  samples = region.samples(candidates)
+  samples = region.samples(setup, candidates)
   if samples.size < setup.sampling.min_rounds { return none }
   needs = needs_of(region, candidates, one_of, min_wait_ms)
   plan = try region.patience(setup).best_plan(samples, needs)
@@ -315,6 +321,7 @@ fn tune(
     replay.fares_are_first_tries(
       region.history,
       candidates.map(each => each.name),
+      setup.patience.misprice_below_percent,
       at,
       plan.wait_ms,
     )

@@ -209,6 +209,23 @@ test "a pinned supplier is waited for while it's the only one working" {
   expect after(["a", "partner"], story, pinning_partner) == "a partner 7000"
 }
 
+// ## Misprices
+
+test "one misprice in 100 rounds isn't waited for, even while another supplier has missed a search" {
+  (fast, other) = (fare("fast", 300, 600), fare("other", 500, 610))
+  slow = fare("slow", 4000, 620)
+  last = each([fast, other, slow], [fast, failure("other"), slow])
+  var setup = config_with(["fast", "other", "slow"])
+  var region = Region.new(setup, "eu")
+  repeat(edit region, setup, 1, [fast, other, fare("slow", 4000, 6.20)])
+  repeat(edit region, setup, 98, [fast, other, slow])
+  repeat(edit region, setup, 1, last)
+  expect decide(setup, region).wait_ms == 4000
+
+  setup.patience.misprice_below_percent = 50
+  expect decide(setup, region).wait_ms == 400
+}
+
 // ## Any rounds at all
 
 test "whoever missed a search, a tuned row leaves few pages empty and wastes no bargains or time" (

@@ -400,6 +400,25 @@ test "a wait limit applies to saved rounds from the next start, and doesn't cut 
   })
 }
 
+test "a misprice is saved and logged as quoted, and the setting applies from the next start" {
+  with_market([quick(), Fake { ..cheap(), price: 110 }, Fake { ..sluggish(), price: 1 }], () => {
+    edit_config(`"currency"`, `"patience":{"misprice_below_percent":50},"currency"`)
+    logged = run_command("{run} --rounds 10").stderr
+    expect logged.count("sluggish 1.00 in ") == 10 and logged.count("sluggish wins by 99.00") == 10
+    expect row() == "ask quick, wait 200"
+    expect run_command("report --config c --data d").stdout.contains("Misprices: sluggish 10\n")
+
+    edit_config(`_percent":50`, `_percent":0`)
+    expect run_command("{run} --rounds 0").exit_code == 0
+    expect row() == "ask quick cheap sluggish, wait 8000"
+    printed = run_command("report --config c --data d").stdout
+    expect printed.contains("10      990.00\n\nSavings forfeited")
+
+    edit_config(`_percent":0`, `_percent":2`)
+    expect run_command("{run} --rounds 0").exit_code == 0 and row() == "ask quick, wait 200"
+  })
+}
+
 test "a watched supplier is sampled, benched and tried again, and never reaches the table" {
   with_market([quick(), Fake { ..cheap(), status: 403 }], () => {
     set_terms(`{"watched":["cheap"]}`)

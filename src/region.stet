@@ -171,8 +171,12 @@ pub fn Region.working_candidates(self) -> List<Member> {
 }
 
 // The region's rounds, with just the replies of these members.
-pub fn Region.samples(self, members: [Member]) -> List<Sample> {
-  replay.samples_of(@history, members.map(member => member.name))
+pub fn Region.samples(self, setup: Config, members: [Member]) -> List<Sample> {
+  replay.samples_of(
+    @history,
+    members.map(member => member.name),
+    setup.patience.misprice_below_percent,
+  )
 }
 
 pub spec fn Region.differs_only_in_turns(self, earlier: Region) -> Bool {

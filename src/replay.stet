@@ -2,14 +2,15 @@
 //
 // The page asks the plan's suppliers at once. It shows its results when all of them have replied,
 // or when the wait is over. It never retries, so a search that the tuner retried has no fare here.
-import ./fares { Money, Price }
+import ./fares { Money, Percent, Price }
 import ./rounds { Millis, Reply, Round }
 
 // A search that timed out had no reply, so it holds the page up however long the wait is. The limit
 // that it ran into may have been shorter than today's.
 const no_reply_ms: Millis = 3_600_000
 
-// `supplier` is a position in the list of names that the samples were made for.
+// `supplier` is a position in the list of names that the samples were made for. `price` is what
+// the fare counts at, which for a misprice is more than was quoted.
 pub data Arrival { supplier: Size, after_ms: Millis, price: Price? }
 
 // One round, with just the suppliers that a plan may choose from.
@@ -38,8 +39,26 @@ pub fn Estimate.has_same_losses(self, other: Estimate) -> Bool {
   @forfeited == other.forfeited and @empty_pages == other.empty_pages
 }
 
-// A page that never retries gets the same from this reply, and is held up for as long.
-spec fn Arrival.is_copy_of(self, reply: Reply, suppliers: [Text]) -> Bool {
+// The fares that a replay over these suppliers compares, as they were quoted.
+spec fn compared_fares(round: Round, suppliers: [Text]) -> [Price] {
+  round.replies.filter_map(reply => {
+    if suppliers.has(reply.supplier) and not reply.was_retried and reply.outcome is :fare(price) {
+      price
+    } else {
+      none
+    }
+  })
+}
+
+// A page that never retries gets the same from this reply, and is held up for as long. But a
+// misprice counts at the next lowest of the compared fares.
+spec fn Arrival.is_copy_of(
+  self,
+  reply: Reply,
+  suppliers: [Text],
+  compared: [Price],
+  misprice_below_percent: Percent,
+) -> Bool {
   suppliers.get(@supplier) == reply.supplier
     and (if reply.outcome is :timed_out {
       every wait_ms: Millis { @after_ms >= wait_ms }
@@ -47,21 +66,35 @@ spec fn Arrival.is_copy_of(self, reply: Reply, suppliers: [Text]) -> Bool {
       @after_ms == reply.after_ms
     })
     and if not reply.was_retried and reply.outcome is :fare(price) {
-      @price == price
+      if fares.is_misprice(price, compared, misprice_below_percent) {
+        @price == compared.filter(other => other != price).min()
+      } else {
+        @price == price
+      }
     } else {
       @price is none
     }
 }
 
 // The sample has all the replies that these suppliers gave in this round, and no others.
-spec fn Sample.is_of(self, round: Round, suppliers: [Text]) -> Bool {
+spec fn Sample.is_of(
+  self,
+  round: Round,
+  suppliers: [Text],
+  misprice_below_percent: Percent,
+) -> Bool {
   opaque
+  compared = compared_fares(round, suppliers)
   (every arrival in @arrivals {
-    any reply in round.replies { arrival.is_copy_of(reply, suppliers) }
+    any reply in round.replies {
+      arrival.is_copy_of(reply, suppliers, compared, misprice_below_percent)
+    }
   })
     and every reply in round.replies {
       if suppliers.has(reply.supplier) {
-        any arrival in @arrivals { arrival.is_copy_of(reply, suppliers) }
+        any arrival in @arrivals {
+          arrival.is_copy_of(reply, suppliers, compared, misprice_below_percent)
+        }
       }
     }
 }
@@ -71,37 +104,54 @@ spec fn rounds_with(history: [Round], suppliers: [Text]) -> [Round] {
 }
 
 // Leaves out the rounds in which none of these suppliers was asked.
-pub fn samples_of(history: [Round], suppliers: [Text]) -> List<Sample> {
+pub fn samples_of(
+  history: [Round],
+  suppliers: [Text],
+  misprice_below_percent: Percent,
+) -> List<Sample> {
   // Each round has a sample of its own, so the offers of two rounds never meet.
   claim result.size == rounds_with(history, suppliers).size
-  claim every at, sample in result { sample.is_of(rounds_with(history, suppliers)[at], suppliers) }
+  claim every at, sample in result {
+    sample.is_of(rounds_with(history, suppliers)[at], suppliers, misprice_below_percent)
+  }
 
   var samples = List<Sample>()
   for done, round in history {
     invariant samples.size == rounds_with(history[..done], suppliers).size
     invariant every at, sample in samples {
-      sample.is_of(rounds_with(history[..done], suppliers)[at], suppliers)
+      sample.is_of(rounds_with(history[..done], suppliers)[at], suppliers, misprice_below_percent)
     }
 
-    if sample_of(round, suppliers) is some(sample) { samples.push(sample) }
+    if sample_of(round, suppliers, misprice_below_percent) is some(sample) { samples.push(sample) }
   }
 
   samples
 }
 
-fn sample_of(round: Round, suppliers: [Text]) -> Sample? {
+fn sample_of(round: Round, suppliers: [Text], misprice_below_percent: Percent) -> Sample? {
   claim (result is not none) == round.replies.any(reply => suppliers.has(reply.supplier))
   claim if result is some(sample) {
-    sample.is_of(round, suppliers) and sample.supplier_count == suppliers.size
+    sample.is_of(round, suppliers, misprice_below_percent)
+      and sample.supplier_count == suppliers.size
   }
 
-  arrivals = round.replies.filter_map(reply => Arrival {
+  var arrivals = round.replies.filter_map(reply => Arrival {
     supplier: try suppliers.find(reply.supplier),
     after_ms: if reply.outcome is :timed_out { no_reply_ms } else { reply.after_ms },
     price: reply.first_try_price(),
   })
 
-  if arrivals.is_empty() { none } else { Sample.new(suppliers.size, arrivals) }
+  if arrivals.is_empty() { return none }
+
+  // Only the replayed fares are compared, so that a watched supplier has no say in the row.
+  quoted = arrivals.filter_map(arrival => arrival.price)
+  if fares.find_misprice(quoted, misprice_below_percent) is some(misprice) {
+    for edit arrival in arrivals {
+      if arrival.price == misprice.quoted { arrival.price = misprice.counted }
+    }
+  }
+
+  Sample.new(suppliers.size, arrivals)
 }
 
 fn Sample.new(supplier_count: Size, take arrivals: List<Arrival>) -> Sample {
@@ -228,9 +278,15 @@ pub spec fn has_first_try_fare(history: [Round], supplier: Str, limit_ms: Millis
 }
 
 // A supplier only has a fare in the replay if it had one from a first try.
-pub proof fn fares_are_first_tries(history: [Round], suppliers: [Text], at: Size, wait_ms: Millis) {
+pub proof fn fares_are_first_tries(
+  history: [Round],
+  suppliers: [Text],
+  misprice_below_percent: Percent,
+  at: Size,
+  wait_ms: Millis,
+) {
   require at < suppliers.size
-  claim if has_had_fare(samples_of(history, suppliers), at, wait_ms) {
+  claim if has_had_fare(samples_of(history, suppliers, misprice_below_percent), at, wait_ms) {
     has_first_try_fare(history, suppliers[at], wait_ms)
   }
 }

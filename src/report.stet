@@ -89,13 +89,14 @@ fn waits_section(setup: Config, region: Region, chosen: Decision) -> Text {
   // Between its header and the table's choice, it prints just the lines that `wait_lines` gives.
   claim before unicode.format_table(printed) {
     members = region.candidates()
-    expected = wait_lines(setup.patience, region.samples(members), List.filled(members.size, true))
+    expected =
+      wait_lines(setup.patience, region.samples(setup, members), List.filled(members.size, true))
     printed.size == expected.size + 2
       and every at, line in expected { printed[at + 1] == line.cells("all active") }
   }
 
   active = region.candidates()
-  samples = region.samples(active)
+  samples = region.samples(setup, active)
   if not samples.any(sample => sample.has_fare()) { return "" }
 
   lines = wait_lines(setup.patience, samples, List.filled(active.size, true))
@@ -112,7 +113,7 @@ fn waits_section(setup: Config, region: Region, chosen: Decision) -> Text {
 fn terms_section(setup: Config, region: Region, chosen: Decision) -> Text {
   if region.terms.is_empty() { return "" }
   active = region.active_members()
-  samples = region.samples(active)
+  samples = region.samples(setup, active)
   if not samples.any(sample => sample.has_fare()) { return "" }
 
   unbound = decision.decide(setup, region.without_terms())

@@ -510,11 +510,165 @@ test "misprices are kept out of the bargains, and counted in the region's order"
     """)
 }
 
+test "a misprice is neither a bargain nor waited for" {
+  story = [(9, quotes()), (1, quotes(slow: 6.20))]
+  expect report_at(50, story) == """
+    Region eu, from 10 rounds, in EUR
+    The page asks fast, and waits up to 400 ms.
+
+    Supplier  Standing  Answered  Median ms  Bargains  They saved
+    fast      active    10 of 10        300         9       90.00
+    other     active    10 of 10        500         0        0.00
+    slow      active    10 of 10       4000         0        0.00
+
+    Misprices: slow 1
+
+    Savings forfeited per search. A wait that isn't listed forfeits no more than the one before it.
+    Wait ms  Forfeited   No fare  Mean wait ms  Asking
+        200      19.00  10 of 10           200  all active
+        400       0.00   0 of 10           400  all active
+        400       0.00   0 of 10           300  the table's choice
+
+    """
+}
+
+test "a fare that's exactly at the percentage isn't a misprice" {
+  story = [(8, quotes()), (1, quotes(slow: 300)), (1, quotes(slow: 299.99))]
+  expect report_at(50, story) == """
+    Region eu, from 10 rounds, in EUR
+    The page asks fast, other, slow, and waits up to 4000 ms.
+
+    Supplier  Standing  Answered  Median ms  Bargains  They saved
+    fast      active    10 of 10        300         8       80.00
+    other     active    10 of 10        500         0        0.00
+    slow      active    10 of 10       4000         1      300.00
+
+    Misprices: slow 1
+
+    Savings forfeited per search. A wait that isn't listed forfeits no more than the one before it.
+    Wait ms  Forfeited   No fare  Mean wait ms  Asking
+        200      48.00  10 of 10           200  all active
+        400      30.00   0 of 10           400  all active
+       4000       0.00   0 of 10          4000  all active
+       4000       0.00   0 of 10          4000  the table's choice
+
+    """
+}
+
+test "nor is the lower of just two" {
+  story: [(Int, List<Reply>)] = [
+    (9, quotes()),
+    (1, [fare("fast", 300, 600), no_fare("other", 500), fare("slow", 4000, 6.20)]),
+  ]
+  expect report_at(50, story) == """
+    Region eu, from 10 rounds, in EUR
+    The page asks fast, other, slow, and waits up to 4000 ms.
+
+    Supplier  Standing  Answered  Median ms  Bargains  They saved
+    fast      active    10 of 10        300         9       90.00
+    other     active    10 of 10        500         0        0.00
+    slow      active    10 of 10       4000         1      593.80
+
+    Savings forfeited per search. A wait that isn't listed forfeits no more than the one before it.
+    Wait ms  Forfeited   No fare  Mean wait ms  Asking
+        200      77.38  10 of 10           200  all active
+        400      59.38   0 of 10           400  all active
+       4000       0.00   0 of 10          4000  all active
+       4000       0.00   0 of 10          4000  the table's choice
+
+    """
+}
+
+test "only the lowest fare is doubted" {
+  story = [(8, quotes()), (1, quotes(other: 6.30, slow: 6.20)), (1, quotes(other: 30, slow: 1))]
+  expect report_at(50, story) == """
+    Region eu, from 10 rounds, in EUR
+    The page asks fast, other, and waits up to 600 ms.
+
+    Supplier  Standing  Answered  Median ms  Bargains  They saved
+    fast      active    10 of 10        300         8       80.00
+    other     active    10 of 10        500         0        0.00
+    slow      active    10 of 10       4000         1        0.10
+
+    Misprices: slow 1
+
+    Savings forfeited per search. A wait that isn't listed forfeits no more than the one before it.
+    Wait ms  Forfeited   No fare  Mean wait ms  Asking
+        200     132.38  10 of 10           200  all active
+        400     116.38   0 of 10           400  all active
+        600       0.01   0 of 10           600  all active
+       4000       0.00   0 of 10          4000  all active
+        600       0.01   0 of 10           500  the table's choice
+
+    """
+}
+
+test "a page that gets a misprice isn't empty, and the counts are in the region's order" {
+  story = [(7, quotes()), (1, quotes(slow: 6.20)), (1, quotes(fast: 6)), (1, quotes(fast: 60))]
+  expect report_at(20, story) == """
+    Region eu, from 10 rounds, in EUR
+    The page asks fast, and waits up to 400 ms.
+
+    Supplier  Standing  Answered  Median ms  Bargains  They saved
+    fast      active    10 of 10        300         7       70.00
+    other     active    10 of 10        500         0        0.00
+    slow      active    10 of 10       4000         0        0.00
+
+    Misprices: fast 2, slow 1
+
+    Savings forfeited per search. A wait that isn't listed forfeits no more than the one before it.
+    Wait ms  Forfeited   No fare  Mean wait ms  Asking
+        200      17.00  10 of 10           200  all active
+        400       0.00   0 of 10           400  all active
+        400       0.00   0 of 10           300  the table's choice
+
+    """
+}
+
+test "at 0, every fare counts as quoted" {
+  story = [(9, quotes()), (1, quotes(slow: 6.20))]
+  expect report_at(0, story) == """
+    Region eu, from 10 rounds, in EUR
+    The page asks fast, other, slow, and waits up to 4000 ms.
+
+    Supplier  Standing  Answered  Median ms  Bargains  They saved
+    fast      active    10 of 10        300         9       90.00
+    other     active    10 of 10        500         0        0.00
+    slow      active    10 of 10       4000         1      593.80
+
+    Savings forfeited per search. A wait that isn't listed forfeits no more than the one before it.
+    Wait ms  Forfeited   No fare  Mean wait ms  Asking
+        200      78.38  10 of 10           200  all active
+        400      59.38   0 of 10           400  all active
+       4000       0.00   0 of 10          4000  all active
+       4000       0.00   0 of 10          4000  the table's choice
+
+    """
+}
+
 test "a retry's fare can be a misprice, or show one up" {
   at = each(0..3)
   var replies = quotes(slow: 6.20)
   replies[at] = retried(replies[at])
   expect report_at(50, [(1, replies)]).contains("  0        0.00\n\nMisprices: slow 1\n\n")
+}
+
+test "a retry's fare doesn't show up a misprice in the replay, which then compares just two" {
+  var replies = quotes(slow: 6.20)
+  replies[1] = retried(replies[1])
+  expect report_at(50, [(9, quotes()), (1, replies)]).lines()[1]
+    == "The page asks fast, other, slow, and waits up to 4000 ms."
+}
+
+test "a watched supplier's fare shows up a misprice in the bargains and the terms' cost, but not for the row" {
+  printed = report_at(50, [(9, quotes()), (1, quotes(slow: 6.20))], Terms { watched: ["other"] })
+  expect printed.lines()[1] == "The page asks fast, slow, and waits up to 4000 ms."
+  expect printed.contains("Misprices: slow 1\n")
+  expect printed.ends_with("""
+    with        4000       0.00  0 of 10          4000  fast, slow
+    without      400       0.00  0 of 10           300  fast
+
+    """)
 }
 
 test "a supplier that has left the region isn't named, and its misprice is nobody's bargain" {

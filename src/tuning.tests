@@ -10,7 +10,10 @@ fn anybody() -> Needs {
 
 // Describes the best plan, as in "a b 400".
 fn best(history: [Round], patience: Patience = Patience {}) -> Text {
-  plan = patience.best_plan(replay.samples_of(history, names), anybody()) else return "none"
+  plan = patience.best_plan(
+    replay.samples_of(history, names, patience.misprice_below_percent),
+    anybody(),
+  ) else return "none"
   var words = List<Text>()
   for at, name in names {
     if plan.asks[at] { words.push(name) }
@@ -109,8 +112,10 @@ test "the plan leaves no page empty, and is as good as asking everybody for any 
   })
 
   patience = Patience { max_wait_ms: 50_000, max_empty_percent: 0 }
-  plan =
-    patience.best_plan(replay.samples_of(history, names), anybody()) else panic("there are fares")
+  plan = patience.best_plan(
+    replay.samples_of(history, names, patience.misprice_below_percent),
+    anybody(),
+  ) else panic("there are fares")
   cost = model_cost(quotes, plan.asks, plan.wait_ms / 1000) else panic("a page is empty")
   for seconds in 1..=5 {
     if model_cost(quotes, [true, true, true], seconds) is some(other) { expect cost <= other }
