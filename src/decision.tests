@@ -1,7 +1,10 @@
 import ./config { Terms }
 import ./fares { Percent }
 import ./helpers { config_with, failure, fare, no_fare, repeat, timeout }
-import ./model { DrawnTerms, Responses, Seconds, has_had_fare, model_pages, unwatched }
+import ./model {
+  BusyResponses, DrawnTerms, Response, Responses, Seconds, five_names, five_responses, has_had_fare,
+  model_pages, unwatched,
+}
 import ./rounds { Reply }
 import ./tuning { Patience }
 
@@ -248,8 +251,21 @@ test "so does one under any terms, and it keeps to them" (
   expect_good_rows(history, Patience { max_wait_ms: 5000, max_empty_percent }, drawn.terms())
 }
 
-fn expect_good_rows(history: Responses, patience: Patience, terms: Terms) {
-  names: [Str] = ["a", "b", "c"]
+test "so does one with misprices" (
+  history: BusyResponses,
+  misprice_below_percent: Percent,
+  drawn: DrawnTerms,
+) {
+  expect_good_rows(
+    five_responses(history),
+    Patience { max_wait_ms: 5000, misprice_below_percent },
+    drawn.terms(),
+  )
+}
+
+fn expect_good_rows<n>(history: [[Response; n]], patience: Patience, terms: Terms) {
+  names = five_names[..n]
+  percent = patience.misprice_below_percent
   var setup = config_with(names, terms)
   setup.patience = patience
   setup.sampling.min_rounds = 2
@@ -257,7 +273,7 @@ fn expect_good_rows(history: Responses, patience: Patience, terms: Terms) {
 
   var region = Region.new(setup, "eu")
   for responses in history {
-    repeat(edit region, setup, 1, [0, 1, 2].map(at => responses[at].reply(names[at])))
+    repeat(edit region, setup, 1, List.filled_by(n, at => responses[at].reply(names[at])))
     row = decide(setup, region)
     active = unwatched(region)
     expect row.ask.all(member => active.has(member))
@@ -267,10 +283,10 @@ fn expect_good_rows(history: Responses, patience: Patience, terms: Terms) {
       continue
     }
 
-    pages = model_pages(region, row.ask, row.wait_ms)
+    pages = model_pages(region, row.ask, row.wait_ms, percent)
     expect pages.empty * 100 <= pages.with_fare * patience.max_empty_percent
     for wait_ms in [row.wait_ms, for_row.max_wait_ms] {
-      expect pages.cost_cents() <= model_pages(region, active, wait_ms).cost_cents()
+      expect pages.cost_cents() <= model_pages(region, active, wait_ms, percent).cost_cents()
     }
 
     // The only working supplier gets as long as it would if the region had no others.
@@ -285,7 +301,7 @@ fn expect_good_rows(history: Responses, patience: Patience, terms: Terms) {
     }
 
     expect row.wait_ms == for_row.waits().first_where(wait_ms => {
-      sooner = model_pages(region, row.ask, wait_ms)
+      sooner = model_pages(region, row.ask, wait_ms, percent)
       wait_ms >= least_ms
         and (sooner.forfeited_cents, sooner.empty) == (pages.forfeited_cents, pages.empty)
         and row.ask.all(

@@ -1,6 +1,6 @@
 // Rounds for the tests to draw, and a slow, plain version of what the pages would have shown.
 import ./config { Terms }
-import ./fares { Money, Price }
+import ./fares { Money, Percent, Price }
 import ./helpers { failure, fare, no_fare, retried, timeout }
 import ./region { Member, Region }
 import ./rounds { Reply }
@@ -18,6 +18,15 @@ pub type Response =
   | has_nothing_on_retry(Seconds)
 
 pub type Responses = List<[Response; 3]> where it.size <= 12
+
+// Rounds with two more suppliers that always have a fare, so that there are often three to compare.
+pub type BusyResponses = List<([Response; 3], [(Seconds, Euros); 2])> where it.size <= 12
+
+pub const five_names: [Str] = ["a", "b", "c", "d", "e"]
+
+pub fn five_responses(history: BusyResponses) -> List<[Response; 5]> {
+  history.map((([a, b, c], [d, e])) => [a, b, c, :offers(d.0, d.1), :offers(e.0, e.1)])
+}
 
 pub fn Response.reply(self, name: Str) -> Reply {
   match self {
@@ -64,18 +73,43 @@ fn first_try_fares(replies: [Reply]) -> List<Price> {
   replies.filter(reply => not reply.was_retried).filter_map(reply => reply.price())
 }
 
+// The replies that are compared, with a misprice raised to the next lowest fare.
+pub fn corrected(replies: [Reply], below_percent: Percent) -> List<Reply> {
+  replies.map(reply => {
+    price = reply.price() else return reply
+    others = replies.filter(other => other != reply).filter_map(other => other.price())
+    next = others.min() else return reply
+    if others.size >= 2 and price * 100 < next * below_percent {
+      fare(reply.supplier, reply.after_ms, next)
+    } else {
+      reply
+    }
+  })
+}
+
 pub fn has_had_fare(region: Region, member: Member, wait_ms: Int) -> Bool {
   replies = region.history.filter_map(round => copy round.reply_from(member.name))
   not first_try_fares(replies.filter(reply => reply.after_ms <= wait_ms)).is_empty()
 }
 
 // Works out what the pages would have been from the README's words.
-pub fn model_pages(region: Region, ask: [Member], wait_ms: Int) -> Pages {
-  model_pages_over(unwatched(region), region, ask, wait_ms)
+pub fn model_pages(
+  region: Region,
+  ask: [Member],
+  wait_ms: Int,
+  misprice_below_percent: Percent = 0,
+) -> Pages {
+  model_pages_over(unwatched(region), region, ask, wait_ms, misprice_below_percent)
 }
 
 // Only the replies of the `counted` suppliers are replayed.
-pub fn model_pages_over(counted: [Member], region: Region, ask: [Member], wait_ms: Int) -> Pages {
+pub fn model_pages_over(
+  counted: [Member],
+  region: Region,
+  ask: [Member],
+  wait_ms: Int,
+  misprice_below_percent: Percent = 0,
+) -> Pages {
   var pages = Pages {}
   for round in region.history {
     active = counted.filter_map(member => copy round.reply_from(member.name))
@@ -88,9 +122,13 @@ pub fn model_pages_over(counted: [Member], region: Region, ask: [Member], wait_m
       wait_ms
     }
 
-    prices = first_try_fares(active).sorted()
+    compared = corrected(active.filter(reply => not reply.was_retried), misprice_below_percent)
+    prices = first_try_fares(compared).sorted()
     highest = prices.last() else continue
-    shown = first_try_fares(asked.filter(reply => reply.after_ms <= wait_ms)).min()
+    shown = first_try_fares(compared.filter(reply => {
+      reply.after_ms <= wait_ms and ask.any(member => member.name == reply.supplier)
+    })).min()
+
     pages.with_fare += 1
     if shown is none { pages.empty += 1 }
     pages.forfeited_cents += ((shown else highest) - prices[0]).units

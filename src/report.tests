@@ -1,7 +1,10 @@
 import ./config { Terms }
 import ./fares { Price }
 import ./helpers { config_with, failure, fare, no_fare, repeat, retried, timeout }
-import ./model { DrawnTerms, Responses, model_pages, model_pages_over, unwatched }
+import ./model {
+  BusyResponses, DrawnTerms, Response, Responses, corrected, five_names, five_responses,
+  model_pages, model_pages_over, unwatched,
+}
 import ./rounds { Reply }
 
 test "the report shows each supplier's bargains, and what each wait forfeits" {
@@ -679,27 +682,29 @@ test "a supplier that has left the region isn't named, and its misprice is nobod
 
 // ## Any rounds at all
 
-fn region_after(setup: Config, history: Responses) -> Region {
+fn region_after<n>(setup: Config, history: [[Response; n]]) -> Region {
   var region = Region.new(setup, "eu")
   for responses in history {
     repeat(
       edit region,
       setup,
       1,
-      [0, 1, 2].map(at => responses[at].reply(setup.suppliers[at].name)),
+      List.filled_by(n, at => responses[at].reply(setup.suppliers[at].name)),
     )
   }
 
   region
 }
 
-fn model_supplier_line(region: Region, member: Member) -> Text {
+fn model_supplier_line(setup: Config, region: Region, member: Member) -> Text {
   var times = List<Int>(), bargains = 0, saved: Money = 0
   for round in region.history {
     own = round.reply_from(member.name) else panic("every supplier is in every round")
     if not own.was_retried and own.outcome is :fare(_) | :no_fare { times.push(own.after_ms) }
-    :fare(price) = own.outcome else continue
-    others = round.replies.filter(reply => reply != own).filter_map(reply => reply.price())
+    compared = corrected(round.replies, setup.patience.misprice_below_percent)
+    price = compared.first_where(reply => reply.supplier == member.name)?.price() else continue
+    others =
+      compared.filter(reply => reply.supplier != member.name).filter_map(reply => reply.price())
     if others.any(other => other <= price) { continue }
     bargains += 1
     saved += (others.min() else price) - price
@@ -716,8 +721,27 @@ fn model_supplier_line(region: Region, member: Member) -> Text {
   "{member.name} {label} {answered} {median} {bargains} {saved}"
 }
 
-fn model_wait_line(counted: [Member], region: Region, ask: [Member], wait_ms: Int) -> Text {
-  pages = model_pages_over(counted, region, ask, wait_ms)
+fn model_misprice_lines(setup: Config, region: Region) -> List<Text> {
+  var counts = List<Text>()
+  for at, member in region.members {
+    count = region.history.count(round => {
+      corrected(round.replies, setup.patience.misprice_below_percent)[at] != round.replies[at]
+    })
+
+    if count > 0 { counts.push("{member.name} {count}") }
+  }
+
+  if counts.is_empty() { [] } else { ["", "Misprices: {counts.join(", ")}"] }
+}
+
+fn model_wait_line(
+  setup: Config,
+  counted: [Member],
+  region: Region,
+  ask: [Member],
+  wait_ms: Int,
+) -> Text {
+  pages = model_pages_over(counted, region, ask, wait_ms, setup.patience.misprice_below_percent)
   count = region.history.size
   forfeited = Money.units((2 * pages.forfeited_cents + count) / (2 * count))
   "{wait_ms} {forfeited} {pages.empty} of {pages.with_fare} {pages.waited_ms / count}"
@@ -730,9 +754,23 @@ test "every figure that's printed is the one that a plain count gives" (history:
 }
 
 test "so is every figure under any terms" (history: Responses, drawn: DrawnTerms) {
-  var setup = config_with(["a", "b", "c"], drawn.terms()), no_terms = config_with(["a", "b", "c"])
+  expect_report(["a", "b", "c"], history, drawn, misprice_below_percent: 0)
+}
+
+test "and with misprices" (history: BusyResponses, drawn: DrawnTerms, percent: Percent) {
+  expect_report(five_names, five_responses(history), drawn, percent)
+}
+
+fn expect_report<n>(
+  names: [Str],
+  history: [[Response; n]],
+  drawn: DrawnTerms,
+  misprice_below_percent: Percent,
+) {
+  var setup = config_with(names, drawn.terms())
   setup.sampling.min_rounds = 2
-  no_terms.sampling.min_rounds = 2
+  setup.patience.misprice_below_percent = misprice_below_percent
+  no_terms = Config { ..setup, regions: config_with(names).regions }
   region = region_after(setup, history)
   printed = for_region(setup, region)
   (tables, costs) = printed.cut_text("\nWhat the terms cost")
@@ -750,38 +788,43 @@ test "so is every figure under any terms" (history: Responses, drawn: DrawnTerms
   ]
 
   expect plain_lines(section)[2..] == rows.map(((label, row)) => {
-    names = if row.ask.is_empty() {
+    asked = if row.ask.is_empty() {
       "nobody"
     } else {
       row.ask.map(member => member.name).join(", ")
     }
 
-    "{label} {model_wait_line(counted, region, row.ask, row.wait_ms)} {names}"
+    "{label} {model_wait_line(setup, counted, region, row.ask, row.wait_ms)} {asked}"
   })
 }
 
 fn plain_lines(text: Str) -> List<Text> { text.lines().map(line => line.words().list().join(" ")) }
 
 fn expect_tables(setup: Config, region: Region, printed: [Text]) {
-  expect printed[4..7] == region.members.map(member => model_supplier_line(region, member))
+  on_suppliers = region.members.map(member => model_supplier_line(setup, region, member))
+    + model_misprice_lines(setup, region)
+  end = 4 + on_suppliers.size
+  expect printed[4..end] == on_suppliers
 
   active = unwatched(region)
   if model_pages(region, active, 0).with_fare == 0 {
-    expect printed.size == 7
+    expect printed.size == end
     return
   }
 
   var expected = List<Text>(), losses = List<(Int, Int)>()
   for wait_ms in 200..=10_000 by 200 {
-    pages = model_pages(region, active, wait_ms)
+    pages = model_pages(region, active, wait_ms, setup.patience.misprice_below_percent)
     if losses.has((pages.forfeited_cents, pages.empty)) { continue }
     losses.push((pages.forfeited_cents, pages.empty))
-    expected.push("{model_wait_line(active, region, active, wait_ms)} all active")
+    expected.push("{model_wait_line(setup, active, region, active, wait_ms)} all active")
   }
 
   chosen = decision.decide(setup, region)
-  expected.push("{model_wait_line(active, region, chosen.ask, chosen.wait_ms)} the table's choice")
-  expect printed[10..] == expected
+  expected.push(
+    "{model_wait_line(setup, active, region, chosen.ask, chosen.wait_ms)} the table's choice"
+  )
+  expect printed[end + 3..] == expected
 }
 
 test "what the heading says of the waits that aren't listed is true" (history: Responses) {

@@ -1,7 +1,7 @@
 #!/usr/bin/env python3
 """Runs the built program on many regions and suppliers, starting from full histories and ledgers.
 
-Every other region has terms.
+Every other region has terms, and every tenth round has a misprice.
 large.py [REGIONS SUPPLIERS ROUNDS] tries another size.
 """
 import json
@@ -28,7 +28,7 @@ def moment(seconds_ago):
     return time.strftime("%Y-%m-%dT%H:%M:%SZ", time.gmtime(time.time() - seconds_ago))
 
 
-def past_round():
+def past_round(has_misprice):
     trip = {"from": "LHR", "to": "CDG", "date": "2027-01-01", "currency": "EUR"}
     replies = [
         {
@@ -38,6 +38,8 @@ def past_round():
         }
         for name in names
     ]
+    if has_misprice:
+        random.choice(replies)["outcome"] = {"fare": 1}
     return {"trip": trip, "started": moment(3600), "replies": replies}
 
 
@@ -63,6 +65,7 @@ save("config.json", {
         | ({"terms": terms} if region in with_terms else {})
         for region in regions
     ],
+    "patience": {"misprice_below_percent": 10},
     "sampling": {"round_every_seconds": 5, "max_rounds": round_count},
 })
 
@@ -70,7 +73,7 @@ batches = [{"sent_by": moment(800 * n), "count": 1000} for n in range(100, 0, -1
 ledgers = {name: {"batches": batches} for name in names}
 save("tuned/quotas.json", {"steady": moment(0), "wall": moment(0), "ledgers": ledgers})
 for region in regions:
-    history = [past_round() for _ in range(round_count)]
+    history = [past_round(n % 10 == 0) for n in range(round_count)]
     save(f"tuned/regions/{region}.json", {"name": region, "history": history})
 
 demo = Path(__file__).parent.parent / "demo" / "suppliers.py"
@@ -95,3 +98,4 @@ for region in with_terms:
 report = patience("report")
 assert report.count("the table's choice") == region_count
 assert report.count("What the terms cost") == len(with_terms)
+assert report.count("Misprices: ") == region_count
