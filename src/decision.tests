@@ -2,8 +2,8 @@ import ./config { Terms }
 import ./fares { Percent }
 import ./helpers { config_with, failure, fare, no_fare, repeat, timeout }
 import ./model {
-  BusyResponses, DrawnTerms, Response, Responses, Seconds, five_names, five_responses, has_had_fare,
-  model_pages, unwatched,
+  BusyResponses, DrawnTerms, Response, Responses, Seconds, corrected, five_names, five_responses,
+  has_had_fare, model_pages, unwatched,
 }
 import ./rounds { Reply }
 import ./tuning { Patience }
@@ -312,4 +312,33 @@ fn expect_good_rows<n>(history: [[Response; n]], patience: Patience, terms: Term
         )
     })
   }
+}
+
+test "the row is what it would be if each misprice had been quoted at the next lowest fare" (
+  history: BusyResponses,
+  percent: Percent,
+  drawn: DrawnTerms,
+) {
+  var trusting = config_with(five_names, drawn.terms())
+  trusting.sampling.min_rounds = 1
+
+  // Time is cheap enough here for even a small saving to be waited for.
+  trusting.patience.value_of_second = 0.01
+  var doubting = copy trusting
+  doubting.patience.misprice_below_percent = percent
+
+  var quoted = Region.new(doubting, "eu"), honest = Region.new(trusting, "eu")
+  for responses in five_responses(history) {
+    repeat(edit quoted, doubting, 1, List.filled_by(5, at => responses[at].reply(five_names[at])))
+  }
+
+  candidates = unwatched(quoted).map(member => member.name)
+  for round in quoted.history {
+    compared =
+      round.replies.filter(reply => candidates.has(reply.supplier) and not reply.was_retried)
+    others = round.replies.filter(reply => not compared.has(reply))
+    repeat(edit honest, trusting, 1, corrected(compared, percent) + others)
+  }
+
+  expect decide(doubting, quoted) == decide(trusting, honest)
 }
