@@ -44,6 +44,8 @@ pub data Misprice { quoted: Price, counted: Price }
 // `price` is one of the compared fares. There are at least two others, and it's below the
 // percentage of each of them.
 pub spec fn is_misprice(price: Price, compared: [Price], below_percent: Percent) -> Bool {
+  claim if below_percent == 0 { not result }
+
   compared.size >= 3
     and compared.count(other => price.units * 100 >= other.units * below_percent) == 1
 }

@@ -40,8 +40,8 @@ pub fn Estimate.has_same_losses(self, other: Estimate) -> Bool {
 }
 
 // The fares that a replay over these suppliers compares, as they were quoted.
-spec fn compared_fares(round: Round, suppliers: [Text]) -> [Price] {
-  round.replies.filter_map(reply => {
+spec fn compared_fares(replies: [Reply], suppliers: [Text]) -> [Price] {
+  replies.filter_map(reply => {
     if suppliers.has(reply.supplier) and not reply.was_retried and reply.outcome is :fare(price) {
       price
     } else {
@@ -50,8 +50,15 @@ spec fn compared_fares(round: Round, suppliers: [Text]) -> [Price] {
   })
 }
 
-// A page that never retries gets the same from this reply, and is held up for as long. But a
-// misprice counts at the next lowest of the compared fares.
+// A misprice counts at the next lowest of the compared fares, and any other fare as quoted.
+spec fn counts_at(price: Price, compared: [Price], misprice_below_percent: Percent) -> Price {
+  opaque
+  if not fares.is_misprice(price, compared, misprice_below_percent) { return price }
+  compared.filter(other => other != price).min() else price
+}
+
+// A page that never retries gets the same from this reply, as its fare counts, and is held up for
+// as long.
 spec fn Arrival.is_copy_of(
   self,
   reply: Reply,
@@ -66,11 +73,7 @@ spec fn Arrival.is_copy_of(
       @after_ms == reply.after_ms
     })
     and if not reply.was_retried and reply.outcome is :fare(price) {
-      if fares.is_misprice(price, compared, misprice_below_percent) {
-        @price == compared.filter(other => other != price).min()
-      } else {
-        @price == price
-      }
+      @price == counts_at(price, compared, misprice_below_percent)
     } else {
       @price is none
     }
@@ -84,7 +87,7 @@ spec fn Sample.is_of(
   misprice_below_percent: Percent,
 ) -> Bool {
   opaque
-  compared = compared_fares(round, suppliers)
+  compared = compared_fares(round.replies, suppliers)
   (every arrival in @arrivals {
     any reply in round.replies {
       arrival.is_copy_of(reply, suppliers, compared, misprice_below_percent)
@@ -135,23 +138,53 @@ fn sample_of(round: Round, suppliers: [Text], misprice_below_percent: Percent) -
       and sample.supplier_count == suppliers.size
   }
 
-  var arrivals = round.replies.filter_map(reply => Arrival {
-    supplier: try suppliers.find(reply.supplier),
-    after_ms: if reply.outcome is :timed_out { no_reply_ms } else { reply.after_ms },
-    price: reply.first_try_price(),
-  })
-
+  arrivals = round.replies.filter_map(reply => arrival_of(reply, suppliers))
   if arrivals.is_empty() { return none }
 
   // Only the replayed fares are compared, so that a watched supplier has no say in the row.
-  quoted = arrivals.filter_map(arrival => arrival.price)
-  if fares.find_misprice(quoted, misprice_below_percent) is some(misprice) {
-    for edit arrival in arrivals {
-      if arrival.price == misprice.quoted { arrival.price = misprice.counted }
-    }
+  proof arrivals_have_the_compared_fares(round.replies, suppliers)
+  Sample.new(suppliers.size, with_misprice_raised(arrivals, misprice_below_percent))
+}
+
+fn arrival_of(reply: Reply, suppliers: [Text]) -> Arrival? {
+  Arrival {
+    supplier: try suppliers.find(reply.supplier),
+    after_ms: if reply.outcome is :timed_out { no_reply_ms } else { reply.after_ms },
+    price: reply.first_try_price(),
+  }
+}
+
+proof fn arrivals_have_the_compared_fares(replies: [Reply], suppliers: [Text]) {
+  claim identical(
+    replies.filter_map(reply => arrival_of(reply, suppliers)).filter_map(arrival => arrival.price),
+    compared_fares(replies, suppliers),
+  )
+
+  if not replies.is_empty() {
+    arrivals_have_the_compared_fares(replies[..replies.size - 1], suppliers)
+  }
+}
+
+fn with_misprice_raised(take arrivals: List<Arrival>, below_percent: Percent) -> List<Arrival> {
+  claim result.size == (old arrivals).size
+  claim every at, was in old arrivals {
+    quoted = (old arrivals).filter_map(arrival => arrival.price)
+    result[at].supplier == was.supplier
+      and result[at].after_ms == was.after_ms
+      and if was.price is some(price) {
+        result[at].price == counts_at(price, quoted, below_percent)
+      } else {
+        result[at].price is none
+      }
   }
 
-  Sample.new(suppliers.size, arrivals)
+  quoted = arrivals.filter_map(arrival => arrival.price)
+  misprice = fares.find_misprice(quoted, below_percent) else return arrivals
+  for edit arrival in arrivals {
+    if arrival.price == misprice.quoted { arrival.price = misprice.counted }
+  }
+
+  arrivals
 }
 
 fn Sample.new(supplier_count: Size, take arrivals: List<Arrival>) -> Sample {
@@ -242,6 +275,71 @@ pub proof fn waiting_never_raises_totals(samples: [Sample], shorter: Plan, longe
 
   prove every sample in samples {
     sample.cents_forfeited(longer) <= sample.cents_forfeited(shorter)
+  }
+}
+
+// Missing a misprice costs nothing. A page that gets the lowest of the other fares forfeits none.
+pub proof fn a_misprice_saves_nothing(
+  round: Round,
+  suppliers: [Text],
+  below_percent: Percent,
+  sample: Sample,
+  plan: Plan,
+  best: Reply,
+) {
+  require sample.is_of(round, suppliers, below_percent)
+  require round.replies.has(best), suppliers.has(best.supplier), best.after_ms <= plan.wait_ms
+  require every at, name in suppliers { name != best.supplier or plan.asks.get(at) == true }
+  claim {
+    compared = compared_fares(round.replies, suppliers)
+    if best.first_try_price() is some(price) and every other in compared {
+      other >= price or fares.is_misprice(other, compared, below_percent)
+    } {
+      sample.cents_forfeited(plan) == 0
+    }
+  }
+
+  compared = compared_fares(round.replies, suppliers)
+  price = best.first_try_price() else return
+  if not (every other in compared {
+    other >= price or fares.is_misprice(other, compared, below_percent)
+  }) {
+    return
+  }
+
+  prove compared.has(price)
+  counted = counts_at(price, compared, below_percent)
+  prove every other in compared { counts_at(other, compared, below_percent) >= counted } by {
+    nothing_counts_lower(price, other, compared, below_percent)
+  }
+
+  prove every arrival in sample.arrivals {
+    if arrival.price is some(theirs) { theirs >= counted }
+  }
+
+  prove any arrival in sample.arrivals { is_on_page(arrival, plan) and arrival.price == counted }
+}
+
+proof fn nothing_counts_lower(
+  price: Price,
+  other: Price,
+  compared: [Price],
+  below_percent: Percent,
+) {
+  require compared.has(price), compared.has(other)
+  require every each in compared {
+    each >= price or fares.is_misprice(each, compared, below_percent)
+  }
+
+  claim counts_at(other, compared, below_percent) >= counts_at(price, compared, below_percent)
+
+  // There's at most one misprice, and it's the lowest fare.
+  prove every one in compared {
+    every another in compared {
+      if fares.is_misprice(one, compared, below_percent) and another != one {
+        another > one and not fares.is_misprice(another, compared, below_percent)
+      }
+    }
   }
 }
 
