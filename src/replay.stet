@@ -307,7 +307,6 @@ pub proof fn a_misprice_saves_nothing(
     return
   }
 
-  prove compared.has(price)
   counted = counts_at(price, compared, below_percent)
   prove every other in compared { counts_at(other, compared, below_percent) >= counted } by {
     nothing_counts_lower(price, other, compared, below_percent)
