@@ -37,6 +37,7 @@ demo/config.json is a whole example. `currency`, `suppliers` and `regions` are r
 | `patience.max_wait_ms` | 10000 | The longest wait, and the time limit for a sample search |
 | `patience.value_of_second` | 1.00 | The saving that's worth one more second of waiting |
 | `patience.max_empty_percent` | 2 | Of the rounds that had a fare, how many a choice may leave with none |
+| `patience.misprice_below_percent` | 0 | From 0 to 99. A lowest fare below this percentage of the next is a [misprice](#misprices) |
 | `sampling.round_every_seconds` | 60 | The time between a region's rounds, if the quotas allow |
 | `sampling.trial_every_seconds` | 600 | The time between a benched supplier's trials |
 | `sampling.min_rounds` | 10 | How many rounds it takes before a region is tuned |
@@ -69,6 +70,22 @@ In the report, a supplier that isn't benched is shown as `active, pinned` or `wa
 
 "with" is the table's row, and "without" is the row that the same rounds would give with no terms, benching included. Both are replayed over everybody who isn't benched under the terms, watched suppliers too. The section is left out if that replay has no fare.
 
+## Misprices
+
+Now and then a supplier quotes a fare that nobody could book, such as 6.20 for a 620.00 trip. To keep the page from waiting for those, set a percentage:
+
+    "patience": {"misprice_below_percent": 50}
+
+Wherever three or more of a round's fares are compared, the lowest is then a misprice if it's below that percentage of the next lowest. One that's exactly at the percentage isn't, and nor is the lower of just two. Only the lowest is ever doubted. At 0, nothing is a misprice.
+
+A misprice counts at the price of the next lowest fare, in bargains, in forfeits and in choosing the row. So its round has a tie, which is nobody's bargain. It's still a fare and an answer: a page that gets it isn't empty, and benching is the same. After a region's table of suppliers, the report counts the misprices that were kept out of the bargains, if there are any:
+
+    Misprices: fast 2, slow 1
+
+Bargains compare all of a round's fares. The row and the table of waits compare only the first-try fares of suppliers that aren't benched or watched, and the cost of the terms adds the watched ones. Each finds its own misprice among those. So if just two fares are left for the row, it believes the lower, even one that the report counts as a misprice.
+
+The setting applies from the next start, also to the rounds that are already saved. Saved rounds and the log keep the fares as quoted, so going back to 0 undoes it.
+
 ## Suppliers
 
 A search is `GET url?from=LHR&to=CDG&date=2027-01-15&currency=EUR`. The answer has status 200, and up to 16 MiB of offers, whose prices are above zero and have at most two decimal places:
@@ -93,9 +110,15 @@ Each rule below has what's proved, and then where that proof stops. The proofs a
 
 **Offers and bargains.**
 - The price that's taken from an answer is the lowest of its usable offers for exactly the trip that was asked for. All of a round's searches are for the trip that it's recorded under, and each reply has its own supplier's name.
-- A round has a bargain exactly when one fare is lower than all its others. The bargain is that supplier's, and its saving is the gap to the next fare.
+- A round is recorded with a bargain exactly when one quoted fare is lower than all its others. The bargain is that supplier's, and its saving is the gap to the next fare.
 - The replay takes each round by itself, with all the replies of the suppliers that it's given, and no others. A retry's fare is never in it.
 - *Only tested:* writing the query, reading the answer, which offers are skipped, and the report's table of suppliers. A bargain that's read from a saved round isn't checked again.
+
+**Misprices.**
+- A fare is taken for a misprice exactly when it's compared with at least two others, and is below the percentage of each. At 0, none is.
+- A round that has a misprice among all its fares has no bargain to count, and the misprice is put down to the supplier that quoted it. Any other round keeps the bargain that it was recorded with.
+- In a replay, a misprice among the replayed fares counts at the next lowest of them, and every other fare counts as quoted. A page that gets the lowest of the other fares forfeits nothing.
+- *Only tested:* which values the config refuses, that the row and the report are given the config's percentage, the counts in the report, and that saved rounds and the log stay as quoted.
 
 **The bench.**
 - Three errors in a row bench a supplier. So do three rounds in a row without an answer, while another supplier is working and has had a first-try fare in the region's kept rounds, within any `wait_limit_ms`. Nothing else does, so one answer brings it back.
@@ -130,4 +153,4 @@ Each rule below has what's proved, and then where that proof stops. The proofs a
 
 Where the proofs on rows need a region's suppliers to have different names, that's proved of loading a region and of recording a round. It rests on the config's rules, which are checked when it's read.
 
-The tests run the real `main` against fake suppliers on a simulated machine, with kills, power cuts and disk faults. They also compare the permits, the choice and every figure in the report's tables with slow, plain versions, on drawn histories and terms. The scripts in test/ run the built program over real sockets, on the demo and on 100 regions of 20 suppliers, half of them with terms. Nothing tests https.
+The tests run the real `main` against fake suppliers on a simulated machine, with kills, power cuts and disk faults. They also compare the permits, the choice and every figure in the report's tables with slow, plain versions, on drawn histories, terms and misprices. The scripts in test/ run the built program over real sockets, on the demo and on 100 regions of 20 suppliers, half of them with terms, and with a misprice in every tenth round. Nothing tests https.
