@@ -100,13 +100,15 @@ This protocol is the tuner's own, and has no sign-in, so a real supplier needs a
 
 Each rule below has what's proved, and then where that proof stops. The proofs are about calls that return, so they don't rule out a panic. A region's *candidates* are its suppliers that aren't benched or watched, and its *limit* is its `wait_limit_ms`, or else `max_wait_ms`. A watched supplier never counts as working here.
 
-**Quotas.**
+The rules on the bench, rows and the report go by the rounds as they were recorded. Three steps are only tested: recording each answer's time and price, marking a retry as one, and giving the replay all the kept rounds. The times can be wrong: a very large answer from one supplier adds to the others' times (see REVIEWS.md).
+
+**Quotas.** A *permit* is the right to send one search. A supplier's *ledger* is the saved count of its searches, and its *turn* is the time of its latest round in a region.
 - Nothing is sent without a permit, and a permit is used for at most one call. A search, a trial and a retry all go to the address of the permit's supplier, with the HTTP client's own retries and redirects turned off.
 - Each permit is counted in its own supplier's ledger, which had room for it. The count carries on from the ledgers in the file, and is saved before the permit is given. It covers the 5 s for which the permit is good, and the search's time limit.
 - A ledger allows a search exactly when it counts fewer than the quota. No period then holds more searches than the quota, provided that the quota stays the same, time doesn't go back, and each search arrives within its time limit.
 - A round that has active suppliers isn't refused while they all have room, and a trial is only left out of it for lack of room.
-- A dropped round still uses up its suppliers' turns, which set the pace of the next. Each supplier's turn is saved with its count, under the round's region and starting time, before its permit is given.
-- *Only tested:* that a ledger doesn't count more searches than were permitted, that saved turns are kept and set the pace after a restart, and that these steps add up across regions, crashes and restarts, which rests on the file's lock and the tuner's clock.
+- A round that the tuner couldn't finish still uses up its suppliers' turns. Each supplier's turn is saved with its count, under the round's region and starting time, before its permit is given.
+- *Only tested:* that a ledger doesn't count more searches than were permitted, that turns set the pace of the next round and are kept across a restart, and that these steps add up across regions, crashes and restarts, which rests on the file's lock and the tuner's clock.
 
 **Offers and bargains.**
 - The price that's taken from an answer is the lowest of its usable offers for exactly the trip that was asked for. All of a round's searches are for the trip that it's recorded under, and each reply has its own supplier's name.
@@ -118,37 +120,40 @@ Each rule below has what's proved, and then where that proof stops. The proofs a
 - A fare is taken for a misprice exactly when it's compared with at least two others, and is below the percentage of each. At 0, none is.
 - A round that has a misprice among all its fares has no bargain to count, and the misprice is put down to the supplier that quoted it. Any other round keeps the bargain that it was recorded with.
 - In a replay, a misprice among the replayed fares counts at the next lowest of them, and every other fare counts as quoted. A page that gets the lowest of the other fares forfeits nothing.
+- *Not ruled out:* that a row waits for a misprice. It may be one of just two fares in the replay, or it may count at the price of a slower supplier's real bargain.
 - *Only tested:* which values the config refuses, that the row and the report are given the config's percentage, the counts in the report, and that saved rounds and the log stay as quoted.
 
 **The bench.**
 - Three errors in a row bench a supplier. So do three rounds in a row without an answer, while another supplier is working and has had a first-try fare in the region's kept rounds, within any `wait_limit_ms`. Nothing else does, so one answer brings it back.
 - A pinned supplier is only benched by three errors in a row, and then stays benched until it answers.
 - A supplier's record follows its own replies. A round that it sat out, or that the tuner didn't finish, leaves that record as it was.
-- A benched supplier is lined up for a trial once `trial_every_seconds` have passed. Only the pace that its quota sets can put that off.
+- Once `trial_every_seconds` have passed, and its own quota allows, a benched supplier is lined up for a trial in its region's next round.
+- *Not ruled out:* that this round comes much later. It waits for `round_every_seconds`, and for the quota of every supplier that isn't benched, even a watched one.
 - *Only tested:* telling a timeout from an error, what's retried, which rounds are dropped, the pace of a quota, that trials reach every trip, that rounds keep happening, and finding a pinned supplier's errors in the rounds that an earlier version saved.
 
 **Who a row asks.**
-- It only asks candidates. It asks every pinned one, and a working one if there is any. A supplier that isn't watched or benched for failing is asked, however slow, for as long as no other working supplier has had such a fare.
-- A row that isn't tuned asks every candidate, for the region's limit. A tuned one never waits longer than that. It only asks suppliers that are pinned or have had a fare within its wait, and a working one that it asks has had such a fare.
+- It only asks candidates. It asks every pinned one, and a working one if there is any. A supplier that isn't watched or benched for failing is asked, however slow, for as long as no other working supplier has had a first-try fare in the kept rounds, within any `wait_limit_ms`.
+- A row that isn't tuned asks every candidate, for the region's limit. A tuned one never waits longer than that. It only asks suppliers that are pinned or have had a fare within its wait. At least one that it asks is working and has had a fare that soon.
 - In the rounds that are replayed, a tuned row never leaves more pages without a fare than `max_empty_percent` allows, counting the first-try fares of all the candidates. When just one supplier is working, it also keeps to that limit counting only that supplier's fares, and waits at least as long as it would for that one alone.
 
 **When a row is tuned, and how well.** Say that a wait *would do* for some suppliers if asking them all for that long keeps to `max_empty_percent`, and a working one has had a fare that soon.
 - A row is never tuned before `min_rounds`, or while nobody is working. It's always tuned if there are enough rounds and the region's limit would do, both for the working suppliers alone and for all the candidates.
-- A tuned row costs no more than asking every candidate, for any of the 50 waits that would do. At the same cost, it only takes a longer wait in order to ask more suppliers than are pinned or have had a fare within the shorter one. When just one supplier is working, this leaves out the waits that are shorter than it would get alone.
-- A tuned row's wait is one of the 50. At no shorter one would its suppliers forfeit the same and leave as many pages empty, with a fare that soon from a working one and from each that isn't pinned. When just one supplier is working, this too leaves out the waits that are shorter than it would get alone.
-- *Only tested:* whether a row is tuned in the cases between those two, and that dropping a supplier is found when it would save more. The choice isn't always the cheapest of all.
+- A tuned row costs no more than asking every candidate, for any of the 50 waits that would do. At the same cost, it only takes a longer wait in order to ask more suppliers than are pinned or have had a fare within the shorter one.
+- A tuned row's wait is the shortest of the 50 at which its suppliers do as well. That means that they forfeit the same and leave as many pages empty, and that a working one, and each that isn't pinned, has had a fare that soon.
+- When just one supplier is working, the last two rules leave out the waits that are shorter than it would get alone.
+- *Only tested:* whether a row is tuned in the cases that the first rule leaves open, and that dropping a supplier is found when it would save more. The choice isn't always the cheapest of all.
 
 **The table.**
 - A row's `ask`, `wait_ms` and `is_tuned` are what was decided, and its `benched` has exactly the benched suppliers that aren't watched. Nobody is in both lists, and if `ask` is empty, everybody who isn't watched is in `benched`.
 - A watched supplier is in neither list, and the row is what the same rounds would give if the region didn't have it.
 - A region that's loaded has the config's terms, and recording a round keeps them.
-- After a round, the row is sent under its own region's name, and an update changes only that region's row. The JSON that's saved means the table that was given.
+- A new row goes under its own region's name, and changes no other region's row. The JSON that's saved means the table that was given.
 - No file is written in place. Each is replaced whole.
-- *Only tested:* which terms the config refuses, the first table of a run, that every row that's sent reaches table.json, and that the file is whole after a crash.
+- *Only tested:* which terms the config refuses, the first table of a run, that a new row is made after every round and reaches table.json, and that the file is whole after a crash.
 
 **The report.**
 - Among its "all active" lines, a longer wait never forfeits more or leaves more pages empty. Each has the replay's count of empty pages, and its mean forfeit to the nearest cent.
-- Each of the 50 waits is listed, or has the same two figures as a shorter one that is. In the replay, no longer wait forfeits more than a line's does, even one between two of the 50.
+- Each of the 50 even waits up to `max_wait_ms` is listed, or has the same two figures as a shorter one that is. In the replay, waiting longer than a line says never forfeits more, even for a wait between two of the 50.
 - *Only tested:* the line for the table's choice, what the terms cost, the other columns, and turning the figures into text.
 
 Where the proofs on rows need a region's suppliers to have different names, that's proved of loading a region and of recording a round. It rests on the config's rules, which are checked when it's read.
