@@ -41,3 +41,58 @@ These follow the ticket or NOTES.md, or may be deliberate, but could hurt. The f
 - 900 drawn regions with ties, retries, terms and misprices, against a separate model. Every row kept to its terms, every tuned one kept to `max_empty_percent`, and the report's line for each agreed. Where several suppliers were working, trying every set saved about 0.01 a search at most.
 
 Not tried: a working https supplier, and setting the machine's clock.
+
+## 2027-01-08, second review, at 3d6238a
+
+This looked where the first review didn't, and found two more bugs. Everything was seen with the built program, against pretend suppliers on the loopback address. The first review's bug and questions are still open.
+
+### Bug: a recovered supplier never gets a trial in one region, while another region uses it
+
+**Input.** `patience` and `sampling` are at their defaults. There are four regions, in this order: `a` and `b` have `cheap` and `dear`, and `c` and `d` have just `dear`. Each region has its own trip.
+- `cheap` has a quota of 1 search per 1 second, and quotes 50.00 in 50 ms.
+- `dear` has an ample quota, and quotes 100.00 in 50 ms.
+
+`cheap` answers 404 for `b`'s trip until it's benched there, and is then healthy. Stop the tuner at that point, start it a minute later, and let it run for 25 minutes.
+
+**Right answer.** `cheap` gets a trial in `b` about ten minutes after its last search there, and is back in the row. SPEC.md says that failing suppliers are tried again, as does rule 4 in NOTES.md, which also says that a quota is shared equally among its supplier's regions. This quota had been enough for both regions in every round.
+
+**What it did.** `b` had 16 rounds after the trial was due, and none asked `cheap`. `a` asked it in every round, which was one search a minute, of the 60 that it accepts. `b`'s rounds came 15.0 s after `a`'s throughout, so nothing suggests that this would end. `b`'s row asks only `dear`, which costs 50.00 a search. The report says "benched for failing" and that 0.00 is forfeited, and the log never says that a trial was left out.
+
+**To see it in three minutes,** leave out `d`, set `max_wait_ms` to 500 and both `round_every_seconds` and `trial_every_seconds` to 14, and stop for 15 s. There was no trial in 11 rounds. With a quota of 2 a second, the first round had one.
+
+- It doesn't need a restart. Without one, the short version had no trial in 10 rounds, and the long version's came 7 minutes late.
+- It doesn't need a quota of 1. Give the short version eight regions, with `cheap` in the first four at 3 a second, and benched in the fourth. After the restart, there was no trial in 11 rounds.
+
+This isn't the first review's question 4, where a region's rounds are held up. Here they go on without the trial.
+
+### Smaller bug: in a wide outage, retries are sent after the round's time is up
+
+**Input.** There are 100 regions of the same 20 suppliers, with ample quotas, `max_wait_ms` 2000 and `round_every_seconds` 1. Each supplier answers a region's first search with a 500, and its second with a fare, both in 20 ms. Use `run --rounds 1`.
+
+**Right answer.** NOTES.md says that a search is retried "in the round's remaining time". So no retry goes out more than 2 s after its first try.
+
+**What it did.** In two runs, 583 and 741 of the 2000 retries reached their supplier later than that. The latest came 7.4 s after its first try, and was recorded as a fare in 46 ms, though by then the search should have ended in its error. Such a fare counts for bargains and for working, but not in the replay. With three rounds of 500s from 19 suppliers, a retry was 22 s late, and the log advised ending "the run that holds" the lock on quotas.json, though there was no other run.
+
+It takes a heavy load or a slow disk. No retry was late with `round_every_seconds` at 5 or 60. With 100 ms added to each disk sync, 2 of a single region's 20 were.
+
+### For the owner to decide
+
+1. **Should rounds that nobody answered count toward `min_rounds`?** With `min_rounds` 10, both suppliers fail for nine rounds, six of them trials. In the tenth they tie. The row is then tuned from that one round: it asks only `fast`, for 80 ms.
+2. **Should an https answer that just ends be an error?** A 200 with a whole, valid body and no length, from a server that then closes without TLS's closing message, is an error and is retried. Three would bench the supplier. The same answer over http is a fare. README.md doesn't mention it, and the log's advice, to "set Request.allow_close_delimited", isn't something that an operator can do.
+3. **Should a TLS handshake have the whole of `max_wait_ms`?** With that at 100000, a supplier whose handshake takes 12 s is recorded as timed out, at 10000 ms.
+4. **Should trouble with the tuner's own TLS bench suppliers?** With `SSL_CERT_FILE` naming a missing file, every https supplier was benched for failing. With the tuner's TLS helper process frozen for 8 s, they were all benched for slowness. The page could still have reached them.
+5. **Should the tuner say when it's waiting for a long time?** Let one run have a clock that's a day fast, and the next a right one. If quotas.json is then deleted, as one might if it's damaged, the next run sends nothing and logs nothing, though its quotas are ample and a round is due every second. I watched it for 10 s, but the saved turns are a day ahead. I played the clock by editing `wall` in quotas.json.
+
+README.md doesn't say that tmp/main needs the stet-tls file beside it, even for `check`. Without it, the program says so and exits with 101.
+
+### Tried, and found right
+
+- https by name and by address, an untrusted certificate, and killing the TLS helper, which is restarted.
+- Over both http and https: chunks, early hints, a byte order mark, unasked-for gzip, junk for headers, exactly 16 MiB and a byte more, and huge or hostile text in a bad offer, none of which reached the log or the saved rounds.
+- Answers that are late, stall or drip for 60 to 70 s, within `max_wait_ms`.
+- Addresses with a query, a trailing slash or no path.
+- A clock that's set back a year between runs, played as above. It neither stopped the rounds nor quickened them.
+- Dropping a supplier or lowering `max_wait_ms` or `max_rounds` between runs, a changed mode on table.json, and deleting the data folder during a run, which exits with 1.
+- 50,000 searches in five minutes, half by https, with errors and timeouts. Memory and open files stayed level.
+
+Not tried: a real name server, and really setting the machine's clock.
