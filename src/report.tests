@@ -123,6 +123,61 @@ test "a row waits no longer than its own suppliers need" {
     """
 }
 
+// ## Rounds that nobody answered
+
+fn report_on(names: [Str], story: [(Int, List<Reply>)]) -> Text {
+  setup = config_with(names)
+  var region = Region.new(setup, "eu")
+  for (times, replies) in story { repeat(edit region, setup, times, replies) }
+  for_region(setup, region)
+}
+
+fn outage() -> List<Reply> { [failure("fast"), failure("slow")] }
+
+fn tie() -> List<Reply> { [fare("fast", 80, 100), fare("slow", 900, 100)] }
+
+test "rounds that nobody answered don't count toward min_rounds" {
+  expect report_on(["fast", "slow"], [(9, outage()), (1, tie())]) == """
+    Region eu, from 10 rounds, in EUR
+    The page asks fast, slow, and waits up to 10000 ms. This isn't tuned.
+
+    Supplier  Standing  Answered  Median ms  Bargains  They saved
+    fast      active     1 of 10         80         0        0.00
+    slow      active     1 of 10        900         0        0.00
+
+    Savings forfeited per search. A wait that isn't listed forfeits no more than the one before it.
+    Wait ms  Forfeited  No fare  Mean wait ms  Asking
+        200       0.00   0 of 1            65  all active
+      10000       0.00   0 of 1           135  the table's choice
+
+    """
+}
+
+test "an answer with no offers counts, as does a retry's, and the other rounds are still replayed" {
+  story: [(Int, List<Reply>)] = [
+    (2, outage()),
+    (1, tie()),
+    (1, [no_fare("fast", 80), failure("slow")]),
+    (1, tie()),
+    (1, [retried(fare("fast", 160, 100)), failure("slow")]),
+    (6, tie()),
+  ]
+  expect report_on(["fast", "slow"], story) == """
+    Region eu, from 12 rounds, in EUR
+    The page asks fast, and waits up to 200 ms.
+
+    Supplier  Standing  Answered  Median ms  Bargains  They saved
+    fast      active     9 of 12         80         1        0.00
+    slow      active     8 of 12        900         0        0.00
+
+    Savings forfeited per search. A wait that isn't listed forfeits no more than the one before it.
+    Wait ms  Forfeited  No fare  Mean wait ms  Asking
+        200       0.00   0 of 8           161  all active
+        200       0.00   0 of 8            81  the table's choice
+
+    """
+}
+
 // ## Retries
 
 test "a supplier that only answers retries isn't asked, though its bargains are listed" {
