@@ -314,6 +314,43 @@ fn expect_good_rows<n>(history: [[Response; n]], patience: Patience, terms: Term
   }
 }
 
+type FewRounds = Int where 1 <= it <= 6
+
+fn rounds_answered_by(members: [Member], history: [[Response; 3]]) -> Int {
+  history.count(
+    responses => (any at, response in responses {
+      members.any(member => member.name == five_names[at])
+        and response is not :gives_error | :times_out | :times_out_early(_)
+    })
+  )
+}
+
+test "min_rounds holds a row back until that many rounds are answered, and does nothing else" (
+  history: Responses,
+  drawn: DrawnTerms,
+  min_rounds: FewRounds,
+) {
+  var eager = config_with(five_names[..3], drawn.terms())
+  eager.sampling.min_rounds = 1
+  var setup = copy eager
+  setup.sampling.min_rounds = min_rounds
+
+  var region = Region.new(setup, "eu")
+  for done, responses in history {
+    repeat(edit region, setup, 1, List.filled_by(3, at => responses[at].reply(five_names[at])))
+    active = unwatched(region)
+    working = active.filter(member => member.health.is_working)
+
+    // The only working supplier needs rounds of its own.
+    counted = if working.size == 1 { working } else { active }
+    if rounds_answered_by(counted, history[..done + 1]) < min_rounds {
+      expect not decide(setup, region).is_tuned
+    } else if rounds_answered_by(working, history[..done + 1]) >= min_rounds {
+      expect decide(setup, region) == decide(eager, region)
+    }
+  }
+}
+
 test "the row is what it would be if each misprice had been quoted at the next lowest fare" (
   history: BusyResponses,
   percent: Percent,
