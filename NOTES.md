@@ -33,6 +33,7 @@ None.
 - The regions' first rounds are spread over the first `round_every_seconds` of a run.
 - A round that the tuner itself couldn't finish is dropped, and held against nobody. So is one in which the tuner was frozen until over a second past a search's time limit, but a shorter pause is taken for the suppliers' time. A dropped round counts against the quotas, so the next round, or trial, comes when it would after a round with no retries.
 - A round uses up its suppliers' turns as soon as its searches are counted, even if a kill or a failed save then ends the run. It's held against nobody. After a restart, the retries of an unfinished round count toward the pace too. Turns go by the region's name, so a renamed region starts with none.
+- A round counts toward `min_rounds` only if one of the suppliers that it's counted for answered, even with no offers, with a misprice or on a retry. The other rounds stay in the replay, and take up `max_rounds` places, so an outage can leave a tuned row untuned again.
 - A row that isn't tuned asks everybody who isn't benched or watched, for the region's wait limit, or else `max_wait_ms`. That's so before `min_rounds`, while nobody is working, when the working suppliers have had no fares that soon, and when no choice keeps to `max_empty_percent`.
 - If just one supplier is working, or the cheapest choice asks no working one that has had a fare within its wait, the row is only tuned if it could be for the working suppliers alone. They need `min_rounds` of their own, and to keep to `max_empty_percent` among themselves.
 - When just one supplier is working, the row waits at least as long as it would if the region had no others. That's so even if it's pinned.

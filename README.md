@@ -40,7 +40,7 @@ demo/config.json is a whole example. `currency`, `suppliers` and `regions` are r
 | `patience.misprice_below_percent` | 0 | From 0 to 99. A lowest fare below this percentage of the next is a [misprice](#misprices) |
 | `sampling.round_every_seconds` | 60 | The time between a region's rounds, if the quotas allow |
 | `sampling.trial_every_seconds` | 600 | The time between a benched supplier's trials |
-| `sampling.min_rounds` | 10 | How many rounds it takes before a region is tuned |
+| `sampling.min_rounds` | 10 | How many answered rounds it takes before a region is tuned |
 | `sampling.max_rounds` | 100 | How many of a region's latest rounds are kept |
 
 Restarts don't quicken the pace of searches. A quota holds across them too, with two exceptions:
@@ -137,7 +137,7 @@ The rules on the bench, rows and the report go by the rounds as they were record
 - In the rounds that are replayed, a tuned row never leaves more pages without a fare than `max_empty_percent` allows, counting the first-try fares of all the candidates. When just one supplier is working, it also keeps to that limit counting only that supplier's fares, and waits at least as long as it would for that one alone.
 
 **When a row is tuned, and how well.** Say that a wait *would do* for some suppliers if asking them all for that long keeps to `max_empty_percent`, and a working one has had a fare that soon.
-- A row is never tuned before `min_rounds`, or while nobody is working. It's always tuned if there are enough rounds and the region's limit would do, both for the working suppliers alone and for all the candidates.
+- A row is never tuned while nobody is working, or unless `min_rounds` of the kept rounds have an answer from a candidate. It's always tuned if there are enough answered rounds and the region's limit would do, both for the working suppliers alone and for all the candidates.
 - A tuned row costs no more than asking every candidate, for any of the 50 waits that would do. At the same cost, it only takes a longer wait in order to ask more suppliers than are pinned or have had a fare within the shorter one.
 - A tuned row's wait is the shortest of the 50 at which its suppliers do as well. That means that they forfeit the same and leave as many pages empty, and that a working one, and each that isn't pinned, has had a fare that soon.
 - When just one supplier is working, the last two rules leave out the waits that are shorter than it would get alone.

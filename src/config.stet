@@ -48,7 +48,7 @@ pub data Region { name: Name, suppliers: List<Name>, trips: List<Route>, terms: 
 pub data Sampling {
   round_every_seconds: Interval = 60,
   trial_every_seconds: Interval = 600,  // how often a benched supplier is tried
-  min_rounds: RoundCount = 10,          // how many rounds it takes before a region is tuned
+  min_rounds: RoundCount = 10,          // how many answered rounds it takes to tune a region
   max_rounds: RoundCount = 100,         // how many of a region's latest rounds are kept
 } where min_rounds <= max_rounds, "min_rounds is above max_rounds"
 

@@ -38,7 +38,8 @@ fn needs_of(region: Region, candidates: [Member], one_of: [Member], min_wait_ms:
   }
 }
 
-// The candidates have enough rounds, and this plan, which asks them all, would do for a row.
+// The candidates have answered enough rounds, and this plan, which asks them all, would do for a
+// row.
 spec fn would_do(
   plan: Plan,
   setup: Config,
@@ -49,7 +50,7 @@ spec fn would_do(
 ) -> Bool {
   samples = region.samples(setup, candidates)
   needs = needs_of(region, candidates, one_of, min_wait_ms)
-  samples.size >= setup.sampling.min_rounds
+  region.answered_rounds(candidates) >= setup.sampling.min_rounds
     and region.patience(setup).is_baseline(samples, needs, plan)
 }
 
@@ -134,9 +135,9 @@ pub fn decide(setup: Config, region: Region) -> Decision {
     result.ask == region.candidates() and result.wait_ms == region.wait_limit_ms(setup)
   }
 
-  // It takes enough rounds, and a working supplier, to tune a row.
+  // It takes enough answered rounds, and a working supplier, to tune a row.
   claim if result.is_tuned {
-    region.samples(setup, region.candidates()).size >= setup.sampling.min_rounds
+    region.answered_rounds(region.candidates()) >= setup.sampling.min_rounds
       and region.members.any(member => works_for_page(region, member))
   }
 
@@ -253,8 +254,8 @@ pub fn decide(setup: Config, region: Region) -> Decision {
 }
 
 // Chooses among the candidates. It asks the pinned ones, and waits for at least one of `one_of`.
-// Returns none if there are too few rounds, or if it finds no such choice that keeps to the limit
-// on empty pages.
+// Returns none if they answered too few rounds, or if it finds no such choice that keeps to the
+// limit on empty pages.
 fn tune(
   setup: Config,
   region: Region,
@@ -301,15 +302,15 @@ fn tune(
   }
 
   claim if result is not none {
-    region.samples(setup, candidates).size >= setup.sampling.min_rounds
+    region.answered_rounds(candidates) >= setup.sampling.min_rounds
   }
 
   claim every baseline: Plan {
     if would_do(baseline, setup, region, candidates, one_of, min_wait_ms) { result is not none }
   }
 
+  if region.answered_rounds(candidates) < setup.sampling.min_rounds { return none }
   samples = region.samples(setup, candidates)
-  if samples.size < setup.sampling.min_rounds { return none }
   needs = needs_of(region, candidates, one_of, min_wait_ms)
   plan = try region.patience(setup).best_plan(samples, needs)
 

@@ -170,6 +170,13 @@ pub fn Region.working_candidates(self) -> List<Member> {
   @members.filter(member => member.health.is_working and not @watches(member))
 }
 
+// How many of the kept rounds one of these members answered, even with no offers or on a retry.
+pub fn Region.answered_rounds(self, members: [Member]) -> Int {
+  @history.count(round => round.replies.any(reply => {
+    reply.is_answer() and members.any(member => member.name == reply.supplier)
+  }))
+}
+
 // The region's rounds, with just the replies of these members.
 pub fn Region.samples(self, setup: Config, members: [Member]) -> List<Sample> {
   replay.samples_of(

@@ -111,9 +111,13 @@ pub fn Reply.first_try_price(self) -> Price? {
   if @was_retried { none } else { @price() }
 }
 
-pub fn Reply.is_first_try_answer(self) -> Bool {
-  not @was_retried and @outcome is :fare(_) | :no_fare
+pub fn Reply.is_answer(self) -> Bool {
+  claim result == (@outcome is not :timed_out | :failed(_))
+
+  @outcome is :fare(_) | :no_fare
 }
+
+pub fn Reply.is_first_try_answer(self) -> Bool { not @was_retried and @is_answer() }
 
 // Describes the round in one line, for the log.
 pub fn Round.summary(self) -> Text {
