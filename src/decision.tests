@@ -229,6 +229,16 @@ test "one misprice in 100 rounds isn't waited for, even while another supplier h
   expect decide(setup, region).wait_ms == 400
 }
 
+test "a misprice from a pinned supplier doesn't stand in for waiting for one that works" {
+  others: List<Reply> = [fare("b", 3000, 100), fare("c", 3000, 100), fare("partner", 100, 1)]
+  var setup = config_with(["a", "b", "c", "partner"], pinning_partner)
+  setup.patience.misprice_below_percent = 50
+  var region = Region.new(setup, "eu")
+  repeat(edit region, setup, 99, others + [fare("a", 200, 100)])
+  repeat(edit region, setup, 1, others + [failure("a")])
+  expect decide(setup, region).wait_ms == 3000
+}
+
 // ## Any rounds at all
 
 test "whoever missed a search, a tuned row leaves few pages empty and wastes no bargains or time" (

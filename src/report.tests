@@ -125,8 +125,15 @@ test "a row waits no longer than its own suppliers need" {
 
 // ## Rounds that nobody answered
 
-fn report_on(names: [Str], story: [(Int, List<Reply>)]) -> Text {
-  setup = config_with(names)
+// Plays each round the given number of times, and reports on them.
+fn report_on(
+  names: [Str],
+  story: [(Int, List<Reply>)],
+  misprice_below_percent: Percent = 0,
+  terms: Terms = Terms {},
+) -> Text {
+  var setup = config_with(names, terms)
+  setup.patience.misprice_below_percent = misprice_below_percent
   var region = Region.new(setup, "eu")
   for (times, replies) in story { repeat(edit region, setup, times, replies) }
   for_region(setup, region)
@@ -541,13 +548,8 @@ test "the cost of the terms is left out if nobody who isn't benched has had a fa
 
 // ## Misprices
 
-// Plays each round the given number of times, and reports on them at this percentage.
 fn report_at(percent: Percent, story: [(Int, List<Reply>)], terms: Terms = Terms {}) -> Text {
-  var setup = config_with(["fast", "other", "slow"], terms)
-  setup.patience.misprice_below_percent = percent
-  var region = Region.new(setup, "eu")
-  for (times, replies) in story { repeat(edit region, setup, times, replies) }
-  for_region(setup, region)
+  report_on(["fast", "other", "slow"], story, percent, terms)
 }
 
 fn quotes(fast: Price = 600, other: Price = 610, slow: Price = 620) -> List<Reply> {
@@ -661,11 +663,11 @@ test "only the lowest fare is doubted" {
     """
 }
 
-test "a page that gets a misprice isn't empty, and the counts are in the region's order" {
+test "a page that gets only a misprice is empty, and the counts are in the region's order" {
   story = [(7, quotes()), (1, quotes(slow: 6.20)), (1, quotes(fast: 6)), (1, quotes(fast: 60))]
   expect report_at(20, story) == """
     Region eu, from 10 rounds, in EUR
-    The page asks fast, and waits up to 400 ms.
+    The page asks fast, other, and waits up to 600 ms.
 
     Supplier  Standing  Answered  Median ms  Bargains  They saved
     fast      active    10 of 10        300         7       70.00
@@ -677,8 +679,9 @@ test "a page that gets a misprice isn't empty, and the counts are in the region'
     Savings forfeited per search. A wait that isn't listed forfeits no more than the one before it.
     Wait ms  Forfeited   No fare  Mean wait ms  Asking
         200      17.00  10 of 10           200  all active
-        400       0.00   0 of 10           400  all active
-        400       0.00   0 of 10           300  the table's choice
+        400       2.00   2 of 10           400  all active
+        600       0.00   0 of 10           600  all active
+        600       0.00   0 of 10           500  the table's choice
 
     """
 }
@@ -711,18 +714,133 @@ test "a retry's fare can be a misprice, or show one up" {
   expect report_at(50, [(1, replies)]).contains("  0        0.00\n\nMisprices: slow 1\n\n")
 }
 
-test "a retry's fare doesn't show up a misprice in the replay, which then compares just two" {
+test "a retry's fare shows up a misprice in the replay" {
   var replies = quotes(slow: 6.20)
   replies[1] = retried(replies[1])
-  expect report_at(50, [(9, quotes()), (1, replies)]).lines()[1]
-    == "The page asks fast, other, slow, and waits up to 4000 ms."
+  expect report_at(50, [(4, quotes()), (1, replies), (5, quotes())]) == """
+    Region eu, from 10 rounds, in EUR
+    The page asks fast, and waits up to 400 ms.
+
+    Supplier  Standing  Answered  Median ms  Bargains  They saved
+    fast      active    10 of 10        300         9       90.00
+    other     active     9 of 10        500         0        0.00
+    slow      active    10 of 10       4000         0        0.00
+
+    Misprices: slow 1
+
+    Savings forfeited per search. A wait that isn't listed forfeits no more than the one before it.
+    Wait ms  Forfeited   No fare  Mean wait ms  Asking
+        200      18.00  10 of 10           200  all active
+        400       0.00   0 of 10           400  all active
+        400       0.00   0 of 10           300  the table's choice
+
+    """
+}
+
+test "so does the fare of a supplier that's now benched" {
+  var down = quotes()
+  down[1] = failure("other")
+  story = [(4, quotes()), (1, quotes(slow: 6.20)), (2, quotes()), (3, down)]
+  expect report_at(50, story) == """
+    Region eu, from 10 rounds, in EUR
+    The page asks fast, and waits up to 400 ms.
+
+    Supplier  Standing             Answered  Median ms  Bargains  They saved
+    fast      active               10 of 10        300         9      120.00
+    other     benched for failing   7 of 10        500         0        0.00
+    slow      active               10 of 10       4000         0        0.00
+
+    Misprices: slow 1
+
+    Savings forfeited per search. A wait that isn't listed forfeits no more than the one before it.
+    Wait ms  Forfeited   No fare  Mean wait ms  Asking
+        200      18.00  10 of 10           200  all active
+        400       0.00   0 of 10           400  all active
+        400       0.00   0 of 10           300  the table's choice
+
+    """
+}
+
+test "a misprice doesn't earn its supplier another's bargain" {
+  usual: List<Reply> = [fare("fast", 300, 600), fare("mid", 2000, 610), fare("slow", 9000, 620)]
+  odd: List<Reply> = [fare("fast", 300, 620), fare("mid", 2000, 6.20), fare("slow", 9000, 580)]
+  expect report_on(["fast", "mid", "slow"], [(4, usual), (1, odd), (5, usual)], 50) == """
+    Region eu, from 10 rounds, in EUR
+    The page asks fast, and waits up to 400 ms.
+
+    Supplier  Standing  Answered  Median ms  Bargains  They saved
+    fast      active    10 of 10        300         9       90.00
+    mid       active    10 of 10       2000         0        0.00
+    slow      active    10 of 10       9000         0        0.00
+
+    Misprices: mid 1
+
+    Savings forfeited per search. A wait that isn't listed forfeits no more than the one before it.
+    Wait ms  Forfeited   No fare  Mean wait ms  Asking
+        200      22.00  10 of 10           200  all active
+        400       4.00   0 of 10           400  all active
+       9000       0.00   0 of 10          9000  all active
+        400       4.00   0 of 10           300  the table's choice
+
+    """
+}
+
+test "a supplier that only misprices isn't asked" {
+  replies: List<Reply> = [fare("junk", 100, 6.20), fare("fast", 300, 620), fare("slow", 1000, 500)]
+  expect report_on(["junk", "fast", "slow"], [(10, replies)], 50) == """
+    Region eu, from 10 rounds, in EUR
+    The page asks fast, slow, and waits up to 1000 ms.
+
+    Supplier  Standing  Answered  Median ms  Bargains  They saved
+    junk      active    10 of 10        100         0        0.00
+    fast      active    10 of 10        300         0        0.00
+    slow      active    10 of 10       1000         0        0.00
+
+    Misprices: junk 10
+
+    Savings forfeited per search. A wait that isn't listed forfeits no more than the one before it.
+    Wait ms  Forfeited   No fare  Mean wait ms  Asking
+        200     120.00  10 of 10           200  all active
+        400     120.00   0 of 10           400  all active
+       1000       0.00   0 of 10          1000  all active
+       1000       0.00   0 of 10          1000  the table's choice
+
+    """
 }
 
 test "a watched supplier's fare shows up a misprice in the bargains and the terms' cost, but not for the row" {
-  printed = report_at(50, [(9, quotes()), (1, quotes(slow: 6.20))], Terms { watched: ["other"] })
-  expect printed.lines()[1] == "The page asks fast, slow, and waits up to 4000 ms."
-  expect printed.contains("Misprices: slow 1\n")
-  expect printed.ends_with("""
+  story = [(4, quotes()), (1, quotes(slow: 6.20)), (5, quotes())]
+  expect report_at(50, story, Terms { watched: ["other"] }) == """
+    Region eu, from 10 rounds, in EUR
+    The page asks fast, slow, and waits up to 4000 ms.
+
+    Supplier  Standing  Answered  Median ms  Bargains  They saved
+    fast      active    10 of 10        300         9       90.00
+    other     watched   10 of 10        500         0        0.00
+    slow      active    10 of 10       4000         0        0.00
+
+    Misprices: slow 1
+
+    Savings forfeited per search. A wait that isn't listed forfeits no more than the one before it.
+    Wait ms  Forfeited   No fare  Mean wait ms  Asking
+        200      77.38  10 of 10           200  all active
+        400      59.38   0 of 10           400  all active
+       4000       0.00   0 of 10          4000  all active
+       4000       0.00   0 of 10          4000  the table's choice
+
+    What the terms cost, counting watched suppliers' fares too.
+    Terms    Wait ms  Forfeited  No fare  Mean wait ms  Asking
+    with        4000       0.00  0 of 10          4000  fast, slow
+    without      400       0.00  0 of 10           300  fast
+
+    """
+}
+
+test "it shows one up in the terms' cost even while it's benched" {
+  var down = quotes()
+  down[1] = failure("other")
+  story = [(6, quotes()), (1, quotes(slow: 6.20)), (3, down)]
+  expect report_at(50, story, Terms { watched: ["other"] }).ends_with("""
     with        4000       0.00  0 of 10          4000  fast, slow
     without      400       0.00  0 of 10           300  fast
 
