@@ -2,8 +2,8 @@ import ./config { Terms }
 import ./fares { Percent }
 import ./helpers { config_with, failure, fare, no_fare, repeat, timeout }
 import ./model {
-  BusyResponses, DrawnTerms, Response, Responses, Seconds, corrected, five_names, five_responses,
-  has_had_fare, model_pages, unwatched,
+  BusyResponses, DrawnTerms, Response, Responses, Seconds, believed, compared_for_row, five_names,
+  five_responses, has_had_fare, model_pages, unwatched,
 }
 import ./rounds { Reply }
 import ./tuning { Patience }
@@ -273,6 +273,18 @@ test "so does one with misprices" (
   )
 }
 
+// The region as it would be if each misprice had been an answer with no offers.
+fn without_misprices(setup: Config, region: Region) -> Region {
+  var honest = Region.new(setup, "eu")
+  for round in region.history {
+    watched = round.replies.filter(reply => region.terms.watched.has(reply.supplier))
+    others = believed(round, compared_for_row(region), setup.patience.misprice_below_percent)
+    repeat(edit honest, setup, 1, others + watched)
+  }
+
+  honest
+}
+
 fn expect_good_rows<n>(history: [[Response; n]], patience: Patience, terms: Terms) {
   names = five_names[..n]
   percent = patience.misprice_below_percent
@@ -304,7 +316,7 @@ fn expect_good_rows<n>(history: [[Response; n]], patience: Patience, terms: Term
     if active.filter(member => member.health.is_working) is [only] {
       alone = Config { ..config_with([only.name]), patience: for_row, sampling: setup.sampling }
 
-      var by_itself = copy region
+      var by_itself = without_misprices(setup, region)
       by_itself.adapt(alone, "eu")
       least_ms = decide(alone, by_itself).wait_ms
       expect row.ask.has(only) and row.wait_ms >= least_ms
@@ -315,10 +327,10 @@ fn expect_good_rows<n>(history: [[Response; n]], patience: Patience, terms: Term
       wait_ms >= least_ms
         and (sooner.forfeited_cents, sooner.empty) == (pages.forfeited_cents, pages.empty)
         and row.ask.all(
-          member => terms.pinned.has(member.name) or has_had_fare(region, member, wait_ms)
+          member => terms.pinned.has(member.name) or has_had_fare(region, member, wait_ms, percent)
         )
         and row.ask.any(
-          member => member.health.is_working and has_had_fare(region, member, wait_ms)
+          member => member.health.is_working and has_had_fare(region, member, wait_ms, percent)
         )
     })
   }
@@ -361,7 +373,7 @@ test "min_rounds holds a row back until that many rounds are answered, and does 
   }
 }
 
-test "the row is what it would be if each misprice had been quoted at the next lowest fare" (
+test "the row is what it would be if each misprice had been an answer with no offers" (
   history: BusyResponses,
   percent: Percent,
   drawn: DrawnTerms,
@@ -374,18 +386,15 @@ test "the row is what it would be if each misprice had been quoted at the next l
   var doubting = copy trusting
   doubting.patience.misprice_below_percent = percent
 
-  var quoted = Region.new(doubting, "eu"), honest = Region.new(trusting, "eu")
+  var quoted = Region.new(doubting, "eu")
   for responses in five_responses(history) {
     repeat(edit quoted, doubting, 1, List.filled_by(5, at => responses[at].reply(five_names[at])))
   }
 
-  candidates = unwatched(quoted).map(member => member.name)
-  for round in quoted.history {
-    compared =
-      round.replies.filter(reply => candidates.has(reply.supplier) and not reply.was_retried)
-    others = round.replies.filter(reply => not compared.has(reply))
-    repeat(edit honest, trusting, 1, corrected(compared, percent) + others)
+  // Benching still takes a misprice for a fare, so it can bench a slow supplier that honest answers
+  // wouldn't. The test above covers those rows.
+  honest = without_misprices(doubting, quoted)
+  if honest.candidates() == quoted.candidates() {
+    expect decide(doubting, quoted) == decide(trusting, honest)
   }
-
-  expect decide(doubting, quoted) == decide(trusting, honest)
 }

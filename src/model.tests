@@ -3,7 +3,7 @@ import ./config { Terms }
 import ./fares { Money, Percent, Price }
 import ./helpers { failure, fare, no_fare, retried, timeout }
 import ./region { Member, Region }
-import ./rounds { Reply }
+import ./rounds { Reply, Round }
 
 pub type Seconds = Int where 1 <= it <= 5
 pub type Euros = Int where 1 <= it <= 9
@@ -87,9 +87,23 @@ pub fn corrected(replies: [Reply], below_percent: Percent) -> List<Reply> {
   })
 }
 
-pub fn has_had_fare(region: Region, member: Member, wait_ms: Int) -> Bool {
-  replies = region.history.filter_map(round => copy round.reply_from(member.name))
-  not first_try_fares(replies.filter(reply => reply.after_ms <= wait_ms)).is_empty()
+// Whose fares the row finds a misprice among, benched or not.
+pub fn compared_for_row(region: Region) -> List<Member> {
+  region.members.filter(member => not region.terms.watched.has(member.name))
+}
+
+// The replies of the `compared` suppliers, with a misprice turned into an answer with no offers.
+pub fn believed(round: Round, compared: [Member], below_percent: Percent) -> List<Reply> {
+  quoted = compared.filter_map(member => copy round.reply_from(member.name))
+  honest = corrected(quoted, below_percent)
+  quoted.map(reply => if honest.has(reply) { reply } else { Reply { ..reply, outcome: :no_fare } })
+}
+
+pub fn has_had_fare(region: Region, member: Member, wait_ms: Int, below_percent: Percent) -> Bool {
+  replies = region.history
+    .flat_map(round => believed(round, compared_for_row(region), below_percent))
+    .filter(reply => reply.supplier == member.name and reply.after_ms <= wait_ms)
+  not first_try_fares(replies).is_empty()
 }
 
 // Works out what the pages would have been from the README's words.
@@ -99,20 +113,22 @@ pub fn model_pages(
   wait_ms: Int,
   misprice_below_percent: Percent = 0,
 ) -> Pages {
-  model_pages_over(unwatched(region), region, ask, wait_ms, misprice_below_percent)
+  model_pages_over(compared_for_row(region), region, ask, wait_ms, misprice_below_percent)
 }
 
-// Only the replies of the `counted` suppliers are replayed.
+// A misprice is found among the `compared` suppliers, and those that aren't benched are replayed.
 pub fn model_pages_over(
-  counted: [Member],
+  compared: [Member],
   region: Region,
   ask: [Member],
   wait_ms: Int,
   misprice_below_percent: Percent = 0,
 ) -> Pages {
+  replayed = region.active_members().map(member => member.name)
   var pages = Pages {}
   for round in region.history {
-    active = counted.filter_map(member => copy round.reply_from(member.name))
+    active = believed(round, compared, misprice_below_percent)
+      .filter(reply => replayed.has(reply.supplier))
     asked = active.filter(reply => ask.any(member => member.name == reply.supplier))
     have_all_replied =
       asked.all(reply => reply.outcome is not :timed_out and reply.after_ms <= wait_ms)
@@ -122,12 +138,9 @@ pub fn model_pages_over(
       wait_ms
     }
 
-    compared = corrected(active.filter(reply => not reply.was_retried), misprice_below_percent)
-    prices = first_try_fares(compared).sorted()
+    prices = first_try_fares(active).sorted()
     highest = prices.last() else continue
-    shown = first_try_fares(compared.filter(reply => {
-      reply.after_ms <= wait_ms and ask.any(member => member.name == reply.supplier)
-    })).min()
+    shown = first_try_fares(asked.filter(reply => reply.after_ms <= wait_ms)).min()
 
     pages.with_fare += 1
     if shown is none { pages.empty += 1 }

@@ -2,8 +2,8 @@ import ./config { Terms }
 import ./fares { Price }
 import ./helpers { config_with, failure, fare, no_fare, repeat, retried, timeout }
 import ./model {
-  BusyResponses, DrawnTerms, Response, Responses, corrected, five_names, five_responses,
-  model_pages, model_pages_over, unwatched,
+  BusyResponses, DrawnTerms, Response, Responses, compared_for_row, corrected, five_names,
+  five_responses, model_pages, model_pages_over, unwatched,
 }
 import ./rounds { Reply }
 
@@ -909,12 +909,12 @@ fn model_misprice_lines(setup: Config, region: Region) -> List<Text> {
 
 fn model_wait_line(
   setup: Config,
-  counted: [Member],
+  compared: [Member],
   region: Region,
   ask: [Member],
   wait_ms: Int,
 ) -> Text {
-  pages = model_pages_over(counted, region, ask, wait_ms, setup.patience.misprice_below_percent)
+  pages = model_pages_over(compared, region, ask, wait_ms, setup.patience.misprice_below_percent)
   count = region.history.size
   forfeited = Money.units((2 * pages.forfeited_cents + count) / (2 * count))
   "{wait_ms} {forfeited} {pages.empty} of {pages.with_fare} {pages.waited_ms / count}"
@@ -949,10 +949,10 @@ fn expect_report<n>(
   (tables, costs) = printed.cut_text("\nWhat the terms cost")
   expect_tables(setup, region, plain_lines(tables))
 
-  counted = region.active_members()
   has_terms = drawn.limit is not none or drawn.roles.any(role => role is not :plain)
   expect (costs is not none)
-    == (has_terms and model_pages_over(counted, region, [], 0).with_fare > 0)
+    == (has_terms
+      and model_pages_over(region.members, region, [], 0, misprice_below_percent).with_fare > 0)
 
   section = costs else return
   rows = [
@@ -967,7 +967,7 @@ fn expect_report<n>(
       row.ask.map(member => member.name).join(", ")
     }
 
-    "{label} {model_wait_line(setup, counted, region, row.ask, row.wait_ms)} {asked}"
+    "{label} {model_wait_line(setup, region.members, region, row.ask, row.wait_ms)} {asked}"
   })
 }
 
@@ -980,7 +980,8 @@ fn expect_tables(setup: Config, region: Region, printed: [Text]) {
   expect printed[4..end] == on_suppliers
 
   active = unwatched(region)
-  if model_pages(region, active, 0).with_fare == 0 {
+  compared = compared_for_row(region)
+  if model_pages(region, active, 0, setup.patience.misprice_below_percent).with_fare == 0 {
     expect printed.size == end
     return
   }
@@ -990,12 +991,12 @@ fn expect_tables(setup: Config, region: Region, printed: [Text]) {
     pages = model_pages(region, active, wait_ms, setup.patience.misprice_below_percent)
     if losses.has((pages.forfeited_cents, pages.empty)) { continue }
     losses.push((pages.forfeited_cents, pages.empty))
-    expected.push("{model_wait_line(setup, active, region, active, wait_ms)} all active")
+    expected.push("{model_wait_line(setup, compared, region, active, wait_ms)} all active")
   }
 
   chosen = decision.decide(setup, region)
   expected.push(
-    "{model_wait_line(setup, active, region, chosen.ask, chosen.wait_ms)} the table's choice"
+    "{model_wait_line(setup, compared, region, chosen.ask, chosen.wait_ms)} the table's choice"
   )
   expect printed[end + 3..] == expected
 }
