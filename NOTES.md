@@ -13,7 +13,7 @@ None.
 7. Whatever the terms, a tuned row never leaves more pages without a fare than `max_empty_percent` allows, as the report's table of waits counts them, for a page that never retries.
 8. A watched supplier never reaches the table, and the row is what the same rounds would give if the region didn't have it.
 9. A row asks every pinned supplier that isn't benched for failing, and never waits past its region's limit.
-10. A misprice never counts as a saving, in the report or in choosing a row. With `misprice_below_percent` at 0, nothing is a misprice.
+10. A misprice never counts as a saving, in the report or in choosing a row. By rule 8, a watched supplier's fare never exposes one for the row. With `misprice_below_percent` at 0, nothing is a misprice.
 
 ## Other rules
 - A supplier is *working* in a region if it answered its latest search there, even with no offers. Benching is by region.
@@ -36,16 +36,16 @@ None.
 - A round counts toward `min_rounds` only if one of the suppliers that it's counted for answered, even with no offers, with a misprice or on a retry. The other rounds stay in the replay, and take up `max_rounds` places, so an outage can leave a tuned row untuned again.
 - A row that isn't tuned asks everybody who isn't benched or watched, for the region's wait limit, or else `max_wait_ms`. That's so before `min_rounds`, while nobody is working, when the working suppliers have had no fares that soon, and when no choice keeps to `max_empty_percent`.
 - If just one supplier is working, or the cheapest choice asks no working one that has had a fare within its wait, the row is only tuned if it could be for the working suppliers alone. They need `min_rounds` of their own, and to keep to `max_empty_percent` among themselves.
-- When just one supplier is working, the row waits at least as long as it would if the region had no others. That's so even if it's pinned.
+- When just one supplier is working, the row waits at least as long as it would if the region had no others, though their fares still expose its misprices. That's so even if it's pinned.
 - A supplier that's left out of a row, but isn't benched, is still sampled in every round.
 - A watched supplier's quota can set its region's pace, like any other's. A round that only it was asked in takes one of the `max_rounds` places and moves the row's `sampled_at`, but doesn't count toward `min_rounds`.
 - The report's "without" line lists all that its row would ask. One of those that's benched under the terms has no fare in the replay, and costs no time.
 - A tie for the lowest price is nobody's bargain. A fare that nobody else has is a bargain that saved nothing.
-- Where three or more of a round's fares are compared, the lowest is a misprice if it's below `misprice_below_percent` of the next lowest. It counts at that next price, which makes a tie. It's still a fare and an answer.
-- Each comparison finds its own misprice, among just the fares that it compares. Bargains compare all of a round's fares, even those of a supplier that has left the region. A replay compares the first-try fares of the suppliers that it's over. So a fare can be a misprice in one and not in the other, and a watched supplier's fare never makes or hides one for the row.
+- Where three or more of a round's fares are compared, the lowest is a misprice if it's below `misprice_below_percent` of the next lowest. Its round has no bargain. In a replay it's no fare, and holds the page for its recorded time. For working and benching it's still an answer and a fare, so it can let another supplier be benched for slowness.
+- Each comparison finds its own misprice, among just the fares that it compares. Bargains compare all of a round's fares, even those of a supplier that has left the region. The row and the table of waits compare those of all the present suppliers that aren't watched, retried and benched ones included, whoever is being replayed. The terms' cost adds the watched ones, benched or not. So a fare can be a misprice in one and not in the other, and a watched supplier's fare never makes or hides one for the row.
 - The report's "Misprices" line counts those that were kept out of the bargains, for the region's present suppliers.
 - Saved rounds and the log go by the fares as quoted, so the log still says that a misprice "wins".
 - In the replay, a supplier that timed out holds the page for its whole wait. One that sat a round out has no fare in it and costs no time, so a newcomer's savings are averaged over all the kept rounds.
-- A page with no fare forfeits the gap between the round's highest and lowest fares, as they count after any misprice. A benched supplier's past offers don't count as forfeited.
+- A page with no fare forfeits the gap between the round's highest and lowest fares, leaving out a misprice. If that was the only fare in the replay, the round had none, and no page counts as empty. A benched supplier's past offers don't count as forfeited.
 - The config is read once, at the start. Changing `currency` drops the rounds in the old one.
 - A damaged file or a failed save stops the tuner, and the last table stays.

@@ -24,7 +24,7 @@ table.json, in the data folder, has a row for each region:
 
 The page should ask the suppliers in `ask`, and show its results once all have replied or `wait_ms` has passed. When every supplier is failing, `ask` is empty, and the page should ask those in `benched`. A row has no `sampled_at` before its region's first round.
 
-To choose a row, the tuner replays the region's latest rounds. The page doesn't retry, so only the fares from first tries count. A choice costs the savings that it forfeits (the page's lowest fare, less the round's lowest), plus `value_of_second` for each second that the page waits. The cheapest choice that's found wins. It tries 50 even waits and a good many sets of suppliers, but not every set. A tuned row then takes the shortest of the 50 waits at which its suppliers forfeit the same, leave as many pages empty, and keep the other rules for a row.
+To choose a row, the tuner replays the region's latest rounds. The page doesn't retry, so only the fares from first tries count, and a [misprice](#misprices) doesn't. A choice costs the savings that it forfeits (the page's lowest fare, less the round's lowest), plus `value_of_second` for each second that the page waits. The cheapest choice that's found wins. It tries 50 even waits and a good many sets of suppliers, but not every set. A tuned row then takes the shortest of the 50 waits at which its suppliers forfeit the same, leave as many pages empty, and keep the other rules for a row.
 
 Every supplier that isn't benched can be chosen, even if it missed its latest search, and a choice's cost and empty pages are counted over all of them. A row asks a working supplier (one that answered its latest search) if there is one. A tuned row waits long enough for a working supplier that it asks to have had a fare. When just one is working, the row waits at least as long as it would for that one alone. If no choice keeps to `max_empty_percent`, the row isn't tuned: it asks everybody who isn't benched, for `max_wait_ms`. A region's [terms](#terms) can change who may be chosen, and the longest wait.
 
@@ -78,11 +78,13 @@ Now and then a supplier quotes a fare that nobody could book, such as 6.20 for a
 
 Wherever three or more of a round's fares are compared, the lowest is then a misprice if it's below that percentage of the next lowest. One that's exactly at the percentage isn't, and nor is the lower of just two. Only the lowest is ever doubted. At 0, nothing is a misprice.
 
-A misprice counts at the price of the next lowest fare, in bargains, in forfeits and in choosing the row. So its round has a tie, which is nobody's bargain. It's still a fare and an answer: a page that gets it isn't empty, and benching is the same. After a region's table of suppliers, the report counts the misprices that were kept out of the bargains, if there are any:
+A round with a misprice has no bargain. In a replay, a misprice is no fare, but holds the page for its recorded time, so a page that gets nothing else is empty. Its supplier has still answered, and benching is the same. After a region's table of suppliers, the report counts the misprices that were kept out of the bargains, if there are any:
 
     Misprices: fast 2, slow 1
 
-Bargains compare all of a round's fares. The row and the table of waits compare only the first-try fares of suppliers that aren't benched or watched, and the cost of the terms adds the watched ones. Each finds its own misprice among those. So if just two fares are left for the row, it believes the lower, even one that the report counts as a misprice.
+Bargains compare all of a round's fares. The row and the table of waits compare those of all the region's present suppliers that aren't watched, even a retry's or a benched supplier's. The cost of the terms adds the watched ones.
+
+There's a limit to this. A watched supplier's fare never exposes a misprice for the row, and nor does that of a supplier that has left the region. If just two fares are left without those, the row believes the lower and may wait for it, even one that the report counts as a misprice.
 
 The setting applies from the next start, also to the rounds that are already saved. Saved rounds and the log keep the fares as quoted, so going back to 0 undoes it.
 
@@ -119,9 +121,9 @@ The rules on the bench, rows and the report go by the rounds as they were record
 **Misprices.**
 - A fare is taken for a misprice exactly when it's compared with at least two others, and is below the percentage of each. At 0, none is.
 - A round that has a misprice among all its fares has no bargain to count, and the misprice is put down to the supplier that quoted it. Any other round keeps the bargain that it was recorded with.
-- In a replay, a misprice among the replayed fares counts at the next lowest of them, and every other fare counts as quoted. A page that gets the lowest of the other fares forfeits nothing.
-- *Not ruled out:* that a row waits for a misprice. It may be one of just two fares in the replay, or it may count at the price of a slower supplier's real bargain.
-- *Only tested:* which values the config refuses, that the row and the report are given the config's percentage, the counts in the report, and that saved rounds and the log stay as quoted.
+- In a replay, a misprice is no fare and keeps its time, and every other first-try fare counts as quoted. A page that gets the lowest of the other fares forfeits nothing. One that gets only a misprice forfeits as much as one that asks nobody, and is empty if the round had another fare.
+- *Not ruled out:* that a row waits for a misprice that only a watched or former supplier's fare exposes.
+- *Only tested:* which values the config refuses, whose fares the row and the report look for a misprice among, that they're given the config's percentage, the counts in the report, and that saved rounds and the log stay as quoted.
 
 **The bench.**
 - Three errors in a row bench a supplier. So do three rounds in a row without an answer, while another supplier is working and has had a first-try fare in the region's kept rounds, within any `wait_limit_ms`. Nothing else does, so one answer brings it back.

@@ -1,7 +1,7 @@
 // Decides a region's row in the table: who the page asks, and how long it waits.
 import ./config { Config }
 import ./region { Member, Region }
-import ./replay { Plan }
+import ./replay { Plan, Sample }
 import ./rounds { Millis }
 import ./tuning { Needs }
 
@@ -183,7 +183,7 @@ pub fn decide(setup: Config, region: Region) -> Decision {
       and region.has_distinct_members()
       and region.working_candidates().size == 1 {
     only = region.working_candidates()
-    tune(setup, region, only, only) is some(alone)
+    tune_alone(setup, region, only) is some(alone)
       and result.wait_ms >= alone.wait_ms
       and beats_baselines(result, setup, region, region.candidates(), only, alone.wait_ms)
   }
@@ -193,7 +193,7 @@ pub fn decide(setup: Config, region: Region) -> Decision {
   claim if result.is_tuned and region.has_distinct_members() {
     (members, workers) = (region.candidates(), region.working_candidates())
     least_ms = if workers.size == 1 {
-      tune(setup, region, workers, workers)?.wait_ms else 0
+      tune_alone(setup, region, workers)?.wait_ms else 0
     } else {
       0
     }
@@ -207,6 +207,7 @@ pub fn decide(setup: Config, region: Region) -> Decision {
 
   active = region.candidates()
   working = region.working_candidates()
+  samples = region.samples(setup, active)
   prove if region.has_distinct_members() { active.all_distinct(member => member.name) }
   prove every baseline: Plan {
     if would_do(baseline, setup, region, active, working, 0) {
@@ -215,15 +216,12 @@ pub fn decide(setup: Config, region: Region) -> Decision {
   }
 
   if working.size > 1
-      and tune(setup, region, active, one_of: active) is some(cheapest)
-      and region.has_fare_from(
-        cheapest.ask.filter(member => member.health.is_working),
-        cheapest.wait_ms,
-      ) {
+      and tune(setup, region, active, samples, one_of: active) is some(cheapest)
+      and waits_for_fare(cheapest, setup, region, active, samples, working) {
     // So the wait is also the shortest for a row that needs a working supplier.
     proof tuning.stricter_needs_keep_the_wait(
       region.patience(setup),
-      region.samples(setup, active),
+      samples,
       needs_of(region, active, active, 0),
       needs_of(region, active, working, 0),
       cheapest.plan(active),
@@ -233,11 +231,11 @@ pub fn decide(setup: Config, region: Region) -> Decision {
 
   // To build a row around the working suppliers, they need enough rounds and fares of their own.
   untuned = Decision { ask: active, wait_ms: region.wait_limit_ms(setup), is_tuned: false }
-  by_themselves = tune(setup, region, working, one_of: working) else return untuned
+  by_themselves = tune_alone(setup, region, working) else return untuned
 
   // The others' past rounds mustn't cut the wait for the only supplier that works now.
   min_wait_ms = if working.size == 1 { by_themselves.wait_ms } else { 0 }
-  chosen = tune(setup, region, active, one_of: working, min_wait_ms) else return untuned
+  chosen = tune(setup, region, active, samples, one_of: working, min_wait_ms) else return untuned
 
   // That supplier is still asked, for at least as long, so no more of its pages are left empty.
   prove if working.size == 1 {
@@ -253,6 +251,46 @@ pub fn decide(setup: Config, region: Region) -> Decision {
   chosen
 }
 
+// The decision asks one of `one_of` that has a fare within its wait, in the candidates' replay.
+// A misprice isn't one.
+fn waits_for_fare(
+  chosen: Decision,
+  setup: Config,
+  region: Region,
+  candidates: [Member],
+  samples: [Sample],
+  one_of: [Member],
+) -> Bool {
+  proved require identical(samples, region.samples(setup, candidates))
+  claim if result {
+    any member in chosen.ask {
+      one_of.has(member) and replay.has_first_try_fare(region.history, member.name, chosen.wait_ms)
+    }
+  }
+
+  for at, member in candidates {
+    if one_of.has(member)
+        and chosen.ask.has(member)
+        and samples.any(sample => sample.has_fare_from(at, chosen.wait_ms)) {
+      proof replay.fares_are_first_tries(
+        region.history,
+        candidates.map(each => each.name),
+        region.screen(setup),
+        at,
+        chosen.wait_ms,
+      )
+      return true
+    }
+  }
+
+  false
+}
+
+// Chooses among these members, as if they were the only candidates.
+fn tune_alone(setup: Config, region: Region, members: [Member]) -> Decision? {
+  tune(setup, region, members, region.samples(setup, members), one_of: members)
+}
+
 // Chooses among the candidates. It asks the pinned ones, and waits for at least one of `one_of`.
 // Returns none if they answered too few rounds, or if it finds no such choice that keeps to the
 // limit on empty pages.
@@ -260,9 +298,11 @@ fn tune(
   setup: Config,
   region: Region,
   candidates: [Member],
+  samples: [Sample],
   one_of: [Member],
   min_wait_ms: Millis = 0,
 ) -> Decision? {
+  proved require identical(samples, region.samples(setup, candidates))
   claim if result is some(tuned) {
     tuned.ask.any(member => one_of.has(member))
       and tuned.wait_ms >= min_wait_ms
@@ -310,7 +350,6 @@ fn tune(
   }
 
   if region.answered_rounds(candidates) < setup.sampling.min_rounds { return none }
-  samples = region.samples(setup, candidates)
   needs = needs_of(region, candidates, one_of, min_wait_ms)
   plan = try region.patience(setup).best_plan(samples, needs)
 
@@ -322,7 +361,7 @@ fn tune(
     replay.fares_are_first_tries(
       region.history,
       candidates.map(each => each.name),
-      setup.patience.misprice_below_percent,
+      region.screen(setup),
       at,
       plan.wait_ms,
     )

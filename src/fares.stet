@@ -38,11 +38,8 @@ pub fn lowest_price(offers: [Offer], trip: Trip) -> Price? {
   offers.filter(offer => offer.is_for(trip)).min_by(offer => offer.price)?.price
 }
 
-// A fare that's too low to believe. It counts at the price of the next lowest.
-pub data Misprice { quoted: Price, counted: Price }
-
-// `price` is one of the compared fares. There are at least two others, and it's below the
-// percentage of each of them.
+// A misprice is a fare that's too low to believe. `price` is one of the compared fares. There are
+// at least two others, and it's below the percentage of each of them.
 pub spec fn is_misprice(price: Price, compared: [Price], below_percent: Percent) -> Bool {
   claim if below_percent == 0 { not result }
 
@@ -51,20 +48,14 @@ pub spec fn is_misprice(price: Price, compared: [Price], below_percent: Percent)
 }
 
 // Only the lowest fare is doubted, and only beside two others. Of just two, either could be wrong.
-pub fn find_misprice(compared: [Price], below_percent: Percent) -> Misprice? {
+pub fn find_misprice(compared: [Price], below_percent: Percent) -> Price? {
   claim every price in compared {
-    is_misprice(price, compared, below_percent) == (result?.quoted == price)
+    is_misprice(price, compared, below_percent) == (result == price)
   }
 
-  claim if result is some(found) {
-    compared.has(found.quoted)
-      and compared.filter(other => other != found.quoted).min() == found.counted
-      and found.quoted < found.counted
-  }
-
+  claim if result is some(found) { compared.has(found) }
   claim if below_percent == 0 { result is none }
 
   [lowest, next, _, ..] = compared.sorted() else return none
-  if lowest.units * 100 >= next.units * below_percent { return none }
-  Misprice { quoted: lowest, counted: next }
+  if lowest.units * 100 < next.units * below_percent { lowest } else { none }
 }

@@ -99,8 +99,22 @@ pub proof fn watching_leaves_the_row_alone(setup: Config, region: Region, smalle
     member => smaller.benches(member) and not smaller.watches(member),
     member => region.benches(member) and not region.watches(member),
   )
+  filters_combine(
+    region.members,
+    member => not region.watches(member),
+    member => not smaller.watches(member),
+    member => not region.watches(member),
+  )
+  prove identical(smaller.screen(setup), region.screen(setup))
   prove smaller.working_candidates() == region.working_candidates()
   prove smaller.candidates() == region.candidates()
+  prove every members in [region.candidates(), region.working_candidates()] {
+    if smaller.samples(setup, members) returns one
+        and region.samples(setup, members) returns other {
+      identical(one, other)
+    }
+  }
+
   prove if decision.decide(setup, smaller) returns one
       and decision.decide(setup, region) returns other {
     one == other

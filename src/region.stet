@@ -2,7 +2,7 @@
 import json { Json }
 import ./bench { Health, Standing }
 import ./config { Config, Terms }
-import ./replay { Sample }
+import ./replay { Sample, Screen }
 import ./rounds { Millis, Round }
 import ./tuning { MaxWait, Patience }
 
@@ -137,7 +137,7 @@ fn Region.has_cover_for(self, member: Member) -> Bool {
 
 // One of these members has had a first-try fare in the kept rounds, within the limit if there is
 // one.
-pub fn Region.has_fare_from(self, members: [Member], limit_ms: Millis?) -> Bool {
+fn Region.has_fare_from(self, members: [Member], limit_ms: Millis?) -> Bool {
   claim result
     == any member in members { replay.has_first_try_fare(@history, member.name, limit_ms) }
 
@@ -177,13 +177,27 @@ pub fn Region.answered_rounds(self, members: [Member]) -> Int {
   }))
 }
 
+// Looks for a misprice among the fares of these members.
+fn screen_of(setup: Config, members: [Member]) -> Screen {
+  Screen {
+    suppliers: members.map(member => member.name),
+    below_percent: setup.patience.misprice_below_percent,
+  }
+}
+
+// A benched supplier's fares can show up a misprice, but a watched one has no say in the row.
+pub fn Region.screen(self, setup: Config) -> Screen {
+  screen_of(setup, @members.filter(member => not @watches(member)))
+}
+
 // The region's rounds, with just the replies of these members.
 pub fn Region.samples(self, setup: Config, members: [Member]) -> List<Sample> {
-  replay.samples_of(
-    @history,
-    members.map(member => member.name),
-    setup.patience.misprice_below_percent,
-  )
+  replay.samples_of(@history, members.map(member => member.name), @screen(setup))
+}
+
+// The same, but a watched supplier's fares can show up a misprice too.
+pub fn Region.samples_with_watched(self, setup: Config, members: [Member]) -> List<Sample> {
+  replay.samples_of(@history, members.map(member => member.name), screen_of(setup, @members))
 }
 
 pub spec fn Region.differs_only_in_turns(self, earlier: Region) -> Bool {

@@ -9,8 +9,8 @@ import ./rounds { Millis, Reply, Round }
 // that it ran into may have been shorter than today's.
 const no_reply_ms: Millis = 3_600_000
 
-// `supplier` is a position in the list of names that the samples were made for. `price` is what
-// the fare counts at, which for a misprice is more than was quoted.
+// `supplier` is a position in the list of names that the samples were made for. A retry's fare
+// and a misprice have no `price`.
 pub data Arrival { supplier: Size, after_ms: Millis, price: Price? }
 
 // One round, with just the suppliers that a plan may choose from.
@@ -39,32 +39,34 @@ pub fn Estimate.has_same_losses(self, other: Estimate) -> Bool {
   @forfeited == other.forfeited and @empty_pages == other.empty_pages
 }
 
-// The fares that a replay over these suppliers compares, as they were quoted.
-spec fn compared_fares(replies: [Reply], suppliers: [Text]) -> [Price] {
-  replies.filter_map(reply => {
-    if suppliers.has(reply.supplier) and not reply.was_retried and reply.outcome is :fare(price) {
-      price
-    } else {
-      none
-    }
+// A round's misprice is found among the fares of these suppliers, whoever is being replayed.
+pub data Screen { suppliers: List<Text>, below_percent: Percent }
+
+// A retry's fare is compared too, though the page would never get it.
+fn Screen.compared_fares(self, round: Round) -> List<Price> {
+  round.replies.filter_map(reply => {
+    if @suppliers.has(reply.supplier) and reply.outcome is :fare(price) { price } else { none }
   })
 }
 
-// A misprice counts at the next lowest of the compared fares, and any other fare as quoted.
-spec fn counts_at(price: Price, compared: [Price], misprice_below_percent: Percent) -> Price {
-  opaque
-  if not fares.is_misprice(price, compared, misprice_below_percent) { return price }
-  compared.filter(other => other != price).min() else price
+spec fn Screen.rejects(self, price: Price, round: Round) -> Bool {
+  compared = @compared_fares(round)
+  compared.has(price) and fares.is_misprice(price, compared, @below_percent)
 }
 
-// A page that never retries gets the same from this reply, as its fare counts, and is held up for
-// as long.
+// The fare that a page could really have had from this reply.
+spec fn Screen.real_fare(self, reply: Reply, round: Round) -> Price? {
+  :fare(price) = reply.outcome else return none
+  if reply.was_retried or @rejects(price, round) { none } else { price }
+}
+
+// A page that never retries gets the same from this reply, and is held up for as long.
 spec fn Arrival.is_copy_of(
   self,
   reply: Reply,
+  round: Round,
   suppliers: [Text],
-  compared: [Price],
-  misprice_below_percent: Percent,
+  screen: Screen,
 ) -> Bool {
   suppliers.get(@supplier) == reply.supplier
     and (if reply.outcome is :timed_out {
@@ -72,32 +74,18 @@ spec fn Arrival.is_copy_of(
     } else {
       @after_ms == reply.after_ms
     })
-    and if not reply.was_retried and reply.outcome is :fare(price) {
-      @price == counts_at(price, compared, misprice_below_percent)
-    } else {
-      @price is none
-    }
+    and @price == screen.real_fare(reply, round)
 }
 
 // The sample has all the replies that these suppliers gave in this round, and no others.
-spec fn Sample.is_of(
-  self,
-  round: Round,
-  suppliers: [Text],
-  misprice_below_percent: Percent,
-) -> Bool {
+spec fn Sample.is_of(self, round: Round, suppliers: [Text], screen: Screen) -> Bool {
   opaque
-  compared = compared_fares(round.replies, suppliers)
   (every arrival in @arrivals {
-    any reply in round.replies {
-      arrival.is_copy_of(reply, suppliers, compared, misprice_below_percent)
-    }
+    any reply in round.replies { arrival.is_copy_of(reply, round, suppliers, screen) }
   })
     and every reply in round.replies {
       if suppliers.has(reply.supplier) {
-        any arrival in @arrivals {
-          arrival.is_copy_of(reply, suppliers, compared, misprice_below_percent)
-        }
+        any arrival in @arrivals { arrival.is_copy_of(reply, round, suppliers, screen) }
       }
     }
 }
@@ -107,84 +95,43 @@ spec fn rounds_with(history: [Round], suppliers: [Text]) -> [Round] {
 }
 
 // Leaves out the rounds in which none of these suppliers was asked.
-pub fn samples_of(
-  history: [Round],
-  suppliers: [Text],
-  misprice_below_percent: Percent,
-) -> List<Sample> {
+pub fn samples_of(history: [Round], suppliers: [Text], screen: Screen) -> List<Sample> {
   // Each round has a sample of its own, so the offers of two rounds never meet.
   claim result.size == rounds_with(history, suppliers).size
   claim every at, sample in result {
-    sample.is_of(rounds_with(history, suppliers)[at], suppliers, misprice_below_percent)
+    sample.is_of(rounds_with(history, suppliers)[at], suppliers, screen)
   }
 
   var samples = List<Sample>()
   for done, round in history {
     invariant samples.size == rounds_with(history[..done], suppliers).size
     invariant every at, sample in samples {
-      sample.is_of(rounds_with(history[..done], suppliers)[at], suppliers, misprice_below_percent)
+      sample.is_of(rounds_with(history[..done], suppliers)[at], suppliers, screen)
     }
 
-    if sample_of(round, suppliers, misprice_below_percent) is some(sample) { samples.push(sample) }
+    if sample_of(round, suppliers, screen) is some(sample) { samples.push(sample) }
   }
 
   samples
 }
 
-fn sample_of(round: Round, suppliers: [Text], misprice_below_percent: Percent) -> Sample? {
+fn sample_of(round: Round, suppliers: [Text], screen: Screen) -> Sample? {
   claim (result is not none) == round.replies.any(reply => suppliers.has(reply.supplier))
   claim if result is some(sample) {
-    sample.is_of(round, suppliers, misprice_below_percent)
-      and sample.supplier_count == suppliers.size
+    sample.is_of(round, suppliers, screen) and sample.supplier_count == suppliers.size
   }
 
-  arrivals = round.replies.filter_map(reply => arrival_of(reply, suppliers))
-  if arrivals.is_empty() { return none }
-
-  // Only the replayed fares are compared, so that a watched supplier has no say in the row.
-  proof arrivals_have_the_compared_fares(round.replies, suppliers)
-  Sample.new(suppliers.size, with_misprice_raised(arrivals, misprice_below_percent))
+  misprice = fares.find_misprice(screen.compared_fares(round), screen.below_percent)
+  arrivals = round.replies.filter_map(reply => arrival_of(reply, suppliers, misprice))
+  if arrivals.is_empty() { none } else { Sample.new(suppliers.size, arrivals) }
 }
 
-fn arrival_of(reply: Reply, suppliers: [Text]) -> Arrival? {
+fn arrival_of(reply: Reply, suppliers: [Text], misprice: Price?) -> Arrival? {
   Arrival {
     supplier: try suppliers.find(reply.supplier),
     after_ms: if reply.outcome is :timed_out { no_reply_ms } else { reply.after_ms },
-    price: reply.first_try_price(),
+    price: if reply.price() == misprice { none } else { reply.first_try_price() },
   }
-}
-
-proof fn arrivals_have_the_compared_fares(replies: [Reply], suppliers: [Text]) {
-  claim identical(
-    replies.filter_map(reply => arrival_of(reply, suppliers)).filter_map(arrival => arrival.price),
-    compared_fares(replies, suppliers),
-  )
-
-  if not replies.is_empty() {
-    arrivals_have_the_compared_fares(replies[..replies.size - 1], suppliers)
-  }
-}
-
-fn with_misprice_raised(take arrivals: List<Arrival>, below_percent: Percent) -> List<Arrival> {
-  claim result.size == (old arrivals).size
-  claim every at, was in old arrivals {
-    quoted = (old arrivals).filter_map(arrival => arrival.price)
-    result[at].supplier == was.supplier
-      and result[at].after_ms == was.after_ms
-      and if was.price is some(price) {
-        result[at].price == counts_at(price, quoted, below_percent)
-      } else {
-        result[at].price is none
-      }
-  }
-
-  quoted = arrivals.filter_map(arrival => arrival.price)
-  misprice = fares.find_misprice(quoted, below_percent) else return arrivals
-  for edit arrival in arrivals {
-    if arrival.price == misprice.quoted { arrival.price = misprice.counted }
-  }
-
-  arrivals
 }
 
 fn Sample.new(supplier_count: Size, take arrivals: List<Arrival>) -> Sample {
@@ -282,64 +229,51 @@ pub proof fn waiting_never_raises_totals(samples: [Sample], shorter: Plan, longe
 pub proof fn a_misprice_saves_nothing(
   round: Round,
   suppliers: [Text],
-  below_percent: Percent,
+  screen: Screen,
   sample: Sample,
   plan: Plan,
   best: Reply,
+  price: Price,
 ) {
-  require sample.is_of(round, suppliers, below_percent)
+  require sample.is_of(round, suppliers, screen)
   require round.replies.has(best), suppliers.has(best.supplier), best.after_ms <= plan.wait_ms
   require every at, name in suppliers { name != best.supplier or plan.asks.get(at) == true }
-  claim {
-    compared = compared_fares(round.replies, suppliers)
-    if best.first_try_price() is some(price) and every other in compared {
-      other >= price or fares.is_misprice(other, compared, below_percent)
-    } {
-      sample.cents_forfeited(plan) == 0
+  require screen.real_fare(best, round) == price
+  require every reply in round.replies {
+    if suppliers.has(reply.supplier) and reply.first_try_price() is some(other) {
+      other >= price or screen.rejects(other, round)
     }
   }
 
-  compared = compared_fares(round.replies, suppliers)
-  price = best.first_try_price() else return
-  if not (every other in compared {
-    other >= price or fares.is_misprice(other, compared, below_percent)
-  }) {
-    return
-  }
-
-  counted = counts_at(price, compared, below_percent)
-  prove every other in compared { counts_at(other, compared, below_percent) >= counted } by {
-    nothing_counts_lower(price, other, compared, below_percent)
-  }
+  claim sample.cents_forfeited(plan) == 0
 
   prove every arrival in sample.arrivals {
-    if arrival.price is some(theirs) { theirs >= counted }
+    if arrival.price is some(theirs) { theirs >= price }
   }
 
-  prove any arrival in sample.arrivals { is_on_page(arrival, plan) and arrival.price == counted }
+  prove any arrival in sample.arrivals { is_on_page(arrival, plan) and arrival.price == price }
 }
 
-proof fn nothing_counts_lower(
-  price: Price,
-  other: Price,
-  compared: [Price],
-  below_percent: Percent,
+// Getting one gains nothing. A page that asks only for a misprice is as empty as one that asks
+// nobody, and forfeits as much.
+pub proof fn a_misprice_fills_no_page(
+  round: Round,
+  suppliers: [Text],
+  screen: Screen,
+  sample: Sample,
+  plan: Plan,
 ) {
-  require compared.has(price), compared.has(other)
-  require every each in compared {
-    each >= price or fares.is_misprice(each, compared, below_percent)
-  }
-
-  claim counts_at(other, compared, below_percent) >= counts_at(price, compared, below_percent)
-
-  // There's at most one misprice, and it's the lowest fare.
-  prove every one in compared {
-    every another in compared {
-      if fares.is_misprice(one, compared, below_percent) and another != one {
-        another > one and not fares.is_misprice(another, compared, below_percent)
+  require sample.is_of(round, suppliers, screen)
+  require every at, name in suppliers {
+    every reply in round.replies {
+      if plan.asks.get(at) == true and reply.supplier == name and reply.outcome is :fare(price) {
+        screen.rejects(price, round)
       }
     }
   }
+
+  claim sample.is_left_empty(plan) == sample.has_fare()
+  claim sample.cents_forfeited(plan) == sample.cents_forfeited(Plan { ..plan, asks: [] })
 }
 
 // For the same wait, asking more suppliers never leaves more pages empty.
@@ -378,12 +312,12 @@ pub spec fn has_first_try_fare(history: [Round], supplier: Str, limit_ms: Millis
 pub proof fn fares_are_first_tries(
   history: [Round],
   suppliers: [Text],
-  misprice_below_percent: Percent,
+  screen: Screen,
   at: Size,
   wait_ms: Millis,
 ) {
   require at < suppliers.size
-  claim if has_had_fare(samples_of(history, suppliers, misprice_below_percent), at, wait_ms) {
+  claim if has_had_fare(samples_of(history, suppliers, screen), at, wait_ms) {
     has_first_try_fare(history, suppliers[at], wait_ms)
   }
 }

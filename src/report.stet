@@ -113,7 +113,7 @@ fn waits_section(setup: Config, region: Region, chosen: Decision) -> Text {
 fn terms_section(setup: Config, region: Region, chosen: Decision) -> Text {
   if region.terms.is_empty() { return "" }
   active = region.active_members()
-  samples = region.samples(setup, active)
+  samples = region.samples_with_watched(setup, active)
   if not samples.any(sample => sample.has_fare()) { return "" }
 
   unbound = decision.decide(setup, region.without_terms())

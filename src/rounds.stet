@@ -81,7 +81,7 @@ pub fn Round.mispriced_by(self, below_percent: Percent) -> Str? {
   }
 
   misprice = try fares.find_misprice(@replies.filter_map(reply => reply.price()), below_percent)
-  (try @replies.first_where(reply => reply.price() == misprice.quoted)).supplier
+  (try @replies.first_where(reply => reply.price() == misprice)).supplier
 }
 
 spec fn Round.has_misprice_in(self, reply: Reply, below_percent: Percent) -> Bool {
@@ -89,7 +89,7 @@ spec fn Round.has_misprice_in(self, reply: Reply, below_percent: Percent) -> Boo
     and fares.is_misprice(price, @replies.filter_map(each => each.price()), below_percent)
 }
 
-// A misprice ties with the next lowest fare, so its round has no bargain.
+// A round with a misprice has no bargain.
 pub fn Round.counted_bargain(self, below_percent: Percent) -> Bargain? {
   claim if any reply in @replies { @has_misprice_in(reply, below_percent) } {
     result is none

@@ -8,12 +8,13 @@ fn anybody() -> Needs {
   Needs { one_of: List.filled(names.size, true), pinned: List.filled(names.size, false) }
 }
 
+fn samples_for(history: [Round]) -> List<Sample> {
+  replay.samples_of(history, names, replay.Screen { suppliers: names, below_percent: 0 })
+}
+
 // Describes the best plan, as in "a b 400".
 fn best(history: [Round], patience: Patience = Patience {}) -> Text {
-  plan = patience.best_plan(
-    replay.samples_of(history, names, patience.misprice_below_percent),
-    anybody(),
-  ) else return "none"
+  plan = patience.best_plan(samples_for(history), anybody()) else return "none"
   var words = List<Text>()
   for at, name in names {
     if plan.asks[at] { words.push(name) }
@@ -112,10 +113,7 @@ test "the plan leaves no page empty, and is as good as asking everybody for any 
   })
 
   patience = Patience { max_wait_ms: 50_000, max_empty_percent: 0 }
-  plan = patience.best_plan(
-    replay.samples_of(history, names, patience.misprice_below_percent),
-    anybody(),
-  ) else panic("there are fares")
+  plan = patience.best_plan(samples_for(history), anybody()) else panic("there are fares")
   cost = model_cost(quotes, plan.asks, plan.wait_ms / 1000) else panic("a page is empty")
   for seconds in 1..=5 {
     if model_cost(quotes, [true, true, true], seconds) is some(other) { expect cost <= other }
