@@ -149,6 +149,16 @@ pub fn decide(setup: Config, region: Region) -> Decision {
     }
   }
 
+  // That fare isn't a misprice.
+  claim if result.is_tuned and region.has_distinct_members() {
+    members = region.candidates()
+    tuning.waits_for_one_of(
+      region.samples(setup, members),
+      needs_of(region, members, region.working_candidates(), 0).one_of,
+      result.plan(members),
+    )
+  }
+
   // A tuned row only asks suppliers that are pinned, or have had a fare within its wait.
   claim if result.is_tuned and region.has_distinct_members() {
     members = region.candidates()
@@ -268,6 +278,14 @@ fn waits_for_fare(
     }
   }
 
+  claim if result {
+    tuning.waits_for_one_of(
+      samples,
+      needs_of(region, candidates, one_of, 0).one_of,
+      chosen.plan(candidates),
+    )
+  }
+
   for at, member in candidates {
     if one_of.has(member)
         and chosen.ask.has(member)
@@ -323,6 +341,11 @@ fn tune(
       pin_marks(region, candidates),
       tuned.plan(candidates),
     )
+      and tuning.waits_for_one_of(
+        samples,
+        needs_of(region, candidates, one_of, min_wait_ms).one_of,
+        tuned.plan(candidates),
+      )
       and beats_baselines(tuned, setup, region, candidates, one_of, min_wait_ms)
       and region.patience(setup).has_shortest_wait(
         region.samples(setup, candidates),
