@@ -587,6 +587,16 @@ test "an error whose retry runs out of time is still an error" {
   })
 }
 
+test "a retry isn't sent if the time runs out while it's being counted" {
+  with_market([Fake { ..quick(), fails_every_other: true, fails_after_ms: 9500 }], () => {
+    process = start_command("{run} --rounds 1")
+    wait(1s)
+    set_disk_fault(:slow(1s))
+    expect process.wait_for_exit(1m) == 0 and searches("quick") == 1
+    expect process.stderr().contains("quick failed (status 500)")
+  })
+}
+
 test "a redirect or a Retry-After doesn't lead to a second search" {
   (status, header) = each((307, ("location", "/elsewhere")), (503, ("retry-after", "1")))
   with_market([Fake { ..quick(), status, headers: [(header.0, header.1)] }], () => {

@@ -1,0 +1,93 @@
+#!/usr/bin/env python3
+"""Checks the built program's times against its suppliers' own clock, while it's busy.
+
+The simulated tests can't, since work takes no time there.
+"""
+import asyncio
+import json
+import os
+import tempfile
+import time
+from pathlib import Path
+from urllib.parse import parse_qsl, urlsplit
+
+port = int(os.environ["PORT"])
+suppliers = {}  # each gives a delay in seconds, a status and a body, for a trip and a try's number
+arrivals = {}  # the times of the searches, by supplier and region
+
+
+async def serve(reader, writer):
+    try:
+        url = urlsplit((await reader.readuntil(b"\r\n\r\n")).split()[1].decode())
+        name, trip = url.path[1:], dict(parse_qsl(url.query))
+        times = arrivals.setdefault((name, trip["to"]), [])
+        times.append(time.monotonic())
+        delay, status, body = suppliers[name](trip, len(times))
+        await asyncio.sleep(delay)
+        writer.write(f"HTTP/1.1 {status} -\r\ncontent-length: {len(body)}\r\n\r\n".encode() + body)
+    except (asyncio.IncompleteReadError, ConnectionError):
+        pass  # The tuner's time ran out.
+    writer.close()
+
+
+def offers(trip, price):
+    return json.dumps({"offers": [dict(trip, price=price)]}).encode()
+
+
+async def run(regions, max_wait_ms, rounds):
+    """Runs the tuner on these regions' suppliers, and returns its data folder."""
+    arrivals.clear()
+    folder = Path(tempfile.mkdtemp(dir="."))
+    quota = {"searches": 1_000_000, "per_seconds": 3600}
+    (folder / "config.json").write_text(json.dumps({
+        "currency": "EUR",
+        "suppliers": [
+            {"name": name, "url": f"http://127.0.0.1:{port}/{name}", "quota": quota}
+            for name in suppliers
+        ],
+        "regions": [
+            {"name": name, "suppliers": names, "trips": [{"from": "A", "to": name, "days_ahead": 7}]}
+            for name, names in regions.items()
+        ],
+        "patience": {"max_wait_ms": max_wait_ms},
+        "sampling": {"round_every_seconds": 1},
+    }))
+    command = f"run --config config.json --data tuned --rounds {rounds}".split()
+    with open(folder / "log", "w") as log:
+        tuner = await asyncio.create_subprocess_exec(
+            os.environ["PROGRAM"], *command, cwd=folder, stderr=log
+        )
+    try:
+        assert await asyncio.wait_for(tuner.wait(), 120) == 0, (folder / "log").read_text()
+    finally:
+        if tuner.returncode is None:
+            tuner.kill()
+    return folder / "tuned"
+
+
+def replies(data, region, supplier):
+    history = json.loads((data / "regions" / f"{region}.json").read_text())["history"]
+    return [each for round in history for each in round["replies"] if each["supplier"] == supplier]
+
+
+async def retries_in_a_wide_outage():
+    names = [f"s{n}" for n in range(20)]
+    for name in names:
+        suppliers[name] = lambda trip, number: (0.02, 500 if number == 1 else 200, offers(trip, 50))
+    data = await run({f"r{n}": names for n in range(100)}, max_wait_ms=2000, rounds=1)
+
+    # This server may itself be half a second late in seeing a search.
+    gaps = [times[-1] - times[0] for times in arrivals.values() if len(times) > 1]
+    print(f"{len(gaps)} retries, the latest after {max(gaps):.2f} s")
+    assert len(arrivals) == 2000 and max(gaps) < 2.5
+    for (name, region), times in arrivals.items():
+        if len(times) == 1:
+            assert replies(data, region, name)[0]["outcome"] == {"failed": "status 500"}
+
+
+async def main():
+    await asyncio.start_server(serve, "127.0.0.1", port, backlog=4096)
+    await retries_in_a_wide_outage()
+
+
+asyncio.run(main())
