@@ -597,6 +597,45 @@ test "a retry isn't sent if the time runs out while it's being counted" {
   })
 }
 
+type TryTenths = Int where 1 <= it <= 98
+type DiskTenths = Int where 0 <= it <= 30
+
+test "however long a retry takes to count, its search is over when the time is up" (
+  tries: [(TryTenths, TryTenths); 3],
+  disk: DiskTenths,
+) {
+  set_time_limit(120s)
+  fakes = List.filled_by(tries.size, at => Fake {
+    name: "s{at}",
+    fails_every_other: true,
+    fails_after_ms: 100 * tries[at].0,
+    delay_ms: 100 * tries[at].1 + 50,
+    price: 100,
+  })
+
+  with_market(fakes, () => {
+    process = start_command("{run} --rounds 1")
+    wait(50ms)
+    if disk > 0 { set_disk_fault(:slow(100ms * disk)) }
+    wait(9900ms)
+    set_disk_fault(:ok)
+    expect process.wait_for_exit(200ms) == 0
+
+    // The simulated machine adds a few milliseconds.
+    for name, fake in Peers.fakes {
+      expect fake.seen.size == 2 or (fake.seen.size == 1 and disk > 0)
+      sent_after = fake.seen[fake.seen.size - 1] - fake.seen[0]
+      answered_after = sent_after + 1ms * fake.delay_ms
+      expect sent_after < 10_005ms
+      if fake.seen.size == 1 or answered_after > 10s {
+        expect process.stderr().contains("{name} failed (status 500)")
+      } else if answered_after < 9_995ms {
+        expect process.stderr().contains("{name} 100.00 in ")
+      }
+    }
+  })
+}
+
 test "a redirect or a Retry-After doesn't lead to a second search" {
   (status, header) = each((307, ("location", "/elsewhere")), (503, ("retry-after", "1")))
   with_market([Fake { ..quick(), status, headers: [(header.0, header.1)] }], () => {
