@@ -22,7 +22,8 @@ None.
 - While a supplier is benched, each lap of its region's trips starts from a random one, so that its trials don't all fall on the same trip.
 - An error is any status but 200, an answer that isn't JSON or has no list of offers, one whose offers are all skipped, or a connection that's refused or breaks. Running out of time, even while connecting, is slowness.
 - An offer for another trip or currency isn't a bad one. So an answer with one of those, and only bad offers for the trip, has no fare and isn't an error.
-- A 5xx with no Retry-After, or a refused or broken connection, is retried once in the round's remaining time, if the quota has room. Both tries count toward the answer's time. A trial isn't retried.
+- A 5xx with no Retry-After, or a refused or broken connection, is retried once, if the quota has room. Both tries count toward the answer's time, but the wait to count the retry doesn't. A trial isn't retried.
+- No retry is sent or waited for once `max_wait_ms` has passed since its first try began. The first error then stands, and the quota may still count the retry.
 - A retry's answer counts for bargains and for working. In the replay, a retried search has no fare, either for the page or for the round's lowest and highest, and holds the page for its recorded time.
 - The report's "Answered" counts the first tries that were answered, out of all the supplier's rounds, and "Median ms" is of those.
 - Each search uses a new connection, and the time to connect counts toward its answer's time.

@@ -106,6 +106,7 @@ The rules on the bench, rows and the report go by the rounds as they were record
 
 **Quotas.** A *permit* is the right to send one search. A supplier's *ledger* is the saved count of its searches, and its *turn* is the time of its latest round in a region.
 - Nothing is sent without a permit, and a permit is used for at most one call. A search, a trial and a retry all go to the address of the permit's supplier, with the HTTP client's own retries and redirects turned off.
+- A search and its retry share one time limit, of `max_wait_ms`. Neither is sent once it's up, or given longer than is left.
 - Each permit is counted in its own supplier's ledger, which had room for it. The count carries on from the ledgers in the file, and is saved before the permit is given. It covers the 5 s for which the permit is good, and the search's time limit.
 - A ledger allows a search exactly when it counts fewer than the quota. No period then holds more searches than the quota, provided that the quota stays the same, time doesn't go back, and each search arrives within its time limit.
 - A round that has active suppliers isn't refused while they all have room, and a trial is only left out of it for lack of room.

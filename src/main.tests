@@ -619,7 +619,16 @@ test "however long a retry takes to count, its search is over when the time is u
     if disk > 0 { set_disk_fault(:slow(100ms * disk)) }
     wait(9900ms)
     set_disk_fault(:ok)
-    expect process.wait_for_exit(200ms) == 0
+    has_ended_in_time = process.wait_for_exit(200ms) == 0
+
+    // A save has two syncs. If they take 5 s, the retry's permit expires and the round is dropped.
+    is_dropped = process.stderr().contains("saving the quotas took too long")
+    expect if is_dropped {
+      disk >= 25
+    } else {
+      // A round that ended sooner may still be being saved.
+      process.wait_for_exit(100ms * disk) == 0
+    }
 
     // The simulated machine adds a few milliseconds.
     for name, fake in Peers.fakes {
@@ -627,8 +636,9 @@ test "however long a retry takes to count, its search is over when the time is u
       sent_after = fake.seen[fake.seen.size - 1] - fake.seen[0]
       answered_after = sent_after + 1ms * fake.delay_ms
       expect sent_after < 10_005ms
+      if is_dropped { continue }
       if fake.seen.size == 1 or answered_after > 10s {
-        expect process.stderr().contains("{name} failed (status 500)")
+        expect has_ended_in_time and process.stderr().contains("{name} failed (status 500)")
       } else if answered_after < 9_995ms {
         expect process.stderr().contains("{name} 100.00 in ")
       }

@@ -1,4 +1,5 @@
 // Samples one region, round after round. Each region has a sampler, in a task of its own.
+import io
 import system
 import tasks
 import time
@@ -8,7 +9,7 @@ import ./permits { Booking, Permit, Quotas }
 import ./region { Region, Turn }
 import ./rounds { Reply, Round }
 import ./schedule { Lineup }
-import ./supplier { Connection }
+import ./supplier { Connection, TimeLimit }
 
 // What the samplers share.
 pub type Sampler { pub readonly setup: Config, quotas: Quotas, connections: Map<Text, Connection> }
@@ -125,30 +126,51 @@ fn Sampler.ask(self, take permit: Permit, trip: Trip, is_trial: Bool, booking: B
 
   // A search, a trial and a retry all go to the permit's supplier, whose name the reply is given.
   // Each ends within the time that its ledger has set aside.
-  claim before Connection.search(connection, used, _, _, limit_ms) {
+  claim before Connection.search(connection, used, _, _, limit) {
     used.supplier == (old permit).supplier
       and leads_to(connection, used.supplier, @setup)
-      and limit_ms <= @setup.patience.max_wait_ms
+      and limit.length_ms == @setup.patience.max_wait_ms
+  }
+
+  // A retry has no time of its own.
+  claim before Connection.search(limit: limit) {
+    every Connection.search(limit: earlier) returned _ { earlier == limit }
   }
 
   claim if succeeds { result.supplier == (old permit).supplier }
 
   connection = @connections.get(permit.supplier) else panic("every supplier has a connection")
-  first = connection.search(permit, @quotas, trip, @setup.patience.max_wait_ms)
+  time_limit = TimeLimit { began: @quotas.now(), length_ms: @setup.patience.max_wait_ms }
+  first = connection.search(permit, @quotas, trip, time_limit)
   reply = Reply { supplier: connection.name, after_ms: first.took_ms, outcome: first.outcome }
-  left_ms = @setup.patience.max_wait_ms - first.took_ms
-  if is_trial or not first.may_retry or left_ms <= 0 { return reply }
+  if is_trial or not first.may_retry { return reply }
 
-  with_retry = Booking { ..booking, turn: Turn { ..booking.turn, searches: 2 } }
-  retry_permit = @quotas.reserve_one(@setup, connection.name, with_retry) else return reply
-  second = connection.search(retry_permit, @quotas, trip, left_ms)
+  retry_permit = @reserve_retry(connection.name, booking, time_limit) else return reply
+  second = connection.search(retry_permit, @quotas, trip, time_limit)
   Reply {
     supplier: connection.name,
-    after_ms: first.took_ms + second.took_ms,
+    // The wait for the retry's permit is the tuner's own, so it's left out.
+    after_ms: min(first.took_ms + second.took_ms, time_limit.length_ms),
     // The retry didn't have the full time, so running out of it doesn't show slowness.
     outcome: if second.outcome is :timed_out { first.outcome } else { second.outcome },
     was_retried: true,
   }
+}
+
+// Returns none if the quota has no room, or the time runs out first. Counting a retry can take
+// long, since it takes turns with every other search's count.
+fn Sampler.reserve_retry(self, name: Str, booking: Booking, limit: TimeLimit) -> Permit? {
+  with_retry = Booking { ..booking, turn: Turn { ..booking.turn, searches: 2 } }
+  left = limit.end() - @quotas.now()
+  if left <= 0s { return none }
+  permit = tasks.limit_waits(
+    left,
+    () => @quotas.reserve_one(@setup, name, with_retry),
+  ) catch io.Error { reason: :busy | :canceled, .. } {
+    return none
+  }
+
+  if @quotas.now() < limit.end() { permit } else { none }
 }
 
 pub fn log(region: Region, message: Str) {

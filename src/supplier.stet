@@ -52,12 +52,17 @@ pub fn connect(supplier: config.Supplier) -> Connection {
   }
 }
 
+// The time that a search has, from the start of its first try. A retry shares it.
+pub data TimeLimit { began: Moment, length_ms: Millis }
+
+pub fn TimeLimit.end(self) -> Moment { @began + 1ms * @length_ms }
+
 pub fn Connection.search(
   self,
   take permit: Permit,
   quotas: Quotas,
   trip: Trip,
-  limit_ms: Millis,
+  limit: TimeLimit,
 ) -> Attempt {
   require permit.supplier == @name
   proved require permit.supplier == @name
@@ -67,9 +72,10 @@ pub fn Connection.search(
   claim before web.Client.send(client, _, request) {
     identical(client, @api)
       and request.max_redirects == 0
-      and request.timeout == 1ms * limit_ms
       and last Quotas.now returned now
       and now <= (old permit).expires
+      and now < limit.began + 1ms * limit.length_ms
+      and request.timeout == limit.began + 1ms * limit.length_ms - now
   }
 
   // A fare is only ever the lowest price that was offered for this trip.
@@ -78,17 +84,24 @@ pub fn Connection.search(
   }
 
   // A search that went out any later could arrive after its quota had stopped counting it.
-  if quotas.now() > permit.expires { fail Abandoned { reason: "saving the quotas took too long" } }
+  sent = quotas.now()
+  if sent > permit.expires { fail Abandoned { reason: "saving the quotas took too long" } }
 
-  sent = Clock.monotonic()
-  result = @api.send(
-    "?from={trip.from}&to={trip.to}&date={trip.date}&currency={trip.currency}",
-    web.Request { timeout: 1ms * limit_ms },
-  )
+  result: web.SendResult = if sent < limit.end() {
+    @api.send(
+      "?from={trip.from}&to={trip.to}&date={trip.date}&currency={trip.currency}",
+      web.Request { timeout: limit.end() - sent },
+    )
+  } else {
+    :timed_out
+  }
 
-  elapsed_ms = (Clock.monotonic() - sent).ms()
-  if elapsed_ms > limit_ms + max_overrun_ms { fail Abandoned { reason: "the tuner was held up" } }
-  judge(result, trip, took_ms: Millis(min(elapsed_ms, limit_ms)))
+  ended = quotas.now()
+  if (ended - limit.end()).ms() > max_overrun_ms {
+    fail Abandoned { reason: "the tuner was held up" }
+  }
+
+  judge(result, trip, took_ms: Millis(min((ended - sent).ms(), limit.length_ms)))
 }
 
 fn judge(result: web.SendResult, trip: Trip, took_ms: Millis) -> Attempt {
