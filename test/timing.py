@@ -6,6 +6,7 @@ The simulated tests can't, since work takes no time there.
 import asyncio
 import json
 import os
+import statistics
 import tempfile
 import time
 from pathlib import Path
@@ -14,6 +15,7 @@ from urllib.parse import parse_qsl, urlsplit
 port = int(os.environ["PORT"])
 suppliers = {}  # each gives a delay in seconds, a status and a body, for a trip and a try's number
 arrivals = {}  # the times of the searches, by supplier and region
+taken_ms = {}  # how long each of those took to answer
 
 
 async def serve(reader, writer):
@@ -21,10 +23,15 @@ async def serve(reader, writer):
         url = urlsplit((await reader.readuntil(b"\r\n\r\n")).split()[1].decode())
         name, trip = url.path[1:], dict(parse_qsl(url.query))
         times = arrivals.setdefault((name, trip["to"]), [])
-        times.append(time.monotonic())
+        began = time.monotonic()
+        times.append(began)
         delay, status, body = suppliers[name](trip, len(times))
         await asyncio.sleep(delay)
-        writer.write(f"HTTP/1.1 {status} -\r\ncontent-length: {len(body)}\r\n\r\n".encode() + body)
+        writer.write(f"HTTP/1.1 {status} -\r\ncontent-length: {len(body)}\r\n\r\n".encode())
+        for at in range(0, len(body), 1 << 18):
+            writer.write(body[at:at + (1 << 18)])
+            await writer.drain()
+        taken_ms.setdefault((name, trip["to"]), []).append(1000 * (time.monotonic() - began))
     except (asyncio.IncompleteReadError, ConnectionError):
         pass  # The tuner's time ran out.
     writer.close()
@@ -34,9 +41,24 @@ def offers(trip, price):
     return json.dumps({"offers": [dict(trip, price=price)]}).encode()
 
 
+def answering(delay):
+    return lambda trip, _: (delay, 200, offers(trip, 50))
+
+
+def large(delay, offer):
+    """A supplier that answers with 15 MiB of this offer."""
+    body = b'{"offers":[' + b",".join([offer] * ((15 << 20) // (len(offer) + 1))) + b"]}"
+    return lambda *_: (delay, 200, body)
+
+
+VALID = b'{"from":"A","to":"B","date":"2027-01-15","currency":"EUR","price":90.00}'
+JUNK = b"0"
+
+
 async def run(regions, max_wait_ms, rounds):
     """Runs the tuner on these regions' suppliers, and returns its data folder."""
     arrivals.clear()
+    taken_ms.clear()
     folder = Path(tempfile.mkdtemp(dir="."))
     quota = {"searches": 1_000_000, "per_seconds": 3600}
     (folder / "config.json").write_text(json.dumps({
@@ -70,6 +92,30 @@ def replies(data, region, supplier):
     return [each for round in history for each in round["replies"] if each["supplier"] == supplier]
 
 
+def expect_true_times(label, data, region, names):
+    """In most rounds, none of these suppliers is recorded as much slower than it was."""
+    errors = [
+        [reply["after_ms"] - ms for reply, ms in zip(replies(data, region, name), taken_ms[name, region])]
+        for name in names
+    ]
+    worst = [round(max(each)) for each in zip(*errors)]
+    print(f"{label}: the worst times were off by {worst} ms")
+    assert statistics.median(worst) < 40
+
+
+async def times_beside_a_large_answer():
+    for label, offer in [("valid offers", VALID), ("junk", JUNK)]:
+        suppliers.update(big=large(0.05, offer), quick=answering(0.1))
+        data = await run({"eu": ["big", "quick"]}, max_wait_ms=2000, rounds=3)
+        expect_true_times(label, data, "eu", ["quick"])
+
+
+async def late_answer_beside_a_large_one():
+    suppliers.update(big=large(0.96, VALID), late=answering(1.03))
+    data = await run({"eu": ["big", "late"]}, max_wait_ms=1000, rounds=3)
+    assert [reply["outcome"] for reply in replies(data, "eu", "late")] == ["timed_out"] * 3
+
+
 async def retries_in_a_wide_outage():
     names = [f"s{n}" for n in range(20)]
     for name in names:
@@ -87,6 +133,8 @@ async def retries_in_a_wide_outage():
 
 async def main():
     await asyncio.start_server(serve, "127.0.0.1", port, backlog=4096)
+    await times_beside_a_large_answer()
+    await late_answer_beside_a_large_one()
     await retries_in_a_wide_outage()
 
 
