@@ -83,6 +83,11 @@ pub fn Connection.search(
     last fares.lowest_price(trip: trip) returned lowest and lowest == price
   }
 
+  // An answer that comes after the limit is no answer.
+  claim if succeeds and result.outcome is :fare(_) | :no_fare {
+    last Quotas.now returned ended and ended <= limit.began + 1ms * limit.length_ms
+  }
+
   // A search that went out any later could arrive after its quota had stopped counting it.
   sent = quotas.now()
   if sent > permit.expires { fail Abandoned { reason: "saving the quotas took too long" } }

@@ -55,8 +55,8 @@ VALID = b'{"from":"A","to":"B","date":"2027-01-15","currency":"EUR","price":90.0
 JUNK = b"0"
 
 
-async def run(regions, max_wait_ms, rounds):
-    """Runs the tuner on these regions' suppliers, and returns its data folder."""
+async def run(regions, max_wait_ms, rounds, saved=()):
+    """Runs the tuner on these regions' suppliers and saved regions, and returns its data folder."""
     arrivals.clear()
     taken_ms.clear()
     folder = Path(tempfile.mkdtemp(dir="."))
@@ -72,8 +72,11 @@ async def run(regions, max_wait_ms, rounds):
             for name, names in regions.items()
         ],
         "patience": {"max_wait_ms": max_wait_ms},
-        "sampling": {"round_every_seconds": 1},
+        "sampling": {"round_every_seconds": 1, "trial_every_seconds": 1, "max_rounds": 10_000},
     }))
+    (folder / "tuned" / "regions").mkdir(parents=True)
+    for region in saved:
+        (folder / "tuned" / "regions" / f"{region['name']}.json").write_text(json.dumps(region))
     command = f"run --config config.json --data tuned --rounds {rounds}".split()
     with open(folder / "log", "w") as log:
         tuner = await asyncio.create_subprocess_exec(
@@ -116,6 +119,27 @@ async def late_answer_beside_a_large_one():
     assert [reply["outcome"] for reply in replies(data, "eu", "late")] == ["timed_out"] * 3
 
 
+async def times_beside_any_work():
+    """A probe answers every 20 ms all through each round, so any stall of the tuner meets one."""
+    probes, others = [f"p{n}" for n in range(48)], [f"s{n}" for n in range(20)]
+    suppliers.update({name: answering(0.02 * (n + 1)) for n, name in enumerate(probes)})
+
+    trip = {"from": "A", "to": "B", "date": "2027-01-01", "currency": "EUR"}
+    errors = [{"supplier": name, "after_ms": 50, "outcome": {"failed": "500"}} for name in others]
+    history = [{"trip": trip, "started": "2027-01-01T00:00:00Z", "replies": errors}] * 10_000
+    full = [{"name": "busy", "history": history}]
+
+    for label, busy, saved in [
+        ("four large answers", [large(0.05, VALID)] * 2 + [large(0.05, JUNK)] * 2, []),
+        ("10,000 rounds to save", [answering(0.02)] * 20, full),
+        ("10,000 rounds and an outage", [lambda *_: (0.02, 500, b"")] * 20, full),
+    ]:
+        suppliers.update(zip(others, busy))
+        regions = {"probed": probes, "busy": others[:len(busy)]}
+        data = await run(regions, max_wait_ms=5000, rounds=5, saved=saved)
+        expect_true_times(label, data, "probed", probes)
+
+
 async def retries_in_a_wide_outage():
     names = [f"s{n}" for n in range(20)]
     for name in names:
@@ -135,6 +159,7 @@ async def main():
     await asyncio.start_server(serve, "127.0.0.1", port, backlog=4096)
     await times_beside_a_large_answer()
     await late_answer_beside_a_large_one()
+    await times_beside_any_work()
     await retries_in_a_wide_outage()
 
 
