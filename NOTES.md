@@ -14,6 +14,7 @@ None.
 8. A watched supplier never reaches the table, and the row is what the same rounds would give if the region didn't have it.
 9. A row asks every pinned supplier that isn't benched for failing, and never waits past its region's limit.
 10. A misprice never counts as a saving, in the report or in choosing a row. By rule 8, a watched supplier's fare never exposes one for the row. With `misprice_below_percent` at 0, nothing is a misprice.
+11. An answer or a retry that comes after the time limit is never a fare.
 
 ## Other rules
 - A supplier is *working* in a region if it answered its latest search there, even with no offers. Benching is by region.
@@ -26,7 +27,7 @@ None.
 - No retry is sent or waited for once `max_wait_ms` has passed since its first try began. The first error then stands, and the quota may still count the retry.
 - A retry's answer counts for bargains and for working. In the replay, a retried search has no fare, either for the page or for the round's lowest and highest, and holds the page for its recorded time.
 - The report's "Answered" counts the first tries that were answered, out of all the supplier's rounds, and "Median ms" is of those.
-- Each search uses a new connection, and the time to connect counts toward its answer's time.
+- Each search uses a new connection, and the time to connect counts toward its answer's time. The tuner's work for other suppliers or regions doesn't. An answer that the tuner only sees after the time limit is a timeout.
 - A round waits until all of the region's active suppliers have quota, so the tightest quota sets the pace. A quota is shared equally among its supplier's regions, and spread over its period.
 - A search counts against the quota for the period, plus up to 1% of it, plus `max_wait_ms` and 5 s. It counts even if a crash stops it from being sent.
 - After a quota's period is made shorter, the earlier searches can hold up rounds for one new period.

@@ -102,7 +102,7 @@ This protocol is the tuner's own, and has no sign-in, so a real supplier needs a
 
 Each rule below has what's proved, and then where that proof stops. The proofs are about calls that return, so they don't rule out a panic. A region's *candidates* are its suppliers that aren't benched or watched, and its *limit* is its `wait_limit_ms`, or else `max_wait_ms`. A watched supplier never counts as working here.
 
-The rules on the bench, rows and the report go by the rounds as they were recorded. Three steps are only tested: recording each answer's time and price, marking a retry as one, and giving the replay all the kept rounds. The times can be wrong: a very large answer from one supplier adds to the others' times (see REVIEWS.md).
+The rules on the bench, rows and the report go by the rounds as they were recorded. Three steps are only tested: recording each answer's time and price, marking a retry as one, and giving the replay all the kept rounds. So is keeping heavy work off the thread that times the answers. That thread still takes in every answer's bytes and counts every search, which can add a few milliseconds, and large answers that come together slow each other.
 
 **Quotas.** A *permit* is the right to send one search. A supplier's *ledger* is the saved count of its searches, and its *turn* is the time of its latest round in a region.
 - Nothing is sent without a permit, and a permit is used for at most one call. A search, a trial and a retry all go to the address of the permit's supplier, with the HTTP client's own retries and redirects turned off.
@@ -115,6 +115,7 @@ The rules on the bench, rows and the report go by the rounds as they were record
 
 **Offers and bargains.**
 - The price that's taken from an answer is the lowest of its usable offers for exactly the trip that was asked for. All of a round's searches are for the trip that it's recorded under, and each reply has its own supplier's name.
+- An answer that's seen after its search's time limit is never a fare, even a retry's.
 - A round is recorded with a bargain exactly when one quoted fare is lower than all its others. The bargain is that supplier's, and its saving is the gap to the next fare.
 - The replay takes each round by itself, with all the replies of the suppliers that it's given, and no others. A retry's fare is never in it.
 - *Only tested:* writing the query, reading the answer, which offers are skipped, and the report's table of suppliers. A bargain that's read from a saved round isn't checked again.
@@ -161,4 +162,4 @@ The rules on the bench, rows and the report go by the rounds as they were record
 
 Where the proofs on rows need a region's suppliers to have different names, that's proved of loading a region and of recording a round. It rests on the config's rules, which are checked when it's read.
 
-The tests run the real `main` against fake suppliers on a simulated machine, with kills, power cuts and disk faults. They also compare the permits, the choice and every figure in the report's tables with slow, plain versions, on drawn histories, terms and misprices. The scripts in test/ run the built program over real sockets, on the demo and on 100 regions of 20 suppliers, half of them with terms, and with a misprice in every tenth round. Nothing tests https.
+The tests run the real `main` against fake suppliers on a simulated machine, with kills, power cuts and disk faults. They also compare the permits, the choice and every figure in the report's tables with slow, plain versions, on drawn histories, terms and misprices. The scripts in test/ run the built program over real sockets, on the demo and on 100 regions of 20 suppliers, half of them with terms, and with a misprice in every tenth round. They also check its times and retries against the suppliers' own clock, beside 15 MiB answers, 10,000 kept rounds and a wide outage. Nothing tests https.

@@ -1,4 +1,5 @@
 // The folder that the tuner keeps its files in.
+import cores
 import io
 import json
 import ./config { Config }
@@ -30,8 +31,17 @@ pub fn Folder.load_region(self, setup: Config, name: Str) -> Region {
   region
 }
 
-pub fn Folder.save_region(self, region: Region) {
-  io.save(@region_file(region.name), json.encode(region))
+// The file can be large, so it's made and written on other threads. Returns false, and may not have
+// saved it, if the task is canceled.
+pub fn Folder.save_region(self, region: Region) -> Bool {
+  contents = cores.compute(() => Frozen.of(json.encode(region))) else return false
+  cores.without_blocking(
+    () => io.save(@region_file(region.name), contents)
+  ) catch cores.Interrupted(_) {
+    return false
+  }
+
+  true
 }
 
 // The file is replaced in one step, so the page reads the old table or the new one.

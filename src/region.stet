@@ -67,7 +67,7 @@ pub fn Region.recall_health(edit self) {
 }
 
 fn Region.forget_old_rounds(edit self, setup: Config) {
-  @history = copy @history.last_items(setup.sampling.max_rounds)
+  @history.remove_range(0, max(@history.size - setup.sampling.max_rounds, 0))
 }
 
 // The same suppliers and rounds. Who is benched is worked out afresh, so that may differ.
@@ -127,6 +127,8 @@ pub fn Region.standing(self, member: Member) -> Standing {
   if @pins(member) { return member.health.pinned_standing() }
   member.health.standing(@has_cover_for(member))
 }
+
+pub fn Region.standings(self) -> List<Standing> { @members.map(member => @standing(member)) }
 
 // This supplier isn't working, but the page could get fares from one that is.
 fn Region.has_cover_for(self, member: Member) -> Bool {

@@ -1,9 +1,10 @@
 // Samples one region, round after round. Each region has a sampler, in a task of its own.
+import cores
 import io
 import system
 import tasks
 import time
-import ./config { Config }
+import ./config { Config, Route }
 import ./fares { Trip }
 import ./permits { Booking, Permit, Quotas }
 import ./region { Region, Turn }
@@ -20,7 +21,8 @@ spec fn leads_to(connection: Connection, name: Str, setup: Config) -> Bool {
   any each in setup.suppliers { each.name == name and connection.is_to(each) }
 }
 
-type Try = played | postponed(Moment)
+// A round is dropped if the tuner can't finish it, or is stopping.
+type Try = played | postponed(Moment) | dropped
 
 // One supplier's place in a round. Its task turns the permit into a reply.
 type Slot { permit: Permit?, reply: Reply? = none }
@@ -33,13 +35,16 @@ pub fn Sampler.new(take setup: Config, take quotas: Quotas) -> Sampler {
 // Waits until the region's next round can begin, plays it and records it. Returns false, with no
 // round recorded, if the task is canceled first.
 pub fn Sampler.sample(self, edit region: Region) -> Bool {
-  var due = schedule.next_round(@setup, region)
-  while @sleep_until(due) {
-    :postponed(until) = @try_round(edit region) else return true
-    due = until
+  var until: Moment? = none
+  loop {
+    due = until else cores.compute(() => schedule.next_round(@setup, region)) else return false
+    if not @sleep_until(due) { return false }
+    until = match @try_round(edit region) {
+      :played => return true
+      :postponed(later) => later
+      :dropped => none
+    }
   }
-
-  false
 }
 
 fn Sampler.sleep_until(self, due: Moment) -> Bool {
@@ -62,7 +67,7 @@ fn Sampler.try_round(self, edit region: Region) -> Try {
   claim Sampler.ask_all.calls.size <= 1
 
   // Even a dropped round has used up its suppliers' turns, which set the pace of the next.
-  claim last schedule.lineup(_, _, began) returned _
+  claim last plan_round(_, _, began) returned _
     and every Sampler.ask_all(_, given) failed _ {
       every member in region.members {
         if given.any(permit => permit.supplier == member.name) { member.last_turn?.at == began }
@@ -71,16 +76,16 @@ fn Sampler.try_round(self, edit region: Region) -> Try {
 
   // The turns that are saved, for a retry too, are this region's and date from the round's start.
   claim before Quotas.reserve(_, _, _, booked) {
-    last schedule.lineup(_, _, began) returned _
+    last plan_round(_, _, began) returned _
       and booked.region == (old region).name
       and booked.turn.at == began
   }
 
   // A round that wasn't finished is held against nobody.
-  claim if fails or result is :postponed(_) { region.differs_only_in_turns(old region) }
+  claim if fails or result is not :played { region.differs_only_in_turns(old region) }
 
   at = @quotas.now()
-  lineup = schedule.lineup(@setup, region, at)
+  (lineup, route) = plan_round(@setup, region, at) else return :dropped
   booking = Booking { region: region.name, turn: Turn { at, searches: 1 } }
   granted = @quotas.reserve(@setup, lineup, booking) catch permits.NoRoom(no_room) {
     return :postponed(no_room.until)
@@ -88,15 +93,20 @@ fn Sampler.try_round(self, edit region: Region) -> Try {
 
   region.use_turns(granted.map(permit => permit.supplier), at)
   started = Clock.now()
-  trip = schedule.next_trip(@setup, region, time.date(started))
+  trip = schedule.trip_on(@setup, route, time.date(started))
   replies = @ask_all(granted, lineup, trip, booking) catch supplier.Abandoned(abandoned) {
     if not tasks.is_canceled() { log(region, "a round was dropped, as {abandoned.reason}") }
 
-    return :postponed(schedule.next_round(@setup, region))
+    return :dropped
   }
 
   region.record(@setup, Round.new(trip, started, replies), at)
   :played
+}
+
+// Who a round that begins now asks, and where its trip goes. Returns none if the task is canceled.
+fn plan_round(setup: Config, region: Region, now: Moment) -> (Lineup, Route)? {
+  cores.compute(() => (schedule.lineup(setup, region, now), schedule.next_route(setup, region)))
 }
 
 // Asks all the suppliers at once, for the same trip.

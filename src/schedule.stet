@@ -1,7 +1,7 @@
 // Decides when a region's next round is, which trip it's for, and who is asked.
 import random
 import time
-import ./config { Config }
+import ./config { Config, Route }
 import ./fares { Trip }
 import ./region { Member, Region }
 
@@ -112,9 +112,12 @@ fn trip_position(region: Region, trip_count: Size) -> Int {
   (in_order + rng.below(trip_count)) % trip_count
 }
 
-pub fn next_trip(setup: Config, region: Region, today: time.Date) -> Trip {
+pub fn next_route(setup: Config, region: Region) -> Route {
   routes = setup.region(region.name).trips
-  route = routes[trip_position(region, routes.size)]
+  routes[trip_position(region, routes.size)]
+}
+
+pub fn trip_on(setup: Config, route: Route, today: time.Date) -> Trip {
   date = today.plus_days(route.days_ahead) else panic("the trip is before the year 10000")
   Trip { from: route.from, to: route.to, date, currency: setup.currency }
 }

@@ -70,7 +70,7 @@ test "the trips take turns" {
   setup = config_with(["a"])
   var region = Region.new(setup, "eu"), trips = List<Text>()
   for _ in 0..3 {
-    trip = next_trip(setup, region, time.Date { year: 2027, month: 12, day: 20 })
+    trip = trip_on(setup, next_route(setup, region), time.Date { year: 2027, month: 12, day: 20 })
     trips.push("{trip.from} {trip.date}")
     repeat(edit region, setup, 1, [failure("a")])
   }
@@ -91,7 +91,7 @@ fn destinations(trip_count: Size, round_count: Size) -> List<Text> {
   var region = Region.new(setup, "eu"), found = List<Text>()
   repeat(edit region, setup, 3 * trip_count, [fare("a", 100, 1), failure("b")])
   for _ in 0..round_count {
-    found.push(next_trip(setup, region, time.date(start)).to)
+    found.push(next_route(setup, region).to)
     repeat(edit region, setup, 1, [fare("a", 100, 1)])
   }
 

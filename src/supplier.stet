@@ -1,4 +1,5 @@
 // Sends sample searches to a supplier. This is the only module that uses the network.
+import cores
 import json { Json }
 import settings
 import web
@@ -78,9 +79,9 @@ pub fn Connection.search(
       and request.timeout == limit.began + 1ms * limit.length_ms - now
   }
 
-  // A fare is only ever the lowest price that was offered for this trip.
-  claim if succeeds and result.outcome is :fare(price) {
-    last fares.lowest_price(trip: trip) returned lowest and lowest == price
+  // A fare only ever comes from judging an answer for this trip.
+  claim if succeeds and result.outcome is :fare(_) {
+    last judge(trip: trip) returned judged and judged == result
   }
 
   // An answer that comes after the limit is no answer.
@@ -106,14 +107,26 @@ pub fn Connection.search(
     fail Abandoned { reason: "the tuner was held up" }
   }
 
-  judge(result, trip, took_ms: Millis(min((ended - sent).ms(), limit.length_ms)))
+  took_ms = Millis(min((ended - sent).ms(), limit.length_ms))
+  is_late = result is :response(_) and ended > limit.end()
+  if is_late { Attempt { took_ms, outcome: :timed_out } } else { judge(result, trip, took_ms) }
 }
 
-fn judge(result: web.SendResult, trip: Trip, took_ms: Millis) -> Attempt {
-  match result {
+fn judge(answer: web.SendResult, trip: Trip, took_ms: Millis) -> Attempt {
+  claim if succeeds and result.outcome is :fare(_) {
+    answer is :response(response) and read_answer(response.body, trip) == result.outcome
+  }
+
+  match answer {
+    :response(response) if response.status == 200 => {
+      // On this thread, reading a large answer would add to the other searches' times.
+      outcome = cores.compute(() => read_answer(response.body, trip))
+        else fail Abandoned { reason: "the tuner is stopping" }
+      Attempt { took_ms, outcome }
+    }
     :response(response) => Attempt {
       took_ms,
-      outcome: read_answer(response, trip),
+      outcome: :failed("status {response.status}"),
       may_retry: response.status >= 500 and response.header("retry-after") is none,
     }
     :timed_out | :not_sent(:timed_out) | :truncated(_, :timed_out | :stalled | :out_of_time) => {
@@ -122,18 +135,22 @@ fn judge(result: web.SendResult, trip: Trip, took_ms: Millis) -> Attempt {
     :canceled(_) => fail Abandoned { reason: "the tuner is stopping" }
     :not_sent(:too_many) => fail Abandoned { reason: "this machine has no room for a connection" }
     :not_sent(cause) => {
-      Attempt { took_ms, outcome: :failed(result.describe()), may_retry: not cause.is_lasting() }
+      Attempt { took_ms, outcome: :failed(answer.describe()), may_retry: not cause.is_lasting() }
     }
     :lost(_) | :truncated(_, _) => {
-      Attempt { took_ms, outcome: :failed(result.describe()), may_retry: true }
+      Attempt { took_ms, outcome: :failed(answer.describe()), may_retry: true }
     }
-    :too_large(_, _) | :invalid(_) => Attempt { took_ms, outcome: :failed(result.describe()) }
+    :too_large(_, _) | :invalid(_) => Attempt { took_ms, outcome: :failed(answer.describe()) }
   }
 }
 
-fn read_answer(response: web.Response, trip: Trip) -> Outcome {
-  if response.status != 200 { return :failed("status {response.status}") }
-  answer = json.decode<Answer>(response.body) catch e { return :failed("unreadable answer: {e}") }
+fn read_answer(body: [u8], trip: Trip) -> Outcome {
+  // A fare is only ever the lowest price that was offered for this trip.
+  claim if result is :fare(price) {
+    last fares.lowest_price(trip: trip) returned lowest and lowest == price
+  }
+
+  answer = json.decode<Answer>(body) catch e { return :failed("unreadable answer: {e}") }
   usable = answer.offers.filter_map(offer => json.try_decode<Offer>(offer.text()))
   if usable.is_empty() and answer.offers.first() is some(first) {
     flaw = json.find_read_error<Offer>(first.text()) else panic("the first offer was skipped")

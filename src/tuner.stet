@@ -1,5 +1,9 @@
 // Runs all the regions at once. Each has a task that samples it and decides its row, and one more
 // task collects the rows and rewrites the table.
+//
+// These tasks share the thread that times the answers, and any work on it makes them look late. So
+// whatever reads an answer or goes through a region's rounds, as a supplier's standing may, is done
+// in `cores.compute`.
 import client
 import cores
 import io
@@ -65,19 +69,20 @@ pub fn run(setup: Config, files: Folder, rounds: Int?) {
 
 fn keep_sampling(sampler: Sampler, files: Folder, edit region: Region, rounds: Int?) {
   var played = 0
+  var before = cores.compute(() => region.standings()) else return
   while played != rounds {
-    before = region.members.map(member => region.standing(member))
     if not sampler.sample(edit region) { return }
     played += 1
-    files.save_region(region)
+    if not files.save_region(region) { return }
 
     round = region.history.last() else panic("a round has just been recorded")
     log(region, round.summary())
+    standings = cores.compute(() => region.standings()) else return
     for at, member in region.members {
-      standing = region.standing(member)
-      if standing != before[at] { log(region, "{member.name} is {standing.label}") }
+      if standings[at] != before[at] { log(region, "{member.name} is {standings[at].label}") }
     }
 
+    before = standings
     if not send_row(sampler.setup, region) { return }
   }
 }
@@ -90,8 +95,6 @@ fn send_row(setup: Config, region: Region) -> Bool {
 
   claim if result { queue.put<Update> returned true }
 
-  // This is done on another thread, since holding up this one would make other regions' answers
-  // look late.
   row = cores.compute(() => page_table.row_for(setup, region)) else return false
   queue.put(updates, Update { region: region.name, row })
 }

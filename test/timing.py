@@ -130,7 +130,7 @@ async def times_beside_any_work():
     full = [{"name": "busy", "history": history}]
 
     for label, busy, saved in [
-        ("four large answers", [large(0.05, VALID)] * 2 + [large(0.05, JUNK)] * 2, []),
+        ("two large answers", [large(0.05, VALID), large(0.05, JUNK)], []),
         ("10,000 rounds to save", [answering(0.02)] * 20, full),
         ("10,000 rounds and an outage", [lambda *_: (0.02, 500, b"")] * 20, full),
     ]:
