@@ -2,6 +2,7 @@
 // 2027-03-01 at 09:00 UTC.
 import json
 import ./page_table { Table }
+import ./quota { Quota }
 import server/scenarios {
   FakeResponse, PeerRequest, Peers, move_clock, peer_address, power_loss, set_disk_fault, read_file,
   run_command, set_peer, start_command, wait, write_file,
@@ -138,7 +139,13 @@ data Fake {
   fails_after_ms: Int = 0,
   refuses: Text? = none,  // an airport that it gives an error for
   only_in: Text? = none,  // its one region, if it isn't in all of them
+  quota: Quota? = none,   // in place of one by the hour
   seen: List<Moment> = [],
+  origins: List<Text> = [],  // where each of those searches was from
+}
+
+fn Fake.allowed(self) -> Quota {
+  @quota else Quota { searches: @searches_per_hour, per_seconds: 3600 }
 }
 
 shared type Market { fakes: Map<Text, Fake> = Map() }
@@ -147,9 +154,11 @@ Market is Peers {
   fn respond(edit self, request: PeerRequest) -> FakeResponse {
     edit fake = @fakes.get(request.peer) else panic("every peer is a supplier")
     fake.seen.push(request.at)
+    fake.origins.push(request.query.get("from") else panic("a search says where from"))
 
     // Every test checks the quota, as the supplier itself would.
-    expect fake.seen.count(at => at >= request.at - 1h) <= fake.searches_per_hour
+    allowed = fake.allowed()
+    expect fake.seen.count(at => at >= request.at - allowed.period()) <= allowed.searches
 
     if fake.fails_every_other and fake.seen.size % 2 == 1 {
       return FakeResponse { status: 500, delay_ms: fake.fails_after_ms }
@@ -197,30 +206,38 @@ fn edit_config(part: Str, replacement: Str) {
 
 const run = "run --config c --data d"
 
+fn supplier_entry(fake: Fake) -> Text {
+  json.object()
+    .put("name", fake.name)
+    .put("url", peer_address(fake.name))
+    .raw("quota", json.encode(fake.allowed()))
+    .finish()
+}
+
+fn region_entry(name: Str, suppliers: [Text], from: Str = "LHR", to: Str = "CDG") -> Text {
+  trip = json.object().put("from", from).put("to", to).put("days_ahead", 7).finish()
+  json.object()
+    .put("name", name)
+    .put("suppliers", copy suppliers)
+    .raw_list("trips", [trip])
+    .finish()
+}
+
 // Runs the story with a config that has these suppliers and regions.
 fn with_market(fakes: [Fake], regions: [Str] = ["eu"], story: fn()) {
-  for fake in fakes { Peers.fakes[fake.name] = fake }
-  supplier_entries = fakes.map(fake => {
-    quota = json.object().put("searches", fake.searches_per_hour).put("per_seconds", 3600).finish()
-    json.object()
-      .put("name", fake.name)
-      .put("url", peer_address(fake.name))
-      .raw("quota", quota)
-      .finish()
-  })
-
   region_entries = regions.map(name => {
     members = fakes.filter(fake => fake.only_in is none or fake.only_in == name)
-    json.object()
-      .put("name", name)
-      .put("suppliers", members.map(fake => fake.name))
-      .raw("trips", `[{"from": "LHR", "to": "CDG", "days_ahead": 7}]`)
-      .finish()
+    region_entry(name, members.map(fake => fake.name))
   })
 
+  with_config(fakes, region_entries, story)
+}
+
+fn with_config(fakes: [Fake], region_entries: [Text], story: fn()) {
+  for fake in fakes { Peers.fakes[fake.name] = fake }
   config_text = json.object()
     .put("currency", "EUR")
-    .raw_list("suppliers", supplier_entries)
+    .raw_list("suppliers", fakes.map(fake => supplier_entry(fake)))
     .raw_list("regions", region_entries)
     .finish()
 
@@ -884,5 +901,63 @@ test "whatever fails, the quota holds, the table is whole and the next run works
     next = start_command(run)
     wait(50s)
     expect next.exit_code() is none and row().starts_with("ask quick cheap")
+  })
+}
+
+// ## Trials at a quota that regions share
+
+// What a region makes of the supplier `cheap`, which gives errors for the trips of some.
+type Use = gets_fares | gets_errors | does_without
+
+// The regions are r0, r1 and so on, and each one's trip is from its name. All have `dear`, whose
+// quota is ample. Rounds and trials have the same interval.
+fn with_shared_quota(allowed: Quota, roles: [Use], every_seconds: Int, story: fn()) {
+  fakes = [
+    Fake { name: "cheap", delay_ms: 50, price: 50, refuses: "ORY", quota: allowed },
+    Fake { name: "dear", delay_ms: 50, price: 100 },
+  ]
+
+  region_entries = List.filled_by(roles.size, at => match roles[at] {
+    :gets_fares => region_entry("r{at}", ["cheap", "dear"], from: "r{at}")
+    :gets_errors => region_entry("r{at}", ["cheap", "dear"], from: "r{at}", to: "ORY")
+    :does_without => region_entry("r{at}", ["dear"], from: "r{at}")
+  })
+
+  with_config(fakes, region_entries, () => {
+    sampling = `{"round_every_seconds":N,"trial_every_seconds":N}`.replace("N", "{every_seconds}")
+    edit_config(
+      `"currency"`,
+      `"patience":{"max_wait_ms":500},"sampling":` + sampling + `,"currency"`,
+    )
+    story()
+  })
+}
+
+// When the supplier got this region's searches.
+fn searches_from(name: Str, region: Str) -> List<Moment> {
+  fake = Peers.fakes.get(name) else panic("there's such a supplier")
+  List
+    .filled_by(fake.seen.size, at => at)
+    .filter(at => fake.origins[at] == region)
+    .map(at => fake.seen[at])
+}
+
+const one_a_second = Quota { searches: 1, per_seconds: 1 }
+
+test "a recovered supplier gets its trial within two rounds, though another region asks it first" {
+  with_shared_quota(one_a_second, [:gets_fares, :gets_errors, :does_without], 14, () => {
+    expect run_command("{run} --rounds 3").exit_code == 0
+    expect row("r1") == "ask dear, wait 500, bench cheap"
+    change("cheap", fake => fake.refuses = none)
+
+    // The two rounds may be in one run, or in two.
+    (runs, rounds) = each((1, 2), (2, 1))
+    for _ in 0..runs {
+      wait(15s)
+      expect run_command("{run} --rounds {rounds}").exit_code == 0
+    }
+
+    expect row("r1") == "ask cheap dear, wait 500"
+    expect searches_from("cheap", "r0").size == 5
   })
 }
