@@ -961,3 +961,67 @@ test "a recovered supplier gets its trial within two rounds, though another regi
     expect searches_from("cheap", "r0").size == 5
   })
 }
+
+type FewSearches = Int where 1 <= it <= 3
+type FewSeconds = Int where 1 <= it <= 20
+type Slack = Int where -3 <= it <= 3
+type OtherRoles = List<Use> where it.size <= 4
+
+fn gaps_between(times: [Moment]) -> List<Duration> {
+  List.filled_by(times.size - 1, at => times[at + 1] - times[at])
+}
+
+test "whatever the quota and the timing, each region keeps getting searches, and no trial sets a pace" (
+  others: OtherRoles,
+  allowed: (FewSearches, FewSeconds),
+  slack: Slack,
+  pause: FewSeconds,
+) {
+  set_time_limit(240s)
+  roles: List<Use> = others + [:gets_errors, :does_without]
+  sharers = roles.count(role => role is not :does_without)
+
+  // Searches collide round after round if the interval is near a region's share of the quota.
+  counted_for = 1s * allowed.1 + 6s
+  share = counted_for * sharers / allowed.0
+  every_seconds = max(share.seconds() + slack, 2)
+  interval = 1s * every_seconds
+
+  // A search may wait for one from each region, which may first wait for its own next round.
+  longest_gap = max(share, interval) + (counted_for + interval) * sharers
+  with_shared_quota(
+    Quota { searches: allowed.0, per_seconds: allowed.1 },
+    roles,
+    every_seconds,
+    () => {
+      expect run_command("{run} --rounds 3").exit_code == 0
+      wait(1s * pause)
+      began = Clock.now()
+      _ = start_command(run)
+      while Clock.now() < began + longest_gap * 2 { wait(interval) }
+
+      for at, role in roles {
+        if role is :does_without { continue }
+        asked = searches_from("cheap", "r{at}").filter(time => time >= began)
+        expect gaps_between([began] + asked + [Clock.now()]).all(gap => gap <= longest_gap)
+        if role is :gets_errors {
+          rounds = searches_from("dear", "r{at}").filter(time => time >= began)
+          expect gaps_between(rounds).all(gap => gap < interval + 100ms)
+        }
+      }
+    },
+  )
+}
+
+test "a trial that waits for an hourly quota doesn't hold up its region's rounds" {
+  hourly = Quota { searches: 1, per_seconds: 3600 }
+  with_shared_quota(hourly, [:gets_fares, :gets_errors], 300, () => {
+    expect run_command("{run} --rounds 3").exit_code == 0
+    wait(5h)
+    began = Clock.now()
+    _ = start_command(run)
+    pass_minutes(200)
+    expect searches_from("dear", "r1").count(time => time >= began) == 40
+    expect searches_from("cheap", "r1").size == 3 + 2 and searches_from("cheap", "r0").size == 3 + 2
+  })
+}
