@@ -7,7 +7,7 @@ None.
 1. No supplier gets more searches than its quota allows, whatever the terms. Trials and retries count, and so do the searches of other regions and of earlier runs. Restarts don't quicken a supplier's pace.
 2. An offer is only compared with offers for the same trip in the same round.
 3. The only working supplier for a region is never benched for slowness, and is always asked and waited for, up to the region's wait limit. Nobody is benched for slowness unless another working supplier has had a fare that the page could get. A watched supplier doesn't count as working here.
-4. A supplier that keeps failing is taken out of the table, is tried again now and then, and comes off the bench when it answers.
+4. A supplier that keeps failing is taken out of the table, is tried again now and then in each of its regions, and comes off the bench when it answers. Other regions' timing never keeps a trial out round after round, and a benched supplier's quota never sets its region's pace.
 5. The report never says that waiting longer forfeits more savings.
 6. The search page never reads a half-written table.
 7. Whatever the terms, a tuned row never leaves more pages without a fare than `max_empty_percent` allows, as the report's table of waits counts them, for a page that never retries.
@@ -29,6 +29,7 @@ None.
 - The report's "Answered" counts the first tries that were answered, out of all the supplier's rounds, and "Median ms" is of those.
 - Each search uses a new connection, and the time to connect counts toward its answer's time. The tuner's work for other suppliers or regions doesn't. An answer that the tuner only sees after the time limit is a timeout.
 - A round waits until all of the region's active suppliers have quota, so the tightest quota sets the pace. A quota is shared equally among its supplier's regions, and spread over its period.
+- Once a trial has been left out of a round for lack of room, one search of the quota is kept for it, also after a restart. Another region's round or trial waits, and its retry isn't sent, if it came due after that trial and would still be using the room at the trial's next round. So the longest-waiting trial goes first, and takes its round's other searches with it.
 - A search counts against the quota for the period, plus up to 1% of it, plus `max_wait_ms` and 5 s. It counts even if a crash stops it from being sent.
 - After a quota's period is made shorter, the earlier searches can hold up rounds for one new period.
 - The time between two runs is taken from the machine's clock, from the first one's last search to the start of the second.

@@ -43,6 +43,8 @@ demo/config.json is a whole example. `currency`, `suppliers` and `regions` are r
 | `sampling.min_rounds` | 10 | How many answered rounds it takes before a region is tuned |
 | `sampling.max_rounds` | 100 | How many of a region's latest rounds are kept |
 
+A round never waits for a trial. If other regions have filled the supplier's quota, the trial is left out and goes on a waitlist, which keeps room for it in its region's next rounds. That can put off another region's round, as sharing a quota does.
+
 Restarts don't quicken the pace of searches. A quota holds across them too, with two exceptions:
 - A quota whose period is made longer counts only the searches that the shorter period still held.
 - Setting the clock forward between runs frees quota early.
@@ -109,7 +111,7 @@ The rules on the bench, rows and the report go by the rounds as they were record
 - A search and its retry share one time limit, of `max_wait_ms`. Neither is sent once it's up, or given longer than is left.
 - Each permit is counted in its own supplier's ledger, which had room for it. The count carries on from the ledgers in the file, and is saved before the permit is given. It covers the 5 s for which the permit is good, and the search's time limit.
 - A ledger allows a search exactly when it counts fewer than the quota. No period then holds more searches than the quota, provided that the quota stays the same, time doesn't go back, and each search arrives within its time limit.
-- A round that has active suppliers isn't refused while they all have room, and a trial is only left out of it for lack of room.
+- A round that has active suppliers isn't refused while they all have room to spare, and a trial is only left out of it for lack of that. A supplier's room is spare unless the waitlist has enough of other regions' trials to take it all.
 - A round that the tuner couldn't finish still uses up its suppliers' turns. Each supplier's turn is saved with its count, under the round's region and starting time, before its permit is given.
 - *Only tested:* that a ledger doesn't count more searches than were permitted, that turns set the pace of the next round and are kept across a restart, and that these steps add up across regions, crashes and restarts, which rests on the file's lock and the tuner's clock.
 
@@ -133,7 +135,7 @@ The rules on the bench, rows and the report go by the rounds as they were record
 - A supplier's record follows its own replies. A round that it sat out, or that the tuner didn't finish, leaves that record as it was.
 - Once `trial_every_seconds` have passed, and its own quota allows, a benched supplier is lined up for a trial in its region's next round.
 - *Not ruled out:* that this round comes much later. It waits for `round_every_seconds`, and for the quota of every supplier that isn't benched, even a watched one.
-- *Only tested:* telling a timeout from an error, what's retried, which rounds are dropped, the pace of a quota, that trials reach every trip, that rounds keep happening, and finding a pinned supplier's errors in the rounds that an earlier version saved.
+- *Only tested:* that a trial that's left out goes on the waitlist and soon gets its room, without setting its region's pace or shutting other regions out. So are telling a timeout from an error, what's retried, which rounds are dropped, the pace of a quota, that trials reach every trip, that rounds keep happening, and finding a pinned supplier's errors in the rounds that an earlier version saved.
 
 **Who a row asks.**
 - It only asks candidates. It asks every pinned one, and a working one if there is any. A supplier that isn't watched or benched for failing is asked, however slow, for as long as no other working supplier has had a first-try fare in the kept rounds, within any `wait_limit_ms`.

@@ -8,6 +8,7 @@ import ./quota { Ledger }
 import ./region { Turn }
 import ./schedule { Lineup }
 import ./storage
+import ./waitlist { Place, Waiting }
 
 // The right to send one search. It can't be copied, and only this module can make one.
 pub unique type Permit { pub readonly supplier: Text, pub readonly expires: Moment }
@@ -15,7 +16,8 @@ pub unique type Permit { pub readonly supplier: Text, pub readonly expires: Mome
 pub type Quotas { file: Path, opened_at: Moment, opened_monotonic: MonotonicTime }
 
 // The region that searches are for, and the turn that each of their suppliers will have had there.
-pub data Booking { region: Text, turn: Turn }
+// They've been asked for `since` then, so a trial that was due earlier may be ahead of them.
+pub data Booking { region: Text, turn: Turn, since: Moment }
 
 // Each supplier's latest turn, by region and then by supplier.
 pub type Turns = Map<Text, Map<Text, Turn>>
@@ -52,14 +54,15 @@ spec fn are_ledgers_of(ledgers: Map<Text, Ledger>, contents: [u8]?) -> Bool {
 }
 
 // Returns a permit for every regular, and for each trial that there's room for. Fails with NoRoom,
-// and counts nothing, unless that's all of the regulars and at least one supplier.
+// and counts nothing, unless that's all of the regulars and at least one supplier. Room
+// that's kept for a waiting trial doesn't count.
 pub fn Quotas.reserve(self, setup: Config, lineup: Lineup, booking: Booking) -> List<Permit> {
   claim if succeeds { io.update returned _ }
   claim before io.update(path) { path == @file }
 
   // There's one permit for each search that was counted, and it's good for 5 s from that count.
   claim if succeeds {
-    last spend(_, _, _, now) returned names
+    last spend(_, _, _, _, now) returned names
       and result.map(permit => permit.supplier) == names
       and every permit in result { permit.expires == now + 5s }
   }
@@ -67,15 +70,16 @@ pub fn Quotas.reserve(self, setup: Config, lineup: Lineup, booking: Booking) -> 
   var granted = List<Text>(), expires = Moment.epoch()
   io.update(@file, contents => {
     // The count carries on from the ledgers that the file had, and what it leaves is what's saved.
-    claim before spend(found, used_setup, wanted, at) {
+    claim before spend(found, used_setup, wanted, kept, at) {
       are_ledgers_of(found, contents)
         and identical(used_setup, setup)
         and wanted == lineup
+        and (last waitlist.Waitlist.held_back returned held and identical(kept, held))
         and last Quotas.now returned at
     }
 
     claim if succeeds {
-      last spend(left, _, _, at) returned _ and any saved: Saved {
+      last spend(left, _, _, _, at) returned _ and any saved: Saved {
         json.spells(result, saved) and identical(saved.ledgers, left) and saved.steady == at
       }
     }
@@ -97,7 +101,9 @@ pub fn Quotas.reserve(self, setup: Config, lineup: Lineup, booking: Booking) -> 
     }
 
     now = @now()
-    granted = spend(edit ledgers, setup, lineup, now)
+    place = Place { since: booking.since, region: booking.region }
+    held = Waiting.current().held_back(ledgers, setup, lineup, place, now)
+    granted = spend(edit ledgers, setup, lineup, held, now)
     edit used = turns.get_or_insert(booking.region, Map())
     for at, supplier in granted {
       invariant every done in granted[..at] { used.get(done) == booking.turn }
@@ -139,6 +145,15 @@ spec fn room(ledgers: Map<Text, Ledger>, supplier: config.Supplier, now: Moment)
   supplier.quota.searches - counted(ledgers, supplier.name, now - supplier.quota.period())
 }
 
+spec fn can_spare(
+  ledgers: Map<Text, Ledger>,
+  held: Map<Text, Moment>,
+  supplier: config.Supplier,
+  now: Moment,
+) -> Bool {
+  room(ledgers, supplier, now) > 0 and not held.has(supplier.name)
+}
+
 // The supplier's ledger counts this many more searches, for as long as they could take to reach it,
 // and has forgotten none that could still matter.
 spec fn has_added(
@@ -158,10 +173,12 @@ spec fn has_added(
 }
 
 // Returns the suppliers whose searches were counted. After a failure, the ledgers mustn't be saved.
+// `held` has those whose room is kept for other regions' trials, and when to ask again.
 fn spend(
   edit ledgers: Map<Text, Ledger>,
   setup: Config,
   lineup: Lineup,
+  held: Map<Text, Moment>,
   now: Moment,
 ) -> List<Text> {
   // Each search is counted in its own supplier's ledger, which had room for it.
@@ -179,17 +196,21 @@ fn spend(
       and every name in result { lineup.regulars.has(name) or lineup.trials.has(name) }
   }
 
-  // A trial is only left out if its supplier has no room.
+  claim if succeeds {
+    every name in result { not held.has(name) }
+  }
+
+  // A trial is only left out if its supplier has no room to spare.
   claim every each in setup.suppliers {
-    if succeeds and lineup.trials.has(each.name) and room(old ledgers, each, now) > 0 {
+    if succeeds and lineup.trials.has(each.name) and can_spare(old ledgers, held, each, now) {
       result.has(each.name)
     }
   }
 
-  // A round isn't refused while its regulars all have room.
+  // A round isn't refused while its regulars all have room to spare.
   claim if fails and lineup.has_no_repeats() {
     lineup.regulars.is_empty() or any each in setup.suppliers {
-      lineup.regulars.has(each.name) and room(old ledgers, each, now) <= 0
+      lineup.regulars.has(each.name) and not can_spare(old ledgers, held, each, now)
     }
   }
 
@@ -201,21 +222,25 @@ fn spend(
     }
 
     invariant every each in setup.suppliers {
-      if wanted[..at].has(each.name) and room(old ledgers, each, now) > 0 { granted.has(each.name) }
+      if wanted[..at].has(each.name) and can_spare(old ledgers, held, each, now) {
+        granted.has(each.name)
+      }
     }
 
-    invariant every name in granted { wanted[..at].has(name) }
+    invariant every name in granted { wanted[..at].has(name) and not held.has(name) }
     invariant every done in 0..min(at, lineup.regulars.size) { granted.has(lineup.regulars[done]) }
     invariant granted.size >= min(at, lineup.regulars.size)
 
     quota = setup.supplier(supplier).quota
     edit ledger = ledgers.get_or_insert(supplier, Ledger.new())
-    if ledger.spend(quota, now, sent_by: now + schedule.search_lifetime(setup)) {
+    if not held.has(supplier)
+        and ledger.spend(quota, now, sent_by: now + schedule.search_lifetime(setup)) {
       granted.push(supplier)
       continue
     }
 
-    until = ledger.next_release(quota, now) else panic("a full ledger counts a search")
+    until = [ledger.next_release(quota, now), held.get(supplier)].filter_map(time => time).min()
+      else panic("a full ledger counts a search")
     if lineup.regulars.has(supplier) { fail NoRoom { until } }
     releases.push(until)
   }

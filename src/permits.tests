@@ -2,8 +2,9 @@ import system { FakeDisk }
 import tasks
 import ./helpers { config_with, start }
 import ./quota { Quota }
+import ./waitlist { Waitlist }
 
-with Fs, Disk, FileInfo, FileControl = FakeDisk.new()
+with Fs, Disk, FileInfo, FileControl = FakeDisk.new(), Waiting = Waitlist.new()
 
 // Supplier a takes 3 searches an hour, and b takes 1.
 fn small_quotas() -> Config {
@@ -16,7 +17,9 @@ fn small_quotas() -> Config {
   Config { ..setup, suppliers }
 }
 
-fn booking(region: Str) -> Booking { Booking { region, turn: Turn { at: start, searches: 1 } } }
+fn booking(region: Str) -> Booking {
+  Booking { region, turn: Turn { at: start, searches: 1 }, since: start }
+}
 
 // Opens the file afresh, as a new run would, and returns who got permits.
 fn reserve(take regulars: List<Text>, take trials: List<Text> = [], region: Str = "eu") -> Text {
@@ -103,6 +106,46 @@ test "a damaged file gives no permits" {
   io.save("quotas.json", `{"steady":`)
   expect reserve(["a"]) fails storage.Damaged { .. }
 }
+
+// ## Trials that were left out
+
+// The trial has been due for this long before the tests' rounds were, and its round is in `delay`.
+fn keep_room(supplier: Str, region: Str, overdue: Duration = 1m, delay: Duration = 1m) {
+  Waiting.set(region, [schedule.Trial { supplier, due: start - overdue }], Clock.now() + delay)
+}
+
+test "the last of a quota's room is kept for a trial, and the rest is free" {
+  keep_room("a", "us")
+  expect [reserve(["a"]), reserve(["a"]), reserve(["a"])] == ["a", "a", "no room"]
+  expect reserve(["b"], trials: ["a"]) == "b"
+  expect reserve([], trials: ["a"], region: "us") == "a"
+}
+
+test "none is kept from a round that was due first, or that's forgotten before the trial's round" {
+  (overdue, delay, result) = each((1m, 60m, "no room"), (-1m, 60m, "b"), (1m, 61m, "b"))
+  keep_room("b", "us", overdue, delay)
+  expect reserve(["b"]) == result
+}
+
+test "the trial that has waited longest goes first" {
+  keep_room("b", "eu", overdue: 1m)
+  keep_room("b", "us", overdue: 2m)
+  expect reserve(["a"], trials: ["b"], region: "eu") == "a"
+  expect reserve(["a"], trials: ["b"], region: "us") == "a b"
+}
+
+test "two regions that ask at the same time don't each wait for the other's trial" {
+  for _ in 0..2 { expect reserve(["a"]) == "a" }
+  keep_room("a", "eu", overdue: each(1m, 2m, 3m))
+  keep_room("b", "us", overdue: 2m)
+  results = tasks.all(
+    () => reserve(["b"], trials: ["a"], region: "eu"),
+    () => reserve(["a"], trials: ["b"], region: "us"),
+  )
+  expect results == ("b a", "no room") or results == ("no room", "a b")
+}
+
+// ## Any requests at all
 
 type Minutes = Int where 0 <= it <= 40
 type Role = absent | regular | trial

@@ -29,11 +29,12 @@ spec fn counted_from(batches: [Batch], start: Moment) -> Int {
 
 pub spec fn Ledger.counts_from(self, start: Moment) -> Int { counted_from(@batches, start) }
 
-pub fn Ledger.has_room(self, quota: Quota, now: Moment) -> Bool {
-  claim result == (counted_from(@batches, now - quota.period()) < quota.searches)
+// How many more searches the quota allows. It's below 0 if the quota has been lowered enough.
+pub fn Ledger.room(self, quota: Quota, now: Moment) -> Int {
+  claim result == quota.searches - counted_from(@batches, now - quota.period())
 
   start = now - quota.period()
-  @batches.sum(batch => if batch.sent_by >= start { batch.count } else { 0 }) < quota.searches
+  quota.searches - @batches.sum(batch => if batch.sent_by >= start { batch.count } else { 0 })
 }
 
 // Counts a search that will reach the supplier between `now` and `sent_by`. Returns false, and
@@ -57,7 +58,7 @@ pub fn Ledger.spend(edit self, quota: Quota, now: Moment, sent_by: Moment) -> Bo
     }
   }
 
-  if not @has_room(quota, now) { return false }
+  if @room(quota, now) <= 0 { return false }
 
   @batches.retain(batch => batch.sent_by >= now - quota.period())
   batch_start = sent_by.round_down(quota.batch_length())

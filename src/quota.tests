@@ -10,7 +10,7 @@ test "a search is counted until a whole period after it may have arrived" {
   release = ledger.next_release(quota, start + 110s) else panic("two searches are counted")
   expect release == start + 110_001ms
   expect ledger.spend(quota, release, release + 10s)
-  expect not ledger.has_room(quota, release)
+  expect ledger.room(quota, release) == 0
 }
 
 test "a ledger stays small under a large quota" {

@@ -9,8 +9,9 @@ import ./fares { Trip }
 import ./permits { Booking, Permit, Quotas }
 import ./region { Region, Turn }
 import ./rounds { Reply, Round }
-import ./schedule { Lineup }
+import ./schedule { Lineup, Outlook }
 import ./supplier { Connection, TimeLimit }
+import ./waitlist { Waiting }
 
 // What the samplers share.
 pub type Sampler { pub readonly setup: Config, quotas: Quotas, connections: Map<Text, Connection> }
@@ -32,17 +33,28 @@ pub fn Sampler.new(take setup: Config, take quotas: Quotas) -> Sampler {
   Sampler { setup, quotas, connections }
 }
 
+// Puts the trials that an earlier run left out on the waitlist, for a region that starts after
+// `delay`.
+pub fn Sampler.resume_trials(self, region: Region, delay: Duration) {
+  outlook = schedule.outlook(@setup, region)
+  Waiting.set(region.name, outlook.left_out(region), max(outlook.round_at, @quotas.now() + delay))
+}
+
 // Waits until the region's next round can begin, plays it and records it. Returns false, with no
 // round recorded, if the task is canceled first.
 pub fn Sampler.sample(self, edit region: Region) -> Bool {
-  var until: Moment? = none
   loop {
-    due = until else cores.compute(() => schedule.next_round(@setup, region)) else return false
-    if not @sleep_until(due) { return false }
-    until = match @try_round(edit region) {
-      :played => return true
-      :postponed(later) => later
-      :dropped => none
+    var outlook = cores.compute(() => schedule.outlook(@setup, region)) else return false
+    since = max(outlook.round_at, @quotas.now())
+    loop {
+      Waiting.set(region.name, outlook.left_out(region), outlook.round_at)
+      if not @sleep_until(outlook.round_at) { return false }
+      tried = @quotas.now()
+      match @try_round(edit region, outlook, since) {
+        :played => return true
+        :postponed(until) => outlook.postpone(tried, until)
+        :dropped => break
+      }
     }
   }
 }
@@ -55,7 +67,8 @@ fn Sampler.sleep_until(self, due: Moment) -> Bool {
   not tasks.is_canceled()
 }
 
-fn Sampler.try_round(self, edit region: Region) -> Try {
+// The round has been wanted `since` then.
+fn Sampler.try_round(self, edit region: Region, outlook: Outlook, since: Moment) -> Try {
   // A round has just the replies that were asked for in it, under the trip that they were asked
   // for.
   claim before Region.record(_, _, round) {
@@ -86,12 +99,13 @@ fn Sampler.try_round(self, edit region: Region) -> Try {
 
   at = @quotas.now()
   (lineup, route) = plan_round(@setup, region, at) else return :dropped
-  booking = Booking { region: region.name, turn: Turn { at, searches: 1 } }
+  booking = Booking { region: region.name, turn: Turn { at, searches: 1 }, since }
   granted = @quotas.reserve(@setup, lineup, booking) catch permits.NoRoom(no_room) {
     return :postponed(no_room.until)
   }
 
   region.use_turns(granted.map(permit => permit.supplier), at)
+  Waiting.set(region.name, outlook.left_out(region), at)
   started = Clock.now()
   trip = schedule.trip_on(@setup, route, time.date(started))
   replies = @ask_all(granted, lineup, trip, booking) catch supplier.Abandoned(abandoned) {
@@ -170,8 +184,9 @@ fn Sampler.ask(self, take permit: Permit, trip: Trip, is_trial: Bool, booking: B
 // Returns none if the quota has no room, or the time runs out first. Counting a retry can take
 // long, since it takes turns with every other search's count.
 fn Sampler.reserve_retry(self, name: Str, booking: Booking, limit: TimeLimit) -> Permit? {
-  with_retry = Booking { ..booking, turn: Turn { ..booking.turn, searches: 2 } }
-  left = limit.end() - @quotas.now()
+  now = @quotas.now()
+  with_retry = Booking { ..booking, turn: Turn { ..booking.turn, searches: 2 }, since: now }
+  left = limit.end() - now
   if left <= 0s { return none }
   permit = tasks.limit_waits(
     left,

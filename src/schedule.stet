@@ -46,6 +46,10 @@ fn next_turn(setup: Config, region: Region, member: Member) -> Moment {
   max(paced, turn.at + 1s * setup.sampling.trial_every_seconds)
 }
 
+fn latest_round(region: Region) -> Moment? {
+  region.members.filter_map(member => member.last_turn?.at).max()
+}
+
 pub fn next_round(setup: Config, region: Region) -> Moment {
   // Even with everybody on the bench, a round that's due has somebody to try.
   claim if not region.members.is_empty()
@@ -53,12 +57,43 @@ pub fn next_round(setup: Config, region: Region) -> Moment {
     any member in region.members { next_turn(setup, region, member) <= result }
   }
 
-  last = region.members.filter_map(member => member.last_turn?.at).max() else return Moment.epoch()
+  last = latest_round(region) else return Moment.epoch()
   ready = region.active_members().map(member => next_turn(setup, region, member)).max()
     else region.members.map(member => next_turn(setup, region, member)).min()
     else panic("a region has a supplier")
 
   max(ready, last + 1s * setup.sampling.round_every_seconds)
+}
+
+// A benched supplier's next trial, which goes with the first round from `due` that has room for it.
+pub data Trial { supplier: Text, due: Moment }
+
+// What a region has coming up.
+pub data Outlook { round_at: Moment, trials: List<Trial> }
+
+pub fn outlook(setup: Config, region: Region) -> Outlook {
+  benched = region.members.filter(member => region.standing(member).is_benched())
+  Outlook {
+    round_at: next_round(setup, region),
+    trials: benched.map(member => Trial {
+      supplier: member.name,
+      due: next_turn(setup, region, member),
+    }),
+  }
+}
+
+// The trials that were due at the region's latest round, but weren't in it.
+pub fn Outlook.left_out(self, region: Region) -> List<Trial> {
+  latest = latest_round(region) else return []
+  asked = region.members.filter(member => member.last_turn?.at == latest).map(member => member.name)
+  @trials.filter(trial => trial.due <= latest and not asked.has(trial.supplier))
+}
+
+// A round that found no room at `tried` may get it at `until`. A trial that comes due in between
+// needn't wait for that.
+pub fn Outlook.postpone(edit self, tried: Moment, until: Moment) {
+  next_trial = @trials.map(trial => trial.due).filter(due => due > tried).min()
+  @round_at = min(until, next_trial else until)
 }
 
 // How long after the start of a run the region at this position begins. If all began together, the

@@ -66,6 +66,31 @@ test "with everybody benched, one's small quota doesn't delay another's trial" {
   expect lineup(setup, region, start + 600s) == Lineup { regulars: [], trials: ["a"] }
 }
 
+test "nor does one that finds no room" {
+  var coming = Outlook {
+    round_at: start,
+    trials: [Trial { supplier: "a", due: start }, Trial { supplier: "b", due: start + 10m }],
+  }
+
+  coming.postpone(tried: start, until: start + 1h)
+  expect coming.round_at == start + 10m
+  coming.postpone(tried: start + 10m, until: start + 1h)
+  expect coming.round_at == start + 1h
+}
+
+test "a trial is left out if it was due at the latest round, and wasn't in it" {
+  setup = config_with(["a", "b"])
+  var region = Region.new(setup, "eu")
+  repeat(edit region, setup, 3, [fare("a", 100, 1), failure("b")])
+  region.use_turns(["a"], start + 599s)
+  coming = outlook(setup, region)
+  expect coming.left_out(region).is_empty()
+  region.use_turns(["a"], start + 600s)
+  expect coming.left_out(region) == [Trial { supplier: "b", due: start + 600s }]
+  region.use_turns(["a", "b"], start + 660s)
+  expect coming.left_out(region).is_empty()
+}
+
 test "the trips take turns" {
   setup = config_with(["a"])
   var region = Region.new(setup, "eu"), trips = List<Text>()

@@ -16,6 +16,7 @@ import ./permits { Quotas }
 import ./region { Region }
 import ./sampler { Sampler, log }
 import ./schedule
+import ./waitlist { Waiting, Waitlist }
 
 pub data AlreadyRunning {}
 
@@ -51,13 +52,22 @@ pub fn run(setup: Config, files: Folder, rounds: Int?) {
   if rounds == 0 { return }
 
   // The pool is quiet because each round's line in the log already says how its searches went.
-  with Http = client.new_pool(quiet: true), Updates = queue.Queue<Update>.new(regions.size) {
+  with Http = client.new_pool(quiet: true),
+      Updates = queue.Queue<Update>.new(regions.size),
+      Waiting = Waitlist.new() {
+    for position, region in regions {
+      sampler.resume_trials(region, schedule.start_delay(setup, position))
+    }
+
     _ = tasks.all(
       () => {
         tasks.each(edit regions, (position, region) => {
           if tasks.sleep(schedule.start_delay(setup, position)) is :woke {
             keep_sampling(sampler, files, edit region, rounds)
           }
+
+          // No room is kept for a region that has had its rounds.
+          Waiting.set(region.name, [], quotas.now())
         })
 
         queue.close(updates)
