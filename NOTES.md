@@ -21,7 +21,8 @@ None.
 - Three errors in a row bench a supplier for failing. Any other three rounds in a row without an answer bench it for slowness, unless it's pinned, but only while another that isn't watched is working and has had a first-try fare in the region's kept rounds. One such fare is enough. It has to have come within the region's wait limit, but in a region with none it may have taken longer than today's `max_wait_ms`. One answer brings a supplier back.
 - After three errors in a row, only an answer brings a pinned supplier back. If its trial times out, it stays benched for failing, even while nobody else is working.
 - While a supplier is benched, each lap of its region's trips starts from a random one, so that its trials don't all fall on the same trip.
-- An error is any status but 200, an answer that isn't JSON or has no list of offers, one whose offers are all skipped, or a connection that's refused or breaks. Running out of time, even while connecting, is slowness.
+- An error is any status but 200, an answer that isn't JSON or has no list of offers, one whose offers are all skipped, or a connection that's refused or breaks. Running out of time, even while connecting or in the body of a 500, is slowness.
+- Over https, an answer with no length is an error if its server closes without TLS's closing message. A handshake has at most 10 s. Trouble with the tuner's own TLS, such as a missing file of roots, is held against the suppliers.
 - An offer for another trip or currency isn't a bad one. So an answer with one of those, and only bad offers for the trip, has no fare and isn't an error.
 - A 5xx with no Retry-After, or a refused or broken connection, is retried once, if the quota has room. Both tries count toward the answer's time, but the wait to count the retry doesn't. A trial isn't retried.
 - No retry is sent or waited for once `max_wait_ms` has passed since its first try began. The first error then stands, and the quota may still count the retry.
@@ -33,12 +34,12 @@ None.
 - A search counts against the quota for the period, plus up to 1% of it, plus `max_wait_ms` and 5 s. It counts even if a crash stops it from being sent.
 - After a quota's period is made shorter, the earlier searches can hold up rounds for one new period.
 - The time between two runs is taken from the machine's clock, from the first one's last search to the start of the second.
-- The regions' first rounds are spread over the first `round_every_seconds` of a run.
+- The regions' first rounds are spread over the first `round_every_seconds` of a run, even those that are overdue. A wait for a round isn't logged, however long it is.
 - A round that the tuner itself couldn't finish is dropped, and held against nobody. So is one in which the tuner was frozen until over a second past a search's time limit, but a shorter pause is taken for the suppliers' time. A dropped round counts against the quotas, so the next round, or trial, comes when it would after a round with no retries.
 - A round uses up its suppliers' turns as soon as its searches are counted, even if a kill or a failed save then ends the run. It's held against nobody. After a restart, the retries of an unfinished round count toward the pace too. Turns go by the region's name, so a renamed region starts with none.
 - A round counts toward `min_rounds` only if one of the suppliers that it's counted for answered, even with no offers, with a misprice or on a retry. The other rounds stay in the replay, and take up `max_rounds` places, so an outage can leave a tuned row untuned again.
 - A row that isn't tuned asks everybody who isn't benched or watched, for the region's wait limit, or else `max_wait_ms`. That's so before `min_rounds`, while nobody is working, when the working suppliers have had no fares that soon, and when no choice keeps to `max_empty_percent`.
-- If just one supplier is working, or the cheapest choice asks no working one that has had a fare within its wait, the row is only tuned if it could be for the working suppliers alone. They need `min_rounds` of their own, and to keep to `max_empty_percent` among themselves.
+- If just one supplier is working, or the cheapest choice asks no working one that has had a fare within its wait, the row is only tuned if it could be for the working suppliers alone. They need to have answered `min_rounds` themselves, and to keep to `max_empty_percent` among themselves.
 - When just one supplier is working, the row waits at least as long as it would if the region had no others, though their fares still expose its misprices. That's so even if it's pinned.
 - A supplier that's left out of a row, but isn't benched, is still sampled in every round.
 - A watched supplier's quota can set its region's pace, like any other's. A round that only it was asked in takes one of the `max_rounds` places and moves the row's `sampled_at`, but doesn't count toward `min_rounds`.
@@ -51,4 +52,4 @@ None.
 - In the replay, a supplier that timed out holds the page for its whole wait. One that sat a round out has no fare in it and costs no time, so a newcomer's savings are averaged over all the kept rounds.
 - A page with no fare forfeits the gap between the round's highest and lowest fares, leaving out a misprice. If that was the only fare in the replay, the round had none, and no page counts as empty. A benched supplier's past offers don't count as forfeited.
 - The config is read once, at the start. Changing `currency` drops the rounds in the old one.
-- A damaged file or a failed save stops the tuner, and the last table stays.
+- A damaged file or a failed save, even for lack of open files, stops the tuner, and the last table stays.

@@ -96,3 +96,7 @@ README.md doesn't say that tmp/main needs the stet-tls file beside it, even for 
 - 50,000 searches in five minutes, half by https, with errors and timeouts. Memory and open files stayed level.
 
 Not tried: a real name server, and really setting the machine's clock.
+
+## 2027-01-08, what came of these
+
+The three bugs are fixed, and the rules were changed for the first review's questions 1 to 3 and the second's question 1. The owner settled the other questions as the program behaves.
