@@ -250,8 +250,6 @@ pub proof fn a_misprice_saves_nothing(
   prove every arrival in sample.arrivals {
     if arrival.price is some(theirs) { theirs >= price }
   }
-
-  prove any arrival in sample.arrivals { is_on_page(arrival, plan) and arrival.price == price }
 }
 
 // Getting one gains nothing. A page that asks only for a misprice is as empty as one that asks

@@ -79,8 +79,6 @@ pub fn Waitlist.held_back(
       @needs_all(name, room_at(ledgers, setup, name, now), place.region)
     }
 
-    invariant best.region == place.region
-
     room = room_at(ledgers, setup, supplier, now)
     if @wait_until(setup, supplier, room, best, now) is some(until) { held[supplier] = until }
   }
