@@ -125,9 +125,9 @@ The rules on the bench, rows and the report go by the rounds as they were record
 **Misprices.**
 - A fare is taken for a misprice exactly when it's compared with at least two others, and is below the percentage of each. At 0, none is.
 - A round that has a misprice among all its fares has no bargain to count, and the misprice is put down to the supplier that quoted it. Any other round keeps the bargain that it was recorded with.
-- In a replay, a misprice is no fare and keeps its time, and every other first-try fare counts as quoted. A page that gets the lowest of the other fares forfeits nothing. One that gets only a misprice forfeits as much as one that asks nobody, and is empty if the round had another fare.
+- In a replay, a misprice is no fare and keeps its time, and every other first-try fare counts as quoted. A page that gets the lowest of the other fares forfeits nothing. One that asks only the mispricing supplier forfeits as much as one that asks nobody, and is empty if the replay has another fare.
 - *Not ruled out:* that a row waits for a misprice that only a watched or former supplier's fare exposes.
-- *Only tested:* which values the config refuses, whose fares the row and the report look for a misprice among, that they're given the config's percentage, the counts in the report, and that saved rounds and the log stay as quoted.
+- *Only tested:* which values the config refuses, which fares the row and the report look for a misprice among, that they're given the config's percentage, the counts in the report, and that saved rounds and the log stay as quoted.
 
 **The bench.**
 - Three errors in a row bench a supplier. So do three rounds in a row without an answer, while another supplier is working and has had a first-try fare in the region's kept rounds, within any `wait_limit_ms`. Nothing else does, so one answer brings it back.
@@ -135,19 +135,20 @@ The rules on the bench, rows and the report go by the rounds as they were record
 - A supplier's record follows its own replies. A round that it sat out, or that the tuner didn't finish, leaves that record as it was.
 - Once `trial_every_seconds` have passed, and its own quota allows, a benched supplier is lined up for a trial in its region's next round.
 - *Not ruled out:* that this round comes much later. It waits for `round_every_seconds`, and for the quota of every supplier that isn't benched, even a watched one.
-- *Only tested:* that a trial that's left out goes on the waitlist and soon gets its room, without setting its region's pace or shutting other regions out. So are telling a timeout from an error, what's retried, which rounds are dropped, the pace of a quota, that trials reach every trip, that rounds keep happening, and finding a pinned supplier's errors in the rounds that an earlier version saved.
+- *Only tested:* that a trial that's left out goes on the waitlist and gets its room in turn, without setting its region's pace or shutting other regions out.
+- *Also only tested:* telling a timeout from an error, what's retried, which rounds are dropped, the pace of a quota, that trials reach every trip, that rounds keep happening, and finding a pinned supplier's errors in the rounds that an earlier version saved.
 
 **Who a row asks.**
 - It only asks candidates. It asks every pinned one, and a working one if there is any. A supplier that isn't watched or benched for failing is asked, however slow, for as long as no other working supplier has had a first-try fare in the kept rounds, within any `wait_limit_ms`.
 - A row that isn't tuned asks every candidate, for the region's limit. A tuned one never waits longer than that. It only asks suppliers that are pinned or have had a fare within its wait. At least one that it asks is working and has had a fare that soon.
-- In the rounds that are replayed, a tuned row never leaves more pages without a fare than `max_empty_percent` allows, counting the first-try fares of all the candidates. When just one supplier is working, it also keeps to that limit counting only that supplier's fares, and waits at least as long as it would for that one alone.
+- In the rounds that are replayed, a tuned row never leaves more pages without a fare than `max_empty_percent` allows, counting the first-try fares of all the candidates, but no misprice. When just one supplier is working, it also keeps to that limit counting only that supplier's fares, and waits at least as long as it would for that one alone.
 
 **When a row is tuned, and how well.** Say that a wait *would do* for some suppliers if asking them all for that long keeps to `max_empty_percent`, and a working one has had a fare that soon.
 - A row is never tuned while nobody is working, or unless `min_rounds` of the kept rounds have an answer from a candidate. It's always tuned if there are enough answered rounds and the region's limit would do, both for the working suppliers alone and for all the candidates.
 - A tuned row costs no more than asking every candidate, for any of the 50 waits that would do. At the same cost, it only takes a longer wait in order to ask more suppliers than are pinned or have had a fare within the shorter one.
 - A tuned row's wait is the shortest of the 50 at which its suppliers do as well. That means that they forfeit the same and leave as many pages empty, and that a working one, and each that isn't pinned, has had a fare that soon.
 - When just one supplier is working, the last two rules leave out the waits that are shorter than it would get alone.
-- *Only tested:* whether a row is tuned in the cases that the first rule leaves open, and that dropping a supplier is found when it would save more. The choice isn't always the cheapest of all.
+- *Only tested:* counting the answered rounds, whether a row is tuned in the cases that the first rule leaves open, and that dropping a supplier is found when it would save more. The choice isn't always the cheapest of all.
 
 **The table.**
 - A row's `ask`, `wait_ms` and `is_tuned` are what was decided, and its `benched` has exactly the benched suppliers that aren't watched. Nobody is in both lists, and if `ask` is empty, everybody who isn't watched is in `benched`.
