@@ -10,6 +10,11 @@ import server/scenarios {
 
 with scenarios
 
+// Runs the story on a machine that has these files, and the tuner installed.
+pub fn with_files(files: [(Str, [u8])], story: fn()) {
+  scenarios.run(main, autostart: false, files: files, story)
+}
+
 // ## The config
 
 const valid = """
