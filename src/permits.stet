@@ -7,13 +7,14 @@ import ./config { Config }
 import ./quota { Ledger }
 import ./region { Turn }
 import ./schedule { Lineup }
+import ./steady_clock { SteadyClock }
 import ./storage
 import ./waitlist { Place, Waiting }
 
 // The right to send one search. It can't be copied, and only this module can make one.
 pub unique type Permit { pub readonly supplier: Text, pub readonly expires: Moment }
 
-pub type Quotas { file: Path, opened_at: Moment, opened_monotonic: MonotonicTime }
+pub type Quotas { file: Path, pub readonly clock: SteadyClock }
 
 // The region that searches are for, and the turn that each of their suppliers will have had there.
 // They've been asked for `since` then, so a trial that was due earlier may be ahead of them.
@@ -31,17 +32,13 @@ Saved is Json { is_saved = true }
 
 pub fn Quotas.open(file: Path) -> Quotas {
   wall = Clock.now()
-  opened_at = match storage.load<Saved>(file) {
+  steady = match storage.load<Saved>(file) {
     some(saved) => saved.steady + max(wall - saved.wall, 0s)
     none => wall
   }
 
-  Quotas { file, opened_at, opened_monotonic: Clock.monotonic() }
+  Quotas { file, clock: SteadyClock(steady) }
 }
-
-// The steady clock, by which quotas and rounds are timed. Setting the machine's clock during a run
-// doesn't move it, and it never goes back between runs.
-pub fn Quotas.now(self) -> Moment { @opened_at + (Clock.monotonic() - @opened_monotonic) }
 
 // The turns that have been used, even in rounds that were never recorded.
 pub fn Quotas.load_turns(self) -> Turns {
@@ -75,7 +72,7 @@ pub fn Quotas.reserve(self, setup: Config, lineup: Lineup, booking: Booking) -> 
         and identical(used_setup, setup)
         and wanted == lineup
         and (last waitlist.Waitlist.held_back returned held and identical(kept, held))
-        and last Quotas.now returned at
+        and last SteadyClock.now returned at
     }
 
     claim if succeeds {
@@ -100,7 +97,7 @@ pub fn Quotas.reserve(self, setup: Config, lineup: Lineup, booking: Booking) -> 
       turns = saved.turns
     }
 
-    now = @now()
+    now = @clock.now()
     place = Place { since: booking.since, region: booking.region }
     held = Waiting.current().held_back(ledgers, setup, lineup, place, now)
     granted = spend(edit ledgers, setup, lineup, held, now)

@@ -54,7 +54,7 @@ test "room comes back after the period" {
 
 test "a round of trials is put off until the first of them has room" {
   quotas = Quotas.open("quotas.json")
-  began = quotas.now()
+  began = quotas.clock.now()
   expect reserve(["b"]) == "b"
   _ = tasks.sleep(30m)
   for _ in 0..3 { expect reserve(["a"]) == "a" }

@@ -10,11 +10,17 @@ import ./permits { Booking, Permit, Quotas }
 import ./region { Region, Turn }
 import ./rounds { Reply, Round }
 import ./schedule { Lineup, Outlook }
+import ./steady_clock { SteadyClock }
 import ./supplier { Connection, TimeLimit }
 import ./waitlist { Waiting }
 
 // What the samplers share.
-pub type Sampler { pub readonly setup: Config, quotas: Quotas, connections: Map<Text, Connection> }
+pub type Sampler {
+  pub readonly setup: Config,
+  quotas: Quotas,
+  clock: SteadyClock,
+  connections: Map<Text, Connection>,
+}
   claim every name, connection in @connections { leads_to(connection, name, @setup) }
 
 // The connection has the address that the config gives for the supplier of this name.
@@ -30,14 +36,14 @@ type Slot { permit: Permit?, reply: Reply? = none }
 
 pub fn Sampler.new(take setup: Config, take quotas: Quotas) -> Sampler {
   connections = Map.of(setup.suppliers, each => (Text(each.name), supplier.connect(each)))
-  Sampler { setup, quotas, connections }
+  Sampler { setup, clock: quotas.clock, quotas, connections }
 }
 
 // Puts the trials that an earlier run left out on the waitlist, for a region that starts after
 // `delay`.
 pub fn Sampler.resume_trials(self, region: Region, delay: Duration) {
   outlook = schedule.outlook(@setup, region)
-  Waiting.set(region.name, outlook.left_out(region), max(outlook.round_at, @quotas.now() + delay))
+  Waiting.set(region.name, outlook.left_out(region), max(outlook.round_at, @clock.now() + delay))
 }
 
 // Waits until the region's next round can begin, plays it and records it. Returns false, with no
@@ -45,11 +51,11 @@ pub fn Sampler.resume_trials(self, region: Region, delay: Duration) {
 pub fn Sampler.sample(self, edit region: Region) -> Bool {
   loop {
     var outlook = cores.compute(() => schedule.outlook(@setup, region)) else return false
-    since = max(outlook.round_at, @quotas.now())
+    since = max(outlook.round_at, @clock.now())
     loop {
       Waiting.set(region.name, outlook.left_out(region), outlook.round_at)
-      if not @sleep_until(outlook.round_at) { return false }
-      tried = @quotas.now()
+      if not @clock.sleep_until(outlook.round_at) { return false }
+      tried = @clock.now()
       match @try_round(edit region, outlook, since) {
         :played => return true
         :postponed(until) => outlook.postpone(tried, until)
@@ -57,14 +63,6 @@ pub fn Sampler.sample(self, edit region: Region) -> Bool {
       }
     }
   }
-}
-
-fn Sampler.sleep_until(self, due: Moment) -> Bool {
-  while @quotas.now() < due {
-    if tasks.sleep(due - @quotas.now()) is not :woke { return false }
-  }
-
-  not tasks.is_canceled()
 }
 
 // The round has been wanted `since` then.
@@ -97,7 +95,7 @@ fn Sampler.try_round(self, edit region: Region, outlook: Outlook, since: Moment)
   // A round that wasn't finished is held against nobody.
   claim if fails or result is not :played { region.differs_only_in_turns(old region) }
 
-  at = @quotas.now()
+  at = @clock.now()
   (lineup, route) = plan_round(@setup, region, at) else return :dropped
   booking = Booking { region: region.name, turn: Turn { at, searches: 1 }, since }
   granted = @quotas.reserve(@setup, lineup, booking) catch permits.NoRoom(no_room) {
@@ -164,13 +162,13 @@ fn Sampler.ask(self, take permit: Permit, trip: Trip, is_trial: Bool, booking: B
   claim if succeeds { result.supplier == (old permit).supplier }
 
   connection = @connections.get(permit.supplier) else panic("every supplier has a connection")
-  time_limit = TimeLimit { began: @quotas.now(), length_ms: @setup.patience.max_wait_ms }
-  first = connection.search(permit, @quotas, trip, time_limit)
+  time_limit = TimeLimit { began: @clock.now(), length_ms: @setup.patience.max_wait_ms }
+  first = connection.search(permit, @clock, trip, time_limit)
   reply = Reply { supplier: connection.name, after_ms: first.took_ms, outcome: first.outcome }
   if is_trial or not first.may_retry { return reply }
 
   retry_permit = @reserve_retry(connection.name, booking, time_limit) else return reply
-  second = connection.search(retry_permit, @quotas, trip, time_limit)
+  second = connection.search(retry_permit, @clock, trip, time_limit)
   Reply {
     supplier: connection.name,
     // The wait for the retry's permit is the tuner's own, so it's left out.
@@ -184,7 +182,7 @@ fn Sampler.ask(self, take permit: Permit, trip: Trip, is_trial: Bool, booking: B
 // Returns none if the quota has no room, or the time runs out first. Counting a retry can take
 // long, since it takes turns with every other search's count.
 fn Sampler.reserve_retry(self, name: Str, booking: Booking, limit: TimeLimit) -> Permit? {
-  now = @quotas.now()
+  now = @clock.now()
   with_retry = Booking { ..booking, turn: Turn { ..booking.turn, searches: 2 }, since: now }
   left = limit.end() - now
   if left <= 0s { return none }
@@ -195,7 +193,7 @@ fn Sampler.reserve_retry(self, name: Str, booking: Booking, limit: TimeLimit) ->
     return none
   }
 
-  if @quotas.now() < limit.end() { permit } else { none }
+  if @clock.now() < limit.end() { permit } else { none }
 }
 
 pub fn log(region: Region, message: Str) {

@@ -5,8 +5,9 @@ import settings
 import web
 import ./config
 import ./fares { Offer, Trip }
-import ./permits { Permit, Quotas }
+import ./permits { Permit }
 import ./rounds { Millis, Outcome }
+import ./steady_clock { SteadyClock }
 
 // A call ends within its limit, though its task may be resumed a little later. Any more than this
 // means that the tuner was frozen, and can't tell when the answer came.
@@ -61,11 +62,10 @@ pub fn TimeLimit.end(self) -> Moment { @began + 1ms * @length_ms }
 pub fn Connection.search(
   self,
   take permit: Permit,
-  quotas: Quotas,
+  clock: SteadyClock,
   trip: Trip,
   limit: TimeLimit,
 ) -> Attempt {
-  require permit.supplier == @name
   proved require permit.supplier == @name
   claim web.Client.send.calls.size <= 1
 
@@ -73,7 +73,7 @@ pub fn Connection.search(
   claim before web.Client.send(client, _, request) {
     identical(client, @api)
       and request.max_redirects == 0
-      and last Quotas.now returned now
+      and last SteadyClock.now returned now
       and now <= (old permit).expires
       and now < limit.began + 1ms * limit.length_ms
       and request.timeout == limit.began + 1ms * limit.length_ms - now
@@ -86,11 +86,11 @@ pub fn Connection.search(
 
   // An answer that comes after the limit is no answer.
   claim if succeeds and result.outcome is :fare(_) | :no_fare {
-    last Quotas.now returned ended and ended <= limit.began + 1ms * limit.length_ms
+    last SteadyClock.now returned ended and ended <= limit.began + 1ms * limit.length_ms
   }
 
   // A search that went out any later could arrive after its quota had stopped counting it.
-  sent = quotas.now()
+  sent = clock.now()
   if sent > permit.expires { fail Abandoned { reason: "saving the quotas took too long" } }
 
   result: web.SendResult = if sent < limit.end() {
@@ -102,7 +102,7 @@ pub fn Connection.search(
     :timed_out
   }
 
-  ended = quotas.now()
+  ended = clock.now()
   if (ended - limit.end()).ms() > max_overrun_ms {
     fail Abandoned { reason: "the tuner was held up" }
   }

@@ -67,7 +67,7 @@ pub fn run(setup: Config, files: Folder, rounds: Int?) {
           }
 
           // No room is kept for a region that has had its rounds.
-          Waiting.set(region.name, [], quotas.now())
+          Waiting.set(region.name, [], quotas.clock.now())
         })
 
         queue.close(updates)
