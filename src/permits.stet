@@ -20,6 +20,10 @@ pub type Quotas { file: Path, pub readonly clock: SteadyClock }
 // They've been asked for `since` then, so a trial that was due earlier may be ahead of them.
 pub data Booking { region: Text, turn: Turn, since: Moment }
 
+pub fn Booking.for_retry(self, now: Moment) -> Booking {
+  Booking { region: @region, turn: Turn(@turn.at, was_retried: true), since: now }
+}
+
 // Each supplier's latest turn, by region and then by supplier.
 pub type Turns = Map<Text, Map<Text, Turn>>
 

@@ -17,9 +17,7 @@ fn small_quotas() -> Config {
   Config { ..setup, suppliers }
 }
 
-fn booking(region: Str) -> Booking {
-  Booking { region, turn: Turn { at: start, searches: 1 }, since: start }
-}
+fn booking(region: Str) -> Booking { Booking { region, turn: Turn(start), since: start } }
 
 // Opens the file afresh, as a new run would, and returns who got permits.
 fn reserve(take regulars: List<Text>, take trials: List<Text> = [], region: Str = "eu") -> Text {

@@ -9,6 +9,11 @@ import ./tuning { MaxWait, Patience }
 // A supplier's latest round in this region. `at` is by the tuner's steady clock.
 pub data Turn is Json { at: Moment, searches: u8 }
 
+// A retry is a second search in the same turn.
+pub fn Turn.new(at: Moment, was_retried: Bool = false) -> Turn {
+  Turn { at, searches: if was_retried { 2 } else { 1 } }
+}
+
 // One of the region's suppliers.
 pub data Member is Json { name: Text, health: Health = Health {}, last_turn: Turn? = none }
 
@@ -222,7 +227,7 @@ pub fn Region.use_turns(edit self, suppliers: [Text], at: Moment) {
   }
 
   for edit member in @members {
-    if suppliers.has(member.name) { member.last_turn = Turn { at, searches: 1 } }
+    if suppliers.has(member.name) { member.last_turn = Turn(at) }
   }
 }
 
@@ -268,7 +273,7 @@ pub fn Region.record(edit self, setup: Config, take round: Round, at: Moment) {
   for edit member in @members {
     reply = round.reply_from(member.name) else continue
     member.health = member.health.after(reply.outcome)
-    member.last_turn = Turn { at, searches: if reply.was_retried { 2 } else { 1 } }
+    member.last_turn = Turn(at, reply.was_retried)
   }
 
   @history.push(round)

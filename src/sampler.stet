@@ -97,7 +97,7 @@ fn Sampler.try_round(self, edit region: Region, outlook: Outlook, since: Moment)
 
   at = @clock.now()
   (lineup, route) = plan_round(@setup, region, at) else return :dropped
-  booking = Booking { region: region.name, turn: Turn { at, searches: 1 }, since }
+  booking = Booking { region: region.name, turn: Turn(at), since }
   granted = @quotas.reserve(@setup, lineup, booking) catch permits.NoRoom(no_room) {
     return :postponed(no_room.until)
   }
@@ -183,12 +183,11 @@ fn Sampler.ask(self, take permit: Permit, trip: Trip, is_trial: Bool, booking: B
 // long, since it takes turns with every other search's count.
 fn Sampler.reserve_retry(self, name: Str, booking: Booking, limit: TimeLimit) -> Permit? {
   now = @clock.now()
-  with_retry = Booking { ..booking, turn: Turn { ..booking.turn, searches: 2 }, since: now }
   left = limit.end() - now
   if left <= 0s { return none }
   permit = tasks.limit_waits(
     left,
-    () => @quotas.reserve_one(@setup, name, with_retry),
+    () => @quotas.reserve_one(@setup, name, booking.for_retry(now)),
   ) catch io.Error { reason: :busy | :canceled, .. } {
     return none
   }
