@@ -4,7 +4,7 @@ import io
 import system
 import tasks
 import time
-import ./config { Config, Route }
+import ./config { Config }
 import ./fares { Trip }
 import ./permits { Booking, Permit, Quotas }
 import ./region { Region, Turn }
@@ -78,7 +78,7 @@ fn Sampler.try_round(self, edit region: Region, outlook: Outlook, since: Moment)
   claim Sampler.ask_all.calls.size <= 1
 
   // Even a dropped round has used up its suppliers' turns, which set the pace of the next.
-  claim last plan_round(_, _, began) returned _
+  claim last Outlook.lineup(_, began) returned _
     and every Sampler.ask_all(_, given) failed _ {
       every member in region.members {
         if given.any(permit => permit.supplier == member.name) { member.last_turn?.at == began }
@@ -87,7 +87,7 @@ fn Sampler.try_round(self, edit region: Region, outlook: Outlook, since: Moment)
 
   // The turns that are saved, for a retry too, are this region's and date from the round's start.
   claim before Quotas.reserve(_, _, _, booked) {
-    last plan_round(_, _, began) returned _
+    last Outlook.lineup(_, began) returned _
       and booked.region == (old region).name
       and booked.turn.at == began
   }
@@ -96,7 +96,7 @@ fn Sampler.try_round(self, edit region: Region, outlook: Outlook, since: Moment)
   claim if fails or result is not :played { region.differs_only_in_turns(old region) }
 
   at = @clock.now()
-  (lineup, route) = plan_round(@setup, region, at) else return :dropped
+  lineup = outlook.lineup(at)
   booking = Booking { region: region.name, turn: Turn(at), since }
   granted = @quotas.reserve(@setup, lineup, booking) catch permits.NoRoom(no_room) {
     return :postponed(no_room.until)
@@ -105,7 +105,7 @@ fn Sampler.try_round(self, edit region: Region, outlook: Outlook, since: Moment)
   region.use_turns(granted.map(permit => permit.supplier), at)
   Waiting.set(region.name, outlook.left_out(region), at)
   started = Clock.now()
-  trip = schedule.trip_on(@setup, route, time.date(started))
+  trip = schedule.trip_on(@setup, outlook.route, time.date(started))
   replies = @ask_all(granted, lineup, trip, booking) catch supplier.Abandoned(abandoned) {
     if not tasks.is_canceled() { log(region, "a round was dropped, as {abandoned.reason}") }
 
@@ -114,11 +114,6 @@ fn Sampler.try_round(self, edit region: Region, outlook: Outlook, since: Moment)
 
   region.record(@setup, Round.new(trip, started, replies), at)
   :played
-}
-
-// Who a round that begins now asks, and where its trip goes. Returns none if the task is canceled.
-fn plan_round(setup: Config, region: Region, now: Moment) -> (Lineup, Route)? {
-  cores.compute(() => (schedule.lineup(setup, region, now), schedule.next_route(setup, region)))
 }
 
 // Asks all the suppliers at once, for the same trip.
@@ -145,6 +140,7 @@ fn Sampler.ask_all(
 // A failure that may pass is retried once, in the time that's left, unless this is a trial.
 fn Sampler.ask(self, take permit: Permit, trip: Trip, is_trial: Bool, booking: Booking) -> Reply {
   claim Connection.search.calls.size <= if is_trial { 1 } else { 2 }
+  claim before Connection.search(trip: asked) { asked == trip }
 
   // A search, a trial and a retry all go to the permit's supplier, whose name the reply is given.
   // Each ends within the time that its ledger has set aside.

@@ -50,7 +50,7 @@ fn latest_round(region: Region) -> Moment? {
   region.members.filter_map(member => member.last_turn?.at).max()
 }
 
-pub fn next_round(setup: Config, region: Region) -> Moment {
+fn next_round(setup: Config, region: Region) -> Moment {
   // Even with everybody on the bench, a round that's due has somebody to try.
   claim if not region.members.is_empty()
       and every member in region.members { region.benches(member) } {
@@ -68,25 +68,92 @@ pub fn next_round(setup: Config, region: Region) -> Moment {
 // A benched supplier's next trial, which goes with the first round from `due` that has room for it.
 pub data Trial { supplier: Text, due: Moment }
 
-// What a region has coming up.
-pub data Outlook { round_at: Moment, trials: List<Trial> }
+// What a region has coming up: when its next round is, where its trip goes, and who may be in it.
+pub data Outlook { round_at: Moment, route: Route, regulars: List<Text>, trials: List<Trial> }
 
 pub fn outlook(setup: Config, region: Region) -> Outlook {
-  benched = region.members.filter(member => region.standing(member).is_benched())
+  claim every now: Moment {
+    if region.has_distinct_members() { result.lineup(now).has_no_repeats() }
+  }
+
+  claim every now: Moment {
+    result.lineup(now).regulars
+      == region.members.filter(member => not region.benches(member)).map(member => member.name)
+  }
+
+  // A benched supplier is tried as soon as its turn has come, but not before it has rested.
+  claim every now: Moment {
+    every member in region.members {
+      if region.benches(member) and next_turn(setup, region, member) <= now {
+        result.lineup(now).trials.has(member.name)
+      }
+    }
+  }
+
+  claim every now: Moment {
+    every name in result.lineup(now).trials {
+      any member in region.members {
+        member.name == name and region.benches(member) and has_rested(setup, member, now)
+      }
+    }
+  }
+
+  var regulars = List<Text>(), trials = List<Trial>()
+  for at, member in region.members {
+    invariant every name in regulars {
+      any done in 0..at { region.members[done].name == name }
+    }
+
+    invariant every trial in trials {
+      any done in 0..at {
+        region.members[done].name == trial.supplier
+          and region.benches(region.members[done])
+          and has_rested(setup, region.members[done], trial.due)
+      }
+    }
+
+    invariant every done in region.members[..at] {
+      if region.benches(done) {
+        any trial in trials {
+          trial.supplier == done.name and trial.due == next_turn(setup, region, done)
+        }
+      }
+    }
+
+    invariant if region.has_distinct_members() {
+      regulars.all_distinct(name => name)
+        and trials.all_distinct(trial => trial.supplier)
+        and every trial in trials { not regulars.has(trial.supplier) }
+    }
+
+    if region.standing(member).is_benched() {
+      trials.push(Trial { supplier: member.name, due: next_turn(setup, region, member) })
+    } else {
+      regulars.push(member.name)
+    }
+  }
+
   Outlook {
     round_at: next_round(setup, region),
-    trials: benched.map(member => Trial {
-      supplier: member.name,
-      due: next_turn(setup, region, member),
-    }),
+    route: next_route(setup, region),
+    regulars,
+    trials,
   }
+}
+
+// The trials that a round at this moment would have.
+fn Outlook.trials_due(self, at: Moment) -> List<Trial> { @trials.filter(trial => trial.due <= at) }
+
+// Who a round that begins now asks, if there's room.
+pub fn Outlook.lineup(self, now: Moment) -> Lineup {
+  Lineup { regulars: @regulars, trials: @trials_due(now).map(trial => trial.supplier) }
 }
 
 // The trials that were due at the region's latest round, but weren't in it.
 pub fn Outlook.left_out(self, region: Region) -> List<Trial> {
   latest = latest_round(region) else return []
   asked = region.members.filter(member => member.last_turn?.at == latest).map(member => member.name)
-  @trials.filter(trial => trial.due <= latest and not asked.has(trial.supplier))
+  @trials_due(latest).filter(trial => not asked.has(trial.supplier))
 }
 
 // A round that found no room at `tried` may get it at `until`. A trial that comes due in between
@@ -102,40 +169,6 @@ pub fn start_delay(setup: Config, position: Int) -> Duration {
   1s * setup.sampling.round_every_seconds * position / setup.regions.size
 }
 
-pub fn lineup(setup: Config, region: Region, now: Moment) -> Lineup {
-  claim if region.has_distinct_members() { result.has_no_repeats() }
-  claim result.regulars
-    == region.members.filter(member => not region.benches(member)).map(member => member.name)
-
-  // A benched supplier is tried as soon as its turn has come, but not before it has rested.
-  claim every member in region.members {
-    if region.benches(member) and next_turn(setup, region, member) <= now {
-      result.trials.has(member.name)
-    }
-  }
-
-  claim every name in result.trials {
-    any member in region.members {
-      member.name == name and region.benches(member) and has_rested(setup, member, now)
-    }
-  }
-
-  var regulars = List<Text>(), trials = List<Text>()
-  for at, member in region.members {
-    invariant every name in regulars + trials {
-      any done in 0..at { region.members[done].name == name }
-    }
-
-    if not region.standing(member).is_benched() {
-      regulars.push(member.name)
-    } else if next_turn(setup, region, member) <= now {
-      trials.push(member.name)
-    }
-  }
-
-  Lineup { regulars, trials }
-}
-
 // The region's trips take turns, each once in a lap. Trials come at a steady pace, which could keep
 // them all on a trip that the supplier can't answer. So while anybody is benched, each lap starts
 // from a trip that's drawn for it.
@@ -147,7 +180,7 @@ fn trip_position(region: Region, trip_count: Size) -> Int {
   (in_order + rng.below(trip_count)) % trip_count
 }
 
-pub fn next_route(setup: Config, region: Region) -> Route {
+fn next_route(setup: Config, region: Region) -> Route {
   routes = setup.region(region.name).trips
   routes[trip_position(region, routes.size)]
 }

@@ -13,7 +13,7 @@ test "the first round is at once, and the next follows after the interval" {
   setup = config_with(["a", "b"])
   var region = Region.new(setup, "eu")
   expect next_round(setup, region) <= start
-  expect lineup(setup, region, start) == Lineup { regulars: ["a", "b"], trials: [] }
+  expect outlook(setup, region).lineup(start) == Lineup { regulars: ["a", "b"], trials: [] }
 
   repeat(edit region, setup, 1, [fare("a", 100, 1), failure("b")])
   expect next_round(setup, region) == start + 60s
@@ -38,8 +38,8 @@ test "a benched supplier is only asked when its trial is due" {
   setup = config_with(["a", "b"])
   var region = Region.new(setup, "eu")
   repeat(edit region, setup, 3, [fare("a", 100, 1), failure("b")])
-  expect lineup(setup, region, start + 599s) == Lineup { regulars: ["a"], trials: [] }
-  expect lineup(setup, region, start + 600s) == Lineup { regulars: ["a"], trials: ["b"] }
+  expect outlook(setup, region).lineup(start + 599s) == Lineup { regulars: ["a"], trials: [] }
+  expect outlook(setup, region).lineup(start + 600s) == Lineup { regulars: ["a"], trials: ["b"] }
 }
 
 test "a benched supplier's small quota delays its trial, but not the rounds" {
@@ -47,8 +47,8 @@ test "a benched supplier's small quota delays its trial, but not the rounds" {
   var region = Region.new(setup, "eu")
   repeat(edit region, setup, 3, [fare("a", 100, 1), failure("b")])
   expect next_round(setup, region) == start + 60s
-  expect lineup(setup, region, start + 1024s).trials.is_empty()
-  expect lineup(setup, region, start + 1025s).trials == ["b"]
+  expect outlook(setup, region).lineup(start + 1024s).trials.is_empty()
+  expect outlook(setup, region).lineup(start + 1025s).trials == ["b"]
 }
 
 test "with everybody benched, the next round is the next trial" {
@@ -63,12 +63,14 @@ test "with everybody benched, one's small quota doesn't delay another's trial" {
   var region = Region.new(setup, "eu")
   repeat(edit region, setup, 3, [failure("a"), failure("b")])
   expect next_round(setup, region) == start + 600s
-  expect lineup(setup, region, start + 600s) == Lineup { regulars: [], trials: ["a"] }
+  expect outlook(setup, region).lineup(start + 600s) == Lineup { regulars: [], trials: ["a"] }
 }
 
 test "nor does one that finds no room" {
   var coming = Outlook {
     round_at: start,
+    route: config.Route { from: "LHR", to: "CDG", days_ahead: 7 },
+    regulars: [],
     trials: [Trial { supplier: "a", due: start }, Trial { supplier: "b", due: start + 10m }],
   }
 
