@@ -1,10 +1,10 @@
-// Samples one region, round after round. Each region has a sampler, in a task of its own.
+// Plays the regions' rounds. Each region has a task of its own, and they all share one sampler.
 import cores
 import io
 import system
 import tasks
 import time
-import ./config { Config }
+import ./config { Config, Route }
 import ./fares { Trip }
 import ./permits { Booking, Permit, Quotas }
 import ./region { Region, Turn }
@@ -12,9 +12,8 @@ import ./rounds { Reply, Round }
 import ./schedule { Lineup, Outlook }
 import ./steady_clock { SteadyClock }
 import ./supplier { Connection, TimeLimit }
-import ./waitlist { Waiting }
+import ./waitlist
 
-// What the samplers share.
 pub type Sampler {
   pub readonly setup: Config,
   quotas: Quotas,
@@ -28,8 +27,11 @@ spec fn leads_to(connection: Connection, name: Str, setup: Config) -> Bool {
   any each in setup.suppliers { each.name == name and connection.is_to(each) }
 }
 
-// A round is dropped if the tuner can't finish it, or is stopping.
-type Try = played | postponed(Moment) | dropped
+// A round is dropped if the tuner can't finish it.
+type Try = played | dropped | canceled
+
+// A round whose searches have been counted, and may now be sent.
+type BookedRound { booking: Booking, route: Route, lineup: Lineup, granted: List<Permit> }
 
 // One supplier's place in a round. Its task turns the permit into a reply.
 type Slot { permit: Permit?, reply: Reply? = none }
@@ -39,34 +41,38 @@ pub fn Sampler.new(take setup: Config, take quotas: Quotas) -> Sampler {
   Sampler { setup, clock: quotas.clock, quotas, connections }
 }
 
-// Puts the trials that an earlier run left out on the waitlist, for a region that starts after
-// `delay`.
-pub fn Sampler.resume_trials(self, region: Region, delay: Duration) {
-  outlook = schedule.outlook(@setup, region)
-  Waiting.set(region.name, outlook.left_out(region), max(outlook.round_at, @clock.now() + delay))
+// Gives each region a task, which calls `play` once it's time for the region to start.
+pub fn Sampler.each_region<E: Copy>(
+  self,
+  edit regions: [Region],
+  play: concurrent fn(edit Region) fails E,
+) {
+  // The waitlist isn't saved, so it's filled again before any region can take the room.
+  for position, region in regions {
+    var outlook = schedule.outlook(@setup, region)
+    outlook.round_at = max(outlook.round_at, @clock.now() + schedule.start_delay(@setup, position))
+    waitlist.update(region, outlook)
+  }
+
+  tasks.each(edit regions, (position, region) => {
+    if tasks.sleep(schedule.start_delay(@setup, position)) is :woke { play(edit region) }
+    waitlist.leave(region)
+  })
 }
 
 // Waits until the region's next round can begin, plays it and records it. Returns false, with no
 // round recorded, if the task is canceled first.
 pub fn Sampler.sample(self, edit region: Region) -> Bool {
   loop {
-    var outlook = cores.compute(() => schedule.outlook(@setup, region)) else return false
-    since = max(outlook.round_at, @clock.now())
-    loop {
-      Waiting.set(region.name, outlook.left_out(region), outlook.round_at)
-      if not @clock.sleep_until(outlook.round_at) { return false }
-      tried = @clock.now()
-      match @try_round(edit region, outlook, since) {
-        :played => return true
-        :postponed(until) => outlook.postpone(tried, until)
-        :dropped => break
-      }
+    match @try_round(edit region) {
+      :played => return true
+      :dropped => continue
+      :canceled => return false
     }
   }
 }
 
-// The round has been wanted `since` then.
-fn Sampler.try_round(self, edit region: Region, outlook: Outlook, since: Moment) -> Try {
+fn Sampler.try_round(self, edit region: Region) -> Try {
   // A round has just the replies that were asked for in it, under the trip that they were asked
   // for.
   claim before Region.record(_, _, round) {
@@ -78,12 +84,13 @@ fn Sampler.try_round(self, edit region: Region, outlook: Outlook, since: Moment)
   claim Sampler.ask_all.calls.size <= 1
 
   // Even a dropped round has used up its suppliers' turns, which set the pace of the next.
-  claim last Outlook.lineup(_, began) returned _
-    and every Sampler.ask_all(_, given) failed _ {
-      every member in region.members {
-        if given.any(permit => permit.supplier == member.name) { member.last_turn?.at == began }
-      }
-    }
+  claim Sampler.ask_all never called
+    or (last Outlook.lineup(_, began) returned _
+      and every Sampler.ask_all(_, given) failed _ {
+        every member in region.members {
+          if given.any(permit => permit.supplier == member.name) { member.last_turn?.at == began }
+        }
+      })
 
   // The turns that are saved, for a retry too, are this region's and date from the round's start.
   claim before Quotas.reserve(_, _, _, booked) {
@@ -95,25 +102,46 @@ fn Sampler.try_round(self, edit region: Region, outlook: Outlook, since: Moment)
   // A round that wasn't finished is held against nobody.
   claim if fails or result is not :played { region.differs_only_in_turns(old region) }
 
-  at = @clock.now()
-  lineup = outlook.lineup(at)
-  booking = Booking { region: region.name, turn: Turn(at), since }
-  granted = @quotas.reserve(@setup, lineup, booking) catch permits.NoRoom(no_room) {
-    return :postponed(no_room.until)
-  }
-
-  region.use_turns(granted.map(permit => permit.supplier), at)
-  Waiting.set(region.name, outlook.left_out(region), at)
+  BookedRound { booking, route, lineup, granted } = @book_round(edit region) else return :canceled
   started = Clock.now()
-  trip = schedule.trip_on(@setup, outlook.route, time.date(started))
+  trip = schedule.trip_on(@setup, route, time.date(started))
   replies = @ask_all(granted, lineup, trip, booking) catch supplier.Abandoned(abandoned) {
     if not tasks.is_canceled() { log(region, "a round was dropped, as {abandoned.reason}") }
 
     return :dropped
   }
 
-  region.record(@setup, Round.new(trip, started, replies), at)
+  region.record(@setup, Round.new(trip, started, replies), booking.turn.at)
   :played
+}
+
+// Waits until the region's next round is due and has room, and uses up its suppliers' turns.
+// Returns none if the task is canceled first.
+//
+// A trial that's due joins the lineup. If it gets no permit, the round goes without it, and it's
+// put on the waitlist. There it holds back other regions' searches until one of this region's later
+// rounds gets its permit, which takes it off.
+fn Sampler.book_round(self, edit region: Region) -> BookedRound? {
+  var outlook = try cores.compute(() => schedule.outlook(@setup, region))
+  since = max(outlook.round_at, @clock.now())
+  loop {
+    // The trials that are waiting need their room when this round comes.
+    waitlist.update(region, outlook)
+    if not @clock.sleep_until(outlook.round_at) { return none }
+
+    at = @clock.now()
+    lineup = outlook.lineup(at)
+    booking = Booking { region: region.name, turn: Turn(at), since }
+    granted = @quotas.reserve(@setup, lineup, booking) catch permits.NoRoom(no_room) {
+      outlook.postpone(tried: at, until: no_room.until)
+      continue
+    }
+
+    // The turns now show which trials this round has, and which it left out.
+    region.use_turns(granted.map(permit => permit.supplier), at)
+    waitlist.update(region, outlook)
+    return BookedRound { booking, route: outlook.route, lineup, granted }
+  }
 }
 
 // Asks all the suppliers at once, for the same trip.

@@ -15,7 +15,6 @@ import ./page_table { Table, Update }
 import ./permits { Quotas }
 import ./region { Region }
 import ./sampler { Sampler, log }
-import ./schedule
 import ./waitlist { Waiting, Waitlist }
 
 pub data AlreadyRunning {}
@@ -55,21 +54,12 @@ pub fn run(setup: Config, files: Folder, rounds: Int?) {
   with Http = client.new_pool(quiet: true),
       Updates = queue.Queue<Update>.new(regions.size),
       Waiting = Waitlist.new() {
-    for position, region in regions {
-      sampler.resume_trials(region, schedule.start_delay(setup, position))
-    }
-
     _ = tasks.all(
       () => {
-        tasks.each(edit regions, (position, region) => {
-          if tasks.sleep(schedule.start_delay(setup, position)) is :woke {
-            keep_sampling(sampler, files, edit region, rounds)
-          }
-
-          // No room is kept for a region that has had its rounds.
-          Waiting.set(region.name, [], quotas.clock.now())
-        })
-
+        sampler.each_region(
+          edit regions,
+          region => keep_sampling(sampler, files, edit region, rounds),
+        )
         queue.close(updates)
       },
       () => keep_publishing(files, current),

@@ -2,9 +2,11 @@
 //
 // A round never waits for a trial, so another region could have the quota full each time that the
 // round began. Instead, a search that came due later waits until the trial has gone.
+// `Sampler.book_round` follows a trial onto the list and off it.
 import ./config { Config }
 import ./quota { Ledger }
-import ./schedule { Lineup, Trial }
+import ./region { Region }
+import ./schedule { Lineup, Outlook, Trial }
 
 // Places are served in this order. The region only breaks a tie.
 pub data Place is Ordered { since: Moment, region: Text }
@@ -15,13 +17,22 @@ data Entry { supplier: Text, place: Place, round_at: Moment }
 pub type Waitlist { entries: List<Entry> = [] }
 
 // The one list that all the regions share.
-pub shared port Waiting = Waitlist { set, current }
+pub shared port Waiting = Waitlist { set, remove, current }
+
+// Lists the trials that the region's latest round left out, in place of any that it had before. A
+// trial that has since had its turn drops off.
+pub fn update(region: Region, outlook: Outlook) {
+  Waiting.set(region.name, outlook.left_out(region), outlook.round_at)
+}
+
+// No room is kept for a region that will have no more rounds.
+pub fn leave(region: Region) { Waiting.remove(region.name) }
 
 pub fn Waitlist.new() -> Waitlist { Waitlist {} }
 
 // Replaces the region's trials.
 pub fn Waitlist.set(edit self, region: Str, trials: [Trial], round_at: Moment) {
-  @entries.retain(entry => entry.place.region != region)
+  @remove(region)
   for trial in trials {
     @entries.push(Entry {
       supplier: trial.supplier,
@@ -29,6 +40,10 @@ pub fn Waitlist.set(edit self, region: Str, trials: [Trial], round_at: Moment) {
       round_at,
     })
   }
+}
+
+pub fn Waitlist.remove(edit self, region: Str) {
+  @entries.retain(entry => entry.place.region != region)
 }
 
 pub fn Waitlist.current(self) -> Waitlist { copy self }
