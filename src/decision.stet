@@ -293,7 +293,7 @@ fn waits_for_fare(
       proof replay.fares_are_first_tries(
         region.history,
         candidates.map(each => each.name),
-        region.screen(setup),
+        region.misprice_check(setup),
         at,
         chosen.wait_ms,
       )
@@ -384,7 +384,7 @@ fn tune(
     replay.fares_are_first_tries(
       region.history,
       candidates.map(each => each.name),
-      region.screen(setup),
+      region.misprice_check(setup),
       at,
       plan.wait_ms,
     )

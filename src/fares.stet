@@ -37,25 +37,3 @@ pub fn lowest_price(offers: [Offer], trip: Trip) -> Price? {
 
   offers.filter(offer => offer.is_for(trip)).min_by(offer => offer.price)?.price
 }
-
-// A misprice is a fare that's too low to believe. `price` is one of the compared fares. There are
-// at least two others, and it's below the percentage of each of them.
-pub spec fn is_misprice(price: Price, compared: [Price], below_percent: Percent) -> Bool {
-  claim if below_percent == 0 { not result }
-
-  compared.size >= 3
-    and compared.count(other => price.units * 100 >= other.units * below_percent) == 1
-}
-
-// Only the lowest fare is doubted, and only beside two others. Of just two, either could be wrong.
-pub fn find_misprice(compared: [Price], below_percent: Percent) -> Price? {
-  claim every price in compared {
-    is_misprice(price, compared, below_percent) == (result == price)
-  }
-
-  claim if result is some(found) { compared.has(found) }
-  claim if below_percent == 0 { result is none }
-
-  [lowest, next, _, ..] = compared.sorted() else return none
-  if lowest.units * 100 < next.units * below_percent { lowest } else { none }
-}

@@ -105,7 +105,7 @@ pub proof fn watching_leaves_the_row_alone(setup: Config, region: Region, smalle
     member => not smaller.watches(member),
     member => not region.watches(member),
   )
-  prove identical(smaller.screen(setup), region.screen(setup))
+  prove identical(smaller.misprice_check(setup), region.misprice_check(setup))
   prove smaller.working_candidates() == region.working_candidates()
   prove smaller.candidates() == region.candidates()
   prove every members in [region.candidates(), region.working_candidates()] {

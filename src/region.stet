@@ -2,7 +2,8 @@
 import json { Json }
 import ./bench { Health, Standing }
 import ./config { Config, Terms }
-import ./replay { Sample, Screen }
+import ./misprices { MispriceCheck }
+import ./replay { Sample }
 import ./rounds { Millis, Round }
 import ./tuning { MaxWait, Patience }
 
@@ -184,27 +185,18 @@ pub fn Region.answered_rounds(self, members: [Member]) -> Int {
   }))
 }
 
-// Looks for a misprice among the fares of these members.
-fn screen_of(setup: Config, members: [Member]) -> Screen {
-  Screen {
-    suppliers: members.map(member => member.name),
+// Whoever is being replayed, a benched supplier's fares can show up a misprice. A watched one has
+// no say in the row.
+pub fn Region.misprice_check(self, setup: Config) -> MispriceCheck {
+  MispriceCheck {
+    among: :only(@members.filter(member => not @watches(member)).map(member => member.name)),
     below_percent: setup.patience.misprice_below_percent,
   }
 }
 
-// A benched supplier's fares can show up a misprice, but a watched one has no say in the row.
-pub fn Region.screen(self, setup: Config) -> Screen {
-  screen_of(setup, @members.filter(member => not @watches(member)))
-}
-
 // The region's rounds, with just the replies of these members.
 pub fn Region.samples(self, setup: Config, members: [Member]) -> List<Sample> {
-  replay.samples_of(@history, members.map(member => member.name), @screen(setup))
-}
-
-// The same, but a watched supplier's fares can show up a misprice too.
-pub fn Region.samples_with_watched(self, setup: Config, members: [Member]) -> List<Sample> {
-  replay.samples_of(@history, members.map(member => member.name), screen_of(setup, @members))
+  replay.samples_of(@history, members.map(member => member.name), @misprice_check(setup))
 }
 
 pub spec fn Region.differs_only_in_turns(self, earlier: Region) -> Bool {

@@ -2,7 +2,8 @@
 //
 // The page asks the plan's suppliers at once. It shows its results when all of them have replied,
 // or when the wait is over. It never retries, so a search that the tuner retried has no fare here.
-import ./fares { Money, Percent, Price }
+import ./fares { Money, Price }
+import ./misprices { MispriceCheck }
 import ./rounds { Millis, Reply, Round }
 
 // A search that timed out had no reply, so it holds the page up however long the wait is. The limit
@@ -39,25 +40,10 @@ pub fn Estimate.has_same_losses(self, other: Estimate) -> Bool {
   @forfeited == other.forfeited and @empty_pages == other.empty_pages
 }
 
-// A round's misprice is found among the fares of these suppliers, whoever is being replayed.
-pub data Screen { suppliers: List<Text>, below_percent: Percent }
-
-// A retry's fare is compared too, though the page would never get it.
-fn Screen.compared_fares(self, round: Round) -> List<Price> {
-  round.replies.filter_map(reply => {
-    if @suppliers.has(reply.supplier) and reply.outcome is :fare(price) { price } else { none }
-  })
-}
-
-spec fn Screen.rejects(self, price: Price, round: Round) -> Bool {
-  compared = @compared_fares(round)
-  compared.has(price) and fares.is_misprice(price, compared, @below_percent)
-}
-
 // The fare that a page could really have had from this reply.
-spec fn Screen.real_fare(self, reply: Reply, round: Round) -> Price? {
+spec fn real_fare(reply: Reply, round: Round, check: MispriceCheck) -> Price? {
   :fare(price) = reply.outcome else return none
-  if reply.was_retried or @rejects(price, round) { none } else { price }
+  if reply.was_retried or check.rejects(price, round) { none } else { price }
 }
 
 // A page that never retries gets the same from this reply, and is held up for as long.
@@ -66,7 +52,7 @@ spec fn Arrival.is_copy_of(
   reply: Reply,
   round: Round,
   suppliers: [Text],
-  screen: Screen,
+  check: MispriceCheck,
 ) -> Bool {
   suppliers.get(@supplier) == reply.supplier
     and (if reply.outcome is :timed_out {
@@ -74,18 +60,18 @@ spec fn Arrival.is_copy_of(
     } else {
       @after_ms == reply.after_ms
     })
-    and @price == screen.real_fare(reply, round)
+    and @price == real_fare(reply, round, check)
 }
 
 // The sample has all the replies that these suppliers gave in this round, and no others.
-spec fn Sample.is_of(self, round: Round, suppliers: [Text], screen: Screen) -> Bool {
+spec fn Sample.is_of(self, round: Round, suppliers: [Text], check: MispriceCheck) -> Bool {
   opaque
   (every arrival in @arrivals {
-    any reply in round.replies { arrival.is_copy_of(reply, round, suppliers, screen) }
+    any reply in round.replies { arrival.is_copy_of(reply, round, suppliers, check) }
   })
     and every reply in round.replies {
       if suppliers.has(reply.supplier) {
-        any arrival in @arrivals { arrival.is_copy_of(reply, round, suppliers, screen) }
+        any arrival in @arrivals { arrival.is_copy_of(reply, round, suppliers, check) }
       }
     }
 }
@@ -95,33 +81,33 @@ spec fn rounds_with(history: [Round], suppliers: [Text]) -> [Round] {
 }
 
 // Leaves out the rounds in which none of these suppliers was asked.
-pub fn samples_of(history: [Round], suppliers: [Text], screen: Screen) -> List<Sample> {
+pub fn samples_of(history: [Round], suppliers: [Text], check: MispriceCheck) -> List<Sample> {
   // Each round has a sample of its own, so the offers of two rounds never meet.
   claim result.size == rounds_with(history, suppliers).size
   claim every at, sample in result {
-    sample.is_of(rounds_with(history, suppliers)[at], suppliers, screen)
+    sample.is_of(rounds_with(history, suppliers)[at], suppliers, check)
   }
 
   var samples = List<Sample>()
   for done, round in history {
     invariant samples.size == rounds_with(history[..done], suppliers).size
     invariant every at, sample in samples {
-      sample.is_of(rounds_with(history[..done], suppliers)[at], suppliers, screen)
+      sample.is_of(rounds_with(history[..done], suppliers)[at], suppliers, check)
     }
 
-    if sample_of(round, suppliers, screen) is some(sample) { samples.push(sample) }
+    if sample_of(round, suppliers, check) is some(sample) { samples.push(sample) }
   }
 
   samples
 }
 
-fn sample_of(round: Round, suppliers: [Text], screen: Screen) -> Sample? {
+fn sample_of(round: Round, suppliers: [Text], check: MispriceCheck) -> Sample? {
   claim (result is not none) == round.replies.any(reply => suppliers.has(reply.supplier))
   claim if result is some(sample) {
-    sample.is_of(round, suppliers, screen) and sample.supplier_count == suppliers.size
+    sample.is_of(round, suppliers, check) and sample.supplier_count == suppliers.size
   }
 
-  misprice = fares.find_misprice(screen.compared_fares(round), screen.below_percent)
+  misprice = check.find(round)
   arrivals = round.replies.filter_map(reply => arrival_of(reply, suppliers, misprice))
   if arrivals.is_empty() { none } else { Sample.new(suppliers.size, arrivals) }
 }
@@ -229,19 +215,19 @@ pub proof fn waiting_never_raises_totals(samples: [Sample], shorter: Plan, longe
 pub proof fn a_misprice_saves_nothing(
   round: Round,
   suppliers: [Text],
-  screen: Screen,
+  check: MispriceCheck,
   sample: Sample,
   plan: Plan,
   best: Reply,
   price: Price,
 ) {
-  require sample.is_of(round, suppliers, screen)
+  require sample.is_of(round, suppliers, check)
   require round.replies.has(best), suppliers.has(best.supplier), best.after_ms <= plan.wait_ms
   require every at, name in suppliers { name != best.supplier or plan.asks.get(at) == true }
-  require screen.real_fare(best, round) == price
+  require real_fare(best, round, check) == price
   require every reply in round.replies {
     if suppliers.has(reply.supplier) and reply.first_try_price() is some(other) {
-      other >= price or screen.rejects(other, round)
+      other >= price or check.rejects(other, round)
     }
   }
 
@@ -257,15 +243,15 @@ pub proof fn a_misprice_saves_nothing(
 pub proof fn a_misprice_fills_no_page(
   round: Round,
   suppliers: [Text],
-  screen: Screen,
+  check: MispriceCheck,
   sample: Sample,
   plan: Plan,
 ) {
-  require sample.is_of(round, suppliers, screen)
+  require sample.is_of(round, suppliers, check)
   require every at, name in suppliers {
     every reply in round.replies {
       if plan.asks.get(at) == true and reply.supplier == name and reply.outcome is :fare(price) {
-        screen.rejects(price, round)
+        check.rejects(price, round)
       }
     }
   }
@@ -310,12 +296,12 @@ pub spec fn has_first_try_fare(history: [Round], supplier: Str, limit_ms: Millis
 pub proof fn fares_are_first_tries(
   history: [Round],
   suppliers: [Text],
-  screen: Screen,
+  check: MispriceCheck,
   at: Size,
   wait_ms: Millis,
 ) {
   require at < suppliers.size
-  claim if has_had_fare(samples_of(history, suppliers, screen), at, wait_ms) {
+  claim if has_had_fare(samples_of(history, suppliers, check), at, wait_ms) {
     has_first_try_fare(history, suppliers[at], wait_ms)
   }
 }

@@ -1,7 +1,7 @@
 import ./helpers { failure, fare, round_of, timeout }
 
 fn samples_for(history: [Round]) -> List<Sample> {
-  samples_of(history, ["a", "b"], Screen { suppliers: ["a", "b"], below_percent: 0 })
+  samples_of(history, ["a", "b"], MispriceCheck { among: :everybody, below_percent: 0 })
 }
 
 fn estimate_for(history: [Round], asks: [Bool], wait_ms: Millis) -> Estimate {

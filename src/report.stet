@@ -4,6 +4,7 @@ import unicode
 import ./config { Config }
 import ./decision { Decision }
 import ./fares { Money, Percent }
+import ./misprices
 import ./region { Member, Region }
 import ./replay { Estimate, Plan, Sample }
 import ./rounds { Bargain, Millis }
@@ -39,7 +40,8 @@ fn asking(row: Decision) -> Text {
 }
 
 fn suppliers_table(region: Region, misprice_below_percent: Percent) -> Text {
-  bargains = region.history.filter_map(round => round.counted_bargain(misprice_below_percent))
+  bargains =
+    region.history.filter_map(round => misprices.counted_bargain(round, misprice_below_percent))
   header: List<Text> = ["Supplier", "Standing", "Answered", "Median ms", "Bargains", "They saved"]
   rows = [header] + region.members.map(member => supplier_row(region, member, bargains))
   unicode.format_table(rows, [:left, :left, :right, :right, :right, :right])
@@ -69,7 +71,7 @@ fn supplier_row(region: Region, member: Member, all_bargains: [Bargain]) -> List
 
 // Counts the misprices that were kept out of the bargains.
 fn misprices_line(region: Region, below_percent: Percent) -> Text {
-  suppliers = region.history.filter_map(round => round.mispriced_by(below_percent))
+  suppliers = region.history.filter_map(round => misprices.mispriced_by(round, below_percent))
   counts = region.members
     .filter(member => suppliers.has(member.name))
     .map(member => "{member.name} {suppliers.count(supplier => supplier == member.name)}")
@@ -113,10 +115,13 @@ fn waits_section(setup: Config, region: Region, chosen: Decision) -> Text {
 fn terms_section(setup: Config, region: Region, chosen: Decision) -> Text {
   if region.terms.is_empty() { return "" }
   active = region.active_members()
-  samples = region.samples_with_watched(setup, active)
+
+  // With no terms nobody is watched, so every supplier's fares can show up a misprice.
+  without_terms = region.without_terms()
+  samples = without_terms.samples(setup, active)
   if not samples.any(sample => sample.has_fare()) { return "" }
 
-  unbound = decision.decide(setup, region.without_terms())
+  unbound = decision.decide(setup, without_terms)
   rows: List<List<Text>> = [
     ["Terms", "Wait ms", "Forfeited", "No fare", "Mean wait ms", "Asking"],
     ["with"] + row_line(chosen, active, samples).cells(asking(chosen)),

@@ -1,6 +1,6 @@
 // What one sampling round found: when each supplier answered, and whose offer beat the others.
 import json { Json }
-import ./fares { Money, Percent, Price, Trip }
+import ./fares { Money, Price, Trip }
 
 // A time since a search was sent, in milliseconds, up to an hour.
 pub type Millis = Int where 0 <= it <= 3_600_000
@@ -69,37 +69,6 @@ pub fn Round.new(take trip: Trip, started: Moment, take replies: List<Reply>) ->
 
 pub fn Round.reply_from(self, supplier: Str) -> read Reply? {
   @replies.first_where(reply => reply.supplier == supplier)
-}
-
-// The supplier whose fare is a misprice among all of the round's fares, a retry's included.
-pub fn Round.mispriced_by(self, below_percent: Percent) -> Str? {
-  claim (result is not none) == any reply in @replies { @has_misprice_in(reply, below_percent) }
-  claim if result is some(supplier) {
-    any reply in @replies {
-      reply.supplier == supplier and @has_misprice_in(reply, below_percent)
-    }
-  }
-
-  misprice = try fares.find_misprice(@replies.filter_map(reply => reply.price()), below_percent)
-  (try @replies.first_where(reply => reply.price() == misprice)).supplier
-}
-
-spec fn Round.has_misprice_in(self, reply: Reply, below_percent: Percent) -> Bool {
-  reply.outcome is :fare(price)
-    and fares.is_misprice(price, @replies.filter_map(each => each.price()), below_percent)
-}
-
-// A round with a misprice has no bargain.
-pub fn Round.counted_bargain(self, below_percent: Percent) -> Bargain? {
-  claim if any reply in @replies { @has_misprice_in(reply, below_percent) } {
-    result is none
-  } else {
-    result == @bargain
-  }
-
-  claim if below_percent == 0 { result == @bargain }
-
-  if @mispriced_by(below_percent) is none { @bargain } else { none }
 }
 
 pub fn Reply.price(self) -> Price? {

@@ -1,5 +1,6 @@
 import ./fares { Price }
 import ./helpers { failure, fare, round_of, timeout }
+import ./misprices { MispriceCheck }
 import ./rounds { Reply, Round }
 
 const names: List<Text> = ["a", "b", "c"]
@@ -9,7 +10,7 @@ fn anybody() -> Needs {
 }
 
 fn samples_for(history: [Round]) -> List<Sample> {
-  replay.samples_of(history, names, replay.Screen { suppliers: names, below_percent: 0 })
+  replay.samples_of(history, names, MispriceCheck { among: :everybody, below_percent: 0 })
 }
 
 // Describes the best plan, as in "a b 400".
