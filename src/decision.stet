@@ -215,37 +215,38 @@ pub fn decide(setup: Config, region: Region) -> Decision {
     )
   }
 
-  active = region.candidates()
+  candidates = region.candidates()
   working = region.working_candidates()
-  samples = region.samples(setup, active)
-  prove if region.has_distinct_members() { active.all_distinct(member => member.name) }
+  samples = region.samples(setup, candidates)
+  prove if region.has_distinct_members() { candidates.all_distinct(member => member.name) }
   prove every baseline: Plan {
-    if would_do(baseline, setup, region, active, working, 0) {
-      would_do(baseline, setup, region, active, active, 0)
+    if would_do(baseline, setup, region, candidates, working, 0) {
+      would_do(baseline, setup, region, candidates, candidates, 0)
     }
   }
 
   if working.size > 1
-      and tune(setup, region, active, samples, one_of: active) is some(cheapest)
-      and waits_for_fare(cheapest, setup, region, active, samples, working) {
+      and tune(setup, region, candidates, samples, one_of: candidates) is some(cheapest)
+      and waits_for_fare(cheapest, setup, region, candidates, samples, working) {
     // So the wait is also the shortest for a row that needs a working supplier.
     proof tuning.stricter_needs_keep_the_wait(
       region.patience(setup),
       samples,
-      needs_of(region, active, active, 0),
-      needs_of(region, active, working, 0),
-      cheapest.plan(active),
+      needs_of(region, candidates, candidates, 0),
+      needs_of(region, candidates, working, 0),
+      cheapest.plan(candidates),
     )
     return cheapest
   }
 
   // To build a row around the working suppliers, they need enough rounds and fares of their own.
-  untuned = Decision { ask: active, wait_ms: region.wait_limit_ms(setup), is_tuned: false }
+  untuned = Decision { ask: candidates, wait_ms: region.wait_limit_ms(setup), is_tuned: false }
   by_themselves = tune_alone(setup, region, working) else return untuned
 
   // The others' past rounds mustn't cut the wait for the only supplier that works now.
   min_wait_ms = if working.size == 1 { by_themselves.wait_ms } else { 0 }
-  chosen = tune(setup, region, active, samples, one_of: working, min_wait_ms) else return untuned
+  chosen =
+    tune(setup, region, candidates, samples, one_of: working, min_wait_ms) else return untuned
 
   // That supplier is still asked, for at least as long, so no more of its pages are left empty.
   prove if working.size == 1 {

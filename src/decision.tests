@@ -297,23 +297,23 @@ fn expect_good_rows<n>(history: [[Response; n]], patience: Patience, terms: Term
   for responses in history {
     repeat(edit region, setup, 1, List.filled_by(n, at => responses[at].reply(names[at])))
     row = decide(setup, region)
-    active = unwatched(region)
-    expect row.ask.all(member => active.has(member))
-    expect active.all(member => row.ask.has(member) or not terms.pinned.has(member.name))
+    candidates = unwatched(region)
+    expect row.ask.all(member => candidates.has(member))
+    expect candidates.all(member => row.ask.has(member) or not terms.pinned.has(member.name))
     if not row.is_tuned {
-      expect row.ask == active and row.wait_ms == for_row.max_wait_ms
+      expect row.ask == candidates and row.wait_ms == for_row.max_wait_ms
       continue
     }
 
     pages = model_pages(region, row.ask, row.wait_ms, percent)
     expect pages.empty * 100 <= pages.with_fare * patience.max_empty_percent
     for wait_ms in [row.wait_ms, for_row.max_wait_ms] {
-      expect pages.cost_cents() <= model_pages(region, active, wait_ms, percent).cost_cents()
+      expect pages.cost_cents() <= model_pages(region, candidates, wait_ms, percent).cost_cents()
     }
 
     // The only working supplier gets as long as it would if the region had no others.
     var least_ms = 0
-    if active.filter(member => member.health.is_working) is [only] {
+    if candidates.filter(member => member.health.is_working) is [only] {
       alone = Config { ..config_with([only.name]), patience: for_row, sampling: setup.sampling }
 
       var by_itself = without_misprices(setup, region)
@@ -360,11 +360,11 @@ test "min_rounds holds a row back until that many rounds are answered, and does 
   var region = Region.new(setup, "eu")
   for done, responses in history {
     repeat(edit region, setup, 1, List.filled_by(3, at => responses[at].reply(five_names[at])))
-    active = unwatched(region)
-    working = active.filter(member => member.health.is_working)
+    candidates = unwatched(region)
+    working = candidates.filter(member => member.health.is_working)
 
     // The only working supplier needs rounds of its own.
-    counted = if working.size == 1 { working } else { active }
+    counted = if working.size == 1 { working } else { candidates }
     if rounds_answered_by(counted, history[..done + 1]) < min_rounds {
       expect not decide(setup, region).is_tuned
     } else if rounds_answered_by(working, history[..done + 1]) >= min_rounds {

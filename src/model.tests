@@ -60,7 +60,7 @@ pub fn DrawnTerms.terms(self) -> Terms {
 }
 
 pub fn unwatched(region: Region) -> List<Member> {
-  region.active_members().filter(member => not region.terms.watched.has(member.name))
+  region.regulars().filter(member => not region.terms.watched.has(member.name))
 }
 
 pub data Pages { with_fare: Int = 0, empty: Int = 0, forfeited_cents: Int = 0, waited_ms: Int = 0 }
@@ -124,7 +124,7 @@ pub fn model_pages_over(
   wait_ms: Int,
   misprice_below_percent: Percent = 0,
 ) -> Pages {
-  replayed = region.active_members().map(member => member.name)
+  replayed = region.regulars().map(member => member.name)
   var pages = Pages {}
   for round in region.history {
     active = believed(round, compared, misprice_below_percent)

@@ -53,14 +53,14 @@ fn Region.has_fare_from(self, members: [Member], limit_ms: Millis?) -> Bool {
   }))
 }
 
-// The suppliers that aren't benched, and so are sampled in every round.
-pub fn Region.active_members(self) -> List<Member> {
+// The suppliers that aren't benched, and so are sampled in every round. Some may be watched.
+pub fn Region.regulars(self) -> List<Member> {
   claim result == @members.filter(member => not @benches(member))
 
   @members.filter(member => not @standing(member).is_benched())
 }
 
-// The suppliers that the row is chosen from.
+// The regulars that aren't watched. The row is chosen from these.
 pub fn Region.candidates(self) -> List<Member> {
   claim result == @members.filter(member => not @benches(member) and not @watches(member))
 

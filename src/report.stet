@@ -97,12 +97,12 @@ fn waits_section(setup: Config, region: Region, chosen: Decision) -> Text {
       and every at, line in expected { printed[at + 1] == line.cells("all active") }
   }
 
-  active = region.candidates()
-  samples = region.samples(setup, active)
+  candidates = region.candidates()
+  samples = region.samples(setup, candidates)
   if not samples.any(sample => sample.has_fare()) { return "" }
 
-  lines = wait_lines(setup.patience, samples, List.filled(active.size, true))
-  choice = row_line(chosen, active, samples)
+  lines = wait_lines(setup.patience, samples, List.filled(candidates.size, true))
+  choice = row_line(chosen, candidates, samples)
 
   header: List<Text> = ["Wait ms", "Forfeited", "No fare", "Mean wait ms", "Asking"]
   rows =
@@ -114,18 +114,18 @@ fn waits_section(setup: Config, region: Region, chosen: Decision) -> Text {
 // Both rows are replayed over the same suppliers, so that their figures can be compared.
 fn terms_section(setup: Config, region: Region, chosen: Decision) -> Text {
   if region.terms.is_empty() { return "" }
-  active = region.active_members()
+  regulars = region.regulars()
 
   // With no terms nobody is watched, so every supplier's fares can show up a misprice.
   without_terms = region.without_terms()
-  samples = without_terms.samples(setup, active)
+  samples = without_terms.samples(setup, regulars)
   if not samples.any(sample => sample.has_fare()) { return "" }
 
   unbound = decision.decide(setup, without_terms)
   rows: List<List<Text>> = [
     ["Terms", "Wait ms", "Forfeited", "No fare", "Mean wait ms", "Asking"],
-    ["with"] + row_line(chosen, active, samples).cells(asking(chosen)),
-    ["without"] + row_line(unbound, active, samples).cells(asking(unbound)),
+    ["with"] + row_line(chosen, regulars, samples).cells(asking(chosen)),
+    ["without"] + row_line(unbound, regulars, samples).cells(asking(unbound)),
   ]
 
   "What the terms cost, counting watched suppliers' fares too.\n"

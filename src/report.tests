@@ -979,19 +979,19 @@ fn expect_tables(setup: Config, region: Region, printed: [Text]) {
   end = 4 + on_suppliers.size
   expect printed[4..end] == on_suppliers
 
-  active = unwatched(region)
+  candidates = unwatched(region)
   compared = compared_for_row(region)
-  if model_pages(region, active, 0, setup.patience.misprice_below_percent).with_fare == 0 {
+  if model_pages(region, candidates, 0, setup.patience.misprice_below_percent).with_fare == 0 {
     expect printed.size == end
     return
   }
 
   var expected = List<Text>(), losses = List<(Int, Int)>()
   for wait_ms in 200..=10_000 by 200 {
-    pages = model_pages(region, active, wait_ms, setup.patience.misprice_below_percent)
+    pages = model_pages(region, candidates, wait_ms, setup.patience.misprice_below_percent)
     if losses.has((pages.forfeited_cents, pages.empty)) { continue }
     losses.push((pages.forfeited_cents, pages.empty))
-    expected.push("{model_wait_line(setup, compared, region, active, wait_ms)} all active")
+    expected.push("{model_wait_line(setup, compared, region, candidates, wait_ms)} all active")
   }
 
   chosen = decision.decide(setup, region)
@@ -1012,11 +1012,11 @@ test "what the heading says of the waits that aren't listed is true" (history: R
     line.words().first()?.to_int() else panic("a line begins with its wait")
   })
 
-  active = region.candidates()
+  candidates = region.candidates()
   for wait_ms in 300..=6000 by 100 {
     line_ms = listed.last_where(at => at <= wait_ms) else panic("the shortest wait is listed")
-    forfeited = model_pages(region, active, wait_ms).forfeited_cents
-    on_line = model_pages(region, active, line_ms).forfeited_cents
+    forfeited = model_pages(region, candidates, wait_ms).forfeited_cents
+    on_line = model_pages(region, candidates, line_ms).forfeited_cents
     expect if promise.starts_with("no more than") {
       forfeited <= on_line
     } else {

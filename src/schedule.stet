@@ -58,7 +58,7 @@ fn next_round(setup: Config, region: Region) -> Moment {
   }
 
   last = latest_round(region) else return Moment.epoch()
-  ready = region.active_members().map(member => next_turn(setup, region, member)).max()
+  ready = region.regulars().map(member => next_turn(setup, region, member)).max()
     else region.members.map(member => next_turn(setup, region, member)).min()
     else panic("a region has a supplier")
 
