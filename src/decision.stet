@@ -3,7 +3,7 @@ import ./config { Config }
 import ./region { Member, Region }
 import ./replay { Plan, Sample }
 import ./rounds { Millis }
-import ./tuning { Needs }
+import ./tuning { Needs, Patience }
 
 // A decision isn't tuned if there are too few rounds to go by, no supplier is working, or every
 // choice leaves too many pages empty. It then asks every candidate, for the region's longest wait.
@@ -28,51 +28,6 @@ spec fn works_for_page(region: Region, member: Member) -> Bool {
 
 fn pin_marks(region: Region, members: [Member]) -> List<Bool> {
   members.map(member => region.pins(member))
-}
-
-fn needs_of(region: Region, candidates: [Member], one_of: [Member], min_wait_ms: Millis) -> Needs {
-  Needs {
-    one_of: candidates.map(member => one_of.has(member)),
-    pinned: pin_marks(region, candidates),
-    min_wait_ms,
-  }
-}
-
-// The candidates have answered enough rounds, and this plan, which asks them all, would do for a
-// row.
-spec fn would_do(
-  plan: Plan,
-  setup: Config,
-  region: Region,
-  candidates: [Member],
-  one_of: [Member],
-  min_wait_ms: Millis,
-) -> Bool {
-  samples = region.samples(setup, candidates)
-  needs = needs_of(region, candidates, one_of, min_wait_ms)
-  region.answered_rounds(candidates) >= setup.sampling.min_rounds
-    and region.patience(setup).is_baseline(samples, needs, plan)
-}
-
-// The decision is at least as good as each of those plans.
-spec fn beats_baselines(
-  chosen: Decision,
-  setup: Config,
-  region: Region,
-  candidates: [Member],
-  one_of: [Member],
-  min_wait_ms: Millis,
-) -> Bool {
-  every baseline: Plan {
-    if would_do(baseline, setup, region, candidates, one_of, min_wait_ms) {
-      region.patience(setup).is_as_good(
-        region.samples(setup, candidates),
-        pin_marks(region, candidates),
-        chosen.plan(candidates),
-        baseline,
-      )
-    }
-  }
 }
 
 pub fn decide(setup: Config, region: Region) -> Decision {
@@ -151,11 +106,8 @@ pub fn decide(setup: Config, region: Region) -> Decision {
 
   // That fare isn't a misprice.
   claim if result.is_tuned and region.has_distinct_members() {
-    members = region.candidates()
-    tuning.waits_for_one_of(
-      region.samples(setup, members),
-      needs_of(region, members, region.working_candidates(), 0).one_of,
-      result.plan(members),
+    result.waits_for_one_of(
+      Shortlist(setup, region, region.candidates(), region.working_candidates())
     )
   }
 
@@ -173,9 +125,9 @@ pub fn decide(setup: Config, region: Region) -> Decision {
   // every candidate for the longest wait would do for the region.
   claim {
     (members, workers) = (region.candidates(), region.working_candidates())
-    if (any alone: Plan { would_do(alone, setup, region, workers, workers, 0) })
+    if (any alone: Plan { Shortlist(setup, region, workers, workers).would_do(alone) })
         and (any together: Plan {
-          would_do(together, setup, region, members, workers, region.wait_limit_ms(setup))
+          Shortlist(setup, region, members, workers, region.wait_limit_ms(setup)).would_do(together)
         }) {
       result.is_tuned
     }
@@ -185,7 +137,9 @@ pub fn decide(setup: Config, region: Region) -> Decision {
   claim if result.is_tuned
       and region.has_distinct_members()
       and region.working_candidates().size > 1 {
-    beats_baselines(result, setup, region, region.candidates(), region.working_candidates(), 0)
+    result.beats_baselines(
+      Shortlist(setup, region, region.candidates(), region.working_candidates())
+    )
   }
 
   // If just one is working, that's so of the waits that are as long as it would get alone.
@@ -195,7 +149,7 @@ pub fn decide(setup: Config, region: Region) -> Decision {
     only = region.working_candidates()
     tune_alone(setup, region, only) is some(alone)
       and result.wait_ms >= alone.wait_ms
-      and beats_baselines(result, setup, region, region.candidates(), only, alone.wait_ms)
+      and result.beats_baselines(Shortlist(setup, region, region.candidates(), only, alone.wait_ms))
   }
 
   // A tuned row waits no longer than its own suppliers need, or than the only working one would get
@@ -208,45 +162,44 @@ pub fn decide(setup: Config, region: Region) -> Decision {
       0
     }
 
-    region.patience(setup).has_shortest_wait(
-      region.samples(setup, members),
-      needs_of(region, members, workers, least_ms),
-      result.plan(members),
-    )
+    result.has_shortest_wait(Shortlist(setup, region, members, workers, least_ms))
   }
 
   candidates = region.candidates()
   working = region.working_candidates()
-  samples = region.samples(setup, candidates)
+  var shortlist = Shortlist(setup, region, candidates, one_of: candidates)
+  spec for_anybody = shortlist
   prove if region.has_distinct_members() { candidates.all_distinct(member => member.name) }
+
+  // First try the cheapest choice of all. If that waits for a working supplier anyway, the row
+  // needn't be built around the working ones, which newcomers would have too few rounds for. This
+  // is skipped for the only working supplier, whose own wait has to be found first.
+  cheapest = if working.size > 1 { shortlist.tune() } else { none }
+  shortlist.one_of = working
   prove every baseline: Plan {
-    if would_do(baseline, setup, region, candidates, working, 0) {
-      would_do(baseline, setup, region, candidates, candidates, 0)
-    }
+    if shortlist.would_do(baseline) { for_anybody.would_do(baseline) }
   }
 
-  if working.size > 1
-      and tune(setup, region, candidates, samples, one_of: candidates) is some(cheapest)
-      and waits_for_fare(cheapest, setup, region, candidates, samples, working) {
+  if cheapest is some(row) and shortlist.waits_for_fare(row) {
     // So the wait is also the shortest for a row that needs a working supplier.
     proof tuning.stricter_needs_keep_the_wait(
       region.patience(setup),
-      samples,
-      needs_of(region, candidates, candidates, 0),
-      needs_of(region, candidates, working, 0),
-      cheapest.plan(candidates),
+      shortlist.samples,
+      for_anybody.needs(),
+      shortlist.needs(),
+      row.plan(candidates),
     )
-    return cheapest
+    return row
   }
 
-  // To build a row around the working suppliers, they need enough rounds and fares of their own.
+  // Otherwise the row is built around the working suppliers, so they need enough rounds and fares
+  // of their own.
   untuned = Decision { ask: candidates, wait_ms: region.wait_limit_ms(setup), is_tuned: false }
   by_themselves = tune_alone(setup, region, working) else return untuned
 
   // The others' past rounds mustn't cut the wait for the only supplier that works now.
-  min_wait_ms = if working.size == 1 { by_themselves.wait_ms } else { 0 }
-  chosen =
-    tune(setup, region, candidates, samples, one_of: working, min_wait_ms) else return untuned
+  if working.size == 1 { shortlist.min_wait_ms = by_themselves.wait_ms }
+  chosen = shortlist.tune() else return untuned
 
   // That supplier is still asked, for at least as long, so no more of its pages are left empty.
   prove if working.size == 1 {
@@ -262,41 +215,95 @@ pub fn decide(setup: Config, region: Region) -> Decision {
   chosen
 }
 
-// The decision asks one of `one_of` that has a fare within its wait, in the candidates' replay.
-// A misprice isn't one.
-fn waits_for_fare(
-  chosen: Decision,
+// Chooses among these members, as if they were the only candidates.
+fn tune_alone(setup: Config, region: Region, members: [Member]) -> Decision? {
+  Shortlist(setup, region, members, one_of: members).tune()
+}
+
+// ## Choosing from a shortlist
+
+// The members that a row is chosen from, and their samples. The row has to ask the pinned ones,
+// wait for a fare from at least one of `one_of`, and wait for at least `min_wait_ms`.
+type Shortlist {
+  setup: read Config,
+  region: read Region,
+  members: [Member],
+  samples: List<Sample>,
+  one_of: [Member],
+  min_wait_ms: Millis,
+}
+  claim identical(@samples, @region.samples(@setup, @members))
+
+fn Shortlist.new(
   setup: Config,
   region: Region,
-  candidates: [Member],
-  samples: [Sample],
+  members: [Member],
   one_of: [Member],
-) -> Bool {
-  proved require identical(samples, region.samples(setup, candidates))
+  min_wait_ms: Millis = 0,
+) -> Shortlist {
+  // The claims on `decide` are stated in shortlists too, so each has to hold what it was given.
+  claim identical(result.setup, setup) and identical(result.region, region)
+  claim result.members == members and result.one_of == one_of and result.min_wait_ms == min_wait_ms
+
+  Shortlist { setup, region, members, samples: region.samples(setup, members), one_of, min_wait_ms }
+}
+
+fn Shortlist.patience(self) -> Patience { @region.patience(@setup) }
+
+fn Shortlist.needs(self) -> Needs {
+  Needs {
+    one_of: @members.map(member => @one_of.has(member)),
+    pinned: pin_marks(@region, @members),
+    min_wait_ms: @min_wait_ms,
+  }
+}
+
+// The members have answered enough rounds, and this plan, which asks them all, would do for a row.
+spec fn Shortlist.would_do(self, plan: Plan) -> Bool {
+  @region.answered_rounds(@members) >= @setup.sampling.min_rounds
+    and @patience().is_baseline(@samples, @needs(), plan)
+}
+
+// The row is at least as good as each of those plans.
+spec fn Decision.beats_baselines(self, shortlist: Shortlist) -> Bool {
+  every baseline: Plan {
+    if shortlist.would_do(baseline) {
+      shortlist.patience()
+        .is_as_good(shortlist.samples, shortlist.needs().pinned, @plan(shortlist.members), baseline)
+    }
+  }
+}
+
+spec fn Decision.waits_for_one_of(self, shortlist: Shortlist) -> Bool {
+  tuning.waits_for_one_of(shortlist.samples, shortlist.needs().one_of, @plan(shortlist.members))
+}
+
+spec fn Decision.has_shortest_wait(self, shortlist: Shortlist) -> Bool {
+  shortlist.patience()
+    .has_shortest_wait(shortlist.samples, shortlist.needs(), @plan(shortlist.members))
+}
+
+// The row asks one of `one_of` that has a fare within its wait, in the samples. A misprice isn't
+// one.
+fn Shortlist.waits_for_fare(self, row: Decision) -> Bool {
   claim if result {
-    any member in chosen.ask {
-      one_of.has(member) and replay.has_first_try_fare(region.history, member.name, chosen.wait_ms)
+    any member in row.ask {
+      @one_of.has(member) and replay.has_first_try_fare(@region.history, member.name, row.wait_ms)
     }
   }
 
-  claim if result {
-    tuning.waits_for_one_of(
-      samples,
-      needs_of(region, candidates, one_of, 0).one_of,
-      chosen.plan(candidates),
-    )
-  }
+  claim if result { row.waits_for_one_of(self) }
 
-  for at, member in candidates {
-    if one_of.has(member)
-        and chosen.ask.has(member)
-        and samples.any(sample => sample.has_fare_from(at, chosen.wait_ms)) {
+  for at, member in @members {
+    if @one_of.has(member)
+        and row.ask.has(member)
+        and @samples.any(sample => sample.has_fare_from(at, row.wait_ms)) {
       proof replay.fares_are_first_tries(
-        region.history,
-        candidates.map(each => each.name),
-        region.misprice_check(setup),
+        @region.history,
+        @members.map(each => each.name),
+        @region.misprice_check(@setup),
         at,
-        chosen.wait_ms,
+        row.wait_ms,
       )
       return true
     }
@@ -305,107 +312,77 @@ fn waits_for_fare(
   false
 }
 
-// Chooses among these members, as if they were the only candidates.
-fn tune_alone(setup: Config, region: Region, members: [Member]) -> Decision? {
-  tune(setup, region, members, region.samples(setup, members), one_of: members)
-}
-
-// Chooses among the candidates. It asks the pinned ones, and waits for at least one of `one_of`.
-// Returns none if they answered too few rounds, or if it finds no such choice that keeps to the
-// limit on empty pages.
-fn tune(
-  setup: Config,
-  region: Region,
-  candidates: [Member],
-  samples: [Sample],
-  one_of: [Member],
-  min_wait_ms: Millis = 0,
-) -> Decision? {
-  proved require identical(samples, region.samples(setup, candidates))
+// Returns none if the members answered too few rounds, or if it finds no row that does what it has
+// to and keeps to the limit on empty pages.
+fn Shortlist.tune(self) -> Decision? {
   claim if result is some(tuned) {
-    tuned.ask.any(member => one_of.has(member))
-      and tuned.wait_ms >= min_wait_ms
-      and setup.patience.keeps_empty_limit(
-        region.samples(setup, candidates),
-        tuned.plan(candidates),
-      )
-      and every member in tuned.ask { candidates.has(member) }
+    tuned.ask.any(member => @one_of.has(member))
+      and tuned.wait_ms >= @min_wait_ms
+      and @setup.patience.keeps_empty_limit(@samples, tuned.plan(@members))
+      and every member in tuned.ask { @members.has(member) }
   }
 
   claim if result is some(tuned) {
-    tuned.is_tuned and tuned.wait_ms <= region.wait_limit_ms(setup)
+    tuned.is_tuned and tuned.wait_ms <= @region.wait_limit_ms(@setup)
   }
 
-  claim if result is some(tuned) and candidates.all_distinct(member => member.name) {
-    tuning.asks_nobody_idle(
-      region.samples(setup, candidates),
-      pin_marks(region, candidates),
-      tuned.plan(candidates),
-    )
-      and tuning.waits_for_one_of(
-        samples,
-        needs_of(region, candidates, one_of, min_wait_ms).one_of,
-        tuned.plan(candidates),
-      )
-      and beats_baselines(tuned, setup, region, candidates, one_of, min_wait_ms)
-      and region.patience(setup).has_shortest_wait(
-        region.samples(setup, candidates),
-        needs_of(region, candidates, one_of, min_wait_ms),
-        tuned.plan(candidates),
-      )
+  claim if result is some(tuned) and @members.all_distinct(member => member.name) {
+    tuning.asks_nobody_idle(@samples, pin_marks(@region, @members), tuned.plan(@members))
+      and tuned.waits_for_one_of(self)
+      and tuned.beats_baselines(self)
+      and tuned.has_shortest_wait(self)
   }
 
   claim if result is some(tuned) {
     any member in tuned.ask {
-      one_of.has(member) and replay.has_first_try_fare(region.history, member.name, tuned.wait_ms)
+      @one_of.has(member) and replay.has_first_try_fare(@region.history, member.name, tuned.wait_ms)
     }
   }
 
-  claim every member in candidates {
-    if result is some(tuned) and region.pins(member) { tuned.ask.has(member) }
+  claim every member in @members {
+    if result is some(tuned) and @region.pins(member) { tuned.ask.has(member) }
   }
 
   claim if result is not none {
-    region.answered_rounds(candidates) >= setup.sampling.min_rounds
+    @region.answered_rounds(@members) >= @setup.sampling.min_rounds
   }
 
   claim every baseline: Plan {
-    if would_do(baseline, setup, region, candidates, one_of, min_wait_ms) { result is not none }
+    if @would_do(baseline) { result is not none }
   }
 
-  if region.answered_rounds(candidates) < setup.sampling.min_rounds { return none }
-  needs = needs_of(region, candidates, one_of, min_wait_ms)
-  plan = try region.patience(setup).best_plan(samples, needs)
+  if @region.answered_rounds(@members) < @setup.sampling.min_rounds { return none }
+  plan = try @patience().best_plan(@samples, @needs())
 
-  prove every at, member in candidates {
-    if replay.has_had_fare(samples, at, plan.wait_ms) {
-      replay.has_first_try_fare(region.history, member.name, plan.wait_ms)
+  prove every at, member in @members {
+    if replay.has_had_fare(@samples, at, plan.wait_ms) {
+      replay.has_first_try_fare(@region.history, member.name, plan.wait_ms)
     }
   } by {
     replay.fares_are_first_tries(
-      region.history,
-      candidates.map(each => each.name),
-      region.misprice_check(setup),
+      @region.history,
+      @members.map(each => each.name),
+      @region.misprice_check(@setup),
       at,
       plan.wait_ms,
     )
   }
 
   var ask = List<Member>()
-  for at, member in candidates {
+  for at, member in @members {
     invariant every done in 0..at {
-      if plan.asks.get(done) == true { ask.has(candidates[done]) }
+      if plan.asks.get(done) == true { ask.has(@members[done]) }
     }
 
     invariant every asked in ask {
-      any done in 0..at { plan.asks.get(done) == true and candidates[done] == asked }
+      any done in 0..at { plan.asks.get(done) == true and @members[done] == asked }
     }
 
     if plan.asks[at] { ask.push(member) }
   }
 
   chosen = Decision { ask, wait_ms: plan.wait_ms, is_tuned: true }
-  prove if candidates.all_distinct(member => member.name) { chosen.plan(candidates) == plan }
-  proof replay.asking_more_never_empties_pages(samples, plan, chosen.plan(candidates))
+  prove if @members.all_distinct(member => member.name) { chosen.plan(@members) == plan }
+  proof replay.asking_more_never_empties_pages(@samples, plan, chosen.plan(@members))
   chosen
 }

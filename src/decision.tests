@@ -6,7 +6,6 @@ import ./model {
   five_responses, has_had_fare, model_pages, unwatched,
 }
 import ./rounds { Reply }
-import ./tuning { Patience }
 
 // Plays each round the given number of times, and describes the decision, as in "a b 400".
 fn after(names: [Str], story: [(Int, List<Reply>)], terms: Terms = Terms {}) -> Text {
