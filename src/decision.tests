@@ -3,7 +3,7 @@ import ./fares { Percent }
 import ./helpers { config_with, failure, fare, no_fare, repeat, timeout }
 import ./model {
   BusyResponses, DrawnTerms, Response, Responses, Seconds, believed, compared_for_row, five_names,
-  five_responses, has_had_fare, model_pages, unwatched,
+  five_responses, has_had_fare, model_pages, model_candidates,
 }
 import ./rounds { Reply }
 
@@ -296,7 +296,7 @@ fn expect_good_rows<n>(history: [[Response; n]], patience: Patience, terms: Term
   for responses in history {
     repeat(edit region, setup, 1, List.filled_by(n, at => responses[at].reply(names[at])))
     row = decide(setup, region)
-    candidates = unwatched(region)
+    candidates = model_candidates(region)
     expect row.ask.all(member => candidates.has(member))
     expect candidates.all(member => row.ask.has(member) or not terms.pinned.has(member.name))
     if not row.is_tuned {
@@ -359,7 +359,7 @@ test "min_rounds holds a row back until that many rounds are answered, and does 
   var region = Region.new(setup, "eu")
   for done, responses in history {
     repeat(edit region, setup, 1, List.filled_by(3, at => responses[at].reply(five_names[at])))
-    candidates = unwatched(region)
+    candidates = model_candidates(region)
     working = candidates.filter(member => member.health.is_working)
 
     // The only working supplier needs rounds of its own.

@@ -59,7 +59,8 @@ pub fn DrawnTerms.terms(self) -> Terms {
   terms
 }
 
-pub fn unwatched(region: Region) -> List<Member> {
+// The suppliers that aren't benched or watched.
+pub fn model_candidates(region: Region) -> List<Member> {
   region.regulars().filter(member => not region.terms.watched.has(member.name))
 }
 
@@ -73,18 +74,12 @@ fn first_try_fares(replies: [Reply]) -> List<Price> {
   replies.filter(reply => not reply.was_retried).filter_map(reply => reply.price())
 }
 
-// The replies that are compared, with a misprice raised to the next lowest fare.
-pub fn corrected(replies: [Reply], below_percent: Percent) -> List<Reply> {
-  replies.map(reply => {
-    price = reply.price() else return reply
-    others = replies.filter(other => other != reply).filter_map(other => other.price())
-    next = others.min() else return reply
-    if others.size >= 2 and price * 100 < next * below_percent {
-      fare(reply.supplier, reply.after_ms, next)
-    } else {
-      reply
-    }
-  })
+// This reply's fare is below the percentage of the lowest of two or more others.
+pub fn is_mispriced(reply: Reply, compared: [Reply], below_percent: Percent) -> Bool {
+  price = reply.price() else return false
+  others = compared.filter(other => other != reply).filter_map(other => other.price())
+  next = others.min() else return false
+  others.size >= 2 and price * 100 < next * below_percent
 }
 
 // Whose fares the row finds a misprice among, benched or not.
@@ -95,8 +90,13 @@ pub fn compared_for_row(region: Region) -> List<Member> {
 // The replies of the `compared` suppliers, with a misprice turned into an answer with no offers.
 pub fn believed(round: Round, compared: [Member], below_percent: Percent) -> List<Reply> {
   quoted = compared.filter_map(member => copy round.reply_from(member.name))
-  honest = corrected(quoted, below_percent)
-  quoted.map(reply => if honest.has(reply) { reply } else { Reply { ..reply, outcome: :no_fare } })
+  quoted.map(reply => {
+    if is_mispriced(reply, quoted, below_percent) {
+      Reply { ..reply, outcome: :no_fare }
+    } else {
+      reply
+    }
+  })
 }
 
 pub fn has_had_fare(region: Region, member: Member, wait_ms: Int, below_percent: Percent) -> Bool {
@@ -127,9 +127,9 @@ pub fn model_pages_over(
   replayed = region.regulars().map(member => member.name)
   var pages = Pages {}
   for round in region.history {
-    active = believed(round, compared, misprice_below_percent)
+    replies = believed(round, compared, misprice_below_percent)
       .filter(reply => replayed.has(reply.supplier))
-    asked = active.filter(reply => ask.any(member => member.name == reply.supplier))
+    asked = replies.filter(reply => ask.any(member => member.name == reply.supplier))
     have_all_replied =
       asked.all(reply => reply.outcome is not :timed_out and reply.after_ms <= wait_ms)
     pages.waited_ms += if have_all_replied {
@@ -138,7 +138,7 @@ pub fn model_pages_over(
       wait_ms
     }
 
-    prices = first_try_fares(active).sorted()
+    prices = first_try_fares(replies).sorted()
     highest = prices.last() else continue
     shown = first_try_fares(asked.filter(reply => reply.after_ms <= wait_ms)).min()
 

@@ -2,8 +2,8 @@ import ./config { Terms }
 import ./fares { Price }
 import ./helpers { config_with, failure, fare, no_fare, repeat, retried, timeout }
 import ./model {
-  BusyResponses, DrawnTerms, Response, Responses, compared_for_row, corrected, five_names,
-  five_responses, model_pages, model_pages_over, unwatched,
+  BusyResponses, DrawnTerms, Response, Responses, compared_for_row, is_mispriced, five_names,
+  five_responses, model_pages, model_pages_over, model_candidates,
 }
 import ./rounds { Reply }
 
@@ -874,10 +874,12 @@ fn model_supplier_line(setup: Config, region: Region, member: Member) -> Text {
   for round in region.history {
     own = round.reply_from(member.name) else panic("every supplier is in every round")
     if not own.was_retried and own.outcome is :fare(_) | :no_fare { times.push(own.after_ms) }
-    compared = corrected(round.replies, setup.patience.misprice_below_percent)
-    price = compared.first_where(reply => reply.supplier == member.name)?.price() else continue
-    others =
-      compared.filter(reply => reply.supplier != member.name).filter_map(reply => reply.price())
+    percent = setup.patience.misprice_below_percent
+    if round.replies.any(reply => is_mispriced(reply, round.replies, percent)) { continue }
+    price = own.price() else continue
+    others = round.replies
+      .filter(reply => reply.supplier != member.name)
+      .filter_map(reply => reply.price())
     if others.any(other => other <= price) { continue }
     bargains += 1
     saved += (others.min() else price) - price
@@ -898,7 +900,7 @@ fn model_misprice_lines(setup: Config, region: Region) -> List<Text> {
   var counts = List<Text>()
   for at, member in region.members {
     count = region.history.count(round => {
-      corrected(round.replies, setup.patience.misprice_below_percent)[at] != round.replies[at]
+      is_mispriced(round.replies[at], round.replies, setup.patience.misprice_below_percent)
     })
 
     if count > 0 { counts.push("{member.name} {count}") }
@@ -979,7 +981,7 @@ fn expect_tables(setup: Config, region: Region, printed: [Text]) {
   end = 4 + on_suppliers.size
   expect printed[4..end] == on_suppliers
 
-  candidates = unwatched(region)
+  candidates = model_candidates(region)
   compared = compared_for_row(region)
   if model_pages(region, candidates, 0, setup.patience.misprice_below_percent).with_fare == 0 {
     expect printed.size == end
@@ -1007,8 +1009,9 @@ test "what the heading says of the waits that aren't listed is true" (history: R
   setup.patience.max_wait_ms = 15_000
   region = region_after(setup, history)
 
-  (_, some(promise)) = for_region(setup, region).cut_text("isn't listed forfeits ") else return
-  listed = promise.lines().filter(line => line.ends_with("all active")).map(line => {
+  (_, some(waits)) = for_region(setup, region).cut_text("Savings forfeited") else return
+  expect waits.contains("A wait that isn't listed forfeits no more than the one before it.")
+  listed = waits.lines().filter(line => line.ends_with("all active")).map(line => {
     line.words().first()?.to_int() else panic("a line begins with its wait")
   })
 
@@ -1017,10 +1020,6 @@ test "what the heading says of the waits that aren't listed is true" (history: R
     line_ms = listed.last_where(at => at <= wait_ms) else panic("the shortest wait is listed")
     forfeited = model_pages(region, candidates, wait_ms).forfeited_cents
     on_line = model_pages(region, candidates, line_ms).forfeited_cents
-    expect if promise.starts_with("no more than") {
-      forfeited <= on_line
-    } else {
-      forfeited == on_line
-    }
+    expect forfeited <= on_line
   }
 }
