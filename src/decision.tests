@@ -146,7 +146,7 @@ test "only a fare within the limit lets another supplier be benched for slowness
   expect after(["a", "b"], story, two_seconds) == row
 }
 
-test "with no limit, a fare that took longer than today's max_wait_ms still does" {
+test "with no limit, even a fare slower than max_wait_ms lets another supplier be benched" {
   story: [(Int, List<Reply>)] = [(10, [timeout("a"), fare("b", 12_000, 100)])]
   expect after(["a", "b"], story) == "b 10000"
   expect after(["a", "b"], story, Terms { wait_limit_ms: 10_000 }) == "a b 10000"
@@ -186,7 +186,7 @@ test "the row is chosen with a pinned supplier's fares counted" {
   expect after(["a", "partner"], story, pinning_partner) == "a partner 5000"
 }
 
-test "and with its time, so a long wait that was nearly free no longer is" {
+test "the row is chosen with a pinned supplier's time counted, which makes a long wait cost more" {
   others: List<Reply> = [fare("b", 200, 101), timeout("partner")]
   story = [(9, others + [fare("a", 200, 100)]), (1, others + [fare("a", 5000, 91)])]
   expect after(["a", "b", "partner"], story) == "a b 5000"
@@ -252,7 +252,7 @@ test "whoever missed a search, a tuned row leaves few pages empty and wastes no 
   )
 }
 
-test "so does one under any terms, and it keeps to them" (
+test "a tuned row keeps to any terms, leaves few pages empty and wastes no bargains or time" (
   history: Responses,
   max_empty_percent: Percent,
   drawn: DrawnTerms,
@@ -260,7 +260,7 @@ test "so does one under any terms, and it keeps to them" (
   expect_good_rows(history, Patience { max_wait_ms: 5000, max_empty_percent }, drawn.terms())
 }
 
-test "so does one with misprices" (
+test "with misprices, a tuned row leaves few pages empty and wastes no bargains or time" (
   history: BusyResponses,
   misprice_below_percent: Percent,
   drawn: DrawnTerms,

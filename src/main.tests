@@ -120,7 +120,7 @@ test "the percentage for a misprice may be from 0 to 99" {
   })
 }
 
-test "every command refuses any other percentage, and names the setting" {
+test "every command refuses a bad percentage for a misprice, and names the setting" {
   text = valid_with_misprice_percent(each("100", "-1", "49.5", `"50"`, "null", "1e30"))
   scenarios.run(main, autostart: false, files: [("c", text)], () => {
     for command in ["check --config c", "report --config c --data d", run] {

@@ -4,12 +4,12 @@ test "the lowest fare is a misprice if it's below the percentage of the next" {
   expect find_misprice([600, 610, 300], 50) is none
 }
 
-test "the percentage isn't rounded to a cent" {
+test "the percentage for a misprice isn't rounded to a cent" {
   expect find_misprice([0.01, 0.03, 0.03], 34) == 0.01
   expect find_misprice([0.01, 0.03, 0.03], 33) is none
 }
 
-test "it takes three fares to tell" {
+test "it takes three fares to tell a misprice" {
   expect find_misprice([], 99) is none
   expect find_misprice([6.20], 99) is none
   expect find_misprice([600, 6.20], 99) is none

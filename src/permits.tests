@@ -119,7 +119,7 @@ test "the last of a quota's room is kept for a trial, and the rest is free" {
   expect reserve([], trials: ["a"], region: "us") == "a"
 }
 
-test "none is kept from a round that was due first, or that's forgotten before the trial's round" {
+test "no room is kept from a round that was due first, or is forgotten before the trial's round" {
   (overdue, delay, result) = each((1m, 60m, "no room"), (-1m, 60m, "b"), (1m, 61m, "b"))
   keep_room("b", "us", overdue, delay)
   expect reserve(["b"]) == result

@@ -44,7 +44,10 @@ test "who is benched follows from the latest replies, and the fares that are kep
   expect_standings(history, DrawnTerms { roles: [:plain; 3], limit: none })
 }
 
-test "and from the terms" (history: Responses, drawn: DrawnTerms) {
+test "under any terms, who is benched follows from the latest replies and the kept fares" (
+  history: Responses,
+  drawn: DrawnTerms,
+) {
   expect_standings(history, drawn)
 }
 

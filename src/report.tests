@@ -160,7 +160,7 @@ test "rounds that nobody answered don't count toward min_rounds" {
     """
 }
 
-test "an answer with no offers counts, as does a retry's, and the other rounds are still replayed" {
+test "an answer with no offers or on a retry counts toward min_rounds, and all rounds are replayed" {
   story: [(Int, List<Reply>)] = [
     (2, outage()),
     (1, tie()),
@@ -284,7 +284,7 @@ test "the only source of fares isn't benched beside a supplier that never has an
     """
 }
 
-test "nor is it benched beside one whose fares all took a retry" {
+test "the only source of fares isn't benched beside a supplier whose fares all took a retry" {
   setup = config_with(["main", "flaky"])
   flaky = retried(fare("flaky", 300, 120))
   var region = Region.new(setup, "eu")
@@ -615,7 +615,7 @@ test "a fare that's exactly at the percentage isn't a misprice" {
     """
 }
 
-test "nor is the lower of just two" {
+test "the lower of just two fares isn't a misprice" {
   story: [(Int, List<Reply>)] = [
     (9, quotes()),
     (1, [fare("fast", 300, 600), no_fare("other", 500), fare("slow", 4000, 6.20)]),
@@ -686,7 +686,7 @@ test "a page that gets only a misprice is empty, and the counts are in the regio
     """
 }
 
-test "at 0, every fare counts as quoted" {
+test "with misprice_below_percent at 0, every fare counts as quoted" {
   story = [(9, quotes()), (1, quotes(slow: 6.20))]
   expect report_at(0, story) == """
     Region eu, from 10 rounds, in EUR
@@ -737,7 +737,7 @@ test "a retry's fare shows up a misprice in the replay" {
     """
 }
 
-test "so does the fare of a supplier that's now benched" {
+test "the fare of a supplier that's now benched shows up a misprice in the replay" {
   var down = quotes()
   down[1] = failure("other")
   story = [(4, quotes()), (1, quotes(slow: 6.20)), (2, quotes()), (3, down)]
@@ -836,7 +836,7 @@ test "a watched supplier's fare shows up a misprice in the bargains and the term
     """
 }
 
-test "it shows one up in the terms' cost even while it's benched" {
+test "a watched supplier's fare shows up a misprice in the terms' cost even while it's benched" {
   var down = quotes()
   down[1] = failure("other")
   story = [(6, quotes()), (1, quotes(slow: 6.20)), (3, down)]
@@ -928,11 +928,18 @@ test "every figure that's printed is the one that a plain count gives" (history:
   expect_tables(setup, region, plain_lines(for_region(setup, region)))
 }
 
-test "so is every figure under any terms" (history: Responses, drawn: DrawnTerms) {
+test "under any terms, every figure that's printed is the one that a plain count gives" (
+  history: Responses,
+  drawn: DrawnTerms,
+) {
   expect_report(["a", "b", "c"], history, drawn, misprice_below_percent: 0)
 }
 
-test "and with misprices" (history: BusyResponses, drawn: DrawnTerms, percent: Percent) {
+test "with misprices, every figure that's printed is the one that a plain count gives" (
+  history: BusyResponses,
+  drawn: DrawnTerms,
+  percent: Percent,
+) {
   expect_report(five_names, five_responses(history), drawn, percent)
 }
 

@@ -66,7 +66,7 @@ test "with everybody benched, one's small quota doesn't delay another's trial" {
   expect outlook(setup, region).lineup(start + 600s) == Lineup { regulars: [], trials: ["a"] }
 }
 
-test "nor does one that finds no room" {
+test "with everybody benched, a trial that finds no room doesn't delay another's" {
   var coming = Outlook {
     round_at: start,
     route: config.Route { from: "LHR", to: "CDG", days_ahead: 7 },
