@@ -1,20 +1,19 @@
 import ./config { Terms }
-import ./helpers { config_with, repeat }
-import ./region { Region }
+import ./helpers { Story, config_with, region_after }
 import ./rounds { Reply }
 
 // Each list is one supplier's outcomes, oldest first.
 fn standings(histories: [List<Outcome>], terms: Terms = Terms {}) -> List<Standing> {
   names: [Str] = ["a", "b", "c"]
   setup = config_with(names[..histories.size], terms)
-  var region = Region.new(setup, "eu")
+  var story: Story = []
   for at, outcomes in histories {
     for outcome in outcomes {
-      repeat(edit region, setup, 1, [Reply { supplier: names[at], after_ms: 100, outcome }])
+      story.push((1, [Reply { supplier: names[at], after_ms: 100, outcome }]))
     }
   }
 
-  region.members.map(member => region.standing(member))
+  region_after(setup, story).standings()
 }
 
 const error = Outcome.failed("status 500")

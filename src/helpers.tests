@@ -1,10 +1,11 @@
 // Builds rounds, configs and regions for the tests.
 import time
 import ./config { Config, Terms }
-import ./fares { Price, Trip }
+import ./fares { Percent, Price, Trip }
 import ./quota { Quota }
 import ./region { Region }
 import ./rounds { Millis, Reply, Round }
+import ./tuning { Patience }
 
 pub const start = Moment.from_seconds(1_800_000_000)
 
@@ -31,7 +32,11 @@ pub fn round_of(replies: [Reply], started: Moment = start) -> Round {
 }
 
 // A config whose one region, eu, has these suppliers, each with a large quota.
-pub fn config_with(names: [Str], terms: Terms = Terms {}) -> Config {
+pub fn config_with(
+  names: [Str],
+  terms: Terms = Terms {},
+  misprice_below_percent: Percent = 0,
+) -> Config {
   quota = Quota { searches: 1_000_000, per_seconds: 3600 }
   trips: List<config.Route> = [
     config.Route { from: "LHR", to: "CDG", days_ahead: 7 },
@@ -42,10 +47,21 @@ pub fn config_with(names: [Str], terms: Terms = Terms {}) -> Config {
     currency: "EUR",
     suppliers: names.map(name => config.Supplier { name, url: "https://example.com/", quota }),
     regions: [config.Region { name: "eu", suppliers: names.map(name => name), trips, terms }],
+    patience: Patience { misprice_below_percent },
   }
 }
 
-// Records the same round several times, all at `start`.
+// A region's rounds, oldest first. Each entry is a number of rounds that all had these replies.
+pub type Story = List<(Int, List<Reply>)>
+
+// The region eu, once it has had these rounds.
+pub fn region_after(setup: Config, story: [(Int, List<Reply>)]) -> Region {
+  var region = Region.new(setup, "eu")
+  for (times, replies) in story { repeat(edit region, setup, times, replies) }
+  region
+}
+
+// Gives a region the same round several more times, all at `start`.
 pub fn repeat(edit region: Region, setup: Config, times: Int, replies: [Reply]) {
   for _ in 0..times { region.record(setup, round_of(replies), start) }
 }

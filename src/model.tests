@@ -1,7 +1,7 @@
 // Rounds for the tests to draw, and a slow, plain version of what the pages would have shown.
 import ./config { Terms }
 import ./fares { Money, Percent, Price }
-import ./helpers { failure, fare, no_fare, retried, timeout }
+import ./helpers { Story, failure, fare, no_fare, retried, timeout }
 import ./region { Member, Region }
 import ./rounds { Reply, Round }
 
@@ -28,7 +28,7 @@ pub fn five_responses(history: BusyResponses) -> List<[Response; 5]> {
   history.map((([a, b, c], [d, e])) => [a, b, c, :offers(d.0, d.1), :offers(e.0, e.1)])
 }
 
-pub fn Response.reply(self, name: Str) -> Reply {
+fn Response.reply(self, name: Str) -> Reply {
   match self {
     :offers(seconds, euros) => fare(name, seconds * 1000, Money.units(euros * 100))
     :has_nothing(seconds) => no_fare(name, seconds * 1000)
@@ -38,6 +38,15 @@ pub fn Response.reply(self, name: Str) -> Reply {
     :offers_on_retry(seconds, euros) => retried(Response.offers(seconds, euros).reply(name))
     :has_nothing_on_retry(seconds) => retried(no_fare(name, seconds * 1000))
   }
+}
+
+// The responses are from the suppliers a, b and so on.
+pub fn replies_of<n>(responses: [Response; n]) -> List<Reply> {
+  List.filled_by(n, at => responses[at].reply(five_names[at]))
+}
+
+pub fn story_of<n>(history: [[Response; n]]) -> Story {
+  history.map(responses => (1, replies_of(responses)))
 }
 
 pub type Role = plain | pinned | watched

@@ -1,12 +1,17 @@
 import ./config { Terms }
-import ./helpers { config_with, failure, fare, repeat, round_of, start, timeout }
-import ./model { DrawnTerms, Responses }
+import ./helpers { config_with, failure, fare, region_after, repeat, round_of, start, timeout }
+import ./model { DrawnTerms, Responses, replies_of }
+import ./rounds { Reply }
 
 test "a row names both kinds of benched supplier, but not one that's just left out" {
   setup = config_with(["slow", "good", "dear", "broken"])
-  var region = Region.new(setup, "eu")
-  replies = [timeout("slow"), fare("good", 300, 80), fare("dear", 5000, 90), failure("broken")]
-  repeat(edit region, setup, 9, replies)
+  replies: List<Reply> = [
+    timeout("slow"),
+    fare("good", 300, 80),
+    fare("dear", 5000, 90),
+    failure("broken"),
+  ]
+  var region = region_after(setup, [(9, replies)])
   region.record(setup, round_of(replies, start + 1h), start)
 
   expect row_for(setup, region) == Row {
@@ -20,11 +25,9 @@ test "a row names both kinds of benched supplier, but not one that's just left o
 
 test "a watched supplier is in neither list, however it does" {
   setup = config_with(["good", "new"], Terms { watched: ["new"] })
-  var region = Region.new(setup, "eu")
   newcomer = each(fare("new", 100, 1), timeout("new"), failure("new"))
   for round in 1..=10 {
-    repeat(edit region, setup, 1, [fare("good", 300, 80), newcomer])
-    row = row_for(setup, region)
+    row = row_for(setup, region_after(setup, [(round, [fare("good", 300, 80), newcomer])]))
     expect row.ask == ["good"] and row.benched.is_empty()
     expect row.wait_ms == if round < 10 { 10_000 } else { 400 }
   }
@@ -45,11 +48,9 @@ test "the row is what the same rounds would give if the region didn't have its w
   var region = Region.new(setup, "eu"), without = Region.new(smaller, "eu")
   for responses in history {
     // As in a run, a benched supplier sits some rounds out.
-    replies = [0, 1, 2]
-      .filter(
-        at => region.rounds_done % 2 == 0 or not region.standing(region.members[at]).is_benched()
-      )
-      .map(at => responses[at].reply(names[at]))
+    regulars = region.regulars().map(member => member.name)
+    replies = replies_of(responses)
+      .filter(reply => region.rounds_done % 2 == 0 or regulars.has(reply.supplier))
     repeat(edit region, setup, 1, replies)
     repeat(edit without, smaller, 1, replies.filter(reply => others.has(reply.supplier)))
     expect row_for(setup, region) == row_for(smaller, without)

@@ -1,27 +1,22 @@
-import ./helpers { config_with, failure, fare, repeat }
-import ./model { DrawnTerms, Response, Responses }
+import ./helpers { config_with, failure, fare, region_after }
+import ./model { DrawnTerms, Response, Responses, story_of }
 
 test "only the latest rounds are kept" {
   setup = config_with(["a"])
-  var region = Region.new(setup, "eu")
-  repeat(edit region, setup, 5, [fare("a", 100, 1)])
-  repeat(edit region, setup, 100, [fare("a", 100, 2)])
+  region = region_after(setup, [(5, [fare("a", 100, 1)]), (100, [fare("a", 100, 2)])])
   expect region.rounds_done == 105 and region.history.size == 100
   expect region.history[0].replies[0].price() == 2
 }
 
 test "a supplier that sits a round out keeps its standing" {
   setup = config_with(["a", "b"])
-  var region = Region.new(setup, "eu")
-  repeat(edit region, setup, 3, [fare("a", 100, 1), failure("b")])
-  repeat(edit region, setup, 5, [fare("a", 100, 1)])
+  region = region_after(setup, [(3, [fare("a", 100, 1), failure("b")]), (5, [fare("a", 100, 1)])])
   expect region.members.map(member => region.standing(member)) == [:active, :failing]
 }
 
 test "a new config keeps what still applies" {
   setup = config_with(["a", "b"])
-  var region = Region.new(setup, "eu")
-  repeat(edit region, setup, 3, [fare("a", 100, 1), failure("b")])
+  var region = region_after(setup, [(3, [fare("a", 100, 1), failure("b")])])
 
   region.adapt(config_with(["c", "b"]), "eu")
   expect region.members.map(member => member.name) == ["c", "b"] and region.history.size == 3
@@ -62,13 +57,11 @@ fn failed_since_answering(responses: [Response]) -> Bool {
 }
 
 fn expect_standings(history: Responses, drawn: DrawnTerms) {
-  names: [Str] = ["a", "b", "c"]
-  var setup = config_with(names, drawn.terms())
+  var setup = config_with(["a", "b", "c"], drawn.terms())
   setup.sampling = config.Sampling { min_rounds: 1, max_rounds: 4 }
 
-  var region = Region.new(setup, "eu")
   for done, responses in history {
-    repeat(edit region, setup, 1, [0, 1, 2].map(at => responses[at].reply(names[at])))
+    region = region_after(setup, story_of(history[..done + 1]))
     kept = history[..done + 1].last_items(4)
     has_source = [0, 1, 2].any(at => {
       drawn.roles[at] is not :watched

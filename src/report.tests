@@ -1,20 +1,27 @@
 import ./config { Terms }
 import ./fares { Price }
-import ./helpers { config_with, failure, fare, no_fare, repeat, retried, timeout }
+import ./helpers { Story, config_with, failure, fare, no_fare, region_after, retried, timeout }
 import ./model {
   BusyResponses, DrawnTerms, Response, Responses, compared_for_row, is_mispriced, five_names,
-  five_responses, model_pages, model_pages_over, model_candidates,
+  five_responses, model_pages, model_pages_over, model_candidates, story_of,
 }
 import ./rounds { Reply }
 
+fn report_on(setup: Config, story: [(Int, List<Reply>)]) -> Text {
+  for_region(setup, region_after(setup, story))
+}
+
+fn five_times(story: Story) -> Story { List.filled(5, story).flat_map(each => each) }
+
 test "the report shows each supplier's bargains, and what each wait forfeits" {
   setup = config_with(["a", "b", "c", "d"])
-  var region = Region.new(setup, "eu")
-  repeat(edit region, setup, 3, [fare("a", 300, 100), timeout("b"), timeout("c"), failure("d")])
-  repeat(edit region, setup, 7, [fare("a", 300, 100), fare("b", 2100, 70), fare("c", 8000, 69)])
-  repeat(edit region, setup, 10, [fare("a", 300, 100), fare("b", 2100, 80), fare("c", 8000, 90)])
+  story: Story = [
+    (3, [fare("a", 300, 100), timeout("b"), timeout("c"), failure("d")]),
+    (7, [fare("a", 300, 100), fare("b", 2100, 70), fare("c", 8000, 69)]),
+    (10, [fare("a", 300, 100), fare("b", 2100, 80), fare("c", 8000, 90)]),
+  ]
 
-  expect for_region(setup, region) == """
+  expect report_on(setup, story) == """
     Region eu, from 20 rounds, in EUR
     The page asks a, b, and waits up to 2200 ms.
 
@@ -37,21 +44,21 @@ test "the report shows each supplier's bargains, and what each wait forfeits" {
 
 test "with no fares there's nothing to estimate" {
   setup = config_with(["a"])
-  var region = Region.new(setup, "eu")
-  expect for_region(setup, region).contains("waits up to 10000 ms. This isn't tuned.")
-  repeat(edit region, setup, 3, [failure("a")])
-  expect for_region(setup, region).contains("nobody to ask")
-  expect not for_region(setup, region).contains("Forfeited")
+  expect report_on(setup, []).contains("waits up to 10000 ms. This isn't tuned.")
+  printed = report_on(setup, [(3, [failure("a")])])
+  expect printed.contains("nobody to ask")
+  expect not printed.contains("Forfeited")
 }
 
 test "one error from the supplier with most of the fares leaves no page empty" {
   setup = config_with(["main", "niche"])
-  var region = Region.new(setup, "eu")
-  repeat(edit region, setup, 1, [fare("main", 300, 100), fare("niche", 500, 90)])
-  repeat(edit region, setup, 8, [fare("main", 300, 100), no_fare("niche", 500)])
-  repeat(edit region, setup, 1, [failure("main"), no_fare("niche", 500)])
+  story: Story = [
+    (1, [fare("main", 300, 100), fare("niche", 500, 90)]),
+    (8, [fare("main", 300, 100), no_fare("niche", 500)]),
+    (1, [failure("main"), no_fare("niche", 500)]),
+  ]
 
-  expect for_region(setup, region) == """
+  expect report_on(setup, story) == """
     Region eu, from 10 rounds, in EUR
     The page asks main, niche, and waits up to 600 ms.
 
@@ -72,20 +79,18 @@ test "one error from the supplier with most of the fares leaves no page empty" {
 test "after max_wait_ms is raised, an earlier timeout isn't taken for a quick reply" {
   setup = config_with(["main", "hanging"])
   hung = Reply { ..timeout("hanging"), after_ms: 1000 }
-  var region = Region.new(setup, "eu")
-  for _ in 0..5 {
-    repeat(edit region, setup, 1, [fare("main", 300, 100), hung])
-    repeat(edit region, setup, 1, [fare("main", 300, 100), fare("hanging", 300, 99)])
-  }
-
-  repeat(edit region, setup, 1, [fare("main", 8000, 100), no_fare("hanging", 300)])
-  expect for_region(setup, region).lines()[1] == "The page asks main, and waits up to 8000 ms."
+  pair: Story = [
+    (1, [fare("main", 300, 100), hung]),
+    (1, [fare("main", 300, 100), fare("hanging", 300, 99)]),
+  ]
+  last: Story = [(1, [fare("main", 8000, 100), no_fare("hanging", 300)])]
+  expect report_on(setup, five_times(pair) + last).lines()[1]
+    == "The page asks main, and waits up to 8000 ms."
 }
 
 test "the heading allows for a wait between two of the 50 that forfeits less" {
   setup = config_with(["a", "b"])
-  var region = Region.new(setup, "eu")
-  repeat(edit region, setup, 10, [fare("a", 200, 100), fare("b", 2100, 70)])
+  region = region_after(setup, [(10, [fare("a", 200, 100), fare("b", 2100, 70)])])
   expect model_pages(region, region.members, 2100).forfeited_cents == 0
 
   expect for_region(setup, region).contains("""
@@ -98,13 +103,12 @@ test "the heading allows for a wait between two of the 50 that forfeits less" {
 
 test "a row waits no longer than its own suppliers need" {
   setup = config_with(["a", "b", "c"])
-  var region = Region.new(setup, "eu")
-  for _ in 0..5 {
-    repeat(edit region, setup, 1, [no_fare("a", 2000), fare("b", 600, 101), fare("c", 3000, 101)])
-    repeat(edit region, setup, 1, [fare("a", 2000, 105), fare("b", 2000, 100), fare("c", 200, 102)])
-  }
+  pair: Story = [
+    (1, [no_fare("a", 2000), fare("b", 600, 101), fare("c", 3000, 101)]),
+    (1, [fare("a", 2000, 105), fare("b", 2000, 100), fare("c", 200, 102)]),
+  ]
 
-  expect for_region(setup, region) == """
+  expect report_on(setup, five_times(pair)) == """
     Region eu, from 10 rounds, in EUR
     The page asks b, and waits up to 2000 ms.
 
@@ -125,26 +129,12 @@ test "a row waits no longer than its own suppliers need" {
 
 // ## Rounds that nobody answered
 
-// Plays each round the given number of times, and reports on them.
-fn report_on(
-  names: [Str],
-  story: [(Int, List<Reply>)],
-  misprice_below_percent: Percent = 0,
-  terms: Terms = Terms {},
-) -> Text {
-  var setup = config_with(names, terms)
-  setup.patience.misprice_below_percent = misprice_below_percent
-  var region = Region.new(setup, "eu")
-  for (times, replies) in story { repeat(edit region, setup, times, replies) }
-  for_region(setup, region)
-}
-
 fn outage() -> List<Reply> { [failure("fast"), failure("slow")] }
 
 fn tie() -> List<Reply> { [fare("fast", 80, 100), fare("slow", 900, 100)] }
 
 test "rounds that nobody answered don't count toward min_rounds" {
-  expect report_on(["fast", "slow"], [(9, outage()), (1, tie())]) == """
+  expect report_on(config_with(["fast", "slow"]), [(9, outage()), (1, tie())]) == """
     Region eu, from 10 rounds, in EUR
     The page asks fast, slow, and waits up to 10000 ms. This isn't tuned.
 
@@ -161,7 +151,7 @@ test "rounds that nobody answered don't count toward min_rounds" {
 }
 
 test "an answer with no offers or on a retry counts toward min_rounds, and all rounds are replayed" {
-  story: [(Int, List<Reply>)] = [
+  story: Story = [
     (2, outage()),
     (1, tie()),
     (1, [no_fare("fast", 80), failure("slow")]),
@@ -169,7 +159,7 @@ test "an answer with no offers or on a retry counts toward min_rounds, and all r
     (1, [retried(fare("fast", 160, 100)), failure("slow")]),
     (6, tie()),
   ]
-  expect report_on(["fast", "slow"], story) == """
+  expect report_on(config_with(["fast", "slow"]), story) == """
     Region eu, from 12 rounds, in EUR
     The page asks fast, and waits up to 200 ms.
 
@@ -189,10 +179,9 @@ test "an answer with no offers or on a retry counts toward min_rounds, and all r
 
 test "a supplier that only answers retries isn't asked, though its bargains are listed" {
   setup = config_with(["flaky", "steady"])
-  var region = Region.new(setup, "eu")
-  repeat(edit region, setup, 10, [retried(fare("flaky", 300, 100)), fare("steady", 900, 150)])
+  story: Story = [(10, [retried(fare("flaky", 300, 100)), fare("steady", 900, 150)])]
 
-  expect for_region(setup, region) == """
+  expect report_on(setup, story) == """
     Region eu, from 10 rounds, in EUR
     The page asks steady, and waits up to 1000 ms.
 
@@ -212,12 +201,13 @@ test "a supplier that only answers retries isn't asked, though its bargains are 
 test "a retry's fare is neither on the page nor the price to beat" {
   setup = config_with(["flaky", "steady"])
   steady = fare("steady", 900, 150)
-  var region = Region.new(setup, "eu")
-  repeat(edit region, setup, 4, [fare("flaky", 300, 100), steady])
-  repeat(edit region, setup, 1, [retried(fare("flaky", 380, 100)), steady])
-  repeat(edit region, setup, 5, [fare("flaky", 300, 100), steady])
+  story: Story = [
+    (4, [fare("flaky", 300, 100), steady]),
+    (1, [retried(fare("flaky", 380, 100)), steady]),
+    (5, [fare("flaky", 300, 100), steady]),
+  ]
 
-  expect for_region(setup, region) == """
+  expect report_on(setup, story) == """
     Region eu, from 10 rounds, in EUR
     The page asks flaky, steady, and waits up to 1000 ms.
 
@@ -237,13 +227,10 @@ test "a retry's fare is neither on the page nor the price to beat" {
 
 test "a retry holds the page up, but isn't waited for" {
   setup = config_with(["only"])
-  var region = Region.new(setup, "eu")
-  for first_tries in [3, 5] {
-    repeat(edit region, setup, first_tries, [fare("only", 300, 100)])
-    repeat(edit region, setup, 1, [retried(fare("only", 5000, 100))])
-  }
+  first_try: List<Reply> = [fare("only", 300, 100)]
+  retry: List<Reply> = [retried(fare("only", 5000, 100))]
 
-  expect for_region(setup, region) == """
+  expect report_on(setup, [(3, first_try), (1, retry), (5, first_try), (1, retry)]) == """
     Region eu, from 10 rounds, in EUR
     The page asks only, and waits up to 400 ms.
 
@@ -263,11 +250,12 @@ test "a retry holds the page up, but isn't waited for" {
 
 test "the only source of fares isn't benched beside a supplier that never has an offer" {
   setup = config_with(["main", "bare"])
-  var region = Region.new(setup, "eu")
-  repeat(edit region, setup, 7, [fare("main", 900, 100), no_fare("bare", 100)])
-  repeat(edit region, setup, 3, [timeout("main"), no_fare("bare", 100)])
+  story: Story = [
+    (7, [fare("main", 900, 100), no_fare("bare", 100)]),
+    (3, [timeout("main"), no_fare("bare", 100)]),
+  ]
 
-  expect for_region(setup, region) == """
+  expect report_on(setup, story) == """
     Region eu, from 10 rounds, in EUR
     The page asks main, bare, and waits up to 10000 ms. This isn't tuned.
 
@@ -287,11 +275,9 @@ test "the only source of fares isn't benched beside a supplier that never has an
 test "the only source of fares isn't benched beside a supplier whose fares all took a retry" {
   setup = config_with(["main", "flaky"])
   flaky = retried(fare("flaky", 300, 120))
-  var region = Region.new(setup, "eu")
-  repeat(edit region, setup, 7, [fare("main", 900, 100), flaky])
-  repeat(edit region, setup, 3, [timeout("main"), flaky])
+  story: Story = [(7, [fare("main", 900, 100), flaky]), (3, [timeout("main"), flaky])]
 
-  expect for_region(setup, region) == """
+  expect report_on(setup, story) == """
     Region eu, from 10 rounds, in EUR
     The page asks main, flaky, and waits up to 10000 ms. This isn't tuned.
 
@@ -310,12 +296,13 @@ test "the only source of fares isn't benched beside a supplier whose fares all t
 
 test "one first-try fare from a working supplier is enough to bench a slow one" {
   setup = config_with(["main", "niche"])
-  var region = Region.new(setup, "eu")
-  repeat(edit region, setup, 1, [fare("main", 900, 100), fare("niche", 500, 90)])
-  repeat(edit region, setup, 6, [fare("main", 900, 100), no_fare("niche", 500)])
-  repeat(edit region, setup, 3, [timeout("main"), no_fare("niche", 500)])
+  story: Story = [
+    (1, [fare("main", 900, 100), fare("niche", 500, 90)]),
+    (6, [fare("main", 900, 100), no_fare("niche", 500)]),
+    (3, [timeout("main"), no_fare("niche", 500)]),
+  ]
 
-  expect for_region(setup, region) == """
+  expect report_on(setup, story) == """
     Region eu, from 10 rounds, in EUR
     The page asks niche, and waits up to 600 ms.
 
@@ -336,10 +323,9 @@ test "one first-try fare from a working supplier is enough to bench a slow one" 
 
 test "a watched supplier has its bargains, but isn't in the row or the table of waits" {
   setup = config_with(["fast", "newcomer"], Terms { watched: ["newcomer"] })
-  var region = Region.new(setup, "eu")
-  repeat(edit region, setup, 10, [fare("fast", 300, 150), fare("newcomer", 900, 100)])
+  story: Story = [(10, [fare("fast", 300, 150), fare("newcomer", 900, 100)])]
 
-  expect for_region(setup, region) == """
+  expect report_on(setup, story) == """
     Region eu, from 10 rounds, in EUR
     The page asks fast, and waits up to 400 ms.
 
@@ -363,11 +349,12 @@ test "a watched supplier has its bargains, but isn't in the row or the table of 
 
 test "a slow supplier isn't benched for a watched one" {
   setup = config_with(["main", "newcomer"], Terms { watched: ["newcomer"] })
-  var region = Region.new(setup, "eu")
-  repeat(edit region, setup, 9, [fare("main", 300, 100), fare("newcomer", 500, 120)])
-  repeat(edit region, setup, 3, [timeout("main"), fare("newcomer", 500, 120)])
+  story: Story = [
+    (9, [fare("main", 300, 100), fare("newcomer", 500, 120)]),
+    (3, [timeout("main"), fare("newcomer", 500, 120)]),
+  ]
 
-  expect for_region(setup, region) == """
+  expect report_on(setup, story) == """
     Region eu, from 12 rounds, in EUR
     The page asks main, and waits up to 10000 ms. This isn't tuned.
 
@@ -391,11 +378,12 @@ test "a slow supplier isn't benched for a watched one" {
 
 test "a watched supplier isn't asked even when the others are all benched" {
   setup = config_with(["main", "newcomer"], Terms { watched: ["newcomer"] })
-  var region = Region.new(setup, "eu")
-  repeat(edit region, setup, 9, [fare("main", 300, 100), fare("newcomer", 500, 120)])
-  repeat(edit region, setup, 3, [failure("main"), fare("newcomer", 500, 120)])
+  story: Story = [
+    (9, [fare("main", 300, 100), fare("newcomer", 500, 120)]),
+    (3, [failure("main"), fare("newcomer", 500, 120)]),
+  ]
 
-  expect for_region(setup, region) == """
+  expect report_on(setup, story) == """
     Region eu, from 12 rounds, in EUR
     Every supplier is benched or watched, so the page has nobody to ask.
 
@@ -413,12 +401,13 @@ test "a watched supplier isn't asked even when the others are all benched" {
 
 test "a pinned supplier is asked however slow, unless it keeps failing" {
   setup = config_with(["fast", "cheap", "partner", "down"], Terms { pinned: ["partner", "down"] })
-  var region = Region.new(setup, "eu")
   others: List<Reply> = [fare("fast", 300, 150), fare("cheap", 900, 100)]
-  repeat(edit region, setup, 7, others + [fare("partner", 3000, 160), fare("down", 200, 170)])
-  repeat(edit region, setup, 3, others + [timeout("partner"), failure("down")])
+  story: Story = [
+    (7, others + [fare("partner", 3000, 160), fare("down", 200, 170)]),
+    (3, others + [timeout("partner"), failure("down")]),
+  ]
 
-  expect for_region(setup, region) == """
+  expect report_on(setup, story) == """
     Region eu, from 10 rounds, in EUR
     The page asks fast, cheap, partner, and waits up to 1000 ms.
 
@@ -445,10 +434,9 @@ test "a pinned supplier is asked however slow, unless it keeps failing" {
 
 test "savings that come after the wait limit are still shown, and count as forfeited" {
   setup = config_with(["fast", "slow"], Terms { wait_limit_ms: 2000 })
-  var region = Region.new(setup, "eu")
-  repeat(edit region, setup, 10, [fare("fast", 300, 150), fare("slow", 5000, 100)])
+  story: Story = [(10, [fare("fast", 300, 150), fare("slow", 5000, 100)])]
 
-  expect for_region(setup, region) == """
+  expect report_on(setup, story) == """
     Region eu, from 10 rounds, in EUR
     The page asks fast, and waits up to 320 ms.
 
@@ -473,11 +461,12 @@ test "savings that come after the wait limit are still shown, and count as forfe
 
 test "a slow supplier isn't benched for fares that come after the wait limit" {
   setup = config_with(["fast", "slow"], Terms { wait_limit_ms: 2000 })
-  var region = Region.new(setup, "eu")
-  repeat(edit region, setup, 9, [fare("fast", 300, 100), fare("slow", 3000, 120)])
-  repeat(edit region, setup, 3, [timeout("fast"), fare("slow", 3000, 120)])
+  story: Story = [
+    (9, [fare("fast", 300, 100), fare("slow", 3000, 120)]),
+    (3, [timeout("fast"), fare("slow", 3000, 120)]),
+  ]
 
-  expect for_region(setup, region) == """
+  expect report_on(setup, story) == """
     Region eu, from 12 rounds, in EUR
     The page asks fast, slow, and waits up to 2000 ms. This isn't tuned.
 
@@ -503,15 +492,14 @@ test "a slow supplier isn't benched for fares that come after the wait limit" {
 test "under all three terms, a tie still goes to the row that asks more suppliers" {
   terms = Terms { pinned: ["partner"], watched: ["newcomer"], wait_limit_ms: 1500 }
   setup = config_with(["fast", "cheap", "partner", "newcomer"], terms)
-  var region = Region.new(setup, "eu")
-  repeat(edit region, setup, 10, [
+  replies: List<Reply> = [
     fare("fast", 300, 150),
     fare("cheap", 900, 140),
     fare("partner", 2500, 130),
     fare("newcomer", 700, 110),
-  ])
+  ]
 
-  expect for_region(setup, region) == """
+  expect report_on(setup, [(10, replies)]) == """
     Region eu, from 10 rounds, in EUR
     The page asks fast, cheap, partner, and waits up to 900 ms.
 
@@ -539,17 +527,18 @@ test "under all three terms, a tie still goes to the row that asks more supplier
 
 test "the cost of the terms is left out if nobody who isn't benched has had a fare" {
   setup = config_with(["a", "new"], Terms { watched: ["new"] })
-  var region = Region.new(setup, "eu")
-  repeat(edit region, setup, 1, [no_fare("a", 300), fare("new", 300, 100)])
-  expect for_region(setup, region).contains("What the terms cost")
-  repeat(edit region, setup, 3, [no_fare("a", 300), failure("new")])
-  expect not for_region(setup, region).contains("What the terms cost")
+  story: Story = [
+    (1, [no_fare("a", 300), fare("new", 300, 100)]),
+    (3, [no_fare("a", 300), failure("new")]),
+  ]
+  expect report_on(setup, story[..1]).contains("What the terms cost")
+  expect not report_on(setup, story).contains("What the terms cost")
 }
 
 // ## Misprices
 
-fn report_at(percent: Percent, story: [(Int, List<Reply>)], terms: Terms = Terms {}) -> Text {
-  report_on(["fast", "other", "slow"], story, percent, terms)
+fn doubting(below_percent: Percent, terms: Terms = Terms {}) -> Config {
+  config_with(["fast", "other", "slow"], terms, below_percent)
 }
 
 fn quotes(fast: Price = 600, other: Price = 610, slow: Price = 620) -> List<Reply> {
@@ -558,7 +547,7 @@ fn quotes(fast: Price = 600, other: Price = 610, slow: Price = 620) -> List<Repl
 
 test "misprices are kept out of the bargains, and counted in the region's order" {
   story = [(1, quotes(slow: 6.20)), (7, quotes()), (2, quotes(fast: 6))]
-  expect report_at(50, story).contains("""
+  expect report_on(doubting(50), story).contains("""
     Supplier  Standing  Answered  Median ms  Bargains  They saved
     fast      active    10 of 10        300         7       70.00
     other     active    10 of 10        500         0        0.00
@@ -572,7 +561,7 @@ test "misprices are kept out of the bargains, and counted in the region's order"
 
 test "a misprice is neither a bargain nor waited for" {
   story = [(9, quotes()), (1, quotes(slow: 6.20))]
-  expect report_at(50, story) == """
+  expect report_on(doubting(50), story) == """
     Region eu, from 10 rounds, in EUR
     The page asks fast, and waits up to 400 ms.
 
@@ -594,7 +583,7 @@ test "a misprice is neither a bargain nor waited for" {
 
 test "a fare that's exactly at the percentage isn't a misprice" {
   story = [(8, quotes()), (1, quotes(slow: 300)), (1, quotes(slow: 299.99))]
-  expect report_at(50, story) == """
+  expect report_on(doubting(50), story) == """
     Region eu, from 10 rounds, in EUR
     The page asks fast, other, slow, and waits up to 4000 ms.
 
@@ -616,11 +605,11 @@ test "a fare that's exactly at the percentage isn't a misprice" {
 }
 
 test "the lower of just two fares isn't a misprice" {
-  story: [(Int, List<Reply>)] = [
+  story: Story = [
     (9, quotes()),
     (1, [fare("fast", 300, 600), no_fare("other", 500), fare("slow", 4000, 6.20)]),
   ]
-  expect report_at(50, story) == """
+  expect report_on(doubting(50), story) == """
     Region eu, from 10 rounds, in EUR
     The page asks fast, other, slow, and waits up to 4000 ms.
 
@@ -641,7 +630,7 @@ test "the lower of just two fares isn't a misprice" {
 
 test "only the lowest fare is doubted" {
   story = [(8, quotes()), (1, quotes(other: 6.30, slow: 6.20)), (1, quotes(other: 30, slow: 1))]
-  expect report_at(50, story) == """
+  expect report_on(doubting(50), story) == """
     Region eu, from 10 rounds, in EUR
     The page asks fast, other, and waits up to 600 ms.
 
@@ -665,7 +654,7 @@ test "only the lowest fare is doubted" {
 
 test "a page that gets only a misprice is empty, and the counts are in the region's order" {
   story = [(7, quotes()), (1, quotes(slow: 6.20)), (1, quotes(fast: 6)), (1, quotes(fast: 60))]
-  expect report_at(20, story) == """
+  expect report_on(doubting(20), story) == """
     Region eu, from 10 rounds, in EUR
     The page asks fast, other, and waits up to 600 ms.
 
@@ -688,7 +677,7 @@ test "a page that gets only a misprice is empty, and the counts are in the regio
 
 test "with misprice_below_percent at 0, every fare counts as quoted" {
   story = [(9, quotes()), (1, quotes(slow: 6.20))]
-  expect report_at(0, story) == """
+  expect report_on(doubting(0), story) == """
     Region eu, from 10 rounds, in EUR
     The page asks fast, other, slow, and waits up to 4000 ms.
 
@@ -711,13 +700,14 @@ test "a retry's fare can be a misprice, or show one up" {
   at = each(0..3)
   var replies = quotes(slow: 6.20)
   replies[at] = retried(replies[at])
-  expect report_at(50, [(1, replies)]).contains("  0        0.00\n\nMisprices: slow 1\n\n")
+  expect report_on(doubting(50), [(1, replies)])
+    .contains("  0        0.00\n\nMisprices: slow 1\n\n")
 }
 
 test "a retry's fare shows up a misprice in the replay" {
   var replies = quotes(slow: 6.20)
   replies[1] = retried(replies[1])
-  expect report_at(50, [(4, quotes()), (1, replies), (5, quotes())]) == """
+  expect report_on(doubting(50), [(4, quotes()), (1, replies), (5, quotes())]) == """
     Region eu, from 10 rounds, in EUR
     The page asks fast, and waits up to 400 ms.
 
@@ -741,7 +731,7 @@ test "the fare of a supplier that's now benched shows up a misprice in the repla
   var down = quotes()
   down[1] = failure("other")
   story = [(4, quotes()), (1, quotes(slow: 6.20)), (2, quotes()), (3, down)]
-  expect report_at(50, story) == """
+  expect report_on(doubting(50), story) == """
     Region eu, from 10 rounds, in EUR
     The page asks fast, and waits up to 400 ms.
 
@@ -764,7 +754,8 @@ test "the fare of a supplier that's now benched shows up a misprice in the repla
 test "a misprice doesn't earn its supplier another's bargain" {
   usual: List<Reply> = [fare("fast", 300, 600), fare("mid", 2000, 610), fare("slow", 9000, 620)]
   odd: List<Reply> = [fare("fast", 300, 620), fare("mid", 2000, 6.20), fare("slow", 9000, 580)]
-  expect report_on(["fast", "mid", "slow"], [(4, usual), (1, odd), (5, usual)], 50) == """
+  setup = config_with(["fast", "mid", "slow"], misprice_below_percent: 50)
+  expect report_on(setup, [(4, usual), (1, odd), (5, usual)]) == """
     Region eu, from 10 rounds, in EUR
     The page asks fast, and waits up to 400 ms.
 
@@ -787,7 +778,8 @@ test "a misprice doesn't earn its supplier another's bargain" {
 
 test "a supplier that only misprices isn't asked" {
   replies: List<Reply> = [fare("junk", 100, 6.20), fare("fast", 300, 620), fare("slow", 1000, 500)]
-  expect report_on(["junk", "fast", "slow"], [(10, replies)], 50) == """
+  setup = config_with(["junk", "fast", "slow"], misprice_below_percent: 50)
+  expect report_on(setup, [(10, replies)]) == """
     Region eu, from 10 rounds, in EUR
     The page asks fast, slow, and waits up to 1000 ms.
 
@@ -810,7 +802,7 @@ test "a supplier that only misprices isn't asked" {
 
 test "a watched supplier's fare shows up a misprice in the bargains and the terms' cost, but not for the row" {
   story = [(4, quotes()), (1, quotes(slow: 6.20)), (5, quotes())]
-  expect report_at(50, story, Terms { watched: ["other"] }) == """
+  expect report_on(doubting(50, Terms { watched: ["other"] }), story) == """
     Region eu, from 10 rounds, in EUR
     The page asks fast, slow, and waits up to 4000 ms.
 
@@ -840,7 +832,7 @@ test "a watched supplier's fare shows up a misprice in the terms' cost even whil
   var down = quotes()
   down[1] = failure("other")
   story = [(6, quotes()), (1, quotes(slow: 6.20)), (3, down)]
-  expect report_at(50, story, Terms { watched: ["other"] }).ends_with("""
+  expect report_on(doubting(50, Terms { watched: ["other"] }), story).ends_with("""
     with        4000       0.00  0 of 10          4000  fast, slow
     without      400       0.00  0 of 10           300  fast
 
@@ -848,26 +840,12 @@ test "a watched supplier's fare shows up a misprice in the terms' cost even whil
 }
 
 test "a supplier that has left the region isn't named, and its misprice is nobody's bargain" {
-  printed = report_at(50, [(1, quotes() + [fare("gone", 100, 6.20)])])
+  printed = report_on(doubting(50), [(1, quotes() + [fare("gone", 100, 6.20)])])
   expect not printed.contains("Misprices")
   expect printed.contains("fast      active      1 of 1        300         0        0.00")
 }
 
 // ## Any rounds at all
-
-fn region_after<n>(setup: Config, history: [[Response; n]]) -> Region {
-  var region = Region.new(setup, "eu")
-  for responses in history {
-    repeat(
-      edit region,
-      setup,
-      1,
-      List.filled_by(n, at => responses[at].reply(setup.suppliers[at].name)),
-    )
-  }
-
-  region
-}
 
 fn model_supplier_line(setup: Config, region: Region, member: Member) -> Text {
   var times = List<Int>(), bargains = 0, saved: Money = 0
@@ -924,7 +902,7 @@ fn model_wait_line(
 
 test "every figure that's printed is the one that a plain count gives" (history: Responses) {
   setup = config_with(["a", "b", "c"])
-  region = region_after(setup, history)
+  region = region_after(setup, story_of(history))
   expect_tables(setup, region, plain_lines(for_region(setup, region)))
 }
 
@@ -949,11 +927,10 @@ fn expect_report<n>(
   drawn: DrawnTerms,
   misprice_below_percent: Percent,
 ) {
-  var setup = config_with(names, drawn.terms())
+  var setup = config_with(names, drawn.terms(), misprice_below_percent)
   setup.sampling.min_rounds = 2
-  setup.patience.misprice_below_percent = misprice_below_percent
   no_terms = Config { ..setup, regions: config_with(names).regions }
-  region = region_after(setup, history)
+  region = region_after(setup, story_of(history))
   printed = for_region(setup, region)
   (tables, costs) = printed.cut_text("\nWhat the terms cost")
   expect_tables(setup, region, plain_lines(tables))
@@ -966,7 +943,7 @@ fn expect_report<n>(
   section = costs else return
   rows = [
     ("with", decision.decide(setup, region)),
-    ("without", decision.decide(no_terms, region_after(no_terms, history))),
+    ("without", decision.decide(no_terms, region_after(no_terms, story_of(history)))),
   ]
 
   expect plain_lines(section)[2..] == rows.map(((label, row)) => {
@@ -1014,7 +991,7 @@ test "what the heading says of the waits that aren't listed is true" (history: R
   // The 50 waits are 300 ms apart, so most replies come between two of them.
   var setup = config_with(["a", "b", "c"])
   setup.patience.max_wait_ms = 15_000
-  region = region_after(setup, history)
+  region = region_after(setup, story_of(history))
 
   (_, some(waits)) = for_region(setup, region).cut_text("Savings forfeited") else return
   expect waits.contains("A wait that isn't listed forfeits no more than the one before it.")

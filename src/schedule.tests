@@ -1,4 +1,4 @@
-import ./helpers { config_with, failure, fare, repeat, round_of, start }
+import ./helpers { config_with, failure, fare, region_after, repeat, round_of, start }
 import ./quota { Quota }
 import ./rounds
 
@@ -36,16 +36,14 @@ test "a small quota slows the rounds, more so if it's shared or a retry used it"
 
 test "a benched supplier is only asked when its trial is due" {
   setup = config_with(["a", "b"])
-  var region = Region.new(setup, "eu")
-  repeat(edit region, setup, 3, [fare("a", 100, 1), failure("b")])
+  region = region_after(setup, [(3, [fare("a", 100, 1), failure("b")])])
   expect outlook(setup, region).lineup(start + 599s) == Lineup { regulars: ["a"], trials: [] }
   expect outlook(setup, region).lineup(start + 600s) == Lineup { regulars: ["a"], trials: ["b"] }
 }
 
 test "a benched supplier's small quota delays its trial, but not the rounds" {
   setup = with_small_quota()
-  var region = Region.new(setup, "eu")
-  repeat(edit region, setup, 3, [fare("a", 100, 1), failure("b")])
+  region = region_after(setup, [(3, [fare("a", 100, 1), failure("b")])])
   expect next_round(setup, region) == start + 60s
   expect outlook(setup, region).lineup(start + 1024s).trials.is_empty()
   expect outlook(setup, region).lineup(start + 1025s).trials == ["b"]
@@ -53,15 +51,13 @@ test "a benched supplier's small quota delays its trial, but not the rounds" {
 
 test "with everybody benched, the next round is the next trial" {
   setup = config_with(["a"])
-  var region = Region.new(setup, "eu")
-  repeat(edit region, setup, 3, [failure("a")])
+  region = region_after(setup, [(3, [failure("a")])])
   expect next_round(setup, region) == start + 600s
 }
 
 test "with everybody benched, one's small quota doesn't delay another's trial" {
   setup = with_small_quota()
-  var region = Region.new(setup, "eu")
-  repeat(edit region, setup, 3, [failure("a"), failure("b")])
+  region = region_after(setup, [(3, [failure("a"), failure("b")])])
   expect next_round(setup, region) == start + 600s
   expect outlook(setup, region).lineup(start + 600s) == Lineup { regulars: [], trials: ["a"] }
 }
@@ -82,8 +78,7 @@ test "with everybody benched, a trial that finds no room doesn't delay another's
 
 test "a trial is left out if it was due at the latest round, and wasn't in it" {
   setup = config_with(["a", "b"])
-  var region = Region.new(setup, "eu")
-  repeat(edit region, setup, 3, [fare("a", 100, 1), failure("b")])
+  var region = region_after(setup, [(3, [fare("a", 100, 1), failure("b")])])
   region.use_turns(["a"], start + 599s)
   coming = outlook(setup, region)
   expect coming.left_out(region).is_empty()
@@ -115,8 +110,8 @@ fn destinations(trip_count: Size, round_count: Size) -> List<Text> {
     sampling: config.Sampling { min_rounds: 1, max_rounds: 1 },
   }
 
-  var region = Region.new(setup, "eu"), found = List<Text>()
-  repeat(edit region, setup, 3 * trip_count, [fare("a", 100, 1), failure("b")])
+  var region = region_after(setup, [(3 * trip_count, [fare("a", 100, 1), failure("b")])])
+  var found = List<Text>()
   for _ in 0..round_count {
     found.push(next_route(setup, region).to)
     repeat(edit region, setup, 1, [fare("a", 100, 1)])
