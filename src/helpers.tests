@@ -1,9 +1,11 @@
-// Builds rounds, configs and regions for the tests.
+// Builds rounds, samples, configs and regions for the tests.
 import time
 import ./config { Config, Terms }
 import ./fares { Percent, Price, Trip }
+import ./misprices { MispriceCheck }
 import ./quota { Quota }
 import ./region { Region }
+import ./replay { Sample }
 import ./rounds { Millis, Reply, Round }
 import ./tuning { Patience }
 
@@ -29,6 +31,11 @@ pub fn failure(supplier: Str) -> Reply {
 pub fn round_of(replies: [Reply], started: Moment = start) -> Round {
   trip = Trip { from: "LHR", to: "CDG", date: time.date(start), currency: "EUR" }
   Round.new(trip, started, copy replies)
+}
+
+// The samples of these suppliers, with no fare taken for a misprice.
+pub fn samples_for(suppliers: [Text], history: [Round]) -> List<Sample> {
+  replay.samples_of(history, suppliers, MispriceCheck { among: :everybody, below_percent: 0 })
 }
 
 // A config whose one region, eu, has these suppliers, each with a large quota.

@@ -1,4 +1,4 @@
-const start = Moment.from_seconds(1_800_000_000)
+import ./helpers { start }
 
 test "a search is counted until a whole period after it may have arrived" {
   quota = Quota { searches: 2, per_seconds: 100 }

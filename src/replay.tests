@@ -1,11 +1,7 @@
-import ./helpers { failure, fare, round_of, timeout }
-
-fn samples_for(history: [Round]) -> List<Sample> {
-  samples_of(history, ["a", "b"], MispriceCheck { among: :everybody, below_percent: 0 })
-}
+import ./helpers { failure, fare, round_of, samples_for, timeout }
 
 fn estimate_for(history: [Round], asks: [Bool], wait_ms: Millis) -> Estimate {
-  estimate(samples_for(history), Plan { asks: copy asks, wait_ms })
+  estimate(samples_for(["a", "b"], history), Plan { asks: copy asks, wait_ms })
 }
 
 test "a bargain is forfeited unless its supplier is asked and waited for" {
@@ -37,7 +33,7 @@ test "a round with no fares only costs time" {
 
 test "a supplier that can't be chosen doesn't set the price to beat" {
   history = [round_of([fare("a", 200, 100), fare("gone", 100, 1)]), round_of([timeout("gone")])]
-  expect samples_for(history).size == 1
+  expect samples_for(["a", "b"], history).size == 1
   expect estimate_for(history, [true, true], 200) == Estimate { waited_ms: 200 }
 }
 

@@ -1,6 +1,6 @@
 import ./fares { Price }
-import ./helpers { failure, fare, round_of, timeout }
-import ./misprices { MispriceCheck }
+import ./helpers { failure, fare, round_of, samples_for, timeout }
+import ./model { Seconds }
 import ./rounds { Reply, Round }
 
 const names: List<Text> = ["a", "b", "c"]
@@ -9,13 +9,9 @@ fn anybody() -> Needs {
   Needs { one_of: List.filled(names.size, true), pinned: List.filled(names.size, false) }
 }
 
-fn samples_for(history: [Round]) -> List<Sample> {
-  replay.samples_of(history, names, MispriceCheck { among: :everybody, below_percent: 0 })
-}
-
 // Describes the best plan, as in "a b 400".
 fn best(history: [Round], patience: Patience = Patience {}) -> Text {
-  plan = patience.best_plan(samples_for(history), anybody()) else return "none"
+  plan = patience.best_plan(samples_for(names, history), anybody()) else return "none"
   var words = List<Text>()
   for at, name in names {
     if plan.asks[at] { words.push(name) }
@@ -86,7 +82,6 @@ test "the largest prices and values don't overflow" {
   expect best(history, patience) == "a b 2"
 }
 
-type Seconds = Int where 1 <= it <= 5
 type SmallPrice = Price where it <= 9
 data Quote { seconds: Seconds, price: SmallPrice }
 
@@ -114,7 +109,7 @@ test "the plan leaves no page empty, and is as good as asking everybody for any 
   })
 
   patience = Patience { max_wait_ms: 50_000, max_empty_percent: 0 }
-  plan = patience.best_plan(samples_for(history), anybody()) else panic("there are fares")
+  plan = patience.best_plan(samples_for(names, history), anybody()) else panic("there are fares")
   cost = model_cost(quotes, plan.asks, plan.wait_ms / 1000) else panic("a page is empty")
   for seconds in 1..=5 {
     if model_cost(quotes, [true, true, true], seconds) is some(other) { expect cost <= other }
