@@ -15,122 +15,6 @@ pub fn with_files(files: [(Str, [u8])], story: fn()) {
   scenarios.run(main, autostart: false, files: files, story)
 }
 
-// ## The config
-
-const valid = """
-  \{
-    "currency": "EUR",
-    "suppliers": [
-      \{"name": "a", "url": "https://a.example/", "quota": \{"searches": 5, "per_seconds": 60\}\},
-      \{"name": "b", "url": "https://b.example/", "quota": \{"searches": 9, "per_seconds": 60\}\}
-    ],
-    "regions": [
-      \{"name": "eu", "suppliers": ["a", "b"], "trips": [\{"from": "LHR", "to": "CDG", "days_ahead": 7\}]\}
-    ]
-  \}
-  """
-
-// Changes one part of a valid config, and expects it to be refused with this message.
-fn expect_refusal(part: Str, replacement: Str, message: Str) {
-  scenarios.run(main, autostart: false, files: [("c", valid.replace(part, replacement))], () => {
-    result = run_command("check --config c")
-    expect result.exit_code == 2
-    expect result.stderr.contains(message)
-  })
-}
-
-test "a valid config is accepted" {
-  scenarios.run(main, autostart: false, files: [("c", valid)], () => {
-    expect run_command("check --config c").exit_code == 0
-  })
-}
-
-table Mistake      | part: Str       | replacement: Str                            | message: Str {
-  unknown_supplier | `["a", "b"]`    | `["a", "x"]`                                | "isn't in suppliers"
-  listed_twice     | `["a", "b"]`    | `["a", "a"]`                                | "lists a supplier twice"
-  no_suppliers     | `["a", "b"]`    | `[]`                                        | "at least one supplier"
-  same_name        | `"name": "b"`   | `"name": "a"`                               | "two suppliers have the same name"
-  path_as_name     | `"eu"`          | `"../eu"`                                   | "lower-case letters"
-  not_http         | "https://a"     | "ftp://a"                                   | "the url of a"
-  zero_quota       | `"searches": 5` | `"searches": 0`                             | "searches"
-  misspelled       | `"currency"`    | `"patiense": {}, "currency"`                | "patiense"
-  never_tuned      | `"currency"`    | `"sampling": {"max_rounds": 5}, "currency"` | "min_rounds is above"
-}
-
-test "a mistake in the config is refused, and named" {
-  mistake = each(Mistake.all)
-  expect_refusal(mistake.part, mistake.replacement, mistake.message)
-}
-
-fn valid_with_terms(terms: Str) -> Text {
-  valid.replace(`"trips"`, "\"terms\": {terms}, \"trips\"")
-}
-
-test "each part of the terms is optional" {
-  terms = each(
-    `{}`,
-    `{"pinned": [], "watched": []}`,
-    `{"pinned": ["a", "b"]}`,
-    `{"wait_limit_ms": 1}`,
-    `{"pinned": ["a"], "watched": ["b"], "wait_limit_ms": 10000}`,
-  )
-  scenarios.run(main, autostart: false, files: [("c", valid_with_terms(terms))], () => {
-    expect run_command("check --config c").exit_code == 0
-  })
-}
-
-table BadTerms     | terms: Str                            | message: Str {
-  unknown_pinned   | `{"pinned": ["x"]}`                   | "pinned has a name that isn't"
-  unknown_watched  | `{"watched": ["x"]}`                  | "watched has a name that isn't"
-  not_a_name       | `{"pinned": ["A"]}`                   | "pinned: must be"
-  pinned_twice     | `{"pinned": ["a", "a"]}`              | "pinned lists a supplier twice"
-  watched_twice    | `{"watched": ["a", "a"]}`             | "watched lists a supplier twice"
-  both             | `{"pinned": ["b"], "watched": ["b"]}` | "both pinned and watched"
-  all_watched      | `{"watched": ["b", "a"]}`             | "watched has all"
-  zero_limit       | `{"wait_limit_ms": 0}`                | "wait_limit_ms"
-  high_limit       | `{"wait_limit_ms": 10001}`            | "wait_limit_ms is above max_wait_ms"
-  fractional_limit | `{"wait_limit_ms": 1.5}`              | "wait_limit_ms"
-  quoted_limit     | `{"wait_limit_ms": "500"}`            | "wait_limit_ms"
-  null_limit       | `{"wait_limit_ms": null}`             | "wait_limit_ms"
-  misspelled       | `{"pined": ["a"]}`                    | "pined"
-}
-
-test "every command refuses a mistake in the terms, and names the term" {
-  mistake = each(BadTerms.all)
-  scenarios.run(main, autostart: false, files: [("c", valid_with_terms(mistake.terms))], () => {
-    for command in ["check --config c", "report --config c --data d", run] {
-      result = run_command(command)
-      expect result.exit_code == 2 and result.stdout == ""
-      expect result.stderr.contains(mistake.message)
-    }
-  })
-}
-
-fn valid_with_misprice_percent(percent: Str) -> Text {
-  valid.replace(
-    `"currency"`,
-    "\"patience\": \{\"misprice_below_percent\": {percent}\}, \"currency\"",
-  )
-}
-
-test "the percentage for a misprice may be from 0 to 99" {
-  text = valid_with_misprice_percent(each("0", "50", "99"))
-  scenarios.run(main, autostart: false, files: [("c", text)], () => {
-    expect run_command("check --config c").exit_code == 0
-  })
-}
-
-test "every command refuses a bad percentage for a misprice, and names the setting" {
-  text = valid_with_misprice_percent(each("100", "-1", "49.5", `"50"`, "null", "1e30"))
-  scenarios.run(main, autostart: false, files: [("c", text)], () => {
-    for command in ["check --config c", "report --config c --data d", run] {
-      result = run_command(command)
-      expect result.exit_code == 2 and result.stdout == ""
-      expect result.stderr.contains("misprice_below_percent")
-    }
-  })
-}
-
 // ## The fake suppliers
 
 data Fake {

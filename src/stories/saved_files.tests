@@ -2,6 +2,7 @@
 // form that earlier versions saved. No search is sent.
 import json
 import server/scenarios { read_file, run_command }
+import ../config_file { ConfigFile, RegionEntry, example_supplier }
 import ../main { with_files }
 
 with scenarios
@@ -10,45 +11,30 @@ const check = "check --config config.json"
 const start_and_stop = "run --config config.json --data data --rounds 0"
 const report = "report --config config.json --data data"
 
-fn supplier(name: Str) -> Text {
-  json.object()
-    .put("name", name)
-    .put("url", "http://{name}.example/")
-    .raw("quota", `{"searches": 60, "per_seconds": 60}`)
-    .finish()
+// A config whose one region, europe, has all of its suppliers.
+fn config(suppliers: [Text]) -> ConfigFile {
+  ConfigFile {
+    suppliers: suppliers.map(name => example_supplier(name)),
+    regions: [RegionEntry { name: "europe", suppliers: copy suppliers }],
+  }
 }
 
-fn region(name: Str, suppliers: [Text], terms: Str? = none) -> Text {
-  var fields = json.object()
-    .put("name", name)
-    .put("suppliers", copy suppliers)
-    .raw("trips", `[{"from": "A", "to": "B", "days_ahead": 24}]`)
-  if terms is some(given) { fields = fields.raw("terms", given) }
-  fields.finish()
-}
-
-// Each setting is a key and its JSON.
-fn config(
-  suppliers: [Text],
-  regions: [Text],
-  settings: [(Str, Str)] = [],
-  currency: Str = "EUR",
-) -> Text {
-  var fields = json.object()
-    .put("currency", currency)
-    .raw_list("suppliers", suppliers.map(name => supplier(name)))
-    .raw_list("regions", regions)
-  for (key, value) in settings { fields = fields.raw(key, value) }
-  fields.finish()
+fn output_of(command: Str) -> Text {
+  result = run_command(command)
+  expect result.exit_code == 0
+  result.stdout
 }
 
 test "before any round, the table and the report have each region's untuned row" {
-  regions = [
-    region("europe", ["fast", "slow"]),
-    region("asia", ["slow"], `{"wait_limit_ms": 1200}`),
-  ]
-  setup = config(["fast", "slow"], regions, [("patience", `{"max_wait_ms": 3000}`)])
-  with_files([("config.json", setup)], () => {
+  var setup = config(["fast", "slow"])
+  setup.regions.push(RegionEntry {
+    name: "asia",
+    suppliers: ["slow"],
+    terms: `{"wait_limit_ms": 1200}`,
+  })
+
+  setup.sections["patience"] = `{"max_wait_ms": 3000}`
+  with_files([("config.json", setup.to_json())], () => {
     expect output_of(check) == "The config is valid.\n"
     expect output_of(start_and_stop) == ""
 
@@ -75,15 +61,9 @@ test "before any round, the table and the report have each region's untuned row"
   })
 }
 
-fn output_of(command: Str) -> Text {
-  result = run_command(command)
-  expect result.exit_code == 0
-  result.stdout
-}
-
 test "a quotas.json that was cut short stops even a run of no rounds" {
-  setup = config(["fast"], [region("europe", ["fast"])])
-  with_files([("config.json", setup), ("data/quotas.json", `{"steady":`)], () => {
+  setup = config(["fast"])
+  with_files([("config.json", setup.to_json()), ("data/quotas.json", `{"steady":`)], () => {
     result = run_command(start_and_stop)
     expect result.exit_code == 1 and result.stdout == "" and result.stderr.contains("damaged")
   })
@@ -122,7 +102,7 @@ fn rounds(times: Size, replies: [Text], bargain: Str) -> List<Text> {
   List.filled(times, round)
 }
 
-fn expect_report(setup: Str, members: [Text], history: [Text], expected: Str) {
+fn expect_report(setup: ConfigFile, members: [Text], history: [Text], expected: Str) {
   saved = json.object()
     .put("name", "europe")
     .put("rounds_done", history.size)
@@ -130,17 +110,15 @@ fn expect_report(setup: Str, members: [Text], history: [Text], expected: Str) {
     .raw_list("history", history)
     .finish()
 
-  with_files([("config.json", setup), ("data/regions/europe.json", saved)], () => {
+  with_files([("config.json", setup.to_json()), ("data/regions/europe.json", saved)], () => {
     expect output_of(report) == expected
   })
 }
 
 test "after max_rounds is lowered, only the latest saved rounds count" {
-  setup = config(
-    ["fast", "slow"],
-    [region("europe", ["fast", "slow"])],
-    [("patience", `{"value_of_second": 10}`), ("sampling", `{"max_rounds": 10}`)],
-  )
+  var setup = config(["fast", "slow"])
+  setup.sections["patience"] = `{"value_of_second": 10}`
+  setup.sections["sampling"] = `{"max_rounds": 10}`
   slow = fare("slow", 5000, 120)
   history = rounds(5, [fare("fast", 300, 900), slow], `{"supplier": "slow", "saving": 780.0}`)
     + rounds(10, [fare("fast", 300, 150), slow], `{"supplier": "slow", "saving": 30.0}`)
@@ -164,7 +142,7 @@ test "after max_rounds is lowered, only the latest saved rounds count" {
 }
 
 test "a change of currency drops the saved rounds, but not the bench" {
-  setup = config(["fast", "slow"], [region("europe", ["fast", "slow"])], currency: "USD")
+  setup = ConfigFile { ..config(["fast", "slow"]), currency: "USD" }
   failing = `{"is_working": false, "misses": 3, "failures": 3}`
   fares = [fare("fast", 300, 150), fare("slow", 5000, 120)]
   history = rounds(10, fares, `{"supplier": "slow", "saving": 30.0}`)
@@ -182,7 +160,8 @@ test "a change of currency drops the saved rounds, but not the bench" {
 }
 
 test "a pinned supplier whose saved rounds end in three errors and a timeout is benched" {
-  europe = region("europe", ["fast", "partner"], `{"pinned": ["partner"]}`)
+  var setup = config(["fast", "partner"])
+  setup.regions[0].terms = `{"pinned": ["partner"]}`
   missing = `{"is_working": false, "misses": 3, "failures": 0}`
   members = [member("fast"), member("partner", missing)]
   fast = fare("fast", 300, 150)
@@ -191,7 +170,7 @@ test "a pinned supplier whose saved rounds end in three errors and a timeout is 
     + rounds(3, [fast, failure("partner")], only_fast)
     + rounds(1, [fast, reply("partner", 10_000, `"timed_out"`)], only_fast)
 
-  expect_report(config(["fast", "partner"], [europe]), members, history, """
+  expect_report(setup, members, history, """
     Region europe, from 10 rounds, in EUR
     The page asks fast, and waits up to 400 ms.
 
@@ -214,11 +193,8 @@ test "a pinned supplier whose saved rounds end in three errors and a timeout is 
 }
 
 test "a former supplier's fare shows up a misprice in the bargains, but not for the row" {
-  setup = config(
-    ["fast", "slow"],
-    [region("europe", ["fast", "slow"])],
-    [("patience", `{"misprice_below_percent": 50}`)],
-  )
+  var setup = config(["fast", "slow"])
+  setup.sections["patience"] = `{"misprice_below_percent": 50}`
   others: List<Text> = [fare("fast", 300, 600), fare("gone", 500, 610)]
   usual = others + [fare("slow", 4000, 620)]
   fast_wins = `{"supplier": "fast", "saving": 10.0}`
