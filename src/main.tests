@@ -1,6 +1,7 @@
 // These tests run the real main against fake suppliers, on a simulated machine. Each test begins on
 // 2027-03-01 at 09:00 UTC.
 import json
+import ./config_file { ConfigFile, QuotaEntry, RegionEntry, SupplierEntry, TripEntry }
 import ./page_table { Table }
 import ./quota { Quota }
 import server/scenarios {
@@ -17,37 +18,37 @@ pub fn with_files(files: [(Str, [u8])], story: fn()) {
 
 // ## The fake suppliers
 
+// A search, as its supplier saw it.
+data Search { at: Moment, from: Text }
+
 data Fake {
   name: Text,
   delay_ms: Int,
   price: Int,
-  searches_per_hour: Int = 100_000,
+  quota: Quota = per_hour(100_000),
   status: Int = 200,  // with 0, it hangs up
   headers: List<(Text, Text)> = [],
   fails_every_other: Bool = false,
   fails_after_ms: Int = 0,
   refuses: Text? = none,  // an airport that it gives an error for
   only_in: Text? = none,  // its one region, if it isn't in all of them
-  quota: Quota? = none,   // in place of one by the hour
-  seen: List<Moment> = [],
-  origins: List<Text> = [],  // where each of those searches was from
+  seen: List<Search> = [],
 }
 
-fn Fake.allowed(self) -> Quota {
-  @quota else Quota { searches: @searches_per_hour, per_seconds: 3600 }
-}
+fn per_hour(searches: Int) -> Quota { Quota { searches, per_seconds: 3600 } }
 
-shared type Market { fakes: Map<Text, Fake> = Map() }
+// The config's suppliers are filled in from the fakes, so the two always have the same quotas.
+shared type Market { fakes: Map<Text, Fake> = Map(), config: ConfigFile = ConfigFile {} }
 
 Market is Peers {
   fn respond(edit self, request: PeerRequest) -> FakeResponse {
     edit fake = @fakes.get(request.peer) else panic("every peer is a supplier")
-    fake.seen.push(request.at)
-    fake.origins.push(request.query.get("from") else panic("a search says where from"))
+    from = request.query.get("from") else panic("a search says where from")
+    fake.seen.push(Search { at: request.at, from })
 
     // Every test checks the quota, as the supplier itself would.
-    allowed = fake.allowed()
-    expect fake.seen.count(at => at >= request.at - allowed.period()) <= allowed.searches
+    period_start = request.at - fake.quota.period()
+    expect fake.seen.count(search => search.at >= period_start) <= fake.quota.searches
 
     if fake.fails_every_other and fake.seen.size % 2 == 1 {
       return FakeResponse { status: 500, delay_ms: fake.fails_after_ms }
@@ -74,7 +75,13 @@ fn offer(request: PeerRequest, to: Str, price: Int) -> Text {
   fields.finish()
 }
 
-fn searches(name: Str) -> Int { Peers.fakes.get(name)?.seen.size else 0 }
+// When the supplier got its searches, or just those for trips `from` one airport.
+fn search_times(name: Str, from: Str? = none) -> List<Moment> {
+  fake = Peers.fakes.get(name) else panic("there's such a supplier")
+  fake.seen.filter(search => from is none or search.from == from).map(search => search.at)
+}
+
+fn searches(name: Str) -> Int { search_times(name).size }
 
 fn change(name: Str, f: fn(edit Fake)) {
   var fake = copy Peers.fakes.get(name) else panic("there's such a supplier")
@@ -87,50 +94,54 @@ fn pass_minutes(minutes: Int) {
   for _ in 0..minutes { wait(1m) }
 }
 
-fn edit_config(part: Str, replacement: Str) {
-  text = read_file("c") else panic("there's a config")
-  expect text.contains(part)
-  write_file("c", text.replace(part, replacement))
-}
-
 const run = "run --config c --data d"
 
-fn supplier_entry(fake: Fake) -> Text {
-  json.object()
-    .put("name", fake.name)
-    .put("url", peer_address(fake.name))
-    .raw("quota", json.encode(fake.allowed()))
-    .finish()
+fn config_text() -> Text {
+  suppliers = Peers.fakes.values().map(fake => SupplierEntry {
+    name: fake.name,
+    url: peer_address(fake.name),
+    quota: QuotaEntry { searches: fake.quota.searches, per_seconds: fake.quota.per_seconds },
+  })
+
+  ConfigFile { ..Peers.config, suppliers }.to_json()
 }
 
-fn region_entry(name: Str, suppliers: [Text], from: Str = "LHR", to: Str = "CDG") -> Text {
-  trip = json.object().put("from", from).put("to", to).put("days_ahead", 7).finish()
-  json.object()
-    .put("name", name)
-    .put("suppliers", copy suppliers)
-    .raw_list("trips", [trip])
-    .finish()
+// The tuner sees the change at its next start.
+fn change_config(f: fn(edit ConfigFile)) {
+  var config = copy Peers.config
+  f(edit config)
+  Peers.config = config
+  write_file("c", config_text())
+}
+
+fn set_section(key: Str, section: Str) { change_config(config => config.sections[key] = section) }
+
+// Gives every region these terms.
+fn set_terms(terms: Str) {
+  change_config(config => {
+    for edit region in config.regions { region.terms = terms }
+  })
+}
+
+fn set_quota(name: Str, quota: Quota) {
+  change(name, fake => fake.quota = quota)
+  write_file("c", config_text())
 }
 
 // Runs the story with a config that has these suppliers and regions.
 fn with_market(fakes: [Fake], regions: [Str] = ["eu"], story: fn()) {
-  region_entries = regions.map(name => {
+  entries = regions.map(name => {
     members = fakes.filter(fake => fake.only_in is none or fake.only_in == name)
-    region_entry(name, members.map(fake => fake.name))
+    RegionEntry { name, suppliers: members.map(fake => fake.name) }
   })
 
-  with_config(fakes, region_entries, story)
+  with_config(fakes, ConfigFile { regions: entries }, story)
 }
 
-fn with_config(fakes: [Fake], region_entries: [Text], story: fn()) {
+fn with_config(fakes: [Fake], config: ConfigFile, story: fn()) {
   for fake in fakes { Peers.fakes[fake.name] = fake }
-  config_text = json.object()
-    .put("currency", "EUR")
-    .raw_list("suppliers", fakes.map(fake => supplier_entry(fake)))
-    .raw_list("regions", region_entries)
-    .finish()
-
-  scenarios.run(main, autostart: false, files: [("c", config_text)], story)
+  Peers.config = config
+  with_files([("c", config_text())], story)
 }
 
 fn quick() -> Fake { Fake { name: "quick", delay_ms: 150, price: 100 } }
@@ -151,7 +162,7 @@ test "a round asks everybody at once, and logs who won" {
       == "eu: LHR to CDG on 2027-03-08: quick 100.00 in 151 ms, "
         + "cheap 70.00 in 2901 ms, sluggish 69.00 in 7901 ms; sluggish wins by 1.00\n"
 
-    times = Peers.fakes.values().map(fake => fake.seen[0])
+    times = Peers.fakes.values().map(fake => fake.seen[0].at)
     expect times.all(at => (at - times[0]).abs() < 100ms)
   })
 }
@@ -159,7 +170,7 @@ test "a round asks everybody at once, and logs who won" {
 test "after a change of currency, only the fares in the new one count" {
   with_market([quick(), cheap()], () => {
     expect run_command("{run} --rounds 3").exit_code == 0
-    edit_config("EUR", "USD")
+    change_config(config => config.currency = "USD")
     change("cheap", fake => fake.price = 90)
     expect run_command("{run} --rounds 2").exit_code == 0
 
@@ -172,7 +183,7 @@ test "after a change of currency, only the fares in the new one count" {
 test "the regions' rounds are spread over the interval" {
   with_market([quick()], regions: ["eu", "us", "asia"], () => {
     expect run_command("{run} --rounds 2").exit_code == 0
-    seen = Peers.fakes.values()[0].seen
+    seen = search_times("quick")
     expect seen.map(at => (at - seen[0] + 500ms).seconds()) == [0, 20, 40, 60, 80, 100]
   })
 }
@@ -289,9 +300,6 @@ test "a new run carries on from the last one's rounds" {
   })
 }
 
-// Gives the config's regions these terms.
-fn set_terms(terms: Str) { edit_config(`"trips"`, "\"terms\":{terms},\"trips\"") }
-
 test "a wait limit applies to saved rounds from the next start, and doesn't cut searches short" {
   with_market([quick(), cheap()], () => {
     expect run_command("{run} --rounds 10").exit_code == 0
@@ -301,26 +309,26 @@ test "a wait limit applies to saved rounds from the next start, and doesn't cut 
     expect run_command("{run} --rounds 0").exit_code == 0 and row() == "ask quick, wait 160"
     expect run_command("{run} --rounds 1").stderr.contains("cheap wins by 30.00")
 
-    edit_config(`"wait_limit_ms":2000`, "")
+    set_terms(`{}`)
     expect run_command("{run} --rounds 0").exit_code == 0 and row() == "ask quick cheap, wait 3000"
   })
 }
 
 test "a misprice is saved and logged as quoted, and the setting applies from the next start" {
   with_market([quick(), Fake { ..cheap(), price: 110 }, Fake { ..sluggish(), price: 1 }], () => {
-    edit_config(`"currency"`, `"patience":{"misprice_below_percent":50},"currency"`)
+    set_section("patience", `{"misprice_below_percent":50}`)
     logged = run_command("{run} --rounds 10").stderr
     expect logged.count("sluggish 1.00 in ") == 10 and logged.count("sluggish wins by 99.00") == 10
     expect row() == "ask quick, wait 200"
     expect run_command("report --config c --data d").stdout.contains("Misprices: sluggish 10\n")
 
-    edit_config(`_percent":50`, `_percent":0`)
+    set_section("patience", `{"misprice_below_percent":0}`)
     expect run_command("{run} --rounds 0").exit_code == 0
     expect row() == "ask quick cheap sluggish, wait 8000"
     printed = run_command("report --config c --data d").stdout
     expect printed.contains("10      990.00\n\nSavings forfeited")
 
-    edit_config(`_percent":0`, `_percent":2`)
+    set_section("patience", `{"misprice_below_percent":2}`)
     expect run_command("{run} --rounds 0").exit_code == 0 and row() == "ask quick, wait 200"
   })
 }
@@ -346,7 +354,7 @@ test "a pinned supplier that failed stays benched while its trials time out" {
     set_terms(`{"pinned":["cheap"]}`)
 
     // The errors are soon too old to be kept.
-    edit_config(`"currency"`, `"sampling":{"max_rounds":10},"currency"`)
+    set_section("sampling", `{"max_rounds":10}`)
     expect run_command("{run} --rounds 3").exit_code == 0
     change("cheap", fake => fake = Fake { ..fake, status: 200, delay_ms: 15_000 })
     for _ in 0..2 {
@@ -396,7 +404,7 @@ test "a failing supplier is benched, tried every ten minutes, and brought back" 
 
 test "a supplier that fails on one trip is brought back after an outage" {
   with_market([quick(), Fake { ..cheap(), status: 403, refuses: "CDG" }], () => {
-    edit_config(`7}]`, `7}, {"from": "AMS", "to": "FCO", "days_ahead": 7}]`)
+    change_config(config => config.regions[0].trips.push(TripEntry { from: "AMS", to: "FCO" }))
     _ = start_command(run)
     wait(150s)
     expect row() == "ask quick, wait 10000, bench cheap"
@@ -448,8 +456,8 @@ test "a report can be made while the tuner runs" {
 
 test "only a region with a term has their cost reported, and an empty list isn't one" {
   with_market([quick(), cheap()], regions: ["eu", "us", "asia"], () => {
-    edit_config(`"name":"eu"`, `"name":"eu","terms":{"pinned":[],"watched":[]}`)
-    edit_config(`"name":"us"`, `"name":"us","terms":{"watched":["cheap"]}`)
+    change_config(config => config.regions[0].terms = `{"pinned":[],"watched":[]}`)
+    change_config(config => config.regions[1].terms = `{"watched":["cheap"]}`)
     expect run_command("{run} --rounds 10").exit_code == 0
     expect row("eu") == "ask quick cheap, wait 3000" and row("us") == "ask quick, wait 200"
 
@@ -539,7 +547,7 @@ test "however long a retry takes to count, its search is over when the time is u
     // The simulated machine adds a few milliseconds.
     for name, fake in Peers.fakes {
       expect fake.seen.size == 2 or (fake.seen.size == 1 and disk > 0)
-      sent_after = fake.seen[fake.seen.size - 1] - fake.seen[0]
+      sent_after = fake.seen[fake.seen.size - 1].at - fake.seen[0].at
       answered_after = sent_after + 1ms * fake.delay_ms
       expect sent_after < 10_005ms
       if is_dropped { continue }
@@ -577,7 +585,7 @@ test "a permit that took too long to save isn't used, or held against its suppli
 }
 
 test "dropped rounds don't use up a quota ahead of its pace" {
-  with_market([Fake { ..quick(), searches_per_hour: 6 }], () => {
+  with_market([Fake { ..quick(), quota: per_hour(6) }], () => {
     process = start_command(run)
     wait(30s)
     set_disk_fault(:slow(6s))
@@ -591,7 +599,7 @@ test "dropped rounds don't use up a quota ahead of its pace" {
 }
 
 test "a retry uses up its region's next turn at a small quota" {
-  with_market([Fake { ..quick(), searches_per_hour: 10, fails_every_other: true }], () => {
+  with_market([Fake { ..quick(), quota: per_hour(10), fails_every_other: true }], () => {
     _ = start_command(run)
     pass_minutes(12)
     expect searches("quick") == 2
@@ -601,15 +609,15 @@ test "a retry uses up its region's next turn at a small quota" {
 }
 
 test "a retry isn't sent if the quota has no room for it" {
-  with_market([Fake { ..quick(), status: 500, searches_per_hour: 1 }], () => {
+  with_market([Fake { ..quick(), status: 500, quota: per_hour(1) }], () => {
     expect run_command("{run} --rounds 1").exit_code == 0
     expect searches("quick") == 1
   })
 }
 
 test "regions share small quotas evenly, while another supplier is retried and tried" {
-  scarce = Fake { ..cheap(), searches_per_hour: 7 }
-  broken = Fake { ..sluggish(), searches_per_hour: 11, status: 500 }
+  scarce = Fake { ..cheap(), quota: per_hour(7) }
+  broken = Fake { ..sluggish(), quota: per_hour(11), status: 500 }
   regions: [Str] = ["eu", "us", "asia"]
   with_market([quick(), scarce, broken], regions: regions, () => {
     process = start_command(run)
@@ -622,7 +630,7 @@ test "regions share small quotas evenly, while another supplier is retried and t
 }
 
 test "retries from several regions can't overrun a small quota" {
-  scarce = Fake { ..cheap(), searches_per_hour: 7, fails_every_other: true }
+  scarce = Fake { ..cheap(), quota: per_hour(7), fails_every_other: true }
   with_market([quick(), scarce], regions: ["eu", "us", "asia"], () => {
     _ = start_command(run)
     pass_minutes(6 * 60)
@@ -633,7 +641,7 @@ test "retries from several regions can't overrun a small quota" {
 test "terms don't let regions overrun a small quota" {
   terms =
     each(`{"pinned":["cheap"],"wait_limit_ms":500}`, `{"watched":["cheap"],"wait_limit_ms":500}`)
-  scarce = Fake { ..cheap(), searches_per_hour: 7, fails_every_other: true }
+  scarce = Fake { ..cheap(), quota: per_hour(7), fails_every_other: true }
   with_market([quick(), scarce], regions: ["eu", "us", "asia"], () => {
     set_terms(terms)
     _ = start_command(run)
@@ -643,7 +651,7 @@ test "terms don't let regions overrun a small quota" {
 }
 
 test "a tuner that keeps crashing can't overrun a quota" {
-  with_market([Fake { ..sluggish(), searches_per_hour: 3 }], () => {
+  with_market([Fake { ..sluggish(), quota: per_hour(3) }], () => {
     loses_power = each(true, false)
     for _ in 0..6 {
       process = start_command(run)
@@ -652,7 +660,7 @@ test "a tuner that keeps crashing can't overrun a quota" {
       wait(1s)
 
       // Under a new name, the region has had no turn, so only the count can hold it back.
-      edit_config(`"eu`, `"eu-`)
+      change_config(config => config.regions[0].name += "-")
     }
 
     expect searches("sluggish") == 3
@@ -660,8 +668,7 @@ test "a tuner that keeps crashing can't overrun a quota" {
 }
 
 test "a tuner that keeps being killed in mid-round sends one of a day's 24 searches" {
-  with_market([Fake { ..cheap(), searches_per_hour: 24 }], () => {
-    edit_config(`"per_seconds":3600`, `"per_seconds":86400`)
+  with_market([Fake { ..cheap(), quota: Quota { searches: 24, per_seconds: 86_400 } }], () => {
     for _ in 0..24 {
       process = start_command(run)
       wait(400ms)
@@ -711,12 +718,12 @@ test "however runs end, each search uses up its share of the quota's period" (
   fails_every_other: Bool,
 ) {
   set_time_limit(120s)
-  fake = Fake { ..cheap(), searches_per_hour: 20, fails_every_other, fails_after_ms: 1000 }
+  fake = Fake { ..cheap(), quota: per_hour(20), fails_every_other, fails_after_ms: 1000 }
   with_market([fake], () => {
     for life in lives { live(life) }
 
     // A search's share is three minutes. Only a retry comes sooner, and the next round pays for it.
-    seen = Peers.fakes.values()[0].seen
+    seen = search_times("cheap")
     var due = Moment.epoch()
     for at, arrival in seen {
       is_retry = fails_every_other and at % 2 == 1 and arrival - seen[at - 1] < 1050ms
@@ -746,10 +753,10 @@ test "however a trial's run ends, the next trial isn't early, and nothing is hel
 }
 
 test "rounds carry on after a monthly quota is changed to one by the minute" {
-  with_market([quick()], () => {
-    edit_config(`"per_seconds":3600`, `"per_seconds":2592000`)
+  monthly = Quota { searches: 100_000, per_seconds: 30 * 86_400 }
+  with_market([Fake { ..quick(), quota: monthly }], () => {
     expect run_command("{run} --rounds 6").exit_code == 0
-    edit_config(`"searches":100000,"per_seconds":2592000`, `"searches":5,"per_seconds":60`)
+    set_quota("quick", Quota { searches: 5, per_seconds: 60 })
     pass_minutes(2)
 
     _ = start_command(run)
@@ -777,7 +784,7 @@ test "setting the machine's clock neither speeds up the rounds nor stops them" {
 }
 
 test "whatever fails, the quota holds, the table is whole and the next run works" {
-  scarce = Fake { ..cheap(), searches_per_hour: 2, fails_every_other: true }
+  scarce = Fake { ..cheap(), quota: per_hour(2), fails_every_other: true }
   with_market([quick(), scarce], regions: ["eu", "us"], () => {
     _ = simulate(() => {
       process = start_command(run)
@@ -806,29 +813,19 @@ fn with_shared_quota(allowed: Quota, roles: [Use], every_seconds: Int, story: fn
     Fake { name: "dear", delay_ms: 50, price: 100 },
   ]
 
-  region_entries = List.filled_by(roles.size, at => match roles[at] {
-    :gets_fares => region_entry("r{at}", ["cheap", "dear"], from: "r{at}")
-    :gets_errors => region_entry("r{at}", ["cheap", "dear"], from: "r{at}", to: "ORY")
-    :does_without => region_entry("r{at}", ["dear"], from: "r{at}")
+  regions = List.filled_by(roles.size, at => RegionEntry {
+    name: "r{at}",
+    suppliers: if roles[at] is :does_without { ["dear"] } else { ["cheap", "dear"] },
+    trips: [TripEntry { from: "r{at}", to: if roles[at] is :gets_errors { "ORY" } else { "CDG" } }],
   })
 
-  with_config(fakes, region_entries, () => {
-    sampling = `{"round_every_seconds":N,"trial_every_seconds":N}`.replace("N", "{every_seconds}")
-    edit_config(
-      `"currency"`,
-      `"patience":{"max_wait_ms":500},"sampling":` + sampling + `,"currency"`,
-    )
-    story()
-  })
-}
-
-// When the supplier got this region's searches.
-fn searches_from(name: Str, region: Str) -> List<Moment> {
-  fake = Peers.fakes.get(name) else panic("there's such a supplier")
-  List
-    .filled_by(fake.seen.size, at => at)
-    .filter(at => fake.origins[at] == region)
-    .map(at => fake.seen[at])
+  var config = ConfigFile { regions }
+  config.sections["patience"] = `{"max_wait_ms":500}`
+  config.sections["sampling"] = json.object()
+    .put("round_every_seconds", every_seconds)
+    .put("trial_every_seconds", every_seconds)
+    .finish()
+  with_config(fakes, config, story)
 }
 
 const one_a_second = Quota { searches: 1, per_seconds: 1 }
@@ -847,7 +844,7 @@ test "a recovered supplier gets its trial within two rounds, though another regi
     }
 
     expect row("r1") == "ask cheap dear, wait 500"
-    expect searches_from("cheap", "r0").size == 5
+    expect search_times("cheap", from: "r0").size == 5
   })
 }
 
@@ -891,10 +888,10 @@ test "whatever the quota and the timing, each region keeps getting searches, and
 
       for at, role in roles {
         if role is :does_without { continue }
-        asked = searches_from("cheap", "r{at}").filter(time => time >= began)
+        asked = search_times("cheap", from: "r{at}").filter(time => time >= began)
         expect gaps_between([began] + asked + [Clock.now()]).all(gap => gap <= longest_gap)
         if role is :gets_errors {
-          rounds = searches_from("dear", "r{at}").filter(time => time >= began)
+          rounds = search_times("dear", from: "r{at}").filter(time => time >= began)
           expect gaps_between(rounds).all(gap => gap < interval + 100ms)
         }
       }
@@ -903,14 +900,14 @@ test "whatever the quota and the timing, each region keeps getting searches, and
 }
 
 test "a trial that waits for an hourly quota doesn't hold up its region's rounds" {
-  hourly = Quota { searches: 1, per_seconds: 3600 }
-  with_shared_quota(hourly, [:gets_fares, :gets_errors], 300, () => {
+  with_shared_quota(per_hour(1), [:gets_fares, :gets_errors], 300, () => {
     expect run_command("{run} --rounds 3").exit_code == 0
     wait(5h)
     began = Clock.now()
     _ = start_command(run)
     pass_minutes(200)
-    expect searches_from("dear", "r1").count(time => time >= began) == 40
-    expect searches_from("cheap", "r1").size == 3 + 2 and searches_from("cheap", "r0").size == 3 + 2
+    expect search_times("dear", from: "r1").count(time => time >= began) == 40
+    expect search_times("cheap", from: "r1").size == 3 + 2
+      and search_times("cheap", from: "r0").size == 3 + 2
   })
 }
