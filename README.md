@@ -1,36 +1,104 @@
 # Supplier Patience Tuner
 
-`patience` keeps deciding which travel suppliers a search page should ask, and how long it should wait. It sends sample searches to all of a region's suppliers at once, within their quotas, and records when each answers and whose offer wins. After every round it rewrites a table for the page. Failing suppliers are benched and tried again now and then, and a report shows the savings that each waiting time forfeits.
+A travel site asks many suppliers for fares. Waiting for the slowest delays everybody, but a slow supplier sometimes has the best price. This program, `patience`, keeps deciding which suppliers the search page should ask in each region, and how long it should wait for them.
+
+It does that by sampling. In each *round*, it asks a region's suppliers about the same trip at once, within their quotas, and records when each answers and whose offer wins. It then rewrites a table for the page to read. Suppliers that keep failing are benched, and a report shows the savings that each waiting time would forfeit.
 
 ## Try it
 
-`stet build` writes the program to tmp/main. The demo's pretend suppliers need Python 3, and stop after a minute.
+Run these commands from the top of the project. They build the program, start five pretend suppliers, sample them for eight rounds and print the report. The suppliers need Python 3 and port 8900, and stop after a minute.
 
+    stet build
     python3 demo/suppliers.py 8900 60 > /dev/null &
     sleep 1
     tmp/main check --config demo/config.json
     tmp/main run --config demo/config.json --data tmp/tuned --rounds 8
     tmp/main report --config demo/config.json --data tmp/tuned
-    cat tmp/tuned/table.json
 
-Without `--rounds`, `run` goes on until it gets a signal. It logs each round on standard error. `report` can be used meanwhile. The exit code is 2 for a mistake in the options or the config, and 1 if the data folder is damaged, in use or can't be written.
+`check` only reads the config. `run` is the main job, and takes about 20 seconds here. It logs each round on standard error, and keeps the table in tmp/tuned/table.json. Without `--rounds`, it goes on until it gets a signal, and `report` can be used meanwhile. The exit code is 2 for a mistake in the options or the config, and 1 if the data folder is damaged, in use or can't be written.
+
+## The report
+
+The demo prints a report like this one. Its figures vary from run to run, since the pretend suppliers draw their times and prices at random.
+
+    Region europe, from 8 rounds, in EUR
+    The page asks quick, cheap, and waits up to 400 ms.
+
+    Supplier  Standing              Answered  Median ms  Bargains  They saved
+    quick     active                  8 of 8         59         0        0.00
+    cheap     active                  8 of 8        353         8      162.86
+    sluggish  active                  8 of 8        841         0        0.00
+    stuck     benched for slowness    0 of 3          -         0        0.00
+    broken    benched for failing     0 of 3          -         0        0.00
+
+    Savings forfeited per search. A wait that isn't listed forfeits no more than the one before it.
+    Wait ms  Forfeited  No fare  Mean wait ms  Asking
+         40      29.17   8 of 8            40  all active
+         80      21.35   1 of 8            80  all active
+        120      21.23   0 of 8           120  all active
+        320      14.43   0 of 8           320  all active
+        360       7.74   0 of 8           360  all active
+        400       0.00   0 of 8           400  all active
+        400       0.00   0 of 8           342  the table's choice
+
+    Region pacific, from 8 rounds, in EUR
+    The page asks stuck, and waits up to 2000 ms. This isn't tuned.
+
+    Supplier  Standing             Answered  Median ms  Bargains  They saved
+    stuck     active                 0 of 8          -         0        0.00
+    broken    benched for failing    0 of 3          -         0        0.00
+
+In europe, `cheap` is worth waiting 400 ms for, and `sluggish` only costs time. In pacific, `stuck` is asked although it keeps timing out, because nobody else is working there.
+
+The first table shows how each supplier did in the region's kept rounds.
+
+| Column | Meaning |
+|-|-|
+| Standing | This says whether the supplier is active or [benched](#benching), and shows any [terms](#terms). |
+| Answered | This counts the searches that it answered on the first try, even with no offers, out of the rounds that it was asked in. |
+| Median ms | This is the median time of those answers. |
+| Bargains | This counts the rounds in which its fare was lower than every other, even on a retry. A tie is nobody's bargain, and a fare that nobody else has is a bargain that saved nothing. |
+| They saved | This adds up the gaps between those fares and the next lowest. |
+
+The second table replays the same rounds, to show what the page would have got. It only has the suppliers that aren't benched or watched, and is left out if none of them had a fare that counts.
+
+| Column | Meaning |
+|-|-|
+| Wait ms | This is the longest that the page waits. |
+| Forfeited | This is how much more the page's lowest fare cost than the round's lowest, on average. A page with no fare forfeits the gap between the round's highest and lowest. |
+| No fare | This counts the pages that had no fare, out of the rounds that had one. |
+| Mean wait ms | This is how long the page would have waited, on average. It stops early once all that it asked have replied. |
+| Asking | The "all active" lines ask every one of those suppliers. The last line asks the ones that the table chose. |
 
 ## The table
 
 table.json, in the data folder, has a row for each region:
 
     {"regions": {"europe": {"ask": ["quick", "cheap"], "wait_ms": 400, "benched": ["stuck", "broken"],
-                            "is_tuned": true, "sampled_at": "2027-01-08T02:47:05.464994Z"}}}
+                            "is_tuned": true, "sampled_at": "2027-01-08T17:34:54.562940Z"}}}
 
 The page should ask the suppliers in `ask`, and show its results once all have replied or `wait_ms` has passed. When every supplier is failing, `ask` is empty, and the page should ask those in `benched`. A row has no `sampled_at` before its region's first round.
 
-To choose a row, the tuner replays the region's latest rounds. The page doesn't retry, so only the fares from first tries count, and a [misprice](#misprices) doesn't. A choice costs the savings that it forfeits (the page's lowest fare, less the round's lowest), plus `value_of_second` for each second that the page waits. The cheapest choice that's found wins. It tries 50 even waits and a good many sets of suppliers, but not every set. A tuned row then takes the shortest of the 50 waits at which its suppliers forfeit the same, leave as many pages empty, and keep the other rules for a row.
+To choose a row, the tuner replays the region's latest rounds. The page doesn't retry, so only the fares from first tries count, and a [misprice](#misprices) doesn't. A choice costs the savings that it forfeits, plus `value_of_second` for each second that the page waits. The cheapest choice that's found wins. It tries 50 even waits and a good many sets of suppliers, but not every set. A tuned row then takes the shortest of the 50 waits at which its suppliers forfeit the same, leave as many pages empty, and keep the other rules for a row.
 
-Every supplier that isn't benched can be chosen, even if it missed its latest search, and a choice's cost and empty pages are counted over all of them. A row asks a working supplier (one that answered its latest search) if there is one. A tuned row waits long enough for a working supplier that it asks to have had a fare. When just one is working, the row waits at least as long as it would for that one alone. If no choice keeps to `max_empty_percent`, the row isn't tuned: it asks everybody who isn't benched, for `max_wait_ms`. A region's [terms](#terms) can change who may be chosen, and the longest wait.
+Every supplier that isn't benched can be chosen, even if it missed its latest search, and a choice's cost and empty pages are counted over all of them. A row asks a working supplier (one that answered its latest search) if there is one. A tuned row waits long enough for a working supplier that it asks to have had a fare. When just one is working, the row waits at least as long as it would for that one alone. A region's [terms](#terms) can change who may be chosen, and the longest wait.
+
+A row isn't tuned before `min_rounds` rounds have been answered, while no working supplier has had a fare within the longest wait, or if no choice keeps to `max_empty_percent`. It then asks everybody who isn't benched or watched, for the longest wait.
+
+## Benching
+
+A benched supplier is taken out of a region's row, and out of its regular rounds. Everybody else is sampled in every round, whether or not the row asks them. Each region has its own bench.
+
+- Three [errors](#suppliers) in a row bench a supplier *for failing*, even if it's the only one.
+- Any other three rounds in a row without an answer bench it *for slowness*. That only lasts while another supplier is working and has had a first-try fare in the kept rounds. So the page's only source of fares is never benched for being slow.
+
+Every `trial_every_seconds`, if its quota allows, a benched supplier gets a *trial*, which is one search in its region's next round. One answer brings it back, even an answer with no offers.
+
+A round never waits for a trial. If other regions have filled the supplier's quota, the trial is left out and goes on a waitlist, which keeps room for it in its region's next rounds. That can put off another region's round, as sharing a quota does.
 
 ## The config
 
-demo/config.json is a whole example. `currency`, `suppliers` and `regions` are required. A supplier's `quota` allows `searches` in any `per_seconds`. It's the tuner's share alone, so the page's own searches come on top. A region's `trips` take turns, each dated `days_ahead` from today in UTC. The rest is optional:
+demo/config.json is a whole example. `currency`, `suppliers` and `regions` are required. A supplier's `quota` allows `searches` in any `per_seconds`. It's the tuner's share alone, so the page's own searches come on top. A region's `trips` take turns, each dated `days_ahead` from today in UTC. The config is read once, at the start. These settings are optional:
 
 | Setting | Default | Meaning |
 |-|-|-|
@@ -42,8 +110,6 @@ demo/config.json is a whole example. `currency`, `suppliers` and `regions` are r
 | `sampling.trial_every_seconds` | 600 | The time between a benched supplier's trials |
 | `sampling.min_rounds` | 10 | How many answered rounds it takes before a region is tuned |
 | `sampling.max_rounds` | 100 | How many of a region's latest rounds are kept |
-
-A round never waits for a trial. If other regions have filled the supplier's quota, the trial is left out and goes on a waitlist, which keeps room for it in its region's next rounds. That can put off another region's round, as sharing a quota does.
 
 Restarts don't quicken the pace of searches. A quota holds across them too, with two exceptions:
 - A quota whose period is made longer counts only the searches that the shorter period still held.
@@ -96,73 +162,34 @@ A search is `GET url?from=LHR&to=CDG&date=2027-01-15&currency=EUR`. The answer h
 
     {"offers": [{"from": "LHR", "to": "CDG", "date": "2027-01-15", "currency": "EUR", "price": 89.90}]}
 
-An offer that can't be used, such as one with a bad price or a missing field, is skipped. If there are offers and every one is skipped, the answer is an error.
+An offer that can't be used, such as one with a bad price or a missing field, is skipped. It's an *error* if there are offers and every one is skipped, if the answer isn't JSON or has no list of offers, if its status isn't 200, or if the connection is refused or breaks. Running out of time isn't an error, but slowness.
 
 This protocol is the tuner's own, and has no sign-in, so a real supplier needs an adapter in front of it.
 
-## What's proved, and what's tested
+## Limits
 
-Each rule below has what's proved, and then where that proof stops. The proofs are about calls that return, so they don't rule out a panic. A region's *candidates* are its suppliers that aren't benched or watched, and its *limit* is its `wait_limit_ms`, or else `max_wait_ms`. A watched supplier never counts as working here.
+- The program needs the stet-tls file that `stet build` writes beside it, even for `check`. Copy the two together.
+- A trial waits for its region's next round, and so for the quotas of all the suppliers that aren't benched, even watched ones. One small quota can keep a recovered supplier on the bench for hours.
+- The regions' first rounds are spread over the first `round_every_seconds` of a run, even those that are overdue. So restarts that come closer together than that can keep the last regions from being sampled.
+- Choosing one row from 10,000 rounds takes about 3 s for 20 suppliers, and 15 s for 50, depending on the machine and the rounds. That's done at the start, after each round and for the report.
+- Many large answers at once can take gigabytes of memory. They also slow each other, and can add to other suppliers' times.
+- Running out of open files can stop the tuner. Each search uses a new connection, so allow enough for the rounds that overlap.
+- Over https, an answer with no length is an error if it just ends, without TLS's closing message. A handshake has at most 10 s, whatever `max_wait_ms` is. Trouble with the tuner's own TLS is held against the suppliers, so a missing file of root certificates benches them.
+- If a run had a clock that was fast, deleting quotas.json afterward leaves the tuner waiting in silence. The times in the regions' files are then in the future, and a wait for a round is never logged.
 
-The rules on the bench, rows and the report go by the rounds as they were recorded. Three steps are only tested: recording each answer's time and price, marking a retry as one, and giving the replay all the kept rounds. So is keeping heavy work off the thread that times the answers. That thread still takes in every answer's bytes and counts every search, which can add a few milliseconds, and large answers that come together slow each other.
+## What's proved, and what's only tested
 
-**Quotas.** A *permit* is the right to send one search. A supplier's *ledger* is the saved count of its searches, and its *turn* is the time of its latest round in a region.
-- Nothing is sent without a permit, and a permit is used for at most one call. A search, a trial and a retry all go to the address of the permit's supplier, with the HTTP client's own retries and redirects turned off.
-- A search and its retry share one time limit, of `max_wait_ms`. Neither is sent once it's up, or given longer than is left.
-- Each permit is counted in its own supplier's ledger, which had room for it. The count carries on from the ledgers in the file, and is saved before the permit is given. It covers the 5 s for which the permit is good, and the search's time limit.
-- A ledger allows a search exactly when it counts fewer than the quota. No period then holds more searches than the quota, provided that the quota stays the same, time doesn't go back, and each search arrives within its time limit.
-- A round that has active suppliers isn't refused while they all have room to spare, and a trial is only left out of it for lack of that. A supplier's room is spare unless the waitlist has enough of other regions' trials to take it all.
-- A round that the tuner couldn't finish still uses up its suppliers' turns. Each supplier's turn is saved with its count, under the round's region and starting time, before its permit is given.
-- *Only tested:* that a ledger doesn't count more searches than were permitted, that turns set the pace of the next round and are kept across a restart, and that these steps add up across regions, crashes and restarts, which rests on the file's lock and the tuner's clock.
+`stet prove` proves the rules below for every input. The proofs are about calls that return, so they don't rule out a panic. Those on the bench, the rows and the report go by the rounds as they were recorded, and a watched supplier doesn't count as working in them.
 
-**Offers and bargains.**
-- The price that's taken from an answer is the lowest of its usable offers for exactly the trip that was asked for. All of a round's searches are for the trip that it's recorded under, and each reply has its own supplier's name.
-- An answer that's seen after its search's time limit is never a fare, even a retry's.
-- A round is recorded with a bargain exactly when one quoted fare is lower than all its others. The bargain is that supplier's, and its saving is the gap to the next fare.
-- The replay takes each round by itself, with all the replies of the suppliers that it's given, and no others. A retry's fare is never in it.
-- *Only tested:* writing the query, reading the answer, which offers are skipped, and the report's table of suppliers. A bargain that's read from a saved round isn't checked again.
+- **Quotas.** Every search, trial and retry is counted on disk before it's sent, and only if its supplier's count has room. No period then holds more searches than the quota, provided that the quota stays the same, time doesn't go back, and each search arrives within its time limit. That this adds up across regions, crashes and restarts is only tested, and so is the pace of the rounds.
+- **Offers.** A round's searches are all for one trip, and a fare is the lowest usable offer for exactly that trip. No retry is sent after the time limit, and an answer that's seen after it is never a fare. A round is recorded with a bargain exactly when one fare is lower than all its others. The replay never mixes two rounds, or counts a retry's fare. Writing the query, reading the answer, and recording its price, its time and whether it was a retry are only tested.
+- **Misprices.** A fare is taken for a misprice exactly when it's compared with at least two others, and is below the percentage of each. A misprice among all of a round's fares leaves it with no bargain to count, and one that the replay finds is no fare there. Whose fares the replay compares, and at what percentage, is only tested.
+- **The bench.** Three errors in a row bench a supplier. Three rounds in a row without an answer bench one that isn't pinned, but only while another is working and has had a first-try fare within any wait limit. Nothing else does, and one answer brings it back. It's lined up for its region's next round once its trial is due. Telling an error from a timeout is only tested, as is reading the bench from an earlier version's files. So is that rounds keep happening, and that a trial on the waitlist gets its turn.
+- **Who a row asks.** A row never asks a benched or watched supplier. It asks every pinned one that isn't benched, and a working one if there is any. It never waits past its region's limit, and is what the same rounds would give without the watched suppliers.
+- **How good a row is.** In the replay, a tuned row keeps to `max_empty_percent`, and waits long enough for a working supplier that it asks to have had a fare. While several are working, it costs no more than asking everybody who may be chosen, for any of the 50 waits that meets those two conditions. It isn't always the cheapest of all, and it's only tested that a supplier is dropped when that would save more.
+- **The table.** A row has what was decided, under its own region's name, and every file is replaced whole. It's only tested that a new row reaches table.json after each round, and that the file is whole after a crash.
+- **The report.** Among the "all active" lines, a longer wait never forfeits more or leaves more pages empty, and those two figures are the replay's. Printing them is only tested, as is the rest of the report.
 
-**Misprices.**
-- A fare is taken for a misprice exactly when it's compared with at least two others, and is below the percentage of each. At 0, none is.
-- A round that has a misprice among all its fares has no bargain to count, and the misprice is put down to the supplier that quoted it. Any other round keeps the bargain that it was recorded with.
-- In a replay, a misprice is no fare and keeps its time, and every other first-try fare counts as quoted. A page that gets the lowest of the other fares forfeits nothing. One that asks only the mispricing supplier forfeits as much as one that asks nobody, and is empty if the replay has another fare.
-- *Not ruled out:* that a row waits for a misprice that only a watched or former supplier's fare exposes.
-- *Only tested:* which values the config refuses, which fares the row and the report look for a misprice among, that they're given the config's percentage, the counts in the report, and that saved rounds and the log stay as quoted.
+Anything else on this page is at most tested, including which configs are refused. `stet prove --list-claims` lists the exact claims, which say more than this summary.
 
-**The bench.**
-- Three errors in a row bench a supplier. So do three rounds in a row without an answer, while another supplier is working and has had a first-try fare in the region's kept rounds, within any `wait_limit_ms`. Nothing else does, so one answer brings it back.
-- A pinned supplier is only benched by three errors in a row, and then stays benched until it answers.
-- A supplier's record follows its own replies. A round that it sat out, or that the tuner didn't finish, leaves that record as it was.
-- Once `trial_every_seconds` have passed, and its own quota allows, a benched supplier is lined up for a trial in its region's next round.
-- *Not ruled out:* that this round comes much later. It waits for `round_every_seconds`, and for the quota of every supplier that isn't benched, even a watched one.
-- *Only tested:* that a trial that's left out goes on the waitlist and gets its room in turn, without setting its region's pace or shutting other regions out.
-- *Also only tested:* telling a timeout from an error, what's retried, which rounds are dropped, the pace of a quota, that trials reach every trip, that rounds keep happening, and finding a pinned supplier's errors in the rounds that an earlier version saved.
-
-**Who a row asks.**
-- It only asks candidates. It asks every pinned one, and a working one if there is any. A supplier that isn't watched or benched for failing is asked, however slow, for as long as no other working supplier has had a first-try fare in the kept rounds, within any `wait_limit_ms`.
-- A row that isn't tuned asks every candidate, for the region's limit. A tuned one never waits longer than that. It only asks suppliers that are pinned or have had a fare within its wait. At least one that it asks is working and has had a fare that soon.
-- In the rounds that are replayed, a tuned row never leaves more pages without a fare than `max_empty_percent` allows, counting the first-try fares of all the candidates, but no misprice. When just one supplier is working, it also keeps to that limit counting only that supplier's fares, and waits at least as long as it would for that one alone.
-
-**When a row is tuned, and how well.** Say that a wait *would do* for some suppliers if asking them all for that long keeps to `max_empty_percent`, and a working one has had a fare that soon.
-- A row is never tuned while nobody is working, or unless `min_rounds` of the kept rounds have an answer from a candidate. It's always tuned if there are enough answered rounds and the region's limit would do, both for the working suppliers alone and for all the candidates.
-- A tuned row costs no more than asking every candidate, for any of the 50 waits that would do. At the same cost, it only takes a longer wait in order to ask more suppliers than are pinned or have had a fare within the shorter one.
-- A tuned row's wait is the shortest of the 50 at which its suppliers do as well. That means that they forfeit the same and leave as many pages empty, and that a working one, and each that isn't pinned, has had a fare that soon.
-- When just one supplier is working, the last two rules leave out the waits that are shorter than it would get alone.
-- *Only tested:* counting the answered rounds, whether a row is tuned in the cases that the first rule leaves open, and that dropping a supplier is found when it would save more. The choice isn't always the cheapest of all.
-
-**The table.**
-- A row's `ask`, `wait_ms` and `is_tuned` are what was decided, and its `benched` has exactly the benched suppliers that aren't watched. Nobody is in both lists, and if `ask` is empty, everybody who isn't watched is in `benched`.
-- A watched supplier is in neither list, and the row is what the same rounds would give if the region didn't have it.
-- A region that's loaded has the config's terms, and recording a round keeps them.
-- A new row goes under its own region's name, and changes no other region's row. The JSON that's saved means the table that was given.
-- No file is written in place. Each is replaced whole.
-- *Only tested:* which terms the config refuses, the first table of a run, that a new row is made after every round and reaches table.json, and that the file is whole after a crash.
-
-**The report.**
-- Among its "all active" lines, a longer wait never forfeits more or leaves more pages empty. Each has the replay's count of empty pages, and its mean forfeit to the nearest cent.
-- Each of the 50 even waits up to `max_wait_ms` is listed, or has the same two figures as a shorter one that is. In the replay, waiting longer than a line says never forfeits more, even for a wait between two of the 50.
-- *Only tested:* the line for the table's choice, what the terms cost, the other columns, and turning the figures into text.
-
-Where the proofs on rows need a region's suppliers to have different names, that's proved of loading a region and of recording a round. It rests on the config's rules, which are checked when it's read.
-
-The tests run the real `main` against fake suppliers on a simulated machine, with kills, power cuts and disk faults. They also compare the permits, the choice and every figure in the report's tables with slow, plain versions, on drawn histories, terms and misprices. The scripts in test/ run the built program over real sockets, on the demo and on 100 regions of 20 suppliers, half of them with terms, and with a misprice in every tenth round. They also check its times and retries against the suppliers' own clock, beside 15 MiB answers, 10,000 kept rounds and a wide outage. Nothing tests https.
+`stet test --scripts` runs the tests. Those in src/stories run the real `main` against fake suppliers on a simulated machine, with kills, power cuts and disk faults. Others compare the permits, the bench, the rows and every figure in the report's tables with slow, plain versions, on drawn rounds. The scripts in test/ run the built program over real sockets, on the demo and on 100 regions of 20 suppliers, and check its times against the suppliers' own clock. Nothing tests https.
