@@ -220,6 +220,25 @@ fn tune_alone(setup: Config, region: Region, members: [Member]) -> Decision? {
   Shortlist(setup, region, members, one_of: members).tune()
 }
 
+// A row depends on nothing else about its region.
+pub proof fn same_inputs_give_the_same_row(setup: Config, one: Region, other: Region) {
+  require one.history == other.history
+  require one.terms.pinned == other.terms.pinned
+  require one.terms.wait_limit_ms == other.terms.wait_limit_ms
+  require one.candidates() == other.candidates()
+  require one.working_candidates() == other.working_candidates()
+  require identical(one.misprice_check(setup), other.misprice_check(setup))
+  claim if decide(setup, one) returns first and decide(setup, other) returns second {
+    first == second
+  }
+
+  prove every members in [one.candidates(), one.working_candidates()] {
+    if one.samples(setup, members) returns first and other.samples(setup, members) returns second {
+      identical(first, second)
+    }
+  }
+}
+
 // ## Choosing from a shortlist
 
 // The members that a row is chosen from, and their samples. The row has to ask the pinned ones,

@@ -105,20 +105,7 @@ pub proof fn watching_leaves_the_row_alone(setup: Config, region: Region, smalle
     member => not smaller.watches(member),
     member => not region.watches(member),
   )
-  prove identical(smaller.misprice_check(setup), region.misprice_check(setup))
-  prove smaller.working_candidates() == region.working_candidates()
-  prove smaller.candidates() == region.candidates()
-  prove every members in [region.candidates(), region.working_candidates()] {
-    if smaller.samples(setup, members) returns one
-        and region.samples(setup, members) returns other {
-      identical(one, other)
-    }
-  }
-
-  prove if decision.decide(setup, smaller) returns one
-      and decision.decide(setup, region) returns other {
-    one == other
-  }
+  decision.same_inputs_give_the_same_row(setup, smaller, region)
 }
 
 proof fn filters_combine(
